@@ -1,0 +1,31 @@
+# Notes
+
+## Open questions
+The brief doesn't settle these. Each says what the app does for now.
+
+- **How long is full notice?** It depends on local law and the lease, so a manager sets it. It starts at two whole days, counting neither the day of posting nor the day of the visit: posted on Monday, entry on Thursday.
+- **What if a tenant marks a day after it was posted?** The notice stands, and the tenant is told so. The manager is alerted, and can move the visit, with full notice again.
+- **Can a tenant hold up a check for good?** Yes, by marking every day. There's no override and no emergency entry. The check is flagged, and the manager sees which apartment to talk to.
+- **What about an apartment with no tenant in the app?** It still has to be entered. The manager is told that nobody there got the notice, and can print one.
+
+## Rules that always hold
+Who may see and do what:
+- **A manager** keeps the building's settings, apartments, people and pipes, and posts, moves and cancels visits. Nobody else can. They see which apartments a day doesn't suit, but never why.
+- **A tenant** sees only their own notices and their own days, and not even those of someone they live with. Only they can change their days.
+- **A technician** sees the visits, with their doors and who lives behind them, and never a tenant's days. Only a technician records which doors opened.
+- **Anyone else** sees nothing. People get in by a manager's invitation.
+
+Notices:
+- No visit is posted without full notice. A second attempt or a moved visit needs it all over again.
+- No visit is posted for a day that a tenant on the pipe has marked, however recently.
+- A visit is for all of its pipe's apartments, and each of their tenants gets a notice.
+- A pipe has only one visit posted at a time.
+- What a notice says never changes. Its visit can only be canceled or recorded, and either is final.
+- The suggested date is the earliest working day that allows full notice and suits everyone.
+
+Checks:
+- A check is complete only when all its apartments were entered on one visit. Doors from different visits don't add up.
+- No visit is recorded before its day.
+- A check that can't be on time is flagged.
+
+## Other rules
