@@ -1,0 +1,17 @@
+// The first address sends each person on to their own first screen.
+import router
+import ../../src/account
+import ./shell { Shell }
+
+view Home() at "/" in Shell {
+  live me = await Server.account.me()
+
+  task redirect {
+    match @me.role {
+      :manager => router.replace("/apartments")
+      :technician | :tenant => router.replace("/account")
+    }
+  }
+
+  <p class="sr-only">"Opening your first screen…"</p>
+}

@@ -1,0 +1,57 @@
+// The building's apartments, which a manager lists.
+import calls { Edit, Seen }
+import fields
+import unicode
+import extra/text_order
+import server/backend { Staff, Tx }
+import ./access
+import ./rows { Apartment }
+import ./state { State }
+
+pub type DoorLabel = rows.DoorLabel
+pub type Floor = rows.Floor
+
+pub data Door { label: DoorLabel, floor: Floor }
+pub data ListedApartment { key id: Text, door: Door }
+
+pub ListedApartment is fields.Fields
+
+pub fn Door.new(apartment: Apartment) -> Door {
+  Door { label: apartment.label, floor: apartment.floor }
+}
+
+export query list(_: Staff, db: State) -> List<ListedApartment> {
+  var listed =
+    db.apartments.all().map(row => ListedApartment { id: row.key(), door: Door(row.value()) })
+  listed.sort_by(it => (it.door.floor, text_order.sort_key(it.door.label)))
+  listed
+}
+
+// Adds several apartments on one floor, or none of them if a number is taken.
+export mutation add(_: Staff, edit db: State, edit tx: Tx, floor: Floor, labels: List<DoorLabel>) {
+  if labels.is_empty() {
+    fail calls.invalid("Enter at least one apartment.", field: "labels")
+  }
+
+  for label in labels { save(edit db, tx.new_id(), Apartment { label, floor }) }
+}
+
+export mutation update(staff: Staff, edit db: State, id: Text, change: Edit<Door>) -> Door {
+  door = change.over(Door(access.apartment(db, staff, id)))
+  save(edit db, id, Apartment { label: door.label, floor: door.floor })
+  door
+}
+
+export mutation remove(staff: Staff, edit db: State, id: Text, seen: Seen<Door>) {
+  seen.check_unchanged(Door(access.apartment(db, staff, id)))
+  db.apartments.remove(id)
+}
+
+fn save(edit db: State, id: Str, apartment: Apartment) {
+  namesake = db.apartments.find(it => it.label, unicode.name_key(apartment.label))
+  if namesake is some((other_id, other)) and other_id != id {
+    fail calls.invalid("There's already an apartment {other.label}.")
+  }
+
+  db.apartments.put(id, apartment)
+}

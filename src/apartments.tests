@@ -1,0 +1,41 @@
+import test_tabs { css }
+import server/scenarios { TestClient }
+import ./account { signed_in }
+import ./main { play }
+
+with scenarios
+
+pub fn apartment_id(manager: TestClient, label: Str) -> Text {
+  listed = manager.send(Server.apartments.list())
+  copy (listed.first_where(it => it.door.label == label) else panic("no such apartment")).id
+}
+
+test "a manager adds a floor of apartments, edits one and removes another" with test_tabs {
+  play(() => {
+    tab = signed_in("manager").open_tab("/apartments")
+    tab.click("Add apartments")
+    tab.type("Floor", "2")
+    tab.paste("Apartment numbers", "10, 9, 11")
+    tab.click("Add")
+    expect tab.texts(css("tbody strong")) == ["9", "10", "11"]
+
+    tab.click("Edit 11")
+    tab.type("Number", "11a")
+    tab.type(css("dialog input[type=number]"), "1")
+    tab.click("Save")
+    tab.click("Edit 9")
+    tab.click("Remove")
+    expect tab.texts(css("tbody strong")) == ["11a", "10"]
+    expect tab.is_visible("2 apartments in the building")
+  })
+}
+
+test "two apartments can't have one number, however it's written" {
+  play(() => {
+    manager = signed_in("manager")
+    manager.send(Server.apartments.add(1, ["1A"]))
+    expect manager.send(Server.apartments.add(2, ["2A", each("1A", "1a", " 1A")])) fails e
+      and e.message == "There's already an apartment 1A."
+    expect manager.send(Server.apartments.list()).size == 1
+  })
+}

@@ -1,0 +1,23 @@
+// The rows that the server saves. A form shows the message that follows each `where`.
+import unicode
+import server/store
+
+pub type UserName = Text
+  where not it.is_blank() and it.char_count() <= 100, "Enter a name of up to 100 characters."
+
+// ## Apartments
+
+pub type DoorLabel = Text
+  where not it.is_blank() and it.char_count() <= 12, "An apartment's number has 1 to 12 characters."
+
+pub type Floor = Int where -9 <= it <= 200, "Enter a floor from -9 to 200."
+
+pub data Apartment { label: DoorLabel, floor: Floor }
+
+pub data ApartmentIndexes { label: store.Index<Text> }
+
+pub ApartmentIndexes is store.Indexes<Text, Apartment> {
+  fn add_keys(edit self, _id: Text, apartment: Apartment) {
+    @label.add_unique(unicode.name_key(apartment.label))
+  }
+}
