@@ -7,7 +7,8 @@
 .form-card { max-width: 36rem }
 .field { display: grid; gap: .375rem }
 .field > small { color: var(--muted-foreground) }
-footer > .start { margin-inline-end: auto }
+.start { margin-inline-end: auto }
+.pair { display: grid; grid-template-columns: 1fr 1fr; gap: 1rem; align-items: start }
 
 /* Signing in */
 .sign-in { width: 100%; max-width: 24rem; margin: 8vh auto 0 }

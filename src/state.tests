@@ -31,6 +31,8 @@ test "only a manager can name someone else" {
 
 test "only a manager changes the building" {
   expect broken_by("max", db => db.apartments.remove("1A")) is none
+  expect broken_by(each("ann", "tess"), db => { db.building.notice_days = 1 })
+    == "only a manager changes the building"
   expect broken_by(each("ann", "tess"), db => db.apartments.remove("1A"))
     == "only a manager changes the building"
 }

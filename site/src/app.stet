@@ -8,6 +8,7 @@ import ./apartments_screen
 import ./home_screen
 import ./people_screen
 import ./reset_screens
+import ./settings_screen
 import ./sign_in { SignInForm }
 
 const config = site.Config {}

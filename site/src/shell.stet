@@ -22,6 +22,9 @@ pub view Shell(children: view()) in Layout {
             <Icon name={icons.building}/>"Apartments"
           </a>
           <a href="/people" aria-current={current("people")}><Icon name={icons.users}/>"People"</a>
+          <a href="/settings" aria-current={current("settings")}>
+            <Icon name={icons.settings}/>"Settings"
+          </a>
         </nav>
       }
       <div class="row end account">

@@ -1,0 +1,80 @@
+// The manager's settings for the building.
+import editing { Draft }
+import locale
+import widgets/toasts
+import ../../share/building { Building, Hours }
+import ../../src/office
+import ./layout { Field }
+import ./shell { Shell }
+
+view SettingsScreen() at "/settings" in Shell {
+  live saved = await Server.office.building()
+  live zones = await Server.office.zones()
+
+  <title>"Settings"</title>
+  <hgroup>
+    <h1>"Settings"</h1>
+    <p>"A change applies to the visits that you post from now on."</p>
+  </hgroup>
+  <SettingsForm saved={@saved} zones={@zones}/>
+}
+
+view SettingsForm(saved: Building, zones: List<Text>) {
+  var draft = Draft.of(saved)
+
+  <form
+    class="card form-card"
+    edits={edit @draft}
+    key={1}
+    on.submit={
+      await Server.office.update(form)
+      toasts.show("The settings are saved.", kind: :success)
+    }
+  >
+    <Field label="Building" value={edit @draft.name} required/>
+    <Field
+      label="How tenants reach you"
+      hint="This is on every notice."
+      value={edit @draft.contact}
+    />
+    <div class="field">
+      <label>
+        "Time zone"
+        <select value={edit @draft.zone}>
+          for zone in zones { <option value={zone}>{zone}</option> }
+        </select>
+      </label>
+      if locale.zone_name() is some(own) and zones.has(own) and own != @draft.zone.text() {
+        <button type="button" class="link start" on.click={@draft.zone.set(own)}>
+          "Use this device's zone, {own}"
+        </button>
+      }
+    </div>
+    <Field
+      label="Days of notice"
+      hint="Whole days between posting and the visit. With 2, a notice that's posted on Monday allows entry on Thursday."
+      type="number"
+      value={edit @draft.notice_days}
+      required
+    />
+    <fieldset>
+      <legend>"Working days"</legend>
+      <div class="row">
+        for weekday in 1..=7 {
+          <label>
+            <input type="checkbox" value={weekday} checked={edit @draft.workdays}/>
+            {locale.weekday_name(weekday, short: true)}
+          </label>
+        }
+      </div>
+    </fieldset>
+    <fieldset>
+      <legend>"Usual hours of a visit"</legend>
+      <div class="pair">
+        <Field label="From" type="time" value={edit @draft.hours.from} required/>
+        <Field label="Until" type="time" value={edit @draft.hours.until} required/>
+      </div>
+    </fieldset>
+    <footer><button class="primary">"Save"</button></footer>
+  </form>
+}
