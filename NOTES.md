@@ -29,3 +29,7 @@ Checks:
 - A check that can't be on time is flagged.
 
 ## Other rules
+- A day is the building's own, by the time zone in Settings, which starts as UTC.
+- Two apartments can't have the same number. One that has a tenant or is on a pipe can't be removed.
+- An apartment can have several tenants, and a day has to suit them all. Disabling a tenant, or giving them another role, moves them out.
+- Days can be marked, and visits posted, up to 365 days ahead. A tenant's past days are forgotten when they next mark one.

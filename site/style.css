@@ -3,7 +3,14 @@
 /* The build works out the page's colors from this one, the blue of a cold water pipe. */
 @palette { color: #1f5f8b; gray: warm }
 
+/* A day that doesn't suit someone has the same color on every screen. */
+:root {
+  --blocked: light-dark(#f8d9c8, #63301a);
+  --blocked-text: light-dark(#8a3209, #ffd3bb);
+}
+
 .account a { display: flex; align-items: center; gap: .5rem; color: inherit; text-decoration: none }
+.person { display: inline-flex; align-items: center; gap: .625rem }
 .form-card { max-width: 36rem }
 .field { display: grid; gap: .375rem }
 .field > small { color: var(--muted-foreground) }

@@ -1,10 +1,40 @@
 // Who may see and do what. Queries and mutations get their rows from these functions, and don't
 // test the user themselves. Only a manager's call is given a `Staff`.
 import calls
-import server/backend { Staff }
+import time { Date }
+import server/backend { Staff, User }
+import server/private_rows { Private }
 import ./rows { Apartment }
 import ./state { State }
 
+// ## Managers
+
 pub fn apartment(db: State, _: Staff, id: Str) -> Apartment {
   db.apartments.get(id) else fail calls.not_found("That apartment has been removed.")
+}
+
+// ## Tenants
+
+pub fn own_apartment(db: State, user: User) -> Apartment? {
+  db.apartments.get((try db.homes.get(user.id)).apartment_id)
+}
+
+pub fn check_tenant(db: State, user: User) {
+  if not db.homes.has(user.id) {
+    fail calls.forbidden("Your account isn't linked to an apartment. Ask your property manager.")
+  }
+}
+
+pub fn own_days(db: State, user: User) -> List<Date> {
+  stored = db.diaries.get(user.id) else return []
+  own(user, stored)?.days else []
+}
+
+// Returns none if the row is someone else's.
+pub fn own<T>(user: User, stored: Private<T>) -> read T? {
+  from stored
+
+  claim (result is not none) == (stored.owner == user.id)
+
+  stored.read(private_rows.read_as(user.id))
 }

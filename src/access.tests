@@ -1,9 +1,12 @@
 import server/access_test { Customer }
 import server/scenarios { anonymous }
 import server/two_worlds
+import ../share/dates { march }
 import ./account { joined, signed_in }
 import ./main { play }
-import ./people { invited }
+import ./people { invited, Profile }
+import ./apartments
+import ./days
 
 // This fails if a user can see or change what's another's, or use what's only for a manager. It
 // finds each export by itself.
@@ -21,11 +24,27 @@ test "only a manager can tell what a tenant's email address is" with scenarios {
   set_time_limit(5m)
   two_worlds.run(play, worlds => {
     (manager, (bo, _)) = (signed_in("manager"), invited("bo"))
+    ann = Profile { name: "Ann", role: :tenant }
     _ = worlds.secretly_either(
       owner: manager,
       outsiders: [bo, anonymous()],
-      () => manager.post_call(Server.people.invite("Ann", "ann@example.com", :tenant)),
-      () => manager.post_call(Server.people.invite("Ann", "amy@example.com", :tenant)),
+      () => manager.post_call(Server.people.invite("ann@example.com", ann)),
+      () => manager.post_call(Server.people.invite("amy@example.com", ann)),
+    )
+  })
+}
+
+test "no other tenant, even at home, and no technician can tell which days a tenant marked"
+    with scenarios {
+  set_time_limit(5m)
+  two_worlds.run(play, worlds => {
+    signed_in("manager").send(Server.apartments.add(1, ["1A", "1B"]))
+    ((ann, _), (al, _)) = (invited("ann", home: "1A"), invited("al", home: "1A"))
+    ((bo, _), (tess, _)) = (invited("bo", home: "1B"), invited("tess", :technician))
+    _ = worlds.secretly(
+      owner: ann,
+      outsiders: [al, bo, tess, anonymous()],
+      () => ann.post_call(Server.days.mark(march(4), march(9), true)),
     )
   })
 }
@@ -33,11 +52,15 @@ test "only a manager can tell what a tenant's email address is" with scenarios {
 // A route that's added later is refused to a technician unless it's listed after `except`.
 const not_for_technicians = """
   /_calls/* except /_calls/account/* /_calls/reset/* /_calls/session /_calls/sign_out
+  /_calls/days/mine
   """
 
 // This is called for each of two tenants, on one server.
 fn set_up_users(name: Str) -> Customer {
-  (tenant, signed_out, manager) = (joined(name), joined("old-{name}"), signed_in("manager"))
+  (signed_out, manager) = (joined("old-{name}"), signed_in("manager"))
+  manager.send(Server.apartments.add(1, [name]))
+  (tenant, _) = invited(name, home: name)
+  tenant.send(Server.days.mark(march(9), march(9), true))
   expect signed_out.post("/_calls/sign_out", "").status() == 204
   ((technician, _), (leaver, leaver_id)) =
     (invited("tech-{name}", :technician), invited("left-{name}", :manager))

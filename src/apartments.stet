@@ -5,6 +5,7 @@ import unicode
 import extra/text_order
 import server/backend { Staff, Tx }
 import ./access
+import ./homes
 import ./rows { Apartment }
 import ./state { State }
 
@@ -12,7 +13,7 @@ pub type DoorLabel = rows.DoorLabel
 pub type Floor = rows.Floor
 
 pub data Door { label: DoorLabel, floor: Floor }
-pub data ListedApartment { key id: Text, door: Door }
+pub data ListedApartment { key id: Text, door: Door, tenants: Text }
 
 pub ListedApartment is fields.Fields
 
@@ -21,8 +22,12 @@ pub fn Door.new(apartment: Apartment) -> Door {
 }
 
 export query list(_: Staff, db: State) -> List<ListedApartment> {
-  var listed =
-    db.apartments.all().map(row => ListedApartment { id: row.key(), door: Door(row.value()) })
+  var listed = db.apartments.all().map(row => ListedApartment {
+    id: row.key(),
+    door: Door(row.value()),
+    tenants: homes.names_in(db, row.key()).join(", "),
+  })
+
   listed.sort_by(it => (it.door.floor, text_order.sort_key(it.door.label)))
   listed
 }
@@ -44,6 +49,10 @@ export mutation update(staff: Staff, edit db: State, id: Text, change: Edit<Door
 
 export mutation remove(staff: Staff, edit db: State, id: Text, seen: Seen<Door>) {
   seen.check_unchanged(Door(access.apartment(db, staff, id)))
+  if not homes.tenants_of(db, id).is_empty() {
+    fail calls.invalid("Someone lives here. Move them out on the People screen first.")
+  }
+
   db.apartments.remove(id)
 }
 

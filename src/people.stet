@@ -3,13 +3,15 @@
 //
 // Nothing here sets a password or an address, since whoever can do that can sign in as anyone, and
 // read what's private to them. People choose their own passwords, by a link that's mailed to them.
+import calls { Edit }
+import fields
 import server/backend { After, Staff, Tx }
 import server/members
 import server/password_reset
-import ./account
 import ./account { UserName }
 import ./account_mail
 import ../share/roles { Role }
+import ./homes
 import ./state { database, State }
 
 // If the role went to whoever joined first, a stranger could take over a new server. If no manager
@@ -24,66 +26,119 @@ pub fn add_first_manager() {
   )
 }
 
+// What a manager can edit. Only a tenant has an apartment.
+pub data Profile { name: UserName, role: Role, apartment_id: Text? = none }
+
+pub type Standing = active | invited | disabled
+
 pub data Person {
   key id: Text,
-  name: Text,
+  profile: Profile,
   email: Text,
-  role: Role,
-  is_invited: Bool,
-  is_disabled: Bool,
-  may_change: Bool,
+  apartment: Text,
+  standing: Standing,
+  is_me: Bool,
+}
+
+pub Person is fields.Fields
+
+fn profile_of(db: State, member: members.Member) -> Profile {
+  Profile {
+    name: db.names.get(member.id) else "Unnamed",
+    role: roles.with_rank(member.role),
+    apartment_id: db.homes.get(member.id)?.apartment_id,
+  }
 }
 
 export query list(staff: Staff) -> List<Person> {
-  database.members().list().items.map(member => Person {
-    id: member.id,
-    name: account.name_of(database.state(), member.id),
-    email: member.name,
-    role: roles.with_rank(member.role),
-    is_invited: member.invited,
-    is_disabled: member.disabled,
-    may_change: member.id != staff.id,
+  db = database.state()
+  database.members().list().items.map(member => {
+    profile = profile_of(db, member)
+    Person {
+      id: member.id,
+      email: member.name,
+      apartment: db.apartments.get(profile.apartment_id else "")?.label else "",
+      profile,
+      standing: if member.disabled {
+        :disabled
+      } else if member.invited {
+        :invited
+      } else {
+        :active
+      },
+      is_me: member.id == staff.id,
+    }
   })
 }
 
-// Adds a member, and mails them a link. Until they've used it, inviting them again sends a new one.
+// Adds someone, and mails them a link. Until they've used it, inviting them again sends a new one.
 // Checking the mail settings needs a port, which a transaction can't use. So this returns `After`,
 // and Invitation's `save` is the transaction.
-export mutation invite(_: Staff, name: UserName, email: Text, role: Role) -> After<Invitation, ()> {
+export mutation invite(_: Staff, email: Text, profile: Profile) -> After<Invitation, ()> {
   account_mail.check_can_send()
-  After(Invitation { name, email, role })
+  After(Invitation { email, profile })
 }
 
-data Invitation { name: UserName, email: Text, role: Role }
+data Invitation { email: Text, profile: Profile }
 
 Invitation is backend.Change {
   fn save(self, staff: Staff, edit db: State, edit tx: Tx) {
     member = password_reset.invite(edit tx, @email, members.as_staff(staff), database)
-    members.set_role(edit tx, member.id, @role.rank, members.as_staff(staff), database)
-    db.names.put(member.id, @name)
+    members.set_role(edit tx, member.id, @profile.role.rank, members.as_staff(staff), database)
+    _ = save_profile(edit db, staff, member.id, @profile)
   }
+}
+
+export mutation update(
+  staff: Staff,
+  edit db: State,
+  edit tx: Tx,
+  id: Text,
+  change: Edit<Profile>,
+) -> Profile {
+  member = tx.members.get(id) else fail calls.not_found("That account has been removed.")
+  profile = change.over(profile_of(db, member))
+  if profile.role.rank != member.role {
+    if id == staff.id {
+      fail calls.forbidden("Only another manager can change your role.")
+    }
+
+    members.set_role(edit tx, id, profile.role.rank, members.as_staff(staff), database)
+  }
+
+  if member.disabled and profile.apartment_id is not none {
+    fail calls.invalid("They couldn't read their notices. Enable their account first.")
+  }
+
+  save_profile(edit db, staff, id, profile)
+}
+
+// Returns the profile as it was saved.
+fn save_profile(edit db: State, staff: Staff, id: Str, profile: Profile) -> Profile {
+  apartment_id = if profile.role is :tenant { copy profile.apartment_id } else { none }
+  db.names.put(id, profile.name)
+  homes.move(edit db, staff, id, apartment_id)
+  Profile { ..profile, apartment_id }
 }
 
 // Removes someone who hasn't accepted, which ends their link and frees their address.
 export mutation withdraw(staff: Staff, edit db: State, edit tx: Tx, id: Text) {
   members.withdraw_invitation(edit tx, id, members.as_staff(staff), database)
+  homes.move(edit db, staff, id, none)
   db.names.remove(id)
 }
 
-export mutation set_role(staff: Staff, edit _db: State, edit tx: Tx, id: Text, role: Role) {
-  members.set_role(edit tx, id, role.rank, members.as_staff(staff), database)
-}
-
-// For someone who has left. They're signed out and can't sign in, and their rows stay.
+// For someone who has left. They're signed out and can't sign in, and a tenant is moved out.
 export mutation set_disabled(
   staff: Staff,
-  edit _db: State,
+  edit db: State,
   edit tx: Tx,
   id: Text,
   is_disabled: Bool,
 ) {
   if is_disabled {
     members.disable(edit tx, id, members.as_staff(staff), database)
+    homes.move(edit db, staff, id, none)
   } else {
     members.enable(edit tx, id, members.as_staff(staff), database)
   }

@@ -1,48 +1,110 @@
-import test_tabs { open_tab }
+import calls { Seen }
+import test_tabs { css }
 import server/scenarios { TestClient, anonymous, checkpoint }
 import ./account { mailed_code, signed_in }
+import ./apartments { apartment_id }
 import ./main { play }
 import ./people
 import ./reset
-import ../share/roles { Role }
 
-// Returns someone whom the manager has invited, and their account's id.
-pub fn invited(name: Str, role: Role = :tenant) -> (TestClient, Text) {
+// Returns someone whom the manager has invited, and their account's id. `home` is an apartment's
+// number.
+pub fn invited(name: Str, role: Role = :tenant, home: Str? = none) -> (TestClient, Text) {
   (manager, since) = (signed_in("manager"), checkpoint())
-  manager.send(Server.people.invite(name, "{name}@example.com", role))
+  profile = Profile { name, role, apartment_id: home.map(label => apartment_id(manager, label)) }
+  manager.send(Server.people.invite("{name}@example.com", profile))
   anonymous().send(Server.reset.set_password(mailed_code(name, since), "a-password"))
   (signed_in(name), id_of(manager, name))
 }
 
-fn id_of(staff: TestClient, name: Str) -> Text {
-  everyone = staff.send(Server.people.list())
-  copy (everyone.first_where(it => it.email == "{name}@example.com") else panic("not listed")).id
+pub fn move_to(manager: TestClient, name: Str, home: Str?) {
+  Person { id, profile, .. } = person(manager, name)
+  moved = Profile { ..profile, apartment_id: home.map(label => apartment_id(manager, label)) }
+  _ = manager.send(Server.people.update(id, Edit.of(profile, moved)))
+}
+
+fn person(manager: TestClient, name: Str) -> Person {
+  everyone = manager.send(Server.people.list())
+  copy (everyone.first_where(it => it.email == "{name}@example.com") else panic("not listed"))
+}
+
+fn id_of(manager: TestClient, name: Str) -> Text { copy person(manager, name).id }
+
+fn tenants(manager: TestClient) -> List<Text> {
+  manager.send(Server.apartments.list()).map(it => "{it.door.label}: {it.tenants}")
 }
 
 test "a manager invites another, demotes them, and disables them" with scenarios, test_tabs {
   play(() => {
     (office, since) = (signed_in("manager").open_tab("/people"), checkpoint())
-    office.type("Their name", "ann")
-    office.type("Their email", "ann@example.com")
-    office.type("Their role", "manager")
-    office.click("Invite")
+    office.click("Invite someone")
+    office.type("Email", "ann@example.com")
+    office.type("Name", "ann")
+    office.type("Role", "manager")
+    office.click("Send invitation")
     anonymous().send(Server.reset.set_password(mailed_code("ann", since), "a-password"))
 
     ann = signed_in("ann")
     expect ann.send(Server.people.list()).size == 2
-    office.click("Make ann@example.com technician")
+    office.click("Edit ann")
+    office.type("Role", "technician")
+    office.click("Save")
     expect ann.send(Server.people.list()) fails e and e.kind is :forbidden
-    office.click("Disable ann@example.com")
+    office.click("Edit ann")
+    office.click("Disable account")
+    office.click("Disable")
     expect ann.send(Server.people.list()) fails e and e.kind is :signed_out
+  })
+}
+
+test "a tenant is invited to an apartment, and the invitation is withdrawn"
+    with scenarios, test_tabs {
+  play(() => {
+    manager = signed_in("manager")
+    manager.send(Server.apartments.add(1, ["1A", "1B"]))
+    office = manager.open_tab("/people")
+    office.click("Invite someone")
+    office.type("Email", "ann@example.com")
+    office.type("Name", "Ann Lee")
+    office.type("Apartment", "1B")
+    office.click("Send invitation")
+    expect office.texts(css("tbody tr"))[0] == "AL Ann Lee ann@example.com Tenant 1B Invited"
+    expect tenants(manager) == ["1A: ", "1B: Ann Lee"]
+
+    office.click("Edit Ann Lee")
+    office.click("Withdraw invitation")
+    expect tenants(manager) == ["1A: ", "1B: "]
+  })
+}
+
+test "tenants move, and one who is disabled or given another role lives nowhere" with scenarios {
+  play(() => {
+    manager = signed_in("manager")
+    manager.send(Server.apartments.add(1, ["1A", "1B"]))
+    ((_, ann_id), (_, bo_id)) = (invited("ann", home: "1A"), invited("bo", home: "1B"))
+    move_to(manager, "bo", "1A")
+    expect tenants(manager) == ["1A: ann, bo", "1B: "]
+    home = copy manager.send(Server.apartments.list())[0]
+    expect manager.send(Server.apartments.remove(home.id, Seen.of(home.door))) fails e
+      and e.message.contains("Someone lives here")
+
+    manager.send(Server.people.set_disabled(ann_id, true))
+    expect move_to(manager, "ann", "1B") fails e and e.message.contains("Enable their account")
+    bo = copy person(manager, "bo").profile
+    _ = manager.send(Server.people.update(bo_id, Edit.of(bo, Profile { ..bo, role: :technician })))
+    expect tenants(manager) == ["1A: ", "1B: "]
   })
 }
 
 test "only a manager can invite someone, give a role or disable an account" with scenarios {
   play(() => {
-    ((ann, ann_id), (_, bo_id)) = (invited("ann", each(:tenant, :technician)), invited("bo"))
-    inviting = Server.people.invite("cy", "cy@example.com", :tenant)
-    expect ann.send(inviting) fails e and e.kind is :forbidden
-    expect ann.send(Server.people.set_role(ann_id, :manager)) fails e and e.kind is :forbidden
+    role = each(Role.tenant, Role.technician)
+    ((ann, ann_id), (_, bo_id)) = (invited("ann", role), invited("bo"))
+    profile = Profile { name: "ann", role }
+    promotion = Edit.of(profile, Profile { ..profile, role: :manager })
+    expect ann.send(Server.people.invite("cy@example.com", profile)) fails e
+      and e.kind is :forbidden
+    expect ann.send(Server.people.update(ann_id, promotion)) fails e and e.kind is :forbidden
     expect ann.send(Server.people.set_disabled(bo_id, true)) fails e and e.kind is :forbidden
   })
 }

@@ -1,4 +1,5 @@
 // The rows that the server saves. A form shows the message that follows each `where`.
+import time { Date }
 import unicode
 import server/store
 
@@ -21,3 +22,15 @@ pub ApartmentIndexes is store.Indexes<Text, Apartment> {
     @label.add_unique(unicode.name_key(apartment.label))
   }
 }
+
+// Where a tenant lives. An apartment may have any number of tenants.
+pub data Home { apartment_id: Text }
+
+pub data HomeIndexes { apartment: store.Index<Text> }
+
+pub HomeIndexes is store.Indexes<Text, Home> {
+  fn add_keys(edit self, _tenant_id: Text, home: Home) { @apartment.add(home.apartment_id) }
+}
+
+// The days that don't suit one tenant, in order. They may show when a home is empty.
+pub data Diary { days: List<Date> }

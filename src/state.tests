@@ -1,9 +1,14 @@
 // These tests break each rule on purpose. The mutations never do, so nothing else would notice if
 // one were weakened or removed.
+import ../share/dates { march }
 
 fn sample() -> State {
   var sample = State {}
   sample.apartments.insert("1A", Apartment { label: "1A", floor: 1 })
+  sample.apartments.insert("2A", Apartment { label: "2A", floor: 2 })
+  sample.apartments.insert("3A", Apartment { label: "3A", floor: 3 })
+  sample.homes.insert("ann", Home { apartment_id: "1A" })
+  sample.homes.insert("bo", Home { apartment_id: "2A" })
   sample
 }
 
@@ -30,9 +35,25 @@ test "only a manager can name someone else" {
 }
 
 test "only a manager changes the building" {
-  expect broken_by("max", db => db.apartments.remove("1A")) is none
+  expect broken_by("max", db => db.apartments.remove("3A")) is none
   expect broken_by(each("ann", "tess"), db => { db.building.notice_days = 1 })
     == "only a manager changes the building"
-  expect broken_by(each("ann", "tess"), db => db.apartments.remove("1A"))
+  expect broken_by("ann", db => db.homes.put("ann", Home { apartment_id: "2A" }))
     == "only a manager changes the building"
+  expect broken_by(each("ann", "tess"), db => db.apartments.remove("3A"))
+    == "only a manager changes the building"
+}
+
+test "nothing refers to an apartment that isn't there" {
+  expect broken_by("max", db => db.homes.put("ann", Home { apartment_id: "9Z" }))
+    == "a tenant's apartment exists"
+  expect broken_by("max", db => db.apartments.remove("1A"))
+    == "an apartment that's in use isn't removed"
+}
+
+test "only a tenant changes their days" {
+  (diary, rule) = (Diary { days: [march(9)] }, "only a tenant changes their days")
+  expect broken_by("ann", db => db.diaries.put("ann", Private("ann", diary))) is none
+  expect broken_by(each("bo", "max"), db => db.diaries.put("ann", Private("ann", diary))) == rule
+  expect broken_by("ann", db => db.diaries.put("ann", Private("bo", diary))) == rule
 }

@@ -10,6 +10,7 @@ view ApartmentsScreen() at "/apartments" in Shell {
   live columns = [
     data_table.column("door.label", "Apartment"),
     data_table.column("door.floor", "Floor", width: 110),
+    data_table.column("tenants", "Tenants", cell_class: "wrap"),
     data_table.actions_column("Edit"),
   ]
   live table = data_table.table(@listed, it => it.id, @columns)
@@ -30,6 +31,9 @@ view ApartmentsScreen() at "/apartments" in Shell {
     view cell(apartment, field) {
       match field {
         "door.label" => <strong>{apartment.door.label}</strong>
+        "tenants" if apartment.tenants.is_empty() => <span class="muted">
+          "No tenant in the app"
+        </span>
         "actions" => <button
           class="ghost icon"
           aria-label="Edit {apartment.door.label}"

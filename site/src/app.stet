@@ -9,6 +9,7 @@ import ./home_screen
 import ./people_screen
 import ./reset_screens
 import ./settings_screen
+import ./tenant_screen
 import ./sign_in { SignInForm }
 
 const config = site.Config {}

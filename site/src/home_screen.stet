@@ -9,7 +9,8 @@ view Home() at "/" in Shell {
   task redirect {
     match @me.role {
       :manager => router.replace("/apartments")
-      :technician | :tenant => router.replace("/account")
+      :tenant => router.replace("/home")
+      :technician => router.replace("/account")
     }
   }
 

@@ -1,73 +1,68 @@
-// The managers' list of accounts. For anyone else the query is refused, and they get the error
-// page.
+// The manager's list of accounts.
+import avatar { Avatar }
+import icons { Icon }
+import extra/data_table
+import ../../src/apartments
 import ../../src/people { Person }
-import ../../share/roles { Role }
-import ./layout { Field }
+import ./people_forms { Invite, PersonEditor }
 import ./shell { Shell }
 
 view PeopleScreen() at "/people" in Shell {
   live everyone = await Server.people.list()
+  live homes = await Server.apartments.list()
+  live columns = [
+    data_table.column("profile.name", "Name"),
+    data_table.column("email", "Email"),
+    data_table.column("profile.role", "Role", filter: true),
+    data_table.column("apartment", "Apartment"),
+    data_table.column("standing", "Account"),
+    data_table.actions_column("Edit"),
+  ]
+  live table = data_table.table(@everyone, it => it.id, @columns, default_sort: "profile.name")
+  var is_inviting = false
+  var edited_id = ""
 
   <title>"People"</title>
-  <h1>"People"</h1>
-  <ul class="list">
-    for person in @everyone { <PersonRow person={person}/> }
-  </ul>
-  <h2>"Invite someone"</h2>
-  <form
-    class="card"
-    on.submit={
-      await Server.people.invite(form)
-      form.reset()
+  <header>
+    <hgroup>
+      <h1>"People"</h1>
+      <p>"Tenants, technicians and managers"</p>
+    </hgroup>
+    <button class="primary" on.click={@is_inviting = true}>
+      <Icon name={icons.plus}/>"Invite someone"
+    </button>
+  </header>
+  <data_table.DataTable table={@table} label="People">
+    view cell(person, field) {
+      name = person.profile.name
+      match field {
+        "profile.name" => <span class="person">
+          <Avatar name={name} aria-hidden="true"/><strong>{name}</strong>
+        </span>
+        "profile.role" => "{person.profile.role.title}"
+        "standing" => <Standing person={person}/>
+        "actions" => <button
+          class="ghost icon"
+          aria-label="Edit {name}"
+          on.click={@edited_id = person.id}
+        >
+          <Icon name={icons.pencil}/>
+        </button>
+        else => "{@table.cell_text(person, field)}"
+      }
     }
-  >
-    <Field label="Their name" name="name" required autocomplete="off"/>
-    <Field label="Their email" name="email" type="email" required autocomplete="off"/>
-    <label>
-      "Their role"
-      <select name="role">
-        for role in Role.all key role {
-          <option value={role}>{role.name}</option>
-        }
-      </select>
-    </label>
-    <button class="primary">"Invite"</button>
-  </form>
+  </data_table.DataTable>
+
+  if @is_inviting { <Invite homes={@homes} on.close={@is_inviting = false}/> }
+  if @everyone.first_where(it => it.id == @edited_id) is some(edited) {
+    <PersonEditor person={edited} homes={@homes} on.close={@edited_id = ""}/>
+  }
 }
 
-view PersonRow(person: Person) {
-  <li tabindex="-1">
-    <div>
-      "{person.name} ({person.email})"
-      <small>
-        {person.role.name}
-        if person.is_invited { ", invited" }
-      </small>
-    </div>
-    if person.may_change {
-      for role in Role.all.filter(it => it != person.role) key role {
-        <button
-          aria-label="Make {person.email} {role.name}"
-          on.click={await Server.people.set_role(person.id, role)}
-        >
-          "Make {role.name}"
-        </button>
-      }
-      verb = if person.is_disabled { "Enable" } else { "Disable" }
-      <button
-        aria-label="{verb} {person.email}"
-        on.click={await Server.people.set_disabled(person.id, not person.is_disabled)}
-      >
-        {verb}
-      </button>
-      if person.is_invited {
-        <button
-          aria-label="Delete {person.email}"
-          on.click={await Server.people.withdraw(person.id)}
-        >
-          "Delete"
-        </button>
-      }
-    }
-  </li>
+view Standing(person: Person) {
+  match person.standing {
+    :active => <span class="status success">"Active"</span>
+    :invited => <span class="status warning">"Invited"</span>
+    :disabled => <span class="status">"Disabled"</span>
+  }
 }
