@@ -11,6 +11,7 @@ pub view NewApartments(on.close) {
 
   <dialog.Dialog aria-label="Add a floor's apartments" on.close={on.close()}>
     <h2>"Add apartments"</h2>
+    // allow(unchecked-edit): this only adds, and the numbers start out empty.
     <form
       on.submit={
         await Server.apartments.add(form)
