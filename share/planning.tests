@@ -1,0 +1,37 @@
+import ./dates { march }
+
+fn planner(today: Int, marked: [Int] = [], notice_days: building.NoticeDays = 2) -> Planner {
+  Planner { building: Building { notice_days }, today: march(today), marked: marked.map(march) }
+}
+
+test "two days' notice on a Monday allows Thursday, and on a Wednesday the next Monday" {
+  expect planner(1).earliest() == march(4)
+  expect planner(3).earliest() == march(8)
+  expect planner(1, notice_days: 30).earliest() == march(32)
+}
+
+test "marked days are skipped, in any order and however often they're marked" {
+  expect planner(1, marked: [8, 4, 5, 4, 10]).earliest() == march(9)
+}
+
+test "each day that can't be chosen has its reason" {
+  verdicts = [0, 3, 4, 5, 6, 366, 367].map(day => planner(1, marked: [5]).verdict(march(day)))
+  expect verdicts == [:too_soon, :too_soon, :open, :unsuitable, :day_off, :open, :too_far]
+}
+
+test "there's no suggestion if a whole year is marked" {
+  full = Planner { ..planner(1), marked: march(1).through(march(366)) }
+  expect full.earliest() is none
+  expect full.lateness(march(366), none) == :no_day_suits
+  expect full.lateness(march(400), none) is none
+}
+
+test "a visit on the due date is on time, and a flag says what's in the way" {
+  expect planner(1).lateness(march(4), none) is none
+  expect planner(1).lateness(march(3), none) == :notice_too_short
+  expect planner(3).lateness(march(7), none) == :notice_too_short
+  expect planner(1, marked: [4, 5]).lateness(march(7), none) == :no_day_suits
+  expect planner(4).lateness(march(4), march(4)) is none
+  expect planner(1).lateness(march(4), march(5)) == :posted_late
+  expect planner(5).lateness(march(4), each(none, some(march(4)))) == :overdue
+}
