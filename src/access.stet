@@ -4,13 +4,17 @@ import calls
 import time { Date }
 import server/backend { Staff, User }
 import server/private_rows { Private }
-import ./rows { Apartment }
+import ./rows { Apartment, Pipe }
 import ./state { State }
 
 // ## Managers
 
 pub fn apartment(db: State, _: Staff, id: Str) -> Apartment {
   db.apartments.get(id) else fail calls.not_found("That apartment has been removed.")
+}
+
+pub fn pipe(db: State, _: Staff, id: Str) -> Pipe {
+  db.pipes.get(id) else fail calls.not_found("That pipe has been removed.")
 }
 
 // ## Tenants

@@ -67,7 +67,7 @@ fn set_up_users(name: Str) -> Customer {
   Customer {
     people: [tenant],
     staff: [copy manager, copy technician],
-    staff_only: ["/_calls/people/*", "/_calls/apartments/*", "/_calls/office/*"],
+    staff_only: ["/_calls/people/*", "/_calls/apartments/*", "/_calls/office/*", "/_calls/pipes/*"],
     refused: [(signed_out, "/_calls/account/me"), (technician, not_for_technicians)],
     leavers: [(leaver, manager.new_call(Server.people.set_disabled(leaver_id, true)))],
   }

@@ -13,7 +13,7 @@ pub type DoorLabel = rows.DoorLabel
 pub type Floor = rows.Floor
 
 pub data Door { label: DoorLabel, floor: Floor }
-pub data ListedApartment { key id: Text, door: Door, tenants: Text }
+pub data ListedApartment { key id: Text, door: Door, tenants: Text, pipes: Text }
 
 pub ListedApartment is fields.Fields
 
@@ -26,6 +26,7 @@ export query list(_: Staff, db: State) -> List<ListedApartment> {
     id: row.key(),
     door: Door(row.value()),
     tenants: homes.names_in(db, row.key()).join(", "),
+    pipes: pipes_through(db, row.key()).join(", "),
   })
 
   listed.sort_by(it => (it.door.floor, text_order.sort_key(it.door.label)))
@@ -53,7 +54,27 @@ export mutation remove(staff: Staff, edit db: State, id: Text, seen: Seen<Door>)
     fail calls.invalid("Someone lives here. Move them out on the People screen first.")
   }
 
+  if pipes_through(db, id).first() is some(pipe) {
+    fail calls.invalid("This apartment is on {pipe}. Take it off that pipe first.")
+  }
+
   db.apartments.remove(id)
+}
+
+fn pipes_through(db: State, id: Str) -> List<Text> {
+  db.pipes.all_with_key(it => it.apartment, id).map(row => row.value().name)
+}
+
+// Puts apartments in the order that a pipe passes them, from the top floor down.
+pub fn top_down(db: State, ids: [Text]) -> List<Text> {
+  ids.sorted_by(id => {
+    door = door_of(db, id)
+    (-door.floor, text_order.sort_key(door.label))
+  })
+}
+
+pub fn door_of(db: State, id: Str) -> Door {
+  Door(db.apartments.get(id) else panic("an apartment that's in use isn't removed"))
 }
 
 fn save(edit db: State, id: Str, apartment: Apartment) {

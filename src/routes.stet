@@ -7,6 +7,7 @@ import ./apartments
 import ./days
 import ./office
 import ./people
+import ./pipes
 import ./reset
 import ./state { database }
 
@@ -24,6 +25,7 @@ pub fn add(edit router: backend.Router) {
   days.add_routes(edit router)
   office.add_routes(edit router)
   people.add_routes(edit router)
+  pipes.add_routes(edit router)
   reset.add_routes(edit router)
   backend.add_sign_out(edit router, database)
   router.background(() => account_mail.send_codes(database))

@@ -2,6 +2,7 @@
 import time { Date }
 import unicode
 import server/store
+import ../share/building { Name, Remark }
 
 pub type UserName = Text
   where not it.is_blank() and it.char_count() <= 100, "Enter a name of up to 100 characters."
@@ -34,3 +35,19 @@ pub HomeIndexes is store.Indexes<Text, Home> {
 
 // The days that don't suit one tenant, in order. They may show when a home is empty.
 pub data Diary { days: List<Date> }
+
+// ## Pipes
+
+pub type ApartmentIds = List<Text> where 1 <= it.size <= 250, "Choose from 1 to 250 apartments."
+
+// `place` says where the pipe runs inside an apartment, so that tenants can clear the way.
+pub data Pipe { name: Name, place: Remark, apartments: ApartmentIds, due: Date }
+
+pub data PipeIndexes { name: store.Index<Text>, apartment: store.Index<Text> }
+
+pub PipeIndexes is store.Indexes<Text, Pipe> {
+  fn add_keys(edit self, _id: Text, pipe: Pipe) {
+    @name.add_unique(unicode.name_key(pipe.name))
+    for id in pipe.apartments { @apartment.add(id) }
+  }
+}

@@ -2,6 +2,8 @@
 // one were weakened or removed.
 import ../share/dates { march }
 
+const kitchen = Pipe { name: "Kitchen", place: "", apartments: ["1A", "2A"], due: march(20) }
+
 fn sample() -> State {
   var sample = State {}
   sample.apartments.insert("1A", Apartment { label: "1A", floor: 1 })
@@ -9,6 +11,7 @@ fn sample() -> State {
   sample.apartments.insert("3A", Apartment { label: "3A", floor: 3 })
   sample.homes.insert("ann", Home { apartment_id: "1A" })
   sample.homes.insert("bo", Home { apartment_id: "2A" })
+  sample.pipes.insert("kitchen", kitchen)
   sample
 }
 
@@ -40,6 +43,8 @@ test "only a manager changes the building" {
     == "only a manager changes the building"
   expect broken_by("ann", db => db.homes.put("ann", Home { apartment_id: "2A" }))
     == "only a manager changes the building"
+  expect broken_by(each("ann", "tess"), db => db.pipes.remove("kitchen"))
+    == "only a manager changes the building"
   expect broken_by(each("ann", "tess"), db => db.apartments.remove("3A"))
     == "only a manager changes the building"
 }
@@ -47,8 +52,19 @@ test "only a manager changes the building" {
 test "nothing refers to an apartment that isn't there" {
   expect broken_by("max", db => db.homes.put("ann", Home { apartment_id: "9Z" }))
     == "a tenant's apartment exists"
-  expect broken_by("max", db => db.apartments.remove("1A"))
-    == "an apartment that's in use isn't removed"
+  expect broken_by("max", db => db.pipes.put("kitchen", Pipe { ..kitchen, apartments: ["9Z"] }))
+    == "a pipe's apartments exist"
+
+  is_in_use = "an apartment that's in use isn't removed"
+  expect broken_by("max", db => {
+    db.homes.remove("ann")
+    db.apartments.remove("1A")
+  }) == is_in_use
+
+  expect broken_by("max", db => {
+    db.pipes.remove("kitchen")
+    db.apartments.remove("1A")
+  }) == is_in_use
 }
 
 test "only a tenant changes their days" {

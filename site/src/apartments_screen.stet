@@ -11,6 +11,7 @@ view ApartmentsScreen() at "/apartments" in Shell {
     data_table.column("door.label", "Apartment"),
     data_table.column("door.floor", "Floor", width: 110),
     data_table.column("tenants", "Tenants", cell_class: "wrap"),
+    data_table.column("pipes", "Pipes", cell_class: "wrap"),
     data_table.actions_column("Edit"),
   ]
   live table = data_table.table(@listed, it => it.id, @columns)

@@ -10,6 +10,7 @@ import ./people_screen
 import ./reset_screens
 import ./settings_screen
 import ./tenant_screen
+import ./pipe_editor
 import ./sign_in { SignInForm }
 
 const config = site.Config {}

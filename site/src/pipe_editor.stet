@@ -1,0 +1,110 @@
+// The screens that add a pipe and edit one.
+import calls
+import editing { Draft }
+import router
+import widgets/dialog
+import ../../src/apartments { ListedApartment }
+import ../../src/pipes { Details }
+import ./layout { Field }
+import ./shell { Shell }
+
+view NewPipe() at "/checks/new" in Shell {
+  live homes = await Server.apartments.list()
+  var draft = Draft<Details>.blank()
+
+  <title>"Add a pipe"</title>
+  <h1>"Add a pipe"</h1>
+  <form
+    class="card form-card"
+    edits={edit @draft}
+    key={1}
+    on.submit={
+      id = await Server.pipes.add(form)
+      router.replace("/checks/{id}")
+    }
+  >
+    <PipeFields pipe={edit @draft} homes={@homes}/>
+    <footer>
+      <button type="button" on.click={router.push("/checks")}>"Cancel"</button>
+      <button class="primary">"Add the pipe"</button>
+    </footer>
+  </form>
+}
+
+view PipeEditor(id: Text) at "/checks/{id}/edit" in Shell {
+  live saved = await Server.pipes.details(id)
+  live homes = await Server.apartments.list()
+  live decision = calls.deciding_on(@saved)
+  var draft = Draft.of(@saved)
+
+  fn remove() {
+    if await dialog.confirm("Remove {@saved.name}?", accept: "Remove", is_destructive: true) {
+      await Server.pipes.remove(id, @decision.seen)
+      router.replace("/checks")
+    }
+  }
+
+  <title>"Edit {@saved.name}"</title>
+  <h1>"Edit {@saved.name}"</h1>
+  <form
+    class="card form-card"
+    edits={edit @draft}
+    key={id}
+    on.submit={
+      await Server.pipes.update(id, form)
+      router.return_to("/checks/{id}")
+    }
+  >
+    <PipeFields pipe={edit @draft} homes={@homes}/>
+    <footer>
+      <button type="button" class="ghost danger start" on.click={await remove()}>
+        "Remove the pipe"
+      </button>
+      <button type="button" on.click={router.return_to("/checks/{id}")}>"Cancel"</button>
+      <button class="primary">"Save"</button>
+    </footer>
+  </form>
+}
+
+view PipeFields(edit pipe: Draft<Details>, homes: List<ListedApartment>) {
+  <div class="pair">
+    <Field label="Name" placeholder="Kitchen A" value={edit @pipe.name} required/>
+    <Field label="Check due by" type="date" value={edit @pipe.due} required/>
+  </div>
+  <Field
+    label="Where it runs"
+    placeholder="Behind the kitchen sink"
+    hint="Tenants see this on their notice, so that they can clear the way."
+    value={edit @pipe.place}
+  />
+
+  // The boxes are laid out as the building is, so a pipe's apartments are one above another.
+  <fieldset>
+    <legend>"Apartments along it"</legend>
+    if homes.is_empty() {
+      <p class="empty"><a href="/apartments">"Add the apartments first."</a></p>
+    }
+    <div class="floors">
+      for floor in floors_from_top(homes) {
+        <div class="floor">
+          <small>"Floor {floor}"</small>
+          for home in homes if home.door.floor == floor {
+            <label>
+              <input type="checkbox" value={home.id} checked={edit @pipe.apartments}/>
+              {home.door.label}
+            </label>
+          }
+        </div>
+      }
+    </div>
+  </fieldset>
+}
+
+fn floors_from_top(homes: [ListedApartment]) -> List<Int> {
+  var floors = List<Int>()
+  for home in homes {
+    if not floors.has(home.door.floor) { floors.push(home.door.floor) }
+  }
+
+  floors.sorted().reversed()
+}

@@ -1,0 +1,55 @@
+// The pipes, which a manager lists with their apartments and the day that each check is due.
+import calls { Edit, Seen }
+import time { Date }
+import unicode
+import server/backend { Staff, Tx }
+import ../share/building { Name, Remark }
+import ./access
+import ./rows { Pipe }
+import ./state { State }
+
+pub type ApartmentIds = rows.ApartmentIds
+
+pub data Details { name: Name, place: Remark = "", apartments: ApartmentIds, due: Date }
+
+pub fn Details.new(pipe: Pipe) -> Details {
+  Details { name: pipe.name, place: pipe.place, apartments: pipe.apartments, due: pipe.due }
+}
+
+export query details(staff: Staff, db: State, id: Text) -> Details {
+  Details(access.pipe(db, staff, id))
+}
+
+export mutation add(staff: Staff, edit db: State, edit tx: Tx, details: Details) -> Text {
+  id = tx.new_id()
+  check(db, staff, id, details)
+  Details { name, place, apartments, due } = details
+  db.pipes.insert(id, Pipe { name, place, apartments, due })
+  id
+}
+
+export mutation update(staff: Staff, edit db: State, id: Text, change: Edit<Details>) -> Details {
+  saved = access.pipe(db, staff, id)
+  edited = change.over(Details(saved))
+  check(db, staff, id, edited)
+  Details { name, place, apartments, due } = edited
+  db.pipes.put(id, Pipe { name, place, apartments, due })
+  edited
+}
+
+export mutation remove(staff: Staff, edit db: State, id: Text, seen: Seen<Details>) {
+  seen.check_unchanged(Details(access.pipe(db, staff, id)))
+  db.pipes.remove(id)
+}
+
+fn check(db: State, staff: Staff, id: Str, details: Details) {
+  for apartment_id in details.apartments { _ = access.apartment(db, staff, apartment_id) }
+  if Set.of(details.apartments).size < details.apartments.size {
+    fail calls.invalid("An apartment is listed twice.")
+  }
+
+  namesake = db.pipes.find(it => it.name, unicode.name_key(details.name))
+  if namesake is some((other_id, other)) and other_id != id {
+    fail calls.invalid("There's already a pipe called {other.name}.")
+  }
+}
