@@ -33,3 +33,8 @@ Checks:
 - Two apartments can't have the same number. One that has a tenant or is on a pipe can't be removed.
 - An apartment can have several tenants, and a day has to suit them all. Disabling a tenant, or giving them another role, moves them out.
 - Days can be marked, and visits posted, up to 365 days ahead. A tenant's past days are forgotten when they next mark one.
+- Visits are only posted for working days, which start as Monday to Friday. Any number may share a day.
+- A change to the settings or to a pipe's name doesn't affect a visit that's already posted.
+- While a visit is posted, its pipe can't be removed or have its apartments changed.
+- A tenant who moves in gets a notice of each visit that's posted. If it's too late for full notice, the move is refused until that visit is moved or over. One who moves out loses those notices.
+- A visit whose day has passed has to be recorded or canceled before another is posted.

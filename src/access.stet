@@ -4,7 +4,7 @@ import calls
 import time { Date }
 import server/backend { Staff, User }
 import server/private_rows { Private }
-import ./rows { Apartment, Pipe }
+import ./rows { Apartment, Pipe, Visit }
 import ./state { State }
 
 // ## Managers
@@ -15,6 +15,22 @@ pub fn apartment(db: State, _: Staff, id: Str) -> Apartment {
 
 pub fn pipe(db: State, _: Staff, id: Str) -> Pipe {
   db.pipes.get(id) else fail calls.not_found("That pipe has been removed.")
+}
+
+pub fn visit_to_cancel(db: State, _: Staff, id: Str) -> Visit {
+  db.visits.get(id) else fail calls.not_found("There's no such visit.")
+}
+
+// The days that don't suit an apartment, without saying which of its tenants marked them.
+pub fn marked_days(db: State, _: Staff, apartment_id: Text) -> List<Date> {
+  claim every day: Date { result.has(day) == db.is_marked([apartment_id], day) }
+
+  db.homes.all_with_key(it => it.apartment, apartment_id).keys().flat_map(id => days_of(db, id))
+}
+
+fn days_of(db: State, tenant_id: Str) -> List<Date> {
+  stored = db.diaries.get(tenant_id) else return []
+  stored.read(private_rows.read_as(stored.owner))?.days else []
 }
 
 // ## Tenants

@@ -4,6 +4,8 @@ import server/two_worlds
 import ../share/dates { march }
 import ./account { joined, signed_in }
 import ./main { play }
+import ./pipes { add_pipe }
+import ./posting { post_for }
 import ./people { invited, Profile }
 import ./apartments
 import ./days
@@ -58,16 +60,20 @@ const not_for_technicians = """
 // This is called for each of two tenants, on one server.
 fn set_up_users(name: Str) -> Customer {
   (signed_out, manager) = (joined("old-{name}"), signed_in("manager"))
-  manager.send(Server.apartments.add(1, [name]))
+  manager.send(Server.apartments.add(1, [name, "{name} 2"]))
   (tenant, _) = invited(name, home: name)
   tenant.send(Server.days.mark(march(9), march(9), true))
+  post_for(manager, add_pipe(manager, "{name}'s pipe", [name, "{name} 2"], due: 20), day: 4)
   expect signed_out.post("/_calls/sign_out", "").status() == 204
   ((technician, _), (leaver, leaver_id)) =
     (invited("tech-{name}", :technician), invited("left-{name}", :manager))
   Customer {
     people: [tenant],
     staff: [copy manager, copy technician],
-    staff_only: ["/_calls/people/*", "/_calls/apartments/*", "/_calls/office/*", "/_calls/pipes/*"],
+    staff_only: [
+      "/_calls/people/*", "/_calls/apartments/*", "/_calls/office/*", "/_calls/pipes/*",
+      "/_calls/posting/*",
+    ],
     refused: [(signed_out, "/_calls/account/me"), (technician, not_for_technicians)],
     leavers: [(leaver, manager.new_call(Server.people.set_disabled(leaver_id, true)))],
   }

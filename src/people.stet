@@ -85,7 +85,7 @@ Invitation is backend.Change {
   fn save(self, staff: Staff, edit db: State, edit tx: Tx) {
     member = password_reset.invite(edit tx, @email, members.as_staff(staff), database)
     members.set_role(edit tx, member.id, @profile.role.rank, members.as_staff(staff), database)
-    _ = save_profile(edit db, staff, member.id, @profile)
+    _ = save_profile(edit db, edit tx, staff, member.id, @profile)
   }
 }
 
@@ -110,21 +110,21 @@ export mutation update(
     fail calls.invalid("They couldn't read their notices. Enable their account first.")
   }
 
-  save_profile(edit db, staff, id, profile)
+  save_profile(edit db, edit tx, staff, id, profile)
 }
 
 // Returns the profile as it was saved.
-fn save_profile(edit db: State, staff: Staff, id: Str, profile: Profile) -> Profile {
+fn save_profile(edit db: State, edit tx: Tx, staff: Staff, id: Str, profile: Profile) -> Profile {
   apartment_id = if profile.role is :tenant { copy profile.apartment_id } else { none }
   db.names.put(id, profile.name)
-  homes.move(edit db, staff, id, apartment_id)
+  homes.move(edit db, edit tx, staff, id, apartment_id)
   Profile { ..profile, apartment_id }
 }
 
 // Removes someone who hasn't accepted, which ends their link and frees their address.
 export mutation withdraw(staff: Staff, edit db: State, edit tx: Tx, id: Text) {
   members.withdraw_invitation(edit tx, id, members.as_staff(staff), database)
-  homes.move(edit db, staff, id, none)
+  homes.move(edit db, edit tx, staff, id, none)
   db.names.remove(id)
 }
 
@@ -138,7 +138,7 @@ export mutation set_disabled(
 ) {
   if is_disabled {
     members.disable(edit tx, id, members.as_staff(staff), database)
-    homes.move(edit db, staff, id, none)
+    homes.move(edit db, edit tx, staff, id, none)
   } else {
     members.enable(edit tx, id, members.as_staff(staff), database)
   }

@@ -4,6 +4,7 @@ import time { Date }
 import unicode
 import server/backend { Staff, Tx }
 import ../share/building { Name, Remark }
+import ../share/dates
 import ./access
 import ./rows { Pipe }
 import ./state { State }
@@ -32,14 +33,30 @@ export mutation update(staff: Staff, edit db: State, id: Text, change: Edit<Deta
   saved = access.pipe(db, staff, id)
   edited = change.over(Details(saved))
   check(db, staff, id, edited)
-  Details { name, place, apartments, due } = edited
-  db.pipes.put(id, Pipe { name, place, apartments, due })
-  edited
+  Details { name, place, due, .. } = edited
+
+  // Clearing a box and ticking it again only changes the list's order.
+  is_same_list = edited.apartments.sorted() == saved.apartments.sorted()
+  if not is_same_list { check_nothing_posted(db, id, "change its apartments") }
+  apartments = if is_same_list { copy saved.apartments } else { copy edited.apartments }
+
+  pipe = Pipe { name, place, apartments, due }
+  db.pipes.put(id, pipe)
+  Details(pipe)
 }
 
 export mutation remove(staff: Staff, edit db: State, id: Text, seen: Seen<Details>) {
   seen.check_unchanged(Details(access.pipe(db, staff, id)))
+  check_nothing_posted(db, id, "remove it")
   db.pipes.remove(id)
+}
+
+fn check_nothing_posted(db: State, id: Str, wish: Str) {
+  if db.posted_visit(id) is some((_, visit)) {
+    fail calls.invalid(
+      "This pipe has a visit posted for {dates.long(visit.terms.day)}. Cancel that before you {wish}."
+    )
+  }
 }
 
 fn check(db: State, staff: Staff, id: Str, details: Details) {

@@ -8,6 +8,7 @@ import ./days
 import ./office
 import ./people
 import ./pipes
+import ./posting
 import ./reset
 import ./state { database }
 
@@ -26,6 +27,7 @@ pub fn add(edit router: backend.Router) {
   office.add_routes(edit router)
   people.add_routes(edit router)
   pipes.add_routes(edit router)
+  posting.add_routes(edit router)
   reset.add_routes(edit router)
   backend.add_sign_out(edit router, database)
   router.background(() => account_mail.send_codes(database))

@@ -2,7 +2,7 @@
 import time { Date }
 import unicode
 import server/store
-import ../share/building { Name, Remark }
+import ../share/building { Hours, Name, Remark }
 
 pub type UserName = Text
   where not it.is_blank() and it.char_count() <= 100, "Enter a name of up to 100 characters."
@@ -51,3 +51,34 @@ pub PipeIndexes is store.Indexes<Text, Pipe> {
     for id in pipe.apartments { @apartment.add(id) }
   }
 }
+
+// ## Visits
+
+// What a visit's notices say. It has its own copy of the pipe's details, which may change later.
+pub data Terms {
+  pipe_id: Text,
+  pipe_name: Text,
+  place: Text,
+  apartments: List<Text>,
+  day: Date,
+  hours: Hours,
+  message: Text,
+  posted_on: Date,
+}
+
+pub type Status = posted | canceled
+
+pub data Visit { terms: Terms, status: Status = :posted }
+
+// Both are by the pipe's id. Since `posted` is unique, a pipe can't have two visits posted.
+pub data VisitIndexes { pipe: store.Index<Text>, posted: store.Index<Text> }
+
+pub VisitIndexes is store.Indexes<Text, Visit> {
+  fn add_keys(edit self, _id: Text, visit: Visit) {
+    @pipe.add(visit.terms.pipe_id)
+    if visit.status is :posted { @posted.add_unique(visit.terms.pipe_id) }
+  }
+}
+
+// One tenant's notice of one visit. `apartment` is its number when the notice was given.
+pub data Notice { apartment: Text }

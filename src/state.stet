@@ -1,12 +1,20 @@
 // What the server saves. Rows are held in memory, and each change is synced to a log on disk before
 // the reply is sent.
+part rules
+
+import time { Date }
 import server/members
 import server/private_rows { Private }
 import server/saved_state
 import server/store
 import ../share/building { Building }
+import ../share/planning
 import ../share/roles { Role }
-import ./rows { Apartment, ApartmentIndexes, Diary, Home, HomeIndexes, Pipe, PipeIndexes, UserName }
+import ./calendar
+import ./rows {
+  Apartment, ApartmentIndexes, Diary, Home, HomeIndexes, Notice, Pipe, PipeIndexes, Terms, UserName,
+  Visit, VisitIndexes,
+}
 
 pub type State {
   pub building: Building = Building {},
@@ -15,9 +23,18 @@ pub type State {
   pub homes: store.Table<Text, Home, store.InMemory, HomeIndexes> = store.Table(),  // by tenant id
   pub diaries: store.Table<Text, Private<Diary>> = store.Table(),                   // by tenant id
   pub pipes: store.Table<Text, Pipe, store.InMemory, PipeIndexes> = store.Table(),
+  pub visits: store.Table<Text, Visit, store.InMemory, VisitIndexes> = store.Table(),
+
+  // By the tenant's id and the visit's.
+  pub notices: store.Table<(Text, Text), Private<Notice>> = store.Table(),
 }
 
 pub State is store.Tables
+
+// The id and the row of the pipe's visit that's neither canceled nor recorded.
+pub fn State.posted_visit(self, pipe_id: Str) -> (Text, Visit)? {
+  @visits.find(it => it.posted, pipe_id)
+}
 
 pub const database = saved_state.Database<State>.new()
 
@@ -38,7 +55,7 @@ pub State is saved_state.Stored {
   // This runs after every change, and nothing is saved if a rule is broken. A rule that's followed
   // by `proved require` is also proved for every mutation. state.tests breaks each on purpose.
   fn rules(before: State, after: State, edit tx: saved_state.Tx) {
-    State { building, names, apartments, homes, diaries, pipes } = after
+    State { building, names, apartments, homes, diaries, pipes, visits, notices } = after
     is_manager = tx.role >= Role.manager.rank
 
     only_own_name = names.all_changes(before.names, (id, _, _) => id == tx.user_id)
@@ -58,11 +75,51 @@ pub State is saved_state.Stored {
 
     kept_days = tx.keeps_rule("only a tenant changes their days", only_own_days)
     proved require kept_days
+
+    is_in_order = visits.all_changes(before.visits, (_, was, now) => match (was, now) {
+      (none, some(visit)) => is_manager and visit.status is :posted
+      (some(earlier), some(visit)) =>
+        earlier.status is :posted and visit.terms == earlier.terms and is_manager
+      (_, none) => false
+    })
+
+    kept_order = tx.keeps_rule("a visit is posted, and then only canceled", is_in_order)
+    proved require kept_order
+
+    has_notice = visits.all_new_values(
+      before.visits,
+      it => it.terms.day,
+      day => before.has_full_notice(day, tx.now),
+    )
+    kept_notice = tx.keeps_rule("no visit is posted without full notice", has_notice)
+    proved require kept_notice
+
+    is_suitable =
+      visits.all_new_values(before.visits, it => it.terms, terms => before.suits_everyone(terms))
+    kept_suitable =
+      tx.keeps_rule("no visit is posted for a day that a tenant has marked", is_suitable)
+    proved require kept_suitable
+
+    all_are_told = visits.all_changes(before.visits, (id, was, now) => {
+      was is not none or (now is some(visit) and after.has_told_everyone(id, visit.terms))
+    })
+      and homes.all_changes(before.homes, (id, _, now) => {
+        home = now else return true
+        after.has_told_newcomer(id, home, tx.now)
+      })
+
+    tx.guard_rule("every tenant on the pipe gets full notice", all_are_told)
+
+    only_own_notices = notices.all_changes(before.notices, ((id, _), _, now) => {
+      is_manager and (now is none or now?.owner == id)
+    })
+
+    tx.guard_rule("only a manager gives a notice", only_own_notices)
   }
 
   // These are true of all the rows, so a release also tests them on those that it starts with.
   fn invariants(before: State, after: State, edit checks: saved_state.Checks) {
-    State { apartments, homes, pipes, .. } = after
+    State { apartments, homes, pipes, visits, .. } = after
 
     homes_exist =
       homes.all_new_values(before.homes, it => it.apartment_id, id => apartments.has(id))
@@ -82,5 +139,16 @@ pub State is saved_state.Stored {
     })
 
     checks.guard_rule("an apartment that's in use isn't removed", only_unused_go)
+
+    covers_pipe = visits.all_changes(before.visits, (_, _, now) => {
+      now?.status != :posted
+        or pipes.get(now?.terms.pipe_id else "")?.apartments == now?.terms.apartments
+    })
+      and pipes.all_changes(before.pipes, (id, _, pipe) => {
+        (_, visit) = after.posted_visit(id) else return true
+        pipe?.apartments == visit.terms.apartments
+      })
+
+    checks.guard_rule("a posted visit is for all of its pipe's apartments", covers_pipe)
   }
 }

@@ -12,20 +12,52 @@ fn sample() -> State {
   sample.homes.insert("ann", Home { apartment_id: "1A" })
   sample.homes.insert("bo", Home { apartment_id: "2A" })
   sample.pipes.insert("kitchen", kitchen)
+  sample.diaries.insert("bo", Private("bo", Diary { days: [march(9)] }))
   sample
 }
 
-// Returns the name of the rule that this edit breaks, if any. Max is a manager, Tess is a
-// technician, and anyone else is a tenant.
-fn broken_by(user_id: Str, make_edit: fn(edit State)) -> Text? {
+// Posts a visit to the kitchen pipe, without any of the mutation's checks.
+fn force_post(
+  edit db: State,
+  day: Int,
+  told: [Str] = ["ann", "bo"],
+  apartments: List<Text> = ["1A", "2A"],
+) {
+  terms = Terms {
+    pipe_id: "kitchen",
+    pipe_name: "Kitchen",
+    place: "",
+    apartments,
+    day: march(day),
+    hours: db.building.hours,
+    message: "",
+    posted_on: march(1),
+  }
+
+  db.visits.put("visit", Visit { terms })
+  for id in told {
+    db.notices.put((id, "visit"), Private(id, Notice { apartment: "" }))
+  }
+}
+
+fn with_visit(day: Int, status: rows.Status = :posted) -> State {
+  var db = sample()
+  force_post(edit db, day)
+  _ = db.visits.update("visit", visit => { visit.status = status })
+  db
+}
+
+// Returns the name of the rule that this edit breaks on Monday, March 1, if any. Max is a manager,
+// Tess is a technician, and anyone else is a tenant.
+fn broken_by(user_id: Str, make_edit: fn(edit State), before: State = sample()) -> Text? {
   role: Role = match user_id {
     "max" => :manager
     "tess" => :technician
     else => :tenant
   }
 
-  before = sample()
-  var after = copy before, tx = saved_state.fake_tx(user_id, Moment.epoch(), role.rank)
+  var after = copy before
+  var tx = saved_state.fake_tx(user_id, march(1).start_of_day() + 9h, role.rank)
   make_edit(edit after)
   saved_state.run_rules(before, after, edit tx)
   tx.broken_rule.map(rule => "{rule.text()}")
@@ -72,4 +104,42 @@ test "only a tenant changes their days" {
   expect broken_by("ann", db => db.diaries.put("ann", Private("ann", diary))) is none
   expect broken_by(each("bo", "max"), db => db.diaries.put("ann", Private("ann", diary))) == rule
   expect broken_by("ann", db => db.diaries.put("ann", Private("bo", diary))) == rule
+}
+
+test "a visit is posted by a manager, with full notice, for a day that nobody has marked" {
+  expect broken_by("max", db => force_post(edit db, 4)) is none
+  expect broken_by(each("ann", "tess"), db => force_post(edit db, 4)) is not none
+  expect broken_by("max", db => force_post(edit db, each(-5, 1, 3)))
+    == "no visit is posted without full notice"
+  expect broken_by("max", db => force_post(edit db, 9))
+    == "no visit is posted for a day that a tenant has marked"
+}
+
+test "every tenant on the pipe gets full notice" {
+  rule = "every tenant on the pipe gets full notice"
+  expect broken_by("max", db => force_post(edit db, 4, told: ["ann"])) == rule
+  expect broken_by(
+    "max",
+    db => db.homes.put("cy", Home { apartment_id: "1A" }),
+    before: with_visit(4),
+  ) == rule
+  expect broken_by(
+    "max",
+    db => db.homes.put("ann", Home { apartment_id: "2A" }),
+    before: with_visit(3),
+  ) == rule
+}
+
+test "a posted visit is for all of its pipe's apartments" {
+  rule = "a posted visit is for all of its pipe's apartments"
+  expect broken_by("max", db => force_post(edit db, 4, apartments: ["1A"])) == rule
+  longer = Pipe { ..kitchen, apartments: ["1A", "2A", "3A"] }
+  expect broken_by("max", db => db.pipes.put("kitchen", longer), before: with_visit(4)) == rule
+}
+
+test "a visit is never edited, removed or brought back" {
+  rule = "a visit is posted, and then only canceled"
+  expect broken_by("max", db => force_post(edit db, 5), before: with_visit(4)) == rule
+  expect broken_by("max", db => db.visits.remove("visit"), before: with_visit(4)) == rule
+  expect broken_by("max", db => force_post(edit db, 4), before: with_visit(4, :canceled)) == rule
 }

@@ -1,0 +1,120 @@
+// Posting a visit's date, moving it and canceling it.
+import calls { Seen }
+import time { Date }
+import server/backend { Staff, Tx }
+import ../share/building { Hours, Remark }
+import ../share/dates
+import ../share/planning { Planner }
+import ./access
+import ./apartments
+import ./calendar
+import ./homes
+import ./notices
+import ./pipes { Details }
+import ./rows { Pipe, Terms, Visit }
+import ./state { State }
+
+// A pipe as a manager saw it when they chose a date. Tenants' days are left out, since a new mark
+// only matters if it's on that date, which is tested afresh.
+pub data Plan { pipe_id: Text, details: Details, posted_id: Text? }
+
+pub fn Plan.new(db: State, pipe_id: Str, pipe: Pipe) -> Plan {
+  Plan { pipe_id, details: Details(pipe), posted_id: db.posted_visit(pipe_id)?.0 }
+}
+
+export query plan(staff: Staff, db: State, pipe_id: Text) -> Plan {
+  Plan(db, pipe_id, access.pipe(db, staff, pipe_id))
+}
+
+// Posts a visit, in place of any that the pipe already has.
+export mutation post(
+  staff: Staff,
+  edit db: State,
+  edit tx: Tx,
+  seen: Seen<Plan>,
+  day: Date,
+  hours: Hours,
+  message: Remark,
+) {
+  pipe_id = seen.value.pipe_id
+  pipe = access.pipe(db, staff, pipe_id)
+  seen.check_unchanged(Plan(db, pipe_id, pipe))
+  today = calendar.today(db.building, tx.now)
+  check_day(db, staff, pipe, today, day)
+
+  if db.posted_visit(pipe_id) is some((earlier_id, earlier)) {
+    if earlier.terms.day < today {
+      fail calls.invalid(
+        "The last visit hasn't been recorded. If it didn't take place, cancel it first."
+      )
+    }
+
+    db.visits.put(earlier_id, Visit { ..earlier, status: :canceled })
+  }
+
+  terms = Terms {
+    pipe_id,
+    pipe_name: pipe.name,
+    place: pipe.place,
+    apartments: pipe.apartments,
+    day,
+    hours,
+    message,
+    posted_on: today,
+  }
+
+  visit_id = tx.new_id()
+  db.visits.insert(visit_id, Visit { terms })
+  for apartment_id in pipe.apartments {
+    label = apartments.door_of(db, apartment_id).label
+    for tenant_id in homes.tenants_of(db, apartment_id) {
+      notices.give(edit db, tenant_id, visit_id, label)
+    }
+  }
+}
+
+export mutation cancel(staff: Staff, edit db: State, visit_id: Text) {
+  visit = access.visit_to_cancel(db, staff, visit_id)
+  match visit.status {
+    :posted => db.visits.put(visit_id, Visit { ..visit, status: :canceled })
+    :canceled => fail calls.invalid("That visit has already been canceled or moved.")
+  }
+}
+
+pub fn planner_for(db: State, staff: Staff, pipe: Pipe, today: Date) -> Planner {
+  claim result.building == db.building and result.today == today
+  claim every day: Date { result.marked.has(day) == db.is_marked(pipe.apartments, day) }
+
+  marked = pipe.apartments.flat_map(id => access.marked_days(db, staff, id))
+  Planner { building: db.building, today, marked }
+}
+
+// The numbers of the apartments that a day doesn't suit.
+pub fn objectors(db: State, staff: Staff, pipe: Pipe, day: Date) -> List<Text> {
+  ids = pipe.apartments.filter(id => access.marked_days(db, staff, id).has(day))
+  apartments.top_down(db, ids).map(id => apartments.door_of(db, id).label)
+}
+
+fn check_day(db: State, staff: Staff, pipe: Pipe, today: Date, day: Date) {
+  // The store's rules would all hold if every day were refused, so this says when one is accepted.
+  claim succeeds
+    == (db.building.notice_days < time.days_between(today, day) <= 365
+      and db.building.workdays.has(day.weekday())
+      and not db.is_marked(pipe.apartments, day))
+
+  planner = planner_for(db, staff, pipe, today)
+  reason = match planner.verdict(day) {
+    :open => return
+    :too_soon => "is too soon for full notice"
+    :too_far => "is over a year away"
+    :day_off => "isn't a working day"
+    :unsuitable => "doesn't suit {objectors(db, staff, pipe, day).join(", ")}"
+  }
+
+  advice = match planner.earliest() {
+    some(earliest) => " The earliest date is {dates.long(earliest)}."
+    none => ""
+  }
+
+  fail calls.invalid("Nothing was posted: {dates.long(day)} {reason}.{advice}")
+}

@@ -1,0 +1,156 @@
+import calls { ExportCall }
+import tasks
+import server/scenarios { TestClient, kill, start, wait }
+import ../share/building { Building }
+import ../share/dates { march }
+import ./account { signed_in }
+import ./days
+import ./main { play }
+import ./office { set_building }
+import ./people { invited, move_to }
+import ./pipes { add_pipe, set_apartments }
+
+with scenarios
+
+// Ann lives in 1A and Bo in 2A, and 3A is empty. The kitchen pipe passes through all three, and is
+// due on Friday, March 12. Cy lives in 1B, on no pipe.
+pub data House {
+  manager: TestClient,
+  ann: TestClient,
+  bo: TestClient,
+  cy: TestClient,
+  kitchen: Text,
+}
+
+pub fn house() -> House {
+  manager = signed_in("manager")
+  for floor in 1..=3 {
+    manager.send(Server.apartments.add(floor, ["{floor}A", "{floor}B"]))
+  }
+
+  House {
+    ann: invited("ann", home: "1A").0,
+    bo: invited("bo", home: "2A").0,
+    cy: invited("cy", home: "1B").0,
+    kitchen: add_pipe(manager, "Kitchen", ["1A", "2A", "3A"], due: 12),
+    manager,
+  }
+}
+
+pub fn mark(tenant: TestClient, first: Int, last: Int? = none) {
+  tenant.send(Server.days.mark(march(first), march(last else first), true))
+}
+
+pub fn posting(manager: TestClient, pipe_id: Str, day: Int) -> ExportCall<()> {
+  seen = Seen.of(manager.send(Server.posting.plan(pipe_id)))
+  Server.posting.post(seen, march(day), Building {}.hours, "")
+}
+
+pub fn post_for(manager: TestClient, pipe_id: Str, day: Int) {
+  manager.send(posting(manager, pipe_id, day))
+}
+
+pub fn posted_id(manager: TestClient, pipe_id: Str) -> Text {
+  copy manager.send(Server.posting.plan(pipe_id)).posted_id else ""
+}
+
+test "a date that can't be posted is refused, with the reason and the earliest that can" {
+  play(() => {
+    House { manager, ann, bo, cy, kitchen } = house()
+    mark(ann, 4)
+    mark(bo, 4)
+    mark(cy, 5)
+    refusals: List<(Int, Text)> = [
+      (-2, "Friday, February 26 is too soon for full notice"),
+      (3, "Wednesday, March 3 is too soon for full notice"),
+      (4, "Thursday, March 4 doesn't suit 2A, 1A"),
+      (6, "Saturday, March 6 isn't a working day"),
+      (367, "Wednesday, March 1 is over a year away"),
+    ]
+
+    for (day, reason) in refusals {
+      expect post_for(manager, kitchen, day) fails e
+        and e.message == "Nothing was posted: {reason}. The earliest date is Friday, March 5."
+    }
+
+    post_for(manager, kitchen, 5)
+  })
+}
+
+test "notice is counted from the building's own midnight, when the call arrives" {
+  play(() => {
+    House { manager, kitchen, .. } = house()
+    set_building(manager, Building { zone: "America/Chicago" })
+    wait(20h)  // It's 11 at night on Monday in Chicago, and Tuesday in UTC.
+    post_for(manager, kitchen, 4)
+    same_day_again = posting(manager, kitchen, 4)
+    wait(1h)
+    expect manager.send(same_day_again) fails e and e.message.contains("too soon")
+  })
+}
+
+test "of two managers who post at once, only one does" {
+  play(() => {
+    House { manager, kitchen, .. } = house()
+    managers = [copy manager, invited("max", :manager).0]
+    posts = [posting(manager, kitchen, 4), posting(manager, kitchen, 5)]
+    simulate(only: [], () => {
+      replies = tasks.map_index(2, i => managers[i].post_call(posts[i]))
+      expect replies.count(reply => reply.status() == 200) == 1
+      expect replies.count(reply => reply.contains("changed_elsewhere")) == 1
+    })
+  })
+}
+
+test "a visit that's sent again after the server is killed isn't posted twice" {
+  play(() => {
+    House { manager, kitchen, .. } = house()
+    (same_call, call) = (manager.with_header("idempotency-key", "k1"), posting(manager, kitchen, 4))
+    same_call.send(call)
+    first_id = posted_id(manager, kitchen)
+    kill()
+    start([])
+    same_call.send(call)
+    expect first_id != "" and posted_id(manager, kitchen) == first_id
+  })
+}
+
+test "a pipe keeps its apartments until its visit is canceled" {
+  play(() => {
+    House { manager, kitchen, .. } = house()
+    post_for(manager, kitchen, 4)
+    set_apartments(manager, kitchen, ["3A", "2A", "1A"])
+    expect set_apartments(manager, kitchen, ["1A"]) fails e
+      and e.message.contains("Cancel that before")
+    removing = Server.pipes.remove(kitchen, Seen.of(manager.send(Server.pipes.details(kitchen))))
+    expect manager.send(removing) fails e and e.message.contains("Cancel that before you remove it")
+
+    canceling = Server.posting.cancel(posted_id(manager, kitchen))
+    manager.send(canceling)
+    expect manager.send(canceling) fails e and e.message.contains("already been canceled")
+    set_apartments(manager, kitchen, ["1A"])
+  })
+}
+
+test "nobody moves in too late for full notice of a visit" {
+  play(() => {
+    House { manager, kitchen, .. } = house()
+    post_for(manager, kitchen, 4)
+    wait(each(24h, 72h))
+    expect move_to(manager, "cy", "3A") fails e and e.message.contains("wouldn't get full notice")
+    move_to(manager, "cy", "3B")
+    wait(72h)
+    move_to(manager, "cy", "3A")
+  })
+}
+
+test "a visit whose day has passed isn't replaced until it's canceled" {
+  play(() => {
+    House { manager, kitchen, .. } = house()
+    post_for(manager, kitchen, 4)
+    wait(96h)
+    expect post_for(manager, kitchen, 9) fails e and e.message.contains("hasn't been recorded")
+    manager.send(Server.posting.cancel(posted_id(manager, kitchen)))
+    post_for(manager, kitchen, 9)
+  })
+}
