@@ -38,3 +38,4 @@ Checks:
 - While a visit is posted, its pipe can't be removed or have its apartments changed.
 - A tenant who moves in gets a notice of each visit that's posted. If it's too late for full notice, the move is refused until that visit is moved or over. One who moves out loses those notices.
 - A visit whose day has passed has to be recorded or canceled before another is posted.
+- A tenant can say that they've read a notice, and leave a note for the technician. The visit doesn't wait for either.

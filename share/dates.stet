@@ -13,6 +13,7 @@ pub fn horizon(today: Date) -> Date { plus(today, days_ahead) }
 
 pub fn short(day: Date) -> Text { zone.format("%a, %b %-d", day.start_of_day()) }
 pub fn long(day: Date) -> Text { zone.format("%A, %B %-d", day.start_of_day()) }
+pub fn with_year(day: Date) -> Text { zone.format("%b %-d, %Y", day.start_of_day()) }
 
 // Groups sorted days into stretches with no gaps, each given by its first day and its last.
 pub fn stretches(days: [Date]) -> List<(Date, Date)> {

@@ -17,6 +17,14 @@
 .start { margin-inline-end: auto }
 .pair { display: grid; grid-template-columns: 1fr 1fr; gap: 1rem; align-items: start }
 
+.facts { display: grid; grid-template-columns: auto 1fr; gap: .375rem 1.25rem; margin: 0 }
+.facts dt { color: var(--muted-foreground); font-weight: 400 }
+.facts dd { margin: 0; overflow-wrap: anywhere; white-space: pre-line }
+
+.date-tile { display: grid; flex: none; width: 3.75rem; overflow: hidden; border: 1px solid var(--border); border-radius: var(--radius); background: var(--card); text-align: center }
+.date-tile small { background: var(--primary); color: var(--primary-foreground); font-weight: 600; text-transform: uppercase }
+.date-tile strong { font-size: 1.6rem; line-height: 1.6 }
+
 /* Signing in */
 .sign-in { width: 100%; max-width: 24rem; margin: 8vh auto 0 }
 .logo svg { width: 2.5rem; height: 2.5rem; color: var(--primary-text) }

@@ -4,7 +4,7 @@ import calls
 import time { Date }
 import server/backend { Staff, User }
 import server/private_rows { Private }
-import ./rows { Apartment, Pipe, Visit }
+import ./rows { Apartment, Notice, Pipe, Visit }
 import ./state { State }
 
 // ## Managers
@@ -48,6 +48,23 @@ pub fn check_tenant(db: State, user: User) {
 pub fn own_days(db: State, user: User) -> List<Date> {
   stored = db.diaries.get(user.id) else return []
   own(user, stored)?.days else []
+}
+
+// Each comes with its visit's id and row.
+pub fn own_notices(db: State, user: User) -> List<(Text, Notice, Visit)> {
+  db.notices.all().under(user.id).to_list().filter_map((((_, visit_id), stored)) => {
+    (copy visit_id, copy try own(user, stored), try db.visits.get(visit_id))
+  })
+}
+
+pub fn own_notice(db: State, user: User, visit_id: Str) -> (Notice, Visit) {
+  if db.notices.get((user.id, visit_id)) is some(stored)
+      and own(user, stored) is some(notice)
+      and db.visits.get(visit_id) is some(visit) {
+    return (copy notice, visit)
+  }
+
+  fail calls.not_found("You have no such notice.")
 }
 
 // Returns none if the row is someone else's.

@@ -54,7 +54,7 @@ test "no other tenant, even at home, and no technician can tell which days a ten
 // A route that's added later is refused to a technician unless it's listed after `except`.
 const not_for_technicians = """
   /_calls/* except /_calls/account/* /_calls/reset/* /_calls/session /_calls/sign_out
-  /_calls/days/mine
+  /_calls/days/mine /_calls/notices/mine
   """
 
 // This is called for each of two tenants, on one server.

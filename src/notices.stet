@@ -1,8 +1,97 @@
-// Giving tenants their notices.
+// A tenant's notices, and their answers to them.
+import calls { Edit }
+import time { Date }
+import server/backend { Now, Tx, User }
 import server/private_rows { Private }
-import ./rows { Notice }
+import ../share/building { Hours, Remark }
+import ./access
+import ./calendar
+import ./rows { Notice, Visit }
 import ./state { State }
 
+// What has become of a visit, as far as one tenant may know.
+pub type Fate = coming | canceled | unrecorded
+
+pub data MyNotice {
+  key visit_id: Text,
+  apartment: Text,
+  pipe_name: Text,
+  place: Text,
+  day: Date,
+  hours: Hours,
+  message: Text,
+  posted_on: Date,
+  fate: Fate,
+  is_read: Bool,
+  note: Remark,
+}
+
+pub data MyNotices { notices: List<MyNotice>, contact: Text }
+
+// The notices are in the order of their visits.
+export query mine(user: User, db: State, now: Now) -> MyNotices {
+  today = calendar.today(db.building, now)
+  notices =
+    access.own_notices(db, user).map(((id, notice, visit)) => shown(id, notice, visit, today))
+  MyNotices {
+    notices: notices.sorted_by(it => (it.day, it.hours.from)),
+    contact: db.building.contact,
+  }
+}
+
+fn shown(visit_id: Str, notice: Notice, visit: Visit, today: Date) -> MyNotice {
+  terms = visit.terms
+  MyNotice {
+    visit_id,
+    apartment: notice.apartment,
+    pipe_name: terms.pipe_name,
+    place: terms.place,
+    day: terms.day,
+    hours: terms.hours,
+    message: terms.message,
+    posted_on: terms.posted_on,
+    fate: match visit.status {
+      :posted => if terms.day >= today { :coming } else { :unrecorded }
+      :canceled => :canceled
+    },
+    is_read: notice.is_read,
+    note: notice.note,
+  }
+}
+
+// Tells the manager that the notice has been read. The visit doesn't depend on that.
+export mutation confirm(user: User, edit db: State, edit tx: Tx, visit_id: Text) {
+  notice = open_notice(db, user, tx.now, visit_id)
+  save(edit db, user.id, visit_id, Notice { ..notice, is_read: true })
+}
+
+export mutation set_note(
+  user: User,
+  edit db: State,
+  edit tx: Tx,
+  visit_id: Text,
+  change: Edit<Remark>,
+) -> Remark {
+  notice = open_notice(db, user, tx.now, visit_id)
+  note = change.over(notice.note)
+  save(edit db, user.id, visit_id, Notice { ..notice, is_read: true, note })
+  note
+}
+
+fn open_notice(db: State, user: User, now: Moment, visit_id: Str) -> Notice {
+  (notice, visit) = access.own_notice(db, user, visit_id)
+  if visit.status is :canceled { fail calls.invalid("That visit has been canceled.") }
+  if visit.status is not :posted or visit.terms.day < calendar.today(db.building, now) {
+    fail calls.invalid("That visit is over.")
+  }
+
+  notice
+}
+
 pub fn give(edit db: State, tenant_id: Str, visit_id: Str, apartment: Str) {
-  db.notices.put((tenant_id, visit_id), Private(tenant_id, Notice { apartment }))
+  save(edit db, tenant_id, visit_id, Notice { apartment })
+}
+
+fn save(edit db: State, tenant_id: Str, visit_id: Str, notice: Notice) {
+  db.notices.put((tenant_id, visit_id), Private(tenant_id, notice))
 }

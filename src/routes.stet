@@ -5,6 +5,7 @@ import ./account
 import ./account_mail
 import ./apartments
 import ./days
+import ./notices
 import ./office
 import ./people
 import ./pipes
@@ -24,6 +25,7 @@ pub fn add(edit router: backend.Router) {
   account.add_routes(edit router)
   apartments.add_routes(edit router)
   days.add_routes(edit router)
+  notices.add_routes(edit router)
   office.add_routes(edit router)
   people.add_routes(edit router)
   pipes.add_routes(edit router)

@@ -81,4 +81,4 @@ pub VisitIndexes is store.Indexes<Text, Visit> {
 }
 
 // One tenant's notice of one visit. `apartment` is its number when the notice was given.
-pub data Notice { apartment: Text }
+pub data Notice { apartment: Text, is_read: Bool = false, note: Remark = "" }

@@ -110,11 +110,12 @@ pub State is saved_state.Stored {
 
     tx.guard_rule("every tenant on the pipe gets full notice", all_are_told)
 
-    only_own_notices = notices.all_changes(before.notices, ((id, _), _, now) => {
-      is_manager and (now is none or now?.owner == id)
+    only_own_notices = notices.all_changes(before.notices, ((id, _), was, now) => {
+      may_change = if was is none or now is none { is_manager } else { id == tx.user_id }
+      may_change and (now is none or now?.owner == id)
     })
 
-    tx.guard_rule("only a manager gives a notice", only_own_notices)
+    tx.guard_rule("a manager gives a notice, and only its tenant answers it", only_own_notices)
   }
 
   // These are true of all the rows, so a release also tests them on those that it starts with.

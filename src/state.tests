@@ -143,3 +143,17 @@ test "a visit is never edited, removed or brought back" {
   expect broken_by("max", db => db.visits.remove("visit"), before: with_visit(4)) == rule
   expect broken_by("max", db => force_post(edit db, 4), before: with_visit(4, :canceled)) == rule
 }
+
+test "a manager gives a notice, and only its tenant answers it" {
+  rule = "a manager gives a notice, and only its tenant answers it"
+  answer = Private("ann", Notice { apartment: "1A", is_read: true })
+  expect broken_by("ann", db => db.notices.put(("ann", "visit"), answer), before: with_visit(4))
+    is none
+  expect broken_by(
+    each("bo", "max"),
+    db => db.notices.put(("ann", "visit"), answer),
+    before: with_visit(4),
+  ) == rule
+  expect broken_by("ann", db => db.notices.put(("ann", "another"), answer), before: with_visit(4))
+    == rule
+}

@@ -13,6 +13,14 @@ pub view Shell(children: view()) in Layout {
   // Shows what other people have done meanwhile.
   task live { await Server.follow_changes() }
 
+  // What's shown depends on the date too, which changes without anything being saved.
+  task keep_up_with_the_clock {
+    loop {
+      await sleep(5m)
+      Server.refresh()
+    }
+  }
+
   <div class="shell">
     <header>
       <a class="brand" href="/"><Icon name={icons.door_open}/>"Entry Notices"</a>

@@ -1,0 +1,82 @@
+import test_tabs { css }
+import server/scenarios { TestClient, becomes_true, wait }
+import ./main { play }
+import ./people { move_to }
+import ./posting { House, house, mark, post_for, posted_id }
+
+with scenarios
+
+pub fn fates(tenant: TestClient) -> List<Text> {
+  tenant.send(Server.notices.mine()).notices.map(it => "{it.day.day} {it.fate.name}")
+}
+
+test "a notice appears on the open screens of the pipe's tenants, and no others" with test_tabs {
+  play(() => {
+    House { manager, ann, bo, cy, kitchen } = house()
+    (anns, cys) = (ann.open_tab("/"), cy.open_tab("/"))
+    post_for(manager, kitchen, 4)
+    expect becomes_true(15s, () => anns.count(css(".notice")) == 1)
+    expect anns.texts(css(".notice h2")) == ["Thursday, March 4, 9:00 AM to 1:00 PM"]
+    expect anns.texts(css(".notice dd"))
+      == ["To check the pipe Kitchen", "Under the sink", "Monday, March 1"]
+    expect anns.has_text(css(".notice"), "in 3 days")
+    expect fates(bo) == ["4 coming"]
+    expect cys.is_visible("No visit is planned for your apartment.")
+    expect cy.send(Server.notices.confirm(posted_id(manager, kitchen))) fails e
+      and e.kind is :not_found
+  })
+}
+
+test "a tenant reads a notice, leaves a note, and is told that a late mark doesn't stop it"
+    with test_tabs {
+  play(() => {
+    House { manager, ann, bo, kitchen, .. } = house()
+    post_for(manager, kitchen, 4)
+    tab = ann.open_tab("/")
+    tab.click("I've read this")
+    expect tab.is_visible("The manager knows that you've read this")
+    tab.click("Leave a note")
+    tab.type("Note for the technician and the manager", "Mind the cat")
+    tab.click("Save the note")
+    expect tab.is_visible("Mind the cat")
+    expect not bo.send(Server.notices.mine()).notices[0].is_read
+
+    tab.click("Thursday, March 4")
+    expect tab.has_text(css(".notice"), "it stands unless they move it")
+  })
+}
+
+test "a moved visit shows as a canceled notice and a new one" with test_tabs {
+  play(() => {
+    House { manager, ann, kitchen, .. } = house()
+    post_for(manager, kitchen, 4)
+    first_id = posted_id(manager, kitchen)
+    post_for(manager, kitchen, 9)
+    tab = ann.open_tab("/")
+    expect tab.texts(css(".canceled"))
+      == ["The notice for Kitchen on Thursday, March 4, 9:00 AM to 1:00 PM, has been canceled."]
+    expect tab.texts(css(".notice h2")) == ["Tuesday, March 9, 9:00 AM to 1:00 PM"]
+    expect ann.send(Server.notices.confirm(first_id)) fails e
+      and e.message == "That visit has been canceled."
+
+    tab.close()
+    wait(240h)
+    expect ann.open_tab("/").texts(css(".past .badge")) == ["Not recorded yet", "Canceled"]
+    expect ann.send(Server.notices.confirm(posted_id(manager, kitchen))) fails e
+      and e.message == "That visit is over."
+  })
+}
+
+test "a notice and a say in the date go with the apartment when tenants move" {
+  play(() => {
+    House { manager, ann, cy, kitchen, .. } = house()
+    mark(ann, 5)
+    mark(cy, 8)
+    post_for(manager, kitchen, 4)
+    move_to(manager, "ann", "2B")
+    move_to(manager, "cy", "1A")
+    expect fates(ann).is_empty() and fates(cy) == ["4 coming"]
+    expect post_for(manager, kitchen, 8) fails e and e.message.contains("doesn't suit 1A")
+    post_for(manager, kitchen, 5)
+  })
+}
