@@ -39,3 +39,5 @@ Checks:
 - A tenant who moves in gets a notice of each visit that's posted. If it's too late for full notice, the move is refused until that visit is moved or over. One who moves out loses those notices.
 - A visit whose day has passed has to be recorded or canceled before another is posted.
 - A tenant can say that they've read a notice, and leave a note for the technician. The visit doesn't wait for either.
+- A record needs an outcome for every door. It can be made on the visit's day or any time after, and can't be corrected.
+- A complete check stays complete until a manager plans the next, or adds an apartment to the pipe. Taking off the apartment that stayed shut doesn't complete one.

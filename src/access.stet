@@ -4,6 +4,7 @@ import calls
 import time { Date }
 import server/backend { Staff, User }
 import server/private_rows { Private }
+import ../share/roles
 import ./rows { Apartment, Notice, Pipe, Visit }
 import ./state { State }
 
@@ -31,6 +32,16 @@ pub fn marked_days(db: State, _: Staff, apartment_id: Text) -> List<Date> {
 fn days_of(db: State, tenant_id: Str) -> List<Date> {
   stored = db.diaries.get(tenant_id) else return []
   stored.read(private_rows.read_as(stored.owner))?.days else []
+}
+
+// ## Technicians
+
+pub fn visit_to_record(db: State, rank: Int, id: Str) -> Visit {
+  if roles.with_rank(rank) is not :technician {
+    fail calls.forbidden("Only a technician can record a visit.")
+  }
+
+  db.visits.get(id) else fail calls.not_found("There's no such visit.")
 }
 
 // ## Tenants

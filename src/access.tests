@@ -54,7 +54,7 @@ test "no other tenant, even at home, and no technician can tell which days a ten
 // A route that's added later is refused to a technician unless it's listed after `except`.
 const not_for_technicians = """
   /_calls/* except /_calls/account/* /_calls/reset/* /_calls/session /_calls/sign_out
-  /_calls/days/mine /_calls/notices/mine
+  /_calls/days/mine /_calls/notices/mine /_calls/recording/*
   """
 
 // This is called for each of two tenants, on one server.
@@ -72,7 +72,7 @@ fn set_up_users(name: Str) -> Customer {
     staff: [copy manager, copy technician],
     staff_only: [
       "/_calls/people/*", "/_calls/apartments/*", "/_calls/office/*", "/_calls/pipes/*",
-      "/_calls/posting/*",
+      "/_calls/posting/*", "/_calls/recording/*",
     ],
     refused: [(signed_out, "/_calls/account/me"), (technician, not_for_technicians)],
     leavers: [(leaver, manager.new_call(Server.people.set_disabled(leaver_id, true)))],

@@ -73,8 +73,9 @@ pub fn top_down(db: State, ids: [Text]) -> List<Text> {
   })
 }
 
+// An old visit may have been to an apartment that has been removed since.
 pub fn door_of(db: State, id: Str) -> Door {
-  Door(db.apartments.get(id) else panic("an apartment that's in use isn't removed"))
+  Door(db.apartments.get(id) else Apartment { label: "(removed)", floor: 0 })
 }
 
 fn save(edit db: State, id: Str, apartment: Apartment) {

@@ -5,12 +5,13 @@ import server/backend { Now, Tx, User }
 import server/private_rows { Private }
 import ../share/building { Hours, Remark }
 import ./access
+import ./apartments
 import ./calendar
 import ./rows { Notice, Visit }
 import ./state { State }
 
-// What has become of a visit, as far as one tenant may know.
-pub type Fate = coming | canceled | unrecorded
+// What has become of a visit, as far as one tenant may know. That's only about their own door.
+pub type Fate = coming | canceled | unrecorded | entered | not_entered
 
 pub data MyNotice {
   key visit_id: Text,
@@ -53,6 +54,11 @@ fn shown(visit_id: Str, notice: Notice, visit: Visit, today: Date) -> MyNotice {
     fate: match visit.status {
       :posted => if terms.day >= today { :coming } else { :unrecorded }
       :canceled => :canceled
+      :recorded(report) => if report.entered_all([notice.apartment_id]) {
+        :entered
+      } else {
+        :not_entered
+      }
     },
     is_read: notice.is_read,
     note: notice.note,
@@ -88,8 +94,9 @@ fn open_notice(db: State, user: User, now: Moment, visit_id: Str) -> Notice {
   notice
 }
 
-pub fn give(edit db: State, tenant_id: Str, visit_id: Str, apartment: Str) {
-  save(edit db, tenant_id, visit_id, Notice { apartment })
+pub fn give(edit db: State, tenant_id: Str, visit_id: Str, apartment_id: Str) {
+  apartment = apartments.door_of(db, apartment_id).label
+  save(edit db, tenant_id, visit_id, Notice { apartment_id, apartment })
 }
 
 fn save(edit db: State, tenant_id: Str, visit_id: Str, notice: Notice) {

@@ -6,6 +6,7 @@ import server/backend { Staff, Tx }
 import ../share/building { Name, Remark }
 import ../share/dates
 import ./access
+import ./calendar
 import ./rows { Pipe }
 import ./state { State }
 
@@ -40,9 +41,34 @@ export mutation update(staff: Staff, edit db: State, id: Text, change: Edit<Deta
   if not is_same_list { check_nothing_posted(db, id, "change its apartments") }
   apartments = if is_same_list { copy saved.apartments } else { copy edited.apartments }
 
-  pipe = Pipe { name, place, apartments, due }
+  // Nobody has been inside an apartment that's new to the pipe, so that reopens its check.
+  has_no_new_door = apartments.all(it => saved.apartments.has(it))
+  completed_by = if has_no_new_door { copy saved.completed_by } else { none }
+
+  pipe = Pipe { name, place, apartments, due, completed_by }
   db.pipes.put(id, pipe)
   Details(pipe)
+}
+
+// Starts a pipe's next check, once the visit `completed_by` has completed its last.
+export mutation plan_next(
+  staff: Staff,
+  edit db: State,
+  edit tx: Tx,
+  id: Text,
+  completed_by: Text,
+  due: Date,
+) {
+  pipe = access.pipe(db, staff, id)
+  if pipe.completed_by != completed_by {
+    fail calls.invalid("This pipe already has a check under way.")
+  }
+
+  if due < calendar.today(db.building, tx.now) {
+    fail calls.invalid("That day has already passed.", field: "due")
+  }
+
+  db.pipes.put(id, Pipe { ..pipe, due, completed_by: none })
 }
 
 export mutation remove(staff: Staff, edit db: State, id: Text, seen: Seen<Details>) {

@@ -39,6 +39,7 @@ export mutation post(
   pipe_id = seen.value.pipe_id
   pipe = access.pipe(db, staff, pipe_id)
   seen.check_unchanged(Plan(db, pipe_id, pipe))
+  if pipe.completed_by is not none { fail calls.invalid("This pipe's check is already complete.") }
   today = calendar.today(db.building, tx.now)
   check_day(db, staff, pipe, today, day)
 
@@ -66,9 +67,8 @@ export mutation post(
   visit_id = tx.new_id()
   db.visits.insert(visit_id, Visit { terms })
   for apartment_id in pipe.apartments {
-    label = apartments.door_of(db, apartment_id).label
     for tenant_id in homes.tenants_of(db, apartment_id) {
-      notices.give(edit db, tenant_id, visit_id, label)
+      notices.give(edit db, tenant_id, visit_id, apartment_id)
     }
   }
 }
@@ -78,6 +78,7 @@ export mutation cancel(staff: Staff, edit db: State, visit_id: Text) {
   match visit.status {
     :posted => db.visits.put(visit_id, Visit { ..visit, status: :canceled })
     :canceled => fail calls.invalid("That visit has already been canceled or moved.")
+    :recorded(_) => fail calls.invalid("The technician has already recorded that visit.")
   }
 }
 

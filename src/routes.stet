@@ -10,6 +10,7 @@ import ./office
 import ./people
 import ./pipes
 import ./posting
+import ./recording
 import ./reset
 import ./state { database }
 
@@ -30,6 +31,7 @@ pub fn add(edit router: backend.Router) {
   people.add_routes(edit router)
   pipes.add_routes(edit router)
   posting.add_routes(edit router)
+  recording.add_routes(edit router)
   reset.add_routes(edit router)
   backend.add_sign_out(edit router, database)
   router.background(() => account_mail.send_codes(database))

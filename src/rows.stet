@@ -3,6 +3,7 @@ import time { Date }
 import unicode
 import server/store
 import ../share/building { Hours, Name, Remark }
+import ../share/doors { Outcome }
 
 pub type UserName = Text
   where not it.is_blank() and it.char_count() <= 100, "Enter a name of up to 100 characters."
@@ -41,7 +42,14 @@ pub data Diary { days: List<Date> }
 pub type ApartmentIds = List<Text> where 1 <= it.size <= 250, "Choose from 1 to 250 apartments."
 
 // `place` says where the pipe runs inside an apartment, so that tenants can clear the way.
-pub data Pipe { name: Name, place: Remark, apartments: ApartmentIds, due: Date }
+// `completed_by` is the visit that completed the check that's `due`, until the next one is planned.
+pub data Pipe {
+  name: Name,
+  place: Remark,
+  apartments: ApartmentIds,
+  due: Date,
+  completed_by: Text? = none,
+}
 
 pub data PipeIndexes { name: store.Index<Text>, apartment: store.Index<Text> }
 
@@ -66,7 +74,22 @@ pub data Terms {
   posted_on: Date,
 }
 
-pub type Status = posted | canceled
+pub data DoorResult { apartment_id: Text, outcome: Outcome }
+pub data Report { doors: List<DoorResult>, note: Text, technician_id: Text }
+
+pub fn Report.entered_all(self, apartments: [Text]) -> Bool {
+  claim result == every id in apartments {
+    any door in @doors { door.apartment_id == id and door.outcome is :entered }
+  }
+
+  apartments.all(id => @doors.has(DoorResult { apartment_id: id, outcome: :entered }))
+}
+
+pub fn Report.outcome_at(self, apartment_id: Str) -> Outcome? {
+  @doors.first_where(door => door.apartment_id == apartment_id)?.outcome
+}
+
+pub type Status = posted | canceled | recorded(Report)
 
 pub data Visit { terms: Terms, status: Status = :posted }
 
@@ -81,4 +104,4 @@ pub VisitIndexes is store.Indexes<Text, Visit> {
 }
 
 // One tenant's notice of one visit. `apartment` is its number when the notice was given.
-pub data Notice { apartment: Text, is_read: Bool = false, note: Remark = "" }
+pub data Notice { apartment_id: Text, apartment: Text, is_read: Bool = false, note: Remark = "" }

@@ -2,6 +2,42 @@
 // and their days by themselves, and not as the mutations do, so that one slip can't fool both.
 part of state
 
+// Who may take a visit from one status to the next. Nothing else about a visit ever changes.
+fn is_step_allowed(was: Visit?, now: Visit?, role: Role, today: Date) -> Bool {
+  visit = now else return false
+  if was is some(earlier) and earlier.terms != visit.terms { return false }
+  match (was?.status, visit.status) {
+    (none, :posted) | (some(:posted), :canceled) => role is :manager
+    (some(:posted), :recorded(_)) => role is :technician and visit.terms.day <= today
+    else => false
+  }
+}
+
+fn is_only_completed(was: Pipe?, now: Pipe?) -> Bool {
+  was is some(earlier)
+    and now is some(pipe)
+    and pipe.completed_by is not none
+    and pipe == Pipe { ..earlier, completed_by: pipe.completed_by }
+}
+
+// A pipe that has gained an apartment isn't complete, since nobody has been inside that one.
+fn stays_complete(was: Pipe?, pipe: Pipe) -> Bool {
+  was is some(earlier)
+    and earlier.completed_by == pipe.completed_by
+    and pipe.apartments.all(id => earlier.apartments.has(id))
+}
+
+// The visit has to be recorded in this very change, so last year's can't complete this year's
+// check.
+fn is_just_completed(before: State, after: State, pipe_id: Str, pipe: Pipe) -> Bool {
+  visit_id = pipe.completed_by else return false
+  visit = after.visits.get(visit_id) else return false
+  before.visits.get(visit_id)?.status == :posted
+    and visit.terms.pipe_id == pipe_id
+    and visit.status is :recorded(report)
+    and report.entered_all(pipe.apartments)
+}
+
 fn State.has_full_notice(self, day: Date, now: Moment) -> Bool {
   planning.is_full_notice(@building.notice_days, calendar.today(@building, now), day)
 }

@@ -56,14 +56,18 @@ pub State is saved_state.Stored {
   // by `proved require` is also proved for every mutation. state.tests breaks each on purpose.
   fn rules(before: State, after: State, edit tx: saved_state.Tx) {
     State { building, names, apartments, homes, diaries, pipes, visits, notices } = after
-    is_manager = tx.role >= Role.manager.rank
+    role = roles.with_rank(tx.role)
+    is_manager = role is :manager
 
     only_own_name = names.all_changes(before.names, (id, _, _) => id == tx.user_id)
     tx.guard_rule("only a manager can name someone else", is_manager or only_own_name)
 
     is_building_same = building == before.building
       and apartments.all_changes(before.apartments, (_, _, _) => false)
-      and pipes.all_changes(before.pipes, (_, _, _) => false)
+      and pipes.all_changes(
+        before.pipes,
+        (_, was, now) => role is :technician and is_only_completed(was, now),
+      )
       and homes.all_changes(before.homes, (_, _, _) => false)
     kept_building =
       tx.keeps_rule("only a manager changes the building", is_manager or is_building_same)
@@ -76,14 +80,11 @@ pub State is saved_state.Stored {
     kept_days = tx.keeps_rule("only a tenant changes their days", only_own_days)
     proved require kept_days
 
-    is_in_order = visits.all_changes(before.visits, (_, was, now) => match (was, now) {
-      (none, some(visit)) => is_manager and visit.status is :posted
-      (some(earlier), some(visit)) =>
-        earlier.status is :posted and visit.terms == earlier.terms and is_manager
-      (_, none) => false
+    is_in_order = visits.all_changes(before.visits, (_, was, now) => {
+      is_step_allowed(was, now, role, calendar.today(before.building, tx.now))
     })
 
-    kept_order = tx.keeps_rule("a visit is posted, and then only canceled", is_in_order)
+    kept_order = tx.keeps_rule("a visit is posted, and then canceled or recorded once", is_in_order)
     proved require kept_order
 
     has_notice = visits.all_new_values(
@@ -99,6 +100,17 @@ pub State is saved_state.Stored {
     kept_suitable =
       tx.keeps_rule("no visit is posted for a day that a tenant has marked", is_suitable)
     proved require kept_suitable
+
+    is_earned = pipes.all_changes(before.pipes, (id, was, now) => {
+      pipe = now else return true
+      pipe.completed_by is none
+        or stays_complete(was, pipe)
+        or is_just_completed(before, after, id, pipe)
+    })
+
+    kept_earned =
+      tx.keeps_rule("a check is complete only when one visit entered all its apartments", is_earned)
+    proved require kept_earned
 
     all_are_told = visits.all_changes(before.visits, (id, was, now) => {
       was is not none or (now is some(visit) and after.has_told_everyone(id, visit.terms))

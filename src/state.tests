@@ -36,7 +36,7 @@ fn force_post(
 
   db.visits.put("visit", Visit { terms })
   for id in told {
-    db.notices.put((id, "visit"), Private(id, Notice { apartment: "" }))
+    db.notices.put((id, "visit"), Private(id, Notice { apartment_id: "", apartment: "" }))
   }
 }
 
@@ -138,7 +138,7 @@ test "a posted visit is for all of its pipe's apartments" {
 }
 
 test "a visit is never edited, removed or brought back" {
-  rule = "a visit is posted, and then only canceled"
+  rule = "a visit is posted, and then canceled or recorded once"
   expect broken_by("max", db => force_post(edit db, 5), before: with_visit(4)) == rule
   expect broken_by("max", db => db.visits.remove("visit"), before: with_visit(4)) == rule
   expect broken_by("max", db => force_post(edit db, 4), before: with_visit(4, :canceled)) == rule
@@ -146,7 +146,7 @@ test "a visit is never edited, removed or brought back" {
 
 test "a manager gives a notice, and only its tenant answers it" {
   rule = "a manager gives a notice, and only its tenant answers it"
-  answer = Private("ann", Notice { apartment: "1A", is_read: true })
+  answer = Private("ann", Notice { apartment_id: "1A", apartment: "1A", is_read: true })
   expect broken_by("ann", db => db.notices.put(("ann", "visit"), answer), before: with_visit(4))
     is none
   expect broken_by(
@@ -156,4 +156,50 @@ test "a manager gives a notice, and only its tenant answers it" {
   ) == rule
   expect broken_by("ann", db => db.notices.put(("ann", "another"), answer), before: with_visit(4))
     == rule
+}
+
+fn report(entered: [Str]) -> rows.Status {
+  doors = ["1A", "2A"].map(id => rows.DoorResult {
+    apartment_id: id,
+    outcome: if entered.has(id) { :entered } else { :refused },
+  })
+
+  :recorded(rows.Report { doors, note: "", technician_id: "tess" })
+}
+
+fn force_record(edit db: State, entered: [Str]) {
+  _ = db.visits.update("visit", visit => { visit.status = report(entered) })
+}
+
+fn force_complete(edit db: State) {
+  db.pipes.put("kitchen", Pipe { ..kitchen, completed_by: "visit" })
+}
+
+test "a visit is recorded once, by a technician, and not before its day" {
+  rule = "a visit is posted, and then canceled or recorded once"
+  expect broken_by("tess", db => force_record(edit db, ["1A"]), before: with_visit(1)) is none
+  expect broken_by("tess", db => force_record(edit db, ["1A"]), before: with_visit(2)) == rule
+  expect broken_by(each("max", "ann"), db => force_record(edit db, ["1A"]), before: with_visit(1))
+    == rule
+  closed = with_visit(1, each(rows.Status.canceled, report([])))
+  expect broken_by("tess", db => force_record(edit db, ["1A"]), before: closed) == rule
+}
+
+test "a check is complete only when one visit entered all its apartments" {
+  rule = "a check is complete only when one visit entered all its apartments"
+  expect broken_by("tess", db => {
+    force_record(edit db, ["1A", "2A"])
+    force_complete(edit db)
+  }, before: with_visit(1)) is none
+
+  expect broken_by("tess", db => {
+    force_record(edit db, ["1A"])
+    force_complete(edit db)
+  }, before: with_visit(1)) == rule
+
+  var done = with_visit(1, report(["1A", "2A"]))
+  expect broken_by("max", db => force_complete(edit db), before: done) == rule
+  force_complete(edit done)
+  longer = Pipe { ..kitchen, apartments: ["1A", "2A", "3A"], completed_by: "visit" }
+  expect broken_by("max", db => db.pipes.put("kitchen", longer), before: done) == rule
 }

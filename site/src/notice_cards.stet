@@ -109,6 +109,8 @@ pub view PastNotices(notices: List<MyNotice>, today: Date) {
             </div>
             match notice.fate {
               :canceled => <span class="badge">"Canceled"</span>
+              :entered => <span class="badge success">"Your apartment was entered"</span>
+              :not_entered => <span class="badge warning">"The technician couldn't get in"</span>
               :coming | :unrecorded => <span class="badge">"Not recorded yet"</span>
             }
           </li>

@@ -1,0 +1,64 @@
+// Recording which doors opened, which is the only way to complete a check.
+import calls
+import server/backend { Tx, User }
+import ../share/building { Remark }
+import ../share/dates
+import ../share/doors { Outcome }
+import ./access
+import ./apartments
+import ./calendar
+import ./rows { DoorResult, Pipe, Report, Visit }
+import ./state { State }
+
+// What a technician fills in. A door's outcome is none until they've been to it.
+pub data Sheet { doors: List<Line>, note: Remark = "" }
+pub data Line { key apartment_id: Text, outcome: Outcome? }
+
+// Returns whether that completed the check.
+export mutation record(
+  user: User,
+  edit db: State,
+  edit tx: Tx,
+  visit_id: Text,
+  sheet: Sheet,
+) -> Bool {
+  visit = access.visit_to_record(db, tx.role, visit_id)
+  match visit.status {
+    :posted => {}
+    :canceled => fail calls.invalid("The manager has canceled this visit, so it can't be recorded.")
+    :recorded(_) => fail calls.invalid("This visit has already been recorded.")
+  }
+
+  if calendar.today(db.building, tx.now) < visit.terms.day {
+    fail calls.invalid("This visit isn't until {dates.long(visit.terms.day)}.")
+  }
+
+  report = Report {
+    doors: results(db, visit.terms.apartments, sheet),
+    note: sheet.note,
+    technician_id: user.id,
+  }
+
+  db.visits.put(visit_id, Visit { terms: visit.terms, status: :recorded(report) })
+
+  pipe = db.pipes.get(visit.terms.pipe_id) else panic("a posted visit's pipe isn't removed")
+  is_complete = report.entered_all(pipe.apartments)
+  if is_complete {
+    db.pipes.put(visit.terms.pipe_id, Pipe { ..pipe, completed_by: visit_id })
+  }
+
+  is_complete
+}
+
+fn results(db: State, apartment_ids: [Text], sheet: Sheet) -> List<DoorResult> {
+  if sheet.doors.map(line => line.apartment_id).sorted() != apartment_ids.sorted() {
+    fail calls.invalid("Those aren't this visit's doors. Reload the page, and try again.")
+  }
+
+  sheet.doors.map(line => DoorResult {
+    apartment_id: line.apartment_id,
+    outcome: line.outcome else fail calls.invalid(
+      "Say what happened at {apartments.door_of(db, line.apartment_id).label}."
+    ),
+  })
+}
