@@ -3,8 +3,9 @@
 /* The build works out the page's colors from this one, the blue of a cold water pipe. */
 @palette { color: #1f5f8b; gray: warm }
 
-/* A day that doesn't suit someone has the same color on every screen. */
+/* A pipe, and a day that doesn't suit someone, have the same colors on every screen. */
 :root {
+  --pipe: color-mix(in oklab, var(--primary) 35%, var(--card));
   --blocked: light-dark(#f8d9c8, #63301a);
   --blocked-text: light-dark(#8a3209, #ffd3bb);
 }

@@ -18,10 +18,6 @@ pub fn pipe(db: State, _: Staff, id: Str) -> Pipe {
   db.pipes.get(id) else fail calls.not_found("That pipe has been removed.")
 }
 
-pub fn visit_to_cancel(db: State, _: Staff, id: Str) -> Visit {
-  db.visits.get(id) else fail calls.not_found("There's no such visit.")
-}
-
 // The days that don't suit an apartment, without saying which of its tenants marked them.
 pub fn marked_days(db: State, _: Staff, apartment_id: Text) -> List<Date> {
   claim every day: Date { result.has(day) == db.is_marked([apartment_id], day) }
@@ -34,14 +30,42 @@ fn days_of(db: State, tenant_id: Str) -> List<Date> {
   stored.read(private_rows.read_as(stored.owner))?.days else []
 }
 
-// ## Technicians
+// ## Technicians, and managers too
+
+// A caller who works for the building. Only this module can make one.
+pub check Crew {}
+
+pub fn crew(user: User) -> Crew {
+  if roles.with_rank(user.role) is :tenant {
+    fail calls.forbidden("That's only for technicians and managers.")
+  }
+
+  Crew {}
+}
+
+pub fn as_crew(_: Staff) -> Crew { Crew {} }
+
+pub fn all_visits(db: State, _: Crew) -> List<(Text, Visit)> { db.visits.all().to_list() }
+
+pub fn visit(db: State, _: Crew, id: Str) -> Visit {
+  db.visits.get(id) else fail calls.not_found("There's no such visit.")
+}
+
+// A tenant's notice, which has their answer to it.
+pub fn answer(db: State, _: Crew, tenant_id: Str, visit_id: Str) -> Notice? {
+  stored = try db.notices.get((tenant_id, visit_id))
+  copy try stored.read(private_rows.read_as(stored.owner))
+}
+
+// A manager can't vouch for their own checks.
+pub fn may_record(rank: Int) -> Bool { roles.with_rank(rank) is :technician }
 
 pub fn visit_to_record(db: State, rank: Int, id: Str) -> Visit {
-  if roles.with_rank(rank) is not :technician {
+  if not may_record(rank) {
     fail calls.forbidden("Only a technician can record a visit.")
   }
 
-  db.visits.get(id) else fail calls.not_found("There's no such visit.")
+  visit(db, Crew {}, id)
 }
 
 // ## Tenants
@@ -71,8 +95,8 @@ pub fn own_notices(db: State, user: User) -> List<(Text, Notice, Visit)> {
 pub fn own_notice(db: State, user: User, visit_id: Str) -> (Notice, Visit) {
   if db.notices.get((user.id, visit_id)) is some(stored)
       and own(user, stored) is some(notice)
-      and db.visits.get(visit_id) is some(visit) {
-    return (copy notice, visit)
+      and db.visits.get(visit_id) is some(its_visit) {
+    return (copy notice, its_visit)
   }
 
   fail calls.not_found("You have no such notice.")

@@ -6,7 +6,7 @@ import ./account { joined, signed_in }
 import ./main { play }
 import ./pipes { add_pipe }
 import ./posting { post_for }
-import ./people { invited, Profile }
+import ./people { id_of, invited, Profile }
 import ./apartments
 import ./days
 
@@ -54,7 +54,7 @@ test "no other tenant, even at home, and no technician can tell which days a ten
 // A route that's added later is refused to a technician unless it's listed after `except`.
 const not_for_technicians = """
   /_calls/* except /_calls/account/* /_calls/reset/* /_calls/session /_calls/sign_out
-  /_calls/days/mine /_calls/notices/mine /_calls/recording/*
+  /_calls/days/mine /_calls/notices/mine /_calls/recording/* /_calls/visits/*
   """
 
 // This is called for each of two tenants, on one server.
@@ -64,6 +64,8 @@ fn set_up_users(name: Str) -> Customer {
   (tenant, _) = invited(name, home: name)
   tenant.send(Server.days.mark(march(9), march(9), true))
   post_for(manager, add_pipe(manager, "{name}'s pipe", [name, "{name} 2"], due: 20), day: 4)
+  manager.send(Server.people.invite("gone-{name}@example.com", Profile { name, role: :tenant }))
+  manager.send(Server.people.withdraw(id_of(manager, "gone-{name}")))
   expect signed_out.post("/_calls/sign_out", "").status() == 204
   ((technician, _), (leaver, leaver_id)) =
     (invited("tech-{name}", :technician), invited("left-{name}", :manager))
@@ -72,7 +74,7 @@ fn set_up_users(name: Str) -> Customer {
     staff: [copy manager, copy technician],
     staff_only: [
       "/_calls/people/*", "/_calls/apartments/*", "/_calls/office/*", "/_calls/pipes/*",
-      "/_calls/posting/*", "/_calls/recording/*",
+      "/_calls/posting/*", "/_calls/recording/*", "/_calls/visits/*",
     ],
     refused: [(signed_out, "/_calls/account/me"), (technician, not_for_technicians)],
     leavers: [(leaver, manager.new_call(Server.people.set_disabled(leaver_id, true)))],

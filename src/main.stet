@@ -18,7 +18,12 @@ import ./routes
 import ./state { database }
 
 // Only these functions can look inside a tenant's private rows.
-claim never uses private_rows.read_as except [access.own, access.marked_days, state.State.rules]
+claim never uses private_rows.read_as except [
+  access.own,
+  access.marked_days,
+  access.answer,
+  state.State.rules,
+]
 
 fn main() {
   system.private_file_modes()  // so that this machine's other users can't read what it saves

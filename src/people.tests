@@ -28,7 +28,7 @@ fn person(manager: TestClient, name: Str) -> Person {
   copy (everyone.first_where(it => it.email == "{name}@example.com") else panic("not listed"))
 }
 
-fn id_of(manager: TestClient, name: Str) -> Text { copy person(manager, name).id }
+pub fn id_of(manager: TestClient, name: Str) -> Text { copy person(manager, name).id }
 
 fn tenants(manager: TestClient) -> List<Text> {
   manager.send(Server.apartments.list()).map(it => "{it.door.label}: {it.tenants}")

@@ -74,7 +74,7 @@ export mutation post(
 }
 
 export mutation cancel(staff: Staff, edit db: State, visit_id: Text) {
-  visit = access.visit_to_cancel(db, staff, visit_id)
+  visit = access.visit(db, access.as_crew(staff), visit_id)
   match visit.status {
     :posted => db.visits.put(visit_id, Visit { ..visit, status: :canceled })
     :canceled => fail calls.invalid("That visit has already been canceled or moved.")

@@ -11,6 +11,8 @@ import ./reset_screens
 import ./settings_screen
 import ./tenant_screen
 import ./pipe_editor
+import ./schedule_screen
+import ./visit_screen
 import ./sign_in { SignInForm }
 
 const config = site.Config {}

@@ -10,7 +10,7 @@ view Home() at "/" in Shell {
     match @me.role {
       :manager => router.replace("/apartments")
       :tenant => router.replace("/home")
-      :technician => router.replace("/account")
+      :technician => router.replace("/visits")
     }
   }
 

@@ -1,5 +1,6 @@
 // The frame around every screen that needs an account.
 import avatar { Avatar }
+import drafts
 import icons { Icon }
 import router
 import widgets/dialog
@@ -24,8 +25,18 @@ pub view Shell(children: view()) in Layout {
   <div class="shell">
     <header>
       <a class="brand" href="/"><Icon name={icons.door_open}/>"Entry Notices"</a>
+      if @me.role is :technician {
+        <nav>
+          <a href="/visits" aria-current={current("visits")}>
+            <Icon name={icons.calendar_days}/>"Visits"
+          </a>
+        </nav>
+      }
       if @me.role is :manager {
         <nav>
+          <a href="/visits" aria-current={current("visits")}>
+            <Icon name={icons.calendar_days}/>"Visits"
+          </a>
           <a href="/apartments" aria-current={current("apartments")}>
             <Icon name={icons.building}/>"Apartments"
           </a>
@@ -43,7 +54,7 @@ pub view Shell(children: view()) in Layout {
         <button class="ghost small" on.click={Server.sign_out("/")}>"Sign out"</button>
       </div>
     </header>
-    <main class="flow">children()</main>
+    <main class="flow"><drafts.UnsavedDrafts/> children()</main>
   </div>
   <dialog.ConfirmDialog/>
   <toasts.ToastList/>

@@ -1,0 +1,87 @@
+import calls { Edit }
+import test_tabs { css }
+import server/scenarios { becomes_true, wait }
+import ./main { play }
+import ./notices { fates }
+import ./pipes { add_pipe }
+import ./posting { House, house, post_for, posted_id }
+import ./recording { recording, technician }
+
+with scenarios
+
+test "the technician's visits are grouped, and in the order of their days" with test_tabs {
+  play(() => {
+    (House { manager, kitchen, .. }, tess) = (house(), technician())
+    post_for(manager, kitchen, 4)
+    for (name, day) in [("Bath", 10), ("Roof", 9), ("Gas", 5), ("Heat", 5)] {
+      pipe = add_pipe(manager, name, ["1B", "2B"], due: 20)
+      post_for(manager, pipe, day)
+      if name == "Heat" {
+        manager.send(Server.posting.cancel(posted_id(manager, pipe)))
+      }
+    }
+
+    wait(96h)
+    tab = tess.open_tab("/")
+    expect tab.texts(css("section[aria-label='Today'] .visit"))
+      == ["Mar 5 Gas Fri, Mar 5, 9:00 AM to 1:00 PM 2 doors · today"]
+    expect tab.texts(css("section[aria-label='Still to record'] .visit"))
+      == ["Mar 4 Kitchen Thu, Mar 4, 9:00 AM to 1:00 PM 3 doors · yesterday Not recorded"]
+    expect tab.texts(css("section[aria-label='Coming up'] .visit > div > strong:first-child"))
+      == ["Roof", "Bath"]
+    expect tab.texts(css("section[aria-label^='Recorded'] .badge")) == ["Canceled"]
+  })
+}
+
+test "a technician sees the doors from the top down, and records them once, whatever the network does"
+    with test_tabs {
+  play(() => {
+    (House { manager, ann, bo, kitchen, .. }, tess) = (house(), technician())
+    post_for(manager, kitchen, 4)
+    id = posted_id(manager, kitchen)
+    _ = ann.send(Server.notices.set_note(id, Edit.of("", "Mind the cat")))
+    wait(72h)
+    tab = tess.open_tab("/visits/{id}")
+    expect tab.texts(css(".residents"))
+      == ["Nobody here got the notice in the app", "bo Not read yet", "ann Read Mind the cat"]
+
+    tab.click("3A: Entered")
+    tab.click("2A: Refused")
+    expect tab.is_visible("2 of 3 doors marked") and tab.is_disabled("Save the record")
+    tab.reload()
+    tab.click("1A: Entered")
+    tab.type("Note for the manager", "Bo was asleep")
+    tab.click("Save the record")
+    expect tab.has_text(css("dialog"), "1 door didn't open")
+    tab.set_network(each(:ok, :lost_request(1), :lost_reply(1)))
+    tab.click("Save")
+    expect becomes_true(45s, () => tab.is_visible("The visit is recorded."))
+
+    expect tab.texts(css(".riser li"))
+      == ["3A Floor 3 Entered", "2A Floor 2 Refused", "1A Floor 1 Entered"]
+    expect tab.is_visible("Not entered: 2A") and tab.is_visible("Bo was asleep")
+    expect fates(ann) == ["4 entered"]
+    expect bo.open_tab("/").texts(css(".past .badge")) == ["The technician couldn't get in"]
+  })
+}
+
+test "the doors are only offered to a technician, from the day of the visit until it's canceled"
+    with test_tabs {
+  play(() => {
+    (House { manager, ann, kitchen, .. }, tess) = (house(), technician())
+    post_for(manager, kitchen, 4)
+    (id, call) = (posted_id(manager, kitchen), recording(manager, kitchen))
+    expect not tess.send(Server.visits.one(id)).may_record
+    wait(72h)
+    expect not manager.send(Server.visits.one(id)).may_record
+    expect ann.send(Server.visits.one(id)) fails e and e.kind is :forbidden
+    expect ann.send(Server.visits.schedule()) fails e and e.kind is :forbidden
+
+    tab = tess.open_tab("/visits/{id}")
+    tab.click("3A: Entered")
+    manager.send(Server.posting.cancel(id))
+    expect becomes_true(15s, () => tab.has_text(css("main"), "Don't enter any apartment"))
+    expect not tab.is_visible("Save the record")
+    expect tess.send(call) fails e and e.message.contains("has canceled this visit")
+  })
+}
