@@ -12,6 +12,7 @@
 
 .account a { display: flex; align-items: center; gap: .5rem; color: inherit; text-decoration: none }
 .person { display: inline-flex; align-items: center; gap: .625rem }
+.badges { display: inline-flex; flex-wrap: wrap; gap: .375rem }
 .form-card { max-width: 36rem }
 .field { display: grid; gap: .375rem }
 .field > small { color: var(--muted-foreground) }

@@ -18,6 +18,11 @@ pub fn pipe(db: State, _: Staff, id: Str) -> Pipe {
   db.pipes.get(id) else fail calls.not_found("That pipe has been removed.")
 }
 
+// The oldest comes first.
+pub fn visits_to(db: State, _: Staff, pipe_id: Str) -> List<(Text, Visit)> {
+  db.visits.all_with_key(it => it.pipe, pipe_id).to_list()
+}
+
 // The days that don't suit an apartment, without saying which of its tenants marked them.
 pub fn marked_days(db: State, _: Staff, apartment_id: Text) -> List<Date> {
   claim every day: Date { result.has(day) == db.is_marked([apartment_id], day) }

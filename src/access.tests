@@ -74,7 +74,7 @@ fn set_up_users(name: Str) -> Customer {
     staff: [copy manager, copy technician],
     staff_only: [
       "/_calls/people/*", "/_calls/apartments/*", "/_calls/office/*", "/_calls/pipes/*",
-      "/_calls/posting/*", "/_calls/recording/*", "/_calls/visits/*",
+      "/_calls/posting/*", "/_calls/checks/*", "/_calls/recording/*", "/_calls/visits/*",
     ],
     refused: [(signed_out, "/_calls/account/me"), (technician, not_for_technicians)],
     leavers: [(leaver, manager.new_call(Server.people.set_disabled(leaver_id, true)))],

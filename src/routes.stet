@@ -4,6 +4,7 @@ import server/http
 import ./account
 import ./account_mail
 import ./apartments
+import ./checks
 import ./days
 import ./notices
 import ./office
@@ -26,6 +27,7 @@ pub fn config() -> http.Config {
 pub fn add(edit router: backend.Router) {
   account.add_routes(edit router)
   apartments.add_routes(edit router)
+  checks.add_routes(edit router)
   days.add_routes(edit router)
   notices.add_routes(edit router)
   office.add_routes(edit router)

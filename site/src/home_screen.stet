@@ -8,7 +8,7 @@ view Home() at "/" in Shell {
 
   task redirect {
     match @me.role {
-      :manager => router.replace("/apartments")
+      :manager => router.replace("/checks")
       :tenant => router.replace("/home")
       :technician => router.replace("/visits")
     }

@@ -34,6 +34,9 @@ pub view Shell(children: view()) in Layout {
       }
       if @me.role is :manager {
         <nav>
+          <a href="/checks" aria-current={current("checks")}>
+            <Icon name={icons.clipboard_check}/>"Checks"
+          </a>
           <a href="/visits" aria-current={current("visits")}>
             <Icon name={icons.calendar_days}/>"Visits"
           </a>
