@@ -8,6 +8,17 @@ pub data Planner { building: Building, today: Date, marked: List<Date> }
 
 pub type Verdict = open | too_soon | too_far | day_off | unsuitable
 
+// What to say after a day's name. `objectors` are the numbers of the apartments that marked it.
+pub fn Verdict.text(self, objectors: [Text]) -> Text {
+  match self {
+    :open => "suits everyone"
+    :too_soon => "is too soon for full notice"
+    :too_far => "is over a year away"
+    :day_off => "isn't a working day"
+    :unsuitable => "doesn't suit {objectors.join(", ")}"
+  }
+}
+
 // Neither the day of posting nor the day of the visit counts as notice.
 pub fn is_full_notice(notice_days: Int, posted_on: Date, day: Date) -> Bool {
   time.days_between(posted_on, day) > notice_days

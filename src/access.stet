@@ -23,7 +23,7 @@ pub fn visits_to(db: State, _: Staff, pipe_id: Str) -> List<(Text, Visit)> {
   db.visits.all_with_key(it => it.pipe, pipe_id).to_list()
 }
 
-// The days that don't suit an apartment, without saying which of its tenants marked them.
+// The days that don't suit the tenants of an apartment.
 pub fn marked_days(db: State, _: Staff, apartment_id: Text) -> List<Date> {
   claim every day: Date { result.has(day) == db.is_marked([apartment_id], day) }
 

@@ -8,9 +8,11 @@ import ../share/planning { Lateness, Planner }
 import ./access
 import ./apartments { Door }
 import ./calendar
-import ./posting
+import ./homes
+import ./posting { Plan }
 import ./rows { Pipe }
 import ./state { State }
+import ./visits { FullVisit, Summary }
 
 pub type Progress = needs_date | posted | unrecorded | complete
 
@@ -47,7 +49,46 @@ export query overview(staff: Staff, db: State, now: Now) -> Overview {
   }
 }
 
-pub fn standing(db: State, staff: Staff, id: Str, pipe: Pipe, planner: Planner) -> Check {
+pub data ApartmentDays { key id: Text, label: Text, tenants: Text, marked: List<Date> }
+
+pub data CheckPage {
+  today: Date,
+  building: Building,
+  check: Check,
+  plan: Plan,
+  rows: List<ApartmentDays>,  // from the top floor down
+  posted: FullVisit?,
+  completed_by: Text?,
+  history: List<Summary>,  // the newest first
+}
+
+export query one(staff: Staff, db: State, now: Now, id: Text) -> CheckPage {
+  (pipe, today) = (access.pipe(db, staff, id), calendar.today(db.building, now))
+  over = access.visits_to(db, staff, id).filter(((_, visit)) => visit.status is not :posted)
+  CheckPage {
+    today,
+    building: db.building,
+    check: standing(db, staff, id, pipe, posting.planner_for(db, staff, pipe, today)),
+    plan: Plan(db, id, pipe),
+    rows: apartments.top_down(db, pipe.apartments).map(it => apartment_days(db, staff, it, today)),
+    posted: db.posted_visit(id).map(
+      ((visit_id, visit)) => visits.in_full(db, access.as_crew(staff), visit_id, visit, today)
+    ),
+    completed_by: pipe.completed_by,
+    history: over.reversed().map(((visit_id, visit)) => visits.summary(db, visit_id, visit, today)),
+  }
+}
+
+fn apartment_days(db: State, staff: Staff, id: Text, today: Date) -> ApartmentDays {
+  ApartmentDays {
+    id,
+    label: apartments.door_of(db, id).label,
+    tenants: homes.names_in(db, id).join(", "),
+    marked: access.marked_days(db, staff, id).filter(day => day >= today).sorted(),
+  }
+}
+
+fn standing(db: State, staff: Staff, id: Str, pipe: Pipe, planner: Planner) -> Check {
   posted_day = db.posted_visit(id)?.1.terms.day
   (progress, day) = progress_of(db, staff, pipe, posted_day, planner)
   Check {

@@ -2,8 +2,9 @@ import test_tabs { css }
 import server/scenarios { becomes_true, wait }
 import ./account { signed_in }
 import ./main { play }
+import ./notices { fates }
 import ./pipes { add_pipe, set_apartments }
-import ./posting { House, house, mark, post_for }
+import ./posting { House, house, mark, post_for, posted_id }
 import ./recording { recording, technician }
 
 with scenarios
@@ -92,4 +93,112 @@ fn status(manager: scenarios.TestClient) -> List<Text> {
   ]
   tab.close()
   shown
+}
+
+// ## One pipe's screen
+
+test "the manager sees whom each day doesn't suit, and posts the earliest that suits all"
+    with test_tabs {
+  play(() => {
+    House { manager, ann, bo, cy, .. } = house()
+    mark(ann, 4, last: 5)
+    mark(bo, 5)
+    mark(cy, 8)
+    tab = manager.open_tab("/")
+    tab.click("Kitchen")
+    expect tab.texts(css(".doors .cell")) == ["3A No tenant", "2A bo", "1A ann"]
+    expect tab.texts(css(".column.open strong"))
+      == ["8", "9", "10", "11", "12", "15", "16", "17", "18", "19"]
+    expect tab.texts(css(".column.due strong")) == ["12"]
+    expect tab.texts(css(".column:has(.marked:last-child) strong")) == ["4", "5"]
+    expect tab.count(css(".column .marked")) == 3
+    expect tab.is_disabled("Friday, March 5 doesn't suit 2A, 1A")
+    expect tab.texts(css(".lead h2")) == ["Monday, March 8"]
+    expect tab.is_visible("It's on time, with room for a second attempt.")
+
+    tab.click("Post this date")
+    expect tab.has_text(css("dialog"), "There's no tenant in the app for 3A.")
+    tab.type("Until", "08:00")
+    tab.click("Post the notice")
+    expect tab.is_visible("The visit has to end after it starts.")
+    tab.type("Until", "11:30")
+    tab.type("Message to the tenants", "The water will be off.")
+    tab.set_network(each(:ok, :lost_reply(1)))
+    tab.click("Post the notice")
+    expect becomes_true(45s, () => tab.count(css("dialog")) == 0)
+    expect tab.texts(css(".lead h2")) == ["Monday, March 8, 9:00 AM to 11:30 AM"]
+    expect fates(ann) == ["8 coming"]
+      and ann.open_tab("/", browser: "phone").is_visible("The water will be off.")
+  })
+}
+
+test "a day that a tenant has just marked isn't posted, whether or not the screen knew"
+    with test_tabs {
+  play(() => {
+    House { manager, ann, bo, kitchen, .. } = house()
+    tab = manager.open_tab("/checks/{kitchen}")
+    tab.click("Post this date")
+
+    // The manager presses first, on a slow connection, and Ann's mark overtakes that.
+    if each(true, false) {
+      tab.set_network(:late_request(2s))
+      tab.click("Post the notice")
+      mark(ann, 4)
+      expect becomes_true(
+        15s,
+        () => tab.is_visible(
+          "Nothing was posted: Thursday, March 4 doesn't suit 1A. The earliest date is Friday, March 5."
+        ),
+      )
+    } else {
+      mark(ann, 4)
+    }
+
+    expect becomes_true(15s, () => tab.is_visible("This day now doesn't suit 1A. Choose another."))
+    expect tab.is_disabled("Post the notice") and fates(bo).is_empty()
+  })
+}
+
+test "a manager sees who has read a notice, moves the visit, and cancels it" with test_tabs {
+  play(() => {
+    House { manager, ann, kitchen, .. } = house()
+    post_for(manager, kitchen, 4)
+    ann.send(Server.notices.confirm(posted_id(manager, kitchen)))
+    tab = manager.open_tab("/checks/{kitchen}")
+    expect tab.is_visible("Posted on Mon, Mar 1 · read by 1 of 2")
+
+    tab.click("Monday, March 15 suits everyone")
+    expect tab.is_visible("That's 3 days after the check is due.")
+    tab.click("Cancel")
+    tab.click("Wednesday, March 10 suits everyone")
+    expect tab.is_visible("It's on time, but a second attempt wouldn't be.")
+    expect tab.is_visible("This cancels the visit on Thursday, March 4.")
+    tab.click("Post the notice")
+    expect tab.is_visible("Posted on Mon, Mar 1 · read by 0 of 2")
+
+    tab.click("Cancel the visit")
+    tab.click("Cancel it")
+    expect tab.texts(css(".history li")) == ["Mar 10, 2027 Canceled", "Mar 4, 2027 Canceled"]
+    expect fates(ann) == ["4 canceled", "10 canceled"]
+  })
+}
+
+test "once a check is complete, the next is offered for a year later" with test_tabs {
+  play(() => {
+    (House { manager, kitchen, .. }, tess) = (house(), technician())
+    post_for(manager, kitchen, 4)
+    wait(72h)
+    _ = tess.send(recording(manager, kitchen, shut: ["3A"]))
+    post_for(manager, kitchen, 8)
+    wait(96h)
+    _ = tess.send(recording(manager, kitchen))
+
+    tab = manager.open_tab("/checks/{kitchen}")
+    expect tab.is_visible("Completed on Mar 8, 2027") and tab.count(css(".picker")) == 0
+    expect tab.texts(css(".history li"))
+      == ["Mar 8, 2027 All entered", "Mar 4, 2027 Not entered: 3A"]
+    tab.click("Plan it")
+    expect tab.is_visible("Due Mar 8, 2028 · in 366 days")
+    expect tab.texts(css("header .badge")) == ["Needs a date"]
+  })
 }

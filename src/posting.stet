@@ -22,10 +22,6 @@ pub fn Plan.new(db: State, pipe_id: Str, pipe: Pipe) -> Plan {
   Plan { pipe_id, details: Details(pipe), posted_id: db.posted_visit(pipe_id)?.0 }
 }
 
-export query plan(staff: Staff, db: State, pipe_id: Text) -> Plan {
-  Plan(db, pipe_id, access.pipe(db, staff, pipe_id))
-}
-
 // Posts a visit, in place of any that the pipe already has.
 export mutation post(
   staff: Staff,
@@ -104,14 +100,10 @@ fn check_day(db: State, staff: Staff, pipe: Pipe, today: Date, day: Date) {
       and not db.is_marked(pipe.apartments, day))
 
   planner = planner_for(db, staff, pipe, today)
-  reason = match planner.verdict(day) {
-    :open => return
-    :too_soon => "is too soon for full notice"
-    :too_far => "is over a year away"
-    :day_off => "isn't a working day"
-    :unsuitable => "doesn't suit {objectors(db, staff, pipe, day).join(", ")}"
-  }
+  verdict = planner.verdict(day)
+  if verdict is :open { return }
 
+  reason = verdict.text(objectors(db, staff, pipe, day))
   advice = match planner.earliest() {
     some(earliest) => " The earliest date is {dates.long(earliest)}."
     none => ""

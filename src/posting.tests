@@ -4,6 +4,7 @@ import server/scenarios { TestClient, kill, start, wait }
 import ../share/building { Building }
 import ../share/dates { march }
 import ./account { signed_in }
+import ./checks
 import ./days
 import ./main { play }
 import ./office { set_building }
@@ -42,7 +43,7 @@ pub fn mark(tenant: TestClient, first: Int, last: Int? = none) {
 }
 
 pub fn posting(manager: TestClient, pipe_id: Str, day: Int) -> ExportCall<()> {
-  seen = Seen.of(manager.send(Server.posting.plan(pipe_id)))
+  seen = Seen.of(manager.send(Server.checks.one(pipe_id)).plan)
   Server.posting.post(seen, march(day), Building {}.hours, "")
 }
 
@@ -51,7 +52,7 @@ pub fn post_for(manager: TestClient, pipe_id: Str, day: Int) {
 }
 
 pub fn posted_id(manager: TestClient, pipe_id: Str) -> Text {
-  copy manager.send(Server.posting.plan(pipe_id)).posted_id else ""
+  copy manager.send(Server.checks.one(pipe_id)).plan.posted_id else ""
 }
 
 test "a date that can't be posted is refused, with the reason and the earliest that can" {

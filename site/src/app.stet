@@ -5,6 +5,7 @@ import site
 import ./layout { Lobby }
 import ./account_screen
 import ./apartments_screen
+import ./check_screen
 import ./checks_screen
 import ./home_screen
 import ./people_screen

@@ -1,0 +1,69 @@
+// The last look at a notice before it goes to the tenants.
+import calls
+import locale
+import time { Date, TimeOfDay }
+import widgets/dialog
+import widgets/toasts
+import ../../share/building { Hours, Remark }
+import ../../share/dates
+import ../../share/planning { Planner }
+import ../../src/checks { CheckPage }
+import ../../src/posting
+import ./check_cards { margin }
+import ./day_picker { verdict_text }
+import ./layout { Field }
+
+pub view PostDialog(page: CheckPage, planner: Planner, day: Date, on.close) {
+  live decision = calls.deciding_on(page.plan)
+  live is_open = planner.verdict(day) is :open
+  live unreached = page.rows.filter(row => row.tenants.is_empty()).map(row => row.label)
+
+  fn post(from: TimeOfDay, until: TimeOfDay, message: Remark) {
+    if until <= from {
+      fail calls.invalid("The visit has to end after it starts.", field: "until")
+    }
+
+    await Server.posting.post(@decision.seen, day, Hours { from, until }, message)
+    toasts.show("The notice is posted for {dates.long(day)}.", kind: :success)
+    await on.close()
+  }
+
+  <dialog.Dialog aria-label="New notice" on.close={on.close()}>
+    <hgroup>
+      <h2>{dates.long(day)}</h2>
+      <p>"{page.check.name}: {locale.list(page.rows.reversed().map(row => row.label))}"</p>
+    </hgroup>
+    // allow(unchecked-edit): this makes a new notice, and the usual hours are only a suggestion.
+    <form on.submit={await post(form)}>
+      if @is_open {
+        <p class="alert" class.warning={day > page.check.due}>
+          {margin(planner, day, page.check.due)}
+        </p>
+      } else {
+        <p class="alert danger" role="alert">
+          "This day now {verdict_text(planner, page.rows, day)}. Choose another."
+        </p>
+      }
+      <div class="pair">
+        <Field label="From" name="from" type="time" value="{page.building.hours.from}" required/>
+        <Field label="Until" name="until" type="time" value="{page.building.hours.until}" required/>
+      </div>
+      <label>
+        "Message to the tenants"
+        <textarea name="message" placeholder="The water will be off for about an hour."></textarea>
+      </label>
+      if page.posted is some(visit) {
+        <p class="muted">"This cancels the visit on {dates.long(visit.summary.day)}."</p>
+      }
+      if not @unreached.is_empty() {
+        <p class="muted">
+          "There's no tenant in the app for {locale.list(@unreached)}. If anyone lives there, give them a paper notice today."
+        </p>
+      }
+      <footer>
+        <button type="button" on.click={on.close()}>"Cancel"</button>
+        <button class="primary" disabled={not @is_open}>"Post the notice"</button>
+      </footer>
+    </form>
+  </dialog.Dialog>
+}
