@@ -12,6 +12,7 @@
 
 .account a { display: flex; align-items: center; gap: .5rem; color: inherit; text-decoration: none }
 .person { display: inline-flex; align-items: center; gap: .625rem }
+.alert { max-width: none }
 .badges { display: inline-flex; flex-wrap: wrap; gap: .375rem }
 .form-card { max-width: 36rem }
 .field { display: grid; gap: .375rem }
@@ -19,7 +20,7 @@
 .start { margin-inline-end: auto }
 .pair { display: grid; grid-template-columns: 1fr 1fr; gap: 1rem; align-items: start }
 
-.facts { display: grid; grid-template-columns: auto 1fr; gap: .375rem 1.25rem; margin: 0 }
+.facts { display: grid; grid-template-columns: 6rem 1fr; align-items: baseline; gap: .375rem 1.25rem; margin: 0 }
 .facts dt { color: var(--muted-foreground); font-weight: 400 }
 .facts dd { margin: 0; overflow-wrap: anywhere; white-space: pre-line }
 

@@ -114,7 +114,7 @@ test "the manager sees whom each day doesn't suit, and posts the earliest that s
     expect tab.count(css(".column .marked")) == 3
     expect tab.is_disabled("Friday, March 5 doesn't suit 2A, 1A")
     expect tab.texts(css(".lead h2")) == ["Monday, March 8"]
-    expect tab.is_visible("It's on time, with room for a second attempt.")
+    expect tab.is_visible("It's on time, with room for another attempt.")
 
     tab.click("Post this date")
     expect tab.has_text(css("dialog"), "There's no tenant in the app for 3A.")
@@ -171,7 +171,7 @@ test "a manager sees who has read a notice, moves the visit, and cancels it" wit
     expect tab.is_visible("That's 3 days after the check is due.")
     tab.click("Cancel")
     tab.click("Wednesday, March 10 suits everyone")
-    expect tab.is_visible("It's on time, but a second attempt wouldn't be.")
+    expect tab.is_visible("It's on time, but another attempt wouldn't be.")
     expect tab.is_visible("This cancels the visit on Thursday, March 4.")
     tab.click("Post the notice")
     expect tab.is_visible("Posted on Mon, Mar 1 · read by 0 of 2")

@@ -18,8 +18,9 @@ test "a notice appears on the open screens of the pipe's tenants, and no others"
     expect becomes_true(15s, () => anns.count(css(".notice")) == 1)
     expect anns.texts(css(".notice h2")) == ["Thursday, March 4, 9:00 AM to 1:00 PM"]
     expect anns.texts(css(".notice dd"))
-      == ["To check the pipe Kitchen", "Under the sink", "Monday, March 1"]
+      == ["Pipe check: Kitchen", "Under the sink", "Monday, March 1"]
     expect anns.has_text(css(".notice"), "in 3 days")
+    expect anns.texts(css(".day.visit")) == ["4"]
     expect fates(bo) == ["4 coming"]
     expect cys.is_visible("No visit is planned for your apartment.")
     expect cy.send(Server.notices.confirm(posted_id(manager, kitchen))) fails e
@@ -41,7 +42,7 @@ test "a tenant reads a notice, leaves a note, and is told that a late mark doesn
     expect tab.is_visible("Mind the cat")
     expect not bo.send(Server.notices.mine()).notices[0].is_read
 
-    tab.click("Thursday, March 4")
+    tab.click("Thursday, March 4, which has a visit")
     expect tab.has_text(css(".notice"), "it stands unless they move it")
   })
 }
@@ -64,6 +65,15 @@ test "a moved visit shows as a canceled notice and a new one" with test_tabs {
     expect ann.open_tab("/").texts(css(".past .badge")) == ["Not recorded yet", "Canceled"]
     expect ann.send(Server.notices.confirm(posted_id(manager, kitchen))) fails e
       and e.message == "That visit is over."
+  })
+}
+
+test "a visit that's posted again for the same day isn't called canceled" with test_tabs {
+  play(() => {
+    House { manager, ann, kitchen, .. } = house()
+    for _ in 0..2 { post_for(manager, kitchen, 4) }
+    tab = ann.open_tab("/")
+    expect tab.count(css(".notice")) == 1 and tab.count(css(".canceled")) == 0
   })
 }
 

@@ -38,9 +38,9 @@ pub fn margin(planner: Planner, day: Date, due: Date) -> Text {
   }
 
   if (Planner { ..planner, today: day }).lateness(due, none) is none {
-    "It's on time, with room for a second attempt."
+    "It's on time, with room for another attempt."
   } else {
-    "It's on time, but a second attempt wouldn't be."
+    "It's on time, but another attempt wouldn't be."
   }
 }
 

@@ -17,9 +17,9 @@
 
 .cell { background: var(--fill) }
 .open { --fill: color-mix(in oklab, var(--success) 22%, var(--background)) }
-.unsuitable { --fill: color-mix(in oklab, var(--success) 7%, var(--background)) }
+.unsuitable { --fill: var(--muted) }
 .too_soon, .too_far { --fill: repeating-linear-gradient(135deg, var(--border) 0 2px, transparent 2px 6px) }
-.day_off { --fill: var(--muted) }
+.day_off { --fill: radial-gradient(circle, var(--input) 1.5px, transparent 2px) }
 .marked { --fill: var(--blocked); color: var(--blocked-text) }
 
 .legend { display: flex; flex-wrap: wrap; gap: .375rem 1.25rem; color: var(--muted-foreground); font-size: .85rem }

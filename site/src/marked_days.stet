@@ -6,7 +6,7 @@ import ../../share/dates
 import ../../src/days
 import ./layout { Field }
 
-pub view MarkedDays(today: Date, marked: List<Date>) {
+pub view MarkedDays(today: Date, marked: List<Date>, visit_days: List<Date>) {
   var months_on = 0
   live shown = [0, 1].filter_map(n => today.year_month().plus_months(@months_on + n))
 
@@ -14,7 +14,9 @@ pub view MarkedDays(today: Date, marked: List<Date>) {
     <header>
       <hgroup>
         <h2>"Days that don't suit you"</h2>
-        <p>"Tap a day, and no new visit can be posted for it. Your neighbors can't see these."</p>
+        <p>
+          "Tap a day, and no new visit can be posted for it. Only you and the manager can see these."
+        </p>
       </hgroup>
       <div class="row">
         <button
@@ -36,7 +38,9 @@ pub view MarkedDays(today: Date, marked: List<Date>) {
       </div>
     </header>
     <div class="calendar">
-      for month in @shown key "{month}" { <Month month={month} today={today} marked={marked}/> }
+      for month in @shown key "{month}" {
+        <Month month={month} today={today} marked={marked} visit_days={visit_days}/>
+      }
       <div class="stack">
         <Stretches marked={marked}/>
         <AwayForm/>
@@ -45,7 +49,7 @@ pub view MarkedDays(today: Date, marked: List<Date>) {
   </section>
 }
 
-view Month(month: YearMonth, today: Date, marked: List<Date>) {
+view Month(month: YearMonth, today: Date, marked: List<Date>, visit_days: List<Date>) {
   live first = month.first_day()
   live name = locale.date(@first, :month_and_year)
 
@@ -55,19 +59,20 @@ view Month(month: YearMonth, today: Date, marked: List<Date>) {
       <small aria-hidden="true">{locale.weekday_name(weekday, short: true)}</small>
     }
     for day in @first.through(month.last_day()) key "{day}" {
-      <Day day={day} today={today} is_saved={marked.has(day)}/>
+      <Day day={day} today={today} is_saved={marked.has(day)} has_visit={visit_days.has(day)}/>
     }
   </div>
 }
 
-view Day(day: Date, today: Date, is_saved: Bool) {
+view Day(day: Date, today: Date, is_saved: Bool, has_visit: Bool) {
   // A tap shows at once, and goes back if it can't be saved.
   live is_marked = Server.days.mark.pending_for(day)?.is_unsuitable else is_saved
 
   <button
     class="plain day"
     style.grid-column="{day.weekday()}"
-    aria-label={dates.long(day)}
+    class.visit={has_visit}
+    aria-label="{dates.long(day)}{if has_visit { ", which has a visit" } else { "" }}"
     aria-pressed={@is_marked}
     aria-current={if day == today { "date" }}
     disabled={day < today or day > dates.horizon(today)}

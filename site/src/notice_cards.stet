@@ -7,9 +7,12 @@ import ../../src/notices { MyNotice }
 import ./parts { DateTile, hours_text, in_days }
 
 pub view CurrentNotices(notices: List<MyNotice>, today: Date, marked: List<Date>, contact: Str) {
-  // A canceled notice stays at the top until its day, so that nobody waits in for nothing.
+  // A canceled notice stays at the top until its day, so that nobody waits in for nothing. But one
+  // that was replaced for the same day would tell them not to expect a visit that's still coming.
   live coming = notices.filter(it => it.fate is :coming)
-  live canceled = notices.filter(it => it.fate is :canceled and it.day >= today)
+  live canceled = notices
+    .filter(it => it.fate is :canceled and it.day >= today)
+    .filter(it => not @coming.any(other => other.day == it.day and other.pipe_name == it.pipe_name))
 
   for notice in @canceled {
     <p class="alert canceled">
@@ -19,8 +22,20 @@ pub view CurrentNotices(notices: List<MyNotice>, today: Date, marked: List<Date>
   if @coming.is_empty() {
     <p class="empty"><Icon name={icons.circle_check}/>"No visit is planned for your apartment."</p>
   }
-  for notice in @coming {
-    <NoticeCard notice={notice} today={today} is_marked={marked.has(notice.day)} contact={contact}/>
+  if not @coming.is_empty() {
+    <div class="notices">
+      for notice in @coming {
+        <NoticeCard
+          notice={notice}
+          today={today}
+          is_marked={marked.has(notice.day)}
+          contact={contact}
+        />
+      }
+    </div>
+    <p class="muted">
+      "Every apartment along a pipe has to be entered on the same day. If one door stays shut, everyone gets a new notice and another visit."
+    </p>
   }
 }
 
@@ -35,7 +50,7 @@ view NoticeCard(notice: MyNotice, today: Date, is_marked: Bool, contact: Str) {
         <h2>"{dates.long(notice.day)}, {hours_text(notice.hours)}"</h2>
       </hgroup>
       <dl class="facts">
-        <dt>"Why"</dt><dd>"To check the pipe {notice.pipe_name}"</dd>
+        <dt>"Why"</dt><dd>"Pipe check: {notice.pipe_name}"</dd>
         if not notice.place.is_blank() { <dt>"Where"</dt><dd>{notice.place}</dd> }
         if not notice.message.is_blank() { <dt>"Message"</dt><dd>{notice.message}</dd> }
         <dt>"Posted"</dt><dd>{dates.long(notice.posted_on)}</dd>

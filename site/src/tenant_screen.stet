@@ -18,7 +18,11 @@ view TenantScreen() at "/home" in Shell {
       marked={@mine.marked}
       contact={@inbox.contact}
     />
-    <MarkedDays today={@mine.today} marked={@mine.marked}/>
+    <MarkedDays
+      today={@mine.today}
+      marked={@mine.marked}
+      visit_days={@inbox.notices.filter(it => it.fate is :coming).map(it => it.day)}
+    />
   } else {
     <h1>{@mine.building}</h1>
     <p class="empty">"Your account isn't linked to an apartment. Ask your property manager."</p>

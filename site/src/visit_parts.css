@@ -11,5 +11,6 @@
 .door { display: grid; min-width: 3.5rem }
 .door small { color: var(--muted-foreground) }
 .residents { flex: 1 1 9rem; min-width: 0; overflow-wrap: anywhere }
-.residents small { display: inline-flex; align-items: center; gap: .25rem; margin-inline-start: .25rem }
+.residents small { margin-inline-start: .25rem; white-space: nowrap }
+.residents small :global(svg) { display: inline; margin-inline-end: .25rem; vertical-align: -.2em }
 .residents q { display: block; color: var(--muted-foreground); font-style: italic }
