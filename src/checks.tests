@@ -51,6 +51,22 @@ test "each check shows its date and status, and those that can't be on time say 
   })
 }
 
+test "the drawing has each pipe at its own floors, in the color of its status" with test_tabs {
+  play(() => {
+    House { manager, kitchen, .. } = house()
+    post_for(manager, kitchen, 4)
+    _ = add_pipe(manager, "Gas", ["1B", "3B", "3A"], due: 2)
+    _ = add_pipe(manager, "Heat", ["2B"], due: 20)
+    tab = manager.open_tab("/")
+    expect tab.texts(css(".stories small")) == ["Floor 3", "Floor 2", "Floor 1"]
+    expect tab.texts(css(".pipe.late .story:nth-child(1) b")) == ["3A", "3B"]
+    expect tab.texts(css(".pipe .story:nth-child(2) b")) == ["2A", "2B"]
+    expect tab.texts(css(".pipe.posted b")) == ["3A", "2A", "1A"]
+    expect tab.count(css(".pipe.late .passed")) == 3
+      and tab.count(css(".pipe:last-child .passed")) == 1
+  })
+}
+
 test "a check is flagged when time runs out, on a screen that's been left open" with test_tabs {
   play(() => {
     manager = signed_in("manager")

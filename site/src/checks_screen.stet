@@ -3,6 +3,7 @@ import icons { Icon }
 import extra/data_table
 import ../../share/dates
 import ../../src/checks { Check }
+import ./building_drawing { BuildingDrawing }
 import ./check_parts { concerns, LateFlag, ProgressBadge }
 import ./shell { Shell }
 
@@ -31,7 +32,7 @@ view ChecksScreen() at "/checks" in Shell {
     }
     <Totals all={@all}/>
     <Attention all={@all}/>
-    <section><h2>"All pipes"</h2><CheckTable all={@all}/></section>
+    <section><h2>"All pipes"</h2><BuildingDrawing checks={@all}/><CheckTable all={@all}/></section>
   }
 }
 

@@ -5,6 +5,7 @@ import router
 import widgets/dialog
 import ../../src/apartments { ListedApartment }
 import ../../src/pipes { Details }
+import ./building_drawing { floors_from_top }
 import ./layout { Field }
 import ./shell { Shell }
 
@@ -85,7 +86,7 @@ view PipeFields(edit pipe: Draft<Details>, homes: List<ListedApartment>) {
       <p class="empty"><a href="/apartments">"Add the apartments first."</a></p>
     }
     <div class="floors">
-      for floor in floors_from_top(homes) {
+      for floor in floors_from_top(homes.map(it => it.door.floor)) {
         <div class="floor">
           <small>"Floor {floor}"</small>
           for home in homes if home.door.floor == floor {
@@ -98,13 +99,4 @@ view PipeFields(edit pipe: Draft<Details>, homes: List<ListedApartment>) {
       }
     </div>
   </fieldset>
-}
-
-fn floors_from_top(homes: [ListedApartment]) -> List<Int> {
-  var floors = List<Int>()
-  for home in homes {
-    if not floors.has(home.door.floor) { floors.push(home.door.floor) }
-  }
-
-  floors.sorted().reversed()
 }
