@@ -1,6 +1,7 @@
 // The building's settings. A form shows the message that follows each `where`.
 import json { Json }
 import time { TimeOfDay }
+import zone
 
 pub type Name = Text
   where not it.is_blank() and it.char_count() <= 80, "Enter a name of up to 80 characters."
@@ -15,6 +16,12 @@ pub type Workdays = List<Weekday> where 1 <= it.size <= 7, "Choose at least one 
 
 pub data Hours { from: TimeOfDay, until: TimeOfDay }
   where from < until, "The visit has to end after it starts."
+
+pub fn Hours.text(self) -> Text { "{clock_text(@from)} to {clock_text(@until)}" }
+
+fn clock_text(at: TimeOfDay) -> Text {
+  zone.format("%-I:%M %p", Moment.from_ms(at.ms_since_midnight()))
+}
 
 pub data Building {
   name: Name = "Our building",

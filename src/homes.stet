@@ -48,6 +48,6 @@ fn move_in(edit db: State, edit tx: Tx, staff: Staff, tenant_id: Str, apartment_
       )
     }
 
-    notices.give(edit db, tenant_id, visit_id, apartment_id)
+    notices.give(edit db, edit tx, tenant_id, visit_id, apartment_id)
   }
 }

@@ -7,6 +7,7 @@ import ../share/building { Hours, Remark }
 import ./access
 import ./apartments
 import ./calendar
+import ./notice_mail
 import ./rows { Notice, Visit }
 import ./state { State }
 
@@ -94,9 +95,10 @@ fn open_notice(db: State, user: User, now: Moment, visit_id: Str) -> Notice {
   notice
 }
 
-pub fn give(edit db: State, tenant_id: Str, visit_id: Str, apartment_id: Str) {
+pub fn give(edit db: State, edit tx: Tx, tenant_id: Str, visit_id: Str, apartment_id: Str) {
   apartment = apartments.door_of(db, apartment_id).label
   save(edit db, tenant_id, visit_id, Notice { apartment_id, apartment })
+  notice_mail.queue(edit tx, tenant_id, visit_id, :posted)
 }
 
 fn save(edit db: State, tenant_id: Str, visit_id: Str, notice: Notice) {

@@ -9,6 +9,7 @@ import ./access
 import ./apartments
 import ./calendar
 import ./homes
+import ./notice_mail
 import ./notices
 import ./pipes { Details }
 import ./rows { Pipe, Terms, Visit }
@@ -46,7 +47,7 @@ export mutation post(
       )
     }
 
-    db.visits.put(earlier_id, Visit { ..earlier, status: :canceled })
+    call_off(edit db, edit tx, earlier_id, earlier)
   }
 
   terms = Terms {
@@ -64,17 +65,24 @@ export mutation post(
   db.visits.insert(visit_id, Visit { terms })
   for apartment_id in pipe.apartments {
     for tenant_id in homes.tenants_of(db, apartment_id) {
-      notices.give(edit db, tenant_id, visit_id, apartment_id)
+      notices.give(edit db, edit tx, tenant_id, visit_id, apartment_id)
     }
   }
 }
 
-export mutation cancel(staff: Staff, edit db: State, visit_id: Text) {
+export mutation cancel(staff: Staff, edit db: State, edit tx: Tx, visit_id: Text) {
   visit = access.visit(db, access.as_crew(staff), visit_id)
   match visit.status {
-    :posted => db.visits.put(visit_id, Visit { ..visit, status: :canceled })
+    :posted => call_off(edit db, edit tx, visit_id, visit)
     :canceled => fail calls.invalid("That visit has already been canceled or moved.")
     :recorded(_) => fail calls.invalid("The technician has already recorded that visit.")
+  }
+}
+
+fn call_off(edit db: State, edit tx: Tx, visit_id: Str, visit: Visit) {
+  db.visits.put(visit_id, Visit { ..visit, status: :canceled })
+  for tenant_id in visit.terms.apartments.flat_map(id => homes.tenants_of(db, id)) {
+    notice_mail.queue(edit tx, tenant_id, visit_id, :canceled)
   }
 }
 

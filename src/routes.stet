@@ -6,6 +6,7 @@ import ./account_mail
 import ./apartments
 import ./checks
 import ./days
+import ./notice_mail
 import ./notices
 import ./office
 import ./people
@@ -40,6 +41,7 @@ pub fn add(edit router: backend.Router) {
   backend.add_sign_out(edit router, database)
   router.background(() => account_mail.send_codes(database))
   router.background(() => account_mail.send_links(database))
+  router.background(() => notice_mail.send_queued())
 }
 
 // Says who sent each request.

@@ -9,7 +9,7 @@ import ../../src/pipes
 import ../../src/posting
 import ../../src/visits { FullVisit }
 import ./layout { Field }
-import ./parts { DateTile, hours_text, in_days }
+import ./parts { DateTile, in_days }
 import ./visit_parts { Riser }
 
 pub view SuggestionCard(check: Check, planner: Planner, on.choose: Date) {
@@ -70,7 +70,7 @@ pub view PostedCard(visit: FullVisit, check: Check, today: Date) {
           if check.attempt > 1 { "Attempt {check.attempt}, posted" } else { "Posted" }
           " on {dates.short(visit.posted_on)} · read by {@residents.count(it => it.is_read)} of {@residents.size}"
         </p>
-        <h2>"{dates.long(@summary.day)}, {hours_text(@summary.hours)}"</h2>
+        <h2>"{dates.long(@summary.day)}, {@summary.hours.text()}"</h2>
         <p>
           "The visit {if @summary.day < today { "was" } else { "is" }} {in_days(@summary.day, today)}."
         </p>

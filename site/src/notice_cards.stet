@@ -4,7 +4,7 @@ import icons { Icon }
 import time { Date }
 import ../../share/dates
 import ../../src/notices { MyNotice }
-import ./parts { DateTile, hours_text, in_days }
+import ./parts { DateTile, in_days }
 
 pub view CurrentNotices(notices: List<MyNotice>, today: Date, marked: List<Date>, contact: Str) {
   // A canceled notice stays at the top until its day, so that nobody waits in for nothing. But one
@@ -16,7 +16,7 @@ pub view CurrentNotices(notices: List<MyNotice>, today: Date, marked: List<Date>
 
   for notice in @canceled {
     <p class="alert canceled">
-      "The notice for {notice.pipe_name} on {dates.long(notice.day)}, {hours_text(notice.hours)}, has been canceled."
+      "The notice for {notice.pipe_name} on {dates.long(notice.day)}, {notice.hours.text()}, has been canceled."
     </p>
   }
   if @coming.is_empty() {
@@ -47,7 +47,7 @@ view NoticeCard(notice: MyNotice, today: Date, is_marked: Bool, contact: Str) {
     <div class="stack">
       <hgroup>
         <p class="kind">"Notice of entry · {in_days(notice.day, today)}"</p>
-        <h2>"{dates.long(notice.day)}, {hours_text(notice.hours)}"</h2>
+        <h2>"{dates.long(notice.day)}, {notice.hours.text()}"</h2>
       </hgroup>
       <dl class="facts">
         <dt>"Why"</dt><dd>"Pipe check: {notice.pipe_name}"</dd>

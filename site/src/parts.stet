@@ -1,11 +1,6 @@
 // Small things that several screens show.
 import locale
 import time { Date }
-import ../../share/building { Hours }
-
-pub fn hours_text(hours: Hours) -> Text {
-  "{locale.time(hours.from)} to {locale.time(hours.until)}"
-}
 
 pub fn in_days(day: Date, today: Date) -> Text {
   count = time.days_between(today, day)

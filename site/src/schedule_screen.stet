@@ -3,7 +3,7 @@ import icons { Icon }
 import time { Date }
 import ../../share/dates
 import ../../src/visits { Summary }
-import ./parts { DateTile, hours_text, in_days }
+import ./parts { DateTile, in_days }
 import ./shell { Shell }
 import ./visit_parts { StageBadge }
 
@@ -40,7 +40,7 @@ view Group(title: Str, visits: List<Summary>, today: Date) {
             <DateTile day={visit.day}/>
             <div>
               <strong>{visit.pipe_name}</strong>
-              <small>"{dates.short(visit.day)}, {hours_text(visit.hours)}"</small>
+              <small>"{dates.short(visit.day)}, {visit.hours.text()}"</small>
               <small>
                 "{visit.door_count.with_noun("door", "doors")} · {in_days(visit.day, today)}"
               </small>

@@ -7,7 +7,7 @@ import ../../share/dates
 import ../../share/doors { Outcome }
 import ../../src/recording { Line, Sheet }
 import ../../src/visits { FullVisit }
-import ./parts { hours_text, in_days }
+import ./parts { in_days }
 import ./shell { Shell }
 import ./visit_parts { Riser, StageBadge }
 
@@ -21,7 +21,7 @@ view VisitScreen(id: Text) at "/visits/{id}" in Shell {
     <hgroup>
       <h1>{@summary.pipe_name}</h1>
       <p>
-        "{dates.long(@summary.day)}, {hours_text(@summary.hours)} · {in_days(@summary.day, @page.today)}"
+        "{dates.long(@summary.day)}, {@summary.hours.text()} · {in_days(@summary.day, @page.today)}"
       </p>
     </hgroup>
     <StageBadge visit={@summary}/>
