@@ -85,3 +85,18 @@ test "the doors are only offered to a technician, from the day of the visit unti
     expect tess.send(call) fails e and e.message.contains("has canceled this visit")
   })
 }
+
+test "a manager can print a notice for each door, until the visit is canceled" with test_tabs {
+  play(() => {
+    House { manager, kitchen, .. } = house()
+    post_for(manager, kitchen, 4)
+    tab = manager.open_tab("/checks/{kitchen}")
+    tab.click("Paper notices")
+    expect tab.texts(css(".paper hgroup p"))
+      == ["3A", "2A", "1A"].map(it => "Our building, apartment {it}")
+    expect tab.texts(css(".paper strong"))[0] == "Thursday, March 4, 2027, 9:00 AM to 1:00 PM"
+
+    manager.send(Server.posting.cancel(posted_id(manager, kitchen)))
+    expect becomes_true(15s, () => tab.count(css(".paper")) == 0)
+  })
+}

@@ -8,6 +8,7 @@ import ./apartments_screen
 import ./check_screen
 import ./checks_screen
 import ./home_screen
+import ./paper_screen
 import ./people_screen
 import ./reset_screens
 import ./settings_screen

@@ -76,6 +76,9 @@ pub view PostedCard(visit: FullVisit, check: Check, today: Date) {
         </p>
       </hgroup>
       <div class="row">
+        if @summary.stage is not :unrecorded {
+          <a class="button" href="/visits/{@summary.id}/paper">"Paper notices"</a>
+        }
         <button class="ghost danger" on.click={await cancel()}>"Cancel the visit"</button>
       </div>
     </div>
