@@ -1,16 +1,18 @@
-// The rules about visits and notices, which `State.rules` holds every change to. They find tenants
-// and their days by themselves, and not as the mutations do, so that one slip can't fool both.
+// The tests behind `State.rules` and `State.invariants`. They find tenants and their days by
+// themselves, and not as the mutations do, so that one slip can't fool both.
 part of state
 
-// Who may take a visit from one status to the next. Nothing else about a visit ever changes.
-fn is_step_allowed(was: Visit?, now: Visit?, role: Role, today: Date) -> Bool {
-  visit = now else return false
-  if was is some(earlier) and earlier.terms != visit.terms { return false }
-  match (was?.status, visit.status) {
-    (none, :posted) | (some(:posted), :canceled) => role is :manager
-    (some(:posted), :recorded(_)) => role is :technician and visit.terms.day <= today
-    else => false
-  }
+// ## Who may change what
+
+// Apart from a technician completing a check, that is.
+fn is_building_same(before: State, after: State, role: Role) -> Bool {
+  after.building == before.building
+    and after.apartments.all_changes(before.apartments, (_, _, _) => false)
+    and after.homes.all_changes(before.homes, (_, _, _) => false)
+    and after.pipes.all_changes(
+      before.pipes,
+      (_, was, now) => role is :technician and is_only_completed(was, now),
+    )
 }
 
 fn is_only_completed(was: Pipe?, now: Pipe?) -> Bool {
@@ -20,23 +22,21 @@ fn is_only_completed(was: Pipe?, now: Pipe?) -> Bool {
     and pipe == Pipe { ..earlier, completed_by: pipe.completed_by }
 }
 
-// A pipe that has gained an apartment isn't complete, since nobody has been inside that one.
-fn stays_complete(was: Pipe?, pipe: Pipe) -> Bool {
-  was is some(earlier)
-    and earlier.completed_by == pipe.completed_by
-    and pipe.apartments.all(id => earlier.apartments.has(id))
+fn are_own_days(before: State, after: State, user_id: Str) -> Bool {
+  after.diaries.all_changes(
+    before.diaries,
+    (id, _, diary) => id == user_id and (diary is none or diary?.owner == id),
+  )
 }
 
-// The visit has to be recorded in this very change, so last year's can't complete this year's
-// check.
-fn is_just_completed(before: State, after: State, pipe_id: Str, pipe: Pipe) -> Bool {
-  visit_id = pipe.completed_by else return false
-  visit = after.visits.get(visit_id) else return false
-  before.visits.get(visit_id)?.status == :posted
-    and visit.terms.pipe_id == pipe_id
-    and visit.status is :recorded(report)
-    and report.entered_all(pipe.apartments)
+fn are_own_notices(before: State, after: State, user_id: Str, role: Role) -> Bool {
+  after.notices.all_changes(before.notices, ((id, _), was, now) => {
+    may_change = if was is none or now is none { role is :manager } else { id == user_id }
+    may_change and (now is none or now?.owner == id)
+  })
 }
+
+// ## Posting a visit
 
 fn State.has_full_notice(self, day: Date, now: Moment) -> Bool {
   planning.is_full_notice(@building.notice_days, calendar.today(@building, now), day)
@@ -68,6 +68,19 @@ fn State.suits_everyone(self, terms: Terms) -> Bool {
   @tenants_along(terms).all(id => not @has_marked(id, terms.day))
 }
 
+fn are_all_told(before: State, after: State, now: Moment) -> Bool {
+  of_new_visits = after.visits.all_changes(before.visits, (id, was, saved) => {
+    was is not none or (saved is some(visit) and after.has_told_everyone(id, visit.terms))
+  })
+
+  of_new_homes = after.homes.all_changes(before.homes, (id, _, saved) => {
+    home = saved else return true
+    after.has_told_newcomer(id, home, now)
+  })
+
+  of_new_visits and of_new_homes
+}
+
 fn State.has_told_everyone(self, visit_id: Str, terms: Terms) -> Bool {
   @tenants_along(terms).all(id => @notices.has((id, visit_id)))
 }
@@ -80,4 +93,60 @@ fn State.has_told_newcomer(self, tenant_id: Str, home: Home, now: Moment) -> Boo
       or terms.day < calendar.today(@building, now)
       or (@has_full_notice(terms.day, now) and @notices.has((tenant_id, visit_id)))
   })
+}
+
+// This can be broken from either side, by saving a visit or by changing its pipe.
+fn do_visits_cover_pipes(before: State, after: State) -> Bool {
+  visits_match = after.visits.all_changes(before.visits, (_, _, saved) => {
+    visit = saved else return true
+    visit.status is not :posted
+      or after.pipes.get(visit.terms.pipe_id)?.apartments == visit.terms.apartments
+  })
+
+  pipes_match = after.pipes.all_changes(before.pipes, (id, _, pipe) => {
+    (_, visit) = after.posted_visit(id) else return true
+    pipe?.apartments == visit.terms.apartments
+  })
+
+  visits_match and pipes_match
+}
+
+// ## Ending a visit
+
+// Who may take a visit from one status to the next. Nothing else about a visit ever changes.
+fn is_step_allowed(was: Visit?, now: Visit?, role: Role, today: Date) -> Bool {
+  visit = now else return false
+  if was is some(earlier) and earlier.terms != visit.terms { return false }
+  match (was?.status, visit.status) {
+    (none, :posted) | (some(:posted), :canceled) => role is :manager
+    (some(:posted), :recorded(_)) => role is :technician and visit.terms.day <= today
+    else => false
+  }
+}
+
+fn are_completions_earned(before: State, after: State) -> Bool {
+  after.pipes.all_changes(before.pipes, (id, was, now) => {
+    pipe = now else return true
+    pipe.completed_by is none
+      or stays_complete(was, pipe)
+      or is_just_completed(before, after, id, pipe)
+  })
+}
+
+// A pipe that has gained an apartment isn't complete, since nobody has been inside that one.
+fn stays_complete(was: Pipe?, pipe: Pipe) -> Bool {
+  was is some(earlier)
+    and earlier.completed_by == pipe.completed_by
+    and pipe.apartments.all(id => earlier.apartments.has(id))
+}
+
+// The visit has to be recorded in this very change, so last year's can't complete this year's
+// check.
+fn is_just_completed(before: State, after: State, pipe_id: Str, pipe: Pipe) -> Bool {
+  visit_id = pipe.completed_by else return false
+  visit = after.visits.get(visit_id) else return false
+  before.visits.get(visit_id)?.status == :posted
+    and visit.terms.pipe_id == pipe_id
+    and visit.status is :recorded(report)
+    and report.entered_all(pipe.apartments)
 }

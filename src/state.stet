@@ -55,38 +55,40 @@ pub State is saved_state.Stored {
   // This runs after every change, and nothing is saved if a rule is broken. A rule that's followed
   // by `proved require` is also proved for every mutation. state.tests breaks each on purpose.
   fn rules(before: State, after: State, edit tx: saved_state.Tx) {
-    State { building, names, apartments, homes, diaries, pipes, visits, notices } = after
+    // A new table won't compile until it's listed here, as a reminder to give it a rule.
+    State {
+      building: _,
+      names,
+      apartments: _,
+      homes: _,
+      diaries: _,
+      pipes: _,
+      visits,
+      notices: _,
+    } = after
+
     role = roles.with_rank(tx.role)
-    is_manager = role is :manager
 
+    // Who may change what.
     only_own_name = names.all_changes(before.names, (id, _, _) => id == tx.user_id)
-    tx.guard_rule("only a manager can name someone else", is_manager or only_own_name)
+    tx.guard_rule("only a manager can name someone else", role is :manager or only_own_name)
 
-    is_building_same = building == before.building
-      and apartments.all_changes(before.apartments, (_, _, _) => false)
-      and pipes.all_changes(
-        before.pipes,
-        (_, was, now) => role is :technician and is_only_completed(was, now),
-      )
-      and homes.all_changes(before.homes, (_, _, _) => false)
-    kept_building =
-      tx.keeps_rule("only a manager changes the building", is_manager or is_building_same)
+    kept_building = tx.keeps_rule(
+      "only a manager changes the building",
+      role is :manager or is_building_same(before, after, role),
+    )
     proved require kept_building
 
-    only_own_days = diaries.all_changes(before.diaries, (id, _, diary) => {
-      id == tx.user_id and (diary is none or diary?.owner == id)
-    })
-
-    kept_days = tx.keeps_rule("only a tenant changes their days", only_own_days)
+    kept_days =
+      tx.keeps_rule("only a tenant changes their days", are_own_days(before, after, tx.user_id))
     proved require kept_days
 
-    is_in_order = visits.all_changes(before.visits, (_, was, now) => {
-      is_step_allowed(was, now, role, calendar.today(before.building, tx.now))
-    })
+    tx.guard_rule(
+      "a manager gives a notice, and only its tenant answers it",
+      are_own_notices(before, after, tx.user_id, role),
+    )
 
-    kept_order = tx.keeps_rule("a visit is posted, and then canceled or recorded once", is_in_order)
-    proved require kept_order
-
+    // Posting a visit.
     has_notice = visits.all_new_values(
       before.visits,
       it => it.terms.day,
@@ -101,38 +103,26 @@ pub State is saved_state.Stored {
       tx.keeps_rule("no visit is posted for a day that a tenant has marked", is_suitable)
     proved require kept_suitable
 
-    is_earned = pipes.all_changes(before.pipes, (id, was, now) => {
-      pipe = now else return true
-      pipe.completed_by is none
-        or stays_complete(was, pipe)
-        or is_just_completed(before, after, id, pipe)
+    tx.guard_rule("every tenant on the pipe gets full notice", are_all_told(before, after, tx.now))
+
+    // Ending one.
+    is_in_order = visits.all_changes(before.visits, (_, was, now) => {
+      is_step_allowed(was, now, role, calendar.today(before.building, tx.now))
     })
 
-    kept_earned =
-      tx.keeps_rule("a check is complete only when one visit entered all its apartments", is_earned)
+    kept_order = tx.keeps_rule("a visit is posted, and then canceled or recorded once", is_in_order)
+    proved require kept_order
+
+    kept_earned = tx.keeps_rule(
+      "a check is complete only when one visit entered all its apartments",
+      are_completions_earned(before, after),
+    )
     proved require kept_earned
-
-    all_are_told = visits.all_changes(before.visits, (id, was, now) => {
-      was is not none or (now is some(visit) and after.has_told_everyone(id, visit.terms))
-    })
-      and homes.all_changes(before.homes, (id, _, now) => {
-        home = now else return true
-        after.has_told_newcomer(id, home, tx.now)
-      })
-
-    tx.guard_rule("every tenant on the pipe gets full notice", all_are_told)
-
-    only_own_notices = notices.all_changes(before.notices, ((id, _), was, now) => {
-      may_change = if was is none or now is none { is_manager } else { id == tx.user_id }
-      may_change and (now is none or now?.owner == id)
-    })
-
-    tx.guard_rule("a manager gives a notice, and only its tenant answers it", only_own_notices)
   }
 
   // These are true of all the rows, so a release also tests them on those that it starts with.
   fn invariants(before: State, after: State, edit checks: saved_state.Checks) {
-    State { apartments, homes, pipes, visits, .. } = after
+    State { apartments, homes, pipes, .. } = after
 
     homes_exist =
       homes.all_new_values(before.homes, it => it.apartment_id, id => apartments.has(id))
@@ -153,15 +143,9 @@ pub State is saved_state.Stored {
 
     checks.guard_rule("an apartment that's in use isn't removed", only_unused_go)
 
-    covers_pipe = visits.all_changes(before.visits, (_, _, now) => {
-      now?.status != :posted
-        or pipes.get(now?.terms.pipe_id else "")?.apartments == now?.terms.apartments
-    })
-      and pipes.all_changes(before.pipes, (id, _, pipe) => {
-        (_, visit) = after.posted_visit(id) else return true
-        pipe?.apartments == visit.terms.apartments
-      })
-
-    checks.guard_rule("a posted visit is for all of its pipe's apartments", covers_pipe)
+    checks.guard_rule(
+      "a posted visit is for all of its pipe's apartments",
+      do_visits_cover_pipes(before, after),
+    )
   }
 }
