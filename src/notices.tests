@@ -90,3 +90,14 @@ test "a notice and a say in the date go with the apartment when tenants move" {
     post_for(manager, kitchen, 5)
   })
 }
+
+test "a tenant who moves along the same pipe gets a notice for their new apartment" {
+  play(() => {
+    House { manager, ann, kitchen, .. } = house()
+    post_for(manager, kitchen, 4)
+    ann.send(Server.notices.confirm(posted_id(manager, kitchen)))
+    move_to(manager, "ann", "3A")
+    expect ann.send(Server.notices.mine()).notices.map(it => (it.apartment, it.is_read))
+      == [("3A", false)]
+  })
+}

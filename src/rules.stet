@@ -29,10 +29,13 @@ fn are_own_days(before: State, after: State, user_id: Str) -> Bool {
   )
 }
 
+// A manager's new notice may replace an old one, when a tenant moves along the same pipe.
 fn are_own_notices(before: State, after: State, user_id: Str, role: Role) -> Bool {
   after.notices.all_changes(before.notices, ((id, _), was, now) => {
-    may_change = if was is none or now is none { role is :manager } else { id == user_id }
-    may_change and (now is none or now?.owner == id)
+    stored = now else return role is :manager
+    notice = stored.read(private_rows.read_as(id)) else return false
+    is_given = role is :manager and not notice.is_read and notice.note.is_empty()
+    is_given or (was is not none and id == user_id)
   })
 }
 

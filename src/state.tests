@@ -154,8 +154,11 @@ test "a manager gives a notice, and only its tenant answers it" {
     db => db.notices.put(("ann", "visit"), answer),
     before: with_visit(4),
   ) == rule
-  expect broken_by("ann", db => db.notices.put(("ann", "another"), answer), before: with_visit(4))
-    == rule
+  expect broken_by(
+    each("ann", "max"),
+    db => db.notices.put(("ann", "another"), answer),
+    before: with_visit(4),
+  ) == rule
 }
 
 fn report(entered: [Str]) -> rows.Status {

@@ -49,6 +49,7 @@ view VisitScreen(id: Text) at "/visits/{id}" in Shell {
 }
 
 view SheetForm(visit: FullVisit) {
+  // allow(unchecked-edit): the sheet starts blank, and the server refuses a second record.
   var draft = Draft.of(Sheet {
     doors: visit.stops.map(it => Line { apartment_id: it.apartment_id, outcome: none }),
   })
