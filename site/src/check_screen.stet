@@ -28,7 +28,10 @@ view CheckScreen(id: Text) at "/checks/{id}" in Shell {
   <header>
     <hgroup>
       <h1>{@check.name}</h1>
-      <p>"Due {dates.with_year(@check.due)} · {in_days(@check.due, @page.today)}"</p>
+      <p>
+        "Due {dates.with_year(@check.due)}"
+        if @check.progress is not :complete { " · {in_days(@check.due, @page.today)}" }
+      </p>
     </hgroup>
     <div class="row">
       <span class="badges"><ProgressBadge check={@check}/><LateFlag check={@check}/></span>

@@ -32,7 +32,8 @@ view ChecksScreen() at "/checks" in Shell {
     }
     <Totals all={@all}/>
     <Attention all={@all}/>
-    <section><h2>"All pipes"</h2><BuildingDrawing checks={@all}/><CheckTable all={@all}/></section>
+    <section><h2>"All pipes"</h2><CheckTable all={@all}/></section>
+    <section><h2>"The building"</h2><BuildingDrawing checks={@all}/></section>
   }
 }
 

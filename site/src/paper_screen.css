@@ -6,5 +6,6 @@
   header { display: none }
   .paper { border: 0; font-size: 1.25rem }
   .paper + .paper { break-before: page }
+  .paper dt { font-size: inherit }
   .paper h2 { font-size: 2.5rem }
 }

@@ -59,7 +59,7 @@ view SettingsForm(saved: Building, zones: List<Text>) {
     />
     <fieldset>
       <legend>"Working days"</legend>
-      <div class="row">
+      <div class="row weekdays">
         for weekday in 1..=7 {
           <label>
             <input type="checkbox" value={weekday} checked={edit @draft.workdays}/>

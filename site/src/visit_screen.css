@@ -1,5 +1,5 @@
 .sheet { max-width: 52rem }
-footer { align-items: center }
+footer p { align-self: center }
 
 /* Each choice is a large target, for a thumb in a stairwell. */
 .outcomes { display: grid; grid-template-columns: repeat(3, 1fr); flex: 0 1 21rem; gap: .375rem; --tone: var(--destructive) }
