@@ -1,11 +1,14 @@
+import calls { Edit }
 import server/access_test { Customer }
-import server/scenarios { anonymous }
+import server/scenarios { anonymous, wait }
 import server/two_worlds
 import ../share/dates { march }
 import ./account { joined, signed_in }
 import ./main { play }
 import ./pipes { add_pipe }
-import ./posting { post_for }
+import ./notices
+import ./posting { House, house, post_for, posted_id, posting }
+import ./recording { recording, technician }
 import ./people { id_of, invited, Profile }
 import ./apartments
 import ./days
@@ -51,6 +54,43 @@ test "no other tenant, even at home, and no technician can tell which days a ten
   })
 }
 
+test "a tenant can't tell that another pipe has a visit" with scenarios {
+  set_time_limit(5m)
+  two_worlds.run(play, worlds => {
+    House { manager, cy, kitchen, .. } = house()
+    call = posting(manager, kitchen, 4)
+    _ = worlds.secretly(owner: manager, outsiders: [cy, anonymous()], () => manager.post_call(call))
+  })
+}
+
+test "a tenant can't tell how a neighbor answered their notice" with scenarios {
+  set_time_limit(5m)
+  two_worlds.run(play, worlds => {
+    House { manager, ann, bo, kitchen, .. } = house()
+    post_for(manager, kitchen, 4)
+    call =
+      Server.notices.set_note(posted_id(manager, kitchen), Edit.of("", "The key is under the mat"))
+    _ = worlds.secretly(owner: ann, outsiders: [bo], () => ann.post_call(call))
+  })
+}
+
+test "a tenant can't tell which neighbor's door stayed shut" with scenarios {
+  set_time_limit(5m)
+  two_worlds.run(play, worlds => {
+    (House { manager, ann, kitchen, .. }, tess) = (house(), technician())
+    post_for(manager, kitchen, 4)
+    wait(72h)
+    (first, second) =
+      (recording(manager, kitchen, shut: ["2A"]), recording(manager, kitchen, shut: ["3A"]))
+    _ = worlds.secretly_either(
+      owner: tess,
+      outsiders: [ann],
+      () => tess.post_call(first),
+      () => tess.post_call(second),
+    )
+  })
+}
+
 // A route that's added later is refused to a technician unless it's listed after `except`.
 const not_for_technicians = """
   /_calls/* except /_calls/account/* /_calls/reset/* /_calls/session /_calls/sign_out
@@ -64,19 +104,19 @@ fn set_up_users(name: Str) -> Customer {
   (tenant, _) = invited(name, home: name)
   tenant.send(Server.days.mark(march(9), march(9), true))
   post_for(manager, add_pipe(manager, "{name}'s pipe", [name, "{name} 2"], due: 20), day: 4)
+  expect signed_out.post("/_calls/sign_out", "").status() == 204
+  ((worker, _), (leaver, leaver_id)) =
+    (invited("tech-{name}", :technician), invited("left-{name}", :manager))
   manager.send(Server.people.invite("gone-{name}@example.com", Profile { name, role: :tenant }))
   manager.send(Server.people.withdraw(id_of(manager, "gone-{name}")))
-  expect signed_out.post("/_calls/sign_out", "").status() == 204
-  ((technician, _), (leaver, leaver_id)) =
-    (invited("tech-{name}", :technician), invited("left-{name}", :manager))
   Customer {
     people: [tenant],
-    staff: [copy manager, copy technician],
+    staff: [copy manager, copy worker],
     staff_only: [
       "/_calls/people/*", "/_calls/apartments/*", "/_calls/office/*", "/_calls/pipes/*",
       "/_calls/posting/*", "/_calls/checks/*", "/_calls/recording/*", "/_calls/visits/*",
     ],
-    refused: [(signed_out, "/_calls/account/me"), (technician, not_for_technicians)],
+    refused: [(signed_out, "/_calls/account/me"), (worker, not_for_technicians)],
     leavers: [(leaver, manager.new_call(Server.people.set_disabled(leaver_id, true)))],
   }
 }

@@ -1,12 +1,14 @@
 import calls { ExportCall }
 import tasks
-import server/scenarios { TestClient, kill, start, wait }
+import server/scenarios { TestClient, anonymous, kill, start, wait }
 import ../share/building { Building }
 import ../share/dates { march }
 import ./account { signed_in }
 import ./checks
 import ./days
 import ./main { play }
+import ./notices { fates }
+import ./recording { technician }
 import ./office { set_building }
 import ./people { invited, move_to }
 import ./pipes { add_pipe, set_apartments }
@@ -113,6 +115,54 @@ test "a visit that's sent again after the server is killed isn't posted twice" {
     start([])
     same_call.send(call)
     expect first_id != "" and posted_id(manager, kitchen) == first_id
+  })
+}
+
+test "everyone gets one notice, or nobody does, even if the server crashes or its disk fails" {
+  play(() => {
+    House { manager, ann, bo, kitchen, .. } = house()
+    (same_call, call) = (manager.with_header("idempotency-key", "k1"), posting(manager, kitchen, 4))
+    _ = simulate(() => same_call.post_call(call))
+    expect fates(ann) == fates(bo)
+    same_call.send(call)
+    expect fates(ann) == ["4 coming"] and fates(bo) == ["4 coming"]
+  })
+}
+
+test "a mark that crosses a post either stops it or is shown to the manager" {
+  play(() => {
+    House { manager, ann, bo, kitchen, .. } = house()
+    (call, marking) = (posting(manager, kitchen, 4), Server.days.mark(march(4), march(4), true))
+    simulate(only: [], () => {
+      replies = tasks.map_index(2, i => if i == 0 {
+        manager.post_call(call)
+      } else {
+        ann.post_call(marking)
+      })
+
+      expect replies[1].status() == 200
+      if replies[0].status() == 200 {
+        expect manager.send(Server.checks.one(kitchen)).check.objectors == ["1A"]
+      } else {
+        expect replies[0].contains("doesn't suit 1A") and fates(bo).is_empty()
+      }
+    })
+  })
+}
+
+test "only a manager can post, cancel or see whom a day doesn't suit" {
+  play(() => {
+    House { manager, ann, kitchen, .. } = house()
+    post_for(manager, kitchen, 4)
+    for other in [ann, technician()] {
+      expect other.send(posting(manager, kitchen, 5)) fails e and e.kind is :forbidden
+      expect other.send(Server.posting.cancel(posted_id(manager, kitchen))) fails e
+        and e.kind is :forbidden
+      expect other.send(Server.checks.one(kitchen)) fails e
+        and e.message == "You don't have permission to do that."
+    }
+
+    expect anonymous().send(posting(manager, kitchen, 5)) fails e and e.kind is :signed_out
   })
 }
 
