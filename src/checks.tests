@@ -218,3 +218,31 @@ test "once a check is complete, the next is offered for a year later" with test_
     expect tab.texts(css("header .badge")) == ["Needs a date"]
   })
 }
+
+test "a visit on the due date is on time" with test_tabs {
+  play(() => {
+    (House { manager, kitchen, .. }, tess) = (house(), technician())
+    tab = manager.open_tab("/checks/{kitchen}")
+    tab.click("Friday, March 12 suits everyone")
+    expect tab.is_visible("It's on time, but another attempt wouldn't be.")
+    tab.click("Post the notice")
+    tab.close()
+    wait(264h)
+    _ = tess.send(recording(manager, kitchen))
+    expect status(manager) == ["Fri, Mar 12 Complete", "0 0 0 1 of 1"]
+  })
+}
+
+test "the days open near a far-off suggestion, and page with no gaps back to today" with test_tabs {
+  play(() => {
+    House { manager, ann, kitchen, .. } = house()
+    mark(ann, 1, last: 29)
+    tab = manager.open_tab("/checks/{kitchen}")
+    expect tab.is_visible("Sat, Mar 20 to Fri, Apr 9")
+    expect tab.texts(css(".column.current strong")) == ["30"]
+    tab.click("Later days")
+    expect tab.is_visible("Sat, Apr 3 to Fri, Apr 23")
+    for _ in 0..3 { tab.click("Earlier days") }
+    expect tab.is_visible("Mon, Mar 1 to Sun, Mar 21") and tab.is_disabled("Earlier days")
+  })
+}

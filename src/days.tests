@@ -67,3 +67,15 @@ test "someone who lives in no apartment can't mark a day" with test_tabs {
     expect bo.send(Server.days.mark(march(4), march(4), true)) fails e and e.kind is :forbidden
   })
 }
+
+test "a day is under its weekday, and the calendar pages on through the year" with test_tabs {
+  play(() => {
+    tab = moved_in("ann").open_tab("/")
+    heading = tab.bounding_box(css(".month:nth-child(2) small", text: "Thu"))
+    expect tab.bounding_box("Thursday, April 1").x == heading.x
+
+    for _ in 0..11 { tab.click("Later months") }
+    expect tab.texts(css(".month h3")) == ["February 2028", "March 2028"]
+    expect tab.is_enabled("Tuesday, February 29") and tab.is_disabled("Wednesday, March 1")
+  })
+}

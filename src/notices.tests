@@ -2,6 +2,7 @@ import test_tabs { css }
 import server/scenarios { TestClient, becomes_true, wait }
 import ./main { play }
 import ./people { move_to }
+import ./pipes { add_pipe }
 import ./posting { House, house, mark, post_for, posted_id }
 
 with scenarios
@@ -99,5 +100,18 @@ test "a tenant who moves along the same pipe gets a notice for their new apartme
     move_to(manager, "ann", "3A")
     expect ann.send(Server.notices.mine()).notices.map(it => (it.apartment, it.is_read))
       == [("3A", false)]
+  })
+}
+
+test "a notice and a cancellation both stay at the top on the day itself" with test_tabs {
+  play(() => {
+    House { manager, ann, kitchen, .. } = house()
+    bath = add_pipe(manager, "Bath", ["1A"], due: 20)
+    for pipe in [copy kitchen, copy bath] { post_for(manager, pipe, 4) }
+    manager.send(Server.posting.cancel(posted_id(manager, bath)))
+    wait(86h)  // It's 11 at night on Thursday.
+    tab = ann.open_tab("/")
+    expect tab.texts(css(".kind")) == ["Notice of entry · today"]
+    expect tab.count(css(".canceled")) == 1 and tab.count(css(".past")) == 0
   })
 }

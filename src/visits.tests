@@ -100,3 +100,20 @@ test "a manager can print a notice for each door, until the visit is canceled" w
     expect becomes_true(15s, () => tab.count(css(".paper")) == 0)
   })
 }
+
+test "a technician is told when a record completes the check, and it's then listed first"
+    with test_tabs {
+  play(() => {
+    (House { manager, kitchen, .. }, tess) = (house(), technician())
+    for day in [4, 5] { post_for(manager, kitchen, day) }
+    wait(96h)
+    tab = tess.open_tab("/visits/{posted_id(manager, kitchen)}")
+    for door in ["1A", "2A", "3A"] { tab.click("{door}: Entered") }
+    tab.click("Save the record")
+    expect tab.has_text(css("dialog"), "this completes the check")
+    tab.click("Save")
+    expect tab.is_visible("The check is complete.")
+    tab.click("Visits")
+    expect tab.texts(css(".visit .badge")) == ["All entered", "Canceled"]
+  })
+}
