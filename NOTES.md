@@ -34,12 +34,12 @@ Checks:
 - An apartment can have several tenants, and a day has to suit them all. Disabling a tenant, or giving them another role, moves them out.
 - Days can be marked, and visits posted, up to 365 days ahead. A tenant's past days are forgotten when they next mark one.
 - Visits are only posted for working days, which start as Monday to Friday. Any number may share a day.
-- A change to the settings or to a pipe's name doesn't affect a visit that's already posted.
+- A change to the notice period, the working days or a pipe's name doesn't affect a visit that's already posted.
 - While a visit is posted, its pipe can't be removed or have its apartments changed.
-- A tenant who moves in gets a notice of each visit that's posted. If it's too late for full notice, the move is refused until that visit is moved or over. One who moves out loses those notices.
+- A tenant who moves in gets a notice of each visit that's posted. If it's too late for full notice, the move is refused until that visit is moved or over. If they had already marked that day, the manager is alerted. One who moves out loses those notices.
 - A visit whose day has passed has to be recorded or canceled before another is posted.
 - A tenant can say that they've read a notice, and leave a note for the technician. The visit doesn't wait for either.
 - A record needs an outcome for every door. It can be made on the visit's day or any time after, and can't be corrected.
 - A complete check stays complete until a manager plans the next, or adds an apartment to the pipe. Taking off the apartment that stayed shut doesn't complete one.
 - A visit on the due date is on time. A check is flagged once it's overdue, if its visit is posted for after the due date, or if it has none and no day by then can be posted. A late date can still be posted.
-- Each notice and cancellation is also mailed to the tenant. Notice runs from when it's posted, whether or not the mail arrives.
+- Each notice and cancellation is also mailed to the tenant. Notice runs from when it's posted, whether or not the mail arrives or an invited tenant has signed in yet.
