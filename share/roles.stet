@@ -9,6 +9,10 @@ pub table Role | rank: Int | title: Str {
 }
 
 pub fn with_rank(rank: Int) -> Role {
+  claim every role: Role {
+    if rank == role.rank { result == role }
+  }
+
   if rank >= Role.manager.rank { return :manager }
   if rank == Role.technician.rank { :technician } else { :tenant }
 }

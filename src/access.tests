@@ -5,7 +5,7 @@ import server/two_worlds
 import ../share/dates { march }
 import ./account { joined, signed_in }
 import ./main { play }
-import ./pipes { add_pipe }
+import ./pipes { add_pipe, set_apartments }
 import ./notices
 import ./posting { House, house, post_for, posted_id, posting }
 import ./recording { recording, technician }
@@ -60,6 +60,9 @@ test "a tenant can't tell that another pipe has a visit" with scenarios {
     House { manager, cy, kitchen, .. } = house()
     call = posting(manager, kitchen, 4)
     _ = worlds.secretly(owner: manager, outsiders: [cy, anonymous()], () => manager.post_call(call))
+    for outsider in [cy, anonymous()] {
+      _ = outsider.post_call(Server.pipes.plan_next(kitchen, "a visit", march(40)))
+    }
   })
 }
 
@@ -103,7 +106,9 @@ fn set_up_users(name: Str) -> Customer {
   manager.send(Server.apartments.add(1, [name, "{name} 2"]))
   (tenant, _) = invited(name, home: name)
   tenant.send(Server.days.mark(march(9), march(9), true))
-  post_for(manager, add_pipe(manager, "{name}'s pipe", [name, "{name} 2"], due: 20), day: 4)
+  pipe = add_pipe(manager, "{name}'s pipe", [name, "{name} 2"], due: 20)
+  set_apartments(manager, pipe, ["{name} 2", name])
+  post_for(manager, pipe, day: 4)
   expect signed_out.post("/_calls/sign_out", "").status() == 204
   ((worker, _), (leaver, leaver_id)) =
     (invited("tech-{name}", :technician), invited("left-{name}", :manager))
