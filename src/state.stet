@@ -33,6 +33,8 @@ pub State is store.Tables
 
 // The id and the row of the pipe's visit that's neither canceled nor recorded.
 pub fn State.posted_visit(self, pipe_id: Str) -> (Text, Visit)? {
+  claim if result is some((id, visit)) { @visits.row(id) == visit and visit.status is :posted }
+
   @visits.find(it => it.posted, pipe_id)
 }
 
