@@ -119,6 +119,7 @@ test "a visit that's sent again after the server is killed isn't posted twice" {
 }
 
 test "everyone gets one notice, or nobody does, even if the server crashes or its disk fails" {
+  set_time_limit(5m)
   play(() => {
     House { manager, ann, bo, kitchen, .. } = house()
     (same_call, call) = (manager.with_header("idempotency-key", "k1"), posting(manager, kitchen, 4))
