@@ -3,7 +3,7 @@
 ## Open questions
 The brief doesn't settle these. Each says what the app does for now.
 
-- **How long is full notice?** It depends on local law and the lease, so a manager sets it. It starts at two whole days, counting neither the day of posting nor the day of the visit: posted on Monday, entry on Thursday.
+- **How long is full notice?** It depends on local law and the lease, so a manager sets it. It starts at two whole days, counting neither the day of posting nor the day of the visit: posted on Monday, entry on Thursday. Weekends and holidays count as notice.
 - **What if a tenant marks a day after it was posted?** The notice stands, and the tenant is told so. The manager is alerted, and can move the visit, with full notice again.
 - **Can a tenant hold up a check for good?** Yes, by marking every day. There's no override and no emergency entry. The check is flagged, and the manager sees which apartment to talk to.
 - **What about an apartment with no tenant in the app?** It still has to be entered. The manager is told that nobody there got the notice, and can print one.

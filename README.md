@@ -22,7 +22,7 @@ For every call that can change the data, including any that's added later:
 - No visit is posted for a day that a tenant in one of its apartments has marked.
 - A check only becomes complete when a visit that entered all its apartments is recorded, and doesn't stay so if it gains an apartment. That such a visit does complete it is only tested.
 - Only a manager posts or cancels a visit, and only a technician records one, from its day on. Either ending is final, and its date, hours and message never change.
-- Only a manager changes the settings, the apartments, who lives where and the pipes' details. Only a tenant changes their own days.
+- Only a manager changes the settings, the apartments, who lives where and the pipes' details. Nobody changes anyone else's days.
 
 For the functions that plan a date:
 - The suggestion is the earliest working day in the next 365 that allows full notice and that none of the pipe's tenants has marked. There's one whenever such a day exists, and the server's test of a date accepts exactly those days.
