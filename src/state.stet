@@ -99,6 +99,14 @@ pub State is saved_state.Stored {
     kept_notice = tx.keeps_rule("no visit is posted without full notice", has_notice)
     proved require kept_notice
 
+    is_dated = visits.all_new_values(
+      before.visits,
+      it => it.terms.posted_on,
+      day => day == calendar.today(before.building, tx.now),
+    )
+    kept_date = tx.keeps_rule("a visit is dated the day that it's posted", is_dated)
+    proved require kept_date
+
     is_suitable =
       visits.all_new_values(before.visits, it => it.terms, terms => before.suits_everyone(terms))
     kept_suitable =

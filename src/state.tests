@@ -22,6 +22,7 @@ fn force_post(
   day: Int,
   told: [Str] = ["ann", "bo"],
   apartments: List<Text> = ["1A", "2A"],
+  posted_on: Int = 1,
 ) {
   terms = Terms {
     pipe_id: "kitchen",
@@ -31,7 +32,7 @@ fn force_post(
     day: march(day),
     hours: db.building.hours,
     message: "",
-    posted_on: march(1),
+    posted_on: march(posted_on),
   }
 
   db.visits.put("visit", Visit { terms })
@@ -113,6 +114,16 @@ test "a visit is posted by a manager, with full notice, for a day that nobody ha
     == "no visit is posted without full notice"
   expect broken_by("max", db => force_post(edit db, 9))
     == "no visit is posted for a day that a tenant has marked"
+}
+
+test "a visit is dated the day that it's posted, by the building's own calendar" {
+  rule = "a visit is dated the day that it's posted"
+  expect broken_by("max", db => force_post(edit db, 8, posted_on: each(0, 2))) == rule
+
+  var in_hawaii = sample()  // It's still Sunday there.
+  in_hawaii.building.zone = "Pacific/Honolulu"
+  expect broken_by("max", db => force_post(edit db, 8, posted_on: 0), before: in_hawaii) is none
+  expect broken_by("max", db => force_post(edit db, 8, posted_on: 1), before: in_hawaii) == rule
 }
 
 test "every tenant on the pipe gets full notice" {
