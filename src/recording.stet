@@ -4,6 +4,7 @@ import server/backend { Tx, User }
 import ../share/building { Remark }
 import ../share/dates
 import ../share/doors { Outcome }
+import ../share/roles { Role }
 import ./access
 import ./apartments
 import ./calendar
@@ -22,6 +23,16 @@ export mutation record(
   visit_id: Text,
   sheet: Sheet,
 ) -> Bool {
+  // The store's rules would hold if every record were refused, or saved with the wrong outcomes.
+  claim succeeds == old is_ready(db, tx, visit_id, sheet)
+  claim if succeeds {
+    db.visits.row(visit_id) is some(saved)
+      and saved.status is :recorded(found)
+      and sheet.is_copied_in(found.doors)
+      and db.pipes.row(saved.terms.pipe_id) is some(its_pipe)
+      and result == found.entered_all(its_pipe.apartments)
+  }
+
   visit = access.visit_to_record(db, tx.role, visit_id)
   match visit.status {
     :posted => {}
@@ -48,6 +59,20 @@ export mutation record(
   }
 
   is_complete
+}
+
+// Whether a technician has an outcome for each door of a posted visit whose day has come.
+spec fn is_ready(db: State, tx: Tx, visit_id: Str, sheet: Sheet) -> Bool {
+  tx.role == Role.technician.rank
+    and db.visits.row(visit_id) is some(visit)
+    and visit.status is :posted
+    and visit.terms.day <= calendar.today(db.building, tx.now)
+    and sheet.doors.map(line => line.apartment_id).sorted() == visit.terms.apartments.sorted()
+    and sheet.doors.all(line => line.outcome is not none)
+}
+
+spec fn Sheet.is_copied_in(self, doors: [DoorResult]) -> Bool {
+  doors.map(it => Line { apartment_id: it.apartment_id, outcome: it.outcome }) == @doors
 }
 
 fn results(db: State, apartment_ids: [Text], sheet: Sheet) -> List<DoorResult> {

@@ -98,6 +98,17 @@ fn State.has_told_newcomer(self, tenant_id: Str, home: Home, now: Moment) -> Boo
   })
 }
 
+// Whether each posted visit is for just the apartments that its pipe has now.
+pub spec fn State.are_pipes_covered(self) -> Bool {
+  every id: Text {
+    if @visits.row(id) is some(visit) and visit.status is :posted {
+      @pipes.row(visit.terms.pipe_id)?.apartments == visit.terms.apartments
+    }
+  }
+}
+
+pub proof fn new_state_is_covered() { claim State {}.are_pipes_covered() }
+
 // This can be broken from either side, by saving a visit or by changing its pipe.
 fn do_visits_cover_pipes(before: State, after: State) -> Bool {
   visits_match = after.visits.all_changes(before.visits, (_, _, saved) => {
@@ -152,4 +163,14 @@ fn is_just_completed(before: State, after: State, pipe_id: Str, pipe: Pipe) -> B
     and visit.terms.pipe_id == pipe_id
     and visit.status is :recorded(report)
     and report.entered_all(pipe.apartments)
+}
+
+// The other way round. Without it, tenants would be entered again for a check that's already done.
+fn are_successes_credited(before: State, after: State) -> Bool {
+  after.visits.all_changes(before.visits, (id, _, saved) => {
+    visit = saved else return true
+    :recorded(report) = visit.status else return true
+    after.pipes.get(visit.terms.pipe_id) is some(pipe)
+      and (pipe.completed_by == id or not report.entered_all(pipe.apartments))
+  })
 }

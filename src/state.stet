@@ -33,9 +33,16 @@ pub State is store.Tables
 
 // The id and the row of the pipe's visit that's neither canceled nor recorded.
 pub fn State.posted_visit(self, pipe_id: Str) -> (Text, Visit)? {
-  claim if result is some((id, visit)) { @visits.row(id) == visit and visit.status is :posted }
+  claim if result is some((id, visit)) { @visits.row(id) == visit }
+  claim every id: Text { @is_posted_for(id, pipe_id) == (result?.0 == id) }
 
   @visits.find(it => it.posted, pipe_id)
+}
+
+pub spec fn State.is_posted_for(self, visit_id: Str, pipe_id: Str) -> Bool {
+  @visits.row(visit_id) is some(visit)
+    and visit.status is :posted
+    and visit.terms.pipe_id == pipe_id
 }
 
 pub const database = saved_state.Database<State>.new()
@@ -115,6 +122,10 @@ pub State is saved_state.Stored {
 
     tx.guard_rule("every tenant on the pipe gets full notice", are_all_told(before, after, tx.now))
 
+    if not tx.skips_proof {
+      proved require if before.are_pipes_covered() { after.are_pipes_covered() }
+    }
+
     // Ending one.
     is_in_order = visits.all_changes(before.visits, (_, was, now) => {
       is_step_allowed(was, now, role, calendar.today(before.building, tx.now))
@@ -128,6 +139,12 @@ pub State is saved_state.Stored {
       are_completions_earned(before, after),
     )
     proved require kept_earned
+
+    kept_credited = tx.keeps_rule(
+      "a visit that entered all its pipe's apartments completes the check",
+      are_successes_credited(before, after),
+    )
+    proved require kept_credited
   }
 
   // These are true of all the rows, so a release also tests them on those that it starts with.
@@ -157,5 +174,10 @@ pub State is saved_state.Stored {
       "a posted visit is for all of its pipe's apartments",
       do_visits_cover_pipes(before, after),
     )
+
+    // So the rows that a server starts with are covered, and `rules` proves that they stay so.
+    proved require if before.are_pipes_covered() and checks.have_passed() {
+      after.are_pipes_covered()
+    }
   }
 }

@@ -217,3 +217,8 @@ test "a check is complete only when one visit entered all its apartments" {
   longer = Pipe { ..kitchen, apartments: ["1A", "2A", "3A"], completed_by: "visit" }
   expect broken_by("max", db => db.pipes.put("kitchen", longer), before: done) == rule
 }
+
+test "a visit that entered all its pipe's apartments completes the check" {
+  expect broken_by("tess", db => force_record(edit db, ["1A", "2A"]), before: with_visit(1))
+    == "a visit that entered all its pipe's apartments completes the check"
+}
