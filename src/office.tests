@@ -1,7 +1,9 @@
 import test_tabs
-import server/scenarios { TestClient }
+import server/scenarios { TestClient, wait }
 import ./account { signed_in }
 import ./main { play }
+import ./people { move_to }
+import ./posting { House, house, post_for, posted_id }
 
 with scenarios
 
@@ -31,5 +33,24 @@ test "a zone that doesn't exist is refused" {
   play(() => {
     expect set_building(signed_in("manager"), Building { zone: each("", "Mars/Olympus") }) fails e
       and e.message == "Choose a time zone from the list."
+  })
+}
+
+test "a new zone can't bring back a visit that a newcomer has no notice of" {
+  play(() => {
+    House { manager, kitchen, .. } = house()
+    (chicago, paris) = (Building { zone: "America/Chicago" }, Building { zone: "Europe/Paris" })
+    post_for(manager, kitchen, 4)
+    wait(88h)  // It's 1 on Friday morning in UTC, and still Thursday in Chicago.
+    set_building(manager, chicago)
+    set_building(manager, Building {})
+
+    move_to(manager, "cy", "3A")
+    expect set_building(manager, chicago) fails e
+      and e.message
+        == "In that time zone, the visit for Kitchen on Thursday, March 4 isn't over, and a new tenant has no notice of it. Have it recorded or cancel it first."
+    set_building(manager, paris)
+    manager.send(Server.posting.cancel(posted_id(manager, kitchen)))
+    set_building(manager, chicago)
   })
 }

@@ -81,7 +81,15 @@ fn are_all_told(before: State, after: State, now: Moment) -> Bool {
     after.has_told_newcomer(id, home, now)
   })
 
-  of_new_visits and of_new_homes
+  in_new_zone = after.building.zone == before.building.zone or after.has_told_of_all_coming(now)
+
+  of_new_visits and of_new_homes and in_new_zone
+}
+
+fn State.has_told_of_all_coming(self, now: Moment) -> Bool {
+  @visits.all_by(it => it.posted).to_list().all(((visit_id, visit)) => {
+    visit.terms.day < calendar.today(@building, now) or @has_told_everyone(visit_id, visit.terms)
+  })
 }
 
 fn State.has_told_everyone(self, visit_id: Str, terms: Terms) -> Bool {

@@ -139,6 +139,12 @@ test "every tenant on the pipe gets full notice" {
     db => db.homes.put("ann", Home { apartment_id: "2A" }),
     before: with_visit(3),
   ) == rule
+
+  var yesterday = with_visit(0)
+  yesterday.homes.put("cy", Home { apartment_id: "1A" })
+  expect broken_by("max", db => { db.building.zone = "Europe/Paris" }, before: yesterday) is none
+  expect broken_by("max", db => { db.building.zone = "Pacific/Honolulu" }, before: yesterday)
+    == rule
 }
 
 test "a posted visit is for all of its pipe's apartments" {
