@@ -14,6 +14,14 @@ pub fn tenants_of(db: State, apartment_id: Str) -> List<Text> {
   db.homes.all_with_key(it => it.apartment, apartment_id).keys()
 }
 
+pub fn tenants_in(db: State, apartment_ids: [Text]) -> List<Text> {
+  claim every id: Text {
+    result.has(id) == (db.homes.row(id) is some(home) and apartment_ids.has(home.apartment_id))
+  }
+
+  apartment_ids.flat_map(id => tenants_of(db, id))
+}
+
 pub fn names_in(db: State, apartment_id: Str) -> List<Text> {
   tenants_of(db, apartment_id).map(id => account.name_of(db, id))
 }
@@ -27,27 +35,61 @@ pub fn move(edit db: State, edit tx: Tx, staff: Staff, tenant_id: Str, to: Text?
 
 // The visits that are still to come are no longer their business.
 fn move_out(edit db: State, tenant_id: Str) {
+  claim notices.are_withdrawn(old db, db, tenant_id, id => db.visits.row(id)?.status == :posted)
+
   db.homes.remove(tenant_id)
-  for visit_id in db.visits.all_by(it => it.posted).keys() {
+  posted = db.visits.all_by(it => it.posted).keys()
+  for done, visit_id in posted {
+    invariant notices.are_withdrawn(old db, db, tenant_id, id => posted[..done].has(id))
+
     db.notices.remove((tenant_id, visit_id))
   }
 }
 
 // A newcomer is owed full notice too, of any visit that's already posted.
-fn move_in(edit db: State, edit tx: Tx, staff: Staff, tenant_id: Str, apartment_id: Str) {
+fn move_in(edit db: State, edit tx: Tx, staff: Staff, tenant_id: Text, apartment_id: Str) {
+  claim if succeeds {
+    notices.are_given(
+      old db,
+      db,
+      key => key.0 == tenant_id and db.is_coming_to(key.1, apartment_id, tx.now),
+    )
+  }
+
+  claim if succeeds {
+    every id: Text {
+      if db.is_coming_to(id, apartment_id, tx.now) {
+        db.visits.row(id) is some(visit) and db.has_full_notice(visit.terms.day, tx.now)
+      }
+    }
+  }
+
   label = access.apartment(db, staff, apartment_id).label
   today = calendar.today(db.building, tx.now)
   db.homes.put(tenant_id, Home { apartment_id })
 
-  for (visit_id, visit) in db.visits.all_by(it => it.posted).to_list() {
-    terms = visit.terms
-    if terms.day < today or not terms.apartments.has(apartment_id) { continue }
+  coming = visits_coming_to(db, apartment_id, tx.now)
+  for visit_id in coming {
+    terms = access.visit(db, access.as_crew(staff), visit_id).terms
     if not planning.is_full_notice(db.building.notice_days, today, terms.day) {
       fail calls.invalid(
         "A new tenant in {label} wouldn't get full notice of the visit for {terms.pipe_name} on {dates.long(terms.day)}. Move that visit first, or add them after it."
       )
     }
-
-    notices.give(edit db, edit tx, tenant_id, visit_id, apartment_id)
   }
+
+  owed = coming.map(id => (copy tenant_id, copy id))
+  prove every key: (Text, Text) { owed.has(key) == (key.0 == tenant_id and coming.has(key.1)) }
+  notices.give(edit db, edit tx, owed)
+}
+
+fn visits_coming_to(db: State, apartment_id: Str, now: Moment) -> List<Text> {
+  claim every id: Text { result.has(id) == db.is_coming_to(id, apartment_id, now) }
+
+  today = calendar.today(db.building, now)
+  db.visits.all_by(it => it.posted).keys().filter(id => {
+    db.visits.get(id) is some(visit)
+      and visit.terms.day >= today
+      and visit.terms.apartments.has(apartment_id)
+  })
 }

@@ -8,7 +8,7 @@ import ./access
 import ./apartments
 import ./calendar
 import ./notice_mail
-import ./rows { Notice, Visit }
+import ./rows { Home, Notice, Visit }
 import ./state { State }
 
 // What has become of a visit, as far as one tenant may know. That's only about their own door.
@@ -95,10 +95,43 @@ fn open_notice(db: State, user: User, now: Moment, visit_id: Str) -> Notice {
   notice
 }
 
-pub fn give(edit db: State, edit tx: Tx, tenant_id: Str, visit_id: Str, apartment_id: Str) {
-  apartment = apartments.door_of(db, apartment_id).label
-  save(edit db, tenant_id, visit_id, Notice { apartment_id, apartment })
-  notice_mail.queue(edit tx, tenant_id, visit_id, :posted)
+// Gives each tenant a notice of the visit that they're paired with, for the apartment they live in.
+pub fn give(edit db: State, edit tx: Tx, owed: [(Text, Text)]) {
+  claim are_given(old db, db, key => owed.has(key))
+
+  for done, (tenant_id, visit_id) in owed {
+    invariant are_given(old db, db, key => owed[..done].has(key))
+
+    Home { apartment_id } = db.homes.get(tenant_id) else panic("only a tenant is owed a notice")
+    apartment = apartments.door_of(db, apartment_id).label
+    save(edit db, tenant_id, visit_id, Notice { apartment_id, apartment })
+    notice_mail.queue(edit tx, tenant_id, visit_id, :posted)
+  }
+}
+
+pub spec fn are_given(before: State, after: State, is_owed: fn((Text, Text)) -> Bool) -> Bool {
+  after.notices.has_same_origin(before.notices) and every key: (Text, Text) {
+    if is_owed(key) {
+      after.has_fresh_notice(key)
+    } else {
+      identical(after.notices.row(key), before.notices.row(key))
+    }
+  }
+}
+
+pub spec fn are_withdrawn(
+  before: State,
+  after: State,
+  tenant_id: Str,
+  is_lost: fn(Text) -> Bool,
+) -> Bool {
+  after.notices.has_same_origin(before.notices) and every key: (Text, Text) {
+    if key.0 == tenant_id and is_lost(key.1) {
+      after.notices.row(key) is none
+    } else {
+      identical(after.notices.row(key), before.notices.row(key))
+    }
+  }
 }
 
 fn save(edit db: State, tenant_id: Str, visit_id: Str, notice: Notice) {

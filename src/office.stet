@@ -26,7 +26,7 @@ export mutation update(_: Staff, edit db: State, edit tx: Tx, change: Edit<Build
 fn check_nobody_missed(db: State, today: Date) {
   for (visit_id, visit) in db.visits.all_by(it => it.posted).to_list() {
     terms = visit.terms
-    tenants = terms.apartments.flat_map(id => homes.tenants_of(db, id))
+    tenants = homes.tenants_in(db, terms.apartments)
     if terms.day >= today and not tenants.all(id => db.notices.has((id, visit_id))) {
       fail calls.invalid(
         "In that time zone, the visit for {terms.pipe_name} on {dates.long(terms.day)} isn't over, and a new tenant has no notice of it. Have it recorded or cancel it first."

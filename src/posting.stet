@@ -63,11 +63,18 @@ export mutation post(
 
   visit_id = tx.new_id()
   db.visits.insert(visit_id, Visit { terms })
-  for apartment_id in pipe.apartments {
-    for tenant_id in homes.tenants_of(db, apartment_id) {
-      notices.give(edit db, edit tx, tenant_id, visit_id, apartment_id)
-    }
-  }
+  tell_tenants(edit db, edit tx, visit_id, pipe.apartments)
+}
+
+fn tell_tenants(edit db: State, edit tx: Tx, visit_id: Text, apartment_ids: [Text]) {
+  claim notices.are_given(old db, db, key => {
+    key.1 == visit_id and db.homes.row(key.0) is some(home) and apartment_ids.has(home.apartment_id)
+  })
+
+  tenants = homes.tenants_in(db, apartment_ids)
+  owed = tenants.map(id => (copy id, copy visit_id))
+  prove every key: (Text, Text) { owed.has(key) == (key.1 == visit_id and tenants.has(key.0)) }
+  notices.give(edit db, edit tx, owed)
 }
 
 export mutation cancel(staff: Staff, edit db: State, edit tx: Tx, visit_id: Text) {
@@ -81,7 +88,7 @@ export mutation cancel(staff: Staff, edit db: State, edit tx: Tx, visit_id: Text
 
 fn call_off(edit db: State, edit tx: Tx, visit_id: Str, visit: Visit) {
   db.visits.put(visit_id, Visit { ..visit, status: :canceled })
-  for tenant_id in visit.terms.apartments.flat_map(id => homes.tenants_of(db, id)) {
+  for tenant_id in homes.tenants_in(db, visit.terms.apartments) {
     notice_mail.queue(edit tx, tenant_id, visit_id, :canceled)
   }
 }

@@ -29,19 +29,9 @@ fn are_own_days(before: State, after: State, user_id: Str) -> Bool {
   )
 }
 
-// A manager's new notice may replace an old one, when a tenant moves along the same pipe.
-fn are_own_notices(before: State, after: State, user_id: Str, role: Role) -> Bool {
-  after.notices.all_changes(before.notices, ((id, _), was, now) => {
-    stored = now else return role is :manager
-    notice = stored.read(private_rows.read_as(id)) else return false
-    is_given = role is :manager and not notice.is_read and notice.note.is_empty()
-    is_given or (was is not none and id == user_id)
-  })
-}
-
 // ## Posting a visit
 
-fn State.has_full_notice(self, day: Date, now: Moment) -> Bool {
+pub fn State.has_full_notice(self, day: Date, now: Moment) -> Bool {
   planning.is_full_notice(@building.notice_days, calendar.today(@building, now), day)
 }
 
@@ -69,6 +59,14 @@ fn State.suits_everyone(self, terms: Terms) -> Bool {
   claim result == not @is_marked(terms.apartments, terms.day)
 
   @tenants_along(terms).all(id => not @has_marked(id, terms.day))
+}
+
+// Whether a visit is posted for this apartment, and its day hasn't passed.
+pub spec fn State.is_coming_to(self, visit_id: Str, apartment_id: Str, now: Moment) -> Bool {
+  @visits.row(visit_id) is some(visit)
+    and visit.status is :posted
+    and visit.terms.apartments.has(apartment_id)
+    and visit.terms.day >= calendar.today(@building, now)
 }
 
 fn are_all_told(before: State, after: State, now: Moment) -> Bool {
@@ -180,5 +178,56 @@ fn are_successes_credited(before: State, after: State) -> Bool {
     :recorded(report) = visit.status else return true
     after.pipes.get(visit.terms.pipe_id) is some(pipe)
       and (pipe.completed_by == id or not report.entered_all(pipe.apartments))
+  })
+}
+
+// ## Notices
+
+fn are_own_notices(before: State, after: State, user_id: Str, role: Role, now: Moment) -> Bool {
+  after.notices.all_changes(before.notices, (key, _, saved) => {
+    is_answer = key.0 == user_id and says_the_same(before, after, key)
+    is_given = after.has_fresh_notice(key) and after.may_be_told(key, now)
+    is_answer or (role is :manager and (saved is none or is_given))
+  })
+}
+
+// Returns none unless the row belongs to the tenant whose key it has.
+fn State.notice_at(self, key: (Text, Text)) -> Notice? {
+  stored = try @notices.get(key)
+  copy try stored.read(private_rows.read_as(key.0))
+}
+
+fn says_the_same(before: State, after: State, key: (Text, Text)) -> Bool {
+  before.notice_at(key) is some(was)
+    and after.notice_at(key) is some(now)
+    and now == Notice { ..was, is_read: now.is_read, note: now.note }
+}
+
+// A notice later shows what happened at the door that it names, so that has to be its tenant's own.
+// Nor can it carry the last tenant's answer.
+pub fn State.has_fresh_notice(self, key: (Text, Text)) -> Bool {
+  @notice_at(key) is some(notice)
+    and @homes.get(key.0)?.apartment_id == notice.apartment_id
+    and not notice.is_read
+    and notice.note.is_empty()
+}
+
+fn State.may_be_told(self, key: (Text, Text), now: Moment) -> Bool {
+  @homes.get(key.0) is some(home)
+    and @visits.get(key.1) is some(visit)
+    and visit.status is :posted
+    and visit.terms.apartments.has(home.apartment_id)
+    and @has_full_notice(visit.terms.day, now)
+}
+
+// Only a move takes a notice away or replaces it, and never once its visit has ended.
+fn are_notices_kept(before: State, after: State, user_id: Str) -> Bool {
+  after.notices.all_changes(before.notices, ((id, visit_id), was, now) => {
+    is_answer = id == user_id and now is not none
+    has_moved = after.homes.get(id) != before.homes.get(id)
+    was is none
+      or is_answer
+      or not before.visits.has(visit_id)
+      or (has_moved and before.visits.get(visit_id)?.status == :posted)
   })
 }

@@ -92,11 +92,6 @@ pub State is saved_state.Stored {
       tx.keeps_rule("only a tenant changes their days", are_own_days(before, after, tx.user_id))
     proved require kept_days
 
-    tx.guard_rule(
-      "a manager gives a notice, and only its tenant answers it",
-      are_own_notices(before, after, tx.user_id, role),
-    )
-
     // Posting a visit.
     has_notice = visits.all_new_values(
       before.visits,
@@ -145,6 +140,19 @@ pub State is saved_state.Stored {
       are_successes_credited(before, after),
     )
     proved require kept_credited
+
+    // Notices.
+    kept_own = tx.keeps_rule(
+      "a manager gives a notice, and only its tenant answers it",
+      are_own_notices(before, after, tx.user_id, role, tx.now),
+    )
+    proved require kept_own
+
+    kept_notices = tx.keeps_rule(
+      "a tenant keeps a notice unless they move before its visit ends",
+      are_notices_kept(before, after, tx.user_id),
+    )
+    proved require kept_notices
   }
 
   // These are true of all the rows, so a release also tests them on those that it starts with.

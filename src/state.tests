@@ -36,10 +36,18 @@ fn force_post(
   }
 
   db.visits.put("visit", Visit { terms })
-  for id in told {
-    db.notices.put((id, "visit"), Private(id, Notice { apartment_id: "", apartment: "" }))
-  }
+  for id in told { force_give(edit db, id) }
 }
+
+fn notice_for(door: Str) -> Notice { Notice { apartment_id: door, apartment: door } }
+
+// Gives a notice of the visit, which names the tenant's own door unless another is given.
+fn force_give(edit db: State, id: Str, door: Str? = none) {
+  own_door = db.homes.get(id)?.apartment_id else ""
+  db.notices.put((id, "visit"), Private(id, notice_for(door else own_door)))
+}
+
+fn force_move(edit db: State, id: Str, door: Str) { db.homes.put(id, Home { apartment_id: door }) }
 
 fn with_visit(day: Int, status: rows.Status = :posted) -> State {
   var db = sample()
@@ -149,7 +157,7 @@ test "every tenant on the pipe gets full notice" {
 
 test "a posted visit is for all of its pipe's apartments" {
   rule = "a posted visit is for all of its pipe's apartments"
-  expect broken_by("max", db => force_post(edit db, 4, apartments: ["1A"])) == rule
+  expect broken_by("max", db => force_post(edit db, 4, told: ["ann"], apartments: ["1A"])) == rule
   longer = Pipe { ..kitchen, apartments: ["1A", "2A", "3A"] }
   expect broken_by("max", db => db.pipes.put("kitchen", longer), before: with_visit(4)) == rule
 }
@@ -176,6 +184,55 @@ test "a manager gives a notice, and only its tenant answers it" {
     db => db.notices.put(("ann", "another"), answer),
     before: with_visit(4),
   ) == rule
+}
+
+test "an answer doesn't change what a notice says, or whose it is" {
+  forged = each(
+    Private("ann", notice_for("2A")),
+    Private("bo", notice_for("1A")),
+    Private("ann", Notice { ..notice_for("1A"), apartment: "2A" }),
+  )
+  expect broken_by("ann", db => db.notices.put(("ann", "visit"), forged), before: with_visit(4))
+    == "a manager gives a notice, and only its tenant answers it"
+}
+
+test "a notice is for a tenant's own door, on a visit that's still to come there" {
+  rule = "a manager gives a notice, and only its tenant answers it"
+  expect move_in_cy("1A", "1A", with_visit(4)) is none
+  expect move_in_cy("1A", "2A", with_visit(4)) == rule
+  expect move_in_cy("3A", each("1A", "3A"), with_visit(4)) == rule
+  over = each(with_visit(0), with_visit(4, :canceled), with_visit(4, report(["1A"])))
+  expect move_in_cy("1A", "1A", over) == rule
+  expect broken_by("max", db => force_give(edit db, "cy", door: "1A"), before: with_visit(4))
+    == rule
+}
+
+fn move_in_cy(home: Str, notice_door: Str, before: State) -> Text? {
+  broken_by("max", db => {
+    force_move(edit db, "cy", home)
+    force_give(edit db, "cy", door: notice_door)
+  }, before: before)
+}
+
+test "a tenant keeps a notice unless they move before its visit ends" {
+  rule = "a tenant keeps a notice unless they move before its visit ends"
+  ended = each(with_visit(4, :canceled), with_visit(0, report(["1A"])))
+  for before in [with_visit(4), with_visit(0), copy ended] {
+    expect broken_by("max", db => db.notices.remove(("ann", "visit")), before: before) == rule
+    expect broken_by("ann", db => db.notices.remove(("ann", "visit")), before: before) is not none
+  }
+
+  expect broken_by("max", db => move_out_ann(edit db), before: with_visit(4)) is none
+  expect broken_by("max", db => move_out_ann(edit db), before: ended) == rule
+
+  var answered = with_visit(4)
+  answered.notices.put(("ann", "visit"), Private("ann", Notice { ..notice_for("1A"), note: "Cat" }))
+  expect broken_by("max", db => force_give(edit db, "ann"), before: answered) == rule
+}
+
+fn move_out_ann(edit db: State) {
+  db.homes.remove("ann")
+  db.notices.remove(("ann", "visit"))
 }
 
 fn report(entered: [Str]) -> rows.Status {
