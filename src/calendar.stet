@@ -4,8 +4,12 @@ import tzdata
 import ../share/building { Building }
 
 pub fn today(building: Building, now: Moment) -> Date {
-  local_zone = tzdata.load(building.zone) else panic("a zone is checked before it's saved")
-  local_zone.to_local(now).date
+  try_today(building, now) else panic("a zone is checked before it's saved")
+}
+
+// Returns none if there's no such zone.
+pub fn try_today(building: Building, now: Moment) -> Date? {
+  (try tzdata.load(building.zone)).to_local(now).date
 }
 
 test "the day turns at the building's midnight" {

@@ -1,5 +1,6 @@
 // Who lives where.
 import calls
+import time { Date }
 import server/backend { Staff, Tx }
 import ../share/dates
 import ../share/planning
@@ -52,13 +53,14 @@ fn move_in(edit db: State, edit tx: Tx, staff: Staff, tenant_id: Text, apartment
     notices.are_given(
       old db,
       db,
-      key => key.0 == tenant_id and db.is_coming_to(key.1, apartment_id, tx.now),
+      key => key.0 == tenant_id
+        and db.is_coming_to(key.1, apartment_id, calendar.today(db.building, tx.now)),
     )
   }
 
   claim if succeeds {
     every id: Text {
-      if db.is_coming_to(id, apartment_id, tx.now) {
+      if db.is_coming_to(id, apartment_id, calendar.today(db.building, tx.now)) {
         db.visits.row(id) is some(visit) and db.has_full_notice(visit.terms.day, tx.now)
       }
     }
@@ -68,7 +70,7 @@ fn move_in(edit db: State, edit tx: Tx, staff: Staff, tenant_id: Text, apartment
   today = calendar.today(db.building, tx.now)
   db.homes.put(tenant_id, Home { apartment_id })
 
-  coming = visits_coming_to(db, apartment_id, tx.now)
+  coming = visits_coming_to(db, apartment_id, today)
   for visit_id in coming {
     terms = access.visit(db, access.as_crew(staff), visit_id).terms
     if not planning.is_full_notice(db.building.notice_days, today, terms.day) {
@@ -83,10 +85,9 @@ fn move_in(edit db: State, edit tx: Tx, staff: Staff, tenant_id: Text, apartment
   notices.give(edit db, edit tx, owed)
 }
 
-fn visits_coming_to(db: State, apartment_id: Str, now: Moment) -> List<Text> {
-  claim every id: Text { result.has(id) == db.is_coming_to(id, apartment_id, now) }
+fn visits_coming_to(db: State, apartment_id: Str, today: Date) -> List<Text> {
+  claim every id: Text { result.has(id) == db.is_coming_to(id, apartment_id, today) }
 
-  today = calendar.today(db.building, now)
   db.visits.all_by(it => it.posted).keys().filter(id => {
     db.visits.get(id) is some(visit)
       and visit.terms.day >= today

@@ -7,6 +7,7 @@ import ../share/building { Building }
 import ../share/dates
 import ./calendar
 import ./homes
+import ./rows { Terms, Visit }
 import ./state { State }
 
 export query building(_: Staff, db: State) -> Building { db.building }
@@ -16,21 +17,45 @@ export query zones(_: Staff) -> List<Text> { tzdata.names() }
 export mutation update(_: Staff, edit db: State, edit tx: Tx, change: Edit<Building>) -> Building {
   changed = change.over(db.building)
   if tzdata.load(changed.zone) is none { fail calls.invalid("Choose a time zone from the list.") }
-  if changed.zone != db.building.zone { check_nobody_missed(db, calendar.today(changed, tx.now)) }
+  is_new_zone = changed.zone != db.building.zone
   db.building = changed
+  if is_new_zone { check_nobody_missed(db, calendar.today(changed, tx.now)) }
   changed
 }
 
 // Someone who moves in after a visit's day gets no notice of it. But further west, it may still be
 // that day.
 fn check_nobody_missed(db: State, today: Date) {
-  for (visit_id, visit) in db.visits.all_by(it => it.posted).to_list() {
-    terms = visit.terms
-    tenants = homes.tenants_in(db, terms.apartments)
-    if terms.day >= today and not tenants.all(id => db.notices.has((id, visit_id))) {
-      fail calls.invalid(
-        "In that time zone, the visit for {terms.pipe_name} on {dates.long(terms.day)} isn't over, and a new tenant has no notice of it. Have it recorded or cancel it first."
-      )
+  claim succeeds == db.is_nobody_surprised(today)
+
+  posted = db.visits.all_by(it => it.posted).keys()
+  for done, visit_id in posted {
+    invariant every id in posted[..done] { unannounced(db, id, today) is none }
+
+    terms = unannounced(db, visit_id, today) else continue
+    fail calls.invalid(
+      "In that time zone, the visit for {terms.pipe_name} on {dates.long(terms.day)} isn't over, and a new tenant has no notice of it. Have it recorded or cancel it first."
+    )
+  }
+
+  // Without this step, the proof takes over a minute.
+  prove every visit_id: Text, apartment_id: Text {
+    if db.is_coming_to(visit_id, apartment_id, today) {
+      posted.has(visit_id) and unannounced(db, visit_id, today) is none
     }
   }
+}
+
+// Returns the visit's terms if it's still to come, and a tenant has no notice of it.
+fn unannounced(db: State, visit_id: Text, today: Date) -> Terms? {
+  claim (result is not none) == any id: Text {
+    db.homes.row(id) is some(home)
+      and db.is_coming_to(visit_id, home.apartment_id, today)
+      and db.notices.row((id, visit_id)) is none
+  }
+
+  Visit { terms, status } = try db.visits.get(visit_id)
+  if status is not :posted or terms.day < today { return none }
+  tenants = homes.tenants_in(db, terms.apartments)
+  if tenants.all(id => db.notices.has((id, visit_id))) { none } else { terms }
 }

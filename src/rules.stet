@@ -62,12 +62,27 @@ fn State.suits_everyone(self, terms: Terms) -> Bool {
 }
 
 // Whether a visit is posted for this apartment, and its day hasn't passed.
-pub spec fn State.is_coming_to(self, visit_id: Str, apartment_id: Str, now: Moment) -> Bool {
+pub spec fn State.is_coming_to(self, visit_id: Str, apartment_id: Str, today: Date) -> Bool {
   @visits.row(visit_id) is some(visit)
     and visit.status is :posted
     and visit.terms.apartments.has(apartment_id)
-    and visit.terms.day >= calendar.today(@building, now)
+    and visit.terms.day >= today
 }
+
+// Whether everyone whose home is about to be entered holds a notice of that.
+pub spec fn State.is_nobody_surprised(self, today: Date) -> Bool {
+  every visit_id: Text, tenant_id: Text {
+    if @visits.row(visit_id) is some(visit)
+        and visit.status is :posted
+        and visit.terms.day >= today
+        and @homes.row(tenant_id) is some(home)
+        and visit.terms.apartments.has(home.apartment_id) {
+      @notices.row((tenant_id, visit_id)) is not none
+    }
+  }
+}
+
+pub proof fn new_state_surprises_nobody(today: Date) { claim State {}.is_nobody_surprised(today) }
 
 fn are_all_told(before: State, after: State, now: Moment) -> Bool {
   of_new_visits = after.visits.all_changes(before.visits, (id, was, saved) => {

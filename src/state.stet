@@ -117,8 +117,15 @@ pub State is saved_state.Stored {
 
     tx.guard_rule("every tenant on the pipe gets full notice", are_all_told(before, after, tx.now))
 
+    // These two are true of an empty State, and so of every State that changes can reach.
     if not tx.skips_proof {
       proved require if before.are_pipes_covered() { after.are_pipes_covered() }
+
+      // The two dates differ only if this change sets another time zone.
+      if calendar.try_today(before.building, tx.now) is some(old_today)
+          and calendar.try_today(after.building, tx.now) is some(today) {
+        proved require if before.is_nobody_surprised(old_today) { after.is_nobody_surprised(today) }
+      }
     }
 
     // Ending one.
