@@ -38,7 +38,7 @@ Checks:
 - A change to the notice period, the working days or a pipe's name doesn't affect a visit that's already posted.
 - A change of time zone is refused if it would bring back the day of a posted visit that a new tenant has no notice of.
 - While a visit is posted, its pipe can't be removed or have its apartments changed.
-- A tenant who moves in gets a notice of each visit that's posted. If it's too late for full notice, the move is refused until that visit is moved or over. If they had already marked that day, the manager is alerted. One who moves out loses those notices.
+- A tenant who moves in gets a notice of each visit that's posted, dated the day that they moved in. If it's too late for full notice, the move is refused until that visit is moved or over. If they had already marked that day, the manager is alerted. One who moves out loses those notices.
 - A visit whose day has passed has to be recorded or canceled before another is posted.
 - A tenant can say that they've read a notice, and leave a note for the technician. The visit doesn't wait for either.
 - A record needs an outcome for every door. It can be made on the visit's day or any time after, and can't be corrected.

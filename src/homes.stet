@@ -31,7 +31,7 @@ pub fn names_in(db: State, apartment_id: Str) -> List<Text> {
 pub fn move(edit db: State, edit tx: Tx, staff: Staff, tenant_id: Str, to: Text?) {
   if db.homes.get(tenant_id)?.apartment_id == to { return }
   move_out(edit db, tenant_id)
-  if to is some(apartment_id) { move_in(edit db, edit tx, staff, tenant_id, apartment_id) }
+  if to is some(apartment_id) { move_in(edit db, edit tx, staff, tenant_id, apartment_id, calendar.today(db.building, tx.now)) }
 }
 
 // The visits that are still to come are no longer their business.
@@ -48,26 +48,19 @@ fn move_out(edit db: State, tenant_id: Str) {
 }
 
 // A newcomer is owed full notice too, of any visit that's already posted.
-fn move_in(edit db: State, edit tx: Tx, staff: Staff, tenant_id: Text, apartment_id: Str) {
+fn move_in(edit db: State, edit tx: Tx, staff: Staff, tenant_id: Text, apartment_id: Str, today: Date) {
   claim if succeeds {
-    notices.are_given(
-      old db,
-      db,
-      key => key.0 == tenant_id
-        and db.is_coming_to(key.1, apartment_id, calendar.today(db.building, tx.now)),
-    )
+    notices.are_given(old db, db, today, key => key.0 == tenant_id and db.is_coming_to(key.1, apartment_id, today))
   }
-
   claim if succeeds {
     every id: Text {
-      if db.is_coming_to(id, apartment_id, calendar.today(db.building, tx.now)) {
-        db.visits.row(id) is some(visit) and db.has_full_notice(visit.terms.day, tx.now)
+      if db.is_coming_to(id, apartment_id, today) {
+        db.visits.row(id) is some(visit) and planning.is_full_notice(db.building.notice_days, today, visit.terms.day)
       }
     }
   }
 
   label = access.apartment(db, staff, apartment_id).label
-  today = calendar.today(db.building, tx.now)
   db.homes.put(tenant_id, Home { apartment_id })
 
   coming = visits_coming_to(db, apartment_id, today)
@@ -82,7 +75,7 @@ fn move_in(edit db: State, edit tx: Tx, staff: Staff, tenant_id: Text, apartment
 
   owed = coming.map(id => (copy tenant_id, copy id))
   prove every key: (Text, Text) { owed.has(key) == (key.0 == tenant_id and coming.has(key.1)) }
-  notices.give(edit db, edit tx, owed)
+  notices.give(edit db, edit tx, today, owed)
 }
 
 fn visits_coming_to(db: State, apartment_id: Str, today: Date) -> List<Text> {

@@ -51,7 +51,7 @@ fn shown(visit_id: Str, notice: Notice, visit: Visit, today: Date) -> MyNotice {
     day: terms.day,
     hours: terms.hours,
     message: terms.message,
-    posted_on: terms.posted_on,
+    posted_on: notice.given_on else terms.posted_on,
     fate: match visit.status {
       :posted => if terms.day >= today { :coming } else { :unrecorded }
       :canceled => :canceled
@@ -96,23 +96,28 @@ fn open_notice(db: State, user: User, now: Moment, visit_id: Str) -> Notice {
 }
 
 // Gives each tenant a notice of the visit that they're paired with, for the apartment they live in.
-pub fn give(edit db: State, edit tx: Tx, owed: [(Text, Text)]) {
-  claim are_given(old db, db, key => owed.has(key))
+pub fn give(edit db: State, edit tx: Tx, today: Date, owed: [(Text, Text)]) {
+  claim are_given(old db, db, today, key => owed.has(key))
 
   for done, (tenant_id, visit_id) in owed {
-    invariant are_given(old db, db, key => owed[..done].has(key))
+    invariant are_given(old db, db, today, key => owed[..done].has(key))
 
     Home { apartment_id } = db.homes.get(tenant_id) else panic("only a tenant is owed a notice")
     apartment = apartments.door_of(db, apartment_id).label
-    save(edit db, tenant_id, visit_id, Notice { apartment_id, apartment })
+    save(edit db, tenant_id, visit_id, Notice { apartment_id, apartment, given_on: today })
     notice_mail.queue(edit tx, tenant_id, visit_id, :posted)
   }
 }
 
-pub spec fn are_given(before: State, after: State, is_owed: fn((Text, Text)) -> Bool) -> Bool {
+pub spec fn are_given(
+  before: State,
+  after: State,
+  today: Date,
+  is_owed: fn((Text, Text)) -> Bool,
+) -> Bool {
   after.notices.has_same_origin(before.notices) and every key: (Text, Text) {
     if is_owed(key) {
-      after.has_fresh_notice(key)
+      after.has_fresh_notice(key, today)
     } else {
       identical(after.notices.row(key), before.notices.row(key))
     }

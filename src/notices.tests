@@ -92,6 +92,21 @@ test "a notice and a say in the date go with the apartment when tenants move" {
   })
 }
 
+test "a newcomer's notice is dated the day that they got it, and not the visit's" {
+  play(() => {
+    House { manager, ann, cy, kitchen, .. } = house()
+    post_for(manager, kitchen, 9)
+    wait(48h)
+    move_to(manager, "cy", "3A")
+    wait(24h)
+    for tenant in [copy ann, copy cy] {
+      tenant.send(Server.notices.confirm(posted_id(manager, kitchen)))
+    }
+
+    expect [ann, cy].map(it => it.send(Server.notices.mine()).notices[0].posted_on.day) == [1, 3]
+  })
+}
+
 test "a tenant who moves along the same pipe gets a notice for their new apartment" {
   play(() => {
     House { manager, ann, kitchen, .. } = house()

@@ -63,18 +63,18 @@ export mutation post(
 
   visit_id = tx.new_id()
   db.visits.insert(visit_id, Visit { terms })
-  tell_tenants(edit db, edit tx, visit_id, pipe.apartments)
+  tell_tenants(edit db, edit tx, today, visit_id, pipe.apartments)
 }
 
-fn tell_tenants(edit db: State, edit tx: Tx, visit_id: Text, apartment_ids: [Text]) {
-  claim notices.are_given(old db, db, key => {
+fn tell_tenants(edit db: State, edit tx: Tx, today: Date, visit_id: Text, apartment_ids: [Text]) {
+  claim notices.are_given(old db, db, today, key => {
     key.1 == visit_id and db.homes.row(key.0) is some(home) and apartment_ids.has(home.apartment_id)
   })
 
   tenants = homes.tenants_in(db, apartment_ids)
   owed = tenants.map(id => (copy id, copy visit_id))
   prove every key: (Text, Text) { owed.has(key) == (key.1 == visit_id and tenants.has(key.0)) }
-  notices.give(edit db, edit tx, owed)
+  notices.give(edit db, edit tx, today, owed)
 }
 
 export mutation cancel(staff: Staff, edit db: State, edit tx: Tx, visit_id: Text) {

@@ -104,4 +104,11 @@ pub VisitIndexes is store.Indexes<Text, Visit> {
 }
 
 // One tenant's notice of one visit. `apartment` is its number when the notice was given.
-pub data Notice { apartment_id: Text, apartment: Text, is_read: Bool = false, note: Remark = "" }
+// `given_on` is none in one that was saved before notices had dates of their own.
+pub data Notice {
+  apartment_id: Text,
+  apartment: Text,
+  is_read: Bool = false,
+  note: Remark = "",
+  given_on: Date? = none,
+}

@@ -31,7 +31,7 @@ fn are_own_days(before: State, after: State, user_id: Str) -> Bool {
 
 // ## Posting a visit
 
-pub fn State.has_full_notice(self, day: Date, now: Moment) -> Bool {
+fn State.has_full_notice(self, day: Date, now: Moment) -> Bool {
   planning.is_full_notice(@building.notice_days, calendar.today(@building, now), day)
 }
 
@@ -201,7 +201,8 @@ fn are_successes_credited(before: State, after: State) -> Bool {
 fn are_own_notices(before: State, after: State, user_id: Str, role: Role, now: Moment) -> Bool {
   after.notices.all_changes(before.notices, (key, _, saved) => {
     is_answer = key.0 == user_id and says_the_same(before, after, key)
-    is_given = after.has_fresh_notice(key) and after.may_be_told(key, now)
+    is_given = after.may_be_told(key, now)
+      and after.has_fresh_notice(key, calendar.today(after.building, now))
     is_answer or (role is :manager and (saved is none or is_given))
   })
 }
@@ -220,9 +221,10 @@ fn says_the_same(before: State, after: State, key: (Text, Text)) -> Bool {
 
 // A notice later shows what happened at the door that it names, so that has to be its tenant's own.
 // Nor can it carry the last tenant's answer.
-pub fn State.has_fresh_notice(self, key: (Text, Text)) -> Bool {
+pub fn State.has_fresh_notice(self, key: (Text, Text), today: Date) -> Bool {
   @notice_at(key) is some(notice)
     and @homes.get(key.0)?.apartment_id == notice.apartment_id
+    and notice.given_on == today
     and not notice.is_read
     and notice.note.is_empty()
 }

@@ -36,15 +36,17 @@ fn force_post(
   }
 
   db.visits.put("visit", Visit { terms })
-  for id in told { force_give(edit db, id) }
+  for id in told { force_give(edit db, id, given_on: march(posted_on)) }
 }
 
-fn notice_for(door: Str) -> Notice { Notice { apartment_id: door, apartment: door } }
+fn notice_for(door: Str) -> Notice {
+  Notice { apartment_id: door, apartment: door, given_on: march(1) }
+}
 
 // Gives a notice of the visit, which names the tenant's own door unless another is given.
-fn force_give(edit db: State, id: Str, door: Str? = none) {
+fn force_give(edit db: State, id: Str, door: Str? = none, given_on: Date? = march(1)) {
   own_door = db.homes.get(id)?.apartment_id else ""
-  db.notices.put((id, "visit"), Private(id, notice_for(door else own_door)))
+  db.notices.put((id, "visit"), Private(id, Notice { ..notice_for(door else own_door), given_on }))
 }
 
 fn force_move(edit db: State, id: Str, door: Str) { db.homes.put(id, Home { apartment_id: door }) }
@@ -171,7 +173,7 @@ test "a visit is never edited, removed or brought back" {
 
 test "a manager gives a notice, and only its tenant answers it" {
   rule = "a manager gives a notice, and only its tenant answers it"
-  answer = Private("ann", Notice { apartment_id: "1A", apartment: "1A", is_read: true })
+  answer = Private("ann", Notice { ..notice_for("1A"), is_read: true })
   expect broken_by("ann", db => db.notices.put(("ann", "visit"), answer), before: with_visit(4))
     is none
   expect broken_by(
@@ -191,6 +193,7 @@ test "an answer doesn't change what a notice says, or whose it is" {
     Private("ann", notice_for("2A")),
     Private("bo", notice_for("1A")),
     Private("ann", Notice { ..notice_for("1A"), apartment: "2A" }),
+    Private("ann", Notice { ..notice_for("1A"), given_on: march(3) }),
   )
   expect broken_by("ann", db => db.notices.put(("ann", "visit"), forged), before: with_visit(4))
     == "a manager gives a notice, and only its tenant answers it"
@@ -205,6 +208,13 @@ test "a notice is for a tenant's own door, on a visit that's still to come there
   expect move_in_cy("1A", "1A", over) == rule
   expect broken_by("max", db => force_give(edit db, "cy", door: "1A"), before: with_visit(4))
     == rule
+}
+
+test "a notice is dated the day that it's given" {
+  expect broken_by("max", db => {
+    force_move(edit db, "cy", "1A")
+    force_give(edit db, "cy", given_on: each(none, some(march(0)), some(march(2))))
+  }, before: with_visit(8)) == "a manager gives a notice, and only its tenant answers it"
 }
 
 fn move_in_cy(home: Str, notice_door: Str, before: State) -> Text? {
