@@ -80,6 +80,8 @@ pub fn Planner.lateness(self, due: Date, posted: Date?) -> Lateness? {
     (result is none) == (any day: Date { day <= due and @allows(day) })
   }
 
+  claim if posted is none and time.days_between(@today, due) > 365 { result is none }
+
   if due < @today { return :overdue }
   if posted is some(day) {
     return if day <= due { none } else { :posted_late }

@@ -34,10 +34,15 @@ pub data Overview { today: Date, building: Text, has_settings: Bool, checks: Lis
 
 // The checks that are still to do come first, by when they're due.
 export query overview(staff: Staff, db: State, now: Now) -> Overview {
+  // Every pipe is listed, with its true date and flag.
+  claim if succeeds {
+    result.checks.size == db.pipes.entries().size
+      and (every (id, _) in db.pipes.entries() { result.checks.any(it => it.id == id) })
+      and every check in result.checks { is_accurate(check, db, calendar.today(db.building, now)) }
+  }
+
   today = calendar.today(db.building, now)
-  checks = db.pipes.all().to_list().map(((id, pipe)) => {
-    standing(db, staff, id, pipe, posting.planner_for(db, staff, pipe, today))
-  })
+  checks = db.pipes.all().to_list().map(((id, pipe)) => { standing(db, staff, id, pipe, today) })
 
   Overview {
     today,
@@ -63,12 +68,27 @@ pub data CheckPage {
 }
 
 export query one(staff: Staff, db: State, now: Now, id: Text) -> CheckPage {
+  claim if succeeds {
+    result.check.id == id and is_accurate(result.check, db, calendar.today(db.building, now))
+  }
+
+  // The page draws its grid of days from these.
+  claim if succeeds {
+    result.today == calendar.today(db.building, now)
+      and result.building == db.building
+      and db.pipes.row(id) is some(saved)
+      and (every door in saved.apartments { result.rows.any(row => row.id == door) })
+      and every row in result.rows {
+        saved.apartments.has(row.id) and has_its_marks(row, db, result.today)
+      }
+  }
+
   (pipe, today) = (access.pipe(db, staff, id), calendar.today(db.building, now))
   over = access.visits_to(db, staff, id).filter(((_, visit)) => visit.status is not :posted)
   CheckPage {
     today,
     building: db.building,
-    check: standing(db, staff, id, pipe, posting.planner_for(db, staff, pipe, today)),
+    check: standing(db, staff, id, pipe, today),
     plan: Plan(db, id, pipe),
     rows: apartments.top_down(db, pipe.apartments).map(it => apartment_days(db, staff, it, today)),
     posted: db.posted_visit(id).map(
@@ -80,6 +100,8 @@ export query one(staff: Staff, db: State, now: Now, id: Text) -> CheckPage {
 }
 
 fn apartment_days(db: State, staff: Staff, id: Text, today: Date) -> ApartmentDays {
+  claim result.id == id and has_its_marks(result, db, today)
+
   ApartmentDays {
     id,
     label: apartments.door_of(db, id).label,
@@ -88,7 +110,11 @@ fn apartment_days(db: State, staff: Staff, id: Text, today: Date) -> ApartmentDa
   }
 }
 
-fn standing(db: State, staff: Staff, id: Str, pipe: Pipe, planner: Planner) -> Check {
+fn standing(db: State, staff: Staff, id: Str, pipe: Pipe, today: Date) -> Check {
+  proved require db.pipes.row(id) == pipe
+  claim if succeeds { result.id == id and is_accurate(result, db, today) }
+
+  planner = posting.planner_for(db, staff, pipe, today)
   posted_day = db.posted_visit(id)?.1.terms.day
   (progress, day) = progress_of(db, staff, pipe, posted_day, planner)
   Check {
@@ -133,4 +159,53 @@ fn attempt_number(db: State, staff: Staff, pipe_id: Str) -> Int {
   }
 
   attempt
+}
+
+// ## What the manager has to be shown
+// These go by the saved rows, and share nothing with the planner.
+
+spec fn is_accurate(check: Check, db: State, today: Date) -> Bool {
+  pipe = db.pipes.row(check.id) else return false
+  if check.due != pipe.due { return false }
+  if pipe.completed_by is not none {
+    return check.progress is :complete and check.lateness is none
+  }
+
+  match check.progress {
+    :complete => false
+    :needs_date => (every id: Text { not db.is_posted_for(id, check.id) })
+      and is_earliest(check.day, db, pipe, today)
+      and (check.lateness is not none) == is_out_of_days(db, pipe, today)
+    :posted | :unrecorded => check.day is some(day)
+      and (any id: Text {
+        db.is_posted_for(id, check.id) and db.visits.row(id)?.terms.day == day
+      })
+      and (check.progress is :unrecorded) == (day < today)
+      and (check.lateness is not none) == (pipe.due < today or pipe.due < day)
+      and check.objectors.is_empty() == (day < today or not db.is_marked(pipe.apartments, day))
+  }
+}
+
+spec fn is_earliest(suggested: Date?, db: State, pipe: Pipe, today: Date) -> Bool {
+  (if suggested is some(day) { is_open(day, db, pipe, today) }) and every day: Date {
+    if is_open(day, db, pipe, today) { suggested is some(first) and first <= day }
+  }
+}
+
+// A check that's due over a year from now can wait for the days that aren't open yet.
+spec fn is_out_of_days(db: State, pipe: Pipe, today: Date) -> Bool {
+  time.days_between(today, pipe.due) <= 365
+    and every day: Date { day > pipe.due or not is_open(day, db, pipe, today) }
+}
+
+spec fn is_open(day: Date, db: State, pipe: Pipe, today: Date) -> Bool {
+  db.building.notice_days < time.days_between(today, day) <= 365
+    and db.building.workdays.has(day.weekday())
+    and not db.is_marked(pipe.apartments, day)
+}
+
+spec fn has_its_marks(row: ApartmentDays, db: State, today: Date) -> Bool {
+  every day: Date {
+    row.marked.has(day) == (day >= today and db.is_marked([row.id], day))
+  }
 }

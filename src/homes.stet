@@ -31,7 +31,9 @@ pub fn names_in(db: State, apartment_id: Str) -> List<Text> {
 pub fn move(edit db: State, edit tx: Tx, staff: Staff, tenant_id: Str, to: Text?) {
   if db.homes.get(tenant_id)?.apartment_id == to { return }
   move_out(edit db, tenant_id)
-  if to is some(apartment_id) { move_in(edit db, edit tx, staff, tenant_id, apartment_id, calendar.today(db.building, tx.now)) }
+  if to is some(apartment_id) {
+    move_in(edit db, edit tx, staff, tenant_id, apartment_id, calendar.today(db.building, tx.now))
+  }
 }
 
 // The visits that are still to come are no longer their business.
@@ -48,14 +50,28 @@ fn move_out(edit db: State, tenant_id: Str) {
 }
 
 // A newcomer is owed full notice too, of any visit that's already posted.
-fn move_in(edit db: State, edit tx: Tx, staff: Staff, tenant_id: Text, apartment_id: Str, today: Date) {
+fn move_in(
+  edit db: State,
+  edit tx: Tx,
+  staff: Staff,
+  tenant_id: Text,
+  apartment_id: Str,
+  today: Date,
+) {
   claim if succeeds {
-    notices.are_given(old db, db, today, key => key.0 == tenant_id and db.is_coming_to(key.1, apartment_id, today))
+    notices.are_given(
+      old db,
+      db,
+      today,
+      key => key.0 == tenant_id and db.is_coming_to(key.1, apartment_id, today),
+    )
   }
+
   claim if succeeds {
     every id: Text {
       if db.is_coming_to(id, apartment_id, today) {
-        db.visits.row(id) is some(visit) and planning.is_full_notice(db.building.notice_days, today, visit.terms.day)
+        db.visits.row(id) is some(visit)
+          and planning.is_full_notice(db.building.notice_days, today, visit.terms.day)
       }
     }
   }

@@ -103,6 +103,8 @@ pub fn planner_for(db: State, staff: Staff, pipe: Pipe, today: Date) -> Planner 
 
 // The numbers of the apartments that a day doesn't suit.
 pub fn objectors(db: State, staff: Staff, pipe: Pipe, day: Date) -> List<Text> {
+  claim result.is_empty() == not db.is_marked(pipe.apartments, day)
+
   ids = pipe.apartments.filter(id => access.marked_days(db, staff, id).has(day))
   apartments.top_down(db, ids).map(id => apartments.door_of(db, id).label)
 }
