@@ -90,21 +90,23 @@ pub fn own_days(db: State, user: User) -> List<Date> {
   own(user, stored)?.days else []
 }
 
-// Each comes with its visit's id and row.
-pub fn own_notices(db: State, user: User) -> List<(Text, Notice, Visit)> {
-  db.notices.all().under(user.id).to_list().filter_map((((_, visit_id), stored)) => {
-    (copy visit_id, copy try own(user, stored), try db.visits.get(visit_id))
-  })
+pub fn own_notice_keys(db: State, user: User) -> List<(Text, Text)> {
+  claim every key: (Text, Text) {
+    result.has(key) == (key.0 == user.id and db.notices.row(key) is not none)
+  }
+
+  claim every i in 1..result.size { result[i - 1] < result[i] }
+
+  db.notices.keys_in(:under(user.id))
+}
+
+pub fn find_own_notice(db: State, user: User, visit_id: Str) -> (Notice, Visit)? {
+  stored = try db.notices.get((user.id, visit_id))
+  (copy try own(user, stored), try db.visits.get(visit_id))
 }
 
 pub fn own_notice(db: State, user: User, visit_id: Str) -> (Notice, Visit) {
-  if db.notices.get((user.id, visit_id)) is some(stored)
-      and own(user, stored) is some(notice)
-      and db.visits.get(visit_id) is some(its_visit) {
-    return (copy notice, its_visit)
-  }
-
-  fail calls.not_found("You have no such notice.")
+  find_own_notice(db, user, visit_id) else fail calls.not_found("You have no such notice.")
 }
 
 // Returns none if the row is someone else's.

@@ -32,16 +32,33 @@ pub data MyNotices { notices: List<MyNotice>, contact: Text }
 
 // The notices are in the order of their visits.
 export query mine(user: User, db: State, now: Now) -> MyNotices {
-  today = calendar.today(db.building, now)
-  notices =
-    access.own_notices(db, user).map(((id, notice, visit)) => shown(id, notice, visit, today))
-  MyNotices {
-    notices: notices.sorted_by(it => (it.day, it.hours.from)),
-    contact: db.building.contact,
+  // Each notice that the store holds for them reaches their screen, with its dates and hours.
+  claim if succeeds {
+    every id: Text {
+      if db.notice_at((user.id, id)) is some(notice) and db.visits.row(id) is some(visit) {
+        any it in result.notices { it.visit_id == id and is_faithful(it, notice, visit) }
+      }
+    }
   }
+
+  today = calendar.today(db.building, now)
+  found = access.own_notice_keys(db, user).map(key => shown_to(db, user, key.1, today))
+  MyNotices { notices: in_order(found), contact: db.building.contact }
 }
 
-fn shown(visit_id: Str, notice: Notice, visit: Visit, today: Date) -> MyNotice {
+spec fn is_faithful(shown: MyNotice, notice: Notice, visit: Visit) -> Bool {
+  shown.day == visit.terms.day
+    and shown.hours == visit.terms.hours
+    and (if notice.given_on is some(day) { shown.posted_on == day })
+    and (shown.fate is :canceled) == (visit.status is :canceled)
+}
+
+fn in_order(found: [MyNotice?]) -> List<MyNotice> {
+  found.filter_map(it => copy it).sorted_by(it => (it.day, it.hours.from))
+}
+
+pub fn shown_to(db: State, user: User, visit_id: Str, today: Date) -> MyNotice? {
+  (notice, visit) = try access.find_own_notice(db, user, visit_id)
   terms = visit.terms
   MyNotice {
     visit_id,

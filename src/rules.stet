@@ -207,8 +207,9 @@ fn are_own_notices(before: State, after: State, user_id: Str, role: Role, now: M
   })
 }
 
-// Returns none unless the row belongs to the tenant whose key it has.
-fn State.notice_at(self, key: (Text, Text)) -> Notice? {
+// Returns none unless the row belongs to the tenant whose key it has. It's `pub` for claims, and
+// main.stet rules out any other use outside these rules.
+pub fn State.notice_at(self, key: (Text, Text)) -> Notice? {
   stored = try @notices.get(key)
   copy try stored.read(private_rows.read_as(key.0))
 }
