@@ -7,9 +7,9 @@ import ./account { joined, signed_in }
 import ./main { play }
 import ./pipes { add_pipe, set_apartments }
 import ./notices
-import ./posting { House, house, post_for, posted_id, posting }
+import ./posting { House, house, mark, post_for, posted_id, posting }
 import ./recording { recording, technician }
-import ./people { id_of, invited, Profile }
+import ./people { id_of, invited, move_to, Profile }
 import ./apartments
 import ./days
 
@@ -93,6 +93,88 @@ test "a tenant can't tell which neighbor's door stayed shut" with scenarios {
     )
   })
 }
+
+// ## People who move
+
+test "a newcomer can't tell the last tenant's days, their note or that they had a notice"
+    with scenarios {
+  set_time_limit(5m)
+  two_worlds.run(play, worlds => {
+    House { manager, ann, cy, kitchen, .. } = house()
+    _ = worlds.secretly(owner: ann, outsiders: [cy], () => {
+      mark(ann, 9)
+      post_for(manager, kitchen, 4)
+      visit_id = posted_id(manager, kitchen)
+      _ = ann.send(Server.notices.set_note(visit_id, Edit.of("", "The key is under the mat")))
+      manager.post_call(Server.posting.cancel(visit_id))
+    })
+
+    move_to(manager, "ann", none)
+    move_to(manager, "cy", "1A")
+  })
+}
+
+test "a newcomer's notice of a visit has nothing of the last tenant's answer to it" with scenarios {
+  set_time_limit(5m)
+  two_worlds.run(play, worlds => {
+    House { manager, ann, cy, kitchen, .. } = house()
+    post_for(manager, kitchen, 4)
+    visit_id = posted_id(manager, kitchen)
+    call = Server.notices.set_note(visit_id, Edit.of("", "The key is under the mat"))
+    _ = worlds.secretly(owner: ann, outsiders: [cy], () => ann.post_call(call))
+
+    // Cy lives with Ann at first, while her note is still saved, and then alone.
+    move_to(manager, "cy", "1A")
+    for tenant in [copy ann, copy cy] { _ = tenant.post_call(Server.notices.mine()) }
+    move_to(manager, "ann", none)
+  })
+}
+
+test "neither one who left before a visit nor one who came after it can tell if the door opened"
+    with scenarios {
+  set_time_limit(5m)
+  two_worlds.run(play, worlds => {
+    (House { manager, ann, cy, kitchen, .. }, tess) = (house(), technician())
+    (di, _) = invited("di")
+    post_for(manager, kitchen, 4)
+    move_to(manager, "ann", "3B")
+    wait(96h)
+
+    // Cy moves in before the visit is recorded, and Di after.
+    move_to(manager, "cy", "1A")
+    (opened, shut) = (recording(manager, kitchen), recording(manager, kitchen, shut: ["1A"]))
+    _ = worlds.secretly_either(
+      owner: tess,
+      outsiders: [ann, cy, di],
+      () => tess.post_call(opened),
+      () => tess.post_call(shut),
+    )
+
+    move_to(manager, "di", "1A")
+  })
+}
+
+test "one who has moved out can't tell the next tenant's days, notices or note" with scenarios {
+  set_time_limit(5m)
+  two_worlds.run(play, worlds => {
+    House { manager, ann, bo, cy, kitchen } = house()
+
+    // Ann and Bo each keep a canceled notice, and lose the one that's posted.
+    for day in [4, 5] { post_for(manager, kitchen, day) }
+    move_to(manager, "ann", none)
+    move_to(manager, "bo", "2B")
+    move_to(manager, "cy", "1A")
+    _ = worlds.secretly(owner: cy, outsiders: [ann, bo], () => {
+      mark(cy, 5)
+      post_for(manager, kitchen, 8)
+      cy.post_call(
+        Server.notices.set_note(posted_id(manager, kitchen), Edit.of("", "Mind the cat"))
+      )
+    })
+  })
+}
+
+// ## Every route
 
 // A route that's added later is refused to a technician unless it's listed after `except`.
 const not_for_technicians = """

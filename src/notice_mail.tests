@@ -1,6 +1,7 @@
 import server/scenarios { Checkpoint, checkpoint, last_as_reply, wait }
 import ../share/building { Hours, on_the_hour }
 import ./main { play }
+import ./people { move_to }
 import ./posting { House, house, post_for, posted_id }
 
 with scenarios
@@ -37,5 +38,19 @@ test "a visit that's posted again for the same day isn't mailed as canceled" {
     since = checkpoint()
     post_for(manager, kitchen, 4)
     expect mail_to("ann", since) == [on_thursday]
+  })
+}
+
+test "mail follows the apartment when one tenant takes another's place" {
+  play(() => {
+    House { manager, kitchen, .. } = house()
+    post_for(manager, kitchen, 4)
+    wait(1m)
+    since = checkpoint()
+    move_to(manager, "ann", each(none, some("3B")))
+    move_to(manager, "cy", "1A")
+    expect mail_to("cy", since) == [on_thursday]
+    post_for(manager, kitchen, 5)
+    expect mail_to("cy", since).size == 3 and mail_to("ann", since).is_empty()
   })
 }
