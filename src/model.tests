@@ -1,0 +1,436 @@
+// Compares the server with a plain model of NOTES.md, on generated steps. The model does its own
+// arithmetic, and counts days from Monday, March 1, which is day 1.
+import calls { CallError, Edit }
+import server/scenarios { TestClient, wait }
+import ../share/building { Building }
+import ../share/dates { march }
+import ../share/planning { Lateness }
+import ./account { signed_in }
+import ./checks { Progress }
+import ./days
+import ./main { play }
+import ./notices { Fate }
+import ./office { set_building }
+import ./people { move_to }
+import ./pipes { add_pipe, Details, set_apartments }
+import ./posting { House, house, post_for, posted_id }
+import ./recording { recording, technician }
+
+with scenarios
+
+type Tenant = ann | bo | cy
+type Line = kitchen | bath            // Both pipes pass through 1A at first.
+type Offset = Int where 0 <= it <= 8  // days from today
+type Period = Int where 1 <= it <= 5
+type Pause = Int where 1 <= it <= 36  // hours
+
+// From the top floor down.
+table Flat | label: Str {
+  a3       | "3A"
+  a2       | "2A"
+  a1       | "1A"
+  b1       | "1B"
+}
+
+table Zone   | title: Str           | hours_ahead: Int {
+  utc        | "UTC"                | 0
+  chicago    | "America/Chicago"    | -6
+  honolulu   | "Pacific/Honolulu"   | -10
+  kiritimati | "Pacific/Kiritimati" | 14
+}
+
+type Week = weekdays | every_day | tuesday_and_saturday
+
+table working_days(week: Week) -> List<building.Weekday> {
+  :weekdays             => [1, 2, 3, 4, 5]
+  :every_day            => [1, 2, 3, 4, 5, 6, 7]
+  :tuesday_and_saturday => [2, 6]
+}
+
+// What people do from day to day.
+type Step =
+  | mark(Tenant, Offset, Bool)
+  | post(Line, Offset)
+  | post_suggested(Line)
+  | cancel(Line)
+  | move(Tenant, Flat?)
+  | pause(Pause)
+  | record_now(Line)
+  | record_on_the_day(Line, Flat?)  // with the door that stays shut
+
+// What a manager changes now and then.
+type Change =
+  | set_notice(Period)
+  | set_zone(Zone)
+  | set_week(Week)
+  | add_or_drop(Line, Flat)
+  | set_due(Line, Offset)  // counted from two days ago
+  | plan_next(Line, Offset)
+
+type Pipe { id: Text, doors: List<Flat>, due: Int, completed_on: Int? = none, attempt: Int = 1 }
+type Ending = posted | canceled | recorded(Flat?)
+type Visit { line: Line, day: Int, ending: Ending = :posted }
+type Notice { tenant: Tenant, visit: Int, door: Flat, given_on: Int }
+
+type Model {
+  place: House,
+  tess: TestClient,
+  hour: Int = 9,  // since March began in UTC
+  zone: Zone = :utc,
+  notice_days: Period = 2,
+  week: Week = :weekdays,
+  homes: List<Flat?> = [:a1, :a2, :b1],  // by tenant
+  marks: List<(Tenant, Int)> = [],
+  pipes: List<Pipe>,  // by line
+  visits: List<Visit> = [],
+  notices: List<Notice> = [],
+}
+
+fn Model.new() -> Model {
+  place = house()
+  pipes: List<Pipe> = [
+    Pipe { id: place.kitchen, doors: [:a1, :a2, :a3], due: 12 },
+    Pipe { id: add_pipe(place.manager, "Bath", ["1A", "1B"], due: 5), doors: [:a1, :b1], due: 5 },
+  ]
+
+  Model { place, tess: technician(), pipes }
+}
+
+// ## The rules
+
+fn Model.day_in(self, zone: Zone) -> Int {
+  is_summer = zone is :chicago and @hour >= 13 * 24 + 8  // Its clocks go forward on March 14.
+  (@hour + zone.hours_ahead + (if is_summer { 1 } else { 0 })).floor_div(24) + 1
+}
+
+fn Model.today(self) -> Int { @day_in(@zone) }
+
+fn Model.tenants_on(self, line: Line) -> List<Tenant> {
+  Tenant.all.filter(who => @homes[Int(who)] is some(flat) and @pipes[Int(line)].doors.has(flat))
+}
+
+fn Model.posted(self, line: Line) -> Int? {
+  @visits.find_where(visit => visit.line == line and visit.ending is :posted)
+}
+
+fn Model.posted_day(self, line: Line) -> Int? { @visits[try @posted(line)].day }
+
+fn Model.can_be_announced(self, day: Int) -> Bool {
+  day > @today() + @notice_days and working_days(@week).any(it => it % 7 == day.floor_mod(7))
+}
+
+fn Model.is_free(self, line: Line, day: Int) -> Bool {
+  @can_be_announced(day) and not @tenants_on(line).any(who => @marks.has((who, day)))
+}
+
+fn Model.earliest(self, line: Line) -> Int {
+  var day = @today()
+  while not @is_free(line, day) { day += 1 }
+  day
+}
+
+fn Model.progress(self, line: Line) -> (Progress, Int) {
+  if @pipes[Int(line)].completed_on is some(day) { return (:complete, day) }
+  day = @posted_day(line) else return (:needs_date, @earliest(line))
+  (if day < @today() { :unrecorded } else { :posted }, day)
+}
+
+fn Model.lateness(self, line: Line) -> Lateness? {
+  ((progress, day), due) = (@progress(line), @pipes[Int(line)].due)
+  if progress is :complete { return none }
+  if due < @today() { return :overdue }
+  if day <= due { return none }
+  if progress is :posted { return :posted_late }
+  for other in @today()..=due {
+    if @can_be_announced(other) { return :no_day_suits }
+  }
+
+  :notice_too_short
+}
+
+fn Model.objectors(self, line: Line) -> List<Text> {
+  (:posted, day) = @progress(line) else return []
+  marked = @tenants_on(line).filter(who => @marks.has((who, day)))
+  Flat.all.filter(flat => marked.any(who => @homes[Int(who)] == flat)).map(it => Text(it.label))
+}
+
+fn Model.fate(self, notice: Notice) -> Fate {
+  visit = @visits[notice.visit]
+  match visit.ending {
+    :posted => if visit.day < @today() { :unrecorded } else { :coming }
+    :canceled => :canceled
+    :recorded(shut) => if shut == notice.door { :not_entered } else { :entered }
+  }
+}
+
+// ## Taking a step on both
+
+fn Model.take_step(edit self, step: Step) {
+  match step {
+    :mark(who, offset, is_on) => @mark(who, @today() + offset, is_on)
+    :post(line, offset) => @post(line, @today() + offset)
+    :post_suggested(line) => @post(line, @earliest(line))
+    :cancel(line) => if @posted(line) is some(at) {
+      @place.manager.send(Server.posting.cancel(posted_id(@place.manager, @pipes[Int(line)].id)))
+      @visits[at].ending = :canceled
+    }
+    :move(who, to) => @move(who, to)
+    :pause(hours) => @pause(hours)
+    :record_now(line) => @record(line, none)
+    :record_on_the_day(line, shut) => {
+      while @posted_day(line) is some(day) and @today() < day { @pause(24) }
+      @record(
+        line,
+        if shut is some(flat) and @pipes[Int(line)].doors.has(flat) { shut } else { none },
+      )
+    }
+  }
+
+  @compare()
+}
+
+fn Model.pause(edit self, hours: Int) {
+  wait(1h * hours)
+  is_new_fortnight = (@hour + hours) / 336 > @hour / 336
+  @hour += hours
+
+  // A long run outlasts a session.
+  if is_new_fortnight {
+    (@place.manager, @tess) = (signed_in("manager"), signed_in("tess"))
+    (@place.ann, @place.bo, @place.cy) = (signed_in("ann"), signed_in("bo"), signed_in("cy"))
+  }
+}
+
+fn Model.mark(edit self, who: Tenant, day: Int, is_on: Bool) {
+  call = Server.days.mark(march(day), march(day), is_on)
+  if @homes[Int(who)] is none {
+    expect @client(who).send(call) fails e and e.kind is :forbidden
+    return
+  }
+
+  @client(who).send(call)
+  today = @today()
+  @marks.retain(((tenant, marked)) => tenant != who or (marked != day and marked >= today))
+  if is_on { @marks.push((who, day)) }
+}
+
+fn Model.post(edit self, line: Line, day: Int) {
+  is_allowed = @is_free(line, day) and @progress(line).0 is :needs_date | :posted
+  expect is_refused(() => post_for(@place.manager, @pipes[Int(line)].id, day)) != is_allowed
+  if not is_allowed { return }
+
+  if @posted(line) is some(at) { @visits[at].ending = :canceled }
+  @visits.push(Visit { line, day })
+  for who in @tenants_on(line) { @tell(who, @visits.size - 1) }
+}
+
+fn Model.tell(edit self, tenant: Tenant, visit: Int) {
+  door = @homes[Int(tenant)] else panic("they live somewhere")
+  @notices.push(Notice { tenant, visit, door, given_on: @today() })
+}
+
+fn Model.move(edit self, who: Tenant, to: Flat?) {
+  is_a_move = to != @homes[Int(who)]
+  lines = Line.all.filter(line => to is some(flat) and @pipes[Int(line)].doors.has(flat))
+  coming = lines.filter_map(line => @posted(line)).filter(at => @visits[at].day >= @today())
+  is_too_late = is_a_move and coming.any(at => @visits[at].day <= @today() + @notice_days)
+  expect is_refused(() => move_to(@place.manager, who.name, to?.label)) == is_too_late
+  if is_too_late or not is_a_move { return }
+
+  @homes[Int(who)] = to
+  @notices = @notices.filter(it => it.tenant != who or @visits[it.visit].ending is not :posted)
+  for at in coming { @tell(who, at) }
+}
+
+fn Model.record(edit self, line: Line, shut: Flat?) {
+  at = @posted(line) else return
+  (day, id) = (@visits[at].day, copy @pipes[Int(line)].id)
+  call = match shut {
+    some(flat) => recording(@place.manager, id, shut: [flat.label])
+    none => recording(@place.manager, id)
+  }
+
+  if @today() < day {
+    expect is_refused(() => { _ = @tess.send(call) })
+    return
+  }
+
+  expect @tess.send(call) == (shut is none)
+  @visits[at].ending = :recorded(shut)
+  edit pipe = @pipes[Int(line)]
+  if shut is none { (pipe.completed_on, pipe.attempt) = (day, 1) } else { pipe.attempt += 1 }
+}
+
+fn Model.make_change(edit self, change: Change) {
+  match change {
+    :set_notice(period) => @notice_days = period
+    :set_week(week) => @week = week
+    :set_zone(zone) => @set_zone(zone)
+    :add_or_drop(line, flat) => @add_or_drop(line, flat)
+    :set_due(line, offset) => @set_due(line, @today() - 2 + offset)
+    :plan_next(line, offset) => @plan_next(line, @today() + offset)
+  }
+
+  set_building(@place.manager, @building())
+  @compare()
+}
+
+fn Model.building(self) -> Building {
+  Building { zone: @zone.title, notice_days: @notice_days, workdays: working_days(@week) }
+}
+
+fn Model.set_zone(edit self, zone: Zone) {
+  would_surprise = Line.all.any(line => {
+    @posted(line) is some(at)
+      and @visits[at].day >= @day_in(zone)
+      and @tenants_on(line).any(who => not @notices.any(it => it.tenant == who and it.visit == at))
+  })
+
+  changed = Building { ..@building(), zone: zone.title }
+  expect is_refused(() => set_building(@place.manager, changed)) == would_surprise
+  if not would_surprise { @zone = zone }
+}
+
+fn Model.add_or_drop(edit self, line: Line, flat: Flat) {
+  pipe = copy @pipes[Int(line)]
+  doors = if pipe.doors.has(flat) {
+    pipe.doors.filter(it => it != flat)
+  } else {
+    pipe.doors + [flat]
+  }
+
+  if doors.is_empty() { return }
+  is_posted = @posted(line) is not none
+  expect is_refused(() => set_apartments(@place.manager, pipe.id, doors.map(it => it.label)))
+    == is_posted
+  if is_posted { return }
+
+  completed_on = if doors.has(flat) { none } else { pipe.completed_on }
+  @pipes[Int(line)] = Pipe { ..pipe, doors, completed_on }
+}
+
+fn Model.set_due(edit self, line: Line, due: Int) {
+  edit pipe = @pipes[Int(line)]
+  saved = @place.manager.send(Server.pipes.details(pipe.id))
+  _ = @place.manager.send(Server.pipes.update(pipe.id, Edit.of(saved, Details {
+    ..saved,
+    due: march(due),
+  })))
+
+  pipe.due = due
+}
+
+fn Model.plan_next(edit self, line: Line, due: Int) {
+  pipe = copy @pipes[Int(line)]
+  visit_id = copy @place.manager.send(Server.checks.one(pipe.id)).completed_by else ""
+  call = Server.pipes.plan_next(pipe.id, visit_id, march(due))
+  expect is_refused(() => @place.manager.send(call)) == (pipe.completed_on is none)
+  if pipe.completed_on is not none { @pipes[Int(line)] = Pipe { ..pipe, due, completed_on: none } }
+}
+
+// A refusal has to be the mutation's own, with words for the person, and not a rule's 500.
+fn is_refused(call: fn() fails CallError) -> Bool {
+  call() catch refusal {
+    expect refusal.kind is :invalid
+    return true
+  }
+
+  false
+}
+
+// ## Comparing
+
+fn Model.compare(self) {
+  overview = @place.manager.send(Server.checks.overview())
+  expect overview.today == march(@today()) and overview.checks.size == 2
+  for line in Line.all {
+    (pipe, (progress, day)) = (@pipes[Int(line)], @progress(line))
+    check = copy @place.manager.send(Server.checks.one(pipe.id)).check
+    expect overview.checks.has(check)
+    expect (check.progress, check.day, check.due) == (progress, some(march(day)), march(pipe.due))
+    expect (check.lateness, check.objectors, check.attempt)
+      == (@lateness(line), @objectors(line), pipe.attempt)
+  }
+
+  for who in Tenant.all {
+    expect notices_sent_to(@client(who)) == @notices_of(who)
+    marked = @marks.filter(it => it.0 == who and it.1 >= @today()).map(it => march(it.1))
+    expect @client(who).send(Server.days.mine()).marked == marked.sorted()
+  }
+}
+
+fn notices_sent_to(tenant: TestClient) -> List<Text> {
+  tenant.send(Server.notices.mine()).notices
+    .map(it => "{it.day} {it.pipe_name.lower_ascii()} {it.apartment} {it.posted_on} {it.fate.name}")
+    .sorted()
+}
+
+fn Model.notices_of(self, who: Tenant) -> List<Text> {
+  @notices
+    .filter(it => it.tenant == who)
+    .map(it => {
+      visit = @visits[it.visit]
+      "{march(visit.day)} {visit.line.name} {it.door.label} {march(it.given_on)} {@fate(it).name}"
+    })
+    .sorted()
+}
+
+fn Model.client(self, who: Tenant) -> TestClient {
+  match who {
+    :ann => @place.ann
+    :bo => @place.bo
+    :cy => @place.cy
+  }
+}
+
+// ## The tests
+
+test "dates, notices and flags agree with a plain model, whatever people do" (steps: [Step; 16]) {
+  set_time_limit(5m)
+  play(() => {
+    var model = Model()
+    for step in steps { model.take_step(step) }
+  })
+}
+
+test "they still agree while the settings and the pipes change" (
+  rounds: [(Change, Step, Step); 10],
+) {
+  set_time_limit(5m)
+  play(() => {
+    var model = Model()
+    for (change, first, second) in rounds {
+      model.make_change(change)
+      model.take_step(first)
+      model.take_step(second)
+    }
+  })
+}
+
+// Generated steps seldom get this far.
+test "they agree through a second attempt, a change of zone, a new door and the next check" {
+  play(() => {
+    var model = Model()
+    model.take_step(:post_suggested(:bath))
+    model.take_step(:post(:kitchen, 3))
+
+    // It's 1 on Friday morning in UTC when Cy moves, and still Thursday in Chicago.
+    for hours in [36, 36, 16] { model.pause(hours) }
+    model.take_step(:move(:cy, :a1))
+    model.make_change(:set_zone(:chicago))
+    model.take_step(:record_on_the_day(:kitchen, :a1))
+    model.take_step(:record_now(:bath))
+    expect model.zone is :utc
+    model.make_change(:set_zone(:chicago))
+    model.make_change(:set_notice(5))
+
+    model.take_step(:mark(:cy, 6, true))
+    model.take_step(:post_suggested(:kitchen))
+    model.take_step(:record_on_the_day(:kitchen, none))
+    model.make_change(:add_or_drop(:kitchen, :a3))
+    model.make_change(:add_or_drop(:bath, :a2))
+    expect model.progress(:kitchen) == (:complete, 11) and model.lateness(:bath) == :overdue
+    model.make_change(:plan_next(:kitchen, 5))
+    expect model.zone is :chicago and model.lateness(:kitchen) == :notice_too_short
+  })
+}
