@@ -21,11 +21,12 @@ Notices:
 - No visit is posted for a day that a tenant on the pipe has marked, however recently.
 - A visit is for all of its pipe's apartments, and each of their tenants gets a notice.
 - A pipe has only one visit posted at a time.
+- A notice is dated the day that its tenant got it. They keep it, unless they move before its visit is canceled or recorded.
 - What a notice says never changes. Its visit can only be canceled or recorded, and either is final.
 - The suggested date is the earliest working day that allows full notice and suits everyone.
 
 Checks:
-- A check is complete only when all its apartments were entered on one visit. Doors from different visits don't add up.
+- A check is complete exactly when all its apartments were entered on one visit. Doors from different visits don't add up.
 - No visit is recorded before its day.
 - A check that can't be on time is flagged.
 
@@ -38,10 +39,11 @@ Checks:
 - A change to the notice period, the working days or a pipe's name doesn't affect a visit that's already posted.
 - A change of time zone is refused if it would bring back the day of a posted visit that a new tenant has no notice of.
 - While a visit is posted, its pipe can't be removed or have its apartments changed.
-- A tenant who moves in gets a notice of each visit that's posted, dated the day that they moved in. If it's too late for full notice, the move is refused until that visit is moved or over. If they had already marked that day, the manager is alerted. One who moves out loses those notices.
+- A tenant who moves in gets a notice of each visit that's posted. If it's too late for full notice, the move is refused until that visit is moved or over. If they had already marked that day, the manager is alerted. One who moves out loses those notices.
 - A visit whose day has passed has to be recorded or canceled before another is posted.
 - A tenant can say that they've read a notice, and leave a note for the technician. The visit doesn't wait for either.
 - A record needs an outcome for every door. It can be made on the visit's day or any time after, and can't be corrected.
 - A complete check stays complete until a manager plans the next, or adds an apartment to the pipe. Taking off the apartment that stayed shut doesn't complete one.
 - A visit on the due date is on time. A check is flagged once it's overdue, if its visit is posted for after the due date, or if it has none and no day by then can be posted. A late date can still be posted.
+- A paper notice has the day that its visit was posted, whenever it's printed.
 - Each notice and cancellation is also mailed to the tenant. Notice runs from when it's posted, whether or not the mail arrives or an invited tenant has signed in yet.

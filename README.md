@@ -18,22 +18,42 @@ Open http://127.0.0.1:8081 and sign in with those, as the first manager. The fir
 
 ## What's proved
 For every call that can change the data, including any that's added later:
-- No visit is posted without the building's full notice, whether it's a first attempt, a second or a move. Working out today's date from the time zone is only tested.
+- No visit is posted without the building's full notice, whether it's a first attempt, a second or a move.
 - No visit is posted for a day that a tenant in one of its apartments has marked.
-- A check only becomes complete when a visit that entered all its apartments is recorded, and doesn't stay so if it gains an apartment. That such a visit does complete it is only tested.
+- A posted visit is for all of its pipe's apartments, and until its day is over, everyone who lives in one holds a notice of it.
+- A notice is only given with full notice, for its tenant's own door, and with no answer on it. Only that tenant answers it, and an answer changes nothing else. It's only taken away or replaced when they move, and never once its visit is canceled or recorded.
+- A visit is dated the day that it's posted, and a notice the day that it's given.
+- A check becomes complete exactly when a visit that entered all its apartments is recorded, and doesn't stay so if it gains an apartment.
 - Only a manager posts or cancels a visit, and only a technician records one, from its day on. Either ending is final, and its date, hours and message never change.
 - Only a manager changes the settings, the apartments, who lives where and the pipes' details. Nobody changes anyone else's days.
 
-For the functions that plan a date:
-- The suggestion is the earliest working day in the next 365 that allows full notice and that none of the pipe's tenants has marked. There's one whenever such a day exists, and the server's test of a date accepts exactly those days.
-- An unfinished check that's due within 365 days is flagged exactly when it's overdue, its visit is posted for after the due date, or it has no visit and no such day comes by then. Finding its visit and showing the flag are only tested.
+For what the server sends a manager:
+- The overview lists every pipe. There and on a pipe's own screen, the suggested date is the earliest working day in the next 365 that allows full notice and that none of its tenants has marked. There's one whenever such a day exists, and the server's test of a date accepts exactly those days.
+- On both, an unfinished check is flagged exactly when it's overdue, its visit is posted for after the due date, or it's due within 365 days with no visit and no such day by then. The manager is alerted exactly when a coming visit's day has been marked.
+
+For what it sends a tenant or a technician, mostly in src/privacy.stet:
+- A tenant's screen, and the reply when they mark a day or answer a notice, depend only on the settings, their own name, apartment, days and notices, and what became of those visits at their own door. That includes refusals, and holds for someone who has moved in or out. The technician's screens tell a tenant nothing.
+- A tenant is sent each notice that they hold, with its day, its hours and its date.
+- The technician's screens don't depend on anyone's days.
+- A technician's record is accepted exactly when it has an outcome for each door of a posted visit whose day has come, and those outcomes are the ones that are saved.
+
+Where the proofs stop:
+- They take today's date as given. Working it out from the time zone is only tested.
+- They end at the server's reply. Signing in, drawing a reply on the screen and the mail are only tested.
+- The proofs of privacy cover the calls that src/privacy.stet lists, and say nothing of timing. For a call that's added later, the compiler checks that only three functions in src/access.stet and the store's rules can look inside days and notices.
+- They cover this version's changes. A start tests that saved visits match their pipes, but not that their tenants hold notices. A notice that was saved before notices had dates shows its visit's.
 
 ## What isn't
-These are checked on every change, which isn't saved if it breaks one: a posted visit is for all of its pipe's apartments, each of their tenants gets a notice, only that tenant answers it, and a pipe has only one visit posted.
+These are checked on every change, which isn't saved if it breaks one: a pipe has only one visit posted, a tenant who moves along a pipe still has full notice, a tenant's or a pipe's apartments exist, and only a manager names someone else.
 
-That tenants see only their own notices and days is tested, by playing a scene with a secret and without it and comparing all that the others are sent. Both tables are private too, and the compiler checks that only three functions in src/access.stet and the store's rules can look inside them.
+These are only tested:
+- That the manager's screens load, and that a valid post, move or answer is accepted.
+- The reason that a flag gives, unless it's overdue, and which apartments an alert names.
+- That a complete check stays so until the next is planned.
+- That tenants and technicians are refused a manager's calls.
+- Stale screens, people acting at once, lost replies, crashes and restarts.
 
-The screens and the mail are only tested. So are stale screens, people acting at once, lost replies, crashes and restarts. src/main.tests also compares the server with a plain model, on generated steps.
+src/access.tests plays scenes with a secret and without it, and compares all that the others are sent by every route. They include neighbors, and people who move in or out. src/model.tests compares the server with a plain model on generated steps, with two pipes through one apartment, and changes to the notice period, the working days, the time zone and the pipes.
 
 ## The code
 - src/ is the server. Start with state.stet, which has the tables and their rules, and access.stet, which says who may see what.
