@@ -47,8 +47,8 @@ Where the proofs stop:
 These are checked on every change, which isn't saved if it breaks one: a pipe has only one visit posted, a tenant who moves along a pipe still has full notice, a tenant's or a pipe's apartments exist, and only a manager names someone else.
 
 These are only tested:
-- That the manager's screens load, and that a valid post, move or answer is accepted.
-- The reason that a flag gives, unless it's overdue, and which apartments an alert names.
+- That each screen's data loads, and that a valid post, move or answer is accepted.
+- The reason that a flag gives, and which apartments an alert names.
 - That a complete check stays so until the next is planned.
 - That tenants and technicians are refused a manager's calls.
 - Stale screens, people acting at once, lost replies, crashes and restarts.

@@ -167,6 +167,7 @@ fn attempt_number(db: State, staff: Staff, pipe_id: Str) -> Int {
 spec fn is_accurate(check: Check, db: State, today: Date) -> Bool {
   pipe = db.pipes.row(check.id) else return false
   if check.due != pipe.due { return false }
+  if check.progress is not :posted and not check.objectors.is_empty() { return false }
   if pipe.completed_by is not none {
     return check.progress is :complete and check.lateness is none
   }

@@ -38,10 +38,11 @@ fn check_nobody_missed(db: State, today: Date) {
     )
   }
 
-  // Without this step, the proof takes over a minute.
-  prove every visit_id: Text, apartment_id: Text {
-    if db.is_coming_to(visit_id, apartment_id, today) {
-      posted.has(visit_id) and unannounced(db, visit_id, today) is none
+  // Without these steps, the proof takes over a minute.
+  prove every visit_id: Text { unannounced(db, visit_id, today) is none }
+  prove every visit_id: Text, id: Text {
+    if db.homes.row(id) is some(home) and db.is_coming_to(visit_id, home.apartment_id, today) {
+      db.notices.row((id, visit_id)) is not none
     }
   }
 }
