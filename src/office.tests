@@ -54,3 +54,18 @@ test "a new zone can't bring back a visit that a newcomer has no notice of" {
     set_building(manager, chicago)
   })
 }
+
+test "a new zone can't leave a posted visit short of notice" {
+  play(() => {
+    House { manager, kitchen, .. } = house()
+    auckland = Building { zone: "Pacific/Auckland" }
+    wait(12h)  // It's still Monday in UTC, but 10 on Tuesday morning in Auckland.
+    post_for(manager, kitchen, 4)
+    wait(each(0h, 24h))
+    expect set_building(manager, auckland) fails e
+      and e.message
+        == "In that time zone, the visit for Kitchen on Thursday, March 4 wouldn't have full notice. Cancel it first, and post it again afterward."
+    manager.send(Server.posting.cancel(posted_id(manager, kitchen)))
+    set_building(manager, auckland)
+  })
+}
