@@ -69,8 +69,9 @@ type Change =
 
 type Pipe { id: Text, doors: List<Flat>, due: Int, completed_on: Int? = none, attempt: Int = 1 }
 type Ending = posted | canceled | recorded(Flat?)
-type Visit { line: Line, day: Int, ending: Ending = :posted }
-type Notice { tenant: Tenant, visit: Int, door: Flat, given_on: Int }
+type Stamp { hour: Int, day: Int }  // The day is by the zone that was set at that hour.
+type Visit { line: Line, day: Int, posted: Stamp, ending: Ending = :posted }
+type Notice { tenant: Tenant, visit: Int, door: Flat, given: Stamp }
 
 type Model {
   place: House,
@@ -98,12 +99,13 @@ fn Model.new() -> Model {
 
 // ## The rules
 
-fn Model.day_in(self, zone: Zone) -> Int {
-  is_summer = zone is :chicago and @hour >= 13 * 24 + 8  // Its clocks go forward on March 14.
-  (@hour + zone.hours_ahead + (if is_summer { 1 } else { 0 })).floor_div(24) + 1
+fn Zone.day_at(self, hour: Int) -> Int {
+  is_summer = self is :chicago and hour >= 13 * 24 + 8  // Its clocks go forward on March 14.
+  (hour + @hours_ahead + (if is_summer { 1 } else { 0 })).floor_div(24) + 1
 }
 
-fn Model.today(self) -> Int { @day_in(@zone) }
+fn Model.today(self) -> Int { @zone.day_at(@hour) }
+fn Model.stamp(self) -> Stamp { Stamp { hour: @hour, day: @today() } }
 
 fn Model.tenants_on(self, line: Line) -> List<Tenant> {
   Tenant.all.filter(who => @homes[Int(who)] is some(flat) and @pipes[Int(line)].doors.has(flat))
@@ -220,13 +222,13 @@ fn Model.post(edit self, line: Line, day: Int) {
   if not is_allowed { return }
 
   if @posted(line) is some(at) { @visits[at].ending = :canceled }
-  @visits.push(Visit { line, day })
+  @visits.push(Visit { line, day, posted: @stamp() })
   for who in @tenants_on(line) { @tell(who, @visits.size - 1) }
 }
 
 fn Model.tell(edit self, tenant: Tenant, visit: Int) {
   door = @homes[Int(tenant)] else panic("they live somewhere")
-  @notices.push(Notice { tenant, visit, door, given_on: @today() })
+  @notices.push(Notice { tenant, visit, door, given: @stamp() })
 }
 
 fn Model.move(edit self, who: Tenant, to: Flat?) {
@@ -280,15 +282,27 @@ fn Model.building(self) -> Building {
 }
 
 fn Model.set_zone(edit self, zone: Zone) {
-  would_surprise = Line.all.any(line => {
+  is_harmful = zone != @zone and Line.all.any(line => {
     @posted(line) is some(at)
-      and @visits[at].day >= @day_in(zone)
-      and @tenants_on(line).any(who => not @notices.any(it => it.tenant == who and it.visit == at))
+      and @visits[at].day >= zone.day_at(@hour)
+      and (@is_unannounced(at) or @is_rushed(at, zone))
   })
 
   changed = Building { ..@building(), zone: zone.title }
-  expect is_refused(() => set_building(@place.manager, changed)) == would_surprise
-  if not would_surprise { @zone = zone }
+  expect is_refused(() => set_building(@place.manager, changed)) == is_harmful
+  if not is_harmful { @zone = zone }
+}
+
+fn Model.is_unannounced(self, at: Int) -> Bool {
+  @tenants_on(@visits[at].line)
+    .any(who => not @notices.any(it => it.tenant == who and it.visit == at))
+}
+
+// Whether this zone's calendar takes a day of notice from someone who had none to spare.
+fn Model.is_rushed(self, at: Int, zone: Zone) -> Bool {
+  visit = @visits[at]
+  stamps = @notices.filter(it => it.visit == at).map(it => it.given) + [visit.posted]
+  stamps.any(it => zone.day_at(it.hour) > max(it.day, visit.day - @notice_days - 1))
 }
 
 fn Model.add_or_drop(edit self, line: Line, flat: Flat) {
@@ -370,7 +384,7 @@ fn Model.notices_of(self, who: Tenant) -> List<Text> {
     .filter(it => it.tenant == who)
     .map(it => {
       visit = @visits[it.visit]
-      "{march(visit.day)} {visit.line.name} {it.door.label} {march(it.given_on)} {@fate(it).name}"
+      "{march(visit.day)} {visit.line.name} {it.door.label} {march(it.given.day)} {@fate(it).name}"
     })
     .sorted()
 }
@@ -404,6 +418,27 @@ test "they still agree while the settings and the pipes change" (
       model.take_step(first)
       model.take_step(second)
     }
+  })
+}
+
+// The visit is posted with few days to spare, and Cy may move onto its pipe before the zone is set.
+test "a zone is refused exactly when it would cost someone their notice" (
+  zones: (Zone, Zone),
+  pauses: [Pause; 3],
+  has_spare_day: Bool,
+  has_newcomer: Bool,
+) {
+  set_time_limit(5m)
+  play(() => {
+    var model = Model()
+    model.make_change(:set_week(:every_day))
+    model.make_change(:set_zone(zones.0))
+    model.pause(pauses[0])
+    model.take_step(:post(:kitchen, if has_spare_day { 4 } else { 3 }))
+    model.pause(pauses[1])
+    if has_newcomer { model.take_step(:move(:cy, :a3)) }
+    model.pause(pauses[2])
+    model.make_change(:set_zone(zones.1))
   })
 }
 
