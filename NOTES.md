@@ -4,7 +4,6 @@
 The brief doesn't settle these. Each says what the app does for now.
 
 - **How long is full notice?** It depends on local law and the lease, so a manager sets it. It starts at two whole days, counting neither the day of posting nor the day of the visit: posted on Monday, entry on Thursday. Weekends and holidays count as notice.
-- **What if the time zone was wrong when a visit was posted?** The visit stands, with the dates of the old zone, so by the building's real clock its notice may be short. Set the zone before posting, or move the visit afterward.
 - **What if a tenant marks a day after it was posted?** The notice stands, and the tenant is told so. The manager is alerted, and can move the visit, with full notice again.
 - **Can a tenant hold up a check for good?** Yes, by marking every day. There's no override and no emergency entry. The check is flagged, and the manager sees which apartment to talk to.
 - **What about an apartment with no tenant in the app?** It still has to be entered. The manager is told that nobody there got the notice, and can print one.
@@ -37,7 +36,7 @@ Checks:
 - Days can be marked, and visits posted, up to 365 days ahead. A tenant's past days are forgotten when they next mark one.
 - Visits are only posted for working days, which start as Monday to Friday. Any number may share a day.
 - A change to the notice period, the working days or a pipe's name doesn't affect a visit that's already posted.
-- A change of time zone is refused if it would bring back the day of a posted visit that a new tenant has no notice of.
+- A change of time zone is refused if it would bring back the day of a posted visit that a new tenant has no notice of, or if its calendar would leave a coming visit short of notice. Where an earlier release saved no time of day, the notice counts from now. Otherwise visits and notices keep their dates.
 - While a visit is posted, its pipe can't be removed or have its apartments changed.
 - A tenant who moves in gets a notice of each visit that's posted. If it's too late for full notice, the move is refused until that visit is moved or over. If they had already marked that day, the manager is alerted. One who moves out loses those notices.
 - A visit whose day has passed has to be recorded or canceled before another is posted.

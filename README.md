@@ -49,6 +49,7 @@ These are checked on every change, which isn't saved if it breaks one: a pipe ha
 These are only tested:
 - That each screen's data loads, and that a valid post, move or answer is accepted.
 - The reason that a flag gives, and which apartments an alert names.
+- That a change of time zone leaves each coming visit its full notice.
 - That a complete check stays so until the next is planned.
 - That tenants and technicians are refused a manager's calls.
 - Stale screens, people acting at once, lost replies, crashes and restarts.

@@ -121,7 +121,8 @@ pub fn give(edit db: State, edit tx: Tx, today: Date, owed: [(Text, Text)]) {
 
     Home { apartment_id } = db.homes.get(tenant_id) else panic("only a tenant is owed a notice")
     apartment = apartments.door_of(db, apartment_id).label
-    save(edit db, tenant_id, visit_id, Notice { apartment_id, apartment, given_on: today })
+    notice = Notice { apartment_id, apartment, given_on: today, given_at: tx.now }
+    save(edit db, tenant_id, visit_id, notice)
     notice_mail.queue(edit tx, tenant_id, visit_id, :posted)
   }
 }

@@ -69,3 +69,18 @@ test "a new zone can't leave a posted visit short of notice" {
     set_building(manager, auckland)
   })
 }
+
+test "a newcomer's notice counts too, and a zone that costs nobody a day is accepted" {
+  play(() => {
+    House { manager, kitchen, .. } = house()
+    auckland = Building { zone: "Pacific/Auckland" }
+    post_for(manager, kitchen, 5)
+    wait(36h)  // It's Tuesday in UTC, and Wednesday in Auckland.
+    set_building(manager, Building { ..auckland, notice_days: 7 })
+    set_building(manager, Building {})
+
+    move_to(manager, "cy", "3A")
+    expect set_building(manager, auckland) fails e and e.message.contains("wouldn't have full")
+    set_building(manager, Building { zone: "Europe/Paris" })
+  })
+}

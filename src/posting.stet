@@ -59,6 +59,7 @@ export mutation post(
     hours,
     message,
     posted_on: today,
+    posted_at: tx.now,
   }
 
   visit_id = tx.new_id()

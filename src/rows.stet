@@ -63,6 +63,7 @@ pub PipeIndexes is store.Indexes<Text, Pipe> {
 // ## Visits
 
 // What a visit's notices say. It has its own copy of the pipe's details, which may change later.
+// `posted_at` is for a change of time zone, and is none in a visit that an earlier release saved.
 pub data Terms {
   pipe_id: Text,
   pipe_name: Text,
@@ -72,6 +73,7 @@ pub data Terms {
   hours: Hours,
   message: Text,
   posted_on: Date,
+  posted_at: Moment? = none,
 }
 
 pub data DoorResult { apartment_id: Text, outcome: Outcome }
@@ -104,11 +106,12 @@ pub VisitIndexes is store.Indexes<Text, Visit> {
 }
 
 // One tenant's notice of one visit. `apartment` is its number when the notice was given.
-// `given_on` is none in one that was saved before notices had dates of their own.
+// `given_on` and `given_at` may be none in one that an earlier release saved.
 pub data Notice {
   apartment_id: Text,
   apartment: Text,
   is_read: Bool = false,
   note: Remark = "",
   given_on: Date? = none,
+  given_at: Moment? = none,
 }
