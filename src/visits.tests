@@ -117,3 +117,14 @@ test "a technician is told when a record completes the check, and it's then list
     expect tab.texts(css(".visit .badge")) == ["All entered", "Canceled"]
   })
 }
+
+test "a paper notice that's printed the day before doesn't claim to be from Monday" with test_tabs {
+  play(() => {
+    House { manager, kitchen, .. } = house()
+    post_for(manager, kitchen, 4)
+    wait(48h)
+    tab = manager.open_tab("/visits/{posted_id(manager, kitchen)}/paper")
+    expect tab.texts(css(".paper:first-child dd"))
+      == ["Pipe check: Kitchen", "Under the sink", "Wednesday, March 3"]
+  })
+}
