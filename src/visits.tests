@@ -1,8 +1,11 @@
 import calls { Edit }
 import test_tabs { css }
 import server/scenarios { becomes_true, wait }
+import ../share/building { Building }
+import ../share/dates { march }
 import ./main { play }
 import ./notices { fates }
+import ./office { set_building }
 import ./pipes { add_pipe }
 import ./posting { House, house, post_for, posted_id }
 import ./recording { recording, technician }
@@ -126,5 +129,20 @@ test "a paper notice that's printed the day before doesn't claim to be from Mond
     tab = manager.open_tab("/visits/{posted_id(manager, kitchen)}/paper")
     expect tab.texts(css(".paper:first-child dd"))
       == ["Pipe check: Kitchen", "Under the sink", "Wednesday, March 3"]
+  })
+}
+
+test "on any day, paper has that day's date, and the manager is told if it's too late"
+    with test_tabs {
+  play(() => {
+    House { manager, kitchen, .. } = house()
+    (notice_days, today) = (each(1, 3), each(1..=5))
+    set_building(manager, Building { notice_days })
+    post_for(manager, kitchen, 5)
+    wait(24h * (today - 1))
+    tab = manager.open_tab("/visits/{posted_id(manager, kitchen)}/paper")
+    expect tab.texts(css(".paper dd:last-child")) == List.filled(3, dates.long(march(today)))
+    whole_days_left = 5 - today - 1
+    expect tab.has_text(css("main"), "too late for full notice") == (whole_days_left < notice_days)
   })
 }
