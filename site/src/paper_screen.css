@@ -3,7 +3,7 @@
 }
 
 @media print {
-  header { display: none }
+  header, .alert { display: none }
   .paper { border: 0; font-size: 1.25rem }
   .paper + .paper { break-before: page }
   .paper dt { font-size: inherit }

@@ -1,7 +1,9 @@
 // A visit's notices on paper, one to a door, for tenants who won't see theirs in the app.
 import icons { Icon }
+import time { Date }
 import ../../share/building { Building }
 import ../../share/dates
+import ../../share/planning
 import ../../src/office
 import ../../src/visits { FullVisit }
 import ./shell { Shell }
@@ -22,9 +24,14 @@ view PaperScreen(id: Text) at "/visits/{id}/paper" in Shell {
     }
   </header>
   if @is_current {
+    if not planning.is_full_notice(@building.notice_days, @page.today, @page.visit.summary.day) {
+      <p class="alert warning">
+        "Today is too late for full notice. If anyone still hasn't been told, move the visit."
+      </p>
+    }
     <div class="sheets">
       for stop in @page.visit.stops {
-        <Paper apartment={stop.door.label} visit={@page.visit} building={@building}/>
+        <Paper apartment={stop.door.label} visit={@page.visit} building={@building} today={@page.today}/>
       }
     </div>
   } else {
@@ -32,7 +39,7 @@ view PaperScreen(id: Text) at "/visits/{id}/paper" in Shell {
   }
 }
 
-view Paper(apartment: Str, visit: FullVisit, building: Building) {
+view Paper(apartment: Str, visit: FullVisit, building: Building, today: Date) {
   live summary = visit.summary
 
   <article class="card stack paper">
@@ -46,7 +53,7 @@ view Paper(apartment: Str, visit: FullVisit, building: Building) {
       <dt>"Why"</dt><dd>"Pipe check: {@summary.pipe_name}"</dd>
       if not @summary.place.is_blank() { <dt>"Where"</dt><dd>{@summary.place}</dd> }
       if not visit.message.is_blank() { <dt>"Message"</dt><dd>{visit.message}</dd> }
-      <dt>"Posted"</dt><dd>{dates.long(visit.posted_on)}</dd>
+      <dt>"Printed"</dt><dd>{dates.long(today)}</dd>
       if not building.contact.is_blank() { <dt>"Contact"</dt><dd>{building.contact}</dd> }
     </dl>
   </article>
