@@ -1,10 +1,17 @@
-import server/scenarios { Checkpoint, checkpoint, last_as_reply, set_peer, wait }
+import time
+import zone
+import server/scenarios {
+  Checkpoint, OutgoingCall, TestClient, checkpoint, last_as_reply, set_peer, wait,
+}
 import ../share/building { Building, Hours, on_the_hour }
+import ../share/dates { march }
 import ./main { play }
+import ./notices { fates }
 import ./office { set_building }
 import ./people { move_to }
 import ./pipes { add_pipe, set_apartments }
 import ./posting { House, house, post_for, posted_id }
+import ./days
 
 with scenarios
 
@@ -106,4 +113,62 @@ test "after a long outage, a visit that's still coming is mailed, and one that's
     expect subjects_to("ann", since) == ["Notice of entry on Friday, March 19"]
     expect subjects_to("cy", since).is_empty()
   })
+}
+
+// ## Whatever happens
+
+type Day = Int where 11 <= it <= 12
+type Line = Int where 0 <= it <= 1
+type Step = post(Line, Day) | cancel(Line) | post_without_ann(Line, Day) | relay(Bool) | pause
+
+test "the last mail about a day agrees with the tenant's screen, and none announces a past visit" (
+  steps: [Step; 8],
+) {
+  set_time_limit(5m)
+  play(() => {
+    (House { manager, ann, kitchen, .. }, since) = (house(), checkpoint())
+    pipes = [kitchen, add_pipe(manager, "Bath", ["1A", "1B"], due: 20)]
+    for pipe in pipes { post_for(manager, pipe, 11) }
+    for step in steps {
+      // A step that no longer makes sense is refused, which the tests of posting cover.
+      take_step(manager, pipes, step) catch refusal { expect refusal.kind is :invalid | :not_found }
+
+      wait(1m)
+    }
+
+    set_peer("smtp", :ok, optional: true)
+    wait(30m)
+    mails = since.outgoing_calls("MAIL ann@example.com")
+    (today, on_screen) = (ann.send(Server.days.mine()).today, fates(ann))
+    for day in 11..=12 {
+      about = mails.filter(it => it.header("Subject").ends_with(dates.long(march(day))))
+      expect about.all(it => not announces_entry(it) or day_sent(it) <= march(day))
+      if march(day) >= today {
+        expect (about.last() is some(mail) and announces_entry(mail))
+          == on_screen.has("{day} coming")
+      }
+    }
+  })
+}
+
+fn take_step(manager: TestClient, pipes: [Text], step: Step) {
+  match step {
+    :post(line, day) => post_for(manager, pipes[line], day)
+    :cancel(line) => manager.send(Server.posting.cancel(posted_id(manager, pipes[line])))
+    :post_without_ann(line, day) => {
+      manager.send(Server.posting.cancel(posted_id(manager, pipes[line])))
+      set_apartments(manager, pipes[line], ["2A"])
+      post_for(manager, pipes[line], day)
+    }
+    :relay(is_up) => set_peer("smtp", if is_up { :ok } else { :down }, optional: true)
+    :pause => wait(78h)
+  }
+}
+
+fn announces_entry(mail: OutgoingCall) -> Bool {
+  not mail.header("Subject").starts_with("Canceled")
+}
+
+fn day_sent(mail: OutgoingCall) -> time.Date {
+  time.date(zone.parse_email_date(mail.header("Date"))?.moment() else panic("a mail has a date"))
 }
