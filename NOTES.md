@@ -46,3 +46,4 @@ Checks:
 - A visit on the due date is on time. A check is flagged once it's overdue, if its visit is posted for after the due date, or if it has none and no day by then can be posted. A late date can still be posted.
 - A paper notice has the day that it's printed. If that's too late for full notice, the manager is told, and can still print it.
 - Each notice and cancellation is also mailed to the tenant. Notice runs from when it's posted, whether or not the mail arrives or an invited tenant has signed in yet.
+- If the relay is down, a notice is mailed once it's back, unless the visit's day has passed. A cancellation names any other visit that's still coming that day.

@@ -54,7 +54,7 @@ These are only tested:
 - That tenants and technicians are refused a manager's calls.
 - Stale screens, people acting at once, lost replies, crashes and restarts.
 
-src/access.tests plays scenes with a secret and without it, and compares all that the others are sent by every route. They include neighbors, and people who move in or out. src/model.tests compares the server with a plain model on generated steps, with two pipes through one apartment, and changes to the notice period, the working days, the time zone and the pipes.
+src/access.tests plays scenes with a secret and without it, and compares all that the others are sent by every route. They include neighbors, and people who move in or out. src/model.tests compares the server with a plain model on generated steps, with two pipes through one apartment, and changes to the notice period, the working days, the time zone and the pipes. src/notice_mail.tests compares a tenant's mail with their screen on generated steps, while the relay comes and goes.
 
 ## The code
 - src/ is the server. Start with state.stet, which has the tables and their rules, and access.stet, which says who may see what.

@@ -2,10 +2,12 @@
 import error
 import json { Json }
 import smtp
+import time { Date }
 import server/backend { Tx }
 import server/jobs
 import server/mail
 import ../share/dates
+import ./calendar
 import ./mail_settings
 import ./rows { Terms }
 import ./state { database, State }
@@ -30,11 +32,19 @@ pub fn queue(edit tx: Tx, tenant_id: Str, visit_id: Str, news: News) {
 // Sends the mail until the server stops. account_mail logs what's wrong with the settings, if any.
 pub fn send_queued() {
   (mailer, site_url) = (mail_settings.mailer(), mail_settings.site_url()) catch _ { return }
-  Letters {}.run_calls(database, :one_peer, job => send(mailer, site_url, job.value))
+
+  // A notice is worth sending until its visit's day, however long the relay has been down.
+  options = jobs.Options { give_up: :after(24h * (dates.days_ahead + 1)) }
+  Letters {}.run_calls(
+    database,
+    :one_peer,
+    job => send(mailer, site_url, job.value),
+    options: options,
+  )
 }
 
 fn send(mailer: mail_settings.Mailer, site_url: Href, letter: Letter) {
-  (subject, text) = compose(database.state(), letter) else return
+  (subject, text) = compose(database.state(), letter, Clock.now()) else return
   member = database.members().get(letter.tenant_id) else return
   address =
     smtp.Address.parse_international(member.name) else fail jobs.give_up(error.other("bad address"))
@@ -49,17 +59,43 @@ fn send(mailer: mail_settings.Mailer, site_url: Href, letter: Letter) {
 }
 
 // Returns none if the letter is out of date, as it may be after the relay has been down.
-fn compose(db: State, letter: Letter) -> (Text, Text)? {
+fn compose(db: State, letter: Letter, now: Moment) -> (Text, Text)? {
   visit = try db.visits.get(letter.visit_id)
   if not db.notices.has((letter.tenant_id, letter.visit_id)) { return none }
 
   (terms, day) = (visit.terms, dates.long(visit.terms.day))
+  is_over = terms.day < calendar.today(db.building, now)
   match (letter.news, visit.status) {
-    (:posted, :posted) => ("Notice of entry on {day}", notice_text(db, terms))
-    (:canceled, :canceled) if db.posted_visit(terms.pipe_id)?.1.terms.day != terms.day =>
-      ("Canceled: entry on {day}", "The visit for {terms.pipe_name} on {day} has been canceled.")
+    (:posted, :posted) if not is_over => ("Notice of entry on {day}", notice_text(db, terms))
+    (:canceled, :canceled) => {
+      others = posted_for(db, letter.tenant_id, terms.day)
+      if is_over and not others.is_empty() { none } else { cancellation(terms, others) }
+    }
     else => none
   }
+}
+
+// The visits that a tenant holds notices of, and that are still posted for this day.
+fn posted_for(db: State, tenant_id: Str, day: Date) -> List<Terms> {
+  db.notices.keys_in(:under(tenant_id))
+    .filter_map(key => db.visits.get(key.1))
+    .filter(visit => visit.status is :posted and visit.terms.day == day)
+    .map(visit => visit.terms)
+}
+
+// Nobody may be left thinking that they won't be entered while `others` are coming that day.
+fn cancellation(terms: Terms, others: [Terms]) -> (Text, Text)? {
+  if others.any(it => it.pipe_id == terms.pipe_id) { return none }  // Its new notice says it all.
+
+  day = dates.long(terms.day)
+  news: Text = "The visit for {terms.pipe_name} on {day} has been canceled."
+  if others.is_empty() { return ("Canceled: entry on {day}", news) }
+
+  checks = others.map(it => "{it.pipe_name} ({it.hours.text()})").join(" and ")
+  (
+    "Changed: entry on {day}",
+    "{news} A technician will still enter your apartment that day, for {checks}.",
+  )
 }
 
 fn notice_text(db: State, terms: Terms) -> Text {
