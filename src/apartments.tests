@@ -2,6 +2,7 @@ import test_tabs { css }
 import server/scenarios { TestClient }
 import ./account { signed_in }
 import ./main { play }
+import ./posting { House, house, post_for, posted_id }
 
 with scenarios
 
@@ -38,4 +39,23 @@ test "two apartments can't have one number, however it's written" {
       and e.message == "There's already an apartment 1A."
     expect manager.send(Server.apartments.list()).size == 1
   })
+}
+
+test "the technician isn't sent to a door that wasn't on the notices" {
+  play(() => {
+    House { manager, kitchen, .. } = house()
+    post_for(manager, kitchen, 4)
+    expect set_door(manager, "3A", Door { label: "4C", floor: 4 }) fails e
+      and e.message
+        == "This apartment has a visit posted for Thursday, March 4. Cancel that before you change its number."
+    set_door(manager, "3A", Door { label: "3A", floor: 4 })
+    set_door(manager, "3B", Door { label: "4B", floor: 4 })
+    manager.send(Server.posting.cancel(posted_id(manager, kitchen)))
+    set_door(manager, "3A", Door { label: "4C", floor: 4 })
+  })
+}
+
+fn set_door(manager: TestClient, label: Str, door: Door) {
+  listed = manager.send(Server.apartments.list()).filter(it => it.door.label == label)
+  _ = manager.send(Server.apartments.update(listed[0].id, Edit.of(listed[0].door, door)))
 }
