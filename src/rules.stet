@@ -146,6 +146,26 @@ fn do_visits_cover_pipes(before: State, after: State) -> Bool {
   visits_match and pipes_match
 }
 
+// The rules go by an apartment's id, but a technician and a paper notice go by its number.
+fn are_numbers_kept(before: State, after: State) -> Bool {
+  after.apartments.all_changes(before.apartments, (id, was, now) => {
+    was is none or now is none or was?.label == now?.label or not before.has_visit_posted(id)
+  })
+}
+
+fn State.has_visit_posted(self, apartment_id: Str) -> Bool {
+  claim result == any id: Text {
+    @visits.row(id) is some(visit)
+      and visit.status is :posted
+      and visit.terms.apartments.has(apartment_id)
+  }
+
+  @visits
+    .all_by(it => it.posted)
+    .keys()
+    .any(id => @visits.get(id) is some(visit) and visit.terms.apartments.has(apartment_id))
+}
+
 // ## Ending a visit
 
 // Who may take a visit from one status to the next. Nothing else about a visit ever changes.

@@ -128,6 +128,10 @@ pub State is saved_state.Stored {
       }
     }
 
+    kept_numbers =
+      tx.keeps_rule("a posted visit's doors keep their numbers", are_numbers_kept(before, after))
+    proved require kept_numbers
+
     // Ending one.
     is_in_order = visits.all_changes(before.visits, (_, was, now) => {
       is_step_allowed(was, now, role, calendar.today(before.building, tx.now))

@@ -164,6 +164,18 @@ test "a posted visit is for all of its pipe's apartments" {
   expect broken_by("max", db => db.pipes.put("kitchen", longer), before: with_visit(4)) == rule
 }
 
+test "a posted visit's doors keep their numbers" {
+  renumbered = Apartment { label: "4C", floor: 2 }
+  expect broken_by("max", db => db.apartments.put("2A", renumbered), before: with_visit(each(0, 4)))
+    == "a posted visit's doors keep their numbers"
+  expect broken_by("max", db => db.apartments.put("3A", renumbered), before: with_visit(4)) is none
+  expect broken_by(
+    "max",
+    db => db.apartments.put("2A", renumbered),
+    before: with_visit(4, :canceled),
+  ) is none
+}
+
 test "a visit is never edited, removed or brought back" {
   rule = "a visit is posted, and then canceled or recorded once"
   expect broken_by("max", db => force_post(edit db, 5), before: with_visit(4)) == rule
