@@ -37,7 +37,7 @@ Checks:
 - Visits are only posted for working days, which start as Monday to Friday. Any number may share a day.
 - A change to the notice period, the working days or a pipe's name doesn't affect a visit that's already posted.
 - A change of time zone is refused if it would bring back the day of a posted visit that a new tenant has no notice of, or if its calendar would leave a coming visit short of notice. Where an earlier release saved no time of day, the notice counts from now. Otherwise visits and notices keep their dates.
-- While a visit is posted, its pipe can't be removed or have its apartments changed.
+- While a visit is posted, its pipe can't be removed or have its apartments changed, and they can't be renumbered.
 - A tenant who moves in gets a notice of each visit that's posted. If it's too late for full notice, the move is refused until that visit is moved or over. If they had already marked that day, the manager is alerted. One who moves out loses those notices.
 - A visit whose day has passed has to be recorded or canceled before another is posted.
 - A tenant can say that they've read a notice, and leave a note for the technician. The visit doesn't wait for either.

@@ -20,7 +20,7 @@ Open http://127.0.0.1:8081 and sign in with those, as the first manager. The fir
 For every call that can change the data, including any that's added later:
 - No visit is posted without the building's full notice, whether it's a first attempt, a second or a move.
 - No visit is posted for a day that a tenant in one of its apartments has marked.
-- A posted visit is for all of its pipe's apartments, and until its day is over, everyone who lives in one holds a notice of it.
+- A posted visit is for all of its pipe's apartments, and until its day is over, everyone who lives in one holds a notice of it. None of them is renumbered while it's posted.
 - A notice is only given with full notice, for its tenant's own door, and with no answer on it. Only that tenant answers it, and an answer changes nothing else. It's only taken away or replaced when they move, and never once its visit is canceled or recorded.
 - A visit is dated the day that it's posted, and a notice the day that it's given.
 - A check becomes complete exactly when a visit that entered all its apartments is recorded, and doesn't stay so if it gains an apartment.

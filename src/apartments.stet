@@ -4,6 +4,7 @@ import fields
 import unicode
 import extra/text_order
 import server/backend { Staff, Tx }
+import ../share/dates
 import ./access
 import ./homes
 import ./rows { Apartment }
@@ -39,12 +40,23 @@ export mutation add(_: Staff, edit db: State, edit tx: Tx, floor: Floor, labels:
     fail calls.invalid("Enter at least one apartment.", field: "labels")
   }
 
-  for label in labels { save(edit db, tx.new_id(), Apartment { label, floor }) }
+  for label in labels {
+    invariant db.apartments.has_same_origin(old db.apartments) and every key: Text {
+      if (old db.apartments).row(key) is some(saved) { db.apartments.row(key) == saved }
+    }
+
+    id = tx.new_id()
+    check_number_free(db, id, label)
+    db.apartments.insert(id, Apartment { label, floor })
+  }
 }
 
 export mutation update(staff: Staff, edit db: State, id: Text, change: Edit<Door>) -> Door {
-  door = change.over(Door(access.apartment(db, staff, id)))
-  save(edit db, id, Apartment { label: door.label, floor: door.floor })
+  saved = access.apartment(db, staff, id)
+  door = change.over(Door(saved))
+  check_number_free(db, id, door.label)
+  if door.label != saved.label { check_nothing_posted(db, id) }
+  db.apartments.put(id, Apartment { label: door.label, floor: door.floor })
   door
 }
 
@@ -78,11 +90,19 @@ pub fn door_of(db: State, id: Str) -> Door {
   Door(db.apartments.get(id) else Apartment { label: "(removed)", floor: 0 })
 }
 
-fn save(edit db: State, id: Str, apartment: Apartment) {
-  namesake = db.apartments.find(it => it.label, unicode.name_key(apartment.label))
+fn check_number_free(db: State, id: Str, label: Str) {
+  namesake = db.apartments.find(it => it.label, unicode.name_key(label))
   if namesake is some((other_id, other)) and other_id != id {
     fail calls.invalid("There's already an apartment {other.label}.")
   }
+}
 
-  db.apartments.put(id, apartment)
+// The technician would go to the new number, and the notices were for the old one.
+fn check_nothing_posted(db: State, id: Str) {
+  posted = db.visits.all_by(it => it.posted).keys().filter_map(it => db.visits.get(it))
+  if posted.first_where(it => it.terms.apartments.has(id)) is some(visit) {
+    fail calls.invalid(
+      "This apartment has a visit posted for {dates.long(visit.terms.day)}. Cancel that before you change its number."
+    )
+  }
 }
