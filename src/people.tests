@@ -1,6 +1,6 @@
 import calls { Seen }
 import test_tabs { css }
-import server/scenarios { TestClient, anonymous, checkpoint }
+import server/scenarios { TestClient, anonymous, checkpoint, wait }
 import ./account { mailed_code, signed_in }
 import ./apartments { apartment_id }
 import ./main { play }
@@ -115,5 +115,23 @@ test "a manager can disable another, even the first, but not themselves" with sc
     ann.send(Server.people.set_disabled(id_of(ann, "manager"), true))
     expect first.send(Server.people.list()) fails e and e.kind is :signed_out
     expect ann.send(Server.people.set_disabled(ann_id, true)) fails e and e.kind is :forbidden
+  })
+}
+
+test "a new link from a stale screen doesn't give back a role that was taken away"
+    with scenarios, test_tabs {
+  play(() => {
+    (manager, (max, _)) = (signed_in("manager"), invited("max", :manager))
+    di = Profile { name: "di", role: :manager }
+    manager.send(Server.people.invite("di@example.com", di))
+    tab = max.open_tab("/people")
+    tab.click("Edit di")
+    tab.set_network(:late_request(2s))
+    tab.click("Send a new link")
+
+    demotion = Edit.of(di, Profile { ..di, role: :tenant })
+    _ = manager.send(Server.people.update(id_of(manager, "di"), demotion))
+    wait(10s)
+    expect person(manager, "di").profile.role is :tenant
   })
 }
