@@ -135,3 +135,32 @@ test "a new link from a stale screen doesn't give back a role that was taken awa
     expect person(manager, "di").profile.role is :tenant
   })
 }
+
+test "an invitation never changes anyone who's listed, whatever it says" with scenarios {
+  play(() => {
+    manager = signed_in("manager")
+    manager.send(Server.apartments.add(1, ["1A", "1B"]))
+    di = Profile { name: "di", role: :tenant, apartment_id: apartment_id(manager, "1A") }
+    has_accepted = each(false, true)
+    if has_accepted {
+      _ = invited("di", home: "1A")
+    } else {
+      manager.send(Server.people.invite("di@example.com", di))
+    }
+
+    wait(1m)
+    (listed, since) = (manager.send(Server.people.list()), checkpoint())
+    again = each(
+      Profile { ..di, name: "Dee" },
+      Profile { name: "di", role: :manager },
+      Profile { ..di, apartment_id: none },
+      Profile { ..di, apartment_id: apartment_id(manager, "1B") },
+      copy di,
+    )
+    reply = manager.post_call(Server.people.invite(each("di@example.com", "Di@Example.com"), again))
+    wait(1m)
+    expect manager.send(Server.people.list()) == listed
+    expect reply.contains(if has_accepted { "taken" } else { "already been invited" })
+    expect since.outgoing_calls("MAIL").is_empty()
+  })
+}
