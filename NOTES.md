@@ -33,6 +33,7 @@ Checks:
 - A day is the building's own, by the time zone in Settings, which starts as UTC.
 - Two apartments can't have the same number. One that has a tenant or is on a pipe can't be removed.
 - An apartment can have several tenants, and a day has to suit them all. Disabling a tenant, or giving them another role, moves them out.
+- An address that's already listed can't be invited again. Sending a new link changes nothing else about its person.
 - Days can be marked, and visits posted, up to 365 days ahead. A tenant's past days are forgotten when they next mark one.
 - Visits are only posted for working days, which start as Monday to Friday. Any number may share a day.
 - A change to the notice period, the working days or a pipe's name doesn't affect a visit that's already posted.

@@ -71,7 +71,7 @@ export query list(staff: Staff) -> List<Person> {
   })
 }
 
-// Adds someone, and mails them a link. Until they've used it, inviting them again sends a new one.
+// Adds someone, and mails them a link.
 // Checking the mail settings needs a port, which a transaction can't use. So this returns `After`,
 // and Invitation's `save` is the transaction.
 export mutation invite(_: Staff, email: Text, profile: Profile) -> After<Invitation, ()> {
@@ -84,8 +84,31 @@ data Invitation { email: Text, profile: Profile }
 Invitation is backend.Change {
   fn save(self, staff: Staff, edit db: State, edit tx: Tx) {
     member = password_reset.invite(edit tx, @email, members.as_staff(staff), database)
+    if db.names.has(member.id) {
+      fail calls.invalid(
+        "They've already been invited. Edit them to send a new link.",
+        field: "email",
+      )
+    }
+
     members.set_role(edit tx, member.id, @profile.role.rank, members.as_staff(staff), database)
     _ = save_profile(edit db, edit tx, staff, member.id, @profile)
+  }
+}
+
+// For someone who hasn't used their link. The old one ends, and nothing else about them changes.
+export mutation send_new_link(_: Staff, id: Text) -> After<NewLink, ()> {
+  account_mail.check_can_send()
+  After(NewLink { id })
+}
+
+data NewLink { id: Text }
+
+NewLink is backend.Change {
+  fn save(self, staff: Staff, edit _db: State, edit tx: Tx) {
+    member = tx.members.get(@id) else fail calls.not_found("That account has been removed.")
+    if not member.invited { fail calls.invalid("They've already chosen a password.") }
+    _ = password_reset.invite(edit tx, member.name, members.as_staff(staff), database)
   }
 }
 

@@ -127,12 +127,28 @@ test "a new link from a stale screen doesn't give back a role that was taken awa
     tab = max.open_tab("/people")
     tab.click("Edit di")
     tab.set_network(:late_request(2s))
+    since = checkpoint()
     tab.click("Send a new link")
 
     demotion = Edit.of(di, Profile { ..di, role: :tenant })
     _ = manager.send(Server.people.update(id_of(manager, "di"), demotion))
     wait(10s)
     expect person(manager, "di").profile.role is :tenant
+    anonymous().send(Server.reset.set_password(mailed_code("di", since), "a-password"))
+    expect signed_in("di").send(Server.people.list()) fails e and e.kind is :forbidden
+  })
+}
+
+test "a new link is only sent while an invitation is open" with scenarios {
+  play(() => {
+    (manager, (_, ann_id)) = (signed_in("manager"), invited("ann"))
+    expect manager.send(Server.people.send_new_link(ann_id)) fails e
+      and e.message == "They've already chosen a password."
+
+    manager.send(Server.people.invite("di@example.com", Profile { name: "di", role: :manager }))
+    di_id = id_of(manager, "di")
+    manager.send(Server.people.withdraw(di_id))
+    expect manager.send(Server.people.send_new_link(di_id)) fails e and e.kind is :not_found
   })
 }
 

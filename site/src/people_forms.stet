@@ -111,7 +111,7 @@ view AccountButtons(person: Person) {
         type="button"
         class="small"
         on.click={
-          await Server.people.invite(person.email, person.profile)
+          await Server.people.send_new_link(person.id)
           toasts.show("A new link is on its way.", kind: :success)
         }
       >
