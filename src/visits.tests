@@ -146,3 +146,15 @@ test "on any day, paper has that day's date, and the manager is told if it's too
     expect tab.has_text(css("main"), "too late for full notice") == (whole_days_left < notice_days)
   })
 }
+
+test "once its day has passed, a visit can be recorded but is no reason to enter" with test_tabs {
+  play(() => {
+    (House { manager, kitchen, .. }, tess) = (house(), technician())
+    post_for(manager, kitchen, 4)
+    hours = each(86, 87)  // Thursday ends between the two.
+    wait(1h * hours)
+    tab = tess.open_tab("/visits/{posted_id(manager, kitchen)}")
+    expect tab.has_text(css("main"), "The notice was only for Thursday, March 4.") == (hours == 87)
+    expect tab.is_visible("Save the record")
+  })
+}

@@ -31,7 +31,12 @@ view PaperScreen(id: Text) at "/visits/{id}/paper" in Shell {
     }
     <div class="sheets">
       for stop in @page.visit.stops {
-        <Paper apartment={stop.door.label} visit={@page.visit} building={@building} today={@page.today}/>
+        <Paper
+          apartment={stop.door.label}
+          visit={@page.visit}
+          building={@building}
+          today={@page.today}
+        />
       }
     </div>
   } else {

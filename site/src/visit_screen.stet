@@ -37,6 +37,11 @@ view VisitScreen(id: Text) at "/visits/{id}" in Shell {
     if @summary.stage is :canceled {
       <p class="alert warning">"This visit has been canceled. Don't enter any apartment for it."</p>
     }
+    if @summary.stage is :unrecorded {
+      <p class="alert warning">
+        "The notice was only for {dates.long(@summary.day)}. Record what happened that day, and don't enter any apartment for it now."
+      </p>
+    }
     if @page.may_record {
       <SheetForm visit={@visit}/>
     } else {
