@@ -33,8 +33,10 @@ For what the server sends a manager:
 
 For what it sends a tenant or a technician, mostly in src/privacy.stet:
 - A tenant's screen, and the reply when they mark a day or answer a notice, depend only on the settings, their own name, apartment, days and notices, and what became of those visits at their own door. That includes refusals, and holds for someone who has moved in or out. The technician's screens tell a tenant nothing.
-- A tenant is sent each notice that they hold, with its day, its hours and its date.
+- A tenant is sent each notice that they hold, with its day, its hours and its date. It's marked as coming exactly while its visit is posted and its day isn't over.
+- When a tenant's mark is accepted, those days count as marked for their apartment.
 - The technician's screens don't depend on anyone's days.
+- A visit's summary has its notice's day and hours, and says "today" exactly when it's posted for today. Which visits and doors the technician's screens list is only tested.
 - A technician's record is accepted exactly when it has an outcome for each door of a posted visit whose day has come, and those outcomes are the ones that are saved.
 
 Where the proofs stop:
@@ -47,7 +49,7 @@ Where the proofs stop:
 These are checked on every change, which isn't saved if it breaks one: a pipe has only one visit posted, a tenant who moves along a pipe still has full notice, a tenant's or a pipe's apartments exist, and only a manager names someone else.
 
 These are only tested:
-- That each screen's data loads, and that a valid post, move or answer is accepted.
+- That each screen's data loads, and that a valid post, move, mark or answer is accepted.
 - The reason that a flag gives, and which apartments an alert names.
 - That a change of time zone leaves each coming visit its full notice.
 - That a complete check stays so until the next is planned.

@@ -31,6 +31,13 @@ export mutation mark(
   last: Date,
   is_unsuitable: Bool,
 ) {
+  // The rule about marked days would hold if no mark were ever saved.
+  claim if succeeds and is_unsuitable {
+    db.homes.row(user.id) is some(home) and every day: Date {
+      if first <= day <= last { db.is_marked([home.apartment_id], day) }
+    }
+  }
+
   access.check_tenant(db, user)
   today = calendar.today(db.building, tx.now)
   if last < first {

@@ -36,7 +36,9 @@ export query mine(user: User, db: State, now: Now) -> MyNotices {
   claim if succeeds {
     every id: Text {
       if db.notice_at((user.id, id)) is some(notice) and db.visits.row(id) is some(visit) {
-        any it in result.notices { it.visit_id == id and is_faithful(it, notice, visit) }
+        any it in result.notices {
+          it.visit_id == id and is_faithful(it, notice, visit, calendar.today(db.building, now))
+        }
       }
     }
   }
@@ -46,11 +48,12 @@ export query mine(user: User, db: State, now: Now) -> MyNotices {
   MyNotices { notices: in_order(found), contact: db.building.contact }
 }
 
-spec fn is_faithful(shown: MyNotice, notice: Notice, visit: Visit) -> Bool {
+spec fn is_faithful(shown: MyNotice, notice: Notice, visit: Visit, today: Date) -> Bool {
   shown.day == visit.terms.day
     and shown.hours == visit.terms.hours
     and (if notice.given_on is some(day) { shown.posted_on == day })
     and (shown.fate is :canceled) == (visit.status is :canceled)
+    and (shown.fate is :coming) == (visit.status is :posted and today <= visit.terms.day)
 }
 
 fn in_order(found: [MyNotice?]) -> List<MyNotice> {

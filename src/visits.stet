@@ -69,6 +69,10 @@ export query one(user: User, db: State, now: Now, id: Text) -> VisitPage {
 }
 
 pub fn summary(db: State, id: Str, visit: Visit, today: Date) -> Summary {
+  // A technician is only sent in on the day and at the hours that the notices gave.
+  claim result.day == visit.terms.day and result.hours == visit.terms.hours
+  claim (result.stage is :today) == (visit.status is :posted and visit.terms.day == today)
+
   terms = visit.terms
   report = report_of(visit)
   missed = terms.apartments.filter(it => report is some(found) and not found.entered_all([it]))
