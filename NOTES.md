@@ -4,8 +4,13 @@
 The brief doesn't settle these. Each says what the app does for now.
 
 - **How long is full notice?** It depends on local law and the lease, so a manager sets it. It starts at two whole days, counting neither the day of posting nor the day of the visit: posted on Monday, entry on Thursday. Weekends and holidays count as notice.
+- **Should a longer notice period apply to visits that are already posted?** They stand, and nobody is alerted. So a visit that's posted before the period is set has only two days' notice. The change could be refused until they're moved.
 - **What if a tenant marks a day after it was posted?** The notice stands, and the tenant is told so. The manager is alerted, and can move the visit, with full notice again.
 - **Can a tenant hold up a check for good?** Yes, by marking every day. There's no override and no emergency entry. The check is flagged, and the manager sees which apartment to talk to.
+- **May a tenant move in when a visit is posted for a day that they've marked?** Yes, and the manager is alerted. So a manager can get round a mark by moving its tenant out, posting, and moving them back. The move could be refused instead.
+- **What does a new due date on a complete check mean?** It's taken as a correction, so the check stays complete, and isn't flagged when that date passes. Only "Plan it" starts the next one. The edit could start it too, or be refused.
+- **How late may a visit be recorded?** At any time. The technician is told not to enter after its day, but the app can't tell if they did, and until it's recorded or overdue, a visit that was posted on time isn't flagged. Records could close on the day.
+- **Should a tenant who moves out after a visit's day keep its notice?** They lose it if the visit isn't recorded yet, and the technician's sheet then says that nobody there got one. Keeping it would also tell them whether the door opened.
 - **What about an apartment with no tenant in the app?** It still has to be entered. The manager is told that nobody there got the notice, and can print one.
 
 ## Rules that always hold
