@@ -1,9 +1,12 @@
-import test_tabs
-import server/scenarios { TestClient }
+import test_tabs { css }
+import server/scenarios { TestClient, wait }
 import ../share/dates { march }
 import ./account { signed_in }
 import ./apartments { apartment_id }
+import ./checks
 import ./main { play }
+import ./posting { House, house, post_for }
+import ./recording { recording, technician }
 
 with scenarios
 
@@ -81,5 +84,76 @@ test "a pipe has its own name and real apartments, which then stay" {
     home = copy manager.send(Server.apartments.list())[0]
     expect manager.send(Server.apartments.remove(home.id, Seen.of(home.door))) fails e
       and e.message == "This apartment is on Kitchen. Take it off that pipe first."
+  })
+}
+
+// ## The due date of a complete check
+
+const plan_it_instead = `Nothing was saved. This check is complete, so its due date can't change. To start the next check, use "Plan it" on the pipe's screen.`
+
+// It's Thursday, March 4, and the kitchen's check has just been completed.
+fn completed_house() -> House {
+  (place, tess) = (house(), technician())
+  post_for(place.manager, place.kitchen, 4)
+  wait(72h)
+  expect tess.send(recording(place.manager, place.kitchen))
+  place
+}
+
+test "a complete check can be renamed, but only Plan it gives it a new due date" with test_tabs {
+  play(() => {
+    House { manager, kitchen, .. } = completed_house()
+    saved = manager.send(Server.pipes.details(kitchen))
+    tab = manager.open_tab("/checks/{kitchen}/edit")
+    tab.type("Name", "Galley")
+    tab.type("Check due by", "2027-03-20")
+    tab.click("Save")
+    expect manager.send(Server.pipes.details(kitchen)) == saved
+    expect tab.is_visible(plan_it_instead)
+
+    tab.type("Check due by", "2027-03-12")
+    tab.click("Save")
+    expect tab.texts(css("h1")) == ["Galley"] and tab.texts(css("header .badge")) == ["Complete"]
+
+    tab.type("Next check due by", "2027-03-20")
+    tab.click("Plan it")
+    tab.close()
+    wait(24h * 17)
+    expect signed_in("manager").open_tab("/checks/{kitchen}").texts(css("header .badge"))
+      == ["Needs a date", "Overdue"]
+  })
+}
+
+test "an edit may change the due date if it adds an apartment, but not if it only takes one off" {
+  play(() => {
+    House { manager, kitchen, .. } = completed_house()
+    saved = manager.send(Server.pipes.details(kitchen))
+    shorter = Details { ..saved, apartments: saved.apartments[..2], due: march(19) }
+    expect manager.send(Server.pipes.update(kitchen, Edit.of(saved, shorter))) fails e
+      and e.message == plan_it_instead
+    expect manager.send(Server.pipes.details(kitchen)) == saved
+
+    apartments = saved.apartments + [apartment_id(manager, "1B")]
+    longer = Details { ..saved, apartments, due: march(19) }
+    _ = manager.send(Server.pipes.update(kitchen, Edit.of(saved, longer)))
+    check = copy manager.send(Server.checks.one(kitchen)).check
+    expect check.due == march(19) and check.progress is :needs_date
+  })
+}
+
+test "a new due date goes by how the check stands when it's saved" with test_tabs {
+  play(() => {
+    (House { manager, kitchen, .. }, tess) = (house(), technician())
+    post_for(manager, kitchen, 4)
+    wait(72h)
+    tab = manager.open_tab("/checks/{kitchen}/edit")
+    tab.type("Check due by", "2027-03-19")
+
+    has_opened = each(true, false)
+    _ = tess.send(recording(manager, kitchen, shut: if has_opened { [] } else { ["2A"] }))
+    tab.click("Save")
+    expect manager.send(Server.pipes.details(kitchen)).due
+      == march(if has_opened { 12 } else { 19 })
+    expect tab.is_visible(plan_it_instead) == has_opened
   })
 }
