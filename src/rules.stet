@@ -216,6 +216,13 @@ fn are_successes_credited(before: State, after: State) -> Bool {
   })
 }
 
+// A complete check is never flagged, so a new date on one would pass unnoticed.
+fn are_due_dates_kept(before: State, after: State) -> Bool {
+  after.pipes.all_changes(before.pipes, (_, was, now) => {
+    was?.completed_by is none or now?.completed_by is none or was?.due == now?.due
+  })
+}
+
 // ## Notices
 
 fn are_own_notices(before: State, after: State, user_id: Str, role: Role, now: Moment) -> Bool {

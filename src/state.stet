@@ -152,6 +152,12 @@ pub State is saved_state.Stored {
     )
     proved require kept_credited
 
+    kept_due = tx.keeps_rule(
+      "a check's due date doesn't change while it stays complete",
+      are_due_dates_kept(before, after),
+    )
+    proved require kept_due
+
     // Notices.
     kept_own = tx.keeps_rule(
       "a manager gives a notice, and only its tenant answers it",

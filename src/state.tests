@@ -307,3 +307,14 @@ test "a visit that entered all its pipe's apartments completes the check" {
   expect broken_by("tess", db => force_record(edit db, ["1A", "2A"]), before: with_visit(1))
     == "a visit that entered all its pipe's apartments completes the check"
 }
+
+test "a check's due date doesn't change while it stays complete" {
+  var done = with_visit(1, report(["1A", "2A"]))
+  force_complete(edit done)
+  reopened = Pipe { ..kitchen, due: march(each(19, 21)) }
+  expect broken_by("max", db => db.pipes.put("kitchen", reopened), before: done) is none
+
+  still_complete = Pipe { ..reopened, completed_by: "visit" }
+  expect broken_by("max", db => db.pipes.put("kitchen", still_complete), before: done)
+    == "a check's due date doesn't change while it stays complete"
+}
