@@ -8,7 +8,6 @@ The brief doesn't settle these. Each says what the app does for now.
 - **What if a tenant marks a day after it was posted?** The notice stands, and the tenant is told so. The manager is alerted, and can move the visit, with full notice again.
 - **Can a tenant hold up a check for good?** Yes, by marking every day. There's no override and no emergency entry. The check is flagged, and the manager sees which apartment to talk to.
 - **May a tenant move in when a visit is posted for a day that they've marked?** Yes, and the manager is alerted. So a manager can get round a mark by moving its tenant out, posting, and moving them back. The move could be refused instead.
-- **What does a new due date on a complete check mean?** It's taken as a correction, so the check stays complete, and isn't flagged when that date passes. Only "Plan it" starts the next one. The edit could start it too, or be refused.
 - **How late may a visit be recorded?** At any time. The technician is told not to enter after its day, but the app can't tell if they did, and until it's recorded or overdue, a visit that was posted on time isn't flagged. Records could close on the day.
 - **Should a tenant who moves out after a visit's day keep its notice?** They lose it if the visit isn't recorded yet, and the technician's sheet then says that nobody there got one. Keeping it would also tell them whether the door opened.
 - **What about an apartment with no tenant in the app?** It still has to be entered. The manager is told that nobody there got the notice, and can print one.
@@ -31,6 +30,7 @@ Notices:
 
 Checks:
 - A check is complete exactly when all its apartments were entered on one visit. Doors from different visits don't add up.
+- A check's due date never changes while it stays complete.
 - No visit is recorded before its day.
 - A check that can't be on time is flagged.
 
@@ -49,6 +49,7 @@ Checks:
 - A tenant can say that they've read a notice, and leave a note for the technician. The visit doesn't wait for either.
 - A record needs an outcome for every door. It can be made on the visit's day or any time after, and can't be corrected.
 - A complete check stays complete until a manager plans the next, or adds an apartment to the pipe. Taking off the apartment that stayed shut doesn't complete one.
+- An edit that changes the due date and would leave the check complete is refused, and none of it is saved. That goes by how the check stands at the save. One that also adds an apartment reopens the check, so it may change the date.
 - A visit on the due date is on time. A check is flagged once it's overdue, if its visit is posted for after the due date, or if it has none and no day by then can be posted. A late date can still be posted.
 - A paper notice has the day that it's printed. If that's too late for full notice, the manager is told, and can still print it.
 - Each notice and cancellation is also mailed to the tenant. Notice runs from when it's posted, whether or not the mail arrives or an invited tenant has signed in yet.

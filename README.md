@@ -23,7 +23,7 @@ For every call that can change the data, including any that's added later:
 - A posted visit is for all of its pipe's apartments, and until its day is over, everyone who lives in one holds a notice of it. None of them is renumbered while it's posted.
 - A notice is only given with full notice, for its tenant's own door, and with no answer on it. Only that tenant answers it, and an answer changes nothing else. It's only taken away or replaced when they move, and never once its visit is canceled or recorded.
 - A visit is dated the day that it's posted, and a notice the day that it's given.
-- A check becomes complete exactly when a visit that entered all its apartments is recorded, and doesn't stay so if it gains an apartment.
+- A check becomes complete exactly when a visit that entered all its apartments is recorded, and doesn't stay so if it gains an apartment. Its due date never changes while it stays complete.
 - Only a manager posts or cancels a visit, and only a technician records one, from its day on. Either ending is final, and its date, hours and message never change.
 - Only a manager changes the settings, the apartments, who lives where and the pipes' details. Nobody changes anyone else's days.
 
@@ -49,7 +49,7 @@ Where the proofs stop:
 These are checked on every change, which isn't saved if it breaks one: a pipe has only one visit posted, a tenant who moves along a pipe still has full notice, a tenant's or a pipe's apartments exist, and only a manager names someone else.
 
 These are only tested:
-- That each screen's data loads, and that a valid post, move, mark or answer is accepted.
+- That each screen's data loads, and that a valid post, move, edit, mark or answer is accepted.
 - The reason that a flag gives, and which apartments an alert names.
 - That a change of time zone leaves each coming visit its full notice.
 - That a complete check stays so until the next is planned.

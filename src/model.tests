@@ -324,14 +324,12 @@ fn Model.add_or_drop(edit self, line: Line, flat: Flat) {
 }
 
 fn Model.set_due(edit self, line: Line, due: Int) {
-  edit pipe = @pipes[Int(line)]
+  pipe = copy @pipes[Int(line)]
   saved = @place.manager.send(Server.pipes.details(pipe.id))
-  _ = @place.manager.send(Server.pipes.update(pipe.id, Edit.of(saved, Details {
-    ..saved,
-    due: march(due),
-  })))
-
-  pipe.due = due
+  call = Server.pipes.update(pipe.id, Edit.of(saved, Details { ..saved, due: march(due) }))
+  is_allowed = pipe.completed_on is none or due == pipe.due
+  expect is_refused(() => { _ = @place.manager.send(call) }) != is_allowed
+  if is_allowed { @pipes[Int(line)].due = due }
 }
 
 fn Model.plan_next(edit self, line: Line, due: Int) {
@@ -465,6 +463,7 @@ test "they agree through a second attempt, a change of zone, a new door and the 
     model.make_change(:add_or_drop(:kitchen, :a3))
     model.make_change(:add_or_drop(:bath, :a2))
     expect model.progress(:kitchen) == (:complete, 11) and model.lateness(:bath) == :overdue
+    model.make_change(:set_due(:kitchen, 8))
     model.make_change(:plan_next(:kitchen, 5))
     expect model.zone is :chicago and model.lateness(:kitchen) == :notice_too_short
   })

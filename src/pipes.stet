@@ -44,6 +44,11 @@ export mutation update(staff: Staff, edit db: State, id: Text, change: Edit<Deta
   // Nobody has been inside an apartment that's new to the pipe, so that reopens its check.
   has_no_new_door = apartments.all(it => saved.apartments.has(it))
   completed_by = if has_no_new_door { copy saved.completed_by } else { none }
+  if completed_by is not none and due != saved.due {
+    fail calls.invalid(
+      `Nothing was saved. This check is complete, so its due date can't change. To start the next check, use "Plan it" on the pipe's screen.`
+    )
+  }
 
   pipe = Pipe { name, place, apartments, due, completed_by }
   db.pipes.put(id, pipe)
