@@ -166,6 +166,34 @@ fn State.has_visit_posted(self, apartment_id: Str) -> Bool {
     .any(id => @visits.get(id) is some(visit) and visit.terms.apartments.has(apartment_id))
 }
 
+// ## Changing the settings
+
+// Whether each notice of a coming visit that was full by the `earlier` settings still is. The
+// posting counts as one, for those who were told on paper.
+fn State.keeps_full_notice(self, earlier: Building, now: Moment) -> Bool {
+  @visits.all_by(it => it.posted).to_list().all(((visit_id, visit)) => {
+    terms = visit.terms
+    if terms.day < calendar.today(@building, now) { return true }
+    stays_full(earlier, @building, terms.day, terms.posted_on, terms.posted_at)
+      and @tenants_along(terms).all(id => {
+        notice = @notice_at((id, visit_id)) else return true
+        dated = notice.given_on else terms.posted_on
+        stays_full(earlier, @building, terms.day, dated, notice.given_at)
+      })
+  })
+}
+
+fn stays_full(earlier: Building, later: Building, day: Date, dated: Date, at: Moment?) -> Bool {
+  is_full_by(later, day, dated, at) or not is_full_by(earlier, day, dated, at)
+}
+
+// A notice has to be in time by its own date, and by the day that it was in the building's zone.
+fn is_full_by(settings: Building, day: Date, dated: Date, at: Moment?) -> Bool {
+  planning.is_full_notice(settings.notice_days, dated, day)
+    and (at is not some(moment)
+      or planning.is_full_notice(settings.notice_days, calendar.today(settings, moment), day))
+}
+
 // ## Ending a visit
 
 // Who may take a visit from one status to the next. Nothing else about a visit ever changes.

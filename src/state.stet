@@ -132,6 +132,12 @@ pub State is saved_state.Stored {
       tx.keeps_rule("a posted visit's doors keep their numbers", are_numbers_kept(before, after))
     proved require kept_numbers
 
+    kept_full = tx.keeps_rule(
+      "no change of settings cuts a coming visit's notice short",
+      after.building == before.building or after.keeps_full_notice(before.building, tx.now),
+    )
+    proved require kept_full
+
     // Ending one.
     is_in_order = visits.all_changes(before.visits, (_, was, now) => {
       is_step_allowed(was, now, role, calendar.today(before.building, tx.now))

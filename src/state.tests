@@ -157,6 +157,29 @@ test "every tenant on the pipe gets full notice" {
     == rule
 }
 
+test "no change of settings cuts a coming visit's notice short" {
+  rule = "no change of settings cuts a coming visit's notice short"
+  expect broken_by("max", db => { db.building.notice_days = 3 }, before: with_visit(4)) == rule
+
+  var yesterday = sample()
+  force_post(edit yesterday, 0, posted_on: -3)
+  already_short = with_visit(3)
+  spared = each(with_visit(5), with_visit(4, :canceled), yesterday, already_short)
+  expect broken_by("max", db => { db.building.notice_days = 3 }, before: spared) is none
+
+  var told_later = with_visit(5)
+  force_give(edit told_later, "bo", given_on: march(2))
+  expect broken_by("max", db => { db.building.notice_days = 3 }, before: told_later) == rule
+
+  var late_at_night = with_visit(4)  // It was already Tuesday in Auckland.
+  _ = late_at_night.visits.update("visit", visit => {
+    visit.terms.posted_at = march(1).start_of_day() + 21h
+  })
+
+  expect broken_by("max", db => { db.building.zone = "Pacific/Auckland" }, before: late_at_night)
+    == rule
+}
+
 test "a posted visit is for all of its pipe's apartments" {
   rule = "a posted visit is for all of its pipe's apartments"
   expect broken_by("max", db => force_post(edit db, 4, told: ["ann"], apartments: ["1A"])) == rule
