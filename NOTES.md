@@ -4,7 +4,6 @@
 The brief doesn't settle these. Each says what the app does for now.
 
 - **How long is full notice?** It depends on local law and the lease, so a manager sets it. It starts at two whole days, counting neither the day of posting nor the day of the visit: posted on Monday, entry on Thursday. Weekends and holidays count as notice.
-- **Should a longer notice period apply to visits that are already posted?** They stand, and nobody is alerted. So a visit that's posted before the period is set has only two days' notice. The change could be refused until they're moved.
 - **What if a tenant marks a day after it was posted?** The notice stands, and the tenant is told so. The manager is alerted, and can move the visit, with full notice again.
 - **Can a tenant hold up a check for good?** Yes, by marking every day. There's no override and no emergency entry. The check is flagged, and the manager sees which apartment to talk to.
 - **May a tenant move in when a visit is posted for a day that they've marked?** Yes, and the manager is alerted. So a manager can get round a mark by moving its tenant out, posting, and moving them back. The move could be refused instead.
@@ -23,6 +22,7 @@ Notices:
 - No visit is posted without full notice. A second attempt or a moved visit needs it all over again.
 - No visit is posted for a day that a tenant on the pipe has marked, however recently.
 - A visit is for all of its pipe's apartments, and each of their tenants gets a notice.
+- No change of settings leaves a coming visit short of notice, if it had full notice before.
 - A pipe has only one visit posted at a time.
 - A notice is dated the day that its tenant got it. They keep it, unless they move before its visit is canceled or recorded.
 - What a notice says never changes. Its visit can only be canceled or recorded, and either is final.
@@ -41,7 +41,9 @@ Checks:
 - An address that's already listed can't be invited again. Sending a new link changes nothing else about its person.
 - Days can be marked, and visits posted, up to 365 days ahead. A tenant's past days are forgotten when they next mark one.
 - Visits are only posted for working days, which start as Monday to Friday. Any number may share a day.
-- A change to the notice period, the working days or a pipe's name doesn't affect a visit that's already posted.
+- A change to the working days or a pipe's name doesn't affect a visit that's already posted.
+- A longer notice period is refused while a visit that's posted for today or later would be short of it. None of the settings is saved, and each such visit is named. A save that keeps or shortens the period is never refused for this, so a visit that's already short stands.
+- That period counts from the day of posting, and from the date of each notice that a tenant holds. If the zone has changed, and its calendar puts one of those on a later day, it counts from that day. A save that also changes the zone goes by the new zone's today.
 - A change of time zone is refused if it would bring back the day of a posted visit that a new tenant has no notice of, or if its calendar would leave a coming visit short of notice. Where an earlier release saved no time of day, the notice counts from now. Otherwise visits and notices keep their dates.
 - While a visit is posted, its pipe can't be removed or have its apartments changed, and they can't be renumbered.
 - A tenant who moves in gets a notice of each visit that's posted. If it's too late for full notice, the move is refused until that visit is moved or over. If they had already marked that day, the manager is alerted. One who moves out loses those notices.

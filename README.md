@@ -19,6 +19,7 @@ Open http://127.0.0.1:8081 and sign in with those, as the first manager. The fir
 ## What's proved
 For every call that can change the data, including any that's added later:
 - No visit is posted without the building's full notice, whether it's a first attempt, a second or a move.
+- No change of settings leaves a coming visit short of notice, if it had full notice before. That goes for its posting and for each tenant's notice, by their dates and, where a time of day was saved, by the zone's calendar.
 - No visit is posted for a day that a tenant in one of its apartments has marked.
 - A posted visit is for all of its pipe's apartments, and until its day is over, everyone who lives in one holds a notice of it. None of them is renumbered while it's posted.
 - A notice is only given with full notice, for its tenant's own door, and with no answer on it. Only that tenant answers it, and an answer changes nothing else. It's only taken away or replaced when they move, and never once its visit is canceled or recorded.
@@ -51,7 +52,7 @@ These are checked on every change, which isn't saved if it breaks one: a pipe ha
 These are only tested:
 - That each screen's data loads, and that a valid post, move, edit, mark or answer is accepted.
 - The reason that a flag gives, and which apartments an alert names.
-- That a change of time zone leaves each coming visit its full notice.
+- That a harmless change of the notice period or the time zone is accepted, and which visits a refusal names.
 - That a complete check stays so until the next is planned.
 - That tenants and technicians are refused a manager's calls.
 - Stale screens, people acting at once, lost replies, crashes and restarts.

@@ -23,6 +23,7 @@ type Line = kitchen | bath            // Both pipes pass through 1A at first.
 type Offset = Int where 0 <= it <= 8  // days from today
 type Period = Int where 1 <= it <= 5
 type Pause = Int where 1 <= it <= 36  // hours
+type Spare = Int where 0 <= it <= 2   // days beyond full notice
 
 // From the top floor down.
 table Flat | label: Str {
@@ -62,6 +63,7 @@ type Step =
 type Change =
   | set_notice(Period)
   | set_zone(Zone)
+  | set_both(Zone, Period)
   | set_week(Week)
   | add_or_drop(Line, Flat)
   | set_due(Line, Offset)  // counted from two days ago
@@ -265,9 +267,10 @@ fn Model.record(edit self, line: Line, shut: Flat?) {
 
 fn Model.make_change(edit self, change: Change) {
   match change {
-    :set_notice(period) => @notice_days = period
+    :set_notice(period) => @set_calendar(@zone, period)
     :set_week(week) => @week = week
-    :set_zone(zone) => @set_zone(zone)
+    :set_zone(zone) => @set_calendar(zone, @notice_days)
+    :set_both(zone, period) => @set_calendar(zone, period)
     :add_or_drop(line, flat) => @add_or_drop(line, flat)
     :set_due(line, offset) => @set_due(line, @today() - 2 + offset)
     :plan_next(line, offset) => @plan_next(line, @today() + offset)
@@ -281,16 +284,17 @@ fn Model.building(self) -> Building {
   Building { zone: @zone.title, notice_days: @notice_days, workdays: working_days(@week) }
 }
 
-fn Model.set_zone(edit self, zone: Zone) {
-  is_harmful = zone != @zone and Line.all.any(line => {
-    @posted(line) is some(at)
-      and @visits[at].day >= zone.day_at(@hour)
-      and (@is_unannounced(at) or @is_rushed(at, zone))
+fn Model.set_calendar(edit self, zone: Zone, period: Period) {
+  coming =
+    Line.all.filter_map(line => @posted(line)).filter(at => @visits[at].day >= zone.day_at(@hour))
+  is_harmful = coming.any(at => {
+    (zone != @zone and (@is_unannounced(at) or @is_rushed(at, zone, period)))
+      or (period > @notice_days and @is_short(at, zone, period))
   })
 
-  changed = Building { ..@building(), zone: zone.title }
+  changed = Building { ..@building(), zone: zone.title, notice_days: period }
   expect is_refused(() => set_building(@place.manager, changed)) == is_harmful
-  if not is_harmful { @zone = zone }
+  if not is_harmful { (@zone, @notice_days) = (zone, period) }
 }
 
 fn Model.is_unannounced(self, at: Int) -> Bool {
@@ -298,11 +302,18 @@ fn Model.is_unannounced(self, at: Int) -> Bool {
     .any(who => not @notices.any(it => it.tenant == who and it.visit == at))
 }
 
+fn Model.stamps(self, at: Int) -> List<Stamp> {
+  @notices.filter(it => it.visit == at).map(it => it.given) + [@visits[at].posted]
+}
+
 // Whether this zone's calendar takes a day of notice from someone who had none to spare.
-fn Model.is_rushed(self, at: Int, zone: Zone) -> Bool {
-  visit = @visits[at]
-  stamps = @notices.filter(it => it.visit == at).map(it => it.given) + [visit.posted]
-  stamps.any(it => zone.day_at(it.hour) > max(it.day, visit.day - @notice_days - 1))
+fn Model.is_rushed(self, at: Int, zone: Zone, period: Int) -> Bool {
+  @stamps(at).any(it => zone.day_at(it.hour) > max(it.day, @visits[at].day - period - 1))
+}
+
+fn Model.is_short(self, at: Int, zone: Zone, period: Int) -> Bool {
+  last_day_to_tell = @visits[at].day - period - 1
+  @stamps(at).any(it => it.day > last_day_to_tell or zone.day_at(it.hour) > last_day_to_tell)
 }
 
 fn Model.add_or_drop(edit self, line: Line, flat: Flat) {
@@ -437,6 +448,29 @@ test "a zone is refused exactly when it would cost someone their notice" (
     if has_newcomer { model.take_step(:move(:cy, :a3)) }
     model.pause(pauses[2])
     model.make_change(:set_zone(zones.1))
+  })
+}
+
+// The same, with the period too, and then a save of the period alone.
+test "a longer period is refused exactly when a coming visit would be short of it" (
+  zones: (Zone, Zone),
+  periods: [Period; 3],
+  pauses: [Pause; 3],
+  spare_days: Spare,
+  has_newcomer: Bool,
+) {
+  set_time_limit(5m)
+  play(() => {
+    var model = Model()
+    model.make_change(:set_week(:every_day))
+    model.make_change(:set_both(zones.0, periods[0]))
+    model.pause(pauses[0])
+    model.take_step(:post(:kitchen, periods[0] + 1 + spare_days))
+    model.pause(pauses[1])
+    if has_newcomer { model.take_step(:move(:cy, :a3)) }
+    model.make_change(:set_both(zones.1, periods[1]))
+    model.pause(pauses[2])
+    model.make_change(:set_notice(periods[2]))
   })
 }
 

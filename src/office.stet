@@ -25,40 +25,114 @@ export mutation update(
   changed = change.over(db.building)
   if tzdata.load(changed.zone) is none { fail calls.invalid("Choose a time zone from the list.") }
   is_new_zone = changed.zone != db.building.zone
+  is_longer = changed.notice_days > db.building.notice_days
   db.building = changed
+  today = calendar.today(changed, tx.now)
+  if is_longer { check_period_met(db, staff, today) }
   if is_new_zone {
-    check_nobody_missed(db, calendar.today(changed, tx.now))
-    check_nobody_rushed(db, staff, tx.now)
+    check_nobody_missed(db, today)
+    check_nobody_rushed(db, staff, today, tx.now)
   }
 
   changed
 }
 
+fn check_period_met(db: State, staff: Staff, today: Date) {
+  claim if succeeds {
+    db.all_coming_notices(today, (day, dated, at) => state.is_full_by(db.building, day, dated, at))
+  }
+
+  short = coming_visits(db, today).filter(((id, visit)) => is_short(db, staff, id, visit.terms))
+  if short.is_empty() { return }
+
+  names = short
+    .map(((_, visit)) => (visit.terms.day, copy visit.terms.pipe_name))
+    .sorted()
+    .map(((day, pipe_name)) => "{pipe_name} on {dates.long(day)}")
+  (these, them) = if names.size == 1 { ("this visit", "it") } else { ("these visits", "them") }
+  fail calls.invalid(
+    "Nothing was saved. With {db.building.notice_days} days of notice, {these} wouldn't have full notice: {names.join("; ")}. Move or cancel {them} first."
+  )
+}
+
+fn is_short(db: State, staff: Staff, visit_id: Text, terms: Terms) -> Bool {
+  claim result
+    or db.all_notices_of(
+      visit_id,
+      terms,
+      (dated, at) => state.is_full_by(db.building, terms.day, dated, at),
+    )
+
+  stamps(db, staff, visit_id, terms).any(stamp => {
+    // If the zone has changed since, a notice may have been given on a later day than its date.
+    given_on = stamp.at.map(at => calendar.today(db.building, at)) else stamp.dated
+    not planning.is_full_notice(db.building.notice_days, max(stamp.dated, given_on), terms.day)
+  })
+}
+
 // Further east, it may already have been the next day when a notice was given.
-fn check_nobody_rushed(db: State, staff: Staff, now: Moment) {
-  for (visit_id, visit) in db.visits.all_by(it => it.posted).to_list() {
-    terms = visit.terms
-    if terms.day < calendar.today(db.building, now) { continue }
+fn check_nobody_rushed(db: State, staff: Staff, today: Date, now: Moment) {
+  claim if succeeds {
+    db.all_coming_notices(
+      today,
+      (day, dated, at) => is_as_good_as_dated(db.building, day, dated, at),
+    )
+  }
 
-    // The visit's own date counts too, for those who were given a paper notice.
-    stamps = homes.tenants_in(db, terms.apartments)
-        .filter_map(id => access.answer(db, access.as_crew(staff), id, visit_id))
-        .map(it => (it.given_on else terms.posted_on, it.given_at))
-      + [(terms.posted_on, terms.posted_at)]
-
-    // A notice with no time saved may have been given as late as now.
-    if stamps.any(((dated, at)) => is_cut_short(db.building, terms.day, dated, at else now)) {
-      fail calls.invalid(
-        "In that time zone, the visit for {terms.pipe_name} on {dates.long(terms.day)} wouldn't have full notice. Cancel it first, and post it again afterward."
-      )
-    }
+  rushed =
+    coming_visits(db, today).filter(((id, visit)) => is_rushed(db, staff, id, visit.terms, now))
+  if rushed.first() is some((_, Visit { terms, .. })) {
+    fail calls.invalid(
+      "In that time zone, the visit for {terms.pipe_name} on {dates.long(terms.day)} wouldn't have full notice. Cancel it first, and post it again afterward."
+    )
   }
 }
 
-// A notice that loses no day stands, even if the notice period has grown since it was given.
-fn is_cut_short(settings: Building, day: Date, dated: Date, given_at: Moment) -> Bool {
-  given_on = calendar.today(settings, given_at)
-  given_on > dated and not planning.is_full_notice(settings.notice_days, given_on, day)
+// A notice that's in time by its date is in time by the zone's calendar too.
+spec fn is_as_good_as_dated(settings: Building, day: Date, dated: Date, at: Moment?) -> Bool {
+  if planning.is_full_notice(settings.notice_days, dated, day) {
+    state.is_full_by(settings, day, dated, at)
+  }
+}
+
+// A notice that loses no day stands, even if it was already short.
+fn is_rushed(db: State, staff: Staff, visit_id: Text, terms: Terms, now: Moment) -> Bool {
+  claim result
+    or db.all_notices_of(
+      visit_id,
+      terms,
+      (dated, at) => is_as_good_as_dated(db.building, terms.day, dated, at),
+    )
+
+  stamps(db, staff, visit_id, terms).any(stamp => {
+    // A notice with no time saved may have been given as late as now.
+    given_on = calendar.today(db.building, stamp.at else now)
+    given_on > stamp.dated
+      and not planning.is_full_notice(db.building.notice_days, given_on, terms.day)
+  })
+}
+
+fn coming_visits(db: State, today: Date) -> List<(Text, Visit)> {
+  claim every id: Text {
+    if db.visits.row(id) is some(visit) and visit.status is :posted and visit.terms.day >= today {
+      result.has((id, visit))
+    }
+  }
+
+  db.visits.all_by(it => it.posted).to_list().filter(((_, visit)) => visit.terms.day >= today)
+}
+
+// When a notice was given. `at` is none if an earlier release saved it.
+data Stamp { dated: Date, at: Moment? }
+
+// The visit's own date counts too, for those who were given a paper notice.
+fn stamps(db: State, staff: Staff, visit_id: Text, terms: Terms) -> List<Stamp> {
+  claim db.all_notices_of(visit_id, terms, (dated, at) => result.has(Stamp { dated, at }))
+
+  homes.tenants_in(db, terms.apartments)
+      .filter_map(id => access.answer(db, access.as_crew(staff), id, visit_id))
+      .map(it => Stamp { dated: it.given_on else terms.posted_on, at: it.given_at })
+    + [Stamp { dated: terms.posted_on, at: terms.posted_at }]
 }
 
 // Someone who moves in after a visit's day gets no notice of it. But further west, it may still be

@@ -78,7 +78,7 @@ test "a newcomer's notice counts too, and a zone that costs nobody a day is acce
     auckland = Building { zone: "Pacific/Auckland" }
     post_for(manager, kitchen, 5)
     wait(36h)  // It's Tuesday in UTC, and Wednesday in Auckland.
-    set_building(manager, Building { ..auckland, notice_days: 7 })
+    set_building(manager, Building { ..auckland, notice_days: 3 })
     set_building(manager, Building {})
 
     move_to(manager, "cy", "3A")

@@ -168,19 +168,61 @@ fn State.has_visit_posted(self, apartment_id: Str) -> Bool {
 
 // ## Changing the settings
 
-// Whether each notice of a coming visit that was full by the `earlier` settings still is. The
-// posting counts as one, for those who were told on paper.
-fn State.keeps_full_notice(self, earlier: Building, now: Moment) -> Bool {
-  @visits.all_by(it => it.posted).to_list().all(((visit_id, visit)) => {
-    terms = visit.terms
-    if terms.day < calendar.today(@building, now) { return true }
-    stays_full(earlier, @building, terms.day, terms.posted_on, terms.posted_at)
-      and @tenants_along(terms).all(id => {
-        notice = @notice_at((id, visit_id)) else return true
-        dated = notice.given_on else terms.posted_on
-        stays_full(earlier, @building, terms.day, dated, notice.given_at)
-      })
+// Whether each notice of a visit passes a test of its date and its time. The posting counts as one,
+// for those who were told on paper.
+pub spec fn State.all_notices_of(
+  self,
+  visit_id: Text,
+  terms: Terms,
+  passes: fn(Date, Moment?) -> Bool,
+) -> Bool {
+  passes(terms.posted_on, terms.posted_at) and every id: Text {
+    if @homes.row(id) is some(home)
+        and terms.apartments.has(home.apartment_id)
+        and @notice_at((id, visit_id)) is some(notice) {
+      passes(notice.given_on else terms.posted_on, notice.given_at)
+    }
+  }
+}
+
+pub spec fn State.all_coming_notices(
+  self,
+  today: Date,
+  passes: fn(Date, Date, Moment?) -> Bool,
+) -> Bool {
+  every id: Text {
+    if @visits.row(id) is some(visit) and visit.status is :posted and visit.terms.day >= today {
+      @all_notices_of(id, visit.terms, (dated, at) => passes(visit.terms.day, dated, at))
+    }
+  }
+}
+
+// Whether each notice of a coming visit that was full by the `earlier` settings still is.
+fn State.keeps_full_notice(self, earlier: Building, today: Date) -> Bool {
+  claim result == @all_coming_notices(
+    today,
+    (day, dated, at) => stays_full(earlier, @building, day, dated, at),
+  )
+
+  @visits.all_by(it => it.posted).keys().all(id => {
+    visit = @visits.get(id) else return true
+    visit.terms.day < today or @keeps_notices_of(earlier, id, visit.terms)
   })
+}
+
+fn State.keeps_notices_of(self, earlier: Building, visit_id: Text, terms: Terms) -> Bool {
+  claim result == @all_notices_of(
+    visit_id,
+    terms,
+    (dated, at) => stays_full(earlier, @building, terms.day, dated, at),
+  )
+
+  stays_full(earlier, @building, terms.day, terms.posted_on, terms.posted_at)
+    and @tenants_along(terms).all(id => {
+      notice = @notice_at((id, visit_id)) else return true
+      dated = notice.given_on else terms.posted_on
+      stays_full(earlier, @building, terms.day, dated, notice.given_at)
+    })
 }
 
 fn stays_full(earlier: Building, later: Building, day: Date, dated: Date, at: Moment?) -> Bool {
@@ -188,10 +230,11 @@ fn stays_full(earlier: Building, later: Building, day: Date, dated: Date, at: Mo
 }
 
 // A notice has to be in time by its own date, and by the day that it was in the building's zone.
-fn is_full_by(settings: Building, day: Date, dated: Date, at: Moment?) -> Bool {
-  planning.is_full_notice(settings.notice_days, dated, day)
-    and (at is not some(moment)
-      or planning.is_full_notice(settings.notice_days, calendar.today(settings, moment), day))
+pub fn is_full_by(settings: Building, day: Date, dated: Date, at: Moment?) -> Bool {
+  if not planning.is_full_notice(settings.notice_days, dated, day) { return false }
+  moment = at else return true
+  given_on = calendar.try_today(settings, moment) else return false
+  planning.is_full_notice(settings.notice_days, given_on, day)
 }
 
 // ## Ending a visit

@@ -134,7 +134,8 @@ pub State is saved_state.Stored {
 
     kept_full = tx.keeps_rule(
       "no change of settings cuts a coming visit's notice short",
-      after.building == before.building or after.keeps_full_notice(before.building, tx.now),
+      after.building == before.building
+        or after.keeps_full_notice(before.building, calendar.today(after.building, tx.now)),
     )
     proved require kept_full
 

@@ -14,7 +14,9 @@ view SettingsScreen() at "/settings" in Shell {
   <title>"Settings"</title>
   <hgroup>
     <h1>"Settings"</h1>
-    <p>"A change applies to the visits that you post from now on."</p>
+    <p>
+      "Posted visits keep their days and hours. A longer notice period or another time zone is refused if it would cut a coming visit's notice short."
+    </p>
   </hgroup>
   <SettingsForm saved={@saved} zones={@zones}/>
 }
