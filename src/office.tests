@@ -1,8 +1,10 @@
 import test_tabs
 import server/scenarios { TestClient, wait }
+import ../share/dates { march }
 import ./account { signed_in }
-import ./main { play }
+import ./main { play, play_on }
 import ./people { move_to }
+import ./checks
 import ./pipes { add_pipe }
 import ./recording { recording, technician }
 import ./posting { House, house, post_for, posted_id }
@@ -173,5 +175,35 @@ test "a day that a new zone takes from a notice is lost to a longer period, then
     expect set_building(manager, Building { ..auckland, notice_days: 3 }) fails e
       and e.message.contains("Kitchen on Friday, March 5")
     set_building(manager, Building { notice_days: 3 })
+  })
+}
+
+// ## Data from an earlier release
+
+// Stores that a scene saved on the release that accepted any period. On March 1 it set the zone,
+// posted Kitchen for March 4, and then set 7 days of notice.
+const saved_in_utc: [u8] = embed "../test/earlier_release/utc.journal"
+const saved_in_chicago: [u8] = embed "../test/earlier_release/chicago.journal"
+
+fn play_upgraded(journal: [u8], scene: fn()) {
+  play_on([("data/state.1", journal)], () => {
+    wait(48h)  // Every scene draws the same idempotency keys, so the saved ones have to expire.
+    scene()
+  })
+}
+
+test "a visit that's already short stands, and holds up only a longer period" {
+  play_upgraded(each(saved_in_utc, saved_in_chicago), () => {
+    manager = signed_in("manager")
+    saved = manager.send(Server.office.building())
+    expect saved.notice_days == 7
+    set_building(manager, Building { ..saved, name: "Elm Court" })
+    set_notice(manager, 5)
+    expect set_notice(manager, 6) fails e and e.message.contains("Kitchen on Thursday, March 4")
+
+    // Paris takes no day from its notice.
+    set_building(manager, Building { zone: "Europe/Paris", notice_days: 5 })
+    check = copy manager.send(Server.checks.overview()).checks[0]
+    expect check.progress is :posted and check.day == march(4)
   })
 }
