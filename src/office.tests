@@ -1,4 +1,4 @@
-import test_tabs
+import test_tabs { css }
 import server/scenarios { TestClient, wait }
 import ../share/dates { march }
 import ./account { signed_in }
@@ -175,6 +175,35 @@ test "a day that a new zone takes from a notice is lost to a longer period, then
     expect set_building(manager, Building { ..auckland, notice_days: 3 }) fails e
       and e.message.contains("Kitchen on Friday, March 5")
     set_building(manager, Building { notice_days: 3 })
+  })
+}
+
+// ## The warning about UTC
+
+const utc_warning = "Days are counted in UTC"
+
+// Whether the overview warns about UTC, and whether the dialog that posts does.
+fn warnings(manager: TestClient) -> (Bool, Bool) {
+  tab = manager.open_tab("/checks")
+  on_overview = tab.has_text(css("main"), utc_warning)
+  tab.click("Kitchen")
+  tab.click("Friday, March 19 suits everyone")
+  in_dialog = tab.has_text(css("dialog"), utc_warning)
+  tab.close()
+  (on_overview, in_dialog)
+}
+
+test "saving other settings doesn't end the warning about UTC, which doesn't stop a post"
+    with test_tabs {
+  play(() => {
+    House { manager, kitchen, .. } = house()
+    set_building(manager, Building { name: "Elm Court", notice_days: 3 })
+    expect warnings(manager) == (true, true)
+
+    tab = manager.open_tab("/checks/{kitchen}")
+    tab.click("Friday, March 5 suits everyone")
+    tab.click("Post the notice")
+    expect posted_id(manager, kitchen) != ""
   })
 }
 
