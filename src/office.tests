@@ -1,9 +1,9 @@
 import test_tabs { css }
-import server/scenarios { TestClient, wait }
+import server/scenarios { TestClient, kill, start, wait }
 import ../share/dates { march }
 import ./account { signed_in }
 import ./main { play, play_on }
-import ./people { move_to }
+import ./people { invited, move_to }
 import ./checks
 import ./pipes { add_pipe }
 import ./recording { recording, technician }
@@ -204,6 +204,36 @@ test "saving other settings doesn't end the warning about UTC, which doesn't sto
     tab.click("Friday, March 5 suits everyone")
     tab.click("Post the notice")
     expect posted_id(manager, kitchen) != ""
+  })
+}
+
+type Deed = rename | lengthen | add_saturday | set_chicago | set_utc | set_no_such_zone | restart
+
+test "both screens warn every manager until a zone is chosen, and never again" (deeds: [Deed; 5])
+    with test_tabs {
+  set_time_limit(5m)
+  play(() => {
+    (manager, max) = (house().manager, invited("max", :manager).0)
+    var is_chosen = false
+    for deed in deeds {
+      saved = manager.send(Server.office.building())
+      match deed {
+        :rename => set_building(manager, Building { ..saved, name: "Elm Court" })
+        :lengthen => set_notice(manager, saved.notice_days + 1)
+        :add_saturday => set_building(manager, Building { ..saved, workdays: [1, 2, 3, 4, 5, 6] })
+        :set_chicago => set_building(manager, Building { ..saved, zone: "America/Chicago" })
+        :set_utc => set_building(manager, Building { ..saved, zone: "UTC" })
+        :set_no_such_zone =>
+          expect set_building(manager, Building { ..saved, zone: "Mars" }) fails _
+        :restart => {
+          kill()
+          start([])
+        }
+      }
+
+      is_chosen = is_chosen or deed is :set_chicago
+      expect warnings(max) == (not is_chosen, not is_chosen)
+    }
   })
 }
 
