@@ -27,6 +27,7 @@ Notices:
 - A notice is dated the day that its tenant got it. They keep it, unless they move before its visit is canceled or recorded.
 - What a notice says never changes. Its visit can only be canceled or recorded, and either is final.
 - The suggested date is the earliest working day that allows full notice and suits everyone.
+- No manager is shown the dialog that posts without either a chosen time zone or the warning that days are counted in UTC.
 
 Checks:
 - A check is complete exactly when all its apartments were entered on one visit. Doors from different visits don't add up.
@@ -36,6 +37,7 @@ Checks:
 
 ## Other rules
 - A day is the building's own, by the time zone in Settings, which starts as UTC.
+- The overview and the dialog that posts warn about UTC until a manager saves another zone, or presses "UTC is right" in Settings. Saving other settings doesn't count, and posting is still allowed. The choice is the building's, and the warning never returns. In data that an earlier release saved, UTC counts as not chosen, and any other zone as chosen.
 - Two apartments can't have the same number. One that has a tenant or is on a pipe can't be removed.
 - An apartment can have several tenants, and a day has to suit them all. Disabling a tenant, or giving them another role, moves them out.
 - An address that's already listed can't be invited again. Sending a new link changes nothing else about its person.

@@ -31,6 +31,7 @@ For every call that can change the data, including any that's added later:
 For what the server sends a manager:
 - The overview lists every pipe. There and on a pipe's own screen, the suggested date is the earliest working day in the next 365 that allows full notice and that none of its tenants has marked. There's one whenever such a day exists, and the server's test of a date accepts exactly those days.
 - On both, an unfinished check is flagged exactly when it's overdue, its visit is posted for after the due date, or it's due within 365 days with no visit and no such day by then. The manager is alerted exactly when a coming visit's day has been marked.
+- Both say truly whether a time zone has been chosen. A save of the settings chooses one exactly when it changes the zone, and once chosen, it stays so. Drawing the warning about UTC from that is only tested.
 
 For what it sends a tenant or a technician, mostly in src/privacy.stet:
 - A tenant's screen, and the reply when they mark a day or answer a notice, depend only on the settings, their own name, apartment, days and notices, and what became of those visits at their own door. That includes refusals, and holds for someone who has moved in or out. The technician's screens tell a tenant nothing.

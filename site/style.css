@@ -13,6 +13,7 @@
 .account a { display: flex; align-items: center; gap: .5rem; color: inherit; text-decoration: none }
 .person { display: inline-flex; align-items: center; gap: .625rem }
 .alert { max-width: none }
+.alert > button { align-self: center }
 .weekdays { column-gap: 1.25rem }
 .badges { display: inline-flex; flex-wrap: wrap; gap: .375rem }
 .form-card { max-width: 36rem }

@@ -30,7 +30,7 @@ pub data Check {
 
 pub Check is fields.Fields
 
-pub data Overview { today: Date, building: Text, has_settings: Bool, checks: List<Check> }
+pub data Overview { today: Date, building: Text, is_zone_chosen: Bool, checks: List<Check> }
 
 // The checks that are still to do come first, by when they're due.
 export query overview(staff: Staff, db: State, now: Now) -> Overview {
@@ -41,13 +41,15 @@ export query overview(staff: Staff, db: State, now: Now) -> Overview {
       and every check in result.checks { is_accurate(check, db, calendar.today(db.building, now)) }
   }
 
+  claim if succeeds { result.is_zone_chosen == db.is_zone_chosen() }
+
   today = calendar.today(db.building, now)
   checks = db.pipes.all().to_list().map(((id, pipe)) => { standing(db, staff, id, pipe, today) })
 
   Overview {
     today,
     building: db.building.name,
-    has_settings: db.building != Building {},
+    is_zone_chosen: db.is_zone_chosen(),
     checks: checks.sorted_by(
       it => (it.progress is :complete, it.due, text_order.sort_key(it.name))
     ),
@@ -59,6 +61,7 @@ pub data ApartmentDays { key id: Text, label: Text, tenants: Text, marked: List<
 pub data CheckPage {
   today: Date,
   building: Building,
+  is_zone_chosen: Bool,
   check: Check,
   plan: Plan,
   rows: List<ApartmentDays>,  // from the top floor down
@@ -83,11 +86,14 @@ export query one(staff: Staff, db: State, now: Now, id: Text) -> CheckPage {
       }
   }
 
+  claim if succeeds { result.is_zone_chosen == db.is_zone_chosen() }
+
   (pipe, today) = (access.pipe(db, staff, id), calendar.today(db.building, now))
   over = access.visits_to(db, staff, id).filter(((_, visit)) => visit.status is not :posted)
   CheckPage {
     today,
     building: db.building,
+    is_zone_chosen: db.is_zone_chosen(),
     check: standing(db, staff, id, pipe, today),
     plan: Plan(db, id, pipe),
     rows: apartments.top_down(db, pipe.apartments).map(it => apartment_days(db, staff, it, today)),

@@ -14,6 +14,19 @@ import ./state { State }
 
 export query building(_: Staff, db: State) -> Building { db.building }
 export query zones(_: Staff) -> List<Text> { tzdata.names() }
+export query is_zone_chosen(_: Staff, db: State) -> Bool { db.is_zone_chosen() }
+
+// Says that UTC, in which a building starts, is its real zone.
+export mutation confirm_utc(_: Staff, edit db: State) {
+  claim succeeds == (db.building.zone == "UTC")
+  claim if succeeds { db.is_zone_chosen() }
+
+  if db.building.zone != "UTC" {
+    fail calls.invalid("The time zone has just been changed to {db.building.zone}.")
+  }
+
+  db.has_chosen_zone = true
+}
 
 // allow(mass-assignment): a manager may set every field.
 export mutation update(
@@ -22,6 +35,10 @@ export mutation update(
   edit tx: Tx,
   change: Edit<Building>,
 ) -> Building {
+  claim if succeeds {
+    db.is_zone_chosen() == (old db.is_zone_chosen() or db.building.zone != old db.building.zone)
+  }
+
   changed = change.over(db.building)
   if tzdata.load(changed.zone) is none { fail calls.invalid("Choose a time zone from the list.") }
   is_new_zone = changed.zone != db.building.zone
@@ -32,6 +49,7 @@ export mutation update(
   if is_new_zone {
     check_nobody_missed(db, today)
     check_nobody_rushed(db, staff, today, tx.now)
+    db.has_chosen_zone = true
   }
 
   changed

@@ -1,3 +1,4 @@
+import tasks
 import test_tabs { css }
 import server/scenarios { TestClient, kill, start, wait }
 import ../share/dates { march }
@@ -207,7 +208,68 @@ test "saving other settings doesn't end the warning about UTC, which doesn't sto
   })
 }
 
-type Deed = rename | lengthen | add_saturday | set_chicago | set_utc | set_no_such_zone | restart
+test "a manager follows the warning to Settings, and ends it for everyone and for good"
+    with test_tabs {
+  play(() => {
+    (House { manager, kitchen, .. }, (max, _)) = (house(), invited("max", :manager))
+    tab = manager.open_tab("/checks/{kitchen}")
+    tab.click("Post this date")
+    tab.click("Choose the time zone in Settings")
+    tab.click("Save")
+    expect tab.has_text(css("main"), utc_warning)
+
+    if each(true, false) {
+      tab.click("UTC is right")
+    } else {
+      for zone in ["America/Chicago", "UTC"] {
+        tab.type("Time zone", zone)
+        tab.click("Save")
+      }
+    }
+
+    expect not tab.has_text(css("main"), utc_warning)
+    expect manager.send(Server.office.building()) == Building {}
+    tab.close()
+    kill()
+    start([])
+    expect warnings(max) == (false, false)
+  })
+}
+
+test "the overview warns before there are any pipes" with test_tabs {
+  play(() => {
+    tab = signed_in("manager").open_tab("/checks")
+    expect tab.has_text(css("main"), utc_warning) and tab.is_visible("Set up your building")
+  })
+}
+
+test "saying that UTC is right never undoes a zone that another manager sets at once" {
+  play(() => {
+    managers = [signed_in("manager"), invited("max", :manager).0]
+    chicago = Server.office.update(Edit.of(Building {}, Building { zone: "America/Chicago" }))
+    simulate(only: [], () => {
+      replies = tasks.map_index(2, i => if i == 0 {
+        managers[0].post_call(chicago)
+      } else {
+        managers[1].post_call(Server.office.confirm_utc())
+      })
+
+      expect replies[0].status() == 200
+      expect replies[1].status() == 200 or replies[1].contains("just been changed to America")
+      expect managers[0].send(Server.office.building()).zone == "America/Chicago"
+    })
+  })
+}
+
+type Deed =
+  | rename
+  | lengthen
+  | add_saturday
+  | set_chicago
+  | set_utc
+  | confirm_utc
+  | set_no_such_zone
+  | restart
 
 test "both screens warn every manager until a zone is chosen, and never again" (deeds: [Deed; 5])
     with test_tabs {
@@ -223,6 +285,8 @@ test "both screens warn every manager until a zone is chosen, and never again" (
         :add_saturday => set_building(manager, Building { ..saved, workdays: [1, 2, 3, 4, 5, 6] })
         :set_chicago => set_building(manager, Building { ..saved, zone: "America/Chicago" })
         :set_utc => set_building(manager, Building { ..saved, zone: "UTC" })
+        :confirm_utc => expect (manager.post_call(Server.office.confirm_utc()).status() == 200)
+          == (saved.zone == "UTC")
         :set_no_such_zone =>
           expect set_building(manager, Building { ..saved, zone: "Mars" }) fails _
         :restart => {
@@ -231,7 +295,7 @@ test "both screens warn every manager until a zone is chosen, and never again" (
         }
       }
 
-      is_chosen = is_chosen or deed is :set_chicago
+      is_chosen = is_chosen or deed is :set_chicago | :confirm_utc
       expect warnings(max) == (not is_chosen, not is_chosen)
     }
   })
@@ -264,5 +328,16 @@ test "a visit that's already short stands, and holds up only a longer period" {
     set_building(manager, Building { zone: "Europe/Paris", notice_days: 5 })
     check = copy manager.send(Server.checks.overview()).checks[0]
     expect check.progress is :posted and check.day == march(4)
+  })
+}
+
+test "in saved data, UTC counts as not chosen, and any other zone as chosen for good"
+    with test_tabs {
+  is_utc = each(true, false)
+  play_upgraded(if is_utc { saved_in_utc } else { saved_in_chicago }, () => {
+    manager = signed_in("manager")
+    expect warnings(manager) == (is_utc, is_utc)
+    set_building(manager, Building { zone: "UTC" })
+    expect warnings(manager) == (is_utc, is_utc)
   })
 }

@@ -7,6 +7,7 @@ part of state
 // Apart from a technician completing a check, that is.
 fn is_building_same(before: State, after: State, role: Role) -> Bool {
   after.building == before.building
+    and after.has_chosen_zone == before.has_chosen_zone
     and after.apartments.all_changes(before.apartments, (_, _, _) => false)
     and after.homes.all_changes(before.homes, (_, _, _) => false)
     and after.pipes.all_changes(

@@ -18,6 +18,7 @@ import ./rows {
 
 pub type State {
   pub building: Building = Building {},
+  pub has_chosen_zone: Bool = false,  // Older data lacks this, so ask `is_zone_chosen`.
   pub names: store.Table<Text, UserName> = store.Table(),  // by user id
   pub apartments: store.Table<Text, Apartment, store.InMemory, ApartmentIndexes> = store.Table(),
   pub homes: store.Table<Text, Home, store.InMemory, HomeIndexes> = store.Table(),  // by tenant id
@@ -30,6 +31,10 @@ pub type State {
 }
 
 pub State is store.Tables
+
+// Whether a manager has changed the time zone, or said that UTC is right. An earlier release didn't
+// save that, but only a manager can have set another zone.
+pub fn State.is_zone_chosen(self) -> Bool { @has_chosen_zone or @building.zone != "UTC" }
 
 // The id and the row of the pipe's visit that's neither canceled nor recorded.
 pub fn State.posted_visit(self, pipe_id: Str) -> (Text, Visit)? {
@@ -67,6 +72,7 @@ pub State is saved_state.Stored {
     // A new table won't compile until it's listed here, as a reminder to give it a rule.
     State {
       building: _,
+      has_chosen_zone: _,
       names,
       apartments: _,
       homes: _,
@@ -87,6 +93,12 @@ pub State is saved_state.Stored {
       role is :manager or is_building_same(before, after, role),
     )
     proved require kept_building
+
+    kept_zone = tx.keeps_rule(
+      "a time zone that was chosen stays chosen",
+      after.is_zone_chosen() or not before.is_zone_chosen(),
+    )
+    proved require kept_zone
 
     kept_days =
       tx.keeps_rule("only a tenant changes their days", are_own_days(before, after, tx.user_id))

@@ -92,6 +92,23 @@ test "only a manager changes the building" {
     == "only a manager changes the building"
 }
 
+test "only a manager chooses the time zone, and it stays chosen" {
+  expect broken_by("max", db => { db.has_chosen_zone = true }) is none
+  expect broken_by(each("ann", "tess"), db => { db.has_chosen_zone = true })
+    == "only a manager changes the building"
+
+  var chosen = sample()
+  if each(true, false) {
+    chosen.has_chosen_zone = true
+  } else {
+    chosen.building.zone = "Europe/Paris"
+  }
+
+  expect broken_by("max", db => {
+    (db.has_chosen_zone, db.building.zone) = (false, "UTC")
+  }, before: chosen) == "a time zone that was chosen stays chosen"
+}
+
 test "nothing refers to an apartment that isn't there" {
   expect broken_by("max", db => db.homes.put("ann", Home { apartment_id: "9Z" }))
     == "a tenant's apartment exists"

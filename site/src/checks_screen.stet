@@ -4,7 +4,7 @@ import extra/data_table
 import ../../share/dates
 import ../../src/checks { Check }
 import ./building_drawing { BuildingDrawing }
-import ./check_parts { concerns, LateFlag, ProgressBadge }
+import ./check_parts { concerns, LateFlag, ProgressBadge, UtcWarning }
 import ./shell { Shell }
 
 view ChecksScreen() at "/checks" in Shell {
@@ -19,17 +19,10 @@ view ChecksScreen() at "/checks" in Shell {
     </hgroup>
     <a class="button primary" href="/checks/new"><Icon name={icons.plus}/>"Add a pipe"</a>
   </header>
+  if not @overview.is_zone_chosen { <UtcWarning/> }
   if @all.is_empty() {
     <FirstSteps/>
   } else {
-    if not @overview.has_settings {
-      <p class="alert warning">
-        <span>
-          "Days are counted in UTC, with two days' notice, until you "
-          <a href="/settings">"change the settings"</a>"."
-        </span>
-      </p>
-    }
     <Totals all={@all}/>
     <Attention all={@all}/>
     <section><h2>"All pipes"</h2><CheckTable all={@all}/></section>

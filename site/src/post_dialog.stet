@@ -10,6 +10,7 @@ import ../../share/planning { Planner }
 import ../../src/checks { CheckPage }
 import ../../src/posting
 import ./check_cards { margin }
+import ./check_parts { UtcWarning }
 import ./day_picker { verdict_text }
 import ./layout { Field }
 
@@ -35,6 +36,7 @@ pub view PostDialog(page: CheckPage, planner: Planner, day: Date, on.close) {
     </hgroup>
     // allow(unchecked-edit): this makes a new notice, and the usual hours are only a suggestion.
     <form on.submit={await post(form)}>
+      if not page.is_zone_chosen { <UtcWarning/> }
       if @is_open {
         <p class="alert" class.warning={day > page.check.due}>
           {margin(planner, day, page.check.due)}

@@ -10,6 +10,7 @@ import ./shell { Shell }
 view SettingsScreen() at "/settings" in Shell {
   live saved = await Server.office.building()
   live zones = await Server.office.zones()
+  live is_zone_chosen = await Server.office.is_zone_chosen()
 
   <title>"Settings"</title>
   <hgroup>
@@ -18,7 +19,20 @@ view SettingsScreen() at "/settings" in Shell {
       "Posted visits keep their days and hours. A longer notice period or another time zone is refused if it would cut a coming visit's notice short."
     </p>
   </hgroup>
+  if not @is_zone_chosen { <UtcQuestion/> }
   <SettingsForm saved={@saved} zones={@zones}/>
+}
+
+view UtcQuestion() {
+  fn confirm() {
+    await Server.office.confirm_utc()
+    toasts.show("UTC is saved as the building's time zone.", kind: :success)
+  }
+
+  <div class="alert warning form-card">
+    <span>"Days are counted in UTC. If the building is in another time zone, save that below."</span>
+    <button on.click={await confirm()}>"UTC is right"</button>
+  </div>
 }
 
 view SettingsForm(saved: Building, zones: List<Text>) {
