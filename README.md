@@ -6,7 +6,7 @@ Checking a vertical pipe means getting into every apartment along it on the same
 - **Tenants** mark the days that don't suit them, and get their notices on screen and by mail.
 - **A technician** records which doors opened. If one stayed shut, the whole pipe needs a new notice and another visit.
 
-NOTES.md has the rules, and the questions that SPEC.md leaves open.
+NOTES.md has the rules, and any question that's still open.
 
 ## Starting it
 
@@ -58,7 +58,7 @@ These are only tested:
 - That tenants and technicians are refused a manager's calls.
 - Stale screens, people acting at once, lost replies, crashes and restarts.
 
-src/access.tests plays scenes with a secret and without it, and compares all that the others are sent by every route. They include neighbors, and people who move in or out. src/model.tests compares the server with a plain model on generated steps, with two pipes through one apartment, and changes to the notice period, the working days, the time zone and the pipes. src/notice_mail.tests compares a tenant's mail with their screen on generated steps, while the relay comes and goes.
+src/access.tests plays scenes with a secret and without it, and compares all that the others are sent by every route. They include neighbors, and people who move in or out. src/model.tests compares the server with a plain model on generated steps, with two pipes through one apartment, and changes to the notice period, the working days, the time zone and the pipes. src/notice_mail.tests compares a tenant's mail with their screen on generated steps, while the relay comes and goes. src/office.tests opens two small stores that an earlier release saved, which are in test/earlier_release.
 
 ## The code
 - src/ is the server. Start with state.stet, which has the tables and their rules, and access.stet, which says who may see what.
