@@ -226,6 +226,15 @@ fn State.keeps_notices_of(self, earlier: Building, visit_id: Text, terms: Terms)
     })
 }
 
+// This spares a walk over the notices when only other settings change, or none.
+fn counts_notice_alike(earlier: Building, later: Building) -> Bool {
+  claim if result {
+    every day: Date, dated: Date, at: Moment? { stays_full(earlier, later, day, dated, at) }
+  }
+
+  earlier.zone == later.zone and earlier.notice_days == later.notice_days
+}
+
 fn stays_full(earlier: Building, later: Building, day: Date, dated: Date, at: Moment?) -> Bool {
   is_full_by(later, day, dated, at) or not is_full_by(earlier, day, dated, at)
 }

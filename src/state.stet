@@ -146,7 +146,7 @@ pub State is saved_state.Stored {
 
     kept_full = tx.keeps_rule(
       "no change of settings cuts a coming visit's notice short",
-      after.building == before.building
+      counts_notice_alike(before.building, after.building)
         or after.keeps_full_notice(before.building, calendar.today(after.building, tx.now)),
     )
     proved require kept_full

@@ -30,7 +30,9 @@ view UtcQuestion() {
   }
 
   <div class="alert warning form-card">
-    <span>"Days are counted in UTC. If the building is in another time zone, save that below."</span>
+    <span>
+      "Days are counted in UTC. If the building is in another time zone, save that below."
+    </span>
     <button on.click={await confirm()}>"UTC is right"</button>
   </div>
 }
