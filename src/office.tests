@@ -296,8 +296,10 @@ test "both screens warn every manager until a zone is chosen, and never again" (
       }
 
       is_chosen = is_chosen or deed is :set_chicago | :confirm_utc
-      expect warnings(max) == (not is_chosen, not is_chosen)
+      expect max.send(Server.checks.overview()).is_zone_chosen == is_chosen
     }
+
+    expect warnings(max) == (not is_chosen, not is_chosen)
   })
 }
 
