@@ -1,13 +1,14 @@
 # Notes
 
 ## Open questions
-The brief doesn't settle this. It says what the app does for now.
+The ticket doesn't settle these. Each says what the app does for now.
 
-- **May a change of time zone bring back a visit that a longer period passed over?** Just after a visit's day ends, a manager can lengthen the period, and then set a zone further west, where it's still that day. The visit is coming again, with only the old period's notice. That's accepted, since a save that keeps the period is never refused for it. Doing both in one save is refused.
+- **Does a change to a check that got no day stop the plan?** Yes, since it's one of the plan's pipes, and may get a day now. A change to one that was left out doesn't.
+- **Is a pipe that's larger than the limit flagged when it's due over a year from now?** Yes, since no later day would have room for it either.
 
 ## Rules that always hold
 Who may see and do what:
-- **A manager** keeps the building's settings, apartments, people and pipes, and posts, moves and cancels visits. Nobody else can. They see which apartments a day doesn't suit, but never why.
+- **A manager** keeps the building's settings, days off, apartments, people and pipes, sees and posts plans, and posts, moves and cancels visits. Nobody else can. They see which apartments a day doesn't suit, but never why.
 - **A tenant** sees only their own notices and their own days, and not even those of someone they live with. Only they can change their days.
 - **A technician** sees the visits, with their doors and who lives behind them, and never a tenant's days. Only a technician records which doors opened.
 - **Anyone else** sees nothing. People get in by a manager's invitation.
@@ -20,8 +21,13 @@ Notices:
 - A pipe has only one visit posted at a time.
 - A notice is dated the day that its tenant got it. They keep it, unless they move before its visit is canceled or recorded.
 - What a notice says never changes. Its visit can only be canceled or recorded, and either is final.
-- The suggested date is the earliest working day that allows full notice and suits everyone.
-- No manager is shown the dialog that posts without either a chosen time zone or the warning that days are counted in UTC.
+- The suggested date is the earliest working day that allows full notice, suits everyone and has room.
+- No manager is shown a dialog that posts without either a chosen time zone or the warning that days are counted in UTC.
+
+The technician's days:
+- No day from today on has a load over the limit, or a visit posted while it's closed.
+- A plan is posted whole, on the days that the manager saw, or not at all.
+- Every rule for a single visit holds for each visit of a plan.
 
 Checks:
 - A check is complete exactly when all its apartments were entered on one visit. Doors from different visits don't add up.
@@ -31,7 +37,7 @@ Checks:
 
 ## Other rules
 - A day is the building's own, by the time zone in Settings, which starts as UTC.
-- The overview and the dialog that posts warn about UTC until a manager saves another zone, or presses "UTC is right" in Settings. Saving other settings doesn't count, and posting is still allowed. The choice is the building's, and the warning never returns. In data that an earlier release saved, UTC counts as not chosen, and any other zone as chosen.
+- The overview and the dialogs that post warn about UTC until a manager saves another zone, or presses "UTC is right" in Settings. Saving other settings doesn't count, and posting is still allowed. The choice is the building's, and the warning never returns. In data that an earlier release saved, UTC counts as not chosen, and any other zone as chosen.
 - A manager sets the notice period. It starts at two whole days, counting neither the day of posting nor the day of the visit: posted on Monday, entry on Thursday. Weekends and holidays count.
 - A mark that's made after posting alerts the manager. The notice stands, and the tenant is told so.
 - A tenant who marks every day holds up a check. It's flagged, and the manager sees which apartment to talk to.
@@ -39,11 +45,16 @@ Checks:
 - An apartment can have several tenants, and a day has to suit them all. Disabling a tenant, or giving them another role, moves them out.
 - An address that's already listed can't be invited again. Sending a new link changes nothing else about its person.
 - Days can be marked, and visits posted, up to 365 days ahead. A tenant's past days are forgotten when they next mark one.
-- Visits are only posted for working days, which start as Monday to Friday. Any number may share a day.
+- Visits are only posted for working days, which start as Monday to Friday. A closed day isn't one.
+- A manager can close or reopen a day or a span, from today to 365 days ahead. Closing a span that has a posted visit is refused whole, and each such visit is named.
+- "Apartments a day" is from 1 to 1,000, or no limit, which is how it starts. A day's load is the number of different apartments on the visits that are posted for it. A visit that's canceled or recorded no longer counts.
+- A post or a move that would take its day over the limit is refused, with the load and the limit.
+- A save of the settings that would leave a day from today on over the limit is refused whole, and each such day is named. That goes by the new zone's today, so a zone that brings back such a day is refused too.
 - A change to the working days or a pipe's name doesn't affect a visit that's already posted.
 - A longer notice period is refused while a visit that's posted for today or later would be short of it. None of the settings is saved, and each such visit is named. A save that keeps or shortens the period is never refused for this, so a visit that's already short stands.
 - That period counts from the day of posting, and from the date of each notice that a tenant holds. If the zone has changed, and its calendar puts one of those on a later day, it counts from that day. A save that also changes the zone goes by the new zone's today.
 - A change of time zone is refused if it would bring back the day of a posted visit that a new tenant has no notice of, or if its calendar would leave a coming visit short of notice. Where an earlier release saved no time of day, the notice counts from now. Otherwise visits and notices keep their dates.
+- A change of time zone may bring back a visit that a longer period passed over just after its day ended. It's then coming again, with only the old period's notice. Doing both in one save is refused.
 - While a visit is posted, its pipe can't be removed or have its apartments changed, and they can't be renumbered.
 - A tenant who moves in gets a notice of each visit that's posted. If it's too late for full notice, the move is refused until that visit is moved or over. They may move in with a mark on a posted day, and the manager is alerted.
 - A tenant who moves out before a visit is canceled or recorded loses its notice, even after its day.
@@ -53,6 +64,12 @@ Checks:
 - A complete check stays complete until a manager plans the next, or adds an apartment to the pipe. Taking off the apartment that stayed shut doesn't complete one.
 - An edit that changes the due date and would leave the check complete is refused, and none of it is saved. That goes by how the check stands at the save. One that also adds an apartment reopens the check, so it may change the date.
 - A visit on the due date is on time. A check is flagged once it's overdue, if its visit is posted for after the due date, or if it has none and no day by then can be posted. A late date can still be posted.
+- A flag says when the pipe alone is larger than the limit. It blames full days when a day by the due date would do if it had room.
+- A plan has each check that needs a date and is due by a day that the manager picks, at first 60 days from today. They're taken by due date and then by name, and each gets the earliest day that could be posted if those before it had been. Posted visits never move.
+- A plan shows each day's load, which includes the visits that are already posted. It marks the checks that would be late, and lists those with no day, with the reason. Checks can be left out, and the rest are planned afresh.
+- The overview warns of each unflagged check that a plan of all those due within 365 days would make late or give no day.
+- Posting a plan posts each check that has a day, late or not, with one set of hours and one message. The manager is first told which apartments need paper notices.
+- A plan is refused if one of its pipes has since been changed, removed or posted, even if that visit was then canceled, or if one of its days can no longer be posted. Each such pipe is named with the reason, and a fresh plan is shown. No other change stops it.
 - An apartment with no tenant in the app still has to be entered, and gets a paper notice. The manager is told that nobody there got one, and can print it.
 - A paper notice has the day that it's printed. If that's too late for full notice, the manager is told, and can still print it.
 - Each notice and cancellation is also mailed to the tenant. Notice runs from when it's posted, whether or not the mail arrives or an invited tenant has signed in yet.
