@@ -3,10 +3,19 @@ import time { Date }
 import ./building { Building }
 import ./dates
 
-// What one pipe's choice of day depends on. `marked` has every day that any of its tenants marked.
-pub data Planner { building: Building, today: Date, marked: List<Date> }
+// What one pipe's choice of day depends on. `marked` has every day that any of its tenants marked,
+// and `full` each day whose other visits leave no room for its `door_count` apartments.
+pub data Planner {
+  building: Building,
+  today: Date,
+  marked: List<Date>,
+  door_count: Int,
+  full: List<Date>,
+}
 
-pub type Verdict = open | too_soon | too_far | day_off | unsuitable
+pub fn Planner.is_too_large(self) -> Bool { not @building.has_room_for(@door_count) }
+
+pub type Verdict = open | too_soon | too_far | day_off | full | unsuitable
 
 // What to say after a day's name. `objectors` are the numbers of the apartments that marked it.
 pub fn Verdict.text(self, objectors: [Text]) -> Text {
@@ -15,6 +24,7 @@ pub fn Verdict.text(self, objectors: [Text]) -> Text {
     :too_soon => "is too soon for full notice"
     :too_far => "is over a year away"
     :day_off => "isn't a working day"
+    :full => "has no room for this pipe"
     :unsuitable => "doesn't suit {objectors.join(", ")}"
   }
 }
@@ -44,6 +54,7 @@ pub fn Planner.verdict(self, day: Date) -> Verdict {
   if not is_full_notice(@building.notice_days, @today, day) { return :too_soon }
   if time.days_between(@today, day) > dates.days_ahead { return :too_far }
   if not @building.workdays.has(day.weekday()) { return :day_off }
+  if @is_too_large() or @full.has(day) { return :full }
   if @marked.has(day) { :unsuitable } else { :open }
 }
 
@@ -54,6 +65,8 @@ pub spec fn Planner.allows(self, day: Date) -> Bool {
     and whole_days_between < 365
     and @building.workdays.has(day.weekday())
     and not @marked.has(day)
+    and not @full.has(day)
+    and if @building.daily_limit is some(limit) { @door_count <= limit }
 }
 
 pub fn Planner.earliest(self) -> Date? {
@@ -89,7 +102,7 @@ pub fn Planner.lateness(self, due: Date, posted: Date?) -> Lateness? {
 
   if time.days_between(@today, due) > dates.days_ahead or @has_day_by(due) { return none }
 
-  unmarked = Planner { building: @building, today: @today, marked: [] }
+  unmarked = Planner { ..self, marked: [] }
   if unmarked.has_day_by(due) { :no_day_suits } else { :notice_too_short }
 }
 

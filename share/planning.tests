@@ -1,7 +1,13 @@
 import ./dates { march }
 
 fn planner(today: Int, marked: [Int] = [], notice_days: building.NoticeDays = 2) -> Planner {
-  Planner { building: Building { notice_days }, today: march(today), marked: marked.map(march) }
+  Planner {
+    building: Building { notice_days },
+    today: march(today),
+    marked: marked.map(march),
+    door_count: 3,
+    full: [],
+  }
 }
 
 test "two days' notice on a Monday allows Thursday, and on a Wednesday the next Monday" {

@@ -9,6 +9,7 @@ import ./access
 import ./apartments { Door }
 import ./calendar
 import ./homes
+import ./loads { Loads }
 import ./posting { Plan }
 import ./rows { Pipe }
 import ./state { State }
@@ -44,7 +45,8 @@ export query overview(staff: Staff, db: State, now: Now) -> Overview {
   claim if succeeds { result.is_zone_chosen == db.is_zone_chosen() }
 
   today = calendar.today(db.building, now)
-  checks = db.pipes.all().to_list().map(((id, pipe)) => { standing(db, staff, id, pipe, today) })
+  loads = Loads(db)
+  checks = db.pipes.all().to_list().map(((id, pipe)) => standing(db, staff, loads, id, pipe, today))
 
   Overview {
     today,
@@ -65,6 +67,7 @@ pub data CheckPage {
   check: Check,
   plan: Plan,
   rows: List<ApartmentDays>,  // from the top floor down
+  full: List<Date>,           // the days whose other visits leave no room for it
   posted: FullVisit?,
   completed_by: Text?,
   history: List<Summary>,  // the newest first
@@ -90,13 +93,15 @@ export query one(staff: Staff, db: State, now: Now, id: Text) -> CheckPage {
 
   (pipe, today) = (access.pipe(db, staff, id), calendar.today(db.building, now))
   over = access.visits_to(db, staff, id).filter(((_, visit)) => visit.status is not :posted)
+  loads = Loads(db)
   CheckPage {
     today,
     building: db.building,
     is_zone_chosen: db.is_zone_chosen(),
-    check: standing(db, staff, id, pipe, today),
+    check: standing(db, staff, loads, id, pipe, today),
     plan: Plan(db, id, pipe),
     rows: apartments.top_down(db, pipe.apartments).map(it => apartment_days(db, staff, it, today)),
+    full: loads.without_room(db.building, pipe.apartments),
     posted: db.posted_visit(id).map(
       ((visit_id, visit)) => visits.in_full(db, access.as_crew(staff), visit_id, visit, today)
     ),
@@ -116,11 +121,11 @@ fn apartment_days(db: State, staff: Staff, id: Text, today: Date) -> ApartmentDa
   }
 }
 
-fn standing(db: State, staff: Staff, id: Str, pipe: Pipe, today: Date) -> Check {
+fn standing(db: State, staff: Staff, loads: Loads, id: Str, pipe: Pipe, today: Date) -> Check {
   proved require db.pipes.row(id) == pipe
   claim if succeeds { result.id == id and is_accurate(result, db, today) }
 
-  planner = posting.planner_for(db, staff, pipe, today)
+  planner = posting.planner_for(db, staff, loads, pipe, today)
   posted_day = db.posted_visit(id)?.1.terms.day
   (progress, day) = progress_of(db, staff, pipe, posted_day, planner)
   Check {

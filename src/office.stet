@@ -9,6 +9,7 @@ import ../share/planning
 import ./access
 import ./calendar
 import ./homes
+import ./loads { Loads }
 import ./rows { Terms, Visit }
 import ./state { State }
 
@@ -46,6 +47,7 @@ export mutation update(
   db.building = changed
   today = calendar.today(changed, tx.now)
   if is_longer { check_period_met(db, staff, today) }
+  check_limit_met(db, today)
   if is_new_zone {
     check_nobody_missed(db, today)
     check_nobody_rushed(db, staff, today, tx.now)
@@ -53,6 +55,19 @@ export mutation update(
   }
 
   changed
+}
+
+// A new zone can break the limit too, by bringing back a day that had passed when it was lowered.
+fn check_limit_met(db: State, today: Date) {
+  limit = db.building.daily_limit else return
+  loads = Loads(db)
+  over = loads.days().filter(day => day >= today and loads.of_day(day) > limit)
+  if over.is_empty() { return }
+
+  names = over.sorted().map(day => "{dates.long(day)} has {loads.of_day(day)}")
+  fail calls.invalid(
+    "Nothing was saved. With a limit of {limit}, too many apartments are posted: {names.join("; ")}. Move or cancel visits first."
+  )
 }
 
 fn check_period_met(db: State, staff: Staff, today: Date) {

@@ -90,6 +90,10 @@ test "a newcomer's notice counts too, and a zone that costs nobody a day is acce
   })
 }
 
+pub fn set_limit(manager: TestClient, daily_limit: building.DailyLimit?) {
+  set_building(manager, Building { ..manager.send(Server.office.building()), daily_limit })
+}
+
 // ## A longer notice period
 
 pub fn set_notice(manager: TestClient, notice_days: building.NoticeDays) {

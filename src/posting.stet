@@ -9,6 +9,7 @@ import ./access
 import ./apartments
 import ./calendar
 import ./homes
+import ./loads { Loads }
 import ./notice_mail
 import ./notices
 import ./pipes { Details }
@@ -38,7 +39,7 @@ export mutation post(
   seen.check_unchanged(Plan(db, pipe_id, pipe))
   if pipe.completed_by is not none { fail calls.invalid("This pipe's check is already complete.") }
   today = calendar.today(db.building, tx.now)
-  check_day(db, staff, pipe, today, day)
+  check_day(db, staff, Loads(db), pipe, today, day)
 
   if db.posted_visit(pipe_id) is some((earlier_id, earlier)) {
     if earlier.terms.day < today {
@@ -94,12 +95,18 @@ fn call_off(edit db: State, edit tx: Tx, visit_id: Str, visit: Visit) {
   }
 }
 
-pub fn planner_for(db: State, staff: Staff, pipe: Pipe, today: Date) -> Planner {
+pub fn planner_for(db: State, staff: Staff, loads: Loads, pipe: Pipe, today: Date) -> Planner {
   claim result.building == db.building and result.today == today
   claim every day: Date { result.marked.has(day) == db.is_marked(pipe.apartments, day) }
 
   marked = pipe.apartments.flat_map(id => access.marked_days(db, staff, id))
-  Planner { building: db.building, today, marked }
+  Planner {
+    building: db.building,
+    today,
+    marked,
+    door_count: Set.of(pipe.apartments).size,
+    full: loads.without_room(db.building, pipe.apartments),
+  }
 }
 
 // The numbers of the apartments that a day doesn't suit.
@@ -110,22 +117,28 @@ pub fn objectors(db: State, staff: Staff, pipe: Pipe, day: Date) -> List<Text> {
   apartments.top_down(db, ids).map(id => apartments.door_of(db, id).label)
 }
 
-fn check_day(db: State, staff: Staff, pipe: Pipe, today: Date, day: Date) {
+fn check_day(db: State, staff: Staff, loads: Loads, pipe: Pipe, today: Date, day: Date) {
   // The store's rules would all hold if every day were refused, so this says when one is accepted.
   claim succeeds
     == (db.building.notice_days < time.days_between(today, day) <= 365
       and db.building.workdays.has(day.weekday())
       and not db.is_marked(pipe.apartments, day))
 
-  planner = planner_for(db, staff, pipe, today)
+  planner = planner_for(db, staff, loads, pipe, today)
   verdict = planner.verdict(day)
   if verdict is :open { return }
 
   reason = verdict.text(objectors(db, staff, pipe, day))
+  figures = if verdict is :full and db.building.daily_limit is some(limit) {
+    " Its load would go from {loads.of_day(day)} to {loads.with_visit(day, Set.of(pipe.apartments))}, and the limit is {limit}."
+  } else {
+    ""
+  }
+
   advice = match planner.earliest() {
     some(earliest) => " The earliest date is {dates.long(earliest)}."
     none => ""
   }
 
-  fail calls.invalid("Nothing was posted: {dates.long(day)} {reason}.{advice}")
+  fail calls.invalid("Nothing was posted: {dates.long(day)} {reason}.{figures}{advice}")
 }

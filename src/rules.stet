@@ -247,6 +247,25 @@ pub fn is_full_by(settings: Building, day: Date, dated: Date, at: Moment?) -> Bo
   planning.is_full_notice(settings.notice_days, given_on, day)
 }
 
+// ## The technician's days
+
+fn State.keeps_limit(self, today: Date) -> Bool {
+  limit = @building.daily_limit else return true
+  posted = @visits.all_by(it => it.posted).values()
+  Set.of(posted.map(it => it.terms.day)).all(day => {
+    day < today
+      or Set.of(posted.filter(it => it.terms.day == day).flat_map(it => it.terms.apartments)).size
+        <= limit
+  })
+}
+
+// This spares a walk over the posted visits unless one is added, or the limit or the zone changes.
+fn adds_no_load(before: State, after: State) -> Bool {
+  after.building.daily_limit == before.building.daily_limit
+    and after.building.zone == before.building.zone
+    and after.visits.all_changes(before.visits, (_, _, visit) => visit?.status != :posted)
+}
+
 // ## Ending a visit
 
 // Who may take a visit from one status to the next. Nothing else about a visit ever changes.

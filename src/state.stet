@@ -151,6 +151,11 @@ pub State is saved_state.Stored {
     )
     proved require kept_full
 
+    tx.guard_rule(
+      "no day from today on has a load over the limit",
+      adds_no_load(before, after) or after.keeps_limit(calendar.today(after.building, tx.now)),
+    )
+
     // Ending one.
     is_in_order = visits.all_changes(before.visits, (_, was, now) => {
       is_step_allowed(was, now, role, calendar.today(before.building, tx.now))

@@ -153,6 +153,23 @@ test "a visit is dated the day that it's posted, by the building's own calendar"
   expect broken_by("max", db => force_post(edit db, 8, posted_on: 1), before: in_hawaii) == rule
 }
 
+test "no day from today on has a load over the limit" {
+  rule = "no day from today on has a load over the limit"
+  var limited = sample()
+  limited.building.daily_limit = 1
+  expect broken_by("max", db => force_post(edit db, 4), before: limited) == rule
+  limited.building.daily_limit = 2
+  expect broken_by("max", db => force_post(edit db, 4), before: limited) is none
+
+  expect broken_by("max", db => { db.building.daily_limit = 1 }, before: with_visit(1)) == rule
+  harmless = each(with_visit(0), with_visit(4, status: :canceled))
+  expect broken_by("max", db => { db.building.daily_limit = 1 }, before: harmless) is none
+
+  var passed = with_visit(0)  // It's still that day in Hawaii.
+  passed.building.daily_limit = 1
+  expect broken_by("max", db => { db.building.zone = "Pacific/Honolulu" }, before: passed) == rule
+}
+
 test "every tenant on the pipe gets full notice" {
   rule = "every tenant on the pipe gets full notice"
   expect broken_by("max", db => force_post(edit db, 4, told: ["ann"])) == rule

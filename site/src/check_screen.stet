@@ -19,6 +19,8 @@ view CheckScreen(id: Text) at "/checks/{id}" in Shell {
     building: @page.building,
     today: @page.today,
     marked: @page.rows.flat_map(row => row.marked),
+    door_count: @page.rows.size,
+    full: @page.full,
   }
 
   // The day stays as it was chosen, even if the suggestion moves on while the dialog is open.

@@ -75,6 +75,12 @@ view SettingsForm(saved: Building, zones: List<Text>) {
       value={edit @draft.notice_days}
       required
     />
+    <Field
+      label="Apartments a day"
+      hint="The most that the technician can enter in one day. Leave it blank for no limit."
+      type="number"
+      value={edit @draft.daily_limit}
+    />
     <fieldset>
       <legend>"Working days"</legend>
       <div class="row weekdays">

@@ -1,0 +1,160 @@
+import tasks
+import test_tabs
+import server/scenarios { TestClient, wait }
+import ../share/dates { march }
+import ./account { signed_in }
+import ./checks { Check }
+import ./main { play }
+import ./notices { fates }
+import ./office { set_building, set_limit }
+import ./people { invited }
+import ./pipes { add_pipe }
+import ./posting { post_for, posted_id, posting }
+import ./recording { recording, technician }
+import ./apartments
+
+with scenarios
+
+// Three floors of apartments A to C. Bath A and Kitchen A run through the A's, Kitchen B through
+// the B's and Kitchen C through the C's.
+pub data Block {
+  manager: TestClient,
+  tenants: Map<Text, TestClient>,  // by apartment
+  bath_a: Text,
+  kitchen_a: Text,
+  kitchen_b: Text,
+  kitchen_c: Text,
+}
+
+// Each apartment has one tenant, and the one in 1A is called t1a.
+pub fn block(limit: building.DailyLimit?, due: Int = 12) -> Block {
+  manager = signed_in("manager")
+  var tenants = Map<Text, TestClient>()
+  for floor in 1..=3 {
+    labels: List<Text> = ["{floor}A", "{floor}B", "{floor}C"]
+    manager.send(Server.apartments.add(floor, labels.map(it => copy it)))
+    for label in labels {
+      tenants[label] = invited("t{label.lower_ascii()}", home: label).0
+    }
+  }
+
+  set_limit(manager, limit)
+
+  // These are added out of order, so that their ids don't sort as their names do.
+  Block {
+    kitchen_c: add_pipe(manager, "Kitchen C", ["1C", "2C", "3C"], due: due),
+    kitchen_a: add_pipe(manager, "Kitchen A", ["1A", "2A", "3A"], due: due),
+    kitchen_b: add_pipe(manager, "Kitchen B", ["1B", "2B", "3B"], due: due),
+    bath_a: add_pipe(manager, "Bath A", ["1A", "2A", "3A"], due: due),
+    manager,
+    tenants,
+  }
+}
+
+pub fn check_of(manager: TestClient, pipe_id: Str) -> Check {
+  manager.send(Server.checks.one(pipe_id)).check
+}
+
+pub fn cancel_visit(manager: TestClient, pipe_id: Str) {
+  manager.send(Server.posting.cancel(posted_id(manager, pipe_id)))
+}
+
+test "a manager sets a limit from 1 to 1,000, or none" with test_tabs {
+  play(() => {
+    manager = signed_in("manager")
+    tab = manager.open_tab("/settings")
+    expect tab.value("Apartments a day") == ""
+    for refused in ["0", "1001"] {
+      tab.type("Apartments a day", refused)
+      tab.click("Save")
+      expect tab.is_visible("Enter from 1 to 1,000, or leave it blank.")
+      expect manager.send(Server.office.building()).daily_limit is none
+    }
+
+    for accepted in ["1", "1000", ""] {
+      tab.type("Apartments a day", accepted)
+      tab.click("Save")
+      expect manager.send(Server.office.building()).daily_limit == accepted.to_int()
+    }
+  })
+}
+
+test "a day takes visits up to the limit, and an apartment on two of them counts once" {
+  play(() => {
+    Block { manager, bath_a, kitchen_a, kitchen_b, kitchen_c, .. } = block(4)
+    post_for(manager, kitchen_a, 4)
+    expect check_of(manager, kitchen_b).day == march(5)
+    refusal = "Nothing was posted: Thursday, March 4 has no room for this pipe. Its load would go"
+    advice = "and the limit is 4. The earliest date is Friday, March 5."
+    expect post_for(manager, kitchen_b, 4) fails e
+      and e.message == "{refusal} from 3 to 6, {advice}"
+
+    expect check_of(manager, bath_a).day == march(4)
+    post_for(manager, bath_a, 4)
+    expect post_for(manager, kitchen_b, 4) fails e
+      and e.message == "{refusal} from 3 to 6, {advice}"
+    post_for(manager, add_pipe(manager, "Drain", ["1A", "1B"], due: 12), 4)
+    expect post_for(manager, kitchen_b, 4) fails e
+      and e.message == "{refusal} from 4 to 6, {advice}"
+
+    for pipe in [kitchen_a, bath_a] { cancel_visit(manager, pipe) }
+    expect post_for(manager, kitchen_c, 4) fails e
+      and e.message == "{refusal} from 2 to 5, {advice}"
+    expect check_of(manager, kitchen_b).day == march(4)
+    expect check_of(manager, kitchen_c).day == march(5)
+  })
+}
+
+test "a move or a lower limit that would overload a day is refused, and changes nothing" {
+  play(() => {
+    Block { manager, tenants, kitchen_a, kitchen_b, kitchen_c, .. } = block(6)
+    for (pipe, day) in [(kitchen_a, 4), (copy kitchen_b, 4), (copy kitchen_c, 5)] {
+      post_for(manager, pipe, day)
+    }
+
+    expect post_for(manager, kitchen_c, 4) fails e
+      and e.message.contains("from 6 to 9, and the limit is 6.")
+    expect check_of(manager, kitchen_c).day == march(5) and fates(tenants["1C"]) == ["5 coming"]
+
+    // A visit isn't in its own way when it's posted again for its day.
+    post_for(manager, kitchen_b, 4)
+
+    expect set_building(manager, Building { name: "Elm Court", daily_limit: 5 }) fails e
+      and e.message
+        == "Nothing was saved. With a limit of 5, too many apartments are posted: Thursday, March 4 has 6. Move or cancel visits first."
+    expect set_limit(manager, 2) fails e
+      and e.message.contains(": Thursday, March 4 has 6; Friday, March 5 has 3.")
+    expect manager.send(Server.office.building()) == Building { daily_limit: 6 }
+
+    wait(96h)
+    expect set_limit(manager, 2) fails e and e.message.contains(": Friday, March 5 has 3.")
+    set_limit(manager, 3)
+    _ = technician().send(recording(manager, kitchen_c))
+    set_limit(manager, 2)
+  })
+}
+
+test "a new zone can't bring back a day that's over the limit" {
+  play(() => {
+    Block { manager, kitchen_a, kitchen_b, .. } = block(6)
+    for pipe in [kitchen_a, kitchen_b] { post_for(manager, pipe, 4) }
+    wait(88h)  // It's 1 on Friday morning in UTC, and still Thursday in Chicago.
+    set_limit(manager, 3)
+    expect set_building(manager, Building { zone: "America/Chicago", daily_limit: 3 }) fails e
+      and e.message.contains("Thursday, March 4 has 6")
+    set_building(manager, Building { zone: "America/Chicago", daily_limit: 6 })
+  })
+}
+
+test "of two managers who post different pipes for a day with room for one, only one does" {
+  play(() => {
+    Block { manager, kitchen_b, kitchen_c, .. } = block(3)
+    managers = [copy manager, invited("max", :manager).0]
+    posts = [posting(manager, kitchen_b, 4), posting(manager, kitchen_c, 4)]
+    simulate(only: [], () => {
+      replies = tasks.map_index(2, i => managers[i].post_call(posts[i]))
+      expect replies.count(reply => reply.status() == 200) == 1
+      expect replies.count(reply => reply.contains("has no room")) == 1
+    })
+  })
+}
