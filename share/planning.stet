@@ -79,8 +79,19 @@ pub fn Planner.earliest(self) -> Date? {
   @today.through(last).first_where(day => @verdict(day) is :open)
 }
 
+// Why no day can be posted.
+pub type Obstacle = too_large | no_working_day | no_day_suits | days_full
+
+// Says what's in the way, for a pipe that has no day by `last`.
+pub fn Planner.obstacle(self, last: Date) -> Obstacle {
+  if @is_too_large() { return :too_large }
+  roomy = Planner { ..self, full: [] }
+  if not @full.is_empty() and roomy.has_day_by(last) { return :days_full }
+  if (Planner { ..roomy, marked: [] }).has_day_by(last) { :no_day_suits } else { :no_working_day }
+}
+
 // Why a check can't be on time.
-pub type Lateness = overdue | posted_late | notice_too_short | no_day_suits
+pub type Lateness = overdue | posted_late | too_large | notice_too_short | no_day_suits | days_full
 
 // Flags a check that isn't complete. `posted` is the day of its visit, if it has one.
 pub fn Planner.lateness(self, due: Date, posted: Date?) -> Lateness? {
@@ -88,22 +99,30 @@ pub fn Planner.lateness(self, due: Date, posted: Date?) -> Lateness? {
   claim if posted is some(day) and @today <= due { (result is none) == (day <= due) }
 
   // With no visit posted, it's flagged exactly when no day up to the due date is allowed. A check
-  // that's due over a year from now can still wait for the days that aren't open yet.
+  // that's due over a year from now can still wait for the days that aren't open yet, unless
+  // it's too large for any day.
   claim if posted is none and time.days_between(@today, due) <= 365 {
     (result is none) == (any day: Date { day <= due and @allows(day) })
   }
 
-  claim if posted is none and time.days_between(@today, due) > 365 { result is none }
+  claim if posted is none and time.days_between(@today, due) > 365 {
+    (result is none) == (if @building.daily_limit is some(limit) { @door_count <= limit })
+  }
 
   if due < @today { return :overdue }
   if posted is some(day) {
     return if day <= due { none } else { :posted_late }
   }
 
-  if time.days_between(@today, due) > dates.days_ahead or @has_day_by(due) { return none }
+  can_wait = time.days_between(@today, due) > dates.days_ahead and not @is_too_large()
+  if can_wait or @has_day_by(due) { return none }
 
-  unmarked = Planner { ..self, marked: [] }
-  if unmarked.has_day_by(due) { :no_day_suits } else { :notice_too_short }
+  match @obstacle(due) {
+    :too_large => :too_large
+    :no_working_day => :notice_too_short
+    :no_day_suits => :no_day_suits
+    :days_full => :days_full
+  }
 }
 
 fn Planner.has_day_by(self, due: Date) -> Bool {

@@ -41,3 +41,22 @@ test "a visit on the due date is on time, and a flag says what's in the way" {
   expect planner(1).lateness(march(4), march(5)) == :posted_late
   expect planner(5).lateness(march(4), each(none, some(march(4)))) == :overdue
 }
+
+test "full days are skipped, and are only blamed if one of them would otherwise do" {
+  full = Planner { ..planner(1), full: [march(5), march(4)] }
+  expect full.earliest() == march(8) and full.verdict(march(4)) is :full
+  expect full.lateness(march(8), none) is none
+  expect full.lateness(march(7), none) == :days_full
+  expect full.lateness(march(3), none) == :notice_too_short
+  expect Planner { ..full, marked: [march(4)] }.lateness(march(7), none) == :days_full
+  expect Planner { ..full, marked: full.full }.lateness(march(7), none) == :no_day_suits
+}
+
+test "a pipe that's larger than the limit has no day, and is flagged however far off it's due" {
+  expect Planner { ..planner(1), building: Building { daily_limit: 3 } }.earliest() == march(4)
+
+  large = Planner { ..planner(1), building: Building { daily_limit: 2 } }
+  expect large.earliest() is none and large.verdict(march(4)) is :full
+  expect large.lateness(march(each(1, 12, 400)), none) == :too_large
+  expect large.lateness(march(0), none) == :overdue
+}

@@ -4,7 +4,8 @@ import time { Date }
 import extra/text_order
 import server/backend { Now, Staff }
 import ../share/building { Building }
-import ../share/planning { Lateness, Planner }
+import ../share/dates
+import ../share/planning { Lateness, Obstacle, Planner }
 import ./access
 import ./apartments { Door }
 import ./calendar
@@ -24,6 +25,7 @@ pub data Check {
   due: Date,
   progress: Progress,
   day: Date?,  // the suggested date, or else that of the visit that's posted or that completed it
+  obstacle: Obstacle?,  // why there's no date to suggest
   lateness: Lateness?,
   objectors: List<Text>,  // the apartments that have marked the posted day since
   attempt: Int,
@@ -135,6 +137,7 @@ fn standing(db: State, staff: Staff, loads: Loads, id: Str, pipe: Pipe, today: D
     due: pipe.due,
     progress,
     day,
+    obstacle: if day is none { planner.obstacle(dates.horizon(today)) } else { none },
     lateness: if progress is :complete { none } else { planner.lateness(pipe.due, posted_day) },
     objectors: if progress is :posted and day is some(coming) {
       posting.objectors(db, staff, pipe, coming)

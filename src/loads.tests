@@ -1,6 +1,6 @@
 import tasks
-import test_tabs
-import server/scenarios { TestClient, wait }
+import test_tabs { css }
+import server/scenarios { TestClient, becomes_true, wait }
 import ../share/dates { march }
 import ./account { signed_in }
 import ./checks { Check }
@@ -8,8 +8,8 @@ import ./main { play }
 import ./notices { fates }
 import ./office { set_building, set_limit }
 import ./people { invited }
-import ./pipes { add_pipe }
-import ./posting { post_for, posted_id, posting }
+import ./pipes { add_pipe, set_due }
+import ./posting { mark, post_for, posted_id, posting }
 import ./recording { recording, technician }
 import ./apartments
 
@@ -156,5 +156,50 @@ test "of two managers who post different pipes for a day with room for one, only
       expect replies.count(reply => reply.status() == 200) == 1
       expect replies.count(reply => reply.contains("has no room")) == 1
     })
+  })
+}
+
+// ## Dates and flags
+
+test "a pipe's grid shows the days with no room, and its flag blames them" with test_tabs {
+  play(() => {
+    Block { manager, tenants, bath_a, kitchen_a, kitchen_b, kitchen_c } = block(3, due: 5)
+    post_for(manager, kitchen_a, 4)
+    mark(tenants["2C"], 4)
+    tab = manager.open_tab("/checks/{kitchen_c}")
+    expect tab.texts(css(".column.full strong")) == ["4"] and tab.count(css(".full .marked")) == 1
+    expect tab.is_disabled("Thursday, March 4 has no room for this pipe")
+
+    tab.click("Post this date")
+    post_for(manager, kitchen_b, 5)
+    expect becomes_true(
+      15s,
+      () => tab.is_visible("This day now has no room for this pipe. Choose another."),
+    )
+    tab.click("Cancel")
+    expect tab.texts(css(".column.full strong")) == ["4", "5"]
+    expect tab.texts(css(".lead h2")) == ["Monday, March 8"]
+    expect tab.texts(css(".concern"))
+      == ["Every day by Fri, Mar 5 that allows full notice and suits everyone is full."]
+
+    tab.visit("/checks/{bath_a}")
+    expect tab.texts(css(".column.full strong")) == ["5"] and tab.count(css(".concern")) == 0
+  })
+}
+
+test "a pipe that's larger than the limit has no date, and its flag says so" with test_tabs {
+  play(() => {
+    Block { manager, bath_a, kitchen_c, .. } = block(2)
+    set_due(manager, bath_a, 0)
+    tab = manager.open_tab("/")
+    too_large = "This pipe alone is larger than the daily limit"
+    expect tab.texts(css("tbody td:nth-child(4)")) == List.filled(4, "No day has room")
+    expect tab.texts(css(".trouble span"))
+      == ["It was due on Feb 28, 2027. {too_large}."] + List.filled(3, "{too_large}.")
+
+    tab.visit("/checks/{kitchen_c}")
+    expect tab.texts(css(".lead h2")) == [too_large] and tab.count(css(".column.open")) == 0
+    expect post_for(manager, kitchen_c, 4) fails e
+      and e.message.ends_with("Its load would go from 0 to 3, and the limit is 2.")
   })
 }

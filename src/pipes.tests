@@ -27,6 +27,11 @@ pub fn set_apartments(manager: TestClient, id: Str, labels: [Str]) {
   _ = manager.send(Server.pipes.update(id, Edit.of(saved, edited)))
 }
 
+pub fn set_due(manager: TestClient, id: Str, due: Int) {
+  saved = manager.send(Server.pipes.details(id))
+  _ = manager.send(Server.pipes.update(id, Edit.of(saved, Details { ..saved, due: march(due) })))
+}
+
 fn pipes_by_apartment(manager: TestClient) -> List<Text> {
   manager.send(Server.apartments.list()).map(it => "{it.door.label}: {it.pipes}")
 }

@@ -3,11 +3,12 @@ import time { Date }
 import widgets/dialog
 import widgets/toasts
 import ../../share/dates
-import ../../share/planning { Planner }
+import ../../share/planning { Obstacle, Planner }
 import ../../src/checks { Check }
 import ../../src/pipes
 import ../../src/posting
 import ../../src/visits { FullVisit }
+import ./check_parts { why_no_day }
 import ./layout { Field }
 import ./parts { DateTile, in_days }
 import ./visit_parts { Riser }
@@ -17,18 +18,25 @@ pub view SuggestionCard(check: Check, planner: Planner, on.choose: Date) {
     if check.day is some(day) {
       <DateTile day={day}/>
       <hgroup>
-        <p>"The earliest date with full notice that suits everyone"</p>
+        <p>
+          "The earliest date with full notice that suits everyone"
+          if planner.building.daily_limit is not none { " and has room" }
+        </p>
         <h2>{dates.long(day)}</h2>
         <p class="margin">{margin(planner, day, check.due)}</p>
       </hgroup>
       <button class="primary" on.click={on.choose(day)}>"Post this date"</button>
-    } else {
-      <hgroup>
-        <h2>"No day in the coming year suits everyone"</h2>
-        <p>"See below which apartments to talk to."</p>
-      </hgroup>
+    } else if check.obstacle is some(obstacle) {
+      <hgroup><h2>{why_no_day(obstacle)}</h2><p>{way_around(obstacle)}</p></hgroup>
     }
   </div>
+}
+
+table way_around(obstacle: Obstacle) -> Str {
+  :too_large => `Raise "Apartments a day" in Settings.`
+  :no_working_day => "Reopen some days in Settings."
+  :no_day_suits => "See below which apartments to talk to."
+  :days_full => `Move another visit, or raise "Apartments a day" in Settings.`
 }
 
 // Says how much room a visit on this day leaves before the check is due.

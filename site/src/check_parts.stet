@@ -2,6 +2,7 @@
 import icons { Icon }
 import locale
 import ../../share/dates
+import ../../share/planning { Obstacle }
 import ../../src/checks { Check }
 
 pub data Concern { is_late: Bool, text: Text }
@@ -10,6 +11,9 @@ pub data Concern { is_late: Bool, text: Text }
 pub fn concerns(check: Check) -> List<Concern> {
   var found = List<Concern>()
   if why_late(check) is some(text) { found.push(Concern { is_late: true, text }) }
+  if check.lateness == :overdue and check.obstacle == :too_large {
+    found.push(Concern { is_late: true, text: "{why_no_day(:too_large)}." })
+  }
 
   day = dates.short(check.day else return found)
   if check.progress is :unrecorded {
@@ -33,7 +37,16 @@ fn why_late(check: Check) -> Text? {
     :posted_late => "Its visit is posted for after the due date, {due}."
     :notice_too_short => "No working day by {due} allows full notice."
     :no_day_suits => "No day by {due} allows full notice and suits everyone."
+    :days_full => "Every day by {due} that allows full notice and suits everyone is full."
+    :too_large => "{why_no_day(:too_large)}."
   }
+}
+
+pub table why_no_day(obstacle: Obstacle) -> Str {
+  :too_large => "This pipe alone is larger than the daily limit"
+  :no_working_day => "No working day in the coming year allows full notice"
+  :no_day_suits => "No day in the coming year suits everyone"
+  :days_full => "Every day in the coming year that suits everyone is full"
 }
 
 pub view ProgressBadge(check: Check) {

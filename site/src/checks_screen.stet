@@ -106,7 +106,13 @@ view CheckTable(all: List<Check>) {
             "Earliest: {dates.short(day)}"
           </span>
           some(day) => "{dates.short(day)}"
-          none => <span class="muted">"No day suits"</span>
+          none => <span class="muted">
+            match check.obstacle {
+              some(:too_large | :days_full) => "No day has room"
+              some(:no_working_day) => "No day is open"
+              else => "No day suits"
+            }
+          </span>
         }
         else => <span class="badges"><ProgressBadge check={check}/><LateFlag check={check}/></span>
       }
