@@ -8,6 +8,7 @@ import ./dates
 pub data Planner {
   building: Building,
   today: Date,
+  closed: List<Date>,
   marked: List<Date>,
   door_count: Int,
   full: List<Date>,
@@ -15,12 +16,13 @@ pub data Planner {
 
 pub fn Planner.is_too_large(self) -> Bool { not @building.has_room_for(@door_count) }
 
-pub type Verdict = open | too_soon | too_far | day_off | full | unsuitable
+pub type Verdict = open | closed | too_soon | too_far | day_off | full | unsuitable
 
 // What to say after a day's name. `objectors` are the numbers of the apartments that marked it.
 pub fn Verdict.text(self, objectors: [Text]) -> Text {
   match self {
     :open => "suits everyone"
+    :closed => "is closed"
     :too_soon => "is too soon for full notice"
     :too_far => "is over a year away"
     :day_off => "isn't a working day"
@@ -51,6 +53,7 @@ pub proof fn nobody_is_rushed(
 pub fn Planner.verdict(self, day: Date) -> Verdict {
   claim (result is :open) == @allows(day)
 
+  if @closed.has(day) { return :closed }
   if not is_full_notice(@building.notice_days, @today, day) { return :too_soon }
   if time.days_between(@today, day) > dates.days_ahead { return :too_far }
   if not @building.workdays.has(day.weekday()) { return :day_off }
@@ -64,6 +67,7 @@ pub spec fn Planner.allows(self, day: Date) -> Bool {
   whole_days_between >= @building.notice_days
     and whole_days_between < 365
     and @building.workdays.has(day.weekday())
+    and not @closed.has(day)
     and not @marked.has(day)
     and not @full.has(day)
     and if @building.daily_limit is some(limit) { @door_count <= limit }

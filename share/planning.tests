@@ -4,6 +4,7 @@ fn planner(today: Int, marked: [Int] = [], notice_days: building.NoticeDays = 2)
   Planner {
     building: Building { notice_days },
     today: march(today),
+    closed: [],
     marked: marked.map(march),
     door_count: 3,
     full: [],
@@ -59,4 +60,13 @@ test "a pipe that's larger than the limit has no day, and is flagged however far
   expect large.earliest() is none and large.verdict(march(4)) is :full
   expect large.lateness(march(each(1, 12, 400)), none) == :too_large
   expect large.lateness(march(0), none) == :overdue
+}
+
+test "a closed day isn't a working day" {
+  closed = Planner { ..planner(1), closed: march(4).through(march(8)) }
+  expect closed.earliest() == march(9) and closed.verdict(march(5)) is :closed
+  expect closed.lateness(march(8), none) == :notice_too_short
+
+  all_year = Planner { ..closed, closed: march(1).through(march(366)) }
+  expect all_year.earliest() is none and all_year.obstacle(march(366)) is :no_working_day
 }

@@ -9,6 +9,7 @@ import ../share/planning { Lateness, Obstacle, Planner }
 import ./access
 import ./apartments { Door }
 import ./calendar
+import ./days_off
 import ./homes
 import ./loads { Loads }
 import ./posting { Plan }
@@ -69,7 +70,8 @@ pub data CheckPage {
   check: Check,
   plan: Plan,
   rows: List<ApartmentDays>,  // from the top floor down
-  full: List<Date>,           // the days whose other visits leave no room for it
+  closed: List<Date>,
+  full: List<Date>,  // the days whose other visits leave no room for it
   posted: FullVisit?,
   completed_by: Text?,
   history: List<Summary>,  // the newest first
@@ -103,6 +105,7 @@ export query one(staff: Staff, db: State, now: Now, id: Text) -> CheckPage {
     check: standing(db, staff, loads, id, pipe, today),
     plan: Plan(db, id, pipe),
     rows: apartments.top_down(db, pipe.apartments).map(it => apartment_days(db, staff, it, today)),
+    closed: days_off.closed_from(db, today),
     full: loads.without_room(db.building, pipe.apartments),
     posted: db.posted_visit(id).map(
       ((visit_id, visit)) => visits.in_full(db, access.as_crew(staff), visit_id, visit, today)

@@ -78,14 +78,19 @@ fn check_period_met(db: State, staff: Staff, today: Date) {
   short = coming_visits(db, today).filter(((id, visit)) => is_short(db, staff, id, visit.terms))
   if short.is_empty() { return }
 
-  names = short
+  (these, them) = if short.size == 1 { ("this visit", "it") } else { ("these visits", "them") }
+  fail calls.invalid(
+    "Nothing was saved. With {db.building.notice_days} days of notice, {these} wouldn't have full notice: {listed(short)}. Move or cancel {them} first."
+  )
+}
+
+// Names some visits in a refusal, with the earliest first.
+pub fn listed(visits: [(Text, Visit)]) -> Text {
+  visits
     .map(((_, visit)) => (visit.terms.day, copy visit.terms.pipe_name))
     .sorted()
     .map(((day, pipe_name)) => "{pipe_name} on {dates.long(day)}")
-  (these, them) = if names.size == 1 { ("this visit", "it") } else { ("these visits", "them") }
-  fail calls.invalid(
-    "Nothing was saved. With {db.building.notice_days} days of notice, {these} wouldn't have full notice: {names.join("; ")}. Move or cancel {them} first."
-  )
+    .join("; ")
 }
 
 fn is_short(db: State, staff: Staff, visit_id: Text, terms: Terms) -> Bool {
@@ -145,7 +150,7 @@ fn is_rushed(db: State, staff: Staff, visit_id: Text, terms: Terms, now: Moment)
   })
 }
 
-fn coming_visits(db: State, today: Date) -> List<(Text, Visit)> {
+pub fn coming_visits(db: State, today: Date) -> List<(Text, Visit)> {
   claim every id: Text {
     if db.visits.row(id) is some(visit) and visit.status is :posted and visit.terms.day >= today {
       result.has((id, visit))

@@ -8,6 +8,7 @@ import ../share/planning { Planner }
 import ./access
 import ./apartments
 import ./calendar
+import ./days_off
 import ./homes
 import ./loads { Loads }
 import ./notice_mail
@@ -103,6 +104,7 @@ pub fn planner_for(db: State, staff: Staff, loads: Loads, pipe: Pipe, today: Dat
   Planner {
     building: db.building,
     today,
+    closed: days_off.closed_from(db, today),
     marked,
     door_count: Set.of(pipe.apartments).size,
     full: loads.without_room(db.building, pipe.apartments),

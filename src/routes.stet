@@ -6,6 +6,7 @@ import ./account_mail
 import ./apartments
 import ./checks
 import ./days
+import ./days_off
 import ./notice_mail
 import ./notices
 import ./office
@@ -30,6 +31,7 @@ pub fn add(edit router: backend.Router) {
   apartments.add_routes(edit router)
   checks.add_routes(edit router)
   days.add_routes(edit router)
+  days_off.add_routes(edit router)
   notices.add_routes(edit router)
   office.add_routes(edit router)
   people.add_routes(edit router)

@@ -8,6 +8,7 @@ part of state
 fn is_building_same(before: State, after: State, role: Role) -> Bool {
   after.building == before.building
     and after.has_chosen_zone == before.has_chosen_zone
+    and after.days_off.all_changes(before.days_off, (_, _, _) => false)
     and after.apartments.all_changes(before.apartments, (_, _, _) => false)
     and after.homes.all_changes(before.homes, (_, _, _) => false)
     and after.pipes.all_changes(
@@ -264,6 +265,22 @@ fn adds_no_load(before: State, after: State) -> Bool {
   after.building.daily_limit == before.building.daily_limit
     and after.building.zone == before.building.zone
     and after.visits.all_changes(before.visits, (_, _, visit) => visit?.status != :posted)
+}
+
+// This can be broken from either side, by posting a visit or by closing its day.
+fn are_days_off_kept(before: State, after: State) -> Bool {
+  posts_avoid_them = after.visits.all_changes(before.visits, (_, _, saved) => {
+    visit = saved else return true
+    visit.status is not :posted or not after.days_off.has(visit.terms.day)
+  })
+
+  closes_nothing = after.days_off.all_changes(before.days_off, (_, _, closed) => closed is none)
+  posts_avoid_them
+    and (closes_nothing
+      or after.visits
+        .all_by(it => it.posted)
+        .values()
+        .all(it => not after.days_off.has(it.terms.day)))
 }
 
 // ## Ending a visit

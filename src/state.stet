@@ -28,6 +28,9 @@ pub type State {
 
   // By the tenant's id and the visit's.
   pub notices: store.Table<(Text, Text), Private<Notice>> = store.Table(),
+
+  // The days that are closed. One that has passed is kept, since another zone may bring it back.
+  pub days_off: store.Table<Date, ()> = store.Table(),
 }
 
 pub State is store.Tables
@@ -80,6 +83,7 @@ pub State is saved_state.Stored {
       pipes: _,
       visits,
       notices: _,
+      days_off: _,
     } = after
 
     role = roles.with_rank(tx.role)
@@ -222,6 +226,11 @@ pub State is saved_state.Stored {
     checks.guard_rule(
       "a posted visit is for all of its pipe's apartments",
       do_visits_cover_pipes(before, after),
+    )
+
+    checks.guard_rule(
+      "no visit is posted for a day that's closed",
+      are_days_off_kept(before, after),
     )
 
     // So the rows that a server starts with are covered, and `rules` proves that they stay so.

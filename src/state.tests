@@ -86,6 +86,8 @@ test "only a manager changes the building" {
     == "only a manager changes the building"
   expect broken_by("ann", db => db.homes.put("ann", Home { apartment_id: "2A" }))
     == "only a manager changes the building"
+  expect broken_by(each("ann", "tess"), db => db.days_off.put(march(4), ()))
+    == "only a manager changes the building"
   expect broken_by(each("ann", "tess"), db => db.pipes.remove("kitchen"))
     == "only a manager changes the building"
   expect broken_by(each("ann", "tess"), db => db.apartments.remove("3A"))
@@ -168,6 +170,18 @@ test "no day from today on has a load over the limit" {
   var passed = with_visit(0)  // It's still that day in Hawaii.
   passed.building.daily_limit = 1
   expect broken_by("max", db => { db.building.zone = "Pacific/Honolulu" }, before: passed) == rule
+}
+
+test "no visit is posted for a day that's closed" {
+  rule = "no visit is posted for a day that's closed"
+  var closed = sample()
+  closed.days_off.put(march(4), ())
+  expect broken_by("max", db => force_post(edit db, 4), before: closed) == rule
+  expect broken_by("max", db => force_post(edit db, 5), before: closed) is none
+
+  expect broken_by("max", db => db.days_off.put(march(4), ()), before: with_visit(4)) == rule
+  harmless = each(with_visit(5), with_visit(4, status: :canceled))
+  expect broken_by("max", db => db.days_off.put(march(4), ()), before: harmless) is none
 }
 
 test "every tenant on the pipe gets full notice" {

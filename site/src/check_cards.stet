@@ -33,10 +33,10 @@ pub view SuggestionCard(check: Check, planner: Planner, on.choose: Date) {
 }
 
 table way_around(obstacle: Obstacle) -> Str {
-  :too_large => `Raise "Apartments a day" in Settings.`
+  :too_large      => `Raise "Apartments a day" in Settings.`
   :no_working_day => "Reopen some days in Settings."
-  :no_day_suits => "See below which apartments to talk to."
-  :days_full => `Move another visit, or raise "Apartments a day" in Settings.`
+  :no_day_suits   => "See below which apartments to talk to."
+  :days_full      => `Move another visit, or raise "Apartments a day" in Settings.`
 }
 
 // Says how much room a visit on this day leaves before the check is due.

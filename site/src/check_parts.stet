@@ -43,10 +43,10 @@ fn why_late(check: Check) -> Text? {
 }
 
 pub table why_no_day(obstacle: Obstacle) -> Str {
-  :too_large => "This pipe alone is larger than the daily limit"
+  :too_large      => "This pipe alone is larger than the daily limit"
   :no_working_day => "No working day in the coming year allows full notice"
-  :no_day_suits => "No day in the coming year suits everyone"
-  :days_full => "Every day in the coming year that suits everyone is full"
+  :no_day_suits   => "No day in the coming year suits everyone"
+  :days_full      => "Every day in the coming year that suits everyone is full"
 }
 
 pub view ProgressBadge(check: Check) {

@@ -18,6 +18,7 @@ view CheckScreen(id: Text) at "/checks/{id}" in Shell {
   live planner = Planner {
     building: @page.building,
     today: @page.today,
+    closed: @page.closed,
     marked: @page.rows.flat_map(row => row.marked),
     door_count: @page.rows.size,
     full: @page.full,

@@ -20,6 +20,7 @@
 .unsuitable { --fill: var(--muted) }
 .too_soon, .too_far { --fill: repeating-linear-gradient(135deg, var(--border) 0 2px, transparent 2px 6px) }
 .day_off { --fill: radial-gradient(circle, var(--input) 1.5px, transparent 2px) }
+.closed { --fill: repeating-linear-gradient(0deg, var(--muted-foreground) 0 1px, transparent 1px 6px) }
 .full { --fill: color-mix(in oklab, var(--primary) 45%, var(--background)) }
 .marked { --fill: var(--blocked); color: var(--blocked-text) }
 

@@ -69,6 +69,7 @@ pub view DayPicker(rows: List<ApartmentDays>, check: Check, planner: Planner, on
       <span><i class="marked"></i>"Doesn't suit"</span>
       <span><i class="too_soon"></i>"Too soon for notice"</span>
       <span><i class="day_off"></i>"Not a working day"</span>
+      if not planner.closed.is_empty() { <span><i class="closed"></i>"Closed"</span> }
       if planner.building.daily_limit is not none { <span><i class="full"></i>"No room"</span> }
     </p>
   </section>

@@ -3,7 +3,9 @@ import editing { Draft }
 import locale
 import widgets/toasts
 import ../../share/building { Building, Hours }
+import ../../src/days_off
 import ../../src/office
+import ./days_off_card { DaysOffCard }
 import ./layout { Field }
 import ./shell { Shell }
 
@@ -11,6 +13,7 @@ view SettingsScreen() at "/settings" in Shell {
   live saved = await Server.office.building()
   live zones = await Server.office.zones()
   live is_zone_chosen = await Server.office.is_zone_chosen()
+  live closed = await Server.days_off.list()
 
   <title>"Settings"</title>
   <hgroup>
@@ -21,6 +24,7 @@ view SettingsScreen() at "/settings" in Shell {
   </hgroup>
   if not @is_zone_chosen { <UtcQuestion/> }
   <SettingsForm saved={@saved} zones={@zones}/>
+  <DaysOffCard closed={@closed}/>
 }
 
 view UtcQuestion() {

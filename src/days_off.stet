@@ -1,0 +1,58 @@
+// The days on which the technician doesn't work, which a manager closes and reopens.
+import calls
+import time { Date }
+import server/backend { Now, Staff, Tx }
+import ../share/dates
+import ./calendar
+import ./office
+import ./state { State }
+
+export query list(_: Staff, db: State, now: Now) -> List<Date> {
+  closed_from(db, calendar.today(db.building, now))
+}
+
+// The earliest comes first.
+pub fn closed_from(db: State, today: Date) -> List<Date> { db.days_off.all().from(today).keys() }
+
+// Closes or reopens every day from `first` through `last`.
+export mutation set(
+  _: Staff,
+  edit db: State,
+  edit tx: Tx,
+  first: Date,
+  last: Date,
+  is_closed: Bool,
+) {
+  today = calendar.today(db.building, tx.now)
+  if last < first {
+    fail calls.invalid("The last day can't be before the first.")
+  }
+
+  if first < today {
+    fail calls.invalid("{dates.long(first)} has already passed.")
+  }
+
+  if last > dates.horizon(today) {
+    fail calls.invalid("Days can be closed or reopened up to a year ahead.")
+  }
+
+  if is_closed { check_nothing_posted(db, first, last) }
+  for day in first.through(last) {
+    if is_closed { db.days_off.put(day, ()) } else { db.days_off.remove(day) }
+  }
+}
+
+fn check_nothing_posted(db: State, first: Date, last: Date) {
+  posted = office.coming_visits(db, first).filter(((_, visit)) => visit.terms.day <= last)
+  if posted.is_empty() { return }
+
+  (these, them) = if posted.size == 1 {
+    ("This visit is", "it")
+  } else {
+    ("These visits are", "them")
+  }
+
+  fail calls.invalid(
+    "Nothing was closed. {these} posted: {office.listed(posted)}. Move or cancel {them} first."
+  )
+}
