@@ -12,7 +12,7 @@ import ./calendar
 import ./days_off
 import ./homes
 import ./loads { Loads }
-import ./posting { Plan }
+import ./posting { SeenPipe }
 import ./rows { Pipe }
 import ./state { State }
 import ./visits { FullVisit, Summary }
@@ -68,7 +68,7 @@ pub data CheckPage {
   building: Building,
   is_zone_chosen: Bool,
   check: Check,
-  plan: Plan,
+  seen: SeenPipe,
   rows: List<ApartmentDays>,  // from the top floor down
   closed: List<Date>,
   full: List<Date>,  // the days whose other visits leave no room for it
@@ -103,7 +103,7 @@ export query one(staff: Staff, db: State, now: Now, id: Text) -> CheckPage {
     building: db.building,
     is_zone_chosen: db.is_zone_chosen(),
     check: standing(db, staff, loads, id, pipe, today),
-    plan: Plan(db, id, pipe),
+    seen: SeenPipe(db, id, pipe),
     rows: apartments.top_down(db, pipe.apartments).map(it => apartment_days(db, staff, it, today)),
     closed: days_off.closed_from(db, today),
     full: loads.without_room(db.building, pipe.apartments),

@@ -19,10 +19,10 @@ import ./state { State }
 
 // A pipe as a manager saw it when they chose a date. Tenants' days are left out, since a new mark
 // only matters if it's on that date, which is tested afresh.
-pub data Plan { pipe_id: Text, details: Details, posted_id: Text? }
+pub data SeenPipe { pipe_id: Text, details: Details, posted_id: Text? }
 
-pub fn Plan.new(db: State, pipe_id: Str, pipe: Pipe) -> Plan {
-  Plan { pipe_id, details: Details(pipe), posted_id: db.posted_visit(pipe_id)?.0 }
+pub fn SeenPipe.new(db: State, pipe_id: Str, pipe: Pipe) -> SeenPipe {
+  SeenPipe { pipe_id, details: Details(pipe), posted_id: db.posted_visit(pipe_id)?.0 }
 }
 
 // Posts a visit, in place of any that the pipe already has.
@@ -30,14 +30,14 @@ export mutation post(
   staff: Staff,
   edit db: State,
   edit tx: Tx,
-  seen: Seen<Plan>,
+  seen: Seen<SeenPipe>,
   day: Date,
   hours: Hours,
   message: Remark,
 ) {
   pipe_id = seen.value.pipe_id
   pipe = access.pipe(db, staff, pipe_id)
-  seen.check_unchanged(Plan(db, pipe_id, pipe))
+  seen.check_unchanged(SeenPipe(db, pipe_id, pipe))
   if pipe.completed_by is not none { fail calls.invalid("This pipe's check is already complete.") }
   today = calendar.today(db.building, tx.now)
   check_day(db, staff, Loads(db), pipe, today, day)

@@ -45,7 +45,7 @@ pub fn mark(tenant: TestClient, first: Int, last: Int? = none) {
 }
 
 pub fn posting(manager: TestClient, pipe_id: Str, day: Int) -> ExportCall<()> {
-  seen = Seen.of(manager.send(Server.checks.one(pipe_id)).plan)
+  seen = Seen.of(manager.send(Server.checks.one(pipe_id)).seen)
   Server.posting.post(seen, march(day), Building {}.hours, "")
 }
 
@@ -54,7 +54,7 @@ pub fn post_for(manager: TestClient, pipe_id: Str, day: Int) {
 }
 
 pub fn posted_id(manager: TestClient, pipe_id: Str) -> Text {
-  copy manager.send(Server.checks.one(pipe_id)).plan.posted_id else ""
+  copy manager.send(Server.checks.one(pipe_id)).seen.posted_id else ""
 }
 
 test "a date that can't be posted is refused, with the reason and the earliest that can" {

@@ -15,7 +15,7 @@ import ./day_picker { verdict_text }
 import ./layout { Field }
 
 pub view PostDialog(page: CheckPage, planner: Planner, day: Date, on.close) {
-  live decision = calls.deciding_on(page.plan)
+  live decision = calls.deciding_on(page.seen)
   live is_open = planner.verdict(day) is :open
   live unreached = page.rows.filter(row => row.tenants.is_empty()).map(row => row.label)
 
