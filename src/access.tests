@@ -202,7 +202,7 @@ fn set_up_users(name: Str) -> Customer {
     staff_only: [
       "/_calls/people/*", "/_calls/apartments/*", "/_calls/office/*", "/_calls/pipes/*",
       "/_calls/posting/*", "/_calls/checks/*", "/_calls/recording/*", "/_calls/visits/*",
-      "/_calls/days_off/*",
+      "/_calls/days_off/*", "/_calls/plans/*",
     ],
     refused: [(signed_out, "/_calls/account/me"), (worker, not_for_technicians)],
     leavers: [(leaver, manager.new_call(Server.people.set_disabled(leaver_id, true)))],

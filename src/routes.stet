@@ -12,6 +12,7 @@ import ./notices
 import ./office
 import ./people
 import ./pipes
+import ./plans
 import ./posting
 import ./recording
 import ./reset
@@ -36,6 +37,7 @@ pub fn add(edit router: backend.Router) {
   office.add_routes(edit router)
   people.add_routes(edit router)
   pipes.add_routes(edit router)
+  plans.add_routes(edit router)
   posting.add_routes(edit router)
   recording.add_routes(edit router)
   reset.add_routes(edit router)

@@ -10,6 +10,7 @@ import ./checks_screen
 import ./home_screen
 import ./paper_screen
 import ./people_screen
+import ./plan_screen
 import ./reset_screens
 import ./settings_screen
 import ./tenant_screen

@@ -17,7 +17,14 @@ view ChecksScreen() at "/checks" in Shell {
       <h1>"Pipe checks"</h1>
       <p>"{@overview.building} · {dates.long(@overview.today)}"</p>
     </hgroup>
-    <a class="button primary" href="/checks/new"><Icon name={icons.plus}/>"Add a pipe"</a>
+    <div class="row">
+      if not @all.is_empty() {
+        <a class="button" href="/checks/plan">
+          <Icon name={icons.calendar_range}/>"Plan the checks"
+        </a>
+      }
+      <a class="button primary" href="/checks/new"><Icon name={icons.plus}/>"Add a pipe"</a>
+    </div>
   </header>
   if not @overview.is_zone_chosen { <UtcWarning/> }
   if @all.is_empty() {
