@@ -12,6 +12,7 @@ import ./calendar
 import ./days_off
 import ./homes
 import ./loads { Loads }
+import ./plans { Miss }
 import ./posting { SeenPipe }
 import ./rows { Pipe }
 import ./state { State }
@@ -34,7 +35,13 @@ pub data Check {
 
 pub Check is fields.Fields
 
-pub data Overview { today: Date, building: Text, is_zone_chosen: Bool, checks: List<Check> }
+pub data Overview {
+  today: Date,
+  building: Text,
+  is_zone_chosen: Bool,
+  checks: List<Check>,
+  crowded_out: List<Miss>,  // the checks that aren't flagged, but that a plan wouldn't do on time
+}
 
 // The checks that are still to do come first, by when they're due.
 export query overview(staff: Staff, db: State, now: Now) -> Overview {
@@ -51,6 +58,9 @@ export query overview(staff: Staff, db: State, now: Now) -> Overview {
   loads = Loads(db)
   checks = db.pipes.all().to_list().map(((id, pipe)) => standing(db, staff, loads, id, pipe, today))
 
+  // With no limit, a plan gives each check the day that it's suggested anyway.
+  misses = if db.building.daily_limit is none { [] } else { plans.misses(db, staff, loads, today) }
+
   Overview {
     today,
     building: db.building.name,
@@ -58,6 +68,7 @@ export query overview(staff: Staff, db: State, now: Now) -> Overview {
     checks: checks.sorted_by(
       it => (it.progress is :complete, it.due, text_order.sort_key(it.name))
     ),
+    crowded_out: misses.filter(miss => checks.any(it => it.id == miss.pipe_id and it.lateness is none)),
   }
 }
 

@@ -53,6 +53,16 @@ export query draft(staff: Staff, db: State, now: Now, due_by: Date?, left_out: L
   }
 }
 
+// A check that a plan would make late. `day` is none if it would get no day at all.
+pub data Miss { key pipe_id: Text, day: Date? }
+
+// The checks that would miss their due dates in a plan of all those due within a year.
+pub fn misses(db: State, staff: Staff, take loads: Loads, today: Date) -> List<Miss> {
+  arrange(db, staff, edit loads, needing_dates(db, dates.horizon(today)), today)
+    .filter(it => not (it.day is some(day) and day <= it.details.due))
+    .map(it => Miss { pipe_id: it.pipe_id, day: it.day })
+}
+
 // By due date and then by name, as on the overview.
 fn needing_dates(db: State, due_by: Date) -> List<(Text, Pipe)> {
   db.pipes.all()

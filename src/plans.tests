@@ -1,10 +1,12 @@
 import test_tabs { BrowserTab, css }
 import server/scenarios { TestClient, becomes_true }
+import ./checks
 import ./days_off { close }
 import ./loads { Block, block }
 import ./main { play }
 import ./pipes { add_pipe, set_due }
 import ./posting { mark, post_for }
+import ../share/dates { march }
 
 with scenarios
 
@@ -102,5 +104,43 @@ test "a plan marks the checks that would be late, and says why others get no day
     close(manager, 4, last: 5)
     expect becomes_true(15s, () => tab.is_visible("This plan has nothing to post."))
     expect tab.has_text(css(".dayless"), "No working day in the coming year allows full notice")
+  })
+}
+
+// ## The overview's warning
+
+test "the overview warns of a check that's on time alone, but not in a plan" with test_tabs {
+  play(() => {
+    Block { manager, kitchen_b, .. } = block(3, due: 5)
+    expect manager.send(Server.checks.overview()).checks.map(it => (it.day, it.lateness))
+      == List.filled(4, (some(march(4)), none))
+    tab = manager.open_tab("/")
+    warning = "Kitchen C It's due on Fri, Mar 5, but a plan of all the checks would give it"
+    expect tab.texts(css(".trouble")) == ["{warning} Mon, Mar 8."]
+    tab.click(css(".trouble"))
+    expect tab.value("Checks due by") == "2028-02-29"
+    expect days_on(tab) == [
+      "Thursday, March 4; 3 of 3 apartments; Bath A; Kitchen A",
+      "Friday, March 5; 3 of 3 apartments; Kitchen B",
+      "Monday, March 8; 3 of 3 apartments; Kitchen C; Late",
+    ]
+
+    // A check that's flagged takes its place in the plan, but needs no warning.
+    close(manager, 6, last: 366)
+    set_due(manager, kitchen_b, 3)
+    tab.visit("/checks")
+    expect tab.texts(css(".trouble"))
+      == ["Kitchen B No working day by Wed, Mar 3 allows full notice.", "{warning} no day."]
+  })
+}
+
+test "the warning covers the checks that are due within 365 days, and no later ones" {
+  play(() => {
+    Block { manager, kitchen_b, kitchen_c, .. } = block(3)
+    close(manager, 5, last: 366)
+    set_due(manager, kitchen_b, 366)
+    set_due(manager, kitchen_c, 367)
+    expect manager.send(Server.checks.overview()).crowded_out
+      == [Miss { pipe_id: kitchen_b, day: none }]
   })
 }

@@ -1,8 +1,10 @@
 // The manager's first screen, which shows how every check stands.
 import icons { Icon }
 import extra/data_table
+import time { Date }
 import ../../share/dates
 import ../../src/checks { Check }
+import ../../src/plans { Miss }
 import ./building_drawing { BuildingDrawing }
 import ./check_parts { concerns, LateFlag, ProgressBadge, UtcWarning }
 import ./shell { Shell }
@@ -31,7 +33,7 @@ view ChecksScreen() at "/checks" in Shell {
     <FirstSteps/>
   } else {
     <Totals all={@all}/>
-    <Attention all={@all}/>
+    <Attention all={@all} crowded_out={@overview.crowded_out} today={@overview.today}/>
     <section><h2>"All pipes"</h2><CheckTable all={@all}/></section>
     <section><h2>"The building"</h2><BuildingDrawing checks={@all}/></section>
   }
@@ -71,10 +73,10 @@ view Totals(all: List<Check>) {
   </dl>
 }
 
-view Attention(all: List<Check>) {
+view Attention(all: List<Check>, crowded_out: List<Miss>, today: Date) {
   live troubled = all.filter(it => not concerns(it).is_empty())
 
-  if not @troubled.is_empty() {
+  if not @troubled.is_empty() or not crowded_out.is_empty() {
     <section>
       <h2>"Needs your attention"</h2>
       <div class="troubles">
@@ -83,6 +85,17 @@ view Attention(all: List<Check>) {
             <Icon name={if check.lateness is none { icons.triangle_alert } else { icons.flag }}/>
             <strong>{check.name}</strong>
             <span>{concerns(check).map(it => it.text).join(" ")}</span>
+          </a>
+        }
+        for miss in crowded_out {
+          check = all.first_where(it => it.id == miss.pipe_id) else continue
+          <a class="trouble" href="/checks/plan?due_by={dates.horizon(today)}">
+            <Icon name={icons.triangle_alert}/>
+            <strong>{check.name}</strong>
+            <span>
+              "It's due on {dates.short(check.due)}, but a plan of all the checks would give it "
+              if miss.day is some(day) { "{dates.short(day)}." } else { "no day." }
+            </span>
           </a>
         }
       </div>
