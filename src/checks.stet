@@ -68,7 +68,9 @@ export query overview(staff: Staff, db: State, now: Now) -> Overview {
     checks: checks.sorted_by(
       it => (it.progress is :complete, it.due, text_order.sort_key(it.name))
     ),
-    crowded_out: misses.filter(miss => checks.any(it => it.id == miss.pipe_id and it.lateness is none)),
+    crowded_out: misses.filter(
+      miss => checks.any(it => it.id == miss.pipe_id and it.lateness is none)
+    ),
   }
 }
 

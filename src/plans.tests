@@ -1,17 +1,32 @@
+import calls { ExportCall, Seen }
+import tasks
 import test_tabs { BrowserTab, css }
-import server/scenarios { TestClient, becomes_true }
+import server/scenarios { TestClient, becomes_true, checkpoint, kill, start, wait }
 import ./checks
 import ./days_off { close }
-import ./loads { Block, block }
+import ./loads { Block, block, cancel_visit, check_of }
 import ./main { play }
-import ./pipes { add_pipe, set_due }
-import ./posting { mark, post_for }
+import ./notices { fates }
+import ./office { set_building, set_limit }
+import ./people { invited, move_to }
+import ./pipes { add_pipe, set_apartments, set_due }
+import ./visits
+import ./posting { mark, post_for, posting }
 import ../share/dates { march }
 
 with scenarios
 
-fn plan_of(manager: TestClient, left_out: List<Text> = []) -> Plan {
+pub fn plan_of(manager: TestClient, left_out: List<Text> = []) -> Plan {
   manager.send(Server.plans.draft(none, left_out))
+}
+
+pub fn posting_all(plan: Plan) -> ExportCall<()> {
+  Server.plans.post(plan.entries, plan.building.hours, "")
+}
+
+// Each visit that's posted, as in "4 Bath A".
+fn posted(manager: TestClient) -> List<Text> {
+  manager.send(Server.visits.schedule()).posted.map(it => "{it.day.day} {it.pipe_name}").sorted()
 }
 
 // Each day of March with its load and its pipes, as in "4 (3): Bath A, Kitchen A".
@@ -142,5 +157,187 @@ test "the warning covers the checks that are due within 365 days, and no later o
     set_due(manager, kitchen_c, 367)
     expect manager.send(Server.checks.overview()).crowded_out
       == [Miss { pipe_id: kitchen_b, day: none }]
+  })
+}
+
+// ## Posting a plan
+
+const as_shown: List<Text> = ["4 Bath A", "4 Kitchen A", "5 Kitchen B", "8 Kitchen C"]
+
+test "each check of a plan becomes an ordinary visit, with its own notices and mail" {
+  play(() => {
+    Block { manager, tenants, kitchen_b, kitchen_c, .. } = block(3)
+    set_due(manager, kitchen_c, 5)
+    mark(tenants["2B"], 8)
+    since = checkpoint()
+    manager.send(posting_all(plan_of(manager, left_out: [kitchen_c])))
+    expect posted(manager) == ["4 Bath A", "4 Kitchen A", "5 Kitchen B"]
+    expect ["1A", "1B", "1C"].map(it => fates(tenants[it]).join(", "))
+      == ["4 coming, 4 coming", "5 coming", ""]
+    wait(1m)
+    expect ["t1a", "t1b", "t1c"].map(it => since.outgoing_calls("MAIL {it}@example.com").size)
+      == [2, 1, 0]
+
+    post_for(manager, kitchen_b, 9)
+    expect fates(tenants["1B"]) == ["5 canceled", "9 coming"]
+  })
+}
+
+test "a late check is posted too, and one that's left out is flagged for the full days" {
+  play(() => {
+    Block { manager, kitchen_c, .. } = block(3, due: 5)
+    _ = add_pipe(manager, "Roof", ["1A", "1B", "1C", "2C"], due: 5)
+    is_left_out = each(true, false)
+    manager.send(
+      posting_all(plan_of(manager, left_out: if is_left_out { [copy kitchen_c] } else { [] }))
+    )
+    expect posted(manager) == as_shown[..if is_left_out { 3 } else { 4 }]
+    check = check_of(manager, kitchen_c)
+    expect check.day == march(8)
+    expect check.lateness == if is_left_out { :days_full } else { :posted_late }
+  })
+}
+
+type Upset = marked | midnight | closed | filled | edited | removed | posted | canceled
+
+test "a plan that has gone stale posts and mails nothing, and names each pipe with the reason" {
+  play(() => {
+    Block { manager, tenants, bath_a, kitchen_b, kitchen_c, .. } = block(3)
+    call = posting_all(plan_of(manager))
+    (too_soon, no_room) =
+      ("is too soon for full notice.", "has no room for this pipe. Its load would go")
+    reasons: List<Text> = match each(Upset.all) {
+      :marked => {
+        mark(tenants["3C"], 8)
+        expect by_day(plan_of(manager)).last() == "9 (3): Kitchen C"
+        ["Kitchen C: Monday, March 8 doesn't suit 3C."]
+      }
+      :midnight => {
+        wait(15h)
+        ["Bath A: Thursday, March 4 {too_soon}", "Kitchen A: Thursday, March 4 {too_soon}"]
+      }
+      :closed => {
+        close(manager, 5, last: 8)
+        ["Kitchen B: Friday, March 5 is closed.", "Kitchen C: Monday, March 8 is closed."]
+      }
+      :filled => {
+        post_for(manager, add_pipe(manager, "Drain", ["1A"], due: 12), 5)
+        ["Kitchen B: Friday, March 5 {no_room} from 1 to 4, and the limit is 3."]
+      }
+      :edited => {
+        set_due(manager, bath_a, 11)
+        set_apartments(manager, kitchen_c, ["1C"])
+        ["Bath A", "Kitchen C"].map(it => "{it}: It has been changed since the plan was made.")
+      }
+      :removed => {
+        manager.send(
+          Server.pipes.remove(bath_a, Seen.of(manager.send(Server.pipes.details(bath_a))))
+        )
+        ["Bath A: It has been removed."]
+      }
+      :posted => {
+        post_for(manager, kitchen_b, 5)
+        ["Kitchen B: It has been posted since the plan was made."]
+      }
+      :canceled => {
+        post_for(manager, kitchen_b, 10)
+        cancel_visit(manager, kitchen_b)
+        ["Kitchen B: It has been posted since the plan was made."]
+      }
+    }
+
+    wait(1m)
+    (before, since) = (posted(manager), checkpoint())
+    expect manager.send(call) fails e and e.message == "Nothing was posted. {reasons.join(" ")}"
+    wait(1m)
+    expect posted(manager) == before and since.outgoing_calls("MAIL").is_empty()
+  })
+}
+
+test "under a lower limit, the checks that share a day count against each other" {
+  play(() => {
+    Block { manager, .. } = block(6)
+    call = posting_all(plan_of(manager))
+    set_limit(manager, 5)
+    expect manager.send(call) fails e
+      and e.message
+        == "Nothing was posted. Kitchen B: Thursday, March 4 has no room for this pipe. Its load would go from 3 to 6, and the limit is 5."
+  })
+}
+
+test "other changes don't stop a plan or move its days, and it's only posted once" {
+  play(() => {
+    Block { manager, tenants, .. } = block(3)
+    drain = add_pipe(manager, "Drain", ["1B"], due: 12)
+    call = posting_all(plan_of(manager, left_out: [copy drain]))
+    mark(tenants["3C"], 4)
+    set_due(manager, drain, 4)
+    _ = add_pipe(manager, "Attic", ["3B"], due: 4)
+    set_building(manager, Building { name: "Elm Court", notice_days: 1, daily_limit: 9 })
+    move_to(manager, "t1a", "1C")
+
+    same_call = manager.with_header("idempotency-key", "k1")
+    same_call.send(call)
+    kill()
+    start([])
+    same_call.send(call)
+    expect manager.send(call) fails e and e.message.contains("Bath A: It has been posted")
+    expect posted(manager) == as_shown and fates(tenants["1A"]) == ["8 coming"]
+  })
+}
+
+test "a plan with nothing to post, or with a pipe listed twice, is refused" {
+  play(() => {
+    Block { manager, .. } = block(3)
+    plan = plan_of(manager)
+    expect manager.send(posting_all(Plan { ..plan, entries: plan.entries + plan.entries })) fails e
+      and e.message == "A pipe is listed twice."
+
+    set_limit(manager, 2)
+    expect manager.send(posting_all(plan_of(manager))) fails e
+      and e.message == "This plan has nothing to post."
+  })
+}
+
+test "a change to a check that got no day stops the plan too" {
+  play(() => {
+    Block { manager, .. } = block(3)
+    roof = add_pipe(manager, "Roof", ["1A", "1B", "1C", "2C"], due: 5)
+    call = posting_all(plan_of(manager))
+    set_apartments(manager, roof, ["1A"])
+    expect manager.send(call) fails e and e.message.contains("Roof: It has been changed")
+  })
+}
+
+test "of two managers who post a plan and a visit that crosses it, only one does" {
+  play(() => {
+    Block { manager, kitchen_b, kitchen_c, .. } = block(3)
+    managers = [copy manager, invited("max", :manager).0]
+    rival = if each(true, false) {
+      posting(manager, kitchen_c, 5)
+    } else {
+      posting_all(plan_of(manager, left_out: [kitchen_b]))
+    }
+
+    posts = [posting_all(plan_of(manager, left_out: [kitchen_c])), rival]
+    simulate(only: [], () => {
+      replies = tasks.map_index(2, i => managers[i].post_call(posts[i]))
+      expect replies.count(reply => reply.status() == 200) == 1
+      expect posted(manager).has("5 Kitchen B") == (replies[0].status() == 200)
+      expect posted(manager).has("5 Kitchen C") == (replies[1].status() == 200)
+    })
+  })
+}
+
+test "a plan is posted whole or not at all, even if the server crashes or its disk fails" {
+  set_time_limit(5m)
+  play(() => {
+    Block { manager, tenants, .. } = block(3)
+    (same_call, call) =
+      (manager.with_header("idempotency-key", "k1"), posting_all(plan_of(manager)))
+    _ = simulate(() => same_call.post_call(call))
+    expect posted(manager).is_empty() or posted(manager) == as_shown
+    same_call.send(call)
+    expect posted(manager) == as_shown and fates(tenants["3C"]) == ["8 coming"]
   })
 }

@@ -52,6 +52,20 @@ export mutation post(
     call_off(edit db, edit tx, earlier_id, earlier)
   }
 
+  announce(edit db, edit tx, today, pipe_id, pipe, day, hours, message)
+}
+
+// Saves a visit that has passed its tests, and gives its notices.
+pub fn announce(
+  edit db: State,
+  edit tx: Tx,
+  today: Date,
+  pipe_id: Str,
+  pipe: Pipe,
+  day: Date,
+  hours: Hours,
+  message: Str,
+) {
   terms = Terms {
     pipe_id,
     pipe_name: pipe.name,
@@ -126,21 +140,32 @@ fn check_day(db: State, staff: Staff, loads: Loads, pipe: Pipe, today: Date, day
       and db.building.workdays.has(day.weekday())
       and not db.is_marked(pipe.apartments, day))
 
-  planner = planner_for(db, staff, loads, pipe, today)
-  verdict = planner.verdict(day)
-  if verdict is :open { return }
-
-  reason = verdict.text(objectors(db, staff, pipe, day))
-  figures = if verdict is :full and db.building.daily_limit is some(limit) {
-    " Its load would go from {loads.of_day(day)} to {loads.with_visit(day, Set.of(pipe.apartments))}, and the limit is {limit}."
-  } else {
-    ""
-  }
-
-  advice = match planner.earliest() {
+  reason = objection(db, staff, loads, pipe, today, day) else return
+  advice = match planner_for(db, staff, loads, pipe, today).earliest() {
     some(earliest) => " The earliest date is {dates.long(earliest)}."
     none => ""
   }
 
-  fail calls.invalid("Nothing was posted: {dates.long(day)} {reason}.{figures}{advice}")
+  fail calls.invalid("Nothing was posted: {reason}{advice}")
+}
+
+// Says why a visit can't be posted for a day, or returns none if it can.
+pub fn objection(
+  db: State,
+  staff: Staff,
+  loads: Loads,
+  pipe: Pipe,
+  today: Date,
+  day: Date,
+) -> Text? {
+  verdict = planner_for(db, staff, loads, pipe, today).verdict(day)
+  if verdict is :open { return none }
+
+  reason = "{dates.long(day)} {verdict.text(objectors(db, staff, pipe, day))}."
+  if verdict is :full and db.building.daily_limit is some(limit) {
+    (load, overload) = (loads.of_day(day), loads.with_visit(day, Set.of(pipe.apartments)))
+    return "{reason} Its load would go from {load} to {overload}, and the limit is {limit}."
+  }
+
+  reason
 }

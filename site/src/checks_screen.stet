@@ -1,7 +1,7 @@
 // The manager's first screen, which shows how every check stands.
 import icons { Icon }
-import extra/data_table
 import time { Date }
+import extra/data_table
 import ../../share/dates
 import ../../src/checks { Check }
 import ../../src/plans { Miss }
