@@ -83,6 +83,7 @@ test "a plan has the checks that are due within 60 days, or by a day that's pick
       == ["Thursday, March 4; 9 apartments; Bath A; Kitchen A; Kitchen C; Kitchen B"]
     tab.type("Checks due by", "2027-03-11")
     expect days_on(tab).is_empty() and tab.is_visible("This plan has nothing to post.")
+    expect tab.is_disabled("Post the plan")
   })
 }
 
@@ -339,5 +340,90 @@ test "a plan is posted whole or not at all, even if the server crashes or its di
     expect posted(manager).is_empty() or posted(manager) == as_shown
     same_call.send(call)
     expect posted(manager) == as_shown and fates(tenants["3C"]) == ["8 coming"]
+  })
+}
+
+// ## The dialog
+
+test "a manager is warned about UTC and paper notices, and posts with one set of hours"
+    with test_tabs {
+  play(() => {
+    Block { manager, tenants, .. } = block(3, due: 5)
+    for name in ["t2b", "t3c"] { move_to(manager, name, none) }
+    tab = manager.open_tab("/checks/plan")
+    tab.click("Post the plan")
+    expect tab.texts(css("dialog dd")) == ["Bath A and Kitchen A", "Kitchen B", "Kitchen C (late)"]
+    expect tab.has_text(css("dialog"), "Days are counted in UTC")
+    expect tab.has_text(css("dialog"), "There's no tenant in the app for 3C and 2B.")
+    tab.click("Cancel")
+
+    tab.click("Leave out Kitchen C")
+    tab.click("Post the plan")
+    manager.send(Server.office.confirm_utc())
+    move_to(manager, "t1a", none)
+    expect becomes_true(15s, () => tab.has_text(css("dialog"), "in the app for 2B and 1A."))
+    expect not tab.has_text(css("dialog"), "Days are counted in UTC")
+
+    tab.type("Until", "08:00")
+    tab.click("Post the notices")
+    expect tab.is_visible("The visit has to end after it starts.")
+    tab.type("Until", "11:30")
+    tab.type("Message to the tenants", "The water will be off.")
+    tab.set_network(each(:ok, :lost_reply(1)))
+    tab.click("Post the notices")
+    expect becomes_true(45s, () => tab.is_visible("The plan is posted, with 3 visits."))
+    expect posted(manager) == as_shown[..3] and tab.address() == "/checks"
+    expect told(tenants["2A"]) + told(tenants["1B"])
+      == List.filled(3, "9:00 AM to 11:30 AM: The water will be off.")
+  })
+}
+
+fn told(tenant: TestClient) -> List<Text> {
+  tenant.send(Server.notices.mine()).notices.map(it => "{it.hours.text()}: {it.message}")
+}
+
+test "the dialog posts the days that it shows, and a refusal brings a fresh plan" with test_tabs {
+  play(() => {
+    Block { manager, tenants, .. } = block(3)
+    tab = manager.open_tab("/checks/plan")
+    tab.click("Post the plan")
+    tab.type("Message to the tenants", "The water will be off.")
+
+    // The mark overtakes the post, or else the screen behind the dialog has time to follow it.
+    if each(true, false) {
+      tab.set_network(:late_request(2s))
+      tab.click("Post the notices")
+      mark(tenants["3C"], 8)
+    } else {
+      mark(tenants["3C"], 8)
+      wait(15s)
+      expect tab.texts(css("dialog dt")) == ["Thu, Mar 4", "Fri, Mar 5", "Mon, Mar 8"]
+      tab.click("Post the notices")
+    }
+
+    wait(15s)
+    expect tab.texts(css(".alert.danger"))
+      == ["Nothing was posted. Kitchen C: Monday, March 8 doesn't suit 3C. Here is a fresh plan."]
+    expect days_on(tab).last() == "Tuesday, March 9; 3 of 3 apartments; Kitchen C"
+    expect posted(manager).is_empty() and tab.count(css("dialog")) == 0
+
+    tab.set_network(:ok)
+    tab.click("Post the plan")
+    tab.click("Post the notices")
+    expect posted(manager).last() == "9 Kitchen C"
+    expect told(tenants["3C"]) == ["9:00 AM to 1:00 PM: The water will be off."]
+  })
+}
+
+test "a plan that's refused at midnight is shown afresh, though nothing was saved" with test_tabs {
+  play(() => {
+    Block { manager, .. } = block(3)
+    wait(14h + 58m)
+    tab = manager.open_tab("/checks/plan")
+    tab.click("Post the plan")
+    wait(3m)
+    tab.click("Post the notices")
+    expect tab.has_text(css(".alert.danger"), "Bath A: Thursday, March 4 is too soon")
+    expect days_on(tab)[0] == "Friday, March 5; 3 of 3 apartments; Bath A; Kitchen A"
   })
 }

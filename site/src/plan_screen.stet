@@ -8,6 +8,7 @@ import ../../src/plans { DayLoad, Entry, Plan }
 import ./check_parts { UtcWarning, why_no_day }
 import ./layout { Field }
 import ./parts { DateTile }
+import ./plan_dialog { PlanDialog, Refusal }
 import ./shell { Shell }
 
 view PlanScreen(edit due_by: Date? = none) at "/checks/plan" in Shell {
@@ -17,14 +18,28 @@ view PlanScreen(edit due_by: Date? = none) at "/checks/plan" in Shell {
   live latest = Server.plans.draft(@due_by, @left_out)
   live shown = calls.keep_previous(@latest)
 
+  // The dialog keeps the plan that it opened with, even if this screen's moves on meanwhile.
+  var chosen: Plan? = none
+  var refusal: Refusal? = none
+
   <title>"The plan"</title>
   <header>
     <hgroup>
       <h1>"The plan"</h1>
       <p>"Checks are taken by due date, and each gets the earliest day that has room for it."</p>
     </hgroup>
+    <button
+      class="primary"
+      disabled={@latest?.days.is_empty() else true}
+      on.click={@chosen = @latest}
+    >
+      "Post the plan"
+    </button>
   </header>
   if not @is_zone_chosen { <UtcWarning/> }
+  if @refusal is some(refusal) {
+    <p class="alert danger" role="alert">"{refusal.reason} Here is a fresh plan."</p>
+  }
   if @latest.failure is some(error) { <p class="alert danger" role="alert">{error.message}</p> }
   if @shown.value is some(plan) {
     <div class="due-by">
@@ -39,6 +54,19 @@ view PlanScreen(edit due_by: Date? = none) at "/checks/plan" in Shell {
       <PlannedChecks plan={plan} on.leave_out={@left_out.push(value)}/>
       <LeftOutChecks plan={plan} on.put_back={@left_out.retain(id => id != value)}/>
     </div>
+    if @chosen is some(chosen) {
+      <PlanDialog
+        plan={chosen}
+        unreached={plan.unreached}
+        is_zone_chosen={@is_zone_chosen}
+        earlier={@refusal}
+        on.refuse={
+          (@chosen, @refusal) = (none, value)
+          Server.refresh()
+        }
+        on.close={@chosen = none}
+      />
+    }
   }
 }
 

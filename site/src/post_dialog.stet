@@ -20,11 +20,7 @@ pub view PostDialog(page: CheckPage, planner: Planner, day: Date, on.close) {
   live unreached = page.rows.filter(row => row.tenants.is_empty()).map(row => row.label)
 
   fn post(from: TimeOfDay, until: TimeOfDay, message: Remark) {
-    if until <= from {
-      fail calls.invalid("The visit has to end after it starts.", field: "until")
-    }
-
-    await Server.posting.post(@decision.seen, day, Hours { from, until }, message)
+    await Server.posting.post(@decision.seen, day, hours_between(from, until), message)
     toasts.show("The notice is posted for {dates.long(day)}.", kind: :success)
     await on.close()
   }
@@ -46,26 +42,46 @@ pub view PostDialog(page: CheckPage, planner: Planner, day: Date, on.close) {
           "This day now {verdict_text(planner, page.rows, day)}. Choose another."
         </p>
       }
-      <div class="pair">
-        <Field label="From" name="from" type="time" value="{page.building.hours.from}" required/>
-        <Field label="Until" name="until" type="time" value="{page.building.hours.until}" required/>
-      </div>
-      <label>
-        "Message to the tenants"
-        <textarea name="message" placeholder="The water will be off for about an hour."></textarea>
-      </label>
+      <NoticeFields hours={page.building.hours}/>
       if page.posted is some(visit) {
         <p class="muted">"This cancels the visit on {dates.long(visit.summary.day)}."</p>
       }
-      if not @unreached.is_empty() {
-        <p class="muted">
-          "There's no tenant in the app for {locale.list(@unreached)}. If anyone lives there, give them a paper notice today."
-        </p>
-      }
+      <PaperReminder labels={@unreached}/>
       <footer>
         <button type="button" on.click={on.close()}>"Cancel"</button>
         <button class="primary" disabled={not @is_open}>"Post the notice"</button>
       </footer>
     </form>
   </dialog.Dialog>
+}
+
+pub view NoticeFields(hours: Hours, message: Str = "") {
+  <div class="pair">
+    <Field label="From" name="from" type="time" value="{hours.from}" required/>
+    <Field label="Until" name="until" type="time" value="{hours.until}" required/>
+  </div>
+  <label>
+    "Message to the tenants"
+    <textarea
+      name="message"
+      value={message}
+      placeholder="The water will be off for about an hour."
+    ></textarea>
+  </label>
+}
+
+pub fn hours_between(from: TimeOfDay, until: TimeOfDay) -> Hours {
+  if until <= from {
+    fail calls.invalid("The visit has to end after it starts.", field: "until")
+  }
+
+  Hours { from, until }
+}
+
+pub view PaperReminder(labels: List<Text>) {
+  if not labels.is_empty() {
+    <p class="muted">
+      "There's no tenant in the app for {locale.list(labels)}. If anyone lives there, give them a paper notice today."
+    </p>
+  }
 }
