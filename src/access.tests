@@ -7,6 +7,7 @@ import ./account { joined, signed_in }
 import ./main { play }
 import ./pipes { add_pipe, set_apartments }
 import ./notices
+import ./plans { plan_of, posting_all }
 import ./posting { House, house, mark, post_for, posted_id, posting }
 import ./recording { recording, technician }
 import ./people { id_of, invited, move_to, Profile }
@@ -36,6 +37,10 @@ test "only a manager can tell what a tenant's email address is" with scenarios {
       () => manager.post_call(Server.people.invite("ann@example.com", ann)),
       () => manager.post_call(Server.people.invite("amy@example.com", ann)),
     )
+
+    manager.send(Server.apartments.add(1, ["1A"]))
+    _ = add_pipe(manager, "Kitchen", ["1A"], due: 12)
+    for outsider in [bo, anonymous()] { _ = outsider.post_call(posting_all(plan_of(manager))) }
   })
 }
 
@@ -46,11 +51,16 @@ test "no other tenant, even at home, and no technician can tell which days a ten
     signed_in("manager").send(Server.apartments.add(1, ["1A", "1B"]))
     ((ann, _), (al, _)) = (invited("ann", home: "1A"), invited("al", home: "1A"))
     ((bo, _), (tess, _)) = (invited("bo", home: "1B"), invited("tess", :technician))
+    _ = add_pipe(signed_in("manager"), "Kitchen", ["1A", "1B"], due: 12)
+    call = posting_all(plan_of(signed_in("manager")))
     _ = worlds.secretly(
       owner: ann,
       outsiders: [al, bo, tess, anonymous()],
       () => ann.post_call(Server.days.mark(march(4), march(9), true)),
     )
+
+    // A plan's refusal says whom a day doesn't suit.
+    for outsider in [al, bo, tess, anonymous()] { _ = outsider.post_call(call) }
   })
 }
 
@@ -58,10 +68,12 @@ test "a tenant can't tell that another pipe has a visit" with scenarios {
   set_time_limit(5m)
   two_worlds.run(play, worlds => {
     House { manager, cy, kitchen, .. } = house()
-    call = posting(manager, kitchen, 4)
+    (call, plan) = (posting(manager, kitchen, 4), plan_of(manager))
     _ = worlds.secretly(owner: manager, outsiders: [cy, anonymous()], () => manager.post_call(call))
     for outsider in [cy, anonymous()] {
       _ = outsider.post_call(Server.pipes.plan_next(kitchen, "a visit", march(40)))
+      _ = outsider.post_call(Server.plans.draft(none, []))
+      _ = outsider.post_call(posting_all(plan))
     }
   })
 }

@@ -4,8 +4,10 @@ import server/scenarios { TestClient, kill, start, wait }
 import ../share/dates { march }
 import ./account { signed_in }
 import ./main { play, play_on }
+import ./notices { fates }
 import ./people { invited, move_to }
 import ./checks
+import ./days_off
 import ./pipes { add_pipe }
 import ./recording { recording, technician }
 import ./posting { House, house, post_for, posted_id }
@@ -345,5 +347,24 @@ test "in saved data, UTC counts as not chosen, and any other zone as chosen for 
     expect warnings(manager) == (is_utc, is_utc)
     set_building(manager, Building { zone: "UTC" })
     expect warnings(manager) == (is_utc, is_utc)
+  })
+}
+
+// A store that a scene saved on the last release with no limit and no days off. On March 1 it
+// posted Kitchen and Bath for March 4, which between them have five apartments.
+const saved_before_limit: [u8] = embed "../test/earlier_release/before_limit.journal"
+
+test "saved data opens with no limit and no days off, and its visits stand and count" {
+  play_upgraded(saved_before_limit, () => {
+    manager = signed_in("manager")
+    expect manager.send(Server.office.building())
+      == Building { name: "Elm Court", zone: "Europe/Paris", daily_limit: none }
+    expect manager.send(Server.days_off.list()).is_empty()
+    expect manager.send(Server.checks.overview()).checks.map(it => (it.progress, it.day))
+      == List.filled(2, (checks.Progress.posted, some(march(4))))
+    expect fates(signed_in("ann")) == ["4 coming", "4 coming"]
+
+    expect set_limit(manager, 4) fails e and e.message.contains("Thursday, March 4 has 5")
+    set_limit(manager, 5)
   })
 }

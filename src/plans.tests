@@ -1,15 +1,18 @@
-import calls { ExportCall, Seen }
+import calls { Edit, ExportCall, Seen }
 import tasks
 import test_tabs { BrowserTab, css }
 import server/scenarios { TestClient, becomes_true, checkpoint, kill, start, wait }
+import ./account { signed_in }
+import ./apartments
 import ./checks
-import ./days_off { close }
+import ./days_off { close, reopen }
 import ./loads { Block, block, cancel_visit, check_of }
 import ./main { play }
 import ./notices { fates }
 import ./office { set_building, set_limit }
-import ./people { invited, move_to }
+import ./people { invited, move_to, Profile }
 import ./pipes { add_pipe, set_apartments, set_due }
+import ./recording { technician }
 import ./visits
 import ./posting { mark, post_for, posting }
 import ../share/dates { march }
@@ -340,6 +343,65 @@ test "a plan is posted whole or not at all, even if the server crashes or its di
     expect posted(manager).is_empty() or posted(manager) == as_shown
     same_call.send(call)
     expect posted(manager) == as_shown and fates(tenants["3C"]) == ["8 coming"]
+  })
+}
+
+test "one post makes the 24 visits and 480 notices of a building with 160 apartments" {
+  set_time_limit(5m)
+  play(() => {
+    (manager, letters) = (signed_in("manager"), ["A", "B", "C", "D", "E", "F", "G", "H"])
+    for floor in 1..=20 {
+      manager.send(Server.apartments.add(floor, letters.map(it => "{floor}{it}")))
+    }
+
+    listed = manager.send(Server.apartments.list())
+    for it in listed {
+      profile = Profile { name: it.door.label, role: :tenant, apartment_id: it.id }
+      manager.send(Server.people.invite("t{it.door.label.lower_ascii()}@example.com", profile))
+    }
+
+    for letter in letters {
+      apartments = listed.filter(it => it.door.label.ends_with(letter)).map(it => it.id)
+      for kind in ["Kitchen", "Heating", "Bath"] {
+        _ = manager.send(Server.pipes.add(Details {
+          name: "{kind} {letter}",
+          apartments,
+          due: march(31),
+        }))
+      }
+    }
+
+    set_limit(manager, 40)
+    plan = plan_of(manager)
+    expect by_day(plan)
+      == [(4, "A", "B"), (5, "C", "D"), (8, "E", "F"), (9, "G", "H")].map(((day, a, b)) => {
+        "{day} (40): Bath {a}, Bath {b}, Heating {a}, Heating {b}, Kitchen {a}, Kitchen {b}"
+      })
+
+    wait(10m)
+    since = checkpoint()
+    manager.send(posting_all(plan))
+    expect posted(manager)
+      == plan.entries.map(it => "{it.day?.day else 0} {it.details.name}").sorted()
+    wait(10m)
+    expect since.outgoing_calls("MAIL").size == 480
+  })
+}
+
+test "only a manager sees or posts a plan, or changes the limit or the days off" {
+  play(() => {
+    Block { manager, tenants, .. } = block(3)
+    close(manager, 9)
+    (plan, other) =
+      (plan_of(manager), if each(true, false) { copy tenants["1A"] } else { technician() })
+    raising = Server.office.update(Edit.of(plan.building, Building { daily_limit: 9 }))
+    expect plan_of(other) fails e and e.kind is :forbidden
+    expect other.send(posting_all(plan)) fails e and e.kind is :forbidden
+    expect other.send(raising) fails e and e.kind is :forbidden
+    expect other.send(Server.days_off.list()) fails e and e.kind is :forbidden
+    expect close(other, 4) fails e and e.kind is :forbidden
+    expect reopen(other, 9) fails e and e.kind is :forbidden
+    expect plan_of(manager) == plan and posted(manager).is_empty()
   })
 }
 
