@@ -40,7 +40,10 @@ test "only a manager can tell what a tenant's email address is" with scenarios {
 
     manager.send(Server.apartments.add(1, ["1A"]))
     _ = add_pipe(manager, "Kitchen", ["1A"], due: 12)
-    for outsider in [bo, anonymous()] { _ = outsider.post_call(posting_all(plan_of(manager))) }
+    for outsider in [bo, anonymous()] {
+      _ = outsider.post_call(Server.plans.draft(none, []))
+      _ = outsider.post_call(posting_all(plan_of(manager)))
+    }
   })
 }
 

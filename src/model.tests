@@ -1,6 +1,7 @@
 // Compares the server with a plain model of NOTES.md, on generated steps. The model does its own
 // arithmetic, and counts days from Monday, March 1, which is day 1.
 import calls { CallError, Edit }
+import time
 import server/scenarios { TestClient, wait }
 import ../share/building { Building }
 import ../share/dates { march }
@@ -8,11 +9,13 @@ import ../share/planning { Lateness }
 import ./account { signed_in }
 import ./checks { Progress }
 import ./days
+import ./days_off
 import ./main { play }
 import ./notices { Fate }
 import ./office { set_building }
 import ./people { move_to }
 import ./pipes { add_pipe, Details, set_apartments }
+import ./plans { Entry, plan_of }
 import ./posting { House, house, post_for, posted_id }
 import ./recording { recording, technician }
 
@@ -24,6 +27,7 @@ type Offset = Int where 0 <= it <= 8  // days from today
 type Period = Int where 1 <= it <= 5
 type Pause = Int where 1 <= it <= 36  // hours
 type Spare = Int where 0 <= it <= 2   // days beyond full notice
+type Limit = Int where 1 <= it <= 4   // The building's pipes have four apartments between them.
 
 // From the top floor down.
 table Flat | label: Str {
@@ -69,11 +73,21 @@ type Change =
   | set_due(Line, Offset)  // counted from two days ago
   | plan_next(Line, Offset)
 
+// What a manager does about the technician's days.
+type Planning =
+  | set_limit(Limit?)
+  | close(Offset, Spare, Bool)  // the first day, how many more, and whether they're closed
+  | draft(Line?)                // with the pipe that's left out
+  | post_draft
+
 type Pipe { id: Text, doors: List<Flat>, due: Int, completed_on: Int? = none, attempt: Int = 1 }
 type Ending = posted | canceled | recorded(Flat?)
 type Stamp { hour: Int, day: Int }  // The day is by the zone that was set at that hour.
 type Visit { line: Line, day: Int, posted: Stamp, ending: Ending = :posted }
 type Notice { tenant: Tenant, visit: Int, door: Flat, given: Stamp }
+
+// A check as a plan showed it, with how many visits its pipe had had.
+type Shown { line: Line, day: Int?, doors: List<Flat>, due: Int, visit_count: Int }
 
 type Model {
   place: House,
@@ -82,7 +96,10 @@ type Model {
   zone: Zone = :utc,
   notice_days: Period = 2,
   week: Week = :weekdays,
-  homes: List<Flat?> = [:a1, :a2, :b1],  // by tenant
+  limit: Limit? = none,
+  closed: List<Int> = [],
+  draft: (List<Shown>, List<Entry>) = ([], []),  // the model's and the server's
+  homes: List<Flat?> = [:a1, :a2, :b1],          // by tenant
   marks: List<(Tenant, Int)> = [],
   pipes: List<Pipe>,  // by line
   visits: List<Visit> = [],
@@ -120,20 +137,36 @@ fn Model.posted(self, line: Line) -> Int? {
 fn Model.posted_day(self, line: Line) -> Int? { @visits[try @posted(line)].day }
 
 fn Model.can_be_announced(self, day: Int) -> Bool {
-  day > @today() + @notice_days and working_days(@week).any(it => it % 7 == day.floor_mod(7))
+  day > @today() + @notice_days
+    and working_days(@week).any(it => it % 7 == day.floor_mod(7))
+    and not @closed.has(day)
 }
 
+// The pipes that are posted for a day.
+fn Model.lines_on(self, day: Int) -> List<Line> { Line.all.filter(it => @posted_day(it) == day) }
+
+fn Model.load(self, lines: [Line]) -> Int {
+  Flat.all.count(flat => lines.any(line => @pipes[Int(line)].doors.has(flat)))
+}
+
+fn Model.fits(self, lines: [Line]) -> Bool { not (@limit is some(limit) and @load(lines) > limit) }
+
 fn Model.is_free(self, line: Line, day: Int) -> Bool {
+  @suits(line, day) and @fits(@lines_on(day) + [line])
+}
+
+fn Model.suits(self, line: Line, day: Int) -> Bool {
   @can_be_announced(day) and not @tenants_on(line).any(who => @marks.has((who, day)))
 }
 
-fn Model.earliest(self, line: Line) -> Int {
+fn Model.earliest(self, line: Line) -> Int? {
+  if not @fits([line]) { return none }
   var day = @today()
   while not @is_free(line, day) { day += 1 }
   day
 }
 
-fn Model.progress(self, line: Line) -> (Progress, Int) {
+fn Model.progress(self, line: Line) -> (Progress, Int?) {
   if @pipes[Int(line)].completed_on is some(day) { return (:complete, day) }
   day = @posted_day(line) else return (:needs_date, @earliest(line))
   (if day < @today() { :unrecorded } else { :posted }, day)
@@ -143,8 +176,12 @@ fn Model.lateness(self, line: Line) -> Lateness? {
   ((progress, day), due) = (@progress(line), @pipes[Int(line)].due)
   if progress is :complete { return none }
   if due < @today() { return :overdue }
-  if day <= due { return none }
+  if (day else return :too_large) <= due { return none }
   if progress is :posted { return :posted_late }
+  for other in @today()..=due {
+    if @suits(line, other) { return :days_full }
+  }
+
   for other in @today()..=due {
     if @can_be_announced(other) { return :no_day_suits }
   }
@@ -153,7 +190,7 @@ fn Model.lateness(self, line: Line) -> Lateness? {
 }
 
 fn Model.objectors(self, line: Line) -> List<Text> {
-  (:posted, day) = @progress(line) else return []
+  (:posted, some(day)) = @progress(line) else return []
   marked = @tenants_on(line).filter(who => @marks.has((who, day)))
   Flat.all.filter(flat => marked.any(who => @homes[Int(who)] == flat)).map(it => Text(it.label))
 }
@@ -173,7 +210,7 @@ fn Model.take_step(edit self, step: Step) {
   match step {
     :mark(who, offset, is_on) => @mark(who, @today() + offset, is_on)
     :post(line, offset) => @post(line, @today() + offset)
-    :post_suggested(line) => @post(line, @earliest(line))
+    :post_suggested(line) => @post(line, @earliest(line) else @today() + 7)
     :cancel(line) => if @posted(line) is some(at) {
       @place.manager.send(Server.posting.cancel(posted_id(@place.manager, @pipes[Int(line)].id)))
       @visits[at].ending = :canceled
@@ -221,8 +258,10 @@ fn Model.mark(edit self, who: Tenant, day: Int, is_on: Bool) {
 fn Model.post(edit self, line: Line, day: Int) {
   is_allowed = @is_free(line, day) and @progress(line).0 is :needs_date | :posted
   expect is_refused(() => post_for(@place.manager, @pipes[Int(line)].id, day)) != is_allowed
-  if not is_allowed { return }
+  if is_allowed { @announce(line, day) }
+}
 
+fn Model.announce(edit self, line: Line, day: Int) {
   if @posted(line) is some(at) { @visits[at].ending = :canceled }
   @visits.push(Visit { line, day, posted: @stamp() })
   for who in @tenants_on(line) { @tell(who, @visits.size - 1) }
@@ -281,7 +320,12 @@ fn Model.make_change(edit self, change: Change) {
 }
 
 fn Model.building(self) -> Building {
-  Building { zone: @zone.title, notice_days: @notice_days, workdays: working_days(@week) }
+  Building {
+    zone: @zone.title,
+    notice_days: @notice_days,
+    workdays: working_days(@week),
+    daily_limit: @limit,
+  }
 }
 
 fn Model.set_calendar(edit self, zone: Zone, period: Period) {
@@ -290,6 +334,7 @@ fn Model.set_calendar(edit self, zone: Zone, period: Period) {
   is_harmful = coming.any(at => {
     (zone != @zone and (@is_unannounced(at) or @is_rushed(at, zone, period)))
       or (period > @notice_days and @is_short(at, zone, period))
+      or not @fits(@lines_on(@visits[at].day))
   })
 
   changed = Building { ..@building(), zone: zone.title, notice_days: period }
@@ -351,6 +396,89 @@ fn Model.plan_next(edit self, line: Line, due: Int) {
   if pipe.completed_on is not none { @pipes[Int(line)] = Pipe { ..pipe, due, completed_on: none } }
 }
 
+// ## The limit, the days off and plans
+
+fn Model.do_planning(edit self, planning: Planning) {
+  match planning {
+    :set_limit(limit) => @set_limit(limit)
+    :close(offset, more, is_closed) =>
+      @close(@today() + offset, @today() + offset + more, is_closed)
+    :draft(left_out) => @make_draft(left_out)
+    :post_draft => @post_draft()
+  }
+
+  @compare()
+}
+
+fn Model.set_limit(edit self, limit: Limit?) {
+  days = Line.all.filter_map(line => @posted_day(line)).filter(day => day >= @today())
+  is_too_low = limit is some(most) and days.any(day => @load(@lines_on(day)) > most)
+  changed = Building { ..@building(), daily_limit: limit }
+  expect is_refused(() => set_building(@place.manager, changed)) == is_too_low
+  if not is_too_low { @limit = limit }
+}
+
+fn Model.close(edit self, first: Int, last: Int, is_closed: Bool) {
+  has_visit =
+    is_closed and Line.all.any(it => @posted_day(it) is some(day) and first <= day <= last)
+  call = Server.days_off.set(march(first), march(last), is_closed)
+  expect is_refused(() => @place.manager.send(call)) == has_visit
+  if has_visit { return }
+
+  @closed.retain(day => day < first or day > last)
+  if is_closed {
+    for day in first..=last { @closed.push(day) }
+  }
+}
+
+fn Model.shown(self, line: Line, day: Int?) -> Shown {
+  Pipe { doors, due, .. } = @pipes[Int(line)]
+  visit_count = @visits.count(it => it.line == line)
+  Shown { line, day, doors, due, visit_count }
+}
+
+// Posts each check in turn, on a copy of the model.
+fn Model.plan(self, left_out: Line?) -> List<Shown> {
+  var trial = copy self, plan = List<Shown>()
+  for line in Line.all.sorted_by(it => (@pipes[Int(it)].due, it.name)) {
+    if line == left_out or @progress(line).0 is not :needs_date { continue }
+    day = trial.earliest(line)
+    plan.push(@shown(line, day))
+    if day is some(found) { trial.announce(line, found) }
+  }
+
+  plan
+}
+
+fn Model.make_draft(edit self, left_out: Line?) {
+  ids = Line.all.filter(it => it == left_out).map(it => @pipes[Int(it)].id)
+  (plan, sent) = (@plan(left_out), plan_of(@place.manager, left_out: ids))
+  expect sent.entries.map(it => (it.pipe_id, it.day))
+    == plan.map(it => (@pipes[Int(it.line)].id, it.day.map(day => march(day))))
+  for it in sent.days {
+    day = time.days_between(march(0), it.day)
+    expect it.load
+      == @load(@lines_on(day) + plan.filter(one => one.day == day).map(one => one.line))
+  }
+
+  @draft = (plan, sent.entries)
+}
+
+// Anything may have happened since the draft was made.
+fn Model.post_draft(edit self) {
+  var trial = copy self, is_allowed = @draft.0.any(it => it.day is not none)
+  for it in @draft.0 {
+    if it != @shown(it.line, it.day) { is_allowed = false }
+    day = it.day else continue
+    if not trial.is_free(it.line, day) { is_allowed = false }
+    trial.announce(it.line, day)
+  }
+
+  call = Server.plans.post(@draft.1, Building {}.hours, "")
+  expect is_refused(() => @place.manager.send(call)) != is_allowed
+  if is_allowed { self = trial }
+}
+
 // A refusal has to be the mutation's own, with words for the person, and not a rule's 500.
 fn is_refused(call: fn() fails CallError) -> Bool {
   call() catch refusal {
@@ -370,10 +498,16 @@ fn Model.compare(self) {
     (pipe, (progress, day)) = (@pipes[Int(line)], @progress(line))
     check = copy @place.manager.send(Server.checks.one(pipe.id)).check
     expect overview.checks.has(check)
-    expect (check.progress, check.day, check.due) == (progress, some(march(day)), march(pipe.due))
+    expect (check.progress, check.day, check.due)
+      == (progress, day.map(it => march(it)), march(pipe.due))
     expect (check.lateness, check.objectors, check.attempt)
       == (@lateness(line), @objectors(line), pipe.attempt)
   }
+
+  crowded_out = @plan(none)
+    .filter(it => @lateness(it.line) is none and not (it.day is some(day) and day <= it.due))
+  expect overview.crowded_out.map(it => it.pipe_id)
+    == crowded_out.map(it => @pipes[Int(it.line)].id)
 
   for who in Tenant.all {
     expect notices_sent_to(@client(who)) == @notices_of(who)
@@ -426,6 +560,46 @@ test "they still agree while the settings and the pipes change" (
       model.make_change(change)
       model.take_step(first)
       model.take_step(second)
+    }
+  })
+}
+
+test "they still agree under a limit, with days off and plans" (
+  limit: Limit,
+  rounds: [(Planning, Change, Step); 8],
+) {
+  set_time_limit(5m)
+  play(() => {
+    var model = Model()
+    model.do_planning(:set_limit(limit))
+    for (planning, change, step) in rounds {
+      model.do_planning(planning)
+      model.make_change(change)
+      model.take_step(step)
+    }
+  })
+}
+
+type Event = step(Step) | change(Change) | planning(Planning)
+
+test "a plan is posted exactly when nothing that it depends on has happened since" (
+  limit: Limit?,
+  rounds: [(Line?, Event); 4],
+) {
+  set_time_limit(5m)
+  play(() => {
+    var model = Model()
+    model.do_planning(:set_limit(limit))
+    for (left_out, event) in rounds {
+      for line in Line.all { model.take_step(:cancel(line)) }
+      model.do_planning(:draft(left_out))
+      match event {
+        :step(step) => model.take_step(step)
+        :change(change) => model.make_change(change)
+        :planning(planning) => model.do_planning(planning)
+      }
+
+      model.do_planning(:post_draft)
     }
   })
 }
@@ -496,7 +670,7 @@ test "they agree through a second attempt, a change of zone, a new door and the 
     model.take_step(:record_on_the_day(:kitchen, none))
     model.make_change(:add_or_drop(:kitchen, :a3))
     model.make_change(:add_or_drop(:bath, :a2))
-    expect model.progress(:kitchen) == (:complete, 11) and model.lateness(:bath) == :overdue
+    expect model.progress(:kitchen) == (:complete, some(11)) and model.lateness(:bath) == :overdue
     model.make_change(:set_due(:kitchen, 8))
     model.make_change(:plan_next(:kitchen, 5))
     expect model.zone is :chicago and model.lateness(:kitchen) == :notice_too_short

@@ -14,7 +14,7 @@ import ./people { invited, move_to, Profile }
 import ./pipes { add_pipe, set_apartments, set_due }
 import ./recording { technician }
 import ./visits
-import ./posting { mark, post_for, posting }
+import ./posting { House, house, mark, post_for, posting }
 import ../share/dates { march }
 
 with scenarios
@@ -123,6 +123,41 @@ test "a plan marks the checks that would be late, and says why others get no day
     close(manager, 4, last: 5)
     expect becomes_true(15s, () => tab.is_visible("This plan has nothing to post."))
     expect tab.has_text(css(".dayless"), "No working day in the coming year allows full notice")
+  })
+}
+
+type Flat = Int where 0 <= it <= 5
+type Soon = Int where 3 <= it <= 6  // a day of March
+type Limit = Int where 2 <= it <= 5
+
+// The model in model.tests has only two pipes.
+test "a plan has the days that posting each suggestion in the overview's order would give" (
+  limit: Limit,
+  drawn: [([Flat; 3], Soon); 7],
+  marked: Soon,
+) {
+  set_time_limit(5m)
+  play(() => {
+    House { manager, ann, kitchen, .. } = house()
+    labels = ["1A", "1B", "2A", "2B", "3A", "3B"]
+    for at, (flats, due) in drawn {
+      _ = add_pipe(manager, "Pipe {13 - at}", Set.of(flats).map(it => labels[it]), due: due)
+    }
+
+    set_limit(manager, limit)
+    if limit >= 3 { post_for(manager, kitchen, 5) }
+    mark(ann, marked)
+    plan = plan_of(manager)
+
+    var by_hand = List<(Text, Date?)>()
+    for check in manager.send(Server.checks.overview()).checks {
+      if check.progress is not :needs_date { continue }
+      day = check_of(manager, check.id).day
+      if day is some(found) { post_for(manager, check.id, found.day) }
+      by_hand.push((check.id, day))
+    }
+
+    expect plan.entries.map(it => (it.pipe_id, it.day)) == by_hand
   })
 }
 
