@@ -148,7 +148,7 @@ fn check_still_possible(db: State, staff: Staff, entries: [Entry], today: Date) 
   }
 
   if not reasons.is_empty() {
-    fail calls.invalid("Nothing was posted. {reasons.join(" ")}")
+    fail calls.invalid("Nothing was posted. {reasons.join(" ")}").with_code("stale-plan")
   }
 }
 

@@ -28,7 +28,7 @@ pub view PlanDialog(
   fn post(from: TimeOfDay, until: TimeOfDay, message: Remark) {
     (hours, posted) = (hours_between(from, until), copy @visits)
     await Server.plans.post(plan.entries, hours, message) catch error {
-      if error.kind is not :invalid { fail error }
+      if error.code != "stale-plan" { fail error }
       await on.refuse(Refusal { reason: error.message, hours, message })
       return
     }
