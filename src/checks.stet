@@ -106,6 +106,13 @@ export query one(staff: Staff, db: State, now: Now, id: Text) -> CheckPage {
       }
   }
 
+  claim if succeeds {
+    db.pipes.row(id) is some(saved) and every day: Date {
+      result.closed.has(day) == (day >= result.today and db.is_closed(day))
+        and if result.full.has(day) { not db.has_room(saved.apartments, day) }
+    }
+  }
+
   claim if succeeds { result.is_zone_chosen == db.is_zone_chosen() }
 
   (pipe, today) = (access.pipe(db, staff, id), calendar.today(db.building, now))
@@ -140,10 +147,15 @@ fn apartment_days(db: State, staff: Staff, id: Text, today: Date) -> ApartmentDa
 }
 
 fn standing(db: State, staff: Staff, loads: Loads, id: Str, pipe: Pipe, today: Date) -> Check {
-  proved require db.pipes.row(id) == pipe
+  proved require db.pipes.row(id) == pipe and loads.are_those_of(db)
   claim if succeeds { result.id == id and is_accurate(result, db, today) }
 
   planner = posting.planner_for(db, staff, loads, pipe, today)
+  prove every day: Date {
+    loads.has_room(db.building, pipe.apartments, day) == db.has_room(pipe.apartments, day)
+  }
+
+  prove every day: Date { planner.allows(day) == is_open(day, db, pipe, today) }
   posted_day = db.posted_visit(id)?.1.terms.day
   (progress, day) = progress_of(db, staff, pipe, posted_day, planner)
   Check {
@@ -223,16 +235,20 @@ spec fn is_earliest(suggested: Date?, db: State, pipe: Pipe, today: Date) -> Boo
   }
 }
 
-// A check that's due over a year from now can wait for the days that aren't open yet.
+// A check that's due over a year from now can wait for the days that aren't open yet, unless
+// it's too large for any day.
 spec fn is_out_of_days(db: State, pipe: Pipe, today: Date) -> Bool {
-  time.days_between(today, pipe.due) <= 365
+  (time.days_between(today, pipe.due) <= 365
+      or not state.are_within_limit(db.building, id => pipe.apartments.has(id)))
     and every day: Date { day > pipe.due or not is_open(day, db, pipe, today) }
 }
 
 spec fn is_open(day: Date, db: State, pipe: Pipe, today: Date) -> Bool {
   db.building.notice_days < time.days_between(today, day) <= 365
     and db.building.workdays.has(day.weekday())
+    and not db.is_closed(day)
     and not db.is_marked(pipe.apartments, day)
+    and db.has_room(pipe.apartments, day)
 }
 
 spec fn has_its_marks(row: ApartmentDays, db: State, today: Date) -> Bool {

@@ -12,7 +12,11 @@ export query list(_: Staff, db: State, now: Now) -> List<Date> {
 }
 
 // The earliest comes first.
-pub fn closed_from(db: State, today: Date) -> List<Date> { db.days_off.all().from(today).keys() }
+pub fn closed_from(db: State, today: Date) -> List<Date> {
+  claim every day: Date { result.has(day) == (day >= today and db.is_closed(day)) }
+
+  db.days_off.all().keys().filter(day => day >= today)
+}
 
 // Closes or reopens every day from `first` through `last`.
 export mutation set(
@@ -23,6 +27,12 @@ export mutation set(
   last: Date,
   is_closed: Bool,
 ) {
+  claim if succeeds {
+    every day: Date {
+      db.is_closed(day) == if first <= day <= last { is_closed } else { (old db).is_closed(day) }
+    }
+  }
+
   today = calendar.today(db.building, tx.now)
   if last < first {
     fail calls.invalid("The last day can't be before the first.")
@@ -37,7 +47,12 @@ export mutation set(
   }
 
   if is_closed { check_nothing_posted(db, first, last) }
-  for day in first.through(last) {
+  span = first.through(last)
+  for done, day in span {
+    invariant db.days_off.has_same_origin(old db.days_off) and every it: Date {
+      db.is_closed(it) == if span[..done].has(it) { is_closed } else { (old db).is_closed(it) }
+    }
+
     if is_closed { db.days_off.put(day, ()) } else { db.days_off.remove(day) }
   }
 }

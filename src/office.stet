@@ -59,11 +59,15 @@ export mutation update(
 
 // A new zone can break the limit too, by bringing back a day that had passed when it was lowered.
 fn check_limit_met(db: State, today: Date) {
+  claim succeeds == db.is_no_day_overloaded(today)
+
   limit = db.building.daily_limit else return
   loads = Loads(db)
-  over = loads.days().filter(day => day >= today and loads.of_day(day) > limit)
+  over =
+    loads.days().filter(day => day >= today and not db.building.has_room_for(loads.of_day(day)))
   if over.is_empty() { return }
 
+  prove not state.are_within_limit(db.building, id => db.is_booked(id, over[0]))
   names = over.sorted().map(day => "{dates.long(day)} has {loads.of_day(day)}")
   fail calls.invalid(
     "Nothing was saved. With a limit of {limit}, too many apartments are posted: {names.join("; ")}. Move or cancel visits first."

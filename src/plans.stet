@@ -13,7 +13,7 @@ import ./homes
 import ./loads { Loads }
 import ./pipes { Details }
 import ./posting
-import ./rows { Pipe }
+import ./rows { Pipe, Visit }
 import ./state { State }
 
 const usual_days_ahead = 60
@@ -42,11 +42,37 @@ pub data Plan {
 
 // Plans the checks that are due by a day, apart from the pipes that are left out.
 export query draft(staff: Staff, db: State, now: Now, due_by: Date?, left_out: List<Text>) -> Plan {
+  claim if succeeds {
+    are_earliest(db, result.entries, calendar.today(db.building, now))
+  }
+
+  claim if succeeds {
+    every i in 1..result.entries.size {
+      result.entries[i - 1].details.due <= result.entries[i].details.due
+    }
+  }
+
+  // It has just the checks that need a date, are due by then and aren't left out.
+  claim if succeeds {
+    every id: Text {
+      result.entries.any(it => it.pipe_id == id)
+        == (db.pipes.row(id) is some(pipe)
+          and is_waiting(db, id, pipe)
+          and pipe.due <= result.due_by
+          and not left_out.has(id))
+    }
+  }
+
   today = calendar.today(db.building, now)
   last_due = due_by else dates.plus(today, usual_days_ahead)
   (waiting, unwanted) = (needing_dates(db, last_due), Set.of(left_out))
+  wanted = waiting.filter(((id, _)) => not unwanted.has(id))
   var loads = Loads(db)
-  entries = arrange(db, staff, edit loads, waiting.filter(((id, _)) => not unwanted.has(id)), today)
+  entries = arrange(db, staff, edit loads, wanted, today)
+  prove every id: Text {
+    entries.any(it => it.pipe_id == id) == wanted.any(it => it.0 == id)
+  }
+
   days = Set.of(entries.filter_map(it => it.day)).keys().sorted()
   empty = db.apartments.all().keys().filter(id => homes.tenants_of(db, id).is_empty())
   Plan {
@@ -67,6 +93,8 @@ pub data Miss { key pipe_id: Text, day: Date? }
 
 // The checks that would miss their due dates in a plan of all those due within a year.
 pub fn misses(db: State, staff: Staff, take loads: Loads, today: Date) -> List<Miss> {
+  proved require loads.are_those_of(db)
+
   arrange(db, staff, edit loads, needing_dates(db, dates.horizon(today)), today)
     .filter(it => not (it.day is some(day) and day <= it.details.due))
     .map(it => Miss { pipe_id: it.pipe_id, day: it.day })
@@ -74,13 +102,25 @@ pub fn misses(db: State, staff: Staff, take loads: Loads, today: Date) -> List<M
 
 // By due date and then by name, as on the overview.
 fn needing_dates(db: State, due_by: Date) -> List<(Text, Pipe)> {
-  db.pipes.all()
-    .to_list()
+  claim every id: Text, pipe: Pipe {
+    result.has((id, pipe))
+      == (db.pipes.row(id) == pipe and is_waiting(db, id, pipe) and pipe.due <= due_by)
+  }
+
+  claim every i in 0..result.size {
+    every j in 0..i { result[j].1.due <= result[i].1.due }
+  }
+
+  all = db.pipes.all().to_list()
+  prove every id: Text, pipe: Pipe { all.has((id, pipe)) == (db.pipes.row(id) == pipe) }
+  all
     .filter(((id, pipe)) => pipe.due <= due_by and needs_date(db, id, pipe))
     .sorted_by(((_, pipe)) => (pipe.due, text_order.sort_key(pipe.name)))
 }
 
 fn needs_date(db: State, id: Str, pipe: Pipe) -> Bool {
+  claim result == is_waiting(db, id, pipe)
+
   pipe.completed_by is none and db.posted_visit(id) is none
 }
 
@@ -94,21 +134,42 @@ fn arrange(
   waiting: [(Text, Pipe)],
   today: Date,
 ) -> List<Entry> {
+  proved require loads.are_those_of(db)
+  claim are_earliest(db, result, today) and are_counted(loads, db, result)
+  claim are_for(result, waiting)
+
   var entries = List<Entry>()
-  for (id, pipe) in waiting {
-    planner = posting.planner_for(db, staff, loads, pipe, today)
-    day = planner.earliest()
-    if day is some(found) { loads.add(found, pipe.apartments) }
-    entries.push(Entry {
-      pipe_id: id,
-      details: Details(pipe),
-      visit_count: visit_count(db, id),
-      day,
-      obstacle: if day is none { planner.obstacle(dates.horizon(today)) } else { none },
-    })
+  for done, (id, pipe) in waiting {
+    invariant are_earliest(db, entries, today)
+    invariant are_counted(loads, db, entries)
+    invariant are_for(entries, waiting[..done])
+
+    entry = entry_for(db, staff, loads, id, pipe, today)
+    prove is_earliest(db, entries, entry, today)
+    if entry.day is some(day) { loads.add(day, pipe.apartments) }
+    spec earlier = entries
+    entries.push(entry)
+    prove every i in 0..=earlier.size { identical(entries[..i], earlier[..i]) }
   }
 
   entries
+}
+
+fn entry_for(db: State, staff: Staff, loads: Loads, id: Str, pipe: Pipe, today: Date) -> Entry {
+  claim result.pipe_id == id and result.details == Details(pipe)
+  claim every earlier: [Entry] {
+    if are_counted(loads, db, earlier) { is_earliest(db, earlier, result, today) }
+  }
+
+  planner = posting.planner_for(db, staff, loads, pipe, today)
+  day = planner.earliest()
+  Entry {
+    pipe_id: id,
+    details: Details(pipe),
+    visit_count: visit_count(db, id),
+    day,
+    obstacle: if day is none { planner.obstacle(dates.horizon(today)) } else { none },
+  }
 }
 
 // ## Posting
@@ -122,6 +183,28 @@ export mutation post(
   hours: Hours,
   message: Remark,
 ) {
+  claim if succeeds {
+    is_possible(old db, entries, calendar.today(db.building, tx.now))
+  }
+
+  // Each entry gets a visit on its day, and no other visit is posted, moved or canceled.
+  claim if succeeds {
+    (every entry in entries {
+      entry.day is none or any id: Text {
+        (old db).visits.row(id) is none and is_as_shown(db.visits.row(id), entry, hours, message)
+      }
+    })
+      and every id: Text {
+        db.visits.row(id) == (old db).visits.row(id)
+          or ((old db).visits.row(id) is none
+            and any entry in entries { is_as_shown(db.visits.row(id), entry, hours, message) })
+      }
+  }
+
+  claim if succeeds and (old db).is_no_day_overloaded(calendar.today(db.building, tx.now)) {
+    db.is_no_day_overloaded(calendar.today(db.building, tx.now))
+  }
+
   if entries.all(it => it.day is none) { fail calls.invalid("This plan has nothing to post.") }
   if Set.of(entries.map(it => it.pipe_id)).size < entries.size {
     fail calls.invalid("A pipe is listed twice.")
@@ -129,17 +212,33 @@ export mutation post(
 
   today = calendar.today(db.building, tx.now)
   check_still_possible(db, staff, entries, today)
-  for entry in entries {
-    day = entry.day else continue
-    pipe = access.pipe(db, staff, entry.pipe_id)
-    posting.announce(edit db, edit tx, today, entry.pipe_id, pipe, day, hours, message)
+  now = tx.now
+  all_terms = entries.filter_map(it => {
+    posting.terms_for(it.pipe_id, it.details, try it.day, hours, message, today, now)
+  })
+
+  prove every terms in all_terms { posting.is_suitable(db, terms.apartments, today, terms.day) }
+  posting.announce_all(edit db, edit tx, today, all_terms)
+  prove every id: Text, day: Date {
+    db.is_booked(id, day) == is_entered(old db, entries, id, day)
+  }
+
+  prove every day: Date {
+    if entries.any(it => it.day == day) {
+      state.are_within_limit(db.building, id => db.is_booked(id, day))
+    }
   }
 }
 
 // This tests the days that were shown, and doesn't plan again, so other changes don't stop it.
 fn check_still_possible(db: State, staff: Staff, entries: [Entry], today: Date) {
+  claim succeeds == is_possible(db, entries, today)
+
   var loads = Loads(db), reasons = List<Text>()
-  for entry in entries {
+  for done, entry in entries {
+    invariant reasons.is_empty() == is_possible(db, entries[..done], today)
+    invariant if reasons.is_empty() { are_counted(loads, db, entries[..done]) }
+
     if objection(db, staff, loads, entry, today) is some(reason) {
       reasons.push("{entry.details.name}: {reason}")
     } else if entry.day is some(day) {
@@ -153,6 +252,13 @@ fn check_still_possible(db: State, staff: Staff, entries: [Entry], today: Date) 
 }
 
 fn objection(db: State, staff: Staff, loads: Loads, entry: Entry, today: Date) -> Text? {
+  claim (result is none)
+    == (is_current(db, entry)
+      and if entry.day is some(day) {
+        posting.is_suitable(db, entry.details.apartments, today, day)
+          and loads.has_room(db.building, entry.details.apartments, day)
+      })
+
   pipe = db.pipes.get(entry.pipe_id) else return "It has been removed."
   if not needs_date(db, entry.pipe_id, pipe)
       or visit_count(db, entry.pipe_id) != entry.visit_count {
@@ -161,4 +267,70 @@ fn objection(db: State, staff: Staff, loads: Loads, entry: Entry, today: Date) -
 
   if Details(pipe) != entry.details { return "It has been changed since the plan was made." }
   posting.objection(db, staff, loads, pipe, today, try entry.day)
+}
+
+// ## What a plan has to be
+
+// Whether the technician would enter an apartment on a day, once these entries were posted.
+spec fn is_entered(db: State, entries: [Entry], apartment_id: Text, day: Date) -> Bool {
+  db.is_booked(apartment_id, day)
+    or any it in entries { it.day == day and it.details.apartments.has(apartment_id) }
+}
+
+spec fn are_counted(loads: Loads, db: State, entries: [Entry]) -> Bool {
+  every day: Date, id: Text { loads.has(id, day) == is_entered(db, entries, id, day) }
+}
+
+spec fn are_for(entries: [Entry], waiting: [(Text, Pipe)]) -> Bool {
+  entries.size == waiting.size and every i in 0..entries.size {
+    entries[i].pipe_id == waiting[i].0 and entries[i].details == Details(waiting[i].1)
+  }
+}
+
+spec fn are_earliest(db: State, entries: [Entry], today: Date) -> Bool {
+  every i in 0..entries.size { is_earliest(db, entries[..i], entries[i], today) }
+}
+
+spec fn is_earliest(db: State, earlier: [Entry], entry: Entry, today: Date) -> Bool {
+  doors = entry.details.apartments
+  (if entry.day is some(day) { is_open(db, earlier, doors, today, day) }) and every day: Date {
+    if is_open(db, earlier, doors, today, day) { entry.day is some(first) and first <= day }
+  }
+}
+
+// Whether a visit could be posted for a day, if the earlier entries had been.
+spec fn is_open(db: State, earlier: [Entry], doors: [Text], today: Date, day: Date) -> Bool {
+  posting.is_suitable(db, doors, today, day)
+    and state.are_within_limit(db.building, id => doors.has(id) or is_entered(db, earlier, id, day))
+}
+
+spec fn is_waiting(db: State, pipe_id: Str, pipe: Pipe) -> Bool {
+  pipe.completed_by is none and every id: Text { not db.is_posted_for(id, pipe_id) }
+}
+
+// Whether the pipe is as the entry has it, and still needs a date.
+spec fn is_current(db: State, entry: Entry) -> Bool {
+  db.pipes.row(entry.pipe_id) is some(pipe)
+    and Details(pipe) == entry.details
+    and is_waiting(db, entry.pipe_id, pipe)
+    and visit_count(db, entry.pipe_id) == entry.visit_count
+}
+
+spec fn is_possible(db: State, entries: [Entry], today: Date) -> Bool {
+  every entry in entries {
+    is_current(db, entry)
+      and if entry.day is some(day) {
+        posting.is_suitable(db, entry.details.apartments, today, day)
+          and state.are_within_limit(db.building, id => is_entered(db, entries, id, day))
+      }
+  }
+}
+
+spec fn is_as_shown(row: Visit?, entry: Entry, hours: Hours, message: Str) -> Bool {
+  row is some(Visit { terms, status: :posted })
+    and terms.pipe_id == entry.pipe_id
+    and terms.apartments == entry.details.apartments
+    and entry.day == terms.day
+    and terms.hours == hours
+    and terms.message == message
 }

@@ -10,7 +10,7 @@ import ./apartments
 import ./calendar
 import ./days_off
 import ./homes
-import ./loads { Loads }
+import ./loads { Loads, of_visit }
 import ./notice_mail
 import ./notices
 import ./pipes { Details }
@@ -40,7 +40,7 @@ export mutation post(
   seen.check_unchanged(SeenPipe(db, pipe_id, pipe))
   if pipe.completed_by is not none { fail calls.invalid("This pipe's check is already complete.") }
   today = calendar.today(db.building, tx.now)
-  check_day(db, staff, Loads(db), pipe, today, day)
+  check_day(db, staff, pipe, today, day)
 
   if db.posted_visit(pipe_id) is some((earlier_id, earlier)) {
     if earlier.terms.day < today {
@@ -52,21 +52,24 @@ export mutation post(
     call_off(edit db, edit tx, earlier_id, earlier)
   }
 
-  announce(edit db, edit tx, today, pipe_id, pipe, day, hours, message)
+  announce(
+    edit db,
+    edit tx,
+    today,
+    terms_for(pipe_id, Details(pipe), day, hours, message, today, tx.now),
+  )
 }
 
-// Saves a visit that has passed its tests, and gives its notices.
-pub fn announce(
-  edit db: State,
-  edit tx: Tx,
-  today: Date,
+pub fn terms_for(
   pipe_id: Str,
-  pipe: Pipe,
+  pipe: Details,
   day: Date,
   hours: Hours,
   message: Str,
-) {
-  terms = Terms {
+  today: Date,
+  now: Moment,
+) -> Terms {
+  Terms {
     pipe_id,
     pipe_name: pipe.name,
     place: pipe.place,
@@ -75,12 +78,52 @@ pub fn announce(
     hours,
     message,
     posted_on: today,
-    posted_at: tx.now,
+    posted_at: now,
   }
+}
 
+// Saves a visit that has passed its tests, and gives its notices.
+fn announce(edit db: State, edit tx: Tx, today: Date, terms: Terms) {
   visit_id = tx.new_id()
   db.visits.insert(visit_id, Visit { terms })
-  tell_tenants(edit db, edit tx, today, visit_id, pipe.apartments)
+  tell_tenants(edit db, edit tx, today, visit_id, terms.apartments)
+}
+
+pub fn announce_all(edit db: State, edit tx: Tx, today: Date, all: [Terms]) {
+  claim are_added(old db, db, all) and are_told_of_new_visits(old db, db, today)
+
+  for done, terms in all {
+    invariant are_added(old db, db, all[..done])
+    invariant are_told_of_new_visits(old db, db, today)
+
+    announce(edit db, edit tx, today, terms)
+  }
+}
+
+// Whether just these visits were posted, and no other changed.
+spec fn are_added(before: State, after: State, all: [Terms]) -> Bool {
+  after.visits.has_same_origin(before.visits)
+    and (every terms in all {
+      any id: Text {
+        before.visits.row(id) is none and after.visits.row(id) == Visit { terms }
+      }
+    })
+    and every id: Text {
+      if before.visits.row(id) is none and after.visits.row(id) is some(visit) {
+        visit.status is :posted and all.has(visit.terms)
+      } else {
+        identical(after.visits.row(id), before.visits.row(id))
+      }
+    }
+}
+
+spec fn are_told_of_new_visits(before: State, after: State, today: Date) -> Bool {
+  notices.are_given(before, after, today, key => {
+    before.visits.row(key.1) is none
+      and after.visits.row(key.1) is some(visit)
+      and after.homes.row(key.0) is some(home)
+      and visit.terms.apartments.has(home.apartment_id)
+  })
 }
 
 fn tell_tenants(edit db: State, edit tx: Tx, today: Date, visit_id: Text, apartment_ids: [Text]) {
@@ -113,6 +156,11 @@ fn call_off(edit db: State, edit tx: Tx, visit_id: Str, visit: Visit) {
 pub fn planner_for(db: State, staff: Staff, loads: Loads, pipe: Pipe, today: Date) -> Planner {
   claim result.building == db.building and result.today == today
   claim every day: Date { result.marked.has(day) == db.is_marked(pipe.apartments, day) }
+  claim every day: Date {
+    result.allows(day) == is_postable(db, loads, pipe, today, day)
+  }
+
+  claim result.is_too_large() != state.are_within_limit(db.building, id => pipe.apartments.has(id))
 
   marked = pipe.apartments.flat_map(id => access.marked_days(db, staff, id))
   Planner {
@@ -120,9 +168,21 @@ pub fn planner_for(db: State, staff: Staff, loads: Loads, pipe: Pipe, today: Dat
     today,
     closed: days_off.closed_from(db, today),
     marked,
-    door_count: Set.of(pipe.apartments).size,
+    door_count: of_visit(pipe.apartments),
     full: loads.without_room(db.building, pipe.apartments),
   }
+}
+
+// Whether a visit could be posted for a day, if the day had room.
+pub spec fn is_suitable(db: State, apartments: [Text], today: Date, day: Date) -> Bool {
+  db.building.notice_days < time.days_between(today, day) <= 365
+    and db.building.workdays.has(day.weekday())
+    and not db.is_closed(day)
+    and not db.is_marked(apartments, day)
+}
+
+pub spec fn is_postable(db: State, loads: Loads, pipe: Pipe, today: Date, day: Date) -> Bool {
+  is_suitable(db, pipe.apartments, today, day) and loads.has_room(db.building, pipe.apartments, day)
 }
 
 // The numbers of the apartments that a day doesn't suit.
@@ -133,13 +193,12 @@ pub fn objectors(db: State, staff: Staff, pipe: Pipe, day: Date) -> List<Text> {
   apartments.top_down(db, ids).map(id => apartments.door_of(db, id).label)
 }
 
-fn check_day(db: State, staff: Staff, loads: Loads, pipe: Pipe, today: Date, day: Date) {
+fn check_day(db: State, staff: Staff, pipe: Pipe, today: Date, day: Date) {
   // The store's rules would all hold if every day were refused, so this says when one is accepted.
   claim succeeds
-    == (db.building.notice_days < time.days_between(today, day) <= 365
-      and db.building.workdays.has(day.weekday())
-      and not db.is_marked(pipe.apartments, day))
+    == (is_suitable(db, pipe.apartments, today, day) and db.has_room(pipe.apartments, day))
 
+  loads = Loads(db)
   reason = objection(db, staff, loads, pipe, today, day) else return
   advice = match planner_for(db, staff, loads, pipe, today).earliest() {
     some(earliest) => " The earliest date is {dates.long(earliest)}."
@@ -158,6 +217,8 @@ pub fn objection(
   today: Date,
   day: Date,
 ) -> Text? {
+  claim (result is none) == is_postable(db, loads, pipe, today, day)
+
   verdict = planner_for(db, staff, loads, pipe, today).verdict(day)
   if verdict is :open { return none }
 

@@ -250,6 +250,55 @@ pub fn is_full_by(settings: Building, day: Date, dated: Date, at: Moment?) -> Bo
 
 // ## The technician's days
 
+// Whether a visit is posted for this apartment on this day.
+pub spec fn State.is_booked(self, apartment_id: Str, day: Date) -> Bool {
+  any id: Text {
+    @visits.row(id) is some(visit)
+      and visit.status is :posted
+      and visit.terms.day == day
+      and visit.terms.apartments.has(apartment_id)
+  }
+}
+
+// Whether the different apartments that pass a test are no more than the limit, if there's one.
+pub spec fn are_within_limit(settings: Building, is_entered: fn(Text) -> Bool) -> Bool {
+  if settings.daily_limit is some(limit) {
+    every doors: [Text] {
+      if are_some_of(doors, is_entered) { doors.size <= limit }
+    }
+  }
+}
+
+spec fn are_some_of(doors: [Text], is_entered: fn(Text) -> Bool) -> Bool {
+  doors.all_distinct(id => id) and every id in doors { is_entered(id) }
+}
+
+// So the code can test the limit by the size of one list, which has each of them once.
+pub proof fn size_decides(doors: [Text], is_entered: fn(Text) -> Bool) {
+  require doors.all_distinct(id => id), every id: Text { doors.has(id) == is_entered(id) }
+  claim every settings: Building {
+    are_within_limit(settings, is_entered) == settings.has_room_for(doors.size)
+  }
+
+  prove every part: [Text] {
+    if are_some_of(part, is_entered) { part.size <= doors.size }
+  } by {
+    if are_some_of(part, is_entered) { pigeonhole(part, id => id, doors) }
+  }
+}
+
+pub spec fn State.has_room(self, apartments: [Text], day: Date) -> Bool {
+  are_within_limit(@building, id => apartments.has(id) or @is_booked(id, day))
+}
+
+pub spec fn State.is_no_day_overloaded(self, today: Date) -> Bool {
+  every day: Date {
+    if day >= today { are_within_limit(@building, id => @is_booked(id, day)) }
+  }
+}
+
+pub proof fn new_state_is_not_overloaded(today: Date) { claim State {}.is_no_day_overloaded(today) }
+
 fn State.keeps_limit(self, today: Date) -> Bool {
   limit = @building.daily_limit else return true
   posted = @visits.all_by(it => it.posted).values()
@@ -266,6 +315,18 @@ fn adds_no_load(before: State, after: State) -> Bool {
     and after.building.zone == before.building.zone
     and after.visits.all_changes(before.visits, (_, _, visit) => visit?.status != :posted)
 }
+
+pub spec fn State.is_closed(self, day: Date) -> Bool { @days_off.row(day) is not none }
+
+pub spec fn State.are_closed_days_free(self) -> Bool {
+  every id: Text {
+    if @visits.row(id) is some(visit) and visit.status is :posted {
+      not @is_closed(visit.terms.day)
+    }
+  }
+}
+
+pub proof fn new_state_has_closed_days_free() { claim State {}.are_closed_days_free() }
 
 // This can be broken from either side, by posting a visit or by closing its day.
 fn are_days_off_kept(before: State, after: State) -> Bool {

@@ -133,14 +133,18 @@ pub State is saved_state.Stored {
 
     tx.guard_rule("every tenant on the pipe gets full notice", are_all_told(before, after, tx.now))
 
-    // These two are true of an empty State, and so of every State that changes can reach.
+    // These are true of an empty State, and so of every State that changes can reach.
     if not tx.skips_proof {
       proved require if before.are_pipes_covered() { after.are_pipes_covered() }
+      proved require if before.are_closed_days_free() { after.are_closed_days_free() }
 
       // The two dates differ only if this change sets another time zone.
       if calendar.try_today(before.building, tx.now) is some(old_today)
           and calendar.try_today(after.building, tx.now) is some(today) {
         proved require if before.is_nobody_surprised(old_today) { after.is_nobody_surprised(today) }
+        proved require if before.is_no_day_overloaded(old_today) {
+          after.is_no_day_overloaded(today)
+        }
       }
     }
 
