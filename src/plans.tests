@@ -499,13 +499,14 @@ test "the dialog posts the days that it shows, and a refusal brings a fresh plan
     }
 
     wait(15s)
-    expect tab.texts(css(".alert.danger"))
+    expect tab.texts(css("[role=alert]")).filter(it => not it.is_empty())
       == ["Nothing was posted. Kitchen C: Monday, March 8 doesn't suit 3C. Here is a fresh plan."]
     expect days_on(tab).last() == "Tuesday, March 9; 3 of 3 apartments; Kitchen C"
-    expect posted(manager).is_empty() and tab.count(css("dialog")) == 0
+    expect tab.texts(css("dialog dt")) == ["Thu, Mar 4", "Fri, Mar 5", "Tue, Mar 9"]
+    expect posted(manager).is_empty() and tab.is_disabled("Post the notices")
 
     tab.set_network(:ok)
-    tab.click("Post the plan")
+    tab.click("Use the fresh plan")
     tab.click("Post the notices")
     expect posted(manager).last() == "9 Kitchen C"
     expect told(tenants["3C"]) == ["9:00 AM to 1:00 PM: The water will be off."]

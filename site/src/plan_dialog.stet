@@ -4,36 +4,35 @@ import router
 import time { TimeOfDay }
 import widgets/dialog
 import widgets/toasts
-import ../../share/building { Hours, Remark }
+import ../../share/building { Remark }
 import ../../share/dates
-import ../../src/plans { Plan, Unreached }
+import ../../src/plans { Plan }
 import ./check_parts { UtcWarning }
 import ./post_dialog { hours_between, NoticeFields, PaperReminder }
 
-// What was typed comes back with the reason, so that it needn't be typed again for a fresh plan.
-pub data Refusal { reason: Text, hours: Hours, message: Text }
+pub view PlanDialog(latest: Plan, left_out: List<Text>, is_zone_chosen: Bool, on.close) {
+  // The days stay as they were shown, even if the screen's plan moves on while this is open.
+  var plan = copy latest
+  var refusal: Text? = none
+  var is_approved = true
 
-pub view PlanDialog(
-  plan: Plan,
-  unreached: List<Unreached>,
-  is_zone_chosen: Bool,
-  earlier: Refusal?,
-  on.refuse: Refusal,
-  on.close,
-) {
-  live dated = plan.entries.filter(it => it.day is not none)
-  live doors = Set.of(@dated.flat_map(it => it.details.apartments))
+  live dated = @plan.entries.filter(it => it.day is not none)
   live visits = @dated.size.with_noun("visit", "visits")
+  live doors = Set.of(@dated.flat_map(it => it.details.apartments))
+  live unreached = latest.unreached.filter(it => @doors.has(it.apartment_id)).map(it => it.label)
 
   fn post(from: TimeOfDay, until: TimeOfDay, message: Remark) {
-    (hours, posted) = (hours_between(from, until), copy @visits)
-    await Server.plans.post(plan.entries, hours, message) catch error {
+    await Server.plans.post(@plan.entries, hours_between(from, until), message) catch error {
       if error.code != "stale-plan" { fail error }
-      await on.refuse(Refusal { reason: error.message, hours, message })
+      Server.refresh()
+      fresh = await Server.plans.draft(@plan.due_by, left_out)
+
+      // A double click mustn't post days that nobody has looked at.
+      (@plan, @refusal, @is_approved) = (fresh, error.message, false)
       return
     }
 
-    toasts.show("The plan is posted, with {posted}.", kind: :success)
+    toasts.show("The plan is posted, with {@visits}.", kind: :success)
     router.push("/checks")
   }
 
@@ -42,27 +41,34 @@ pub view PlanDialog(
     // allow(unchecked-edit): this makes new notices, and the usual hours are only a suggestion.
     <form on.submit={await post(form)}>
       if not is_zone_chosen { <UtcWarning/> }
-      <dl class="facts">
-        for it in plan.days key "{it.day}" {
-          names = @dated
-            .filter(entry => entry.day == it.day)
-            .map(
-              entry => entry.details.name + if it.day > entry.details.due { " (late)" } else { "" }
-            )
-          <dt>{dates.short(it.day)}</dt><dd>{locale.list(names)}</dd>
-        }
-      </dl>
-      <NoticeFields
-        hours={earlier?.hours else plan.building.hours}
-        message={earlier?.message else ""}
-      />
-      <PaperReminder
-        labels={unreached.filter(it => @doors.has(it.apartment_id)).map(it => it.label)}
-      />
+      <NoticeFields hours={@plan.building.hours}/>
+      if @refusal is some(reason) {
+        <p class="alert danger" role="alert">"{reason} Here is a fresh plan."</p>
+      }
+      <Days plan={@plan}/>
+      <PaperReminder labels={@unreached}/>
+      if @refusal is not none and not @dated.is_empty() {
+        <label><input type="checkbox" checked={edit @is_approved}/>"Use the fresh plan"</label>
+      }
       <footer>
         <button type="button" on.click={on.close()}>"Cancel"</button>
-        <button class="primary">"Post the notices"</button>
+        <button class="primary" disabled={not @is_approved}>"Post the notices"</button>
       </footer>
     </form>
   </dialog.Dialog>
+}
+
+view Days(plan: Plan) {
+  live dayless = plan.entries.filter(it => it.day is none).map(it => it.details.name)
+
+  if plan.days.is_empty() { <p>"This plan has nothing to post."</p> }
+  <dl class="facts">
+    for it in plan.days key "{it.day}" {
+      names = plan.entries
+        .filter(entry => entry.day == it.day)
+        .map(entry => entry.details.name + if it.day > entry.details.due { " (late)" } else { "" })
+      <dt>{dates.short(it.day)}</dt><dd>{locale.list(names)}</dd>
+    }
+    if not @dayless.is_empty() { <dt>"No day"</dt><dd>{locale.list(@dayless)}</dd> }
+  </dl>
 }

@@ -8,7 +8,7 @@ import ../../src/plans { DayLoad, Entry, Plan }
 import ./check_parts { UtcWarning, why_no_day }
 import ./layout { Field }
 import ./parts { DateTile }
-import ./plan_dialog { PlanDialog, Refusal }
+import ./plan_dialog { PlanDialog }
 import ./shell { Shell }
 
 view PlanScreen(edit due_by: Date? = none) at "/checks/plan" in Shell {
@@ -17,10 +17,7 @@ view PlanScreen(edit due_by: Date? = none) at "/checks/plan" in Shell {
   var left_out: List<Text> = []
   live latest = Server.plans.draft(@due_by, @left_out)
   live shown = calls.keep_previous(@latest)
-
-  // The dialog keeps the plan that it opened with, even if this screen's moves on meanwhile.
-  var chosen: Plan? = none
-  var refusal: Refusal? = none
+  var is_posting = false
 
   <title>"The plan"</title>
   <header>
@@ -31,15 +28,12 @@ view PlanScreen(edit due_by: Date? = none) at "/checks/plan" in Shell {
     <button
       class="primary"
       disabled={@latest?.days.is_empty() else true}
-      on.click={@chosen = @latest}
+      on.click={@is_posting = true}
     >
       "Post the plan"
     </button>
   </header>
   if not @is_zone_chosen { <UtcWarning/> }
-  if @refusal is some(refusal) {
-    <p class="alert danger" role="alert">"{refusal.reason} Here is a fresh plan."</p>
-  }
   if @latest.failure is some(error) { <p class="alert danger" role="alert">{error.message}</p> }
   if @shown.value is some(plan) {
     <div class="due-by">
@@ -54,17 +48,12 @@ view PlanScreen(edit due_by: Date? = none) at "/checks/plan" in Shell {
       <PlannedChecks plan={plan} on.leave_out={@left_out.push(value)}/>
       <LeftOutChecks plan={plan} on.put_back={@left_out.retain(id => id != value)}/>
     </div>
-    if @chosen is some(chosen) {
+    if @is_posting {
       <PlanDialog
-        plan={chosen}
-        unreached={plan.unreached}
+        latest={plan}
+        left_out={@left_out}
         is_zone_chosen={@is_zone_chosen}
-        earlier={@refusal}
-        on.refuse={
-          (@chosen, @refusal) = (none, value)
-          Server.refresh()
-        }
-        on.close={@chosen = none}
+        on.close={@is_posting = false}
       />
     }
   }

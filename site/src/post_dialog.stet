@@ -55,18 +55,14 @@ pub view PostDialog(page: CheckPage, planner: Planner, day: Date, on.close) {
   </dialog.Dialog>
 }
 
-pub view NoticeFields(hours: Hours, message: Str = "") {
+pub view NoticeFields(hours: Hours) {
   <div class="pair">
     <Field label="From" name="from" type="time" value="{hours.from}" required/>
     <Field label="Until" name="until" type="time" value="{hours.until}" required/>
   </div>
   <label>
     "Message to the tenants"
-    <textarea
-      name="message"
-      value={message}
-      placeholder="The water will be off for about an hour."
-    ></textarea>
+    <textarea name="message" placeholder="The water will be off for about an hour."></textarea>
   </label>
 }
 
