@@ -69,7 +69,7 @@ Checks:
 - A plan shows each day's load, which includes the visits that are already posted. It marks the checks that would be late, and lists those with no day, with the reason. Checks can be left out, and the rest are planned afresh.
 - The overview warns of each unflagged check that a plan of all those due within 365 days would make late or give no day.
 - Posting a plan posts each check that has a day, late or not, with one set of hours and one message. The manager is first told which apartments need paper notices.
-- A plan is refused if one of its pipes has since been changed, removed or posted, even if that visit was then canceled, or if one of its days can no longer be posted. Each such pipe is named with the reason, and a fresh plan is shown. No other change stops it.
+- A plan is refused if one of its pipes has since been changed, removed or posted, even if that visit was then canceled, or if one of its days can no longer be posted. Each such pipe is named with the reason, and a fresh plan is shown, which the manager has to tick before posting it. No other change stops it, and the dialog keeps the days that it opened with.
 - An apartment with no tenant in the app still has to be entered, and gets a paper notice. The manager is told that nobody there got one, and can print it.
 - A paper notice has the day that it's printed. If that's too late for full notice, the manager is told, and can still print it.
 - Each notice and cancellation is also mailed to the tenant. Notice runs from when it's posted, whether or not the mail arrives or an invited tenant has signed in yet.

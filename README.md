@@ -3,8 +3,11 @@
 Checking a vertical pipe means getting into every apartment along it on the same day. This web app finds that day.
 
 - **A manager** lists the apartments on each pipe and when its check is due. The app suggests the earliest date that allows full notice and suits everyone, and flags the checks that can't be on time.
+- **A plan** spreads all the checks that need a date over the technician's days, and is posted in one go. It keeps to the "Apartments a day" and the days off in Settings.
 - **Tenants** mark the days that don't suit them, and get their notices on screen and by mail.
 - **A technician** records which doors opened. If one stayed shut, the whole pipe needs a new notice and another visit.
+
+A plan takes the checks by due date and then by name, and gives each the earliest day that's left. Another order might make fewer checks late, and the app doesn't look for one. To try another, leave some checks out, or post some singly first.
 
 NOTES.md has the rules, and any question that's still open.
 
@@ -21,17 +24,21 @@ For every call that can change the data, including any that's added later:
 - No visit is posted without the building's full notice, whether it's a first attempt, a second or a move.
 - No change of settings leaves a coming visit short of notice, if it had full notice before. That goes for its posting and for each tenant's notice, by their dates and, where a time of day was saved, by the zone's calendar.
 - No visit is posted for a day that a tenant in one of its apartments has marked.
+- No day from today on has more different apartments on its posted visits than the limit, and no visit is posted for a day while it's closed.
 - A posted visit is for all of its pipe's apartments, and until its day is over, everyone who lives in one holds a notice of it. None of them is renumbered while it's posted.
 - A notice is only given with full notice, for its tenant's own door, and with no answer on it. Only that tenant answers it, and an answer changes nothing else. It's only taken away or replaced when they move, and never once its visit is canceled or recorded.
 - A visit is dated the day that it's posted, and a notice the day that it's given.
 - A check becomes complete exactly when a visit that entered all its apartments is recorded, and doesn't stay so if it gains an apartment. Its due date never changes while it stays complete.
 - Only a manager posts or cancels a visit, and only a technician records one, from its day on. Either ending is final, and its date, hours and message never change.
-- Only a manager changes the settings, the apartments, who lives where and the pipes' details. Nobody changes anyone else's days.
+- Only a manager changes the settings, the days off, the apartments, who lives where and the pipes' details. Nobody changes anyone else's days.
 
 For what the server sends a manager:
-- The overview lists every pipe. There and on a pipe's own screen, the suggested date is the earliest working day in the next 365 that allows full notice and that none of its tenants has marked. There's one whenever such a day exists, and the server's test of a date accepts exactly those days.
-- On both, an unfinished check is flagged exactly when it's overdue, its visit is posted for after the due date, or it's due within 365 days with no visit and no such day by then. The manager is alerted exactly when a coming visit's day has been marked.
-- Both say truly whether a time zone has been chosen. A save of the settings chooses one exactly when it changes the zone, and once chosen, it stays so. Drawing the warning about UTC from that is only tested.
+- The overview lists every pipe. There and on a pipe's own screen, the suggested date is the earliest working day in the next 365 that allows full notice, isn't closed, has room for the pipe and that none of its tenants has marked. There's one whenever such a day exists, and the server's test of a date accepts exactly those days.
+- On both, an unfinished check is flagged exactly when it's overdue, its visit is posted for after the due date, or it has no visit and is either larger than the limit, or due within 365 days with no such day by then. The manager is alerted exactly when a coming visit's day has been marked.
+- A plan has just the checks that need a date, are due by its day and aren't left out, in order of due date. Each has the earliest day that could be posted if those before it had been, and none only if there's no such day. That ties go by name is only tested.
+- When a plan is accepted, each of its checks that has a day gets a visit on that day, with the hours and the message that were given, and no other visit changes. The server's test of a plan passes exactly when its pipes are as they were shown and still need a date, and all its days can be posted together.
+- When days are closed or reopened, just those days change. The test of a limit passes exactly when no day from today on would be over it.
+- The overview and a pipe's screen say truly whether a time zone has been chosen. A save of the settings chooses one exactly when it changes the zone, and once chosen, it stays so. Drawing the warning about UTC from that is only tested.
 
 For what it sends a tenant or a technician, mostly in src/privacy.stet:
 - A tenant's screen, and the reply when they mark a day or answer a notice, depend only on the settings, their own name, apartment, days and notices, and what became of those visits at their own door. That includes refusals, and holds for someone who has moved in or out. The technician's screens tell a tenant nothing.
@@ -51,22 +58,26 @@ Where the proofs stop:
 These are checked on every change, which isn't saved if it breaks one: a pipe has only one visit posted, a tenant who moves along a pipe still has full notice, a tenant's or a pipe's apartments exist, and only a manager names someone else.
 
 These are only tested:
-- That each screen's data loads, and that a valid post, move, edit, mark or answer is accepted.
+- That each screen's data loads, and that a valid post, plan, move, edit, closing, mark or answer is accepted.
 - The reason that a flag gives, and which apartments an alert names.
+- The loads and the reasons that a plan shows, the overview's warning of the checks that a plan would make late, and which days, visits or pipes a refusal names.
+- That the page posts the plan that it showed, that a refused plan saves and mails nothing, and that a grid shows every day with no room.
 - That a harmless change of the notice period or the time zone is accepted, and which visits a refusal names.
 - That a complete check stays so until the next is planned.
 - That tenants and technicians are refused a manager's calls.
 - Stale screens, people acting at once, lost replies, crashes and restarts.
 
-src/access.tests plays scenes with a secret and without it, and compares all that the others are sent by every route. They include neighbors, and people who move in or out. src/model.tests compares the server with a plain model on generated steps, with two pipes through one apartment, and changes to the notice period, the working days, the time zone and the pipes. src/notice_mail.tests compares a tenant's mail with their screen on generated steps, while the relay comes and goes. src/office.tests opens two small stores that an earlier release saved, which are in test/earlier_release.
+src/access.tests plays scenes with a secret and without it, and compares all that the others are sent by every route. They include neighbors, and people who move in or out. src/model.tests compares the server with a plain model on generated steps, with two pipes through one apartment, and changes to the notice period, the working days, the time zone, the limit, the days off and the pipes, and plans that may have gone stale. src/plans.tests compares generated plans with posting each pipe's suggestion in turn. src/notice_mail.tests compares a tenant's mail with their screen on generated steps, while the relay comes and goes. src/office.tests opens three small stores that earlier releases saved, which are in test/earlier_release.
 
 ## The code
 - src/ is the server. Start with state.stet, which has the tables and their rules, and access.stet, which says who may see what.
+- src/loads.stet counts each day's apartments, and src/plans.stet makes and posts a plan. One post can be up to 2 MB, which is about 55,000 notices, and 50,000 took 3 seconds. A larger plan has to be posted in parts, by picking an earlier due date.
 - share/ is for both sides. planning.stet finds the dates and the flags.
 - site/ is the page, which starts in site/src/app.stet.
 
 The page uses Stet's look, data tables, dialogs, toasts, avatars and icons, and MultiSelect for new apartments. It leaves out these parts:
 - extra/data_table, for the grid of days and the drawing of the building. In each, a whole column is one button, and sorting the rows would put the floors out of order.
+- extra/data_table's groups, for the plan. It's a short list under each day, in an order that means something and mustn't be sorted.
 - MultiSelect, for a pipe's apartments. Boxes that are laid out by floor show at a glance whether one has been skipped.
 - The combobox's searchable selects, for the time zone and a tenant's apartment. Both are set once, and a plain select gets a phone's own picker.
 
