@@ -1,3 +1,4 @@
+import json
 import tasks
 import test_tabs { css }
 import server/scenarios { TestClient, becomes_true, wait }
@@ -76,6 +77,17 @@ test "a manager sets a limit from 1 to 1,000, or none" with test_tabs {
       tab.click("Save")
       expect manager.send(Server.office.building()).daily_limit == accepted.to_int()
     }
+  })
+}
+
+test "the server refuses a limit of 0 or 1,001, whatever the page does" {
+  play(() => {
+    (manager, limit) = (signed_in("manager"), each(0, 1001, 1000))
+    was = json.encode(Building {})
+    now = json.encode(Building { daily_limit: 7 }).replace(":7", ":{limit}")
+    reply = manager.with_header("idempotency-key", "k1")
+      .post("/_calls/office/update", `{"change":{"was":` + was + `,"now":` + now + `}}`)
+    expect reply.status() == if limit == 1000 { 200 } else { 400 }
   })
 }
 

@@ -52,6 +52,12 @@ export query draft(staff: Staff, db: State, now: Now, due_by: Date?, left_out: L
     }
   }
 
+  claim if succeeds {
+    every it in result.entries {
+      db.pipes.row(it.pipe_id) is some(pipe) and Details(pipe) == it.details
+    }
+  }
+
   // It has just the checks that need a date, are due by then and aren't left out.
   claim if succeeds {
     every id: Text {
