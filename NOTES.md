@@ -3,8 +3,7 @@
 ## Open questions
 The ticket doesn't settle these. Each says what the app does for now.
 
-- **Does a change to a check that got no day stop the plan?** Yes, since it's one of the plan's pipes, and may get a day now. A change to one that was left out doesn't.
-- **Is a pipe that's larger than the limit flagged when it's due over a year from now?** Yes, since no later day would have room for it either.
+- **May an apartment join a visit too late for full notice, on a day that its tenant has marked, or over the limit?** No. The ticket names none of these refusals, but each would break a rule that always holds. Full notice goes for an apartment with no tenant in the app too.
 
 ## Rules that always hold
 Who may see and do what:
@@ -16,11 +15,14 @@ Who may see and do what:
 Notices:
 - No visit is posted without full notice. A second attempt or a moved visit needs it all over again.
 - No visit is posted for a day that a tenant on the pipe has marked, however recently. There's no override of a mark, and no emergency entry.
-- A visit is for all of its pipe's apartments, and each of their tenants gets a notice.
+- A posted visit is for all of its pipe's apartments, and each of their tenants gets a notice.
+- An apartment only joins a posted visit with full notice, and never on a day that one of its tenants has marked.
+- Adding an apartment changes nothing for the tenants who were already on the visit. They keep their notices and answers, and get no mail.
+- An edit of a pipe is saved whole, or nothing is saved or mailed.
 - No change of settings leaves a coming visit short of notice, if it had full notice before.
 - A pipe has only one visit posted at a time.
 - A notice is dated the day that its tenant got it. They keep it, unless they move before its visit is canceled or recorded.
-- What a notice says never changes. Its visit can only be canceled or recorded, and either is final.
+- What a notice says never changes. Its visit can only gain apartments, or be canceled or recorded, and either ending is final.
 - The suggested date is the earliest working day that allows full notice, suits everyone and has room.
 - No manager is shown a dialog that posts without either a chosen time zone or the warning that days are counted in UTC.
 
@@ -50,12 +52,15 @@ Checks:
 - "Apartments a day" is from 1 to 1,000, or no limit, which is how it starts. A day's load is the number of different apartments on the visits that are posted for it. A visit that's canceled or recorded no longer counts.
 - A post or a move that would take its day over the limit is refused, with the load and the limit.
 - A save of the settings that would leave a day from today on over the limit is refused whole, and each such day is named. That goes by the new zone's today, so a zone that brings back such a day is refused too.
-- A change to the working days or a pipe's name doesn't affect a visit that's already posted.
+- A change to the working days, or to a pipe's name or place, doesn't affect a visit that's already posted, even for an apartment that joins it.
 - A longer notice period is refused while a visit that's posted for today or later would be short of it. None of the settings is saved, and each such visit is named. A save that keeps or shortens the period is never refused for this, so a visit that's already short stands.
-- That period counts from the day of posting, and from the date of each notice that a tenant holds. If the zone has changed, and its calendar puts one of those on a later day, it counts from that day. A save that also changes the zone goes by the new zone's today.
+- That period counts from the day of posting, from each day that an apartment joined the visit, and from the date of each notice that a tenant holds. If the zone has changed, and its calendar puts one of those on a later day, it counts from that day. A save that also changes the zone goes by the new zone's today.
 - A change of time zone is refused if it would bring back the day of a posted visit that a new tenant has no notice of, or if its calendar would leave a coming visit short of notice. Where an earlier release saved no time of day, the notice counts from now. Otherwise visits and notices keep their dates.
 - A change of time zone may bring back a visit that a longer period passed over just after its day ended. It's then coming again, with only the old period's notice. Doing both in one save is refused.
-- While a visit is posted, its pipe can't be removed or have its apartments changed, and they can't be renumbered.
+- While a visit is posted, its pipe can't be removed or lose an apartment, even in an edit that also adds one, and its apartments can't be renumbered.
+- An apartment that's added to a pipe joins the visit that's posted at the save, which keeps its day, hours and message. The edit says so, and gives the day. Its tenants get their notices on screen and by mail, and its door counts like the rest.
+- That edit is refused, with the reason, if it's too late for full notice, if a tenant of an added apartment has marked the day, or if the day would go over the limit. A mark by a tenant who was already on the visit doesn't stop it.
+- If an added apartment has no tenant in the app, the manager is told to give it a paper notice, in the edit and for the rest of that day on the pipe's screen.
 - A tenant who moves in gets a notice of each visit that's posted. If it's too late for full notice, the move is refused until that visit is moved or over. They may move in with a mark on a posted day, and the manager is alerted.
 - A tenant who moves out before a visit is canceled or recorded loses its notice, even after its day.
 - A visit whose day has passed has to be recorded or canceled before another is posted.
@@ -64,12 +69,13 @@ Checks:
 - A complete check stays complete until a manager plans the next, or adds an apartment to the pipe. Taking off the apartment that stayed shut doesn't complete one.
 - An edit that changes the due date and would leave the check complete is refused, and none of it is saved. That goes by how the check stands at the save. One that also adds an apartment reopens the check, so it may change the date.
 - A visit on the due date is on time. A check is flagged once it's overdue, if its visit is posted for after the due date, or if it has none and no day by then can be posted. A late date can still be posted.
-- A flag says when the pipe alone is larger than the limit. It blames full days when a day by the due date would do if it had room.
+- A pipe that alone is larger than the limit is flagged even when it's due over a year from now, and its flag says why. A flag blames full days when a day by the due date would do if it had room.
 - A plan has each check that needs a date and is due by a day that the manager picks, at first 60 days from today. They're taken by due date and then by name, and each gets the earliest day that could be posted if those before it had been. Posted visits never move.
 - A plan shows each day's load, which includes the visits that are already posted. It marks the checks that would be late, and lists those with no day, with the reason. Checks can be left out, and the rest are planned afresh.
 - The overview warns of each unflagged check that a plan of all those due within 365 days would make late or give no day.
 - Posting a plan posts each check that has a day, late or not, with one set of hours and one message. The manager is first told which apartments need paper notices.
 - A plan is refused if one of its pipes has since been changed, removed or posted, even if that visit was then canceled, or if one of its days can no longer be posted. Each such pipe is named with the reason, and a fresh plan is shown, which the manager has to tick before posting it. No other change stops it, and the dialog keeps the days that it opened with.
+- A check that got no day is one of the plan's pipes, so a change to it stops the plan. A change to one that was left out doesn't.
 - An apartment with no tenant in the app still has to be entered, and gets a paper notice. The manager is told that nobody there got one, and can print it.
 - A paper notice has the day that it's printed. If that's too late for full notice, the manager is told, and can still print it.
 - Each notice and cancellation is also mailed to the tenant. Notice runs from when it's posted, whether or not the mail arrives or an invited tenant has signed in yet.
