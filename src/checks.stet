@@ -168,7 +168,7 @@ fn standing(db: State, staff: Staff, loads: Loads, id: Str, pipe: Pipe, today: D
     obstacle: if day is none { planner.obstacle(dates.horizon(today)) } else { none },
     lateness: if progress is :complete { none } else { planner.lateness(pipe.due, posted_day) },
     objectors: if progress is :posted and day is some(coming) {
-      posting.objectors(db, staff, pipe, coming)
+      posting.objectors(db, staff, pipe.apartments, coming)
     } else {
       []
     },

@@ -130,6 +130,10 @@ fn Model.tenants_on(self, line: Line) -> List<Tenant> {
   Tenant.all.filter(who => @homes[Int(who)] is some(flat) and @pipes[Int(line)].doors.has(flat))
 }
 
+fn Model.tenants_in(self, flat: Flat) -> List<Tenant> {
+  Tenant.all.filter(who => @homes[Int(who)] == flat)
+}
+
 fn Model.posted(self, line: Line) -> Int? {
   @visits.find_where(visit => visit.line == line and visit.ending is :posted)
 }
@@ -370,13 +374,24 @@ fn Model.add_or_drop(edit self, line: Line, flat: Flat) {
   }
 
   if doors.is_empty() { return }
-  is_posted = @posted(line) is not none
+  is_allowed = @posted(line) is none or (doors.has(flat) and @may_join(line, flat))
   expect is_refused(() => set_apartments(@place.manager, pipe.id, doors.map(it => it.label)))
-    == is_posted
-  if is_posted { return }
+    != is_allowed
+  if not is_allowed { return }
 
   completed_on = if doors.has(flat) { none } else { pipe.completed_on }
   @pipes[Int(line)] = Pipe { ..pipe, doors, completed_on }
+  at = @posted(line) else return
+  for who in @tenants_in(flat) { @tell(who, at) }
+}
+
+fn Model.may_join(self, line: Line, flat: Flat) -> Bool {
+  day = @posted_day(line) else return false
+  var trial = copy self
+  trial.pipes[Int(line)].doors.push(flat)
+  day > @today() + @notice_days
+    and not @tenants_in(flat).any(who => @marks.has((who, day)))
+    and trial.fits(@lines_on(day))
 }
 
 fn Model.set_due(edit self, line: Line, due: Int) {
@@ -600,6 +615,30 @@ test "a plan is posted exactly when nothing that it depends on has happened sinc
       }
 
       model.do_planning(:post_draft)
+    }
+  })
+}
+
+// Both pipes are posted, with few days to spare, and the mark is on the first one's day.
+test "an apartment joins a visit exactly when it has full notice, suits the day and has room" (
+  limit: Limit?,
+  spare_days: (Spare, Spare),
+  marker: Tenant?,
+  pause: Pause,
+  rounds: [(Line, Flat, Step); 3],
+) {
+  set_time_limit(5m)
+  play(() => {
+    var model = Model()
+    model.do_planning(:set_limit(limit))
+    model.make_change(:set_week(:every_day))
+    model.take_step(:post(:bath, 3 + spare_days.0))
+    model.take_step(:post(:kitchen, 3 + spare_days.1))
+    if marker is some(who) { model.take_step(:mark(who, 3 + spare_days.0, true)) }
+    model.pause(pause)
+    for (line, flat, step) in rounds {
+      model.make_change(:add_or_drop(line, flat))
+      model.take_step(step)
     }
   })
 }

@@ -6,6 +6,7 @@ import server/backend { Staff, Tx }
 import ../share/building { Name, Remark }
 import ../share/dates
 import ./access
+import ./additions
 import ./calendar
 import ./rows { Pipe }
 import ./state { State }
@@ -30,7 +31,13 @@ export mutation add(staff: Staff, edit db: State, edit tx: Tx, details: Details)
   id
 }
 
-export mutation update(staff: Staff, edit db: State, id: Text, change: Edit<Details>) -> Details {
+export mutation update(
+  staff: Staff,
+  edit db: State,
+  edit tx: Tx,
+  id: Text,
+  change: Edit<Details>,
+) -> Details {
   saved = access.pipe(db, staff, id)
   edited = change.over(Details(saved))
   check(db, staff, id, edited)
@@ -38,8 +45,10 @@ export mutation update(staff: Staff, edit db: State, id: Text, change: Edit<Deta
 
   // Clearing a box and ticking it again only changes the list's order.
   is_same_list = edited.apartments.sorted() == saved.apartments.sorted()
-  if not is_same_list { check_nothing_posted(db, id, "change its apartments") }
   apartments = if is_same_list { copy saved.apartments } else { copy edited.apartments }
+  if saved.apartments.any(it => not apartments.has(it)) {
+    check_nothing_posted(db, id, "take an apartment off")
+  }
 
   // Nobody has been inside an apartment that's new to the pipe, so that reopens its check.
   has_no_new_door = apartments.all(it => saved.apartments.has(it))
@@ -48,6 +57,10 @@ export mutation update(staff: Staff, edit db: State, id: Text, change: Edit<Deta
     fail calls.invalid(
       `Nothing was saved. This check is complete, so its due date can't change. To start the next check, use "Plan it" on the pipe's screen.`
     )
+  }
+
+  if not is_same_list and db.posted_visit(id) is some((visit_id, visit)) {
+    additions.extend_visit(edit db, edit tx, staff, visit_id, visit, apartments)
   }
 
   pipe = Pipe { name, place, apartments, due, completed_by }

@@ -126,7 +126,13 @@ spec fn are_told_of_new_visits(before: State, after: State, today: Date) -> Bool
   })
 }
 
-fn tell_tenants(edit db: State, edit tx: Tx, today: Date, visit_id: Text, apartment_ids: [Text]) {
+pub fn tell_tenants(
+  edit db: State,
+  edit tx: Tx,
+  today: Date,
+  visit_id: Text,
+  apartment_ids: [Text],
+) {
   claim notices.are_given(old db, db, today, key => {
     key.1 == visit_id and db.homes.row(key.0) is some(home) and apartment_ids.has(home.apartment_id)
   })
@@ -186,10 +192,10 @@ pub spec fn is_postable(db: State, loads: Loads, pipe: Pipe, today: Date, day: D
 }
 
 // The numbers of the apartments that a day doesn't suit.
-pub fn objectors(db: State, staff: Staff, pipe: Pipe, day: Date) -> List<Text> {
-  claim result.is_empty() == not db.is_marked(pipe.apartments, day)
+pub fn objectors(db: State, staff: Staff, apartment_ids: [Text], day: Date) -> List<Text> {
+  claim result.is_empty() == not db.is_marked(apartment_ids, day)
 
-  ids = pipe.apartments.filter(id => access.marked_days(db, staff, id).has(day))
+  ids = apartment_ids.filter(id => access.marked_days(db, staff, id).has(day))
   apartments.top_down(db, ids).map(id => apartments.door_of(db, id).label)
 }
 
@@ -222,7 +228,7 @@ pub fn objection(
   verdict = planner_for(db, staff, loads, pipe, today).verdict(day)
   if verdict is :open { return none }
 
-  reason = "{dates.long(day)} {verdict.text(objectors(db, staff, pipe, day))}."
+  reason = "{dates.long(day)} {verdict.text(objectors(db, staff, pipe.apartments, day))}."
   if verdict is :full and db.building.daily_limit is some(limit) {
     (load, overload) = (loads.of_day(day), loads.with_visit(day, Set.of(pipe.apartments)))
     return "{reason} Its load would go from {load} to {overload}, and the limit is {limit}."

@@ -42,10 +42,18 @@ fn State.has_marked(self, tenant_id: Str, day: Date) -> Bool {
   stored.read(private_rows.read_as(stored.owner)) is some(diary) and diary.days.has(day)
 }
 
-fn State.tenants_along(self, terms: Terms) -> List<Text> {
+// The apartments that a change puts on a visit, which is all of them if it posts the visit.
+fn new_doors(was: Visit?, visit: Visit) -> List<Text> {
+  visit.terms.apartments.filter(
+    id => not (was is some(earlier) and earlier.terms.apartments.has(id))
+  )
+}
+
+fn State.tenants_along(self, apartments: [Text]) -> List<Text> {
+  if apartments.is_empty() { return [] }  // This spares a walk when a visit gains no door.
   @homes.all()
     .keys()
-    .filter(id => @homes.get(id) is some(home) and terms.apartments.has(home.apartment_id))
+    .filter(id => @homes.get(id) is some(home) and apartments.has(home.apartment_id))
 }
 
 // Whether anyone who lives in one of these apartments has marked the day.
@@ -57,10 +65,10 @@ pub spec fn State.is_marked(self, apartments: [Text], day: Date) -> Bool {
   }
 }
 
-fn State.suits_everyone(self, terms: Terms) -> Bool {
-  claim result == not @is_marked(terms.apartments, terms.day)
+fn State.suits_everyone(self, apartments: [Text], day: Date) -> Bool {
+  claim result == not @is_marked(apartments, day)
 
-  @tenants_along(terms).all(id => not @has_marked(id, terms.day))
+  @tenants_along(apartments).all(id => not @has_marked(id, day))
 }
 
 // Whether a visit is posted for this apartment, and its day hasn't passed.
@@ -87,8 +95,9 @@ pub spec fn State.is_nobody_surprised(self, today: Date) -> Bool {
 pub proof fn new_state_surprises_nobody(today: Date) { claim State {}.is_nobody_surprised(today) }
 
 fn are_all_told(before: State, after: State, now: Moment) -> Bool {
-  of_new_visits = after.visits.all_changes(before.visits, (id, was, saved) => {
-    was is not none or (saved is some(visit) and after.has_told_everyone(id, visit.terms))
+  of_new_doors = after.visits.all_changes(before.visits, (id, was, saved) => {
+    visit = saved else return true
+    after.has_told_everyone(id, new_doors(was, visit))
   })
 
   of_new_homes = after.homes.all_changes(before.homes, (id, _, saved) => {
@@ -98,17 +107,18 @@ fn are_all_told(before: State, after: State, now: Moment) -> Bool {
 
   in_new_zone = after.building.zone == before.building.zone or after.has_told_of_all_coming(now)
 
-  of_new_visits and of_new_homes and in_new_zone
+  of_new_doors and of_new_homes and in_new_zone
 }
 
 fn State.has_told_of_all_coming(self, now: Moment) -> Bool {
   @visits.all_by(it => it.posted).to_list().all(((visit_id, visit)) => {
-    visit.terms.day < calendar.today(@building, now) or @has_told_everyone(visit_id, visit.terms)
+    visit.terms.day < calendar.today(@building, now)
+      or @has_told_everyone(visit_id, visit.terms.apartments)
   })
 }
 
-fn State.has_told_everyone(self, visit_id: Str, terms: Terms) -> Bool {
-  @tenants_along(terms).all(id => @notices.has((id, visit_id)))
+fn State.has_told_everyone(self, visit_id: Str, apartments: [Text]) -> Bool {
+  @tenants_along(apartments).all(id => @notices.has((id, visit_id)))
 }
 
 // Whether someone who is moving in has full notice of each visit that's coming to their apartment.
@@ -220,7 +230,7 @@ fn State.keeps_notices_of(self, earlier: Building, visit_id: Text, terms: Terms)
   )
 
   stays_full(earlier, @building, terms.day, terms.posted_on, terms.posted_at)
-    and @tenants_along(terms).all(id => {
+    and @tenants_along(terms.apartments).all(id => {
       notice = @notice_at((id, visit_id)) else return true
       dated = notice.given_on else terms.posted_on
       stays_full(earlier, @building, terms.day, dated, notice.given_at)
@@ -309,7 +319,8 @@ fn State.keeps_limit(self, today: Date) -> Bool {
   })
 }
 
-// This spares a walk over the posted visits unless one is added, or the limit or the zone changes.
+// This spares a walk over the posted visits unless one is added or grows, or the limit or the zone
+// changes.
 fn adds_no_load(before: State, after: State) -> Bool {
   after.building.daily_limit == before.building.daily_limit
     and after.building.zone == before.building.zone
@@ -346,15 +357,26 @@ fn are_days_off_kept(before: State, after: State) -> Bool {
 
 // ## Ending a visit
 
-// Who may take a visit from one status to the next. Nothing else about a visit ever changes.
+// Who may take a visit from one status to the next. Nothing else about a visit ever changes, except
+// that it may gain apartments while it's posted.
 fn is_step_allowed(was: Visit?, now: Visit?, role: Role, today: Date) -> Bool {
   visit = now else return false
-  if was is some(earlier) and earlier.terms != visit.terms { return false }
+  if was is some(earlier) and earlier.terms != visit.terms {
+    return role is :manager and has_only_grown(earlier, visit)
+  }
+
   match (was?.status, visit.status) {
     (none, :posted) | (some(:posted), :canceled) => role is :manager
     (some(:posted), :recorded(_)) => role is :technician and visit.terms.day <= today
     else => false
   }
+}
+
+fn has_only_grown(earlier: Visit, visit: Visit) -> Bool {
+  earlier.status is :posted
+    and visit.status is :posted
+    and earlier.terms.apartments.all(id => visit.terms.apartments.has(id))
+    and visit.terms == Terms { ..earlier.terms, apartments: visit.terms.apartments }
 }
 
 fn are_completions_earned(before: State, after: State) -> Bool {

@@ -125,8 +125,21 @@ pub State is saved_state.Stored {
     kept_date = tx.keeps_rule("a visit is dated the day that it's posted", is_dated)
     proved require kept_date
 
-    is_suitable =
-      visits.all_new_values(before.visits, it => it.terms, terms => before.suits_everyone(terms))
+    joins_in_time = visits.all_changes(before.visits, (_, was, now) => {
+      visit = now else return true
+      was is none
+        or new_doors(was, visit).is_empty()
+        or before.has_full_notice(visit.terms.day, tx.now)
+    })
+
+    kept_in_time = tx.keeps_rule("no apartment joins a visit without full notice", joins_in_time)
+    proved require kept_in_time
+
+    is_suitable = visits.all_changes(before.visits, (_, was, now) => {
+      visit = now else return true
+      before.suits_everyone(new_doors(was, visit), visit.terms.day)
+    })
+
     kept_suitable =
       tx.keeps_rule("no visit is posted for a day that a tenant has marked", is_suitable)
     proved require kept_suitable

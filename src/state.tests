@@ -1,6 +1,7 @@
 // These tests break each rule on purpose. The mutations never do, so nothing else would notice if
 // one were weakened or removed.
 import ../share/dates { march }
+import ./rows { ApartmentIds }
 
 const kitchen = Pipe { name: "Kitchen", place: "", apartments: ["1A", "2A"], due: march(20) }
 
@@ -233,6 +234,57 @@ test "a posted visit is for all of its pipe's apartments" {
   expect broken_by("max", db => force_post(edit db, 4, told: ["ann"], apartments: ["1A"])) == rule
   longer = Pipe { ..kitchen, apartments: ["1A", "2A", "3A"] }
   expect broken_by("max", db => db.pipes.put("kitchen", longer), before: with_visit(4)) == rule
+}
+
+// Cy lives in 3A, which isn't on the visit.
+fn with_forgotten_door(day: Int, status: rows.Status = :posted) -> State {
+  var db = with_visit(day, status)
+  force_move(edit db, "cy", "3A")
+  db
+}
+
+// Puts these apartments on the kitchen pipe and its visit, without any of the mutation's checks.
+fn force_doors(
+  edit db: State,
+  apartments: ApartmentIds = ["1A", "2A", "3A"],
+  told: [Str] = ["cy"],
+) {
+  db.pipes.put("kitchen", Pipe { ..kitchen, apartments })
+  _ = db.visits.update("visit", visit => { visit.terms.apartments = copy apartments })
+  for id in told { force_give(edit db, id) }
+}
+
+test "an apartment joins a visit with full notice, on a day that suits it and has room" {
+  // Bo has marked March 9, but was already on the visit.
+  expect broken_by("max", db => force_doors(edit db), before: with_forgotten_door(each(4, 9)))
+    is none
+  expect broken_by("max", db => force_doors(edit db, told: []), before: with_visit(each(0, 3)))
+    == "no apartment joins a visit without full notice"
+  expect broken_by("max", db => force_doors(edit db, told: []), before: with_forgotten_door(4))
+    == "every tenant on the pipe gets full notice"
+
+  var marked = with_forgotten_door(4)
+  marked.diaries.put("cy", Private("cy", Diary { days: [march(4)] }))
+  expect broken_by("max", db => force_doors(edit db), before: marked)
+    == "no visit is posted for a day that a tenant has marked"
+
+  var full = with_forgotten_door(4)
+  full.building.daily_limit = 2
+  expect broken_by("max", db => force_doors(edit db), before: full)
+    == "no day from today on has a load over the limit"
+}
+
+test "a visit only gains apartments while it's posted, loses none, and changes in no other way" {
+  rule = "a visit is posted, and then canceled or recorded once"
+  fewer: ApartmentIds = each(["1A"], ["1A", "3A"])
+  expect broken_by("max", db => force_doors(edit db, fewer, told: []), before: with_visit(4))
+    == rule
+  ended = with_visit(4, each(rows.Status.canceled, report(["1A"])))
+  expect broken_by("max", db => force_doors(edit db, told: []), before: ended) == rule
+  expect broken_by("max", db => {
+    force_doors(edit db, told: [])
+    _ = db.visits.update("visit", visit => { visit.terms.pipe_name = "Sink" })
+  }, before: with_visit(4)) == rule
 }
 
 test "a posted visit's doors keep their numbers" {

@@ -1,0 +1,279 @@
+import calls { Edit, ExportCall, Seen }
+import test_tabs { css }
+import server/scenarios { Checkpoint, TestClient, checkpoint, kill, last_as_reply, start, wait }
+import ../share/building { Building }
+import ./account { signed_in }
+import ./apartments { apartment_id }
+import ../share/dates { march }
+import ./checks
+import ./days_off { close }
+import ./loads { cancel_visit, check_of }
+import ./main { play }
+import ./notices { fates }
+import ./office { set_building, set_limit }
+import ./people { invited }
+import ./pipes { add_pipe, Details }
+import ./plans { plan_of, posting_all }
+import ./posting { mark, post_for, posted_id }
+import ./recording { recording, technician }
+import ./visits
+import ./days
+
+with scenarios
+
+// Ann, Bo and Cy live in 1A to 3A, Di and Ed in 4A, and nobody in 5A. Kitchen A runs through 1A to
+// 3A, and was posted on March 1 for Thursday, March 18.
+data Tower { manager: TestClient, kitchen: Text }
+
+const everyone: [Str] = ["ann", "bo", "cy", "di", "ed"]
+
+fn tower() -> Tower {
+  manager = signed_in("manager")
+  for floor in 1..=5 { manager.send(Server.apartments.add(floor, ["{floor}A"])) }
+  for i, name in everyone { _ = invited(name, home: "{min(i + 1, 4)}A") }
+  kitchen = add_pipe(manager, "Kitchen A", ["1A", "2A", "3A"], due: 31)
+  seen = Seen.of(manager.send(Server.checks.one(kitchen)).seen)
+  manager.send(Server.posting.post(seen, march(18), Building {}.hours, "Clear under the sink"))
+  Tower { manager, kitchen }
+}
+
+// Waits from March 1 until March 3, when the edits are made.
+fn two_days_later() -> Checkpoint {
+  wait(48h)
+  checkpoint()
+}
+
+fn adding(
+  manager: TestClient,
+  pipe_id: Str,
+  labels: [Str],
+  without: Str? = none,
+  name: building.Name? = none,
+) -> ExportCall<Details> {
+  saved = manager.send(Server.pipes.details(pipe_id))
+  dropped = without.map(label => apartment_id(manager, label))
+  apartments =
+    saved.apartments.filter(id => id != dropped) + labels.map(label => apartment_id(manager, label))
+  Server.pipes.update(pipe_id, Edit.of(saved, Details {
+    ..saved,
+    apartments,
+    name: name else saved.name,
+  }))
+}
+
+fn add(manager: TestClient, pipe_id: Str, labels: [Str]) {
+  _ = manager.send(adding(manager, pipe_id, labels))
+}
+
+// How many mails each tenant has been sent.
+fn mail_counts(since: Checkpoint) -> List<Int> {
+  wait(1m)
+  everyone.map(name => since.outgoing_calls("MAIL {name}@example.com").size)
+}
+
+fn notices_of(name: Str) -> List<notices.MyNotice> {
+  signed_in(name).send(Server.notices.mine()).notices
+}
+
+fn doors_of(manager: TestClient, pipe_id: Str) -> List<Text> {
+  manager.send(Server.visits.one(posted_id(manager, pipe_id))).visit.stops.map(it => it.door.label)
+}
+
+// The edit is refused for this reason, and nothing is saved or mailed.
+fn expect_refused(manager: TestClient, pipe_id: Str, call: ExportCall<Details>, reason: Str) {
+  wait(1m)
+  (page, held) = (manager.send(Server.checks.one(pipe_id)), everyone.map(it => notices_of(it)))
+  since = checkpoint()
+  expect manager.send(call) fails e and e.message == reason
+  expect manager.send(Server.checks.one(pipe_id)) == page
+  expect everyone.map(it => notices_of(it)) == held and mail_counts(since) == [0, 0, 0, 0, 0]
+}
+
+test "an added apartment's tenants get the visit's notice, and nothing changes for the others"
+    with test_tabs {
+  play(() => {
+    (Tower { manager, kitchen }, tess) = (tower(), technician())
+    visit_id = posted_id(manager, kitchen)
+    since = two_days_later()
+    _ = signed_in("ann").send(Server.notices.set_note(visit_id, Edit.of("", "Dog inside")))
+    held = everyone[..3].map(it => notices_of(it))
+    add(manager, kitchen, ["4A"])
+
+    for is_restarted in [false, true] {
+      if is_restarted {
+        kill()
+        start([])
+      }
+
+      expect mail_counts(since) == [0, 0, 0, 1, 1]
+      expect everyone[..3].map(it => notices_of(it)) == held
+      expect everyone.flat_map(name => notices_of(name)).map(it => it.posted_on.day)
+        == [1, 1, 1, 3, 3]
+      for name in ["di", "ed"] {
+        expect last_as_reply(since.outgoing_calls("MAIL {name}@example.com")).body.lines()[..4] == [
+          "A technician will enter your apartment at Our building on Thursday, March 18, 9:00 AM to 1:00 PM.",
+          "Pipe check: Kitchen A",
+          "Where: Under the sink",
+          "Message: Clear under the sink",
+        ]
+
+        tab = signed_in(name).open_tab("/")
+        expect tab.texts(css(".notice h2")) == ["Thursday, March 18, 9:00 AM to 1:00 PM"]
+        expect tab.texts(css(".notice dd")) == [
+          "Pipe check: Kitchen A",
+          "Under the sink",
+          "Clear under the sink",
+          "Wednesday, March 3",
+        ]
+        tab.close()
+      }
+
+      (office, sheet) = (manager.open_tab("/checks/{kitchen}"), tess.open_tab("/visits/{visit_id}"))
+      expect office.is_visible("Posted on Mon, Mar 1 · read by 1 of 5")
+      expect not office.is_visible("Earlier visits") and posted_id(manager, kitchen) == visit_id
+      expect sheet.texts(css(".door strong")) == ["4A", "3A", "2A", "1A"]
+      expect sheet.texts(css("q")) == ["Dog inside"]
+      for tab in [office, sheet] { tab.close() }
+    }
+  })
+}
+
+test "a record needs the added door, and the check is only complete if it opened" {
+  play(() => {
+    Tower { manager, kitchen } = tower()
+    _ = (technician(), two_days_later())
+    three_doors = recording(manager, kitchen)
+    add(manager, kitchen, ["4A"])
+    wait(24h * 15)
+
+    (office, tess, has_opened) = (signed_in("manager"), signed_in("tess"), each(true, false))
+    expect tess.send(three_doors) fails e and e.message.contains("aren't this visit's doors")
+    expect tess.send(recording(office, kitchen, shut: if has_opened { [] } else { ["4A"] }))
+      == has_opened
+    check = check_of(office, kitchen)
+    expect (check.progress, check.attempt)
+      == if has_opened { (:complete, 1) } else { (:needs_date, 2) }
+  })
+}
+
+test "an edit that also takes an apartment off is refused, and a new name isn't on the notices" {
+  play(() => {
+    (Tower { manager, kitchen }, _) = (tower(), two_days_later())
+    expect_refused(
+      manager,
+      kitchen,
+      adding(manager, kitchen, ["4A"], without: "3A", name: "Sink A"),
+      "This pipe has a visit posted for Thursday, March 18. Cancel that before you take an apartment off.",
+    )
+
+    _ = manager.send(adding(manager, kitchen, ["4A"], name: "Sink A"))
+    expect check_of(manager, kitchen).name == "Sink A"
+    expect everyone.flat_map(name => notices_of(name)).map(it => it.pipe_name)
+      == List.filled(5, "Kitchen A")
+  })
+}
+
+test "an apartment joins a plan's visit and no other, and hears of its cancellation" {
+  play(() => {
+    Tower { manager, kitchen } = tower()
+    bath = add_pipe(manager, "Bath A", ["1A", "2A", "3A"], due: 31)
+    close(manager, 4, 17)
+    manager.send(posting_all(plan_of(manager)))
+    _ = two_days_later()
+    add(manager, bath, ["4A"])
+    expect doors_of(manager, bath) == ["4A", "3A", "2A", "1A"]
+    expect doors_of(manager, kitchen) == ["3A", "2A", "1A"]
+    expect ["di", "ed"].all(name => fates(signed_in(name)) == ["18 coming"])
+
+    wait(1m)
+    since = checkpoint()
+    cancel_visit(manager, bath)
+    expect mail_counts(since) == [1, 1, 1, 1, 1]
+    expect everyone.all(name => {
+      notices_of(name).any(it => it.pipe_name == "Bath A" and it.fate is :canceled)
+    })
+  })
+}
+
+test "only a manager adds an apartment, and an edit that's sent again tells nobody twice" {
+  play(() => {
+    (Tower { manager, kitchen }, tess, since) = (tower(), technician(), two_days_later())
+    call = adding(manager, kitchen, ["4A"])
+    for other in [signed_in("di"), tess] {
+      expect other.send(call) fails e and e.kind is :forbidden
+    }
+
+    same_call = manager.with_header("idempotency-key", "k1")
+    expect same_call.send(call) == same_call.send(call)
+    expect manager.post_call(call).contains("changed_elsewhere")
+    expect everyone.all(name => notices_of(name).size == 1)
+      and mail_counts(since) == [0, 0, 0, 1, 1]
+  })
+}
+
+// ## The rules that an added apartment has to keep
+
+const would_join =
+  "Nothing was saved. An added apartment would join the visit on Thursday, March 18"
+
+test "no apartment joins too late for full notice, even one with no tenant in the app" {
+  play(() => {
+    kitchen = tower().kitchen
+    (label, hours) = (each("4A", "5A"), each(350, 351, 422, 423))  // as March 15 and March 18 end
+    wait(1h * hours)
+    manager = signed_in("manager")
+    if hours == 350 {
+      add(manager, kitchen, [label])
+      expect doors_of(manager, kitchen)[0] == label
+      return
+    }
+
+    reason = if hours == 423 {
+      "which has passed. Have it recorded or cancel it first."
+    } else {
+      "which is too soon for full notice. Move or cancel it first."
+    }
+
+    expect_refused(manager, kitchen, adding(manager, kitchen, [label]), "{would_join}, {reason}")
+
+    // An edit that adds nothing is still saved.
+    expect manager.send(adding(manager, kitchen, [], name: "Sink A")).name == "Sink A"
+  })
+}
+
+test "only a mark from an added apartment stops it, and a change of working days doesn't" {
+  play(() => {
+    Tower { manager, kitchen } = tower()
+    for name in ["ann", "ed"] { mark(signed_in(name), 18) }
+    expect_refused(
+      manager,
+      kitchen,
+      adding(manager, kitchen, ["5A", "4A"], name: "Sink A"),
+      "{would_join}, which doesn't suit 4A. Move or cancel it first.",
+    )
+
+    signed_in("ed").send(Server.days.mark(march(18), march(18), false))
+    set_building(manager, Building { workdays: [1] })
+    add(manager, kitchen, ["5A", "4A"])
+    expect doors_of(manager, kitchen).size == 5 and check_of(manager, kitchen).objectors == ["1A"]
+  })
+}
+
+test "an added apartment counts toward the day's limit, unless another visit already enters it" {
+  play(() => {
+    Tower { manager, kitchen } = tower()
+    set_limit(manager, 4)
+    post_for(manager, add_pipe(manager, "Roof", ["5A"], due: 31), 18)
+    expect_refused(
+      manager,
+      kitchen,
+      adding(manager, kitchen, ["4A", "5A"]),
+      "{would_join}, which has no room. Its load would go from 4 to 5, and the limit is 4. Move or cancel a visit first.",
+    )
+
+    add(manager, kitchen, ["5A"])
+    set_limit(manager, 5)
+    add(manager, kitchen, ["4A"])
+    expect set_limit(manager, 4) fails e and e.message.contains("Thursday, March 18 has 5")
+  })
+}
