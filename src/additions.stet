@@ -7,7 +7,7 @@ import ../share/planning
 import ./calendar
 import ./loads { Loads }
 import ./posting
-import ./rows { Terms, Visit }
+import ./rows { Addition, Terms, Visit }
 import ./state { State }
 
 // Makes a posted visit be for `apartments`, which has all those that it was for. Only the tenants
@@ -23,7 +23,10 @@ pub fn extend_visit(
   today = calendar.today(db.building, tx.now)
   added = apartments.filter(id => not visit.terms.apartments.has(id))
   check_may_join(db, staff, added, today, visit.terms.day)
-  db.visits.put(visit_id, Visit { ..visit, terms: Terms { ..visit.terms, apartments } })
+
+  additions = visit.terms.additions
+    + added.map(id => Addition { apartment_id: id, added_on: today, added_at: tx.now })
+  db.visits.put(visit_id, Visit { ..visit, terms: Terms { ..visit.terms, apartments, additions } })
   posting.tell_tenants(edit db, edit tx, today, visit_id, added)
 }
 

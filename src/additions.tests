@@ -10,7 +10,7 @@ import ./days_off { close }
 import ./loads { cancel_visit, check_of }
 import ./main { play }
 import ./notices { fates }
-import ./office { set_building, set_limit }
+import ./office { set_building, set_limit, set_notice }
 import ./people { invited }
 import ./pipes { add_pipe, Details }
 import ./plans { plan_of, posting_all }
@@ -275,5 +275,26 @@ test "an added apartment counts toward the day's limit, unless another visit alr
     set_limit(manager, 5)
     add(manager, kitchen, ["4A"])
     expect set_limit(manager, 4) fails e and e.message.contains("Thursday, March 18 has 5")
+  })
+}
+
+test "a longer period counts from the day that an apartment joined, even one that's told on paper" {
+  play(() => {
+    (Tower { manager, kitchen }, _) = (tower(), two_days_later())
+    add(manager, kitchen, [each("4A", "5A")])
+    expect set_notice(manager, 15) fails e and e.message.contains("Kitchen A on Thursday, March 18")
+    set_notice(manager, 14)
+  })
+}
+
+test "a new zone can't leave an added apartment's paper notice short" {
+  play(() => {
+    kitchen = tower().kitchen
+    wait(24h * 14 + 12h)  // It's still March 15 in UTC, but the next morning in Auckland.
+    manager = signed_in("manager")
+    add(manager, kitchen, ["5A"])
+    expect set_building(manager, Building { zone: "Pacific/Auckland" }) fails e
+      and e.message.contains("Kitchen A on Thursday, March 18 wouldn't have full notice")
+    set_building(manager, Building { zone: "Europe/Paris" })
   })
 }

@@ -83,7 +83,15 @@ type Planning =
 type Pipe { id: Text, doors: List<Flat>, due: Int, completed_on: Int? = none, attempt: Int = 1 }
 type Ending = posted | canceled | recorded(Flat?)
 type Stamp { hour: Int, day: Int }  // The day is by the zone that was set at that hour.
-type Visit { line: Line, day: Int, posted: Stamp, ending: Ending = :posted }
+
+type Visit {
+  line: Line,
+  day: Int,
+  posted: Stamp,
+  joined: List<Stamp> = [],
+  ending: Ending = :posted,
+}
+
 type Notice { tenant: Tenant, visit: Int, door: Flat, given: Stamp }
 
 // A check as a plan showed it, with how many visits its pipe had had.
@@ -352,7 +360,9 @@ fn Model.is_unannounced(self, at: Int) -> Bool {
 }
 
 fn Model.stamps(self, at: Int) -> List<Stamp> {
-  @notices.filter(it => it.visit == at).map(it => it.given) + [@visits[at].posted]
+  @notices.filter(it => it.visit == at).map(it => it.given)
+    + @visits[at].joined
+    + [@visits[at].posted]
 }
 
 // Whether this zone's calendar takes a day of notice from someone who had none to spare.
@@ -382,6 +392,7 @@ fn Model.add_or_drop(edit self, line: Line, flat: Flat) {
   completed_on = if doors.has(flat) { none } else { pipe.completed_on }
   @pipes[Int(line)] = Pipe { ..pipe, doors, completed_on }
   at = @posted(line) else return
+  @visits[at].joined.push(@stamp())
   for who in @tenants_in(flat) { @tell(who, at) }
 }
 
@@ -684,6 +695,27 @@ test "a longer period is refused exactly when a coming visit would be short of i
     model.make_change(:set_both(zones.1, periods[1]))
     model.pause(pauses[2])
     model.make_change(:set_notice(periods[2]))
+  })
+}
+
+// The same, for an apartment that joins the visit. Nobody lives in 3A.
+test "an added apartment's notice counts in a change of the zone or the period" (
+  zone: Zone,
+  period: Period,
+  pauses: [Pause; 2],
+  spare_days: Spare,
+  has_tenant: Bool,
+) {
+  set_time_limit(5m)
+  play(() => {
+    var model = Model()
+    model.make_change(:set_week(:every_day))
+    model.take_step(:post(:bath, 4 + spare_days))
+    model.pause(pauses[0])
+    model.make_change(:add_or_drop(:bath, if has_tenant { :a2 } else { :a3 }))
+    model.pause(pauses[1])
+    model.make_change(:set_zone(zone))
+    model.make_change(:set_notice(period))
   })
 }
 

@@ -167,13 +167,14 @@ pub fn coming_visits(db: State, today: Date) -> List<(Text, Visit)> {
 // When a notice was given. `at` is none if an earlier release saved it.
 data Stamp { dated: Date, at: Moment? }
 
-// The visit's own date counts too, for those who were given a paper notice.
+// The dates of the visit and of its additions count too, for those who were given a paper notice.
 fn stamps(db: State, staff: Staff, visit_id: Text, terms: Terms) -> List<Stamp> {
   claim db.all_notices_of(visit_id, terms, (dated, at) => result.has(Stamp { dated, at }))
 
   homes.tenants_in(db, terms.apartments)
       .filter_map(id => access.answer(db, access.as_crew(staff), id, visit_id))
       .map(it => Stamp { dated: it.given_on else terms.posted_on, at: it.given_at })
+    + terms.additions.map(it => Stamp { dated: it.added_on, at: it.added_at })
     + [Stamp { dated: terms.posted_on, at: terms.posted_at }]
 }
 

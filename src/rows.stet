@@ -62,6 +62,10 @@ pub PipeIndexes is store.Indexes<Text, Pipe> {
 
 // ## Visits
 
+// An apartment that joined a visit after its posting. If it has no tenant in the app, nothing else
+// says when its notice began.
+pub data Addition { apartment_id: Text, added_on: Date, added_at: Moment }
+
 // What a visit's notices say. It has its own copy of the pipe's details, which may change later.
 // `posted_at` is for a change of time zone, and is none in a visit that an earlier release saved.
 pub data Terms {
@@ -74,6 +78,7 @@ pub data Terms {
   message: Text,
   posted_on: Date,
   posted_at: Moment? = none,
+  additions: List<Addition> = [],  // These are in `apartments` too.
 }
 
 pub data DoorResult { apartment_id: Text, outcome: Outcome }

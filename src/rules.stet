@@ -49,6 +49,17 @@ fn new_doors(was: Visit?, visit: Visit) -> List<Text> {
   )
 }
 
+// A later change of settings goes by these dates.
+fn are_additions_dated(before: State, after: State, now: Moment) -> Bool {
+  after.visits.all_changes(before.visits, (_, was, saved) => {
+    visit = saved else return true
+    was is none or new_doors(was, visit).all(apartment_id => {
+      added_on = calendar.today(before.building, now)
+      visit.terms.additions.has(Addition { apartment_id, added_on, added_at: now })
+    })
+  })
+}
+
 fn State.tenants_along(self, apartments: [Text]) -> List<Text> {
   if apartments.is_empty() { return [] }  // This spares a walk when a visit gains no door.
   @homes.all()
@@ -180,21 +191,23 @@ fn State.has_visit_posted(self, apartment_id: Str) -> Bool {
 
 // ## Changing the settings
 
-// Whether each notice of a visit passes a test of its date and its time. The posting counts as one,
-// for those who were told on paper.
+// Whether each notice of a visit passes a test of its date and its time. The posting and each
+// addition count as one, for those who were told on paper.
 pub spec fn State.all_notices_of(
   self,
   visit_id: Text,
   terms: Terms,
   passes: fn(Date, Moment?) -> Bool,
 ) -> Bool {
-  passes(terms.posted_on, terms.posted_at) and every id: Text {
-    if @homes.row(id) is some(home)
-        and terms.apartments.has(home.apartment_id)
-        and @notice_at((id, visit_id)) is some(notice) {
-      passes(notice.given_on else terms.posted_on, notice.given_at)
+  passes(terms.posted_on, terms.posted_at)
+    and (every it in terms.additions { passes(it.added_on, it.added_at) })
+    and every id: Text {
+      if @homes.row(id) is some(home)
+          and terms.apartments.has(home.apartment_id)
+          and @notice_at((id, visit_id)) is some(notice) {
+        passes(notice.given_on else terms.posted_on, notice.given_at)
+      }
     }
-  }
 }
 
 pub spec fn State.all_coming_notices(
@@ -230,6 +243,9 @@ fn State.keeps_notices_of(self, earlier: Building, visit_id: Text, terms: Terms)
   )
 
   stays_full(earlier, @building, terms.day, terms.posted_on, terms.posted_at)
+    and terms.additions.all(
+      it => stays_full(earlier, @building, terms.day, it.added_on, it.added_at)
+    )
     and @tenants_along(terms.apartments).all(id => {
       notice = @notice_at((id, visit_id)) else return true
       dated = notice.given_on else terms.posted_on
@@ -376,7 +392,12 @@ fn has_only_grown(earlier: Visit, visit: Visit) -> Bool {
   earlier.status is :posted
     and visit.status is :posted
     and earlier.terms.apartments.all(id => visit.terms.apartments.has(id))
-    and visit.terms == Terms { ..earlier.terms, apartments: visit.terms.apartments }
+    and earlier.terms.additions.all(it => visit.terms.additions.has(it))
+    and visit.terms == Terms {
+      ..earlier.terms,
+      apartments: visit.terms.apartments,
+      additions: visit.terms.additions,
+    }
 }
 
 fn are_completions_earned(before: State, after: State) -> Bool {

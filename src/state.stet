@@ -12,8 +12,8 @@ import ../share/planning
 import ../share/roles { Role }
 import ./calendar
 import ./rows {
-  Apartment, ApartmentIndexes, Diary, Home, HomeIndexes, Notice, Pipe, PipeIndexes, Terms, UserName,
-  Visit, VisitIndexes,
+  Addition, Apartment, ApartmentIndexes, Diary, Home, HomeIndexes, Notice, Pipe, PipeIndexes, Terms,
+  UserName, Visit, VisitIndexes,
 }
 
 pub type State {
@@ -134,6 +134,12 @@ pub State is saved_state.Stored {
 
     kept_in_time = tx.keeps_rule("no apartment joins a visit without full notice", joins_in_time)
     proved require kept_in_time
+
+    kept_additions = tx.keeps_rule(
+      "an added apartment is dated the day that it joins",
+      are_additions_dated(before, after, tx.now),
+    )
+    proved require kept_additions
 
     is_suitable = visits.all_changes(before.visits, (_, was, now) => {
       visit = now else return true

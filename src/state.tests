@@ -220,6 +220,10 @@ test "no change of settings cuts a coming visit's notice short" {
   force_give(edit told_later, "bo", given_on: march(2))
   expect broken_by("max", db => { db.building.notice_days = 3 }, before: told_later) == rule
 
+  var joined_later = with_visit(5)
+  force_doors(edit joined_later, told: [], additions: [addition_on(2)])
+  expect broken_by("max", db => { db.building.notice_days = 3 }, before: joined_later) == rule
+
   var late_at_night = with_visit(4)  // It was already Tuesday in Auckland.
   _ = late_at_night.visits.update("visit", visit => {
     visit.terms.posted_at = march(1).start_of_day() + 21h
@@ -243,14 +247,22 @@ fn with_forgotten_door(day: Int, status: rows.Status = :posted) -> State {
   db
 }
 
+fn addition_on(day: Int) -> Addition {
+  Addition { apartment_id: "3A", added_on: march(day), added_at: march(day).start_of_day() + 9h }
+}
+
 // Puts these apartments on the kitchen pipe and its visit, without any of the mutation's checks.
 fn force_doors(
   edit db: State,
   apartments: ApartmentIds = ["1A", "2A", "3A"],
   told: [Str] = ["cy"],
+  additions: List<Addition> = [addition_on(1)],
 ) {
   db.pipes.put("kitchen", Pipe { ..kitchen, apartments })
-  _ = db.visits.update("visit", visit => { visit.terms.apartments = copy apartments })
+  _ = db.visits.update("visit", visit => {
+    visit.terms = Terms { ..visit.terms, apartments, additions }
+  })
+
   for id in told { force_give(edit db, id) }
 }
 
@@ -272,6 +284,23 @@ test "an apartment joins a visit with full notice, on a day that suits it and ha
   full.building.daily_limit = 2
   expect broken_by("max", db => force_doors(edit db), before: full)
     == "no day from today on has a load over the limit"
+}
+
+test "an added apartment is dated the day that it joins, and keeps that date" {
+  additions: List<Addition> = each([], [addition_on(0)], [addition_on(2)])
+  expect broken_by(
+    "max",
+    db => force_doors(edit db, told: [], additions: additions),
+    before: with_visit(8),
+  ) == "an added apartment is dated the day that it joins"
+
+  var joined = with_visit(8)
+  force_doors(edit joined, told: [])
+  expect broken_by(
+    "max",
+    db => force_doors(edit db, told: [], additions: additions),
+    before: joined,
+  ) == "a visit is posted, and then canceled or recorded once"
 }
 
 test "a visit only gains apartments while it's posted, loses none, and changes in no other way" {
