@@ -1,6 +1,8 @@
 import calls { Edit, ExportCall, Seen }
 import test_tabs { css }
-import server/scenarios { Checkpoint, TestClient, checkpoint, kill, last_as_reply, start, wait }
+import server/scenarios {
+  Checkpoint, TestClient, becomes_true, checkpoint, kill, last_as_reply, start, wait,
+}
 import ../share/building { Building }
 import ./account { signed_in }
 import ./apartments { apartment_id }
@@ -296,5 +298,73 @@ test "a new zone can't leave an added apartment's paper notice short" {
     expect set_building(manager, Building { zone: "Pacific/Auckland" }) fails e
       and e.message.contains("Kitchen A on Thursday, March 18 wouldn't have full notice")
     set_building(manager, Building { zone: "Europe/Paris" })
+  })
+}
+
+// ## The edit's screen
+
+const joins_on_the_18th = "An apartment that you add joins the visit that's posted for Thursday, March 18. Nobody who's already on it is told again."
+
+const paper_for_5a =
+  "There's no tenant in the app for 5A. If anyone lives there, give them a paper notice today."
+
+test "the manager is told which added apartment needs a paper notice, and prints it"
+    with test_tabs {
+  play(() => {
+    (Tower { manager, kitchen }, since) = (tower(), two_days_later())
+    tab = manager.open_tab("/checks/{kitchen}/edit")
+    expect tab.texts(css("form .alert")) == [joins_on_the_18th]
+    tab.click("4A")
+    expect not tab.has_text(css("main"), "paper notice")
+    tab.click("5A")
+    expect tab.is_visible(paper_for_5a)
+
+    tab.click("Save")
+    expect tab.texts(css("h1")) == ["Kitchen A"] and tab.is_visible(paper_for_5a)
+    tab.click("Paper notices")
+    expect tab.texts(css(".paper hgroup p"))
+      == ["5A", "4A", "3A", "2A", "1A"].map(it => "Our building, apartment {it}")
+    expect tab.texts(css(".paper strong"))[0] == "Thursday, March 18, 2027, 9:00 AM to 1:00 PM"
+    expect mail_counts(since) == [0, 0, 0, 1, 1]
+
+    // Neither screen asks for it again on a later day.
+    tab.close()
+    wait(24h)
+    for path in ["/checks/{kitchen}", "/checks/{kitchen}/edit"] {
+      expect not manager.open_tab(path).is_visible(paper_for_5a)
+    }
+  })
+}
+
+test "the edit follows the visit as it's moved and canceled, and shows a refusal" with test_tabs {
+  play(() => {
+    Tower { manager, kitchen } = tower()
+    mark(signed_in("di"), 18)
+    tab = manager.open_tab("/checks/{kitchen}/edit")
+    for label in ["4A", "5A"] { tab.click(label) }
+    tab.click("Save")
+    expect tab.is_visible("{would_join}, which doesn't suit 4A. Move or cancel it first.")
+
+    post_for(manager, kitchen, 19)
+    expect becomes_true(15s, () => tab.has_text(css("form"), "posted for Friday, March 19."))
+    cancel_visit(manager, kitchen)
+    expect becomes_true(15s, () => not tab.has_text(css("form"), "joins the visit"))
+    expect not tab.is_visible(paper_for_5a)
+
+    tab.click("Save")
+    expect check_of(manager, kitchen).doors.size == 5 and notices_of("di").is_empty()
+  })
+}
+
+test "an edit whose reply is lost gives each new tenant one notice and one mail" with test_tabs {
+  play(() => {
+    (Tower { manager, kitchen }, since) = (tower(), two_days_later())
+    tab = manager.open_tab("/checks/{kitchen}/edit")
+    tab.click("4A")
+    tab.set_network(each(:lost_reply(1), :lost_request(1)))
+    tab.click("Save")
+    expect becomes_true(45s, () => tab.is_visible("Posted on Mon, Mar 1 · read by 0 of 5"))
+    expect everyone.all(name => notices_of(name).size == 1)
+    expect mail_counts(since) == [0, 0, 0, 1, 1]
   })
 }

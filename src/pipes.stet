@@ -23,6 +23,12 @@ export query details(staff: Staff, db: State, id: Text) -> Details {
   Details(access.pipe(db, staff, id))
 }
 
+// The day of the visit that an added apartment would join, if the pipe has one posted.
+export query posted_day(staff: Staff, db: State, id: Text) -> Date? {
+  _ = access.pipe(db, staff, id)
+  db.posted_visit(id)?.1.terms.day
+}
+
 export mutation add(staff: Staff, edit db: State, edit tx: Tx, details: Details) -> Text {
   id = tx.new_id()
   check(db, staff, id, details)

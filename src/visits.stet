@@ -27,7 +27,13 @@ pub data Summary {
 pub data Resident { key id: Text, name: Text, is_read: Bool, note: Text }
 
 // `residents` are those who have a notice, and are only shown while the visit is posted.
-pub data Stop { key apartment_id: Text, door: Door, residents: List<Resident>, outcome: Outcome? }
+pub data Stop {
+  key apartment_id: Text,
+  door: Door,
+  residents: List<Resident>,
+  outcome: Outcome?,
+  added_on: Date?,  // if it joined the visit after the posting
+}
 
 pub data FullVisit {
   summary: Summary,
@@ -102,6 +108,7 @@ pub fn in_full(db: State, crew: Crew, id: Str, visit: Visit, today: Date) -> Ful
       door: apartments.door_of(db, apartment_id),
       residents: if visit.status is :posted { residents(db, crew, id, apartment_id) } else { [] },
       outcome: report?.outcome_at(apartment_id),
+      added_on: visit.terms.additions.first_where(it => it.apartment_id == apartment_id)?.added_on,
     }),
     message: visit.terms.message,
     posted_on: visit.terms.posted_on,

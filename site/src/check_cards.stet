@@ -11,6 +11,7 @@ import ../../src/visits { FullVisit }
 import ./check_parts { why_no_day }
 import ./layout { Field }
 import ./parts { DateTile, in_days }
+import ./post_dialog { PaperReminder }
 import ./visit_parts { Riser }
 
 pub view SuggestionCard(check: Check, planner: Planner, on.choose: Date) {
@@ -55,6 +56,7 @@ pub fn margin(planner: Planner, day: Date, due: Date) -> Text {
 pub view PostedCard(visit: FullVisit, check: Check, today: Date) {
   live summary = visit.summary
   live residents = visit.stops.flat_map(stop => stop.residents)
+  live unreached = visit.stops.filter(stop => stop.added_on == today and stop.residents.is_empty())
 
   fn cancel() {
     (id, day) = (copy @summary.id, dates.long(@summary.day))
@@ -90,6 +92,7 @@ pub view PostedCard(visit: FullVisit, check: Check, today: Date) {
         <button class="ghost danger" on.click={await cancel()}>"Cancel the visit"</button>
       </div>
     </div>
+    <PaperReminder labels={@unreached.map(stop => stop.door.label)}/>
     <Riser stops={visit.stops} is_posted={true}/>
   </div>
 }

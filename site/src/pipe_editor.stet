@@ -3,10 +3,12 @@ import calls
 import editing { Draft }
 import router
 import widgets/dialog
+import ../../share/dates
 import ../../src/apartments { ListedApartment }
 import ../../src/pipes { Details }
 import ./building_drawing { floors_from_top }
 import ./layout { Field }
+import ./post_dialog { PaperReminder }
 import ./shell { Shell }
 
 view NewPipe() at "/checks/new" in Shell {
@@ -35,8 +37,11 @@ view NewPipe() at "/checks/new" in Shell {
 view PipeEditor(id: Text) at "/checks/{id}/edit" in Shell {
   live saved = await Server.pipes.details(id)
   live homes = await Server.apartments.list()
+  live posted_day = await Server.pipes.posted_day(id)
   live decision = calls.deciding_on(@saved)
   var draft = Draft.of(@saved)
+  live added = @draft.apartments.map(it => it.text()).filter(it => not @saved.apartments.has(it))
+  live unreached = @homes.filter(it => @added.has(it.id) and it.tenants.is_empty())
 
   fn remove() {
     if await dialog.confirm("Remove {@saved.name}?", accept: "Remove", is_destructive: true) {
@@ -57,6 +62,12 @@ view PipeEditor(id: Text) at "/checks/{id}/edit" in Shell {
     }
   >
     <PipeFields pipe={edit @draft} homes={@homes}/>
+    if @posted_day is some(day) {
+      <p class="alert">
+        "An apartment that you add joins the visit that's posted for {dates.long(day)}. Nobody who's already on it is told again."
+      </p>
+      <PaperReminder labels={@unreached.map(it => it.door.label)}/>
+    }
     <footer>
       <button type="button" class="ghost danger start" on.click={await remove()}>
         "Remove the pipe"
