@@ -5,13 +5,13 @@ import server/two_worlds
 import ../share/dates { march }
 import ./account { joined, signed_in }
 import ./main { play }
-import ./pipes { add_pipe, set_apartments }
+import ./pipes { add_pipe, Details, set_apartments }
 import ./notices
 import ./plans { plan_of, posting_all }
 import ./posting { House, house, mark, post_for, posted_id, posting }
 import ./recording { recording, technician }
 import ./people { id_of, invited, move_to, Profile }
-import ./apartments
+import ./apartments { apartment_id }
 import ./days
 
 // This fails if a user can see or change what's another's, or use what's only for a manager. It
@@ -89,6 +89,21 @@ test "a tenant can't tell how a neighbor answered their notice" with scenarios {
     call =
       Server.notices.set_note(posted_id(manager, kitchen), Edit.of("", "The key is under the mat"))
     _ = worlds.secretly(owner: ann, outsiders: [bo], () => ann.post_call(call))
+  })
+}
+
+test "a tenant on a visit can't tell that another apartment has joined it" with scenarios {
+  set_time_limit(5m)
+  two_worlds.run(play, worlds => {
+    House { manager, ann, kitchen, .. } = house()
+    plan = plan_of(manager)
+    post_for(manager, kitchen, 4)
+    saved = manager.send(Server.pipes.details(kitchen))
+    longer = Details { ..saved, apartments: saved.apartments + [apartment_id(manager, "1B")] }
+    call = Server.pipes.update(kitchen, Edit.of(saved, longer))
+    _ = worlds.secretly(owner: manager, outsiders: [ann], () => manager.post_call(call))
+    _ = ann.post_call(Server.pipes.plan_next(kitchen, "a visit", march(40)))
+    _ = ann.post_call(posting_all(plan))
   })
 }
 

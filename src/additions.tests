@@ -1,4 +1,5 @@
 import calls { Edit, ExportCall, Seen }
+import tasks
 import test_tabs { css }
 import server/scenarios {
   Checkpoint, TestClient, becomes_true, checkpoint, kill, last_as_reply, start, wait,
@@ -16,7 +17,7 @@ import ./office { set_building, set_limit, set_notice }
 import ./people { invited }
 import ./pipes { add_pipe, Details }
 import ./plans { plan_of, posting_all }
-import ./posting { mark, post_for, posted_id }
+import ./posting { mark, post_for, posted_id, posting }
 import ./recording { recording, technician }
 import ./visits
 import ./days
@@ -366,5 +367,77 @@ test "an edit whose reply is lost gives each new tenant one notice and one mail"
     expect becomes_true(45s, () => tab.is_visible("Posted on Mon, Mar 1 · read by 0 of 5"))
     expect everyone.all(name => notices_of(name).size == 1)
     expect mail_counts(since) == [0, 0, 0, 1, 1]
+  })
+}
+
+// ## Crashes, people acting at once, and the largest edit
+
+test "an edit is saved whole or not at all, even if the server crashes or its disk fails" {
+  set_time_limit(5m)
+  play(() => {
+    Tower { manager, kitchen } = tower()
+    same_call = manager.with_header("idempotency-key", "k1")
+    call = adding(manager, kitchen, ["4A"], name: "Sink A")
+    _ = simulate(() => same_call.post_call(call))
+    is_saved = check_of(manager, kitchen).name == "Sink A"
+    expect doors_of(manager, kitchen).has("4A") == is_saved
+    expect ["di", "ed"].all(name => notices_of(name).is_empty() != is_saved)
+
+    _ = same_call.send(call)
+    expect everyone.all(name => notices_of(name).size == 1)
+  })
+}
+
+type Rival = mark | cancel | move | take_last_room | add_another
+
+test "an edit that crosses another change ends as if one of them had come first" {
+  set_time_limit(5m)
+  play(() => {
+    (Tower { manager, kitchen }, (max, _), di) =
+      (tower(), invited("max", :manager), signed_in("di"))
+    set_limit(manager, 4)
+    roof = add_pipe(manager, "Roof", ["5A"], due: 31)
+    (call, other_edit) = (adding(manager, kitchen, ["4A"]), adding(max, kitchen, ["5A"]))
+    (moving, filling) = (posting(max, kitchen, 19), posting(max, roof, 18))
+    canceling = Server.posting.cancel(posted_id(max, kitchen))
+    rival = each(Rival.mark, :cancel, :move, :take_last_room, :add_another)
+    simulate(only: [], () => {
+      worked = tasks.map_index(2, i => {
+        reply = match rival {
+          _ if i == 0 => manager.post_call(call)
+          :mark => di.post_call(Server.days.mark(march(18), march(18), true))
+          :cancel => max.post_call(canceling)
+          :move => max.post_call(moving)
+          :take_last_room => max.post_call(filling)
+          :add_another => max.post_call(other_edit)
+        }
+
+        expect reply.status() < 500
+        reply.status() == 200
+      })
+
+      held = fates(di)
+      match rival {
+        :mark => expect worked[1] and check_of(manager, kitchen).objectors.has("4A") == worked[0]
+        :cancel => expect worked == [true, true] and held is [] | ["18 canceled"]
+        :move => expect worked[0] and held == [if worked[1] { "19 coming" } else { "18 coming" }]
+        :take_last_room | :add_another => expect worked[0] != worked[1]
+      }
+
+      if rival is not :cancel { expect held.is_empty() != worked[0] }
+    })
+  })
+}
+
+test "one edit takes a posted pipe to 250 apartments" {
+  set_time_limit(5m)
+  play(() => {
+    Tower { manager, kitchen } = tower()
+    manager.send(Server.apartments.add(6, List.filled_by(245, i => "6-{i}")))
+    set_limit(manager, 250)
+    (saved, since) = (manager.send(Server.pipes.details(kitchen)), two_days_later())
+    apartments = manager.send(Server.apartments.list()).map(it => it.id)
+    _ = manager.send(Server.pipes.update(kitchen, Edit.of(saved, Details { ..saved, apartments })))
+    expect doors_of(manager, kitchen).size == 250 and mail_counts(since) == [0, 0, 0, 1, 1]
   })
 }

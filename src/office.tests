@@ -3,12 +3,13 @@ import test_tabs { css }
 import server/scenarios { TestClient, kill, start, wait }
 import ../share/dates { march }
 import ./account { signed_in }
+import ./apartments
 import ./main { play, play_on }
 import ./notices { fates }
 import ./people { invited, move_to }
 import ./checks
 import ./days_off
-import ./pipes { add_pipe }
+import ./pipes { add_pipe, Details }
 import ./recording { recording, technician }
 import ./posting { House, house, post_for, posted_id }
 
@@ -366,5 +367,18 @@ test "saved data opens with no limit and no days off, and its visits stand and c
 
     expect set_limit(manager, 4) fails e and e.message.contains("Thursday, March 4 has 5")
     set_limit(manager, 5)
+  })
+}
+
+test "an apartment can join a visit that an earlier release saved" {
+  play_on([("data/state.1", saved_before_limit)], () => {
+    manager = signed_in("manager")
+    id = copy manager.send(Server.checks.overview()).checks[0].id
+    saved = manager.send(Server.pipes.details(id))
+    apartments = manager.send(Server.apartments.list()).map(it => it.id)
+    call = Server.pipes.update(id, Edit.of(saved, Details { ..saved, apartments }))
+    _ = manager.with_header("idempotency-key", "not-a-saved-key").send(call)
+    visit = manager.send(Server.checks.one(id)).posted
+    expect visit?.summary.day == march(4) and visit?.summary.door_count == 6
   })
 }
