@@ -40,6 +40,7 @@ export mutation update(
     db.is_zone_chosen() == (old db.is_zone_chosen() or db.building.zone != old db.building.zone)
   }
 
+  spec earlier = db.building
   changed = change.over(db.building)
   if tzdata.load(changed.zone) is none { fail calls.invalid("Choose a time zone from the list.") }
   is_new_zone = changed.zone != db.building.zone
@@ -53,6 +54,10 @@ export mutation update(
     check_nobody_rushed(db, staff, today, tx.now)
     db.has_chosen_zone = true
   }
+
+  prove db.all_coming_notices(today, (day, dated, at) => {
+    state.is_full_by(changed, day, dated, at) or not state.is_full_by(earlier, day, dated, at)
+  })
 
   changed
 }

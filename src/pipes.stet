@@ -8,6 +8,7 @@ import ../share/dates
 import ./access
 import ./additions
 import ./calendar
+import ./notices
 import ./rows { Pipe }
 import ./state { State }
 
@@ -44,6 +45,35 @@ export mutation update(
   id: Text,
   change: Edit<Details>,
 ) -> Details {
+  // Whoever held a notice still does, with their answer on it.
+  claim if succeeds {
+    every key: (Text, Text) {
+      (old db).notices.row(key) is none or identical(db.notices.row(key), (old db).notices.row(key))
+    }
+  }
+
+  // Notices go to just the tenants of the apartments that join the pipe's visit.
+  claim if succeeds and (old db).are_pipes_covered() {
+    notices.are_given(old db, db, calendar.today(db.building, tx.now), key => {
+      (old db).is_posted_for(key.1, id)
+        and (old db).visits.row(key.1) is some(visit)
+        and db.homes.row(key.0) is some(home)
+        and result.apartments.has(home.apartment_id)
+        and not visit.terms.apartments.has(home.apartment_id)
+    })
+  }
+
+  // That visit isn't canceled or replaced, and no other changes.
+  claim if succeeds {
+    every visit_id: Text {
+      if (old db).is_posted_for(visit_id, id) {
+        db.is_posted_for(visit_id, id)
+      } else {
+        db.visits.row(visit_id) == (old db).visits.row(visit_id)
+      }
+    }
+  }
+
   saved = access.pipe(db, staff, id)
   edited = change.over(Details(saved))
   check(db, staff, id, edited)
@@ -52,9 +82,6 @@ export mutation update(
   // Clearing a box and ticking it again only changes the list's order.
   is_same_list = edited.apartments.sorted() == saved.apartments.sorted()
   apartments = if is_same_list { copy saved.apartments } else { copy edited.apartments }
-  if saved.apartments.any(it => not apartments.has(it)) {
-    check_nothing_posted(db, id, "take an apartment off")
-  }
 
   // Nobody has been inside an apartment that's new to the pipe, so that reopens its check.
   has_no_new_door = apartments.all(it => saved.apartments.has(it))
@@ -97,14 +124,14 @@ export mutation plan_next(
 
 export mutation remove(staff: Staff, edit db: State, id: Text, seen: Seen<Details>) {
   seen.check_unchanged(Details(access.pipe(db, staff, id)))
-  check_nothing_posted(db, id, "remove it")
+  check_nothing_posted(db, id)
   db.pipes.remove(id)
 }
 
-fn check_nothing_posted(db: State, id: Str, wish: Str) {
+fn check_nothing_posted(db: State, id: Str) {
   if db.posted_visit(id) is some((_, visit)) {
     fail calls.invalid(
-      "This pipe has a visit posted for {dates.long(visit.terms.day)}. Cancel that before you {wish}."
+      "This pipe has a visit posted for {dates.long(visit.terms.day)}. Cancel that before you remove it."
     )
   }
 }

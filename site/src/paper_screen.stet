@@ -17,7 +17,9 @@ view PaperScreen(id: Text) at "/visits/{id}/paper" in Shell {
   <header>
     <hgroup>
       <h1>"Paper notices"</h1>
-      <p>"Hand them out on the day of posting, or the day that an apartment is added, so that they give full notice too."</p>
+      <p>
+        "Hand them out on the day of posting, or the day that an apartment is added, so that they give full notice too."
+      </p>
     </hgroup>
     if @is_current {
       <button class="primary" on.click={Window.print()}><Icon name={icons.printer}/>"Print"</button>
