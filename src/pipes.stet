@@ -8,6 +8,7 @@ import ../share/dates
 import ./access
 import ./additions
 import ./calendar
+import ./notice_mail
 import ./notices
 import ./rows { Pipe }
 import ./state { State }
@@ -61,6 +62,13 @@ export mutation update(
         and result.apartments.has(home.apartment_id)
         and not visit.terms.apartments.has(home.apartment_id)
     })
+  }
+
+  // Nobody who was already on that visit is mailed.
+  claim before notice_mail.queue(tenant_id: told) {
+    (old db).posted_visit(id) is some((_, visit))
+      and (old db).homes.row(told) is some(home)
+      and not visit.terms.apartments.has(home.apartment_id)
   }
 
   // That visit isn't canceled or replaced, and no other changes.
