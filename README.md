@@ -4,6 +4,7 @@ Checking a vertical pipe means getting into every apartment along it on the same
 
 - **A manager** lists the apartments on each pipe and when its check is due. The app suggests the earliest date that allows full notice and suits everyone, and flags the checks that can't be on time.
 - **A plan** spreads all the checks that need a date over the technician's days, and is posted in one go. It keeps to the "Apartments a day" and the days off in Settings.
+- **A forgotten apartment** can be ticked in the pipe's edit while its visit is posted. It joins that visit if there's still full notice, the day suits it and has room. Nobody else is told again.
 - **Tenants** mark the days that don't suit them, and get their notices on screen and by mail.
 - **A technician** records which doors opened. If one stayed shut, the whole pipe needs a new notice and another visit.
 
@@ -21,15 +22,15 @@ Open http://127.0.0.1:8081 and sign in with those, as the first manager. The fir
 
 ## What's proved
 For every call that can change the data, including any that's added later:
-- No visit is posted without the building's full notice, whether it's a first attempt, a second or a move.
-- No change of settings leaves a coming visit short of notice, if it had full notice before. That goes for its posting and for each tenant's notice, by their dates and, where a time of day was saved, by the zone's calendar.
-- No visit is posted for a day that a tenant in one of its apartments has marked.
+- No visit is posted without the building's full notice, whether it's a first attempt, a second or a move. No apartment joins one without it either.
+- No change of settings leaves a coming visit short of notice, if it had full notice before. That goes for its posting, each apartment that joined it and each tenant's notice, by their dates and, where a time of day was saved, by the zone's calendar.
+- No visit is posted for a day that a tenant in one of its apartments has marked, and no apartment joins one on a day that its own tenant has.
 - No day from today on has more different apartments on its posted visits than the limit, and no visit is posted for a day while it's closed.
 - A posted visit is for all of its pipe's apartments, and until its day is over, everyone who lives in one holds a notice of it. None of them is renumbered while it's posted.
 - A notice is only given with full notice, for its tenant's own door, and with no answer on it. Only that tenant answers it, and an answer changes nothing else. It's only taken away or replaced when they move, and never once its visit is canceled or recorded.
-- A visit is dated the day that it's posted, and a notice the day that it's given.
+- A visit is dated the day that it's posted, an added apartment the day that it joins, and a notice the day that it's given.
 - A check becomes complete exactly when a visit that entered all its apartments is recorded, and doesn't stay so if it gains an apartment. Its due date never changes while it stays complete.
-- Only a manager posts or cancels a visit, and only a technician records one, from its day on. Either ending is final, and its date, hours and message never change.
+- Only a manager posts a visit, adds apartments to it or cancels it, and only a technician records one, from its day on. Either ending is final. It never loses an apartment, and its date, hours, message, name and place never change.
 - Only a manager changes the settings, the days off, the apartments, who lives where and the pipes' details. Nobody changes anyone else's days.
 
 For what the server sends a manager:
@@ -37,6 +38,7 @@ For what the server sends a manager:
 - On both, an unfinished check is flagged exactly when it's overdue, its visit is posted for after the due date, or it has no visit and is either larger than the limit, or due within 365 days with no such day by then. The manager is alerted exactly when a coming visit's day has been marked.
 - A plan has just the checks that need a date, are due by its day and aren't left out, in order of due date. Each has the earliest day that could be posted if those before it had been, and none only if there's no such day. That ties go by name is only tested.
 - When a plan is accepted, each of its checks that has a day gets a visit on that day, with the hours and the message that were given, and no other visit changes. The server's test of a plan passes exactly when its pipes are as they were shown and still need a date, and all its days can be posted together.
+- When an edit of a pipe is saved, its posted visit stays posted, and no other visit changes. Every notice stays as it was, with its answer. New ones go to just the tenants of the apartments that joined, and no mail is queued for anyone who was already on the visit. The server's test of the added apartments passes exactly when they'd have full notice, none of their tenants has marked the day, and it has room.
 - When days are closed or reopened, just those days change. The test of a limit passes exactly when no day from today on would be over it.
 - The overview and a pipe's screen say truly whether a time zone has been chosen. A save of the settings chooses one exactly when it changes the zone, and once chosen, it stays so. Drawing the warning about UTC from that is only tested.
 
@@ -50,28 +52,30 @@ For what it sends a tenant or a technician, mostly in src/privacy.stet:
 
 Where the proofs stop:
 - They take today's date as given. Working it out from the time zone is only tested.
-- They end at the server's reply. Signing in, drawing a reply on the screen and the mail are only tested.
+- They end at the server's reply. Signing in, drawing a reply on the screen, and writing and sending the mail are only tested.
 - The proofs of privacy cover the calls that src/privacy.stet lists, and say nothing of timing. For a call that's added later, the compiler checks that only three functions in src/access.stet and the store's rules can look inside days and notices.
 - They cover this version's changes. A start tests that saved visits match their pipes, but not that their tenants hold notices. A notice that was saved before notices had dates shows its visit's.
 
 ## What isn't
-These are checked on every change, which isn't saved if it breaks one: a pipe has only one visit posted, a tenant who moves along a pipe still has full notice, a tenant's or a pipe's apartments exist, and only a manager names someone else.
+These are checked on every change, which isn't saved if it breaks one: a pipe has only one visit posted, a tenant who moves along a pipe still has full notice, a tenant whose apartment joins a visit holds no notice of it yet, a tenant's or a pipe's apartments exist, and only a manager names someone else.
 
 These are only tested:
 - That each screen's data loads, and that a valid post, plan, move, edit, closing, mark or answer is accepted.
 - The reason that a flag gives, and which apartments an alert names.
 - The loads and the reasons that a plan shows, the overview's warning of the checks that a plan would make late, and which days, visits or pipes a refusal names.
 - That the page posts the plan that it showed, that a refused plan saves and mails nothing, and that a grid shows every day with no room.
+- That a refused edit saves and mails nothing, that an added apartment's tenants are mailed, and what the manager is told about the visit and paper notices.
 - That a harmless change of the notice period or the time zone is accepted, and which visits a refusal names.
 - That a complete check stays so until the next is planned.
 - That tenants and technicians are refused a manager's calls.
 - Stale screens, people acting at once, lost replies, crashes and restarts.
 
-src/access.tests plays scenes with a secret and without it, and compares all that the others are sent by every route. They include neighbors, and people who move in or out. src/model.tests compares the server with a plain model on generated steps, with two pipes through one apartment, and changes to the notice period, the working days, the time zone, the limit, the days off and the pipes, and plans that may have gone stale. src/plans.tests compares generated plans with posting each pipe's suggestion in turn. src/notice_mail.tests compares a tenant's mail with their screen on generated steps, while the relay comes and goes. src/office.tests opens three small stores that earlier releases saved, which are in test/earlier_release.
+src/access.tests plays scenes with a secret and without it, and compares all that the others are sent by every route. They include neighbors, and people who move in or out. src/model.tests compares the server with a plain model on generated steps, with two pipes through one apartment, and changes to the notice period, the working days, the time zone, the limit, the days off and the pipes, apartments that join a posted visit, and plans that may have gone stale. src/plans.tests compares generated plans with posting each pipe's suggestion in turn. src/notice_mail.tests compares a tenant's mail with their screen on generated steps, while the relay comes and goes. src/office.tests opens three small stores that earlier releases saved, which are in test/earlier_release.
 
 ## The code
 - src/ is the server. Start with state.stet, which has the tables and their rules, and access.stet, which says who may see what.
 - src/loads.stet counts each day's apartments, and src/plans.stet makes and posts a plan. One post can be up to 2 MB, which is about 55,000 notices, and 50,000 took 3 seconds. A larger plan has to be posted in parts, by picking an earlier due date.
+- src/additions.stet adds apartments to a posted visit, for the edit in src/pipes.stet.
 - share/ is for both sides. planning.stet finds the dates and the flags.
 - site/ is the page, which starts in site/src/app.stet.
 
