@@ -314,7 +314,7 @@ test "the manager is told which added apartment needs a paper notice, and prints
   play(() => {
     (Tower { manager, kitchen }, since) = (tower(), two_days_later())
     tab = manager.open_tab("/checks/{kitchen}/edit")
-    expect tab.texts(css("form .alert")) == [joins_on_the_18th]
+    expect tab.is_visible(joins_on_the_18th)
     tab.click("4A")
     expect not tab.has_text(css("main"), "paper notice")
     tab.click("5A")
@@ -354,6 +354,17 @@ test "the edit follows the visit as it's moved and canceled, and shows a refusal
 
     tab.click("Save")
     expect check_of(manager, kitchen).doors.size == 5 and notices_of("di").is_empty()
+  })
+}
+
+test "an edit that can give notices warns about UTC until a zone is chosen" with test_tabs {
+  play(() => {
+    Tower { manager, kitchen } = tower()
+    (is_posted, is_chosen) = (each(true, false), each(true, false))
+    if not is_posted { cancel_visit(manager, kitchen) }
+    if is_chosen { manager.send(Server.office.confirm_utc()) }
+    tab = manager.open_tab("/checks/{kitchen}/edit")
+    expect tab.has_text(css("form"), "Days are counted in UTC") == (is_posted and not is_chosen)
   })
 }
 

@@ -7,9 +7,11 @@ import ../../share/dates
 import ../../src/apartments { ListedApartment }
 import ../../src/pipes { Details }
 import ./building_drawing { floors_from_top }
+import ./check_parts { UtcWarning }
 import ./layout { Field }
 import ./post_dialog { PaperReminder }
 import ./shell { Shell }
+import ../../src/office
 
 view NewPipe() at "/checks/new" in Shell {
   live homes = await Server.apartments.list()
@@ -38,6 +40,7 @@ view PipeEditor(id: Text) at "/checks/{id}/edit" in Shell {
   live saved = await Server.pipes.details(id)
   live homes = await Server.apartments.list()
   live posted_day = await Server.pipes.posted_day(id)
+  live is_zone_chosen = await Server.office.is_zone_chosen()
   live decision = calls.deciding_on(@saved)
   var draft = Draft.of(@saved)
   live added = @draft.apartments.map(it => it.text()).filter(it => not @saved.apartments.has(it))
@@ -66,6 +69,7 @@ view PipeEditor(id: Text) at "/checks/{id}/edit" in Shell {
       <p class="alert">
         "An apartment that you add joins the visit that's posted for {dates.long(day)}. Nobody who's already on it is told again."
       </p>
+      if not @is_zone_chosen { <UtcWarning/> }
       <PaperReminder labels={@unreached.map(it => it.door.label)}/>
     }
     <footer>
