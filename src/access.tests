@@ -103,6 +103,7 @@ test "a tenant on a visit can't tell that another apartment has joined it" with 
     call = Server.pipes.update(kitchen, Edit.of(saved, longer))
     _ = worlds.secretly(owner: manager, outsiders: [ann], () => manager.post_call(call))
     _ = ann.post_call(Server.pipes.plan_next(kitchen, "a visit", march(40)))
+    _ = ann.post_call(Server.plans.draft(none, []))
     _ = ann.post_call(posting_all(plan))
   })
 }
