@@ -10,7 +10,7 @@ Checking a vertical pipe means getting into every apartment along it on the same
 
 A plan takes the checks by due date and then by name, and gives each the earliest day that's left. Another order might make fewer checks late, and the app doesn't look for one. To try another, leave some checks out, or post some singly first.
 
-NOTES.md has the rules, and any question that's still open.
+NOTES.md has the rules, and any question that's still open. REVIEWS.md has what reviews have found.
 
 ## Starting it
 
@@ -21,51 +21,68 @@ Open http://127.0.0.1:8081 and sign in with those, as the first manager. The fir
 `stet test` runs the tests and `stet prove` the proofs. The tests and `--watch` need Node 22.15 or later. Run `stet accept` after changing a saved type.
 
 ## What's proved
+Here a tenant is one who's listed in the app. Nothing is proved about anyone getting a paper notice. A visit is "coming" while it's posted and its day isn't over.
+
 For every call that can change the data, including any that's added later:
 - No visit is posted without the building's full notice, whether it's a first attempt, a second or a move. No apartment joins one without it either.
-- No change of settings leaves a coming visit short of notice, if it had full notice before. That goes for its posting, each apartment that joined it and each tenant's notice, by their dates and, where a time of day was saved, by the zone's calendar.
+- No change of settings leaves a coming visit short of notice, if it had full notice just before. That counts from its posting, from each apartment that joined it and from each tenant's notice.
 - No visit is posted for a day that a tenant in one of its apartments has marked, and no apartment joins one on a day that its own tenant has.
-- No day from today on has more different apartments on its posted visits than the limit, and no visit is posted for a day while it's closed.
-- A posted visit is for all of its pipe's apartments, and until its day is over, everyone who lives in one holds a notice of it. None of them is renumbered while it's posted.
-- A notice is only given with full notice, for its tenant's own door, and with no answer on it. Only that tenant answers it, and an answer changes nothing else. It's only taken away or replaced when they move, and never once its visit is canceled or recorded.
+- No day from today on has more different apartments posted than the limit, and no visit is posted for a day while it's closed.
+- A posted visit is for all of its pipe's apartments, and none of them is renumbered. While it's coming, each of their tenants holds a notice of it.
+- A notice is only given with full notice, for its tenant's own door, and with no answer on it. Only that tenant answers it, and an answer changes nothing else.
+- A notice is only taken away or replaced when its tenant moves, and never once its visit is canceled or recorded.
 - A visit is dated the day that it's posted, an added apartment the day that it joins, and a notice the day that it's given.
 - A check becomes complete exactly when a visit that entered all its apartments is recorded, and doesn't stay so if it gains an apartment. Its due date never changes while it stays complete.
-- Only a manager posts a visit, adds apartments to it or cancels it, and only a technician records one, from its day on. Either ending is final. It never loses an apartment, and its date, hours, message, name and place never change.
+- Only a manager posts a visit, adds apartments to it or cancels it. Only a technician records one, from its day on. A cancellation or a record is final.
+- A visit never loses an apartment, and its date, hours, message, name and place never change.
 - Only a manager changes the settings, the days off, the apartments, who lives where and the pipes' details. Nobody changes anyone else's days.
 
-For what the server sends a manager:
-- The overview lists every pipe. There and on a pipe's own screen, the suggested date is the earliest working day in the next 365 that allows full notice, isn't closed, has room for the pipe and that none of its tenants has marked. There's one whenever such a day exists, and the server's test of a date accepts exactly those days.
-- On both, an unfinished check is flagged exactly when it's overdue, its visit is posted for after the due date, or it has no visit and is either larger than the limit, or due within 365 days with no such day by then. The manager is alerted exactly when a coming visit's day has been marked.
-- A plan has just the checks that need a date, are due by its day and aren't left out, in order of due date. Each has the earliest day that could be posted if those before it had been, and none only if there's no such day. That ties go by name is only tested.
-- When a plan is accepted, each of its checks that has a day gets a visit on that day, with the hours and the message that were given, and no other visit changes. The server's test of a plan passes exactly when its pipes are as they were shown and still need a date, and all its days can be posted together.
-- When an edit of a pipe is saved, its posted visit stays posted, and no other visit changes. Every notice stays as it was, with its answer. New ones go to just the tenants of the apartments that joined, and no mail is queued for anyone who was already on the visit. The server's test of the added apartments passes exactly when they'd have full notice, none of their tenants has marked the day, and it has room.
-- When days are closed or reopened, just those days change. The test of a limit passes exactly when no day from today on would be over it.
-- The overview and a pipe's screen say truly whether a time zone has been chosen. A save of the settings chooses one exactly when it changes the zone, and once chosen, it stays so. Drawing the warning about UTC from that is only tested.
+For what a manager sees and does:
+- A day is open to a pipe if it's a working day in the next 365 that allows full notice, isn't closed, has room for the pipe and that none of its tenants has marked. The server's test of a date passes exactly those days.
+- The overview lists every pipe. There and on the pipe's own screen, a check that needs a date is offered its earliest open day, whenever it has one.
+- On both screens, an unfinished check is flagged exactly when one of these is true:
+  - It's overdue, or its visit is posted for after the due date.
+  - It has no visit, and the pipe alone is larger than the limit.
+  - It has no visit, is due within 365 days, and has no open day by then.
+- The manager is alerted exactly when a tenant on a coming visit has marked its day.
+- A plan has just the checks that need a date, are due by its day and aren't left out, in order of due date. Each has the earliest day that would be open if those before it had been posted, and none only if there's no such day.
+- When a plan is posted, each of its checks that has a day gets a visit on that day, with the hours and the message that were given. No other visit changes.
+- The server's test of a plan passes exactly when its pipes are as they were shown and still need a date, and all its days can be posted together.
+- When an edit of a pipe is saved, its posted visit stays posted, and no other visit changes. Every notice stays as it was, with its answer. Only the tenants of the apartments that joined get new ones, and no mail is queued for anyone who was already on the visit.
+- The server's test of the added apartments passes exactly when they'd have full notice, none of their tenants has marked the day, and the day has room.
+- When days are closed or reopened, just those days change.
+- The server's test of a new limit passes exactly when no day from today on would be over it.
+- The overview and a pipe's screen are told truly whether a time zone has been chosen. Saving the settings chooses one exactly when it changes the zone, and once chosen, it stays so.
 
-For what it sends a tenant or a technician, mostly in src/privacy.stet:
-- A tenant's screen, and the reply when they mark a day or answer a notice, depend only on the settings, their own name, apartment, days and notices, and what became of those visits at their own door. That includes refusals, and holds for someone who has moved in or out. The technician's screens tell a tenant nothing.
-- A tenant is sent each notice that they hold, with its day, its hours and its date. It's marked as coming exactly while its visit is posted and its day isn't over.
+For what a tenant or a technician sees and does, mostly in src/privacy.stet:
+- A tenant's screen depends only on the settings, their own name, apartment, days and notices, and what became of those visits at their own door. So does the reply when they mark a day or answer a notice, even a refusal. That holds for someone who has moved in or out too.
+- The technician's screens tell a tenant nothing, and don't depend on anyone's days.
+- A tenant's screen gets each notice that they hold, with its day, its hours and its date, and whether its visit is coming or canceled.
 - When a tenant's mark is accepted, those days count as marked for their apartment.
-- The technician's screens don't depend on anyone's days.
-- A visit's summary has its notice's day and hours, and says "today" exactly when it's posted for today. Which visits and doors the technician's screens list is only tested.
+- The summary of a visit that a technician gets has the day and hours of its notices, and says "today" exactly when it's posted for today.
 - A technician's record is accepted exactly when it has an outcome for each door of a posted visit whose day has come, and those outcomes are the ones that are saved.
 
 Where the proofs stop:
-- They take today's date as given. Working it out from the time zone is only tested.
-- They end at the server's reply. Signing in, drawing a reply on the screen, and writing and sending the mail are only tested.
+- They take today's date and each caller's role as given. Working out the date from the time zone, signing in and giving roles are only tested.
+- They end at the server's reply. Drawing it on the screen, the warning about UTC, and writing and sending the mail are only tested.
+- Where a rule is about "the server's test", that test is proved. Beyond the rules above, it's only tested that a single post, an edit or a save of the settings obeys it. That matters for one rule: a single visit is refused on a day that isn't a working day or is over 365 days away.
 - The proofs of privacy cover the calls that src/privacy.stet lists, and say nothing of timing. For a call that's added later, the compiler checks that only three functions in src/access.stet and the store's rules can look inside days and notices.
-- They cover this version's changes. A start tests that saved visits match their pipes, but not that their tenants hold notices. A notice that was saved before notices had dates shows its visit's.
+- They cover this version's changes. When the server starts, it tests that saved visits match their pipes, but not that their tenants hold notices. A notice that was saved before notices had dates shows its visit's date. For a notice with no saved time of day, the proofs go by its date alone, whatever the zone.
 
 ## What isn't
-These are checked on every change, which isn't saved if it breaks one: a pipe has only one visit posted, a tenant who moves along a pipe still has full notice, a tenant whose apartment joins a visit holds no notice of it yet, a tenant's or a pipe's apartments exist, and only a manager names someone else.
+These are checked as a change is made, and it isn't saved if it breaks one: a pipe has only one visit posted, a tenant who moves along a pipe still has full notice, a tenant whose apartment joins a visit holds no notice of it yet, a tenant's or a pipe's apartments exist, and only a manager names someone else.
 
 These are only tested:
 - That each screen's data loads, and that a valid post, plan, move, edit, closing, mark or answer is accepted.
-- The reason that a flag gives, and which apartments an alert names.
-- The loads and the reasons that a plan shows, the overview's warning of the checks that a plan would make late, and which days, visits or pipes a refusal names.
-- That the page posts the plan that it showed, that a refused plan saves and mails nothing, and that a grid shows every day with no room.
-- That a refused edit saves and mails nothing, that an added apartment's tenants are mailed, and what the manager is told about the visit and paper notices.
-- That a harmless change of the notice period or the time zone is accepted, and which visits a refusal names.
+- That what's saved is what was entered: a single visit's day, hours and message, the apartments that are ticked in an edit, the settings and a tenant's note.
+- That marking or clearing some days keeps a tenant's other marks.
+- The rest of a notice on a tenant's screen, such as its message and whether their door opened, and which visits and doors the technician's screens list.
+- The reason that a flag gives, which apartments an alert names, and which days, visits or pipes a refusal names.
+- That a plan goes by the due date that the manager picked, and breaks ties by name. The loads and the reasons that it shows, and the overview's warning of the checks that it would make late.
+- That the page posts the plan that it showed, and that a grid shows every day with no room.
+- That a refused plan or edit saves and mails nothing.
+- That an added apartment's tenants are mailed, and what the manager is told about its visit and about paper notices.
+- That a harmless change of the notice period or the time zone is accepted.
 - That a complete check stays so until the next is planned.
 - That tenants and technicians are refused a manager's calls.
 - Stale screens, people acting at once, lost replies, crashes and restarts.
