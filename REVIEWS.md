@@ -38,3 +38,37 @@ Each of these was seen, and may be deliberate.
 - **A visit can be coming with less than the building's notice.** At 01:00 UTC on March 19, a period of 30 days and then the zone America/Los_Angeles were both saved. The visit of March 18 was coming again, with 16 days of notice.
 - **Renumbering an apartment rewrites earlier records.** After 2A stayed shut, it was renumbered, and 3A became 2A. The record then said that 2A was entered.
 - **The edit offers an addition that it will refuse.** On March 19, with the visit not yet recorded, it says that 5A joins the visit of March 18, and to "give them a paper notice today".
+
+## January 9, 2027, second review, of 11a7bd3
+The code is the same as in the review above, so its bugs are still open. This one looked elsewhere, and found no entry without full notice, no leak of a tenant's days or notices, and no panic.
+
+Tried on the built server: a journal cut short, a data folder that's missing or reached through a link, and two servers on one folder; a restart with ADMIN_EMAIL naming a tenant, a disabled manager or someone new; posting while mail isn't set up; unusual and international addresses; and two managers disabling each other at once. With 200 pipes, and 250 tenants who had each marked half a year, the overview took 0.07 seconds.
+
+Tried in Chromium: typing dates and apartment numbers a key at a time, printing in dark mode, and a phone's width. Tried in scenes: two half-filled sheets, two technicians on one visit, a sheet while offline or as its session ends, a manager who's demoted with a screen open, two tenants on one browser, marks on a slow network, a dialog left open past midnight as the clocks change, sorting the tables, and undoing an edit. Backups and the Docker image weren't tried.
+
+### Bugs, worst first
+The building is the one in TICKET.md's cases, with Kitchen A posted on March 1 for March 18.
+
+1. **A box that's ticked by mistake wipes out a completed check, and clearing it doesn't bring the check back.**
+   - Input: on March 18, the technician records 1A, 2A and 3A as entered, which completes the check. The manager edits the pipe, ticks 4A and saves. They then edit it again, clear 4A and save that too.
+   - Right: the check is complete, since the pipe and its due date are as they were. NOTES.md says that it always holds that "a check is complete exactly when all its apartments were entered on one visit". It lets an addition reopen a check, but its only exception for taking an apartment off is for one "that stayed shut", and none did. The owner may prefer to widen that exception, and warn before the first save.
+   - Seen: the edit gave no warning. The pipe's screen then said "Needs a date", above "Mar 18, 2027, All entered", and on April 2 it said "Overdue". Only entering all three homes again can complete it.
+
+2. **A pipe's form can't be saved once an apartment that's ticked in it is removed.** This one is small.
+   - Input: in Kitchen A's edit, or in "Add a pipe", the manager ticks 4A and 5A. In another tab, 5A is removed. They go back and save.
+   - Right: the form saves the boxes that it shows, or lets the manager clear the one that's in the way.
+   - Seen: 5A's box vanished, and each save was refused with "That apartment has been removed.", which names none. Nothing was left to clear. Reloading the page got past it, but nothing says so.
+
+### For the owner to decide
+Each of these was seen, and may be deliberate. Those most likely to hurt come first.
+- **A mistyped address leaves a tenant with no notice at all.** 5A's only tenant was invited eight days earlier and never used the link, which lasts a week. The dialog that posts didn't ask for a paper notice, and the visit said only "Not read yet", as for anyone else. NOTES.md allows this.
+- **Moving a visit drops its hours, its message and the tenants' notes.** For a visit from 2:00 to 5:00 PM with the message "Water off", the dialog offered 9:00 AM to 1:00 PM and no message. After a move, "Dog inside" was on neither visit's screen, and nobody was told that it had gone.
+- **A visit that has taken place can be moved before it's recorded.** At 3:00 PM on March 18, with every door marked as entered on the technician's unsaved sheet, the manager moved it to March 25. The record was then refused, and the tenants were mailed that the visit of March 18 was canceled. Such a move is only stopped from the next day.
+- **The technician isn't warned once a notice's hours are over.** At 9:00 PM, the visit for 9:00 AM to 1:00 PM still said "Today". "Don't enter" only appears the next day.
+- **A disabled manager can come back by an invitation that they sent.** One invited a second address as a manager, and was then disabled. The link still worked, and made a manager.
+- **Posting again for the same day mails no cancellation,** though NOTES.md says that each is mailed. With new hours, the second mail doesn't say that it replaces the first. If the pipe was renamed too, the two read as two visits, while the tenant's screen says that one is canceled.
+- **A "Note for the manager" is easy to miss.** After a record with the note "Leak in 2A", there was no sign of it on the overview, the pipe's screen or the list of visits. It's only on that visit's own screen.
+- **Nothing prompts the next check.** With none planned, the overview still said "Complete" 800 days later, beside "Thu, Mar 18".
+- **A notice's mail has no year.** One that was sent on March 1, 2027 said only "Tuesday, February 29".
+- **A posted notice's contact follows Settings,** though NOTES.md says that what a notice says never changes. Clearing it took it off a tenant's notice.
+- **A plan forgets which checks were left out** after a reload, or a look at one of its pipes and Back.
