@@ -26,11 +26,11 @@ with scenarios
 
 // Ann, Bo and Cy live in 1A to 3A, Di and Ed in 4A, and nobody in 5A. Kitchen A runs through 1A to
 // 3A, and was posted on March 1 for Thursday, March 18.
-data Tower { manager: TestClient, kitchen: Text }
+pub data Tower { manager: TestClient, kitchen: Text }
 
 const everyone: [Str] = ["ann", "bo", "cy", "di", "ed"]
 
-fn tower() -> Tower {
+pub fn tower() -> Tower {
   manager = signed_in("manager")
   for floor in 1..=5 { manager.send(Server.apartments.add(floor, ["{floor}A"])) }
   for i, name in everyone { _ = invited(name, home: "{min(i + 1, 4)}A") }

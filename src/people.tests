@@ -10,11 +10,39 @@ import ./reset
 // Returns someone whom the manager has invited, and their account's id. `home` is an apartment's
 // number.
 pub fn invited(name: Str, role: Role = :tenant, home: Str? = none) -> (TestClient, Text) {
-  (manager, since) = (signed_in("manager"), checkpoint())
+  manager = signed_in("manager")
+  expect accepts(invitation(manager, name, role, home))
+  (signed_in(name), id_of(manager, name))
+}
+
+// Invites someone, and returns the code in their link.
+pub fn invitation(manager: TestClient, name: Str, role: Role = :tenant, home: Str? = none) -> Text {
+  since = checkpoint()
   profile = Profile { name, role, apartment_id: home.map(label => apartment_id(manager, label)) }
   manager.send(Server.people.invite("{name}@example.com", profile))
-  anonymous().send(Server.reset.set_password(mailed_code(name, since), "a-password"))
-  (signed_in(name), id_of(manager, name))
+  mailed_code(name, since)
+}
+
+pub fn new_link(manager: TestClient, name: Str) -> Text {
+  wait(1m)  // for any other mail to them
+  since = checkpoint()
+  manager.send(Server.people.send_new_link(id_of(manager, name)))
+  mailed_code(name, since)
+}
+
+// Uses a link, and returns whether it worked.
+pub fn accepts(code: Str) -> Bool {
+  anonymous().send(Server.reset.set_password(code, "a-password")) catch refusal {
+    expect refusal.code == "bad-link"
+    return false
+  }
+
+  true
+}
+
+pub fn set_role(manager: TestClient, name: Str, role: Role) {
+  Person { id, profile, .. } = person(manager, name)
+  _ = manager.send(Server.people.update(id, Edit.of(profile, Profile { ..profile, role })))
 }
 
 pub fn move_to(manager: TestClient, name: Str, home: Str?) {
@@ -23,7 +51,7 @@ pub fn move_to(manager: TestClient, name: Str, home: Str?) {
   _ = manager.send(Server.people.update(id, Edit.of(profile, moved)))
 }
 
-fn person(manager: TestClient, name: Str) -> Person {
+pub fn person(manager: TestClient, name: Str) -> Person {
   everyone = manager.send(Server.people.list())
   copy (everyone.first_where(it => it.email == "{name}@example.com") else panic("not listed"))
 }
