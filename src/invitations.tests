@@ -1,8 +1,11 @@
-import server/scenarios { Checkpoint, anonymous, checkpoint, kill, last_as_reply, start, wait }
+import server/scenarios {
+  TestClient, set_peer, Checkpoint, anonymous, checkpoint, kill, last_as_reply, start, wait,
+}
 import ./account { signed_in }
 import ./additions { tower }
 import ./main { play }
-import ./people { accepts, invitation, invited, new_link, person, set_role }
+import ../share/roles { Role }
+import ./people { Profile, id_of, accepts, invitation, invited, new_link, person, set_role }
 import ./reset
 
 with scenarios
@@ -52,5 +55,94 @@ test "a manager's unused links end for good when they're disabled or demoted" {
     expect accepts(gus) and signed_in("hal").send(Server.account.me()).role is :manager
     expect person(manager, "flo").apartment == "5A" and person(manager, "flo").standing is :invited
     expect accepts(new_link(manager, "flo")) and accepts(new_link(manager, "alt"))
+  })
+}
+
+// ## Whatever happens
+
+type Sender = max | mia
+type Guest = alt | flo
+
+type Step =
+  | send_link(Sender, Guest)
+  | set_disabled(Sender, Bool)
+  | set_role(Sender, Role)
+  | withdraw(Guest)
+  | forget_password(Guest)
+  | relay(Bool)
+  | restart
+
+// `links` has the sender of each guest's last link, for as long as it should work.
+type Office {
+  manager: TestClient,
+  roles: List<Role> = [:manager, :manager],  // by sender
+  disabled: List<Bool> = [false, false],
+  listed: List<Bool> = [false, false],  // by guest
+  links: List<Sender?> = [none, none],
+}
+
+fn Office.is_manager(self, who: Sender) -> Bool {
+  @roles[Int(who)] is :manager and not @disabled[Int(who)]
+}
+
+fn Office.take_step(edit self, step: Step) {
+  match step {
+    :send_link(who, guest) => if @is_manager(who) { @send_link(who, guest) }
+    :set_disabled(who, is_disabled) => {
+      @manager.send(Server.people.set_disabled(id_of(@manager, who.name), is_disabled))
+      @disabled[Int(who)] = is_disabled
+    }
+    :set_role(who, role) => {
+      set_role(@manager, who.name, role)
+      @roles[Int(who)] = role
+    }
+    :withdraw(guest) => if @listed[Int(guest)] {
+      @manager.send(Server.people.withdraw(id_of(@manager, guest.name)))
+      (@listed[Int(guest)], @links[Int(guest)]) = (false, none)
+    }
+    :forget_password(guest) => _ = reset_codes(guest.name)
+    :relay(is_up) => set_peer("smtp", if is_up { :ok } else { :down }, optional: true)
+    :restart => {
+      kill()
+      start([])
+    }
+  }
+
+  @links = @links.map(link => if link is some(who) and @is_manager(who) { link } else { none })
+  wait(1m)
+}
+
+fn Office.send_link(edit self, who: Sender, guest: Guest) {
+  profile = Profile { name: guest.name, role: if guest is :alt { :manager } else { :tenant } }
+  if @listed[Int(guest)] {
+    signed_in(who.name).send(Server.people.send_new_link(id_of(@manager, guest.name)))
+  } else {
+    signed_in(who.name).send(Server.people.invite("{guest.name}@example.com", profile))
+  }
+
+  (@listed[Int(guest)], @links[Int(guest)]) = (true, some(who))
+}
+
+test "someone gets in exactly when their last link's sender has been a manager ever since" (
+  is_relay_up: Bool,
+  steps: [Step; 6],
+) {
+  set_time_limit(5m)
+  play(() => {
+    var office = Office { manager: signed_in("manager") }
+    for who in Sender.all { _ = invited(who.name, :manager) }
+    since = checkpoint()
+    office.take_step(:relay(is_relay_up))
+    office.take_step(:send_link(:max, :alt))
+    office.take_step(:send_link(:mia, :flo))
+    for step in steps { office.take_step(step) }
+
+    set_peer("smtp", :ok, optional: true)
+    wait(1h)
+    for guest in Guest.all {
+      gets_in = codes_to(guest.name, since).any(code => accepts(code))
+        or reset_codes(guest.name).any(code => accepts(code))
+      expect gets_in == (office.links[Int(guest)] is not none)
+    }
   })
 }
