@@ -11,6 +11,7 @@ Who may see and do what:
 - **A tenant** sees only their own notices and their own days, and not even those of someone they live with. Only they can change their days.
 - **A technician** sees the visits, with their doors and who lives behind them, and never a tenant's days. Only a technician records which doors opened.
 - **Anyone else** sees nothing. People get in by a manager's invitation.
+- Nobody gets in by a link whose sender has since stopped being a manager. README.md gives the two limits.
 
 Notices:
 - No visit is posted without full notice. A second attempt or a moved visit needs it all over again.
@@ -46,6 +47,7 @@ Checks:
 - Two apartments can't have the same number. One that has a tenant or is on a pipe can't be removed.
 - An apartment can have several tenants, and a day has to suit them all. Disabling a tenant, or giving them another role, moves them out.
 - An address that's already listed can't be invited again. Sending a new link changes nothing else about its person.
+- When a manager is disabled or given another role, each unused link that they sent ends for good, whatever its role. Its person stays listed, with their apartment and notices, and only a manager's new link lets them in. Asking to reset the password mails them nothing. A link's sender is whoever sent the last one.
 - Days can be marked, and visits posted, up to 365 days ahead. A tenant's past days are forgotten when they next mark one.
 - Visits are only posted for working days, which start as Monday to Friday. A closed day isn't one.
 - A manager can close or reopen a day or a span, from today to 365 days ahead. Closing a span that has a posted visit is refused whole, and each such visit is named.

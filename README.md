@@ -18,6 +18,10 @@ NOTES.md has the rules, and any question that's still open. REVIEWS.md has what 
 
 Open http://127.0.0.1:8081 and sign in with those, as the first manager. The first screen says what to set up. Everyone else is invited by a manager, and until mail is set up, each invitation's link is printed in the terminal. Any manager can demote or disable any other.
 
+That ends every invitation link that they sent and that hasn't been used. Those people stay listed, and need "Send a new link" on the People screen. There are two limits, so look through that screen when a manager leaves:
+- An account that was already accepted stays, even another manager's.
+- A link that was sent before the app saved who sends each one runs its course, which is a week. Withdraw it to end it sooner.
+
 `stet test` runs the tests and `stet prove` the proofs. The tests and `--watch` need Node 22.15 or later. Run `stet accept` after changing a saved type.
 
 ## What's proved
@@ -70,7 +74,7 @@ Where the proofs stop:
 - They cover this version's changes. When the server starts, it tests that saved visits match their pipes, but not that their tenants hold notices. A notice that was saved before notices had dates shows its visit's date. For a notice with no saved time of day, the proofs go by its date alone, whatever the zone.
 
 ## What isn't
-These are checked as a change is made, and it isn't saved if it breaks one: a pipe has only one visit posted, a tenant who moves along a pipe still has full notice, a tenant whose apartment joins a visit holds no notice of it yet, a tenant's or a pipe's apartments exist, and only a manager names someone else.
+These are checked as a change is made, and it isn't saved if it breaks one: a pipe has only one visit posted, a tenant who moves along a pipe still has full notice, a tenant whose apartment joins a visit holds no notice of it yet, a tenant's or a pipe's apartments exist, only a manager names someone else, and no invitation stays open once its sender isn't a manager.
 
 These are only tested:
 - That each screen's data loads, and that a valid post, plan, move, edit, closing, mark or answer is accepted.
@@ -85,9 +89,10 @@ These are only tested:
 - That a harmless change of the notice period or the time zone is accepted.
 - That a complete check stays so until the next is planned.
 - That tenants and technicians are refused a manager's calls.
+- That an ended invitation lets nobody in, and a new link does.
 - Stale screens, people acting at once, lost replies, crashes and restarts.
 
-src/access.tests plays scenes with a secret and without it, and compares all that the others are sent by every route. They include neighbors, and people who move in or out. src/model.tests compares the server with a plain model on generated steps, with two pipes through one apartment, and changes to the notice period, the working days, the time zone, the limit, the days off and the pipes, apartments that join a posted visit, and plans that may have gone stale. src/plans.tests compares generated plans with posting each pipe's suggestion in turn. src/notice_mail.tests compares a tenant's mail with their screen on generated steps, while the relay comes and goes. src/office.tests opens three small stores that earlier releases saved, which are in test/earlier_release.
+src/access.tests plays scenes with a secret and without it, and compares all that the others are sent by every route. They include neighbors, and people who move in or out. src/model.tests compares the server with a plain model on generated steps, with two pipes through one apartment, and changes to the notice period, the working days, the time zone, the limit, the days off and the pipes, apartments that join a posted visit, and plans that may have gone stale. src/plans.tests compares generated plans with posting each pipe's suggestion in turn. src/notice_mail.tests compares a tenant's mail with their screen on generated steps, while the relay comes and goes. src/invitations.tests tries every link that was mailed on generated steps, as their senders come and go. src/office.tests opens three small stores that earlier releases saved, which are in test/earlier_release.
 
 ## The code
 - src/ is the server. Start with state.stet, which has the tables and their rules, and access.stet, which says who may see what.

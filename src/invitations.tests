@@ -1,5 +1,7 @@
+import tasks
 import server/scenarios {
-  TestClient, set_peer, Checkpoint, anonymous, checkpoint, kill, last_as_reply, start, wait,
+  PeerResponse, TestClient, set_peer, Checkpoint, anonymous, checkpoint, kill, last_as_reply, start,
+  wait,
 }
 import ./account { signed_in }
 import ./additions { tower }
@@ -55,6 +57,51 @@ test "a manager's unused links end for good when they're disabled or demoted" {
     expect accepts(gus) and signed_in("hal").send(Server.account.me()).role is :manager
     expect person(manager, "flo").apartment == "5A" and person(manager, "flo").standing is :invited
     expect accepts(new_link(manager, "flo")) and accepts(new_link(manager, "alt"))
+  })
+}
+
+test "a link that's on its way ends too, and so does one that a forgotten password brought" {
+  play(() => {
+    (manager, (max, max_id), since) = (signed_in("manager"), invited("max", :manager), checkpoint())
+    relay: PeerResponse = each(:ok, :down, :drop, :slow(30s))
+    set_peer("smtp", relay)
+    max.send(Server.people.invite("alt@example.com", Profile { name: "alt", role: :manager }))
+    if each(false, true) { _ = reset_codes("alt") }
+    manager.send(Server.people.set_disabled(max_id, true))
+    wait(5s)
+
+    set_peer("smtp", :ok, optional: true)
+    _ = reset_codes("alt")
+    expect not codes_to("alt", since).any(code => accepts(code))
+    expect accepts(new_link(manager, "alt"))
+    expect reset_codes("alt").any(code => accepts(code))
+  })
+}
+
+test "a link that's sent or used just as its sender is disabled doesn't outlast them" {
+  set_time_limit(5m)
+  play(() => {
+    (manager, (max, max_id), since) = (signed_in("manager"), invited("max", :manager), checkpoint())
+    code = invitation(max, "alt", :manager)
+    simulate(only: [], () => {
+      worked = tasks.map_index(3, i => {
+        reply = match i {
+          0 => manager.post_call(Server.people.set_disabled(max_id, true))
+          1 => anonymous().post_call(Server.reset.set_password(code, "a-password"))
+          else => max.post_call(Server.people.invite("flo@example.com", Profile {
+            name: "flo",
+            role: :manager,
+          }))
+        }
+
+        expect reply.status() < 500
+        reply.status() == 200
+      })
+
+      expect worked[0] and (person(manager, "alt").standing is :active) == worked[1]
+      _ = reset_codes("flo")
+      expect not codes_to("flo", since).any(it => accepts(it))
+    })
   })
 }
 

@@ -7,11 +7,11 @@ import calls { Edit }
 import fields
 import server/backend { After, Staff, Tx }
 import server/members
-import server/password_reset
 import ./account { UserName }
 import ./account_mail
 import ../share/roles { Role }
 import ./homes
+import ./invitations
 import ./state { database, State }
 
 // If the role went to whoever joined first, a stranger could take over a new server. If no manager
@@ -83,7 +83,7 @@ data Invitation { email: Text, profile: Profile }
 
 Invitation is backend.Change {
   fn save(self, staff: Staff, edit db: State, edit tx: Tx) {
-    member = password_reset.invite(edit tx, @email, members.as_staff(staff), database)
+    member = invitations.send(edit db, edit tx, staff, @email)
     if db.names.has(member.id) {
       fail calls.invalid(
         "They've already been invited. Edit them to send a new link.",
@@ -105,10 +105,10 @@ export mutation send_new_link(_: Staff, id: Text) -> After<NewLink, ()> {
 data NewLink { id: Text }
 
 NewLink is backend.Change {
-  fn save(self, staff: Staff, edit _db: State, edit tx: Tx) {
+  fn save(self, staff: Staff, edit db: State, edit tx: Tx) {
     member = tx.members.get(@id) else fail calls.not_found("That account has been removed.")
     if not member.invited { fail calls.invalid("They've already chosen a password.") }
-    _ = password_reset.invite(edit tx, member.name, members.as_staff(staff), database)
+    _ = invitations.send(edit db, edit tx, staff, member.name)
   }
 }
 
@@ -127,6 +127,7 @@ export mutation update(
     }
 
     members.set_role(edit tx, id, profile.role.rank, members.as_staff(staff), database)
+    invitations.end_those_from(edit db, edit tx, staff, id)
   }
 
   if member.disabled and profile.apartment_id is not none {
@@ -149,6 +150,7 @@ export mutation withdraw(staff: Staff, edit db: State, edit tx: Tx, id: Text) {
   members.withdraw_invitation(edit tx, id, members.as_staff(staff), database)
   homes.move(edit db, edit tx, staff, id, none)
   db.names.remove(id)
+  db.invitations.remove(id)
 }
 
 // For someone who has left. They're signed out and can't sign in, and a tenant is moved out.
@@ -161,6 +163,7 @@ export mutation set_disabled(
 ) {
   if is_disabled {
     members.disable(edit tx, id, members.as_staff(staff), database)
+    invitations.end_those_from(edit db, edit tx, staff, id)
     homes.move(edit db, edit tx, staff, id, none)
   } else {
     members.enable(edit tx, id, members.as_staff(staff), database)

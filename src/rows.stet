@@ -8,6 +8,17 @@ import ../share/doors { Outcome }
 pub type UserName = Text
   where not it.is_blank() and it.char_count() <= 100, "Enter a name of up to 100 characters."
 
+// What has become of the last link to someone who hasn't accepted. The text is a manager's id.
+pub type Invitation = sent_by(Text) | ended
+
+pub data InvitationIndexes { sender: store.Index<Text> }
+
+pub InvitationIndexes is store.Indexes<Text, Invitation> {
+  fn add_keys(edit self, _id: Text, invitation: Invitation) {
+    if invitation is :sent_by(sender_id) { @sender.add(sender_id) }
+  }
+}
+
 // ## Apartments
 
 pub type DoorLabel = Text

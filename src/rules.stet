@@ -31,6 +31,15 @@ fn are_own_days(before: State, after: State, user_id: Str) -> Bool {
   )
 }
 
+fn State.are_senders_managers(self, accounts: members.Members) -> Bool {
+  @invitations.all().values().all(invitation => {
+    :sent_by(sender_id) = invitation else return true
+    accounts.get(sender_id) is some(sender)
+      and roles.with_rank(sender.role) is :manager
+      and not sender.disabled
+  })
+}
+
 // ## Posting a visit
 
 fn State.has_full_notice(self, day: Date, now: Moment) -> Bool {

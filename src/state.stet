@@ -12,8 +12,8 @@ import ../share/planning
 import ../share/roles { Role }
 import ./calendar
 import ./rows {
-  Addition, Apartment, ApartmentIndexes, Diary, Home, HomeIndexes, Notice, Pipe, PipeIndexes, Terms,
-  UserName, Visit, VisitIndexes,
+  Addition, Apartment, ApartmentIndexes, Diary, Home, HomeIndexes, Invitation, InvitationIndexes,
+  Notice, Pipe, PipeIndexes, Terms, UserName, Visit, VisitIndexes,
 }
 
 pub type State {
@@ -31,6 +31,9 @@ pub type State {
 
   // The days that are closed. One that has passed is kept, since another zone may bring it back.
   pub days_off: store.Table<Date, ()> = store.Table(),
+
+  // By the id of the person who's invited.
+  pub invitations: store.Table<Text, Invitation, store.InMemory, InvitationIndexes> = store.Table(),
 }
 
 pub State is store.Tables
@@ -84,6 +87,7 @@ pub State is saved_state.Stored {
       visits,
       notices: _,
       days_off: _,
+      invitations: _,
     } = after
 
     role = roles.with_rank(tx.role)
@@ -107,6 +111,12 @@ pub State is saved_state.Stored {
     kept_days =
       tx.keeps_rule("only a tenant changes their days", are_own_days(before, after, tx.user_id))
     proved require kept_days
+
+    // Only a manager's change can send a link, or demote or disable its sender.
+    tx.guard_rule(
+      "no link outlasts its sender's time as a manager",
+      role is not :manager or after.are_senders_managers(tx.members),
+    )
 
     // Posting a visit.
     has_notice = visits.all_new_values(

@@ -81,6 +81,12 @@ test "only a manager can name someone else" {
     == "only a manager can name someone else"
 }
 
+test "no link outlasts its sender's time as a manager" {
+  expect broken_by("max", db => db.invitations.put("flo", :ended)) is none
+  expect broken_by("max", db => db.invitations.put("flo", :sent_by("someone who has left")))
+    == "no link outlasts its sender's time as a manager"
+}
+
 test "only a manager changes the building" {
   expect broken_by("max", db => db.apartments.remove("3A")) is none
   expect broken_by(each("ann", "tess"), db => { db.building.notice_days = 1 })

@@ -84,7 +84,12 @@ view ProfileFields(
 
 view AccountButtons(person: Person) {
   fn disable() {
-    detail = "They'll be signed out. A tenant is also moved out, and gets no more notices."
+    detail = if person.profile.role is :manager {
+      "They'll be signed out. Anyone who hasn't used a link that they sent will need a new one."
+    } else {
+      "They'll be signed out. A tenant is also moved out, and gets no more notices."
+    }
+
     if await dialog.confirm(
       "Disable {person.profile.name}?",
       detail: detail,
