@@ -5,7 +5,12 @@ import server/scenarios
 pub fn play(scene: fn()) { play_on([], scene) }
 
 // The same, on a disk that starts with these files.
-pub fn play_on(files: [(Str, [u8])], scene: fn()) {
+pub fn play_on(files: [(Str, [u8])], scene: fn()) { run(files, scenarios.no_service, scene) }
+
+// The same, with a fake service running.
+pub fn play_beside(service: concurrent fn(), scene: fn()) { run([], service, scene) }
+
+fn run(files: [(Str, [u8])], service: concurrent fn(), scene: fn()) {
   settings: [Str] = [
     "ADMIN_EMAIL=manager@example.com",
     "ADMIN_PASSWORD=a-password",
@@ -14,5 +19,5 @@ pub fn play_on(files: [(Str, [u8])], scene: fn()) {
     "SITE_URL=https://app.example",
   ]
 
-  scenarios.run(main, settings: settings, files: files, scene)
+  scenarios.run(main, settings: settings, files: files, beside: service, scene)
 }

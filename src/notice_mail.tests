@@ -5,7 +5,10 @@ import server/scenarios {
 }
 import ../share/building { Building, Hours, on_the_hour }
 import ../share/dates { march }
+import ./additions { Tower, tower }
+import ./loads { cancel_visit }
 import ./main { play }
+import ./relay { Desk, Relay, play_with_relay, restart_on_relay }
 import ./notices { fates }
 import ./office { set_building }
 import ./people { move_to }
@@ -112,6 +115,43 @@ test "after a long outage, a visit that's still coming is mailed, and one that's
     set_peer("smtp", :ok)
     expect subjects_to("ann", since) == ["Notice of entry on Friday, March 19"]
     expect subjects_to("cy", since).is_empty()
+  })
+}
+
+// ## A slow relay
+
+const notice_18 = "Notice of entry on Thursday, March 18"
+const canceled_18 = "Canceled: entry on Thursday, March 18"
+
+// The tower's first notices have been mailed, and the server now uses the relay in relay.tests.
+fn tower_on_relay() -> Tower {
+  place = tower()
+  wait(1m)
+  restart_on_relay()
+  place
+}
+
+test "a slow cancellation doesn't follow a new notice, nor a slow notice its cancellation"
+    with Relay = Desk {} {
+  play_with_relay(() => {
+    (Tower { manager, kitchen }, delay) = (tower_on_relay(), each(20s, 90s, 11m, 30h))
+    Relay.treat("", "Canceled", :accept_after(delay))
+    cancel_visit(manager, kitchen)
+    wait(10s)
+    post_for(manager, kitchen, 18)
+    wait(delay)
+    for name in ["ann", "bo", "cy"] { expect Relay.subjects_to(name) == [canceled_18, notice_18] }
+
+    Relay.treat("", "Canceled", :accept_after(0s))
+    Relay.treat("", "Notice", :accept_after(delay))
+    post_for(manager, kitchen, 25)
+    wait(10s)
+    cancel_visit(manager, kitchen)
+    wait(delay)
+    for name in ["ann", "bo", "cy"] {
+      expect Relay.subjects_to(name).filter(it => it.ends_with("March 25"))
+        == ["Notice of entry on Thursday, March 25", "Canceled: entry on Thursday, March 25"]
+    }
   })
 }
 
