@@ -8,7 +8,7 @@ import ../share/dates { march }
 import ./additions { Tower, tower }
 import ./loads { cancel_visit }
 import ./main { play }
-import ./relay { Desk, Relay, play_with_relay, restart_on_relay }
+import ./relay { Treatment, Desk, Relay, play_with_relay, restart_on_relay }
 import ./notices { fates }
 import ./office { set_building }
 import ./people { move_to }
@@ -189,6 +189,74 @@ test "the last mail about a day agrees with the tenant's screen, and none announ
       }
     }
   })
+}
+
+type Kind = notice | cancellation
+type Habit = prompt | slow | slower | slowest | hangs_up | defers
+type Event = post(Line, Day) | cancel(Line) | treat_ann(Kind, Habit) | crash
+
+// Once a connection is lost, no sender can tell when the relay is done. So a run that loses any has
+// a relay that keeps within SMTP's ten minutes, and the others have one that takes hours.
+table treatment(habit: Habit, loses_connections: Bool) -> Treatment {
+  :prompt   | _     => :accept_after(0s)
+  :slow     | _     => :accept_after(25s)
+  :slower   | _     => :accept_after(90s)
+  :slowest  | true  => :accept_after(9m)
+  :slowest  | false => :accept_after(3h)
+  :hangs_up | true  => :hang_up_and_accept_after(5m)
+  :hangs_up | false => :accept_after(11m)
+  :defers   | _     => :defer
+}
+
+test "whatever the relay does, a tenant's mail stays in order, and holds up nobody else's" (
+  loses_connections: Bool,
+  habits: (Habit, Habit),
+  events: [Event; 8],
+) with Relay = Desk {} {
+  set_time_limit(5m)
+  play_with_relay(() => {
+    House { manager, ann, bo, kitchen, .. } = house()
+    pipes = [kitchen, add_pipe(manager, "Bath", ["1A", "2A"], due: 20)]
+    restart_on_relay()
+    opening: List<Event> = [
+      :treat_ann(:notice, habits.0),
+      :treat_ann(:cancellation, habits.1),
+      :post(0, 11),
+    ]
+    for event in opening + events {
+      match event {
+        :post(line, day) => post_for(manager, pipes[line], day)
+        :cancel(line) => if posted_id(manager, pipes[line]) != "" {
+          cancel_visit(manager, pipes[line])
+        }
+        :treat_ann(kind, habit) => for subject in subjects_of(kind) {
+          Relay.treat("ann", subject, treatment(habit, loses_connections))
+        }
+        :crash => if loses_connections { restart_on_relay() }
+      }
+
+      wait(10s)
+      expect_up_to_date("bo", bo)
+    }
+
+    Relay.treat("", "", :accept_after(0s))
+    wait(4h)
+    expect_up_to_date("ann", ann)
+  })
+}
+
+fn subjects_of(kind: Kind) -> List<Text> {
+  if kind is :notice { ["Notice"] } else { ["Canceled", "Changed"] }
+}
+
+fn expect_up_to_date(name: Text, tenant: TestClient) {
+  on_screen = fates(tenant)
+  for day in 11..=12 {
+    about = Relay.mail_to(name).filter(it => it.subject.ends_with(dates.long(march(day))))
+    expect about == about.sorted_by(it => it.arrived_at)
+    expect (about.last() is some(mail) and not mail.subject.starts_with("Canceled"))
+      == on_screen.has("{day} coming")
+  }
 }
 
 fn take_step(manager: TestClient, pipes: [Text], step: Step) {

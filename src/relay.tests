@@ -9,14 +9,14 @@ import ./main { play_beside }
 // What the relay does once it has the whole of a mail.
 pub type Treatment = accept_after(Duration) | hang_up_and_accept_after(Duration) | defer | refuse
 
-pub data Mail { to: Text, subject: Text }
+pub data Mail { to: Text, subject: Text, arrived_at: Moment }
 
 // It's for the mail whose address and subject start with these.
 pub data Habit { to: Text, subject: Text, treatment: Treatment }
 
 pub data Desk { habits: List<Habit> = [], accepted: List<Mail> = [] }
 
-pub shared port Relay = Desk { treat, treatment_of, accept, subjects_to }
+pub shared port Relay = Desk { treat, treatment_of, accept, mail_to, subjects_to }
 
 // A later call overrides an earlier one.
 pub fn Desk.treat(edit self, to: Text, subject: Text, treatment: Treatment) {
@@ -32,9 +32,11 @@ pub fn Desk.treatment_of(self, mail: Mail) -> Treatment {
 pub fn Desk.accept(edit self, mail: Mail) { @accepted.push(mail) }
 
 // In the order that they were accepted.
-pub fn Desk.subjects_to(self, name: Text) -> List<Text> {
-  @accepted.filter(it => it.to == "{name}@example.com").map(it => it.subject)
+pub fn Desk.mail_to(self, name: Text) -> List<Mail> {
+  @accepted.filter(it => it.to == "{name}@example.com")
 }
+
+pub fn Desk.subjects_to(self, name: Text) -> List<Text> { @mail_to(name).map(it => it.subject) }
 
 pub fn play_with_relay(scene: fn()) { play_beside(serve, scene) }
 
@@ -56,7 +58,7 @@ fn serve() {
 }
 
 fn converse(client: net.Conn) {
-  var lines = streams.LineReader.new(1000), mail = Mail { to: "", subject: "" }, is_in_body = false
+  var lines = streams.LineReader.new(1000), mail = Mail { to: "", subject: "", arrived_at: Clock.now() }, is_in_body = false
   client.add("220 relay\r\n")
   while client.next_line(edit lines) {
     line = Text(lines.line().utf8_lossy().trim())
