@@ -3,7 +3,7 @@
 ## Open questions
 The ticket doesn't settle these. Each says what the app does for now.
 
-- **May an apartment join a visit too late for full notice, on a day that its tenant has marked, or over the limit?** No. The ticket names none of these refusals, but each would break a rule that always holds. Full notice goes for an apartment with no tenant in the app too.
+- **How long should a tenant's mail wait behind one that the relay never answers?** A day while the connection is open, and ten minutes once it's lost, as in a crash. A relay that accepted the mail later still could put older news last. The ticket says "however slow", but the server can't tell such a relay from a dead connection, and waiting for good would end that tenant's mail.
 
 ## Rules that always hold
 Who may see and do what:
@@ -17,8 +17,9 @@ Notices:
 - No visit is posted without full notice. A second attempt or a moved visit needs it all over again.
 - No visit is posted for a day that a tenant on the pipe has marked, however recently. There's no override of a mark, and no emergency entry.
 - A posted visit is for all of its pipe's apartments, and each of their tenants gets a notice.
-- An apartment only joins a posted visit with full notice, and never on a day that one of its tenants has marked.
+- An apartment only joins a posted visit with full notice, even if it's told on paper. It never joins on a day that one of its tenants has marked, or over the day's limit.
 - Adding an apartment changes nothing for the tenants who were already on the visit. They keep their notices and answers, and get no mail.
+- A tenant's mail about a day is never followed by older news of it, within the limit in the open question.
 - An edit of a pipe is saved whole, or nothing is saved or mailed.
 - No change of settings leaves a coming visit short of notice, if it had full notice before.
 - A pipe has only one visit posted at a time.
@@ -82,3 +83,5 @@ Checks:
 - A paper notice has the day that it's printed. If that's too late for full notice, the manager is told, and can still print it.
 - Each notice and cancellation is also mailed to the tenant. Notice runs from when it's posted, whether or not the mail arrives or an invited tenant has signed in yet.
 - If the relay is down, a notice is mailed once it's back, unless the visit's day has passed. A cancellation names any other visit that's still coming that day.
+- A tenant's mails go one at a time, each as things stand when it's sent, and one that's out of date is dropped. That includes a cancellation that has waited since before its day, once another of their visits that day is recorded.
+- A tenant's next mail waits while the relay is slow over their last, and nobody else's does. A mail that's refused or deferred holds up no other.

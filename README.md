@@ -89,10 +89,11 @@ These are only tested:
 - That a harmless change of the notice period or the time zone is accepted.
 - That a complete check stays so until the next is planned.
 - That tenants and technicians are refused a manager's calls.
+- That a tenant's mail stays in order, and holds up nobody else's.
 - That an ended invitation lets nobody in, and a new link does.
 - Stale screens, people acting at once, lost replies, crashes and restarts.
 
-src/access.tests plays scenes with a secret and without it, and compares all that the others are sent by every route. They include neighbors, and people who move in or out. src/model.tests compares the server with a plain model on generated steps, with two pipes through one apartment, and changes to the notice period, the working days, the time zone, the limit, the days off and the pipes, apartments that join a posted visit, and plans that may have gone stale. src/plans.tests compares generated plans with posting each pipe's suggestion in turn. src/notice_mail.tests compares a tenant's mail with their screen on generated steps, while the relay comes and goes. src/invitations.tests tries every link that was mailed on generated steps, as their senders come and go. src/office.tests opens three small stores that earlier releases saved, which are in test/earlier_release.
+src/access.tests plays scenes with a secret and without it, and compares all that the others are sent by every route. They include neighbors, and people who move in or out. src/model.tests compares the server with a plain model on generated steps, with two pipes through one apartment, and changes to the notice period, the working days, the time zone, the limit, the days off and the pipes, apartments that join a posted visit, and plans that may have gone stale. src/plans.tests compares generated plans with posting each pipe's suggestion in turn. src/notice_mail.tests compares a tenant's mail with their screen on generated steps, while the relay comes and goes, or is slow, defers or hangs up. src/invitations.tests tries every link that was mailed on generated steps, as their senders come and go. src/office.tests opens three small stores that earlier releases saved, which are in test/earlier_release.
 
 ## The code
 - src/ is the server. Start with state.stet, which has the tables and their rules, and access.stet, which says who may see what.
@@ -116,3 +117,5 @@ For a hosting service, run `stet release --verify --target x86_64-linux-gnu` and
 - DATA is the folder that it saves in, which has to be on a disk that lasts. After the first start, set DATA_THERE=1, so that it won't start empty if that disk is missing. Back it up with `out/backup --from FOLDER --to NEW_FOLDER`, and never with cp.
 - ADMIN_EMAIL and ADMIN_PASSWORD add a manager. Use an address that's yours, since its mail can reset the password. If no manager can sign in, a new address adds another.
 - SMTP is the mail relay's HOST:PORT, and SMTP_LOGIN is user:password@HOST if it needs a login. MAIL_FROM is the sender's address, and SITE_URL is where a mail's links lead. Invitations, forgotten passwords and copies of notices go by mail.
+
+Notices are mailed to eight tenants at a time. To keep a tenant's mail in order, the server waits up to a day for the relay's answer, so restart a relay that hangs. If no answer comes, because that day is up, the connection breaks or the server stops, that tenant's mail waits ten more minutes, which is what SMTP allows a relay. One that accepts the mail later still could put it out of order.

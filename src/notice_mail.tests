@@ -15,6 +15,7 @@ import ./people { move_to }
 import ./pipes { add_pipe, set_apartments }
 import ./posting { House, house, post_for, posted_id }
 import ./days
+import ./recording { recording, technician }
 
 with scenarios
 
@@ -134,7 +135,7 @@ fn tower_on_relay() -> Tower {
 test "a slow cancellation doesn't follow a new notice, nor a slow notice its cancellation"
     with Relay = Desk {} {
   play_with_relay(() => {
-    (Tower { manager, kitchen }, delay) = (tower_on_relay(), each(20s, 90s, 11m, 30h))
+    (Tower { manager, kitchen }, delay) = (tower_on_relay(), each(20s, 90s, 11m, 23h))
     Relay.treat("", "Canceled", :accept_after(delay))
     cancel_visit(manager, kitchen)
     wait(10s)
@@ -152,6 +153,121 @@ test "a slow cancellation doesn't follow a new notice, nor a slow notice its can
       expect Relay.subjects_to(name).filter(it => it.ends_with("March 25"))
         == ["Notice of entry on Thursday, March 25", "Canceled: entry on Thursday, March 25"]
     }
+  })
+}
+
+test "a new notice waits for a cancellation that the relay still has after a crash or a hang-up"
+    with Relay = Desk {} {
+  play_with_relay(() => {
+    (Tower { manager, kitchen }, crashes) = (tower_on_relay(), each(true, false))
+    Relay.treat(
+      "ann",
+      "Canceled",
+      if crashes { :accept_after(9m) } else { :hang_up_and_accept_after(9m) },
+    )
+    cancel_visit(manager, kitchen)
+    wait(10s)
+    if crashes { restart_on_relay() }
+    post_for(manager, kitchen, 18)
+    wait(10s)
+    expect Relay.subjects_to("bo") == [canceled_18, notice_18]
+    wait(10m)
+    expect Relay.subjects_to("ann") == [canceled_18, notice_18]
+  })
+}
+
+test "a mail that the relay never answers is sent again after a day" {
+  play(() => {
+    (House { manager, kitchen, .. }, since) = (house(), checkpoint())
+    set_peer("smtp", :stall)
+    post_for(manager, kitchen, 4)
+    wait(1m)
+    set_peer("smtp", :ok)
+    wait(23h)
+    expect mail_to("ann", since) == [on_thursday]
+    wait(75m)
+    expect mail_to("ann", since) == [on_thursday, on_thursday]
+  })
+}
+
+test "a mail that's refused or deferred holds up neither the tenant's next nor anyone else's"
+    with Relay = Desk {} {
+  play_with_relay(() => {
+    Tower { manager, kitchen } = tower_on_relay()
+    Relay.treat("ann", "Canceled", each(Treatment.refuse, :defer))
+    cancel_visit(manager, kitchen)
+    wait(10s)
+    post_for(manager, kitchen, 18)
+    wait(10s)
+    expect Relay.subjects_to("bo") == [canceled_18, notice_18]
+    expect Relay.subjects_to("ann") == [notice_18]
+
+    Relay.treat("", "", :accept_after(0s))
+    wait(1h)
+    expect Relay.subjects_to("ann") == [notice_18]
+  })
+}
+
+test "one tenant's slow mail holds up nobody else's, however much they have, even after failures"
+    with Relay = Desk {} {
+  play_with_relay(() => {
+    Tower { manager, kitchen } = tower_on_relay()
+    Relay.treat("ann", "", each(Treatment.refuse, :defer, :hang_up_and_accept_after(0s)))
+    for i in 0..20 {
+      post_for(manager, add_pipe(manager, "Pipe {i}", ["1A"], due: 31), 19)
+    }
+
+    wait(2h)
+    Relay.treat("ann", "", :accept_after(3h))
+    for i in 20..40 {
+      post_for(manager, add_pipe(manager, "Pipe {i}", ["1A"], due: 31), 19)
+    }
+
+    wait(15m)
+    cancel_visit(manager, kitchen)
+    wait(10s)
+    expect Relay.subjects_to("bo") == [canceled_18]
+  })
+}
+
+test "a slow mail holds up nobody else's while the relay recovers from trouble"
+    with Relay = Desk {} {
+  play_with_relay(() => {
+    Tower { manager, kitchen } = tower_on_relay()
+    Relay.treat("", "", each(Treatment.be_busy, :defer, :refuse, :hang_up_and_accept_after(0s)))
+    slow_one = each("ann", "bo", "cy")
+    if each(true, false) { Relay.treat(slow_one, "", :accept_after(5h)) }
+    cancel_visit(manager, kitchen)
+    wait(1h)
+    Relay.treat("", "", :accept_after(0s))
+    Relay.treat(slow_one, "", :accept_after(5h))
+    wait(30m)
+    post_for(manager, kitchen, 18)
+    wait(10s)
+    for name in ["ann", "bo", "cy"].filter(it => it != slow_one) {
+      expect Relay.subjects_to(name).last() == notice_18
+    }
+  })
+}
+
+test "a cancellation that's held up for days doesn't follow a visit that has since taken place"
+    with Relay = Desk {} {
+  play_with_relay(() => {
+    (House { manager, kitchen, .. }, tess) = (house(), technician())
+    restart_on_relay()
+    bath = add_pipe(manager, "Bath", ["1A"], due: 20)
+    post_for(manager, bath, 4)
+    for subject in subjects_of(:cancellation) { Relay.treat("", subject, :defer) }
+    is_canceled_on_the_day = each(false, true)
+    if not is_canceled_on_the_day { cancel_visit(manager, bath) }
+    post_for(manager, kitchen, 4)
+    wait(72h)
+    expect tess.send(recording(manager, kitchen))
+    if is_canceled_on_the_day { cancel_visit(manager, bath) }
+    Relay.treat("", "", :accept_after(0s))
+    wait(1h)
+    expect (Relay.subjects_to("ann").last() == "Canceled: entry on Thursday, March 4")
+      == is_canceled_on_the_day
   })
 }
 

@@ -374,7 +374,9 @@ test "a plan is posted whole or not at all, even if the server crashes or its di
     Block { manager, tenants, .. } = block(3)
     (same_call, call) =
       (manager.with_header("idempotency-key", "k1"), posting_all(plan_of(manager)))
-    _ = simulate(() => same_call.post_call(call))
+
+    // The server waits a day on a silent relay, which notice_mail.tests covers.
+    _ = simulate(except: [:silence], () => same_call.post_call(call))
     expect posted(manager).is_empty() or posted(manager) == as_shown
     same_call.send(call)
     expect posted(manager) == as_shown and fates(tenants["3C"]) == ["8 coming"]

@@ -6,8 +6,14 @@ import tasks
 import server/scenarios { kill, start, wait }
 import ./main { play_beside }
 
-// What the relay does once it has the whole of a mail.
-pub type Treatment = accept_after(Duration) | hang_up_and_accept_after(Duration) | defer | refuse
+// What the relay does once it has the whole of a mail. If it's busy for everyone, it says so at
+// once.
+pub type Treatment =
+  | accept_after(Duration)
+  | hang_up_and_accept_after(Duration)
+  | defer
+  | refuse
+  | be_busy
 
 pub data Mail { to: Text, subject: Text, arrived_at: Moment }
 
@@ -58,7 +64,10 @@ fn serve() {
 }
 
 fn converse(client: net.Conn) {
-  var lines = streams.LineReader.new(1000), mail = Mail { to: "", subject: "", arrived_at: Clock.now() }, is_in_body = false
+  var lines = streams.LineReader.new(1000)
+  var mail = Mail { to: "", subject: "", arrived_at: Clock.now() }
+  var is_in_body = false
+  if Relay.treatment_of(mail) is :be_busy { return finish(client, mail) }
   client.add("220 relay\r\n")
   while client.next_line(edit lines) {
     line = Text(lines.line().utf8_lossy().trim())
@@ -87,6 +96,7 @@ fn finish(client: net.Conn, mail: Mail) {
       Relay.accept(mail)
     }
     :defer => client.add("451 4.3.0 try later\r\n")
+    :be_busy => client.add("421 4.3.2 not now\r\n")
     :refuse => client.add("550 5.1.1 no such user\r\n")
   }
 }

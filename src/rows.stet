@@ -131,3 +131,7 @@ pub data Notice {
   given_on: Date? = none,
   given_at: Moment? = none,
 }
+
+// A mail that the relay has in full, and hasn't answered. It's `lost` once the server finds that no
+// answer can come, as after a crash or a broken connection.
+pub type Handover = under_way | lost(Moment)

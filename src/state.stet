@@ -12,8 +12,8 @@ import ../share/planning
 import ../share/roles { Role }
 import ./calendar
 import ./rows {
-  Addition, Apartment, ApartmentIndexes, Diary, Home, HomeIndexes, Invitation, InvitationIndexes,
-  Notice, Pipe, PipeIndexes, Terms, UserName, Visit, VisitIndexes,
+  Addition, Apartment, ApartmentIndexes, Diary, Handover, Home, HomeIndexes, Invitation,
+  InvitationIndexes, Notice, Pipe, PipeIndexes, Terms, UserName, Visit, VisitIndexes,
 }
 
 pub type State {
@@ -34,6 +34,8 @@ pub type State {
 
   // By the id of the person who's invited.
   pub invitations: store.Table<Text, Invitation, store.InMemory, InvitationIndexes> = store.Table(),
+
+  pub handovers: store.Table<Text, Handover> = store.Table(),  // by tenant id
 }
 
 pub State is store.Tables
@@ -88,6 +90,7 @@ pub State is saved_state.Stored {
       notices: _,
       days_off: _,
       invitations: _,
+      handovers: _,
     } = after
 
     role = roles.with_rank(tx.role)
