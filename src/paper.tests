@@ -1,15 +1,16 @@
 // Which apartments the manager is told to give a paper notice.
 import test_tabs { BrowserTab, css }
-import server/scenarios { checkpoint, wait }
+import server/scenarios { TestClient, start, checkpoint, wait }
 import ../share/dates { march }
 import ./account { signed_in }
 import ./additions { Tower, tower }
 import ./main { play }
 import ./notices
-import ./people { accepts, invitation, new_link }
+import ./people { id_of, invited, move_to, accepts, invitation, new_link }
 import ./pipes { add_pipe }
-import ./posting { posted_id }
+import ./posting { post_for, posted_id }
 import ./recording { technician }
+import ./apartments
 
 with scenarios, test_tabs
 
@@ -42,7 +43,7 @@ test "an apartment needs paper until one of its tenants accepts their invitation
     sheet = tess.open_tab("/visits/{posted_id(manager, bath)}")
     for screen in [tab, sheet] {
       expect screen.texts(css(".residents")) == [
-        "Needs paper: nobody here can read the notice in the app flo Hasn't accepted their invitation",
+        "Needs paper: no tenant has accepted an invitation flo Hasn't accepted their invitation",
         "di Not read yet ed Not read yet gil Hasn't accepted their invitation",
       ]
       screen.close()
@@ -61,4 +62,97 @@ test "an apartment needs paper until one of its tenants accepts their invitation
     later.click("Monday, March 22 suits everyone")
     expect reminded(later).is_empty() and not later.screen().contains("Needs paper")
   })
+}
+
+// ## Whatever happens
+
+type Guest = flo | gil | hal
+type Floor = Int where 2 <= it <= 3
+type Step = accept(Guest) | move(Guest, Floor?) | send_new_link(Guest) | leave(Guest) | restart
+
+type Tenant { guest: Guest, floor: Floor?, code: Text, has_accepted: Bool = false }
+
+// The apartments whose rows on this screen say that they need paper.
+fn marked(tab: BrowserTab, row: Str) -> List<Text> {
+  rows = tab.texts(css(row)).filter(it => it.contains("Needs paper"))
+  labels.filter(label => rows.any(it => it.starts_with(label)))
+}
+
+test "every screen asks for paper for just the apartments where no tenant has accepted" (
+  floors: [Floor; 3],
+  steps: [Step; 5],
+) {
+  set_time_limit(5m)
+  play(() => {
+    (manager, tess) = (signed_in("manager"), technician())
+    for floor in 1..=3 { manager.send(Server.apartments.add(floor, ["{floor}A"])) }
+    _ = invited("ann", home: "1A")
+    kitchen = add_pipe(manager, "Kitchen", ["1A"], due: 31)
+    bath = add_pipe(manager, "Bath", ["1A", "2A", "3A"], due: 31)
+    post_for(manager, kitchen, 18)
+    var tenants = Guest.all.map(guest => {
+      floor = floors[Int(guest)]
+      Tenant { guest, floor, code: invitation(manager, guest.name, home: "{floor}A") }
+    })
+
+    for step in steps { take_step(manager, edit tenants, step) }
+    on_paper = labels[1..3].filter(label => {
+      not tenants.any(it => it.has_accepted and it.floor is some(floor) and "{floor}A" == label)
+    })
+
+    tab = manager.open_tab("/apartments")
+    expect marked(tab, "tbody tr") == on_paper
+    tab.visit("/checks/plan")
+    tab.click("Post the plan")
+    expect reminded(tab) == on_paper
+    tab.visit("/checks/{bath}")
+    expect marked(tab, ".doors .cell") == on_paper
+    tab.click("Post this date")
+    expect reminded(tab) == on_paper
+    tab.visit("/checks/{kitchen}/edit")
+    for label in ["2A", "3A"] { tab.click(label) }
+    expect reminded(tab) == on_paper
+    tab.click("Save")
+    expect reminded(tab) == on_paper
+
+    waiting = tenants.filter(it => it.floor is not none and not it.has_accepted)
+    for screen in [tab, tess.open_tab("/visits/{posted_id(manager, kitchen)}")] {
+      expect marked(screen, ".riser li") == on_paper
+      expect screen.texts(css(".residents p")).filter(it => it.contains("Hasn't")).sorted()
+        == waiting.map(it => "{it.guest.name} Hasn't accepted their invitation")
+    }
+  })
+}
+
+fn take_step(manager: TestClient, edit tenants: List<Tenant>, step: Step) {
+  guest = match step {
+    :accept(who) | :move(who, _) | :send_new_link(who) | :leave(who) => who
+    :restart => return start([])
+  }
+
+  at = tenants.find_where(it => it.guest == guest) else return
+  edit tenant = tenants[at]
+  match step {
+    :accept(_) if not tenant.has_accepted => {
+      expect accepts(tenant.code)
+      tenant.has_accepted = true
+    }
+    :send_new_link(_) if not tenant.has_accepted => tenant.code = new_link(manager, guest.name)
+    :move(_, floor) => {
+      move_to(manager, guest.name, if floor is some(it) { some(labels[it - 1][..]) } else { none })
+      tenant.floor = floor
+    }
+    :leave(_) => {
+      id = id_of(manager, guest.name)
+      manager.send(
+        if tenant.has_accepted {
+          Server.people.set_disabled(id, true)
+        } else {
+          Server.people.withdraw(id)
+        }
+      )
+      _ = tenants.remove(at)
+    }
+    else => {}
+  }
 }
