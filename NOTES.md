@@ -63,7 +63,7 @@ Checks:
 - While a visit is posted, its pipe can't be removed or lose an apartment, even in an edit that also adds one, and its apartments can't be renumbered.
 - An apartment that's added to a pipe joins the visit that's posted at the save, which keeps its day, hours and message. The edit says so, and gives the day. Its tenants get their notices on screen and by mail, and its door counts like the rest.
 - That edit is refused, with the reason, if it's too late for full notice, if a tenant of an added apartment has marked the day, or if the day would go over the limit. A mark by a tenant who was already on the visit doesn't stop it.
-- If an added apartment has no tenant in the app, the manager is told to give it a paper notice, in the edit and for the rest of that day on the pipe's screen.
+- If an added apartment needs paper, the manager is told to give it a paper notice, in the edit and for the rest of that day on the pipe's screen.
 - A tenant who moves in gets a notice of each visit that's posted. If it's too late for full notice, the move is refused until that visit is moved or over. They may move in with a mark on a posted day, and the manager is alerted.
 - A tenant who moves out before a visit is canceled or recorded loses its notice, even after its day.
 - A visit whose day has passed has to be recorded or canceled before another is posted.
@@ -79,7 +79,8 @@ Checks:
 - Posting a plan posts each check that has a day, late or not, with one set of hours and one message. The manager is first told which apartments need paper notices.
 - A plan is refused if one of its pipes has since been changed, removed or posted, even if that visit was then canceled, or if one of its days can no longer be posted. Each such pipe is named with the reason, and a fresh plan is shown, which the manager has to tick before posting it. No other change stops it, and the dialog keeps the days that it opened with.
 - A check that got no day is one of the plan's pipes, so a change to it stops the plan. A change to one that was left out doesn't.
-- An apartment with no tenant in the app still has to be entered, and gets a paper notice. The manager is told that nobody there got one, and can print it.
+- An apartment needs paper unless one of its tenants has accepted their invitation. It still has to be entered, and posting is allowed. The manager is told in the dialogs that post, the grid of days, the list of apartments and at a posted visit's door, and can print the notice.
+- A posted visit's doors show the manager and the technician each tenant who hasn't accepted. Such a tenant still gets their notices and mail.
 - A paper notice has the day that it's printed. If that's too late for full notice, the manager is told, and can still print it.
 - Each notice and cancellation is also mailed to the tenant. Notice runs from when it's posted, whether or not the mail arrives or an invited tenant has signed in yet.
 - If the relay is down, a notice is mailed once it's back, unless the visit's day has passed. A cancellation names any other visit that's still coming that day.

@@ -6,6 +6,7 @@ Checking a vertical pipe means getting into every apartment along it on the same
 - **A plan** spreads all the checks that need a date over the technician's days, and is posted in one go. It keeps to the "Apartments a day" and the days off in Settings.
 - **A forgotten apartment** can be ticked in the pipe's edit while its visit is posted. It joins that visit if there's still full notice, the day suits it and has room. Nobody else is told again.
 - **Tenants** mark the days that don't suit them, and get their notices on screen and by mail.
+- **Paper notices** are asked for wherever no tenant has accepted their invitation, since its address may be wrong.
 - **A technician** records which doors opened. If one stayed shut, the whole pipe needs a new notice and another visit.
 
 A plan takes the checks by due date and then by name, and gives each the earliest day that's left. Another order might make fewer checks late, and the app doesn't look for one. To try another, leave some checks out, or post some singly first.
@@ -25,7 +26,7 @@ That ends every invitation link that they sent and that hasn't been used. Those 
 `stet test` runs the tests and `stet prove` the proofs. The tests and `--watch` need Node 22.15 or later. Run `stet accept` after changing a saved type.
 
 ## What's proved
-Here a tenant is one who's listed in the app. Nothing is proved about anyone getting a paper notice. A visit is "coming" while it's posted and its day isn't over.
+Here a tenant is one who's listed in the app, whether or not they've accepted their invitation. Nothing is proved about anyone getting a paper notice. A visit is "coming" while it's posted and its day isn't over.
 
 For every call that can change the data, including any that's added later:
 - No visit is posted without the building's full notice, whether it's a first attempt, a second or a move. No apartment joins one without it either.
@@ -85,7 +86,8 @@ These are only tested:
 - That a plan goes by the due date that the manager picked, and breaks ties by name. The loads and the reasons that it shows, and the overview's warning of the checks that it would make late.
 - That the page posts the plan that it showed, and that a grid shows every day with no room.
 - That a refused plan or edit saves and mails nothing.
-- That an added apartment's tenants are mailed, and what the manager is told about its visit and about paper notices.
+- That an added apartment's tenants are mailed, and what the manager is told about its visit.
+- Which apartments need paper, and who is shown as not having accepted.
 - That a harmless change of the notice period or the time zone is accepted.
 - That a complete check stays so until the next is planned.
 - That tenants and technicians are refused a manager's calls.
@@ -93,11 +95,12 @@ These are only tested:
 - That an ended invitation lets nobody in, and a new link does.
 - Stale screens, people acting at once, lost replies, crashes and restarts.
 
-src/access.tests plays scenes with a secret and without it, and compares all that the others are sent by every route. They include neighbors, and people who move in or out. src/model.tests compares the server with a plain model on generated steps, with two pipes through one apartment, and changes to the notice period, the working days, the time zone, the limit, the days off and the pipes, apartments that join a posted visit, and plans that may have gone stale. src/plans.tests compares generated plans with posting each pipe's suggestion in turn. src/notice_mail.tests compares a tenant's mail with their screen on generated steps, while the relay comes and goes, or is slow, defers or hangs up. src/invitations.tests tries every link that was mailed on generated steps, as their senders come and go. src/office.tests opens three small stores that earlier releases saved, which are in test/earlier_release.
+src/access.tests plays scenes with a secret and without it, and compares all that the others are sent by every route. They include neighbors, and people who move in or out. src/model.tests compares the server with a plain model on generated steps, with two pipes through one apartment, and changes to the notice period, the working days, the time zone, the limit, the days off and the pipes, apartments that join a posted visit, and plans that may have gone stale. src/plans.tests compares generated plans with posting each pipe's suggestion in turn. src/notice_mail.tests compares a tenant's mail with their screen on generated steps, while the relay comes and goes, or is slow, defers or hangs up. src/invitations.tests tries every link that was mailed on generated steps, as their senders come and go. src/paper.tests reads every screen that asks for paper, as generated tenants accept, move and leave. src/office.tests opens four small stores that earlier releases saved, which are in test/earlier_release.
 
 ## The code
 - src/ is the server. Start with state.stet, which has the tables and their rules, and access.stet, which says who may see what.
 - src/loads.stet counts each day's apartments, and src/plans.stet makes and posts a plan. One post can be up to 2 MB, which is about 55,000 notices, and 50,000 took 3 seconds. A larger plan has to be posted in parts, by picking an earlier due date.
+- src/invitations.stet keeps who hasn't accepted, and who sent their link.
 - src/additions.stet adds apartments to a posted visit, for the edit in src/pipes.stet.
 - share/ is for both sides. planning.stet finds the dates and the flags.
 - site/ is the page, which starts in site/src/app.stet.

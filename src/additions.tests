@@ -306,8 +306,7 @@ test "a new zone can't leave an added apartment's paper notice short" {
 
 const joins_on_the_18th = "An apartment that you add joins the visit that's posted for Thursday, March 18. Nobody who's already on it is told again."
 
-const paper_for_5a =
-  "There's no tenant in the app for 5A. If anyone lives there, give them a paper notice today."
+const paper_for_5a = "No tenant has accepted an invitation for 5A. If anyone lives there, give them a paper notice today."
 
 test "the manager is told which added apartment needs a paper notice, and prints it"
     with test_tabs {

@@ -14,7 +14,7 @@ pub type DoorLabel = rows.DoorLabel
 pub type Floor = rows.Floor
 
 pub data Door { label: DoorLabel, floor: Floor }
-pub data ListedApartment { key id: Text, door: Door, tenants: Text, pipes: Text }
+pub data ListedApartment { key id: Text, door: Door, tenants: Text, needs_paper: Bool, pipes: Text }
 
 pub ListedApartment is fields.Fields
 
@@ -27,6 +27,7 @@ export query list(_: Staff, db: State) -> List<ListedApartment> {
     id: row.key(),
     door: Door(row.value()),
     tenants: homes.names_in(db, row.key()).join(", "),
+    needs_paper: homes.needs_paper(db, row.key()),
     pipes: pipes_through(db, row.key()).join(", "),
   })
 

@@ -74,7 +74,13 @@ export query overview(staff: Staff, db: State, now: Now) -> Overview {
   }
 }
 
-pub data ApartmentDays { key id: Text, label: Text, tenants: Text, marked: List<Date> }
+pub data ApartmentDays {
+  key id: Text,
+  label: Text,
+  tenants: Text,
+  needs_paper: Bool,
+  marked: List<Date>,
+}
 
 pub data CheckPage {
   today: Date,
@@ -142,6 +148,7 @@ fn apartment_days(db: State, staff: Staff, id: Text, today: Date) -> ApartmentDa
     id,
     label: apartments.door_of(db, id).label,
     tenants: homes.names_in(db, id).join(", "),
+    needs_paper: homes.needs_paper(db, id),
     marked: access.marked_days(db, staff, id).filter(day => day >= today).sorted(),
   }
 }

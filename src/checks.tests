@@ -122,7 +122,7 @@ test "the manager sees whom each day doesn't suit, and posts the earliest that s
     mark(cy, 8)
     tab = manager.open_tab("/")
     tab.click("Kitchen")
-    expect tab.texts(css(".doors .cell")) == ["3A No tenant", "2A bo", "1A ann"]
+    expect tab.texts(css(".doors .cell")) == ["3A Needs paper", "2A bo", "1A ann"]
     expect tab.texts(css(".column.open strong"))
       == ["8", "9", "10", "11", "12", "15", "16", "17", "18", "19"]
     expect tab.texts(css(".column.due strong")) == ["12"]
@@ -133,7 +133,7 @@ test "the manager sees whom each day doesn't suit, and posts the earliest that s
     expect tab.is_visible("It's on time, with room for another attempt.")
 
     tab.click("Post this date")
-    expect tab.has_text(css("dialog"), "There's no tenant in the app for 3A.")
+    expect tab.has_text(css("dialog"), "No tenant has accepted an invitation for 3A.")
     tab.type("Until", "08:00")
     tab.click("Post the notice")
     expect tab.is_visible("The visit has to end after it starts.")

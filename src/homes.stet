@@ -7,6 +7,7 @@ import ../share/planning
 import ./access
 import ./account
 import ./calendar
+import ./invitations
 import ./notices
 import ./rows { Home }
 import ./state { State }
@@ -25,6 +26,11 @@ pub fn tenants_in(db: State, apartment_ids: [Text]) -> List<Text> {
 
 pub fn names_in(db: State, apartment_id: Str) -> List<Text> {
   tenants_of(db, apartment_id).map(id => account.name_of(db, id))
+}
+
+// An invitation that nobody has accepted may have gone to the wrong address, as their mail would.
+pub fn needs_paper(db: State, apartment_id: Str) -> Bool {
+  not tenants_of(db, apartment_id).any(id => invitations.has_accepted(db, id))
 }
 
 // Moves someone into an apartment, or with none, out of the building.

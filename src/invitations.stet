@@ -4,6 +4,7 @@ import server/backend { Staff, Tx }
 import server/jobs { Queue }
 import server/members
 import server/password_reset
+import server/rules
 import ./state { database, State }
 
 // Mails someone a link, and ends any that they had. It adds them if they aren't listed.
@@ -30,4 +31,17 @@ pub fn accept(edit db: State, id: Str) {
   }
 
   db.invitations.remove(id)
+}
+
+pub fn has_accepted(db: State, id: Str) -> Bool { not db.invitations.has(id) }
+
+// Adds those whom an earlier release invited, and who would otherwise count as having accepted.
+pub fn catch_up() {
+  database.change(rules.no_caller(), (db, tx) => {
+    for member in tx.members.list().items {
+      if member.invited and not db.invitations.has(member.id) {
+        db.invitations.insert(member.id, :sent_earlier)
+      }
+    }
+  })
 }

@@ -6,7 +6,7 @@ import ./account { signed_in }
 import ./apartments
 import ./main { play, play_on }
 import ./notices { fates }
-import ./people { invited, move_to }
+import ./people { accepts, id_of, invited, move_to }
 import ./checks
 import ./days_off
 import ./pipes { add_pipe, Details }
@@ -368,6 +368,32 @@ test "saved data opens with no limit and no days off, and its visits stand and c
     expect set_limit(manager, 4) fails e and e.message.contains("Thursday, March 4 has 5")
     set_limit(manager, 5)
   })
+}
+
+// A store that a scene saved on the last release that didn't keep who sent a link. On March 1, Max
+// invited Flo to 3A, with this code. On March 4, Kitchen's check of 1A, 2A and 3A was completed.
+const saved_before_senders: [u8] = embed "../test/earlier_release/before_senders.journal"
+const code_to_flo = "a2ceee12bc57844fcac961cdab8a6bfn"
+
+pub fn play_before_senders(scene: fn()) {
+  play_upgraded(saved_before_senders, () => {
+    wait(72h)  // It's now March 6.
+    scene()
+  })
+}
+
+test "an earlier release's invitation needs paper until it's accepted, and runs its course" {
+  play_before_senders(() => {
+    manager = signed_in("manager")
+    expect on_paper(manager) == ["2B", "3A", "3B"]
+    manager.send(Server.people.set_disabled(id_of(manager, "max"), true))
+    expect accepts(code_to_flo)
+    expect on_paper(manager) == ["2B", "3B"]
+  })
+}
+
+fn on_paper(manager: TestClient) -> List<Text> {
+  manager.send(Server.apartments.list()).filter(it => it.needs_paper).map(it => it.door.label)
 }
 
 test "an apartment can join a visit that an earlier release saved" {

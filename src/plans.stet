@@ -37,7 +37,7 @@ pub data Plan {
   entries: List<Entry>,  // in the order that they were taken
   days: List<DayLoad>,   // those that an entry has, in order
   left_out: List<LeftOut>,
-  unreached: List<Unreached>,  // the building's apartments that have no tenant in the app
+  unreached: List<Unreached>,  // the building's apartments that need paper notices
 }
 
 // Plans the checks that are due by a day, apart from the pipes that are left out.
@@ -80,7 +80,7 @@ export query draft(staff: Staff, db: State, now: Now, due_by: Date?, left_out: L
   }
 
   days = Set.of(entries.filter_map(it => it.day)).keys().sorted()
-  empty = db.apartments.all().keys().filter(id => homes.tenants_of(db, id).is_empty())
+  on_paper = db.apartments.all().keys().filter(id => homes.needs_paper(db, id))
   Plan {
     building: db.building,
     due_by: last_due,
@@ -89,7 +89,7 @@ export query draft(staff: Staff, db: State, now: Now, due_by: Date?, left_out: L
     left_out: waiting
       .filter(((id, _)) => unwanted.has(id))
       .map(((id, pipe)) => LeftOut { pipe_id: id, name: pipe.name, due: pipe.due }),
-    unreached: apartments.top_down(db, empty)
+    unreached: apartments.top_down(db, on_paper)
       .map(id => Unreached { apartment_id: id, label: apartments.door_of(db, id).label }),
   }
 }

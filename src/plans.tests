@@ -453,14 +453,14 @@ test "a manager is warned about UTC and paper notices, and posts with one set of
     tab.click("Post the plan")
     expect tab.texts(css("dialog dd")) == ["Bath A and Kitchen A", "Kitchen B", "Kitchen C (late)"]
     expect tab.has_text(css("dialog"), "Days are counted in UTC")
-    expect tab.has_text(css("dialog"), "There's no tenant in the app for 3C and 2B.")
+    expect tab.has_text(css("dialog"), "No tenant has accepted an invitation for 3C and 2B.")
     tab.click("Cancel")
 
     tab.click("Leave out Kitchen C")
     tab.click("Post the plan")
     manager.send(Server.office.confirm_utc())
     move_to(manager, "t1a", none)
-    expect becomes_true(15s, () => tab.has_text(css("dialog"), "in the app for 2B and 1A."))
+    expect becomes_true(15s, () => tab.has_text(css("dialog"), "an invitation for 2B and 1A."))
     expect not tab.has_text(css("dialog"), "Days are counted in UTC")
 
     tab.type("Until", "08:00")

@@ -8,8 +8,9 @@ import ../share/doors { Outcome }
 pub type UserName = Text
   where not it.is_blank() and it.char_count() <= 100, "Enter a name of up to 100 characters."
 
-// What has become of the last link to someone who hasn't accepted. The text is a manager's id.
-pub type Invitation = sent_by(Text) | ended
+// What has become of the last link to someone who hasn't accepted. The text is a manager's id,
+// which an earlier release didn't save.
+pub type Invitation = sent_by(Text) | sent_earlier | ended
 
 pub data InvitationIndexes { sender: store.Index<Text> }
 
@@ -73,7 +74,7 @@ pub PipeIndexes is store.Indexes<Text, Pipe> {
 
 // ## Visits
 
-// An apartment that joined a visit after its posting. If it has no tenant in the app, nothing else
+// An apartment that joined a visit after its posting. If it has no tenant listed, nothing else
 // says when its notice began.
 pub data Addition { apartment_id: Text, added_on: Date, added_at: Moment }
 

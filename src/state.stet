@@ -32,7 +32,7 @@ pub type State {
   // The days that are closed. One that has passed is kept, since another zone may bring it back.
   pub days_off: store.Table<Date, ()> = store.Table(),
 
-  // By the id of the person who's invited.
+  // One for each person who hasn't accepted, by their id.
   pub invitations: store.Table<Text, Invitation, store.InMemory, InvitationIndexes> = store.Table(),
 
   pub handovers: store.Table<Text, Handover> = store.Table(),  // by tenant id

@@ -8,6 +8,7 @@ import ./account
 import ./apartments { Door }
 import ./calendar
 import ./homes
+import ./invitations
 import ./rows { Report, Visit }
 import ./state { State }
 
@@ -24,13 +25,14 @@ pub data Summary {
   missed: List<Text>,  // the numbers of the doors that didn't open
 }
 
-pub data Resident { key id: Text, name: Text, is_read: Bool, note: Text }
+pub data Resident { key id: Text, name: Text, has_accepted: Bool, is_read: Bool, note: Text }
 
 // `residents` are those who have a notice, and are only shown while the visit is posted.
 pub data Stop {
   key apartment_id: Text,
   door: Door,
   residents: List<Resident>,
+  needs_paper: Bool,
   outcome: Outcome?,
   added_on: Date?,  // if it joined the visit after the posting
 }
@@ -107,6 +109,7 @@ pub fn in_full(db: State, crew: Crew, id: Str, visit: Visit, today: Date) -> Ful
       apartment_id,
       door: apartments.door_of(db, apartment_id),
       residents: if visit.status is :posted { residents(db, crew, id, apartment_id) } else { [] },
+      needs_paper: homes.needs_paper(db, apartment_id),
       outcome: report?.outcome_at(apartment_id),
       added_on: visit.terms.additions.first_where(it => it.apartment_id == apartment_id)?.added_on,
     }),
@@ -120,7 +123,13 @@ pub fn in_full(db: State, crew: Crew, id: Str, visit: Visit, today: Date) -> Ful
 fn residents(db: State, crew: Crew, visit_id: Str, apartment_id: Str) -> List<Resident> {
   homes.tenants_of(db, apartment_id).filter_map(id => {
     notice = try access.answer(db, crew, id, visit_id)
-    Resident { id, name: account.name_of(db, id), is_read: notice.is_read, note: notice.note }
+    Resident {
+      id,
+      name: account.name_of(db, id),
+      has_accepted: invitations.has_accepted(db, id),
+      is_read: notice.is_read,
+      note: notice.note,
+    }
   })
 }
 

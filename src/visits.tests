@@ -45,8 +45,11 @@ test "a technician sees the doors from the top down, and records them once, what
     _ = ann.send(Server.notices.set_note(id, Edit.of("", "Mind the cat")))
     wait(72h)
     tab = tess.open_tab("/visits/{id}")
-    expect tab.texts(css(".residents"))
-      == ["Nobody here got the notice in the app", "bo Not read yet", "ann Read Mind the cat"]
+    expect tab.texts(css(".residents")) == [
+      "Needs paper: no tenant has accepted an invitation",
+      "bo Not read yet",
+      "ann Read Mind the cat",
+    ]
 
     tab.click("3A: Entered")
     tab.click("2A: Refused")

@@ -3,6 +3,7 @@ import icons { Icon }
 import extra/data_table
 import ../../src/apartments { ListedApartment }
 import ./apartment_forms { ApartmentEditor, NewApartments }
+import ./parts { needs_paper_text }
 import ./shell { Shell }
 
 view ApartmentsScreen() at "/apartments" in Shell {
@@ -32,9 +33,10 @@ view ApartmentsScreen() at "/apartments" in Shell {
     view cell(apartment, field) {
       match field {
         "door.label" => <strong>{apartment.door.label}</strong>
-        "tenants" if apartment.tenants.is_empty() => <span class="muted">
-          "No tenant in the app"
-        </span>
+        "tenants" if apartment.needs_paper => {
+          if not apartment.tenants.is_empty() { "{apartment.tenants} · " }
+          <span class="muted">{needs_paper_text}</span>
+        }
         "actions" => <button
           class="ghost icon"
           aria-label="Edit {apartment.door.label}"

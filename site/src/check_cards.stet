@@ -56,7 +56,7 @@ pub fn margin(planner: Planner, day: Date, due: Date) -> Text {
 pub view PostedCard(visit: FullVisit, check: Check, today: Date) {
   live summary = visit.summary
   live residents = visit.stops.flat_map(stop => stop.residents)
-  live unreached = visit.stops.filter(stop => stop.added_on == today and stop.residents.is_empty())
+  live unreached = visit.stops.filter(stop => stop.added_on == today and stop.needs_paper)
 
   fn cancel() {
     (id, day) = (copy @summary.id, dates.long(@summary.day))

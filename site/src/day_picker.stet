@@ -49,7 +49,7 @@ pub view DayPicker(rows: List<ApartmentDays>, check: Check, planner: Planner, on
           <span class="cell">
             <strong>{row.label}</strong>
             <small class="wide-only">
-              if row.tenants.is_empty() { "No tenant" } else { {row.tenants} }
+              if row.needs_paper { "Needs paper" } else { {row.tenants} }
             </small>
           </span>
         }

@@ -2,6 +2,8 @@
 import locale
 import time { Date }
 
+pub const needs_paper_text = "Needs paper: no tenant has accepted an invitation"
+
 pub fn in_days(day: Date, today: Date) -> Text {
   count = time.days_between(today, day)
   match count {

@@ -44,7 +44,7 @@ view PipeEditor(id: Text) at "/checks/{id}/edit" in Shell {
   live decision = calls.deciding_on(@saved)
   var draft = Draft.of(@saved)
   live added = @draft.apartments.map(it => it.text()).filter(it => not @saved.apartments.has(it))
-  live unreached = @homes.filter(it => @added.has(it.id) and it.tenants.is_empty())
+  live unreached = @homes.filter(it => @added.has(it.id) and it.needs_paper)
 
   fn remove() {
     if await dialog.confirm("Remove {@saved.name}?", accept: "Remove", is_destructive: true) {

@@ -17,7 +17,7 @@ import ./layout { Field }
 pub view PostDialog(page: CheckPage, planner: Planner, day: Date, on.close) {
   live decision = calls.deciding_on(page.seen)
   live is_open = planner.verdict(day) is :open
-  live unreached = page.rows.filter(row => row.tenants.is_empty()).map(row => row.label)
+  live unreached = page.rows.filter(row => row.needs_paper).map(row => row.label)
 
   fn post(from: TimeOfDay, until: TimeOfDay, message: Remark) {
     await Server.posting.post(@decision.seen, day, hours_between(from, until), message)
@@ -77,7 +77,7 @@ pub fn hours_between(from: TimeOfDay, until: TimeOfDay) -> Hours {
 pub view PaperReminder(labels: List<Text>) {
   if not labels.is_empty() {
     <p class="muted">
-      "There's no tenant in the app for {locale.list(labels)}. If anyone lives there, give them a paper notice today."
+      "No tenant has accepted an invitation for {locale.list(labels)}. If anyone lives there, give them a paper notice today."
     </p>
   }
 }

@@ -1,6 +1,7 @@
 // The pieces of a visit that technicians and managers both see.
 import icons { Icon }
 import ../../src/visits { Stop, Summary }
+import ./parts { needs_paper_text }
 
 pub view StageBadge(visit: Summary) {
   match visit.stage {
@@ -43,13 +44,17 @@ pub view Riser(stops: List<Stop>, is_posted: Bool, action: view(Stop)) {
 }
 
 view Residents(stop: Stop) {
-  if stop.residents.is_empty() {
+  if stop.needs_paper {
+    <p class="warning">{needs_paper_text}</p>
+  } else if stop.residents.is_empty() {
     <p class="warning">"Nobody here got the notice in the app"</p>
   }
   for resident in stop.residents {
     <p>
       "{resident.name} "
-      if resident.is_read {
+      if not resident.has_accepted {
+        <small class="warning">"Hasn't accepted their invitation"</small>
+      } else if resident.is_read {
         <small class="success"><Icon name={icons.check_check}/>"Read"</small>
       } else {
         <small class="muted">"Not read yet"</small>
