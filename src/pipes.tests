@@ -1,11 +1,14 @@
-import test_tabs { css }
-import server/scenarios { TestClient, wait }
+import test_tabs { BrowserTab, css }
+import server/scenarios { TestClient, checkpoint, kill, start, wait }
 import ../share/dates { march }
 import ./account { signed_in }
 import ./apartments { apartment_id }
 import ./checks
+import ./additions { Tower, tower }
+import ./loads { cancel_visit, check_of }
 import ./main { play }
-import ./posting { House, house, post_for }
+import ./plans { plan_of, posting_all }
+import ./posting { House, house, post_for, posted_id }
 import ./recording { recording, technician }
 
 with scenarios
@@ -160,5 +163,79 @@ test "a new due date goes by how the check stands when it's saved" with test_tab
     expect manager.send(Server.pipes.details(kitchen)).due
       == march(if has_opened { 12 } else { 19 })
     expect tab.is_visible(plan_it_instead) == has_opened
+  })
+}
+
+// ## Reopening a complete check
+
+const reopens = "Saving reopens this check"
+
+// It's March 18 in the tower, and Kitchen A's visit has just been recorded.
+fn visited_tower(shut: [Str] = []) -> Tower {
+  (Tower { kitchen, .. }, _) = (tower(), technician())
+  wait(24h * 17)
+  manager = signed_in("manager")
+  _ = signed_in("tess").send(recording(manager, kitchen, shut: shut))
+  Tower { manager, kitchen }
+}
+
+// Ticks or clears a box and saves. Returns whether the edit warned that it reopens the check.
+fn toggle(tab: BrowserTab, label: Str) -> Bool {
+  tab.click("Edit")
+  expect not tab.has_text(css("form"), reopens)
+  tab.click(label)
+  has_warned = tab.has_text(css("form"), reopens)
+  tab.click("Save")
+  has_warned
+}
+
+test "a box that's ticked or cleared by mistake can be put right, and the check is complete again"
+    with test_tabs {
+  play(() => {
+    (Tower { manager, kitchen }, since) = (visited_tower(), checkpoint())
+    tab = manager.open_tab("/checks/{kitchen}")
+    warned_of_4a = toggle(tab, "4A")
+    expect tab.texts(css("header .badge")) == ["Needs a date"]
+
+    kill()
+    start([])
+    tab.reload()
+    expect not toggle(tab, "4A")
+    expect tab.is_visible("Completed on Mar 18, 2027") and warned_of_4a
+    for _ in 0..2 {
+      expect not toggle(tab, "3A")
+      expect tab.is_visible("Completed on Mar 18, 2027")
+    }
+
+    tab.close()
+    wait(24h * 15)
+    check = check_of(signed_in("manager"), kitchen)
+    expect (check.progress, check.day, check.lateness) == (:complete, some(march(18)), none)
+    expect since.outgoing_calls("MAIL").is_empty()
+  })
+}
+
+test "after another visit is posted or the due date changes, only a new visit completes a check" {
+  play(() => {
+    Tower { manager, kitchen } = visited_tower()
+    set_apartments(manager, kitchen, ["1A", "2A", "3A", "4A"])
+    match each("post", "plan", "due", "due and back") {
+      "post" => post_for(manager, kitchen, 25)
+      "plan" => manager.send(posting_all(plan_of(manager)))
+      "due" => set_due(manager, kitchen, 61)
+      else => for due in [61, 31] { set_due(manager, kitchen, due) }
+    }
+
+    if posted_id(manager, kitchen) != "" { cancel_visit(manager, kitchen) }
+    set_apartments(manager, kitchen, ["1A", "2A", "3A"])
+    expect check_of(manager, kitchen).progress is :needs_date
+  })
+}
+
+test "taking off an apartment that stayed shut completes nothing" {
+  play(() => {
+    Tower { manager, kitchen } = visited_tower(shut: ["3A"])
+    set_apartments(manager, kitchen, ["1A", "2A"])
+    expect check_of(manager, kitchen).progress is :needs_date
   })
 }
