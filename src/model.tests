@@ -80,7 +80,8 @@ type Planning =
   | draft(Line?)                // with the pipe that's left out
   | post_draft
 
-type Pipe { id: Text, doors: List<Flat>, due: Int, completed_on: Int? = none, attempt: Int = 1 }
+type Pipe { id: Text, doors: List<Flat>, due: Int, success: Success? = none, attempt: Int = 1 }
+type Success { day: Int, entered: List<Flat> }  // a visit that completed the check, while it counts
 type Ending = posted | canceled | recorded(Flat?)
 type Stamp { hour: Int, day: Int }  // The day is by the zone that was set at that hour.
 
@@ -131,6 +132,11 @@ fn Zone.day_at(self, hour: Int) -> Int {
   (hour + @hours_ahead + (if is_summer { 1 } else { 0 })).floor_div(24) + 1
 }
 
+fn Pipe.completed_on(self) -> Int? {
+  success = try @success
+  if @doors.all(flat => success.entered.has(flat)) { success.day } else { none }
+}
+
 fn Model.today(self) -> Int { @zone.day_at(@hour) }
 fn Model.stamp(self) -> Stamp { Stamp { hour: @hour, day: @today() } }
 
@@ -179,7 +185,7 @@ fn Model.earliest(self, line: Line) -> Int? {
 }
 
 fn Model.progress(self, line: Line) -> (Progress, Int?) {
-  if @pipes[Int(line)].completed_on is some(day) { return (:complete, day) }
+  if @pipes[Int(line)].completed_on() is some(day) { return (:complete, day) }
   day = @posted_day(line) else return (:needs_date, @earliest(line))
   (if day < @today() { :unrecorded } else { :posted }, day)
 }
@@ -275,6 +281,7 @@ fn Model.post(edit self, line: Line, day: Int) {
 
 fn Model.announce(edit self, line: Line, day: Int) {
   if @posted(line) is some(at) { @visits[at].ending = :canceled }
+  @pipes[Int(line)].success = none
   @visits.push(Visit { line, day, posted: @stamp() })
   for who in @tenants_on(line) { @tell(who, @visits.size - 1) }
 }
@@ -313,7 +320,8 @@ fn Model.record(edit self, line: Line, shut: Flat?) {
   expect @tess.send(call) == (shut is none)
   @visits[at].ending = :recorded(shut)
   edit pipe = @pipes[Int(line)]
-  if shut is none { (pipe.completed_on, pipe.attempt) = (day, 1) } else { pipe.attempt += 1 }
+  if shut is none { pipe.success = Success { day, entered: pipe.doors } }
+  pipe.attempt = if shut is none { 1 } else { pipe.attempt + 1 }
 }
 
 fn Model.make_change(edit self, change: Change) {
@@ -389,8 +397,7 @@ fn Model.add_or_drop(edit self, line: Line, flat: Flat) {
     != is_allowed
   if not is_allowed { return }
 
-  completed_on = if doors.has(flat) { none } else { pipe.completed_on }
-  @pipes[Int(line)] = Pipe { ..pipe, doors, completed_on }
+  @pipes[Int(line)].doors = doors
   at = @posted(line) else return
   @visits[at].joined.push(@stamp())
   for who in @tenants_in(flat) { @tell(who, at) }
@@ -409,17 +416,17 @@ fn Model.set_due(edit self, line: Line, due: Int) {
   pipe = copy @pipes[Int(line)]
   saved = @place.manager.send(Server.pipes.details(pipe.id))
   call = Server.pipes.update(pipe.id, Edit.of(saved, Details { ..saved, due: march(due) }))
-  is_allowed = pipe.completed_on is none or due == pipe.due
+  is_allowed = pipe.completed_on() is none or due == pipe.due
   expect is_refused(() => { _ = @place.manager.send(call) }) != is_allowed
-  if is_allowed { @pipes[Int(line)].due = due }
+  if is_allowed and due != pipe.due { @pipes[Int(line)] = Pipe { ..pipe, due, success: none } }
 }
 
 fn Model.plan_next(edit self, line: Line, due: Int) {
   pipe = copy @pipes[Int(line)]
   visit_id = copy @place.manager.send(Server.checks.one(pipe.id)).completed_by else ""
   call = Server.pipes.plan_next(pipe.id, visit_id, march(due))
-  expect is_refused(() => @place.manager.send(call)) == (pipe.completed_on is none)
-  if pipe.completed_on is not none { @pipes[Int(line)] = Pipe { ..pipe, due, completed_on: none } }
+  expect is_refused(() => @place.manager.send(call)) == (pipe.completed_on() is none)
+  if pipe.completed_on() is not none { @pipes[Int(line)] = Pipe { ..pipe, due, success: none } }
 }
 
 // ## The limit, the days off and plans
@@ -650,6 +657,44 @@ test "an apartment joins a visit exactly when it has full notice, suits the day 
     for (line, flat, step) in rounds {
       model.make_change(:add_or_drop(line, flat))
       model.take_step(step)
+    }
+  })
+}
+
+type Aftermath =
+  | nothing
+  | set_due(Offset)
+  | plan_next(Offset)
+  | post_and_cancel
+  | plan_and_cancel
+  | visit(Flat?)  // with the door that stays shut
+
+// In each round a box is ticked or cleared, something else may happen, and the box is put back.
+test "a check is complete exactly when a visit that still counts entered all its apartments" (
+  rounds: [(Flat, Aftermath, Flat?); 3],
+) {
+  set_time_limit(5m)
+  play(() => {
+    var model = Model()
+    model.take_step(:post_suggested(:kitchen))
+    model.take_step(:record_on_the_day(:kitchen, none))
+    for (flat, aftermath, other) in rounds {
+      model.make_change(:add_or_drop(:kitchen, flat))
+      match aftermath {
+        :nothing => {}
+        :set_due(offset) => model.make_change(:set_due(:kitchen, offset))
+        :plan_next(offset) => model.make_change(:plan_next(:kitchen, offset))
+        :post_and_cancel => model.take_step(:post_suggested(:kitchen))
+        :plan_and_cancel => for it in [Planning.draft(:bath), :post_draft] { model.do_planning(it) }
+        :visit(shut) => {
+          model.take_step(:post_suggested(:kitchen))
+          model.take_step(:record_on_the_day(:kitchen, shut))
+        }
+      }
+
+      model.take_step(:cancel(:kitchen))
+      if other is some(box) { model.make_change(:add_or_drop(:kitchen, box)) }
+      model.make_change(:add_or_drop(:kitchen, flat))
     }
   })
 }

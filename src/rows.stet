@@ -55,12 +55,18 @@ pub type ApartmentIds = List<Text> where 1 <= it.size <= 250, "Choose from 1 to 
 
 // `place` says where the pipe runs inside an apartment, so that tenants can clear the way.
 // `completed_by` is the visit that completed the check that's `due`, until the next one is planned.
+// That visit is `reopened_from` instead while the pipe has an apartment that it didn't enter.
 pub data Pipe {
   name: Name,
   place: Remark,
   apartments: ApartmentIds,
   due: Date,
   completed_by: Text? = none,
+  reopened_from: Text? = none,
+}
+
+pub fn Pipe.credited_visit(self) -> Text? {
+  if @completed_by is none { @reopened_from } else { @completed_by }
 }
 
 pub data PipeIndexes { name: store.Index<Text>, apartment: store.Index<Text> }

@@ -412,20 +412,22 @@ fn has_only_grown(earlier: Visit, visit: Visit) -> Bool {
 fn are_completions_earned(before: State, after: State) -> Bool {
   after.pipes.all_changes(before.pipes, (id, was, now) => {
     pipe = now else return true
-    pipe.completed_by is none
-      or stays_complete(was, pipe)
-      or is_just_completed(before, after, id, pipe)
+    if pipe.completed_by is none {
+      return pipe.reopened_from is none or pipe.reopened_from == was?.credited_visit()
+    }
+
+    was_completed(before, id, was, pipe) or is_just_completed(before, after, id, pipe)
   })
 }
 
-// A pipe that has gained an apartment isn't complete, since nobody has been inside that one.
-fn stays_complete(was: Pipe?, pipe: Pipe) -> Bool {
+fn was_completed(before: State, pipe_id: Str, was: Pipe?, pipe: Pipe) -> Bool {
   was is some(earlier)
-    and earlier.completed_by == pipe.completed_by
-    and pipe.apartments.all(id => earlier.apartments.has(id))
+    and before.completion(pipe_id, earlier) is some((visit_id, report))
+    and pipe.completed_by == visit_id
+    and report.entered_all(pipe.apartments)
 }
 
-// The visit has to be recorded in this very change, so last year's can't complete this year's
+// Any other visit has to be recorded in this very change, so last year's can't complete this year's
 // check.
 fn is_just_completed(before: State, after: State, pipe_id: Str, pipe: Pipe) -> Bool {
   visit_id = pipe.completed_by else return false
@@ -446,10 +448,24 @@ fn are_successes_credited(before: State, after: State) -> Bool {
   })
 }
 
-// A complete check is never flagged, so a new date on one would pass unnoticed.
+// Nor does an edit lose that visit, unless it starts another check.
+fn do_completions_last(before: State, after: State) -> Bool {
+  after.pipes.all_changes(before.pipes, (id, was, now) => {
+    (some(earlier), some(pipe)) = (was, now) else return true
+    (visit_id, report) = before.completion(id, earlier) else return true
+    is_next_check = pipe.due != earlier.due
+      or (earlier.completed_by is not none and pipe == Pipe { ..earlier, completed_by: none, reopened_from: none })
+    is_kept = pipe.credited_visit() == visit_id
+      and (pipe.completed_by is not none) == report.entered_all(pipe.apartments)
+    is_kept or is_next_check or is_just_completed(before, after, id, pipe)
+  })
+}
+
+// A complete check is never flagged, so a new date on one would pass unnoticed. A reopened one may
+// be complete again, so it can't take its visit to a new date either.
 fn are_due_dates_kept(before: State, after: State) -> Bool {
   after.pipes.all_changes(before.pipes, (_, was, now) => {
-    was?.completed_by is none or now?.completed_by is none or was?.due == now?.due
+    was?.credited_visit() is none or now?.credited_visit() is none or was?.due == now?.due
   })
 }
 

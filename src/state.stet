@@ -13,7 +13,7 @@ import ../share/roles { Role }
 import ./calendar
 import ./rows {
   Addition, Apartment, ApartmentIndexes, Diary, Handover, Home, HomeIndexes, Invitation,
-  InvitationIndexes, Notice, Pipe, PipeIndexes, Terms, UserName, Visit, VisitIndexes,
+  InvitationIndexes, Notice, Pipe, PipeIndexes, Report, Terms, UserName, Visit, VisitIndexes,
 }
 
 pub type State {
@@ -56,6 +56,16 @@ pub spec fn State.is_posted_for(self, visit_id: Str, pipe_id: Str) -> Bool {
   @visits.row(visit_id) is some(visit)
     and visit.status is :posted
     and visit.terms.pipe_id == pipe_id
+}
+
+// The id and the report of the visit that completed a pipe's check, even if an added apartment has
+// reopened that since. It stops counting once another visit is posted, whose id is then greater.
+pub fn State.completion(self, pipe_id: Str, pipe: Pipe) -> (Text, Report)? {
+  visit_id = try pipe.credited_visit()
+  visit = try @visits.get(visit_id)
+  :recorded(report) = visit.status else return none
+  is_latest = @visits.all_with_key(it => it.pipe, pipe_id).keys().all(id => id <= visit_id)
+  if is_latest and visit.terms.pipe_id == pipe_id { (visit_id, report) } else { none }
 }
 
 pub const database = saved_state.Database<State>.new()
@@ -215,6 +225,12 @@ pub State is saved_state.Stored {
       are_successes_credited(before, after),
     )
     proved require kept_credited
+
+    kept_lasting = tx.keeps_rule(
+      "a check that a visit completed is complete whenever that entered all its apartments",
+      do_completions_last(before, after),
+    )
+    proved require kept_lasting
 
     kept_due = tx.keeps_rule(
       "a check's due date doesn't change while it stays complete",
