@@ -8,6 +8,7 @@ Checking a vertical pipe means getting into every apartment along it on the same
 - **Tenants** mark the days that don't suit them, and get their notices on screen and by mail.
 - **Paper notices** are asked for wherever no tenant has accepted their invitation, since its address may be wrong.
 - **A technician** records which doors opened. If one stayed shut, the whole pipe needs a new notice and another visit.
+- **A box that's ticked by mistake** reopens a complete check, with a warning first. Clearing it makes the check complete again, unless its due date has changed or another visit has been posted.
 
 A plan takes the checks by due date and then by name, and gives each the earliest day that's left. Another order might make fewer checks late, and the app doesn't look for one. To try another, leave some checks out, or post some singly first.
 
@@ -37,7 +38,8 @@ For every call that can change the data, including any that's added later:
 - A notice is only given with full notice, for its tenant's own door, and with no answer on it. Only that tenant answers it, and an answer changes nothing else.
 - A notice is only taken away or replaced when its tenant moves, and never once its visit is canceled or recorded.
 - A visit is dated the day that it's posted, an added apartment the day that it joins, and a notice the day that it's given.
-- A check becomes complete exactly when a visit that entered all its apartments is recorded, and doesn't stay so if it gains an apartment. Its due date never changes while it stays complete.
+- Recording a visit that entered all of a pipe's apartments completes its check. Any other change only leaves a check complete if that same visit entered all the apartments that the pipe now has, its due date is the same, and it has had no later visit. "Later" goes by the visits' ids, which the store gives out in order.
+- Within those limits, a change of a pipe's apartments, name or place leaves its check complete exactly when that visit entered them all, even if an earlier edit reopened it.
 - Only a manager posts a visit, adds apartments to it or cancels it. Only a technician records one, from its day on. A cancellation or a record is final.
 - A visit never loses an apartment, and its date, hours, message, name and place never change.
 - Only a manager changes the settings, the days off, the apartments, who lives where and the pipes' details. Nobody changes anyone else's days.
@@ -89,7 +91,7 @@ These are only tested:
 - That an added apartment's tenants are mailed, and what the manager is told about its visit.
 - Which apartments need paper, and who is shown as not having accepted.
 - That a harmless change of the notice period or the time zone is accepted.
-- That a complete check stays so until the next is planned.
+- That an edit which changes nothing leaves a check complete, and the warning that an edit would reopen one.
 - That tenants and technicians are refused a manager's calls.
 - That a tenant's mail stays in order, and holds up nobody else's.
 - That an ended invitation lets nobody in, and a new link does.

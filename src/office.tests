@@ -9,7 +9,7 @@ import ./notices { fates }
 import ./people { accepts, id_of, invited, move_to }
 import ./checks
 import ./days_off
-import ./pipes { add_pipe, Details }
+import ./pipes { add_pipe, Details, set_apartments }
 import ./recording { recording, technician }
 import ./posting { House, house, post_for, posted_id }
 
@@ -375,7 +375,7 @@ test "saved data opens with no limit and no days off, and its visits stand and c
 const saved_before_senders: [u8] = embed "../test/earlier_release/before_senders.journal"
 const code_to_flo = "a2ceee12bc57844fcac961cdab8a6bfn"
 
-pub fn play_before_senders(scene: fn()) {
+fn play_before_senders(scene: fn()) {
   play_upgraded(saved_before_senders, () => {
     wait(72h)  // It's now March 6.
     scene()
@@ -389,6 +389,17 @@ test "an earlier release's invitation needs paper until it's accepted, and runs 
     manager.send(Server.people.set_disabled(id_of(manager, "max"), true))
     expect accepts(code_to_flo)
     expect on_paper(manager) == ["2B", "3B"]
+  })
+}
+
+test "a check that an earlier release completed is complete again once a mistake is undone" {
+  play_before_senders(() => {
+    manager = signed_in("manager")
+    id = copy manager.send(Server.checks.overview()).checks[0].id
+    set_apartments(manager, id, ["1A", "2A", "3A", "1B"])
+    expect manager.send(Server.checks.one(id)).check.progress is :needs_date
+    set_apartments(manager, id, ["1A", "2A", "3A"])
+    expect manager.send(Server.checks.one(id)).check.progress is :complete
   })
 }
 

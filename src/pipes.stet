@@ -31,6 +31,14 @@ export query posted_day(staff: Staff, db: State, id: Text) -> Date? {
   db.posted_visit(id)?.1.terms.day
 }
 
+// If the check is complete, the apartments that its visit entered. Any other would reopen it.
+export query entered(staff: Staff, db: State, id: Text) -> List<Text>? {
+  pipe = access.pipe(db, staff, id)
+  if pipe.completed_by is none { return none }
+  (_, report) = try db.completion(id, pipe)
+  report.doors.filter(it => it.outcome is :entered).map(it => it.apartment_id)
+}
+
 export mutation add(staff: Staff, edit db: State, edit tx: Tx, details: Details) -> Text {
   id = tx.new_id()
   check(db, staff, id, details)
@@ -91,10 +99,9 @@ export mutation update(
   is_same_list = edited.apartments.sorted() == saved.apartments.sorted()
   apartments = if is_same_list { copy saved.apartments } else { copy edited.apartments }
 
-  // Nobody has been inside an apartment that's new to the pipe, so that reopens its check.
-  has_no_new_door = apartments.all(it => saved.apartments.has(it))
-  completed_by = if has_no_new_door { copy saved.completed_by } else { none }
-  if completed_by is not none and due != saved.due {
+  completion = db.completion(id, saved)
+  is_all_entered = completion is some((_, report)) and report.entered_all(apartments)
+  if saved.completed_by is not none and is_all_entered and due != saved.due {
     fail calls.invalid(
       `Nothing was saved. This check is complete, so its due date can't change. To start the next check, use "Plan it" on the pipe's screen.`
     )
@@ -104,7 +111,16 @@ export mutation update(
     additions.extend_visit(edit db, edit tx, staff, visit_id, visit, apartments)
   }
 
-  pipe = Pipe { name, place, apartments, due, completed_by }
+  // An apartment that the visit didn't enter reopens the check until it's taken off again, and a
+  // new due date does so for good.
+  credited = if due == saved.due { copy completion?.0 } else { none }
+  (completed_by, reopened_from): (Text?, Text?) = if is_all_entered {
+    (credited, none)
+  } else {
+    (none, credited)
+  }
+
+  pipe = Pipe { name, place, apartments, due, completed_by, reopened_from }
   db.pipes.put(id, pipe)
   Details(pipe)
 }
@@ -127,7 +143,7 @@ export mutation plan_next(
     fail calls.invalid("That day has already passed.", field: "due")
   }
 
-  db.pipes.put(id, Pipe { ..pipe, due, completed_by: none })
+  db.pipes.put(id, Pipe { ..pipe, due, completed_by: none, reopened_from: none })
 }
 
 export mutation remove(staff: Staff, edit db: State, id: Text, seen: Seen<Details>) {

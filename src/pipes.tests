@@ -239,3 +239,47 @@ test "taking off an apartment that stayed shut completes nothing" {
     expect check_of(manager, kitchen).progress is :needs_date
   })
 }
+
+test "an edit that puts the boxes right and changes the due date never leaves a check complete" {
+  play(() => {
+    Tower { manager, kitchen } = visited_tower()
+    original = manager.send(Server.pipes.details(kitchen))
+    later = Details { ..original, due: march(61) }
+    set_apartments(manager, kitchen, ["1A", "2A"])
+    shorter = manager.send(Server.pipes.details(kitchen))
+    expect manager.send(Server.pipes.update(kitchen, Edit.of(shorter, later))) fails e
+      and e.message == plan_it_instead
+
+    set_apartments(manager, kitchen, ["1A", "2A", "4A"])
+    longer = manager.send(Server.pipes.details(kitchen))
+    _ = manager.send(Server.pipes.update(kitchen, Edit.of(longer, later)))
+    expect check_of(manager, kitchen).progress is :needs_date
+  })
+}
+
+test "a plan isn't posted for a check that's complete again, and says why" {
+  play(() => {
+    Tower { manager, kitchen } = visited_tower()
+    set_apartments(manager, kitchen, ["1A", "2A", "3A", "4A"])
+    call = posting_all(plan_of(manager))
+    set_apartments(manager, kitchen, ["1A", "2A", "3A"])
+    expect manager.send(call) fails e
+      and e.message == "Nothing was posted. Kitchen A: It has been changed since the plan was made."
+  })
+}
+
+test "an edit that's open as the check is completed then warns that it would reopen it"
+    with test_tabs {
+  play(() => {
+    (House { manager, kitchen, .. }, tess) = (house(), technician())
+    post_for(manager, kitchen, 4)
+    wait(72h)
+    tab = manager.open_tab("/checks/{kitchen}/edit")
+    for label in ["1B", "2B"] { tab.click(label) }
+    expect not tab.has_text(css("form"), reopens) and tess.send(recording(manager, kitchen))
+    wait(5s)
+    expect tab.is_visible(
+      "{reopens}, since the visit that completed it didn't enter 1B and 2B. The whole pipe will need another visit."
+    )
+  })
+}

@@ -266,12 +266,15 @@ fn objection(db: State, staff: Staff, loads: Loads, entry: Entry, today: Date) -
       })
 
   pipe = db.pipes.get(entry.pipe_id) else return "It has been removed."
-  if not needs_date(db, entry.pipe_id, pipe)
+  if db.posted_visit(entry.pipe_id) is not none
       or visit_count(db, entry.pipe_id) != entry.visit_count {
     return "It has been posted since the plan was made."
   }
 
-  if Details(pipe) != entry.details { return "It has been changed since the plan was made." }
+  if Details(pipe) != entry.details or pipe.completed_by is not none {
+    return "It has been changed since the plan was made."
+  }
+
   posting.objection(db, staff, loads, pipe, today, try entry.day)
 }
 

@@ -55,7 +55,7 @@ export mutation record(
   pipe = db.pipes.get(visit.terms.pipe_id) else panic("a posted visit's pipe isn't removed")
   is_complete = report.entered_all(pipe.apartments)
   if is_complete {
-    db.pipes.put(visit.terms.pipe_id, Pipe { ..pipe, completed_by: visit_id })
+    db.pipes.put(visit.terms.pipe_id, Pipe { ..pipe, completed_by: visit_id, reopened_from: none })
   }
 
   is_complete

@@ -21,7 +21,7 @@ fn is_only_completed(was: Pipe?, now: Pipe?) -> Bool {
   was is some(earlier)
     and now is some(pipe)
     and pipe.completed_by is not none
-    and pipe == Pipe { ..earlier, completed_by: pipe.completed_by }
+    and pipe == Pipe { ..earlier, completed_by: pipe.completed_by, reopened_from: none }
 }
 
 fn are_own_days(before: State, after: State, user_id: Str) -> Bool {
@@ -454,7 +454,8 @@ fn do_completions_last(before: State, after: State) -> Bool {
     (some(earlier), some(pipe)) = (was, now) else return true
     (visit_id, report) = before.completion(id, earlier) else return true
     is_next_check = pipe.due != earlier.due
-      or (earlier.completed_by is not none and pipe == Pipe { ..earlier, completed_by: none, reopened_from: none })
+      or (earlier.completed_by is not none
+        and pipe == Pipe { ..earlier, completed_by: none, reopened_from: none })
     is_kept = pipe.credited_visit() == visit_id
       and (pipe.completed_by is not none) == report.entered_all(pipe.apartments)
     is_kept or is_next_check or is_just_completed(before, after, id, pipe)

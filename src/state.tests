@@ -469,10 +469,48 @@ test "a visit that entered all its pipe's apartments completes the check" {
 test "a check's due date doesn't change while it stays complete" {
   var done = with_visit(1, report(["1A", "2A"]))
   force_complete(edit done)
-  reopened = Pipe { ..kitchen, due: march(each(19, 21)) }
-  expect broken_by("max", db => db.pipes.put("kitchen", reopened), before: done) is none
+  next_check = Pipe { ..kitchen, due: march(each(19, 21)) }
+  expect broken_by("max", db => db.pipes.put("kitchen", next_check), before: done) is none
 
-  still_complete = Pipe { ..reopened, completed_by: "visit" }
+  still_complete = Pipe { ..next_check, completed_by: "visit" }
   expect broken_by("max", db => db.pipes.put("kitchen", still_complete), before: done)
     == "a check's due date doesn't change while it stays complete"
+}
+
+const reopened = Pipe { ..kitchen, apartments: ["1A", "2A", "3A"], reopened_from: "visit" }
+const restored = Pipe { ..kitchen, completed_by: "visit" }
+
+// The visit entered 1A and 2A, and the kitchen is now as it's given.
+fn after_success(pipe: Pipe) -> State {
+  var db = with_visit(1, report(["1A", "2A"]))
+  db.pipes.put("kitchen", pipe)
+  db
+}
+
+fn broken_by_edit(before: State, pipe: Pipe) -> Text? {
+  broken_by("max", db => db.pipes.put("kitchen", pipe), before: before)
+}
+
+test "a check that a visit completed is complete whenever that entered all its apartments" {
+  rule = "a check that a visit completed is complete whenever that entered all its apartments"
+  expect broken_by_edit(after_success(restored), reopened) is none
+  expect broken_by_edit(after_success(reopened), restored) is none
+  expect broken_by_edit(after_success(restored), Pipe { ..reopened, reopened_from: none }) == rule
+  still_open = each(kitchen, Pipe { ..kitchen, reopened_from: "visit" })
+  expect broken_by_edit(after_success(reopened), still_open) == rule
+}
+
+test "a visit no longer counts once the due date has changed, or another has been posted" {
+  rule = "a check is complete only when one visit entered all its apartments"
+  expect broken_by_edit(after_success(kitchen), each(reopened, restored)) == rule
+
+  var posted_again = after_success(reopened)
+  visit = posted_again.visits.get("visit") else never
+  posted_again.visits.put("visit 2", Visit { ..visit, status: :canceled })
+  expect broken_by_edit(posted_again, restored) == rule
+
+  expect broken_by_edit(after_success(reopened), Pipe {
+    ..each(reopened, restored),
+    due: march(21),
+  }) == "a check's due date doesn't change while it stays complete"
 }

@@ -1,6 +1,7 @@
 // The screens that add a pipe and edit one.
 import calls
 import editing { Draft }
+import locale
 import router
 import widgets/dialog
 import ../../share/dates
@@ -40,10 +41,12 @@ view PipeEditor(id: Text) at "/checks/{id}/edit" in Shell {
   live saved = await Server.pipes.details(id)
   live homes = await Server.apartments.list()
   live posted_day = await Server.pipes.posted_day(id)
+  live entered = await Server.pipes.entered(id)
   live is_zone_chosen = await Server.office.is_zone_chosen()
   live decision = calls.deciding_on(@saved)
   var draft = Draft.of(@saved)
-  live added = @draft.apartments.map(it => it.text()).filter(it => not @saved.apartments.has(it))
+  live ticked = @draft.apartments.map(it => it.text())
+  live added = @ticked.filter(it => not @saved.apartments.has(it))
   live unreached = @homes.filter(it => @added.has(it.id) and it.needs_paper)
 
   fn remove() {
@@ -65,6 +68,15 @@ view PipeEditor(id: Text) at "/checks/{id}/edit" in Shell {
     }
   >
     <PipeFields pipe={edit @draft} homes={@homes}/>
+    if @entered is some(entered) {
+      labels =
+        @homes.filter(it => @ticked.has(it.id) and not entered.has(it.id)).map(it => it.door.label)
+      if not labels.is_empty() {
+        <p class="alert warning" role="status">
+          "Saving reopens this check, since the visit that completed it didn't enter {locale.list(labels)}. The whole pipe will need another visit."
+        </p>
+      }
+    }
     if @posted_day is some(day) {
       <p class="alert">
         "An apartment that you add joins the visit that's posted for {dates.long(day)}. Nobody who's already on it is told again."
