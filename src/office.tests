@@ -3,10 +3,11 @@ import test_tabs { css }
 import server/scenarios { TestClient, kill, start, wait }
 import ../share/dates { march }
 import ./account { signed_in }
+import ./additions { tower }
 import ./apartments
 import ./main { play, play_on }
 import ./notices { fates }
-import ./people { accepts, id_of, invited, move_to }
+import ./people { accepts, id_of, invited, move_to, person }
 import ./checks
 import ./days_off
 import ./pipes { add_pipe, Details, set_apartments }
@@ -240,6 +241,33 @@ test "a manager follows the warning to Settings, and ends it for everyone and fo
     kill()
     start([])
     expect warnings(max) == (false, false)
+  })
+}
+
+test "the dialogs that invite a tenant and edit one warn about UTC, and still save" with test_tabs {
+  play(() => {
+    _ = (tower(), invited("flo"))
+    wait(24h * 14 + 12h + 2m)  // It's 21:02 on March 15 in UTC, and the next morning in Auckland.
+    tab = signed_in("manager").open_tab("/people")
+    is_chosen = each(false, true)
+    if is_chosen {
+      for target in ["Settings", "UTC is right", "People"] { tab.click(target) }
+    }
+
+    tab.click("Edit flo")
+    tab.type("Apartment", "1A")
+    expect tab.has_text(css("dialog"), utc_warning) != is_chosen
+    tab.click("Save")
+    expect fates(signed_in("flo")) == ["18 coming"]
+
+    tab.click("Invite someone")
+    for (label, text) in [("Email", "gil@example.com"), ("Name", "gil"), ("Apartment", "2A")] {
+      tab.type(label, text)
+    }
+
+    expect tab.has_text(css("dialog"), utc_warning) != is_chosen
+    tab.click("Send invitation")
+    expect person(signed_in("manager"), "gil").apartment == "2A"
   })
 }
 
