@@ -18,6 +18,10 @@ import ./people
 import ./privacy
 import ./routes
 import ./state { database }
+import ./notices
+import ./posting
+import ./plans
+import ./pipes
 
 // Only these functions can look inside a tenant's private rows.
 claim never uses private_rows.read_as except [
@@ -25,6 +29,19 @@ claim never uses private_rows.read_as except [
   access.marked_days,
   access.answer,
   state.State.rules,
+]
+
+// Only these calls can give a notice. Each one's form has to warn about UTC, as office.tests checks.
+claim never uses notices.give except [
+  posting.post,
+  plans.post,
+  pipes.update,
+  people.Invitation.save,
+  people.update,
+
+  // These share `homes.move` with the two above, but only move someone out.
+  people.withdraw,
+  people.set_disabled,
 ]
 
 fn main() {

@@ -1,6 +1,6 @@
 import tasks
-import test_tabs { css }
-import server/scenarios { TestClient, kill, start, wait }
+import test_tabs { BrowserTab, css }
+import server/scenarios { TestClient, checkpoint, kill, start, wait }
 import ../share/dates { march }
 import ./account { signed_in }
 import ./additions { tower }
@@ -268,6 +268,67 @@ test "the dialogs that invite a tenant and edit one warn about UTC, and still sa
     expect tab.has_text(css("dialog"), utc_warning) != is_chosen
     tab.click("Send invitation")
     expect person(signed_in("manager"), "gil").apartment == "2A"
+  })
+}
+
+type Way = post | move_visit | plan | add_apartment | invite | move_in | move_along | make_tenant
+
+// Fills in a form that gives notices, and returns the button that saves it.
+fn prepare(tab: BrowserTab, way: Way, kitchen: Str, bath: Str) -> Str {
+  match way {
+    :post | :move_visit => {
+      tab.visit("/checks/{if way is :post { bath } else { kitchen }}")
+      tab.click("Friday, March 19 suits everyone")
+      return "Post the notice"
+    }
+    :plan => {
+      tab.visit("/checks/plan")
+      tab.click("Post the plan")
+      return "Post the notices"
+    }
+    :add_apartment => {
+      tab.visit("/checks/{kitchen}/edit")
+      tab.click("1B")
+    }
+    :invite => {
+      tab.click("Invite someone")
+      tab.type("Email", "flo@example.com")
+      tab.type("Name", "flo")
+      tab.type("Apartment", "3A")
+      return "Send invitation"
+    }
+    :move_in | :move_along | :make_tenant => {
+      tab.click(match way {
+        :move_in => "Edit cy"
+        :move_along => "Edit ann"
+        else => "Edit tess"
+      })
+
+      tab.type("Role", "tenant")
+      tab.type("Apartment", "3A")
+    }
+  }
+
+  "Save"
+}
+
+// main.stet lists the calls that can give a notice. Each needs a Way here.
+test "every form that gives a notice warns about UTC until a zone is chosen" with test_tabs {
+  set_time_limit(5m)
+  play(() => {
+    (House { manager, kitchen, .. }, _) = (house(), technician())
+    bath = add_pipe(manager, "Bath", ["1B"], due: 31)
+    post_for(manager, kitchen, 18)
+    wait(1m)
+    (tab, since, is_chosen) = (manager.open_tab("/people"), checkpoint(), each(false, true))
+    button = prepare(tab, Way.all[each(0..Way.all.size)], kitchen, bath)
+    if is_chosen { set_building(manager, Building { zone: "Europe/Paris" }) }
+    wait(5s)
+    expect tab.has_text(css("form"), utc_warning) != is_chosen
+
+    tab.click(button)
+    wait(1m)
+    expect since.outgoing_calls("MAIL").any(it => it.header("Subject").starts_with("Notice"))
   })
 }
 
