@@ -26,7 +26,7 @@ Notices:
 - A notice is dated the day that its tenant got it. They keep it, unless they move before its visit is canceled or recorded.
 - What a notice says never changes. Its visit can only gain apartments, or be canceled or recorded, and either ending is final.
 - The suggested date is the earliest working day that allows full notice, suits everyone and has room.
-- No manager is shown a dialog that posts, or an edit that gives notices, without either a chosen time zone or the warning that days are counted in UTC.
+- No manager is shown a dialog that posts, or an edit or an invitation that gives notices, without either a chosen time zone or the warning that days are counted in UTC.
 
 The technician's days:
 - No day from today on has a load over the limit, or a visit posted while it's closed.
@@ -42,7 +42,7 @@ Checks:
 
 ## Other rules
 - A day is the building's own, by the time zone in Settings, which starts as UTC.
-- The overview, the dialogs that post and the edit of a pipe with a posted visit warn about UTC until a manager saves another zone, or presses "UTC is right" in Settings. Saving other settings doesn't count, and posting is still allowed. The choice is the building's, and the warning never returns. In data that an earlier release saved, UTC counts as not chosen, and any other zone as chosen.
+- The overview, the dialogs that post, the edit of a pipe with a posted visit, and the dialogs that invite or edit a tenant warn about UTC until a manager saves another zone, or presses "UTC is right" in Settings. Saving other settings doesn't count, and posting or saving is still allowed. The choice is the building's, and the warning never returns. In data that an earlier release saved, UTC counts as not chosen, and any other zone as chosen.
 - A manager sets the notice period. It starts at two whole days, counting neither the day of posting nor the day of the visit: posted on Monday, entry on Thursday. Weekends and holidays count.
 - A mark that's made after posting alerts the manager. The notice stands, and the tenant is told so.
 - A tenant who marks every day holds up a check. It's flagged, and the manager sees which apartment to talk to.

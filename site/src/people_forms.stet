@@ -5,9 +5,10 @@ import widgets/toasts
 import ../../share/roles { Role }
 import ../../src/apartments { ListedApartment }
 import ../../src/people { Person, Profile }
+import ./check_parts { UtcWarning }
 import ./layout { Field }
 
-pub view Invite(homes: List<ListedApartment>, on.close) {
+pub view Invite(homes: List<ListedApartment>, is_zone_chosen: Bool, on.close) {
   var draft = Draft<Profile>.blank().preset((edit new) => new.role.set(:tenant))
 
   <dialog.Dialog aria-label="Invitation" on.close={on.close()}>
@@ -22,7 +23,7 @@ pub view Invite(homes: List<ListedApartment>, on.close) {
       }
     >
       <Field label="Email" name="email" type="email" required autocomplete="off"/>
-      <ProfileFields profile={edit @draft} homes={homes}/>
+      <ProfileFields profile={edit @draft} homes={homes} is_zone_chosen={is_zone_chosen}/>
       <footer>
         <button type="button" on.click={on.close()}>"Cancel"</button>
         <button class="primary">"Send invitation"</button>
@@ -31,7 +32,12 @@ pub view Invite(homes: List<ListedApartment>, on.close) {
   </dialog.Dialog>
 }
 
-pub view PersonEditor(person: Person, homes: List<ListedApartment>, on.close) {
+pub view PersonEditor(
+  person: Person,
+  homes: List<ListedApartment>,
+  is_zone_chosen: Bool,
+  on.close,
+) {
   var draft = Draft.of(person.profile)
 
   <dialog.Dialog aria-label="Edit the account" on.close={on.close()}>
@@ -44,7 +50,12 @@ pub view PersonEditor(person: Person, homes: List<ListedApartment>, on.close) {
         on.close()
       }
     >
-      <ProfileFields profile={edit @draft} homes={homes} is_me={person.is_me}/>
+      <ProfileFields
+        profile={edit @draft}
+        homes={homes}
+        is_zone_chosen={is_zone_chosen}
+        is_me={person.is_me}
+      />
       if not person.is_me { <div class="row"><AccountButtons person={person}/></div> }
       <footer>
         <button type="button" on.click={on.close()}>"Cancel"</button>
@@ -57,6 +68,7 @@ pub view PersonEditor(person: Person, homes: List<ListedApartment>, on.close) {
 view ProfileFields(
   edit profile: Draft<Profile>,
   homes: List<ListedApartment>,
+  is_zone_chosen: Bool,
   is_me: Bool = false,
 ) {
   <Field label="Name" value={edit @profile.name} required autocomplete="off"/>
@@ -77,6 +89,9 @@ view ProfileFields(
       </label>
     }
   </div>
+
+  // Giving a tenant an apartment gives them a notice of each visit that's posted for it.
+  if @profile.role.value() is some(:tenant) and not is_zone_chosen { <UtcWarning/> }
   if @profile.role.value() is some(:manager) and not is_me {
     <small class="muted">"A manager can demote or disable any other manager, including you."</small>
   }

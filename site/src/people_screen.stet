@@ -3,6 +3,7 @@ import avatar { Avatar }
 import icons { Icon }
 import extra/data_table
 import ../../src/apartments
+import ../../src/office
 import ../../src/people { Person }
 import ./people_forms { Invite, PersonEditor }
 import ./shell { Shell }
@@ -10,6 +11,7 @@ import ./shell { Shell }
 view PeopleScreen() at "/people" in Shell {
   live everyone = await Server.people.list()
   live homes = await Server.apartments.list()
+  live is_zone_chosen = await Server.office.is_zone_chosen()
   live columns = [
     data_table.column("profile.name", "Name"),
     data_table.column("email", "Email"),
@@ -53,9 +55,16 @@ view PeopleScreen() at "/people" in Shell {
     }
   </data_table.DataTable>
 
-  if @is_inviting { <Invite homes={@homes} on.close={@is_inviting = false}/> }
+  if @is_inviting {
+    <Invite homes={@homes} is_zone_chosen={@is_zone_chosen} on.close={@is_inviting = false}/>
+  }
   if @everyone.first_where(it => it.id == @edited_id) is some(edited) {
-    <PersonEditor person={edited} homes={@homes} on.close={@edited_id = ""}/>
+    <PersonEditor
+      person={edited}
+      homes={@homes}
+      is_zone_chosen={@is_zone_chosen}
+      on.close={@edited_id = ""}
+    />
   }
 }
 
