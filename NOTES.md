@@ -70,7 +70,7 @@ Checks:
 - A visit whose day has passed has to be recorded or canceled before another is posted.
 - A tenant can say that they've read a notice, and leave a note for the technician. The visit doesn't wait for either.
 - A record needs an outcome for every door. It can be made on the visit's day or any time after, and can't be corrected. The technician is told not to enter once that day has passed.
-- Adding an apartment that the completing visit didn't enter reopens a check, and the edit warns of that before it's saved. Taking it off again makes the check complete, unless an earlier release reopened it. Taking off the apartment that stayed shut doesn't complete one.
+- Adding an apartment that the completing visit didn't enter reopens a check, and the edit warns of that before it's saved. Taking it off again makes the check complete while that visit counts, unless an earlier release reopened it. Taking off the apartment that stayed shut doesn't complete one.
 - An edit that changes the due date and would leave the check complete is refused, and none of it is saved. That goes by how the check stands at the save. One that also reopens the check may change the date, and so may any edit of a reopened check. Only a new visit then completes it, even if that edit put the apartments right.
 - A visit on the due date is on time. A check is flagged once it's overdue, if its visit is posted for after the due date, or if it has none and no day by then can be posted. A late date can still be posted.
 - A pipe that alone is larger than the limit is flagged even when it's due over a year from now, and its flag says why. A flag blames full days when a day by the due date would do if it had room.

@@ -20,7 +20,7 @@ NOTES.md has the rules, and any question that's still open. REVIEWS.md has what 
 
 Open http://127.0.0.1:8081 and sign in with those, as the first manager. The first screen says what to set up. Everyone else is invited by a manager, and until mail is set up, each invitation's link is printed in the terminal. Any manager can demote or disable any other.
 
-That ends every invitation link that they sent and that hasn't been used. Those people stay listed, and need "Send a new link" on the People screen. There are two limits, so look through that screen when a manager leaves:
+When a manager is demoted or disabled, every invitation link that they sent and that hasn't been used ends. Those people stay listed, and need "Send a new link" on the People screen. There are two limits, so look through that screen when a manager leaves:
 - An account that was already accepted stays, even another manager's.
 - A link that was sent before the app saved who sends each one runs its course, which is a week. Withdraw it to end it sooner.
 

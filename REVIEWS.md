@@ -8,12 +8,12 @@ Tried on the page: two managers in one edit, an edit whose replies are all lost,
 ### Bugs, worst first
 The building is the one in TICKET.md's cases, with Kitchen A posted on March 1 for March 18, unless it says otherwise.
 
-1. **With a slow relay, a tenant's last mail can call off an entry that's still coming.**
+1. **With a slow relay, a tenant's last mail can call off an entry that's still coming.** (Since fixed.)
    - Input: on the built server, a visit is posted for January 19. The manager cancels it, and posts it again for the same day 10 seconds later. The relay takes 20 seconds to accept the cancellation, and accepts the new notice at once.
    - Right: the tenant's last mail about that day says that they'll be entered. NOTES.md has a cancellation name any visit that's still coming that day, and someone who goes by their mail won't expect the technician.
    - Seen: the relay accepted "Notice of entry on Tuesday, January 19", and then "Canceled: entry on Tuesday, January 19". Nothing followed, and the tenant's notice was still coming.
 
-2. **The People screen gives notices with no warning about UTC.**
+2. **The People screen gives notices with no warning about UTC.** (Since fixed.)
    - Input: no zone has been chosen. At 21:02 UTC on March 15, the manager opens People, edits a tenant who has no apartment, picks 1A and saves. They also invite someone to 2A.
    - Right: the warning is shown. NOTES.md says that it always holds that no manager is shown "an edit that gives notices" without a chosen zone or that warning. Its later list of the screens that warn leaves these two out, so the owner may prefer to narrow the rule.
    - Seen: "UTC" is nowhere on the page with either dialog open, though it's in the pipe's edit at that moment. Both tenants were mailed, and the first one's notice is for March 18, dated March 15. In Auckland it was already March 16, so that's one whole day of notice and not two.
@@ -49,7 +49,7 @@ Tried in Chromium: typing dates and apartment numbers a key at a time, printing 
 ### Bugs, worst first
 The building is the one in TICKET.md's cases, with Kitchen A posted on March 1 for March 18.
 
-1. **A box that's ticked by mistake wipes out a completed check, and clearing it doesn't bring the check back.**
+1. **A box that's ticked by mistake wipes out a completed check, and clearing it doesn't bring the check back.** (Since fixed.)
    - Input: on March 18, the technician records 1A, 2A and 3A as entered, which completes the check. The manager edits the pipe, ticks 4A and saves. They then edit it again, clear 4A and save that too.
    - Right: the check is complete, since the pipe and its due date are as they were. NOTES.md says that it always holds that "a check is complete exactly when all its apartments were entered on one visit". It lets an addition reopen a check, but its only exception for taking an apartment off is for one "that stayed shut", and none did. The owner may prefer to widen that exception, and warn before the first save.
    - Seen: the edit gave no warning. The pipe's screen then said "Needs a date", above "Mar 18, 2027, All entered", and on April 2 it said "Overdue". Only entering all three homes again can complete it.
@@ -61,11 +61,11 @@ The building is the one in TICKET.md's cases, with Kitchen A posted on March 1 f
 
 ### For the owner to decide
 Each of these was seen, and may be deliberate. Those most likely to hurt come first.
-- **A mistyped address leaves a tenant with no notice at all.** 5A's only tenant was invited eight days earlier and never used the link, which lasts a week. The dialog that posts didn't ask for a paper notice, and the visit said only "Not read yet", as for anyone else. NOTES.md allows this.
+- **A mistyped address leaves a tenant with no notice at all.** (Since fixed.) 5A's only tenant was invited eight days earlier and never used the link, which lasts a week. The dialog that posts didn't ask for a paper notice, and the visit said only "Not read yet", as for anyone else. NOTES.md allows this.
 - **Moving a visit drops its hours, its message and the tenants' notes.** For a visit from 2:00 to 5:00 PM with the message "Water off", the dialog offered 9:00 AM to 1:00 PM and no message. After a move, "Dog inside" was on neither visit's screen, and nobody was told that it had gone.
 - **A visit that has taken place can be moved before it's recorded.** At 3:00 PM on March 18, with every door marked as entered on the technician's unsaved sheet, the manager moved it to March 25. The record was then refused, and the tenants were mailed that the visit of March 18 was canceled. Such a move is only stopped from the next day.
 - **The technician isn't warned once a notice's hours are over.** At 9:00 PM, the visit for 9:00 AM to 1:00 PM still said "Today". "Don't enter" only appears the next day.
-- **A disabled manager can come back by an invitation that they sent.** One invited a second address as a manager, and was then disabled. The link still worked, and made a manager.
+- **A disabled manager can come back by an invitation that they sent.** (Since fixed.) One invited a second address as a manager, and was then disabled. The link still worked, and made a manager.
 - **Posting again for the same day mails no cancellation,** though NOTES.md says that each is mailed. With new hours, the second mail doesn't say that it replaces the first. If the pipe was renamed too, the two read as two visits, while the tenant's screen says that one is canceled.
 - **A "Note for the manager" is easy to miss.** After a record with the note "Leak in 2A", there was no sign of it on the overview, the pipe's screen or the list of visits. It's only on that visit's own screen.
 - **Nothing prompts the next check.** With none planned, the overview still said "Complete" 800 days later, beside "Thu, Mar 18".

@@ -35,7 +35,8 @@ pub type State {
   // One for each person who hasn't accepted, by their id.
   pub invitations: store.Table<Text, Invitation, store.InMemory, InvitationIndexes> = store.Table(),
 
-  pub handovers: store.Table<Text, Handover> = store.Table(),  // by tenant id
+  // The mail that the relay may still be working on, by its tenant's id.
+  pub handovers: store.Table<Text, Handover> = store.Table(),
 }
 
 pub State is store.Tables
