@@ -72,6 +72,15 @@ export mutation update(
     })
   }
 
+  // Each of those is a fresh one, for its tenant's own door and with full notice.
+  claim if succeeds {
+    every key: (Text, Text) {
+      identical(db.notices.row(key), (old db).notices.row(key))
+        or (db.may_be_told(key, tx.now)
+          and db.has_fresh_notice(key, calendar.today(db.building, tx.now)))
+    }
+  }
+
   // Nobody who was already on that visit is mailed.
   claim before notice_mail.queue(tenant_id: told) {
     (old db).posted_visit(id) is some((_, visit))
@@ -99,30 +108,35 @@ export mutation update(
   is_same_list = edited.apartments.sorted() == saved.apartments.sorted()
   apartments = if is_same_list { copy saved.apartments } else { copy edited.apartments }
 
-  completion = db.completion(id, saved)
-  is_all_entered = completion is some((_, report)) and report.entered_all(apartments)
-  if saved.completed_by is not none and is_all_entered and due != saved.due {
-    fail calls.invalid(
-      `Nothing was saved. This check is complete, so its due date can't change. To start the next check, use "Plan it" on the pipe's screen.`
-    )
-  }
+  pipe = with_completion(db, id, saved, Pipe { name, place, apartments, due })
 
   if not is_same_list and db.posted_visit(id) is some((visit_id, visit)) {
     additions.extend_visit(edit db, edit tx, staff, visit_id, visit, apartments)
   }
 
-  // An apartment that the visit didn't enter reopens the check until it's taken off again, and a
-  // new due date does so for good.
-  credited = if due == saved.due { copy completion?.0 } else { none }
-  (completed_by, reopened_from): (Text?, Text?) = if is_all_entered {
-    (credited, none)
-  } else {
-    (none, credited)
-  }
-
-  pipe = Pipe { name, place, apartments, due, completed_by, reopened_from }
   db.pipes.put(id, pipe)
   Details(pipe)
+}
+
+// Carries over the visit that completed the check. An apartment that it didn't enter reopens the
+// check until that's taken off again, and a new due date does so for good.
+fn with_completion(db: State, id: Str, saved: Pipe, edited: Pipe) -> Pipe {
+  claim if succeeds { Details(result) == Details(edited) }
+
+  (visit_id, report) = db.completion(id, saved) else return edited
+  is_all_entered = report.entered_all(edited.apartments)
+  if edited.due != saved.due {
+    if saved.completed_by is none or not is_all_entered { return edited }
+    fail calls.invalid(
+      `Nothing was saved. This check is complete, so its due date can't change. To start the next check, use "Plan it" on the pipe's screen.`
+    )
+  }
+
+  if is_all_entered {
+    Pipe { ..edited, completed_by: visit_id }
+  } else {
+    Pipe { ..edited, reopened_from: visit_id }
+  }
 }
 
 // Starts a pipe's next check, once the visit `completed_by` has completed its last.

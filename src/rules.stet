@@ -504,7 +504,7 @@ pub fn State.has_fresh_notice(self, key: (Text, Text), today: Date) -> Bool {
     and notice.note.is_empty()
 }
 
-fn State.may_be_told(self, key: (Text, Text), now: Moment) -> Bool {
+pub fn State.may_be_told(self, key: (Text, Text), now: Moment) -> Bool {
   @homes.get(key.0) is some(home)
     and @visits.get(key.1) is some(visit)
     and visit.status is :posted
