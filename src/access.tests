@@ -4,15 +4,19 @@ import server/scenarios { anonymous, wait }
 import server/two_worlds
 import ../share/dates { march }
 import ./account { joined, signed_in }
-import ./main { play }
-import ./pipes { add_pipe, Details, set_apartments }
-import ./notices
-import ./plans { plan_of, posting_all }
-import ./posting { House, house, mark, post_for, posted_id, posting }
-import ./recording { recording, technician }
-import ./people { id_of, invited, move_to, Profile }
-import ./apartments { apartment_id }
+import ./apartments
 import ./days
+import ./main { play }
+import ./notices
+import ./people { id_of, invited, move_to, Profile }
+import ./pipes { Details }
+import ./plans
+import ./posting { house, House }
+import ./recording { technician }
+import ./helpers/steps {
+  add_pipe, apartment_id, call_to_post, call_to_post_plan, call_to_record, mark, plan_of, post_for,
+  posted_id, set_apartments,
+}
 
 // This fails if a user can see or change what's another's, or use what's only for a manager. It
 // finds each export by itself.
@@ -42,7 +46,7 @@ test "only a manager can tell what a tenant's email address is" with scenarios {
     _ = add_pipe(manager, "Kitchen", ["1A"], due: 12)
     for outsider in [bo, anonymous()] {
       _ = outsider.post_call(Server.plans.draft(none, []))
-      _ = outsider.post_call(posting_all(plan_of(manager)))
+      _ = outsider.post_call(call_to_post_plan(plan_of(manager)))
     }
   })
 }
@@ -55,7 +59,7 @@ test "no other tenant, even at home, and no technician can tell which days a ten
     ((ann, _), (al, _)) = (invited("ann", home: "1A"), invited("al", home: "1A"))
     ((bo, _), (tess, _)) = (invited("bo", home: "1B"), invited("tess", :technician))
     _ = add_pipe(signed_in("manager"), "Kitchen", ["1A", "1B"], due: 12)
-    call = posting_all(plan_of(signed_in("manager")))
+    call = call_to_post_plan(plan_of(signed_in("manager")))
     _ = worlds.secretly(
       owner: ann,
       outsiders: [al, bo, tess, anonymous()],
@@ -71,12 +75,12 @@ test "a tenant can't tell that another pipe has a visit" with scenarios {
   set_time_limit(5m)
   two_worlds.run(play, worlds => {
     House { manager, cy, kitchen, .. } = house()
-    (call, plan) = (posting(manager, kitchen, 4), plan_of(manager))
+    (call, plan) = (call_to_post(manager, kitchen, 4), plan_of(manager))
     _ = worlds.secretly(owner: manager, outsiders: [cy, anonymous()], () => manager.post_call(call))
     for outsider in [cy, anonymous()] {
       _ = outsider.post_call(Server.pipes.plan_next(kitchen, "a visit", march(40)))
       _ = outsider.post_call(Server.plans.draft(none, []))
-      _ = outsider.post_call(posting_all(plan))
+      _ = outsider.post_call(call_to_post_plan(plan))
     }
   })
 }
@@ -104,7 +108,7 @@ test "a tenant on a visit can't tell that another apartment has joined it" with 
     _ = worlds.secretly(owner: manager, outsiders: [ann], () => manager.post_call(call))
     _ = ann.post_call(Server.pipes.plan_next(kitchen, "a visit", march(40)))
     _ = ann.post_call(Server.plans.draft(none, []))
-    _ = ann.post_call(posting_all(plan))
+    _ = ann.post_call(call_to_post_plan(plan))
   })
 }
 
@@ -114,8 +118,10 @@ test "a tenant can't tell which neighbor's door stayed shut" with scenarios {
     (House { manager, ann, kitchen, .. }, tess) = (house(), technician())
     post_for(manager, kitchen, 4)
     wait(72h)
-    (first, second) =
-      (recording(manager, kitchen, shut: ["2A"]), recording(manager, kitchen, shut: ["3A"]))
+    (first, second) = (
+      call_to_record(manager, kitchen, shut: ["2A"]),
+      call_to_record(manager, kitchen, shut: ["3A"]),
+    )
     _ = worlds.secretly_either(
       owner: tess,
       outsiders: [ann],
@@ -173,7 +179,8 @@ test "neither one who left before a visit nor one who came after it can tell if 
 
     // Cy moves in before the visit is recorded, and Di after.
     move_to(manager, "cy", "1A")
-    (opened, shut) = (recording(manager, kitchen), recording(manager, kitchen, shut: ["1A"]))
+    (opened, shut) =
+      (call_to_record(manager, kitchen), call_to_record(manager, kitchen, shut: ["1A"]))
     _ = worlds.secretly_either(
       owner: tess,
       outsiders: [ann, cy, di],

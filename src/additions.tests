@@ -5,22 +5,24 @@ import server/scenarios {
   Checkpoint, TestClient, becomes_true, checkpoint, kill, last_as_reply, start, wait,
 }
 import ../share/building { Building }
-import ./account { signed_in }
-import ./apartments { apartment_id }
 import ../share/dates { march }
+import ./account { signed_in }
+import ./apartments
 import ./checks
-import ./days_off { close }
-import ./loads { cancel_visit, check_of }
-import ./main { play }
-import ./notices { fates }
-import ./office { set_building, set_limit, set_notice }
-import ./people { invited }
-import ./pipes { add_pipe, Details }
-import ./plans { plan_of, posting_all }
-import ./posting { mark, post_for, posted_id, posting }
-import ./recording { recording, technician }
-import ./visits
 import ./days
+import ./main { play }
+import ./notices
+import ./office
+import ./people { invited }
+import ./pipes { Details }
+import ./posting
+import ./recording { technician }
+import ./visits
+import ./helpers/steps {
+  add_pipe, apartment_id, call_to_cancel, call_to_post, call_to_post_plan, call_to_record,
+  cancel_visit, check_of, close, fates, mark, plan_of, post_for, posted_id, set_building, set_limit,
+  set_notice,
+}
 
 with scenarios
 
@@ -145,13 +147,13 @@ test "a record needs the added door, and the check is only complete if it opened
   play(() => {
     Tower { manager, kitchen } = tower()
     _ = (technician(), two_days_later())
-    three_doors = recording(manager, kitchen)
+    three_doors = call_to_record(manager, kitchen)
     add(manager, kitchen, ["4A"])
     wait(24h * 15)
 
     (office, tess, has_opened) = (signed_in("manager"), signed_in("tess"), each(true, false))
     expect tess.send(three_doors) fails e and e.message.contains("aren't this visit's doors")
-    expect tess.send(recording(office, kitchen, shut: if has_opened { [] } else { ["4A"] }))
+    expect tess.send(call_to_record(office, kitchen, shut: if has_opened { [] } else { ["4A"] }))
       == has_opened
     check = check_of(office, kitchen)
     expect (check.progress, check.attempt)
@@ -181,7 +183,7 @@ test "an apartment joins a plan's visit and no other, and hears of its cancellat
     Tower { manager, kitchen } = tower()
     bath = add_pipe(manager, "Bath A", ["1A", "2A", "3A"], due: 31)
     close(manager, 4, 17)
-    manager.send(posting_all(plan_of(manager)))
+    manager.send(call_to_post_plan(plan_of(manager)))
     _ = two_days_later()
     add(manager, bath, ["4A"])
     expect doors_of(manager, bath) == ["4A", "3A", "2A", "1A"]
@@ -410,8 +412,8 @@ test "an edit that crosses another change ends as if one of them had come first"
     set_limit(manager, 4)
     roof = add_pipe(manager, "Roof", ["5A"], due: 31)
     (call, other_edit) = (adding(manager, kitchen, ["4A"]), adding(max, kitchen, ["5A"]))
-    (moving, filling) = (posting(max, kitchen, 19), posting(max, roof, 18))
-    canceling = Server.posting.cancel(posted_id(max, kitchen))
+    (moving, filling) = (call_to_post(max, kitchen, 19), call_to_post(max, roof, 18))
+    canceling = call_to_cancel(max, kitchen)
     rival = each(Rival.mark, :cancel, :move, :take_last_room, :add_another)
     simulate(only: [], () => {
       worked = tasks.map_index(2, i => {

@@ -2,14 +2,10 @@ import test_tabs { css }
 import server/scenarios { TestClient }
 import ./account { signed_in }
 import ./main { play }
-import ./posting { House, house, post_for, posted_id }
+import ./posting { house, House }
+import ./helpers/steps { cancel_visit, post_for }
 
 with scenarios
-
-pub fn apartment_id(manager: TestClient, label: Str) -> Text {
-  listed = manager.send(Server.apartments.list())
-  copy (listed.first_where(it => it.door.label == label) else panic("no such apartment")).id
-}
 
 test "a manager adds a floor of apartments, edits one and removes another" with test_tabs {
   play(() => {
@@ -50,7 +46,7 @@ test "the technician isn't sent to a door that wasn't on the notices" {
         == "This apartment has a visit posted for Thursday, March 4. Cancel that before you change its number."
     set_door(manager, "3A", Door { label: "3A", floor: 4 })
     set_door(manager, "3B", Door { label: "4B", floor: 4 })
-    manager.send(Server.posting.cancel(posted_id(manager, kitchen)))
+    cancel_visit(manager, kitchen)
     set_door(manager, "3A", Door { label: "4C", floor: 4 })
   })
 }

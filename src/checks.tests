@@ -1,11 +1,14 @@
 import test_tabs { css }
 import server/scenarios { becomes_true, wait }
 import ./account { signed_in }
+import ./apartments
 import ./main { play }
-import ./notices { fates }
-import ./pipes { add_pipe, set_apartments }
-import ./posting { House, house, mark, post_for, posted_id }
-import ./recording { recording, technician }
+import ./notices
+import ./posting { house, House }
+import ./recording { technician }
+import ./helpers/steps {
+  add_pipe, call_to_record, fates, mark, post_for, posted_id, set_apartments,
+}
 
 with scenarios
 
@@ -86,7 +89,7 @@ test "a check's status follows it through a missed door to a late finish" with t
     post_for(manager, kitchen, 9)
     wait(216h)
     expect status(manager) == ["Tue, Mar 9 Not recorded", "0 0 1 0 of 1"]
-    _ = tess.send(recording(manager, kitchen, shut: ["2A"]))
+    _ = tess.send(call_to_record(manager, kitchen, shut: ["2A"]))
     expect status(manager)
       == ["Earliest: Mon, Mar 15 Needs attempt 2 Can't be on time", "1 1 0 0 of 1"]
 
@@ -95,7 +98,7 @@ test "a check's status follows it through a missed door to a late finish" with t
     post_for(manager, kitchen, 15)
     wait(120h)
     expect status(manager) == ["Mon, Mar 15 Posted Overdue", "1 0 1 0 of 1"]
-    _ = tess.send(recording(manager, kitchen))
+    _ = tess.send(call_to_record(manager, kitchen))
     expect status(manager) == ["Mon, Mar 15 Completed late", "0 0 0 1 of 1"]
   })
 }
@@ -204,10 +207,10 @@ test "once a check is complete, the next is offered for a year later" with test_
     (House { manager, kitchen, .. }, tess) = (house(), technician())
     post_for(manager, kitchen, 4)
     wait(72h)
-    _ = tess.send(recording(manager, kitchen, shut: ["3A"]))
+    _ = tess.send(call_to_record(manager, kitchen, shut: ["3A"]))
     post_for(manager, kitchen, 8)
     wait(96h)
-    _ = tess.send(recording(manager, kitchen))
+    _ = tess.send(call_to_record(manager, kitchen))
 
     tab = manager.open_tab("/checks/{kitchen}")
     expect tab.is_visible("Completed on Mar 8, 2027") and tab.count(css(".picker")) == 0
@@ -228,7 +231,7 @@ test "a visit on the due date is on time" with test_tabs {
     tab.click("Post the notice")
     tab.close()
     wait(264h)
-    _ = tess.send(recording(manager, kitchen))
+    _ = tess.send(call_to_record(manager, kitchen))
     expect status(manager) == ["Fri, Mar 12 Complete", "0 0 0 1 of 1"]
   })
 }

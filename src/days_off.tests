@@ -5,21 +5,15 @@ import ../share/building { Building }
 import ../share/dates { march }
 import ./account { signed_in }
 import ./checks
-import ./loads { Block, block, cancel_visit, check_of }
+import ./loads { Block, block }
 import ./main { play }
-import ./office { set_building }
 import ./people { invited }
-import ./posting { House, house, post_for, posting }
+import ./posting { house, House }
+import ./helpers/steps {
+  call_to_post, cancel_visit, check_of, close, post_for, reopen, set_building,
+}
 
 with scenarios
-
-pub fn close(manager: TestClient, first: Int, last: Int? = none) {
-  manager.send(Server.days_off.set(march(first), march(last else first), true))
-}
-
-pub fn reopen(manager: TestClient, day: Int) {
-  manager.send(Server.days_off.set(march(day), march(day), false))
-}
 
 fn closed_days(manager: TestClient) -> List<Int> {
   manager.send(Server.days_off.list()).map(day => time.days_between(march(0), day))
@@ -87,7 +81,8 @@ test "a closed day that has passed isn't listed, unless another zone brings it b
 test "when one manager closes a day as another posts for it, only one of them does" {
   play(() => {
     (House { manager, kitchen, .. }, (max, _)) = (house(), invited("max", :manager))
-    (call, closing) = (posting(manager, kitchen, 4), Server.days_off.set(march(4), march(4), true))
+    (call, closing) =
+      (call_to_post(manager, kitchen, 4), Server.days_off.set(march(4), march(4), true))
     simulate(only: [], () => {
       replies = tasks.map_index(2, i => if i == 0 {
         manager.post_call(call)

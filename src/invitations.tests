@@ -3,11 +3,11 @@ import server/scenarios {
   PeerResponse, TestClient, set_peer, Checkpoint, anonymous, checkpoint, kill, last_as_reply, start,
   wait,
 }
+import ../share/roles { Role }
 import ./account { signed_in }
 import ./additions { tower }
 import ./main { play }
-import ../share/roles { Role }
-import ./people { Profile, id_of, accepts, invitation, invited, new_link, person, set_role }
+import ./people { accepts, id_of, invitation, invited, new_link, person, Profile, set_role }
 import ./reset
 
 with scenarios

@@ -4,15 +4,15 @@ import test_tabs { css }
 import server/scenarios { TestClient, becomes_true, wait }
 import ../share/dates { march }
 import ./account { signed_in }
-import ./checks { Check }
-import ./main { play }
-import ./notices { fates }
-import ./office { set_building, set_limit }
-import ./people { invited }
-import ./pipes { add_pipe, set_due }
-import ./posting { mark, post_for, posted_id, posting }
-import ./recording { recording, technician }
 import ./apartments
+import ./main { play }
+import ./office
+import ./people { invited }
+import ./recording { technician }
+import ./helpers/steps {
+  add_pipe, call_to_post, call_to_record, cancel_visit, check_of, fates, mark, post_for,
+  set_building, set_due, set_limit,
+}
 
 with scenarios
 
@@ -50,14 +50,6 @@ pub fn block(limit: building.DailyLimit?, due: Int = 12) -> Block {
     manager,
     tenants,
   }
-}
-
-pub fn check_of(manager: TestClient, pipe_id: Str) -> Check {
-  manager.send(Server.checks.one(pipe_id)).check
-}
-
-pub fn cancel_visit(manager: TestClient, pipe_id: Str) {
-  manager.send(Server.posting.cancel(posted_id(manager, pipe_id)))
 }
 
 test "a manager sets a limit from 1 to 1,000, or none" with test_tabs {
@@ -141,7 +133,7 @@ test "a move or a lower limit that would overload a day is refused, and changes 
     wait(96h)
     expect set_limit(manager, 2) fails e and e.message.contains(": Friday, March 5 has 3.")
     set_limit(manager, 3)
-    _ = technician().send(recording(manager, kitchen_c))
+    _ = technician().send(call_to_record(manager, kitchen_c))
     set_limit(manager, 2)
   })
 }
@@ -162,7 +154,7 @@ test "of two managers who post different pipes for a day with room for one, only
   play(() => {
     Block { manager, kitchen_b, kitchen_c, .. } = block(3)
     managers = [copy manager, invited("max", :manager).0]
-    posts = [posting(manager, kitchen_b, 4), posting(manager, kitchen_c, 4)]
+    posts = [call_to_post(manager, kitchen_b, 4), call_to_post(manager, kitchen_c, 4)]
     simulate(only: [], () => {
       replies = tasks.map_index(2, i => managers[i].post_call(posts[i]))
       expect replies.count(reply => reply.status() == 200) == 1

@@ -12,12 +12,15 @@ import ./days
 import ./days_off
 import ./main { play }
 import ./notices { Fate }
-import ./office { set_building }
 import ./people { move_to }
-import ./pipes { add_pipe, Details, set_apartments }
-import ./plans { Entry, plan_of }
-import ./posting { House, house, post_for, posted_id }
-import ./recording { recording, technician }
+import ./pipes { Details }
+import ./plans { Entry }
+import ./posting { house, House }
+import ./recording { technician }
+import ./helpers/steps {
+  add_pipe, call_to_record, cancel_visit, check_of, close, mark, plan_of, post_for, set_apartments,
+  set_building, set_due, set_limit, set_notice,
+}
 
 with scenarios
 
@@ -230,7 +233,7 @@ fn Model.take_step(edit self, step: Step) {
     :post(line, offset) => @post(line, @today() + offset)
     :post_suggested(line) => @post(line, @earliest(line) else @today() + 7)
     :cancel(line) => if @posted(line) is some(at) {
-      @place.manager.send(Server.posting.cancel(posted_id(@place.manager, @pipes[Int(line)].id)))
+      cancel_visit(@place.manager, @pipes[Int(line)].id)
       @visits[at].ending = :canceled
     }
     :move(who, to) => @move(who, to)
@@ -308,8 +311,8 @@ fn Model.record(edit self, line: Line, shut: Flat?) {
   at = @posted(line) else return
   (day, id) = (@visits[at].day, copy @pipes[Int(line)].id)
   call = match shut {
-    some(flat) => recording(@place.manager, id, shut: [flat.label])
-    none => recording(@place.manager, id)
+    some(flat) => call_to_record(@place.manager, id, shut: [flat.label])
+    none => call_to_record(@place.manager, id)
   }
 
   if @today() < day {
@@ -529,7 +532,7 @@ fn Model.compare(self) {
   expect overview.today == march(@today()) and overview.checks.size == 2
   for line in Line.all {
     (pipe, (progress, day)) = (@pipes[Int(line)], @progress(line))
-    check = copy @place.manager.send(Server.checks.one(pipe.id)).check
+    check = check_of(@place.manager, pipe.id)
     expect overview.checks.has(check)
     expect (check.progress, check.day, check.due)
       == (progress, day.map(it => march(it)), march(pipe.due))

@@ -6,16 +6,15 @@ import server/scenarios {
 import ../share/building { Building, Hours, on_the_hour }
 import ../share/dates { march }
 import ./additions { Tower, tower }
-import ./loads { cancel_visit }
-import ./main { play }
-import ./relay { Treatment, Desk, Relay, play_with_relay, restart_on_relay }
-import ./notices { fates }
-import ./office { set_building }
-import ./people { move_to }
-import ./pipes { add_pipe, set_apartments }
-import ./posting { House, house, post_for, posted_id }
 import ./days
-import ./recording { recording, technician }
+import ./main { play }
+import ./people { move_to }
+import ./posting { house, House }
+import ./recording { technician }
+import ./relay { Desk, play_with_relay, Relay, restart_on_relay, Treatment }
+import ./helpers/steps {
+  add_pipe, call_to_record, cancel_visit, fates, post_for, posted_id, set_apartments, set_building,
+}
 
 with scenarios
 
@@ -36,7 +35,7 @@ test "a notice and its cancellation are mailed to the pipe's tenants, and to no 
     (House { manager, kitchen, .. }, since) = (house(), checkpoint())
     post_for(manager, kitchen, 4)
     expect mail_to("ann", since) == [on_thursday]
-    manager.send(Server.posting.cancel(posted_id(manager, kitchen)))
+    cancel_visit(manager, kitchen)
     expect mail_to("bo", since)
       == [on_thursday, "The visit for Kitchen on Thursday, March 4 has been canceled."]
     expect mail_to("cy", since).is_empty()
@@ -81,7 +80,7 @@ test "a cancellation doesn't call off the day's entry while another pipe's visit
     for pipe in [copy kitchen, copy bath] { post_for(manager, pipe, 4) }
     wait(1m)
     since = checkpoint()
-    manager.send(Server.posting.cancel(posted_id(manager, bath)))
+    cancel_visit(manager, bath)
     expect subjects_to("cy", since) == ["Canceled: entry on Thursday, March 4"]
     expect subjects_to("ann", since) == ["Changed: entry on Thursday, March 4"]
     expect mail_to("ann", since) == [
@@ -97,7 +96,7 @@ test "a tenant hears of a cancellation when the same day is posted again without
     wait(1m)
     set_peer("smtp", :down)
     since = checkpoint()
-    manager.send(Server.posting.cancel(posted_id(manager, kitchen)))
+    cancel_visit(manager, kitchen)
     set_apartments(manager, kitchen, ["2A", "3A"])
     post_for(manager, kitchen, 4)
     set_peer("smtp", :ok)
@@ -262,7 +261,7 @@ test "a cancellation that's held up for days doesn't follow a visit that has sin
     if not is_canceled_on_the_day { cancel_visit(manager, bath) }
     post_for(manager, kitchen, 4)
     wait(72h)
-    expect tess.send(recording(manager, kitchen))
+    expect tess.send(call_to_record(manager, kitchen))
     if is_canceled_on_the_day { cancel_visit(manager, bath) }
     Relay.treat("", "", :accept_after(0s))
     wait(1h)
@@ -378,9 +377,9 @@ fn expect_up_to_date(name: Text, tenant: TestClient) {
 fn take_step(manager: TestClient, pipes: [Text], step: Step) {
   match step {
     :post(line, day) => post_for(manager, pipes[line], day)
-    :cancel(line) => manager.send(Server.posting.cancel(posted_id(manager, pipes[line])))
+    :cancel(line) => cancel_visit(manager, pipes[line])
     :post_without_ann(line, day) => {
-      manager.send(Server.posting.cancel(posted_id(manager, pipes[line])))
+      cancel_visit(manager, pipes[line])
       set_apartments(manager, pipes[line], ["2A"])
       post_for(manager, pipes[line], day)
     }

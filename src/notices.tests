@@ -1,15 +1,11 @@
 import test_tabs { css }
-import server/scenarios { TestClient, becomes_true, wait }
+import server/scenarios { becomes_true, wait }
 import ./main { play }
 import ./people { move_to }
-import ./pipes { add_pipe }
-import ./posting { House, house, mark, post_for, posted_id }
+import ./posting { house, House }
+import ./helpers/steps { add_pipe, cancel_visit, fates, mark, post_for, posted_id }
 
 with scenarios
-
-pub fn fates(tenant: TestClient) -> List<Text> {
-  tenant.send(Server.notices.mine()).notices.map(it => "{it.day.day} {it.fate.name}")
-}
 
 test "a notice appears on the open screens of the pipe's tenants, and no others" with test_tabs {
   play(() => {
@@ -123,7 +119,7 @@ test "a notice and a cancellation both stay at the top on the day itself" with t
     House { manager, ann, kitchen, .. } = house()
     bath = add_pipe(manager, "Bath", ["1A"], due: 20)
     for pipe in [copy kitchen, copy bath] { post_for(manager, pipe, 4) }
-    manager.send(Server.posting.cancel(posted_id(manager, bath)))
+    cancel_visit(manager, bath)
     wait(86h)  // It's 11 at night on Thursday.
     tab = ann.open_tab("/")
     expect tab.texts(css(".kind")) == ["Notice of entry · today"]

@@ -5,20 +5,19 @@ import ../share/dates { march }
 import ./account { signed_in }
 import ./additions { tower }
 import ./apartments
-import ./main { play, play_on }
-import ./notices { fates }
-import ./people { accepts, id_of, invited, move_to, person }
 import ./checks
 import ./days_off
-import ./pipes { add_pipe, Details, set_apartments }
-import ./recording { recording, technician }
-import ./posting { House, house, post_for, posted_id }
+import ./main { play, play_on }
+import ./people { accepts, id_of, invited, move_to, person }
+import ./pipes { Details }
+import ./posting { house, House }
+import ./recording { technician }
+import ./helpers/steps {
+  add_pipe, call_to_record, cancel_visit, check_of, fates, post_for, posted_id, set_apartments,
+  set_building, set_limit, set_notice,
+}
 
 with scenarios
-
-pub fn set_building(manager: TestClient, changed: Building) {
-  _ = manager.send(Server.office.update(Edit.of(manager.send(Server.office.building()), changed)))
-}
 
 test "a manager changes the notice, the working days and the zone" with test_tabs {
   play(() => {
@@ -59,7 +58,7 @@ test "a new zone can't bring back a visit that a newcomer has no notice of" {
       and e.message
         == "In that time zone, the visit for Kitchen on Thursday, March 4 isn't over, and a new tenant has no notice of it. Have it recorded or cancel it first."
     set_building(manager, paris)
-    manager.send(Server.posting.cancel(posted_id(manager, kitchen)))
+    cancel_visit(manager, kitchen)
     set_building(manager, chicago)
   })
 }
@@ -74,7 +73,7 @@ test "a new zone can't leave a posted visit short of notice" {
     expect set_building(manager, auckland) fails e
       and e.message
         == "In that time zone, the visit for Kitchen on Thursday, March 4 wouldn't have full notice. Cancel it first, and post it again afterward."
-    manager.send(Server.posting.cancel(posted_id(manager, kitchen)))
+    cancel_visit(manager, kitchen)
     set_building(manager, auckland)
   })
 }
@@ -94,15 +93,7 @@ test "a newcomer's notice counts too, and a zone that costs nobody a day is acce
   })
 }
 
-pub fn set_limit(manager: TestClient, daily_limit: building.DailyLimit?) {
-  set_building(manager, Building { ..manager.send(Server.office.building()), daily_limit })
-}
-
 // ## A longer notice period
-
-pub fn set_notice(manager: TestClient, notice_days: building.NoticeDays) {
-  set_building(manager, Building { ..manager.send(Server.office.building()), notice_days })
-}
 
 test "a longer period is refused until each visit that it would leave short is moved"
     with test_tabs {
@@ -151,8 +142,8 @@ test "a visit holds up a longer period until its day is over, or it's canceled o
     expect set_notice(manager, 3) fails e and e.message.contains("Kitchen on Thursday, March 4")
     match each("passed", "canceled", "recorded") {
       "passed" => wait(24h)
-      "canceled" => manager.send(Server.posting.cancel(posted_id(manager, kitchen)))
-      else => _ = tess.send(recording(manager, kitchen, shut: ["2A"]))
+      "canceled" => cancel_visit(manager, kitchen)
+      else => _ = tess.send(call_to_record(manager, kitchen, shut: ["2A"]))
     }
 
     set_notice(manager, 3)
@@ -486,9 +477,9 @@ test "a check that an earlier release completed is complete again once a mistake
     manager = signed_in("manager")
     id = copy manager.send(Server.checks.overview()).checks[0].id
     set_apartments(manager, id, ["1A", "2A", "3A", "1B"])
-    expect manager.send(Server.checks.one(id)).check.progress is :needs_date
+    expect check_of(manager, id).progress is :needs_date
     set_apartments(manager, id, ["1A", "2A", "3A"])
-    expect manager.send(Server.checks.one(id)).check.progress is :complete
+    expect check_of(manager, id).progress is :complete
   })
 }
 

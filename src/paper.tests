@@ -4,13 +4,12 @@ import server/scenarios { TestClient, start, checkpoint, wait }
 import ../share/dates { march }
 import ./account { signed_in }
 import ./additions { Tower, tower }
+import ./apartments
 import ./main { play }
 import ./notices
-import ./people { id_of, invited, move_to, accepts, invitation, new_link }
-import ./pipes { add_pipe }
-import ./posting { post_for, posted_id }
+import ./people { accepts, id_of, invitation, invited, move_to, new_link }
 import ./recording { technician }
-import ./apartments
+import ./helpers/steps { add_pipe, post_for, posted_id }
 
 with scenarios, test_tabs
 

@@ -2,10 +2,10 @@ import calls { Seen }
 import test_tabs { css }
 import server/scenarios { TestClient, anonymous, checkpoint, wait }
 import ./account { mailed_code, signed_in }
-import ./apartments { apartment_id }
+import ./apartments
 import ./main { play }
-import ./people
 import ./reset
+import ./helpers/steps { apartment_id }
 
 // Returns someone whom the manager has invited, and their account's id. `home` is an apartment's
 // number.

@@ -2,38 +2,17 @@ import test_tabs { BrowserTab, css }
 import server/scenarios { TestClient, checkpoint, kill, start, wait }
 import ../share/dates { march }
 import ./account { signed_in }
-import ./apartments { apartment_id }
-import ./checks
 import ./additions { Tower, tower }
-import ./loads { cancel_visit, check_of }
+import ./apartments
 import ./main { play }
-import ./plans { plan_of, posting_all }
-import ./posting { House, house, post_for, posted_id }
-import ./recording { recording, technician }
+import ./posting { house, House }
+import ./recording { technician }
+import ./helpers/steps {
+  add_pipe, apartment_id, call_to_post_plan, call_to_record, cancel_visit, check_of, plan_of,
+  post_for, posted_id, set_apartments, set_due,
+}
 
 with scenarios
-
-// Returns the new pipe's id. `due` is a day of March.
-pub fn add_pipe(manager: TestClient, name: Str, labels: [Str], due: Int) -> Text {
-  ids = labels.map(label => apartment_id(manager, label))
-  manager.send(Server.pipes.add(Details {
-    name,
-    place: "Under the sink",
-    apartments: ids,
-    due: march(due),
-  }))
-}
-
-pub fn set_apartments(manager: TestClient, id: Str, labels: [Str]) {
-  saved = manager.send(Server.pipes.details(id))
-  edited = Details { ..saved, apartments: labels.map(label => apartment_id(manager, label)) }
-  _ = manager.send(Server.pipes.update(id, Edit.of(saved, edited)))
-}
-
-pub fn set_due(manager: TestClient, id: Str, due: Int) {
-  saved = manager.send(Server.pipes.details(id))
-  _ = manager.send(Server.pipes.update(id, Edit.of(saved, Details { ..saved, due: march(due) })))
-}
 
 fn pipes_by_apartment(manager: TestClient) -> List<Text> {
   manager.send(Server.apartments.list()).map(it => "{it.door.label}: {it.pipes}")
@@ -104,7 +83,7 @@ fn completed_house() -> House {
   (place, tess) = (house(), technician())
   post_for(place.manager, place.kitchen, 4)
   wait(72h)
-  expect tess.send(recording(place.manager, place.kitchen))
+  expect tess.send(call_to_record(place.manager, place.kitchen))
   place
 }
 
@@ -144,7 +123,7 @@ test "an edit may change the due date if it adds an apartment, but not if it onl
     apartments = saved.apartments + [apartment_id(manager, "1B")]
     longer = Details { ..saved, apartments, due: march(19) }
     _ = manager.send(Server.pipes.update(kitchen, Edit.of(saved, longer)))
-    check = copy manager.send(Server.checks.one(kitchen)).check
+    check = check_of(manager, kitchen)
     expect check.due == march(19) and check.progress is :needs_date
   })
 }
@@ -158,7 +137,7 @@ test "a new due date goes by how the check stands when it's saved" with test_tab
     tab.type("Check due by", "2027-03-19")
 
     has_opened = each(true, false)
-    _ = tess.send(recording(manager, kitchen, shut: if has_opened { [] } else { ["2A"] }))
+    _ = tess.send(call_to_record(manager, kitchen, shut: if has_opened { [] } else { ["2A"] }))
     tab.click("Save")
     expect manager.send(Server.pipes.details(kitchen)).due
       == march(if has_opened { 12 } else { 19 })
@@ -175,7 +154,7 @@ fn visited_tower(shut: [Str] = []) -> Tower {
   (Tower { kitchen, .. }, _) = (tower(), technician())
   wait(24h * 17)
   manager = signed_in("manager")
-  _ = signed_in("tess").send(recording(manager, kitchen, shut: shut))
+  _ = signed_in("tess").send(call_to_record(manager, kitchen, shut: shut))
   Tower { manager, kitchen }
 }
 
@@ -221,7 +200,7 @@ test "after another visit is posted or the due date changes, only a new visit co
     set_apartments(manager, kitchen, ["1A", "2A", "3A", "4A"])
     match each("post", "plan", "due", "due and back") {
       "post" => post_for(manager, kitchen, 25)
-      "plan" => manager.send(posting_all(plan_of(manager)))
+      "plan" => manager.send(call_to_post_plan(plan_of(manager)))
       "due" => set_due(manager, kitchen, 61)
       else => for due in [61, 31] { set_due(manager, kitchen, due) }
     }
@@ -261,7 +240,7 @@ test "a plan isn't posted for a check that's complete again, and says why" {
   play(() => {
     Tower { manager, kitchen } = visited_tower()
     set_apartments(manager, kitchen, ["1A", "2A", "3A", "4A"])
-    call = posting_all(plan_of(manager))
+    call = call_to_post_plan(plan_of(manager))
     set_apartments(manager, kitchen, ["1A", "2A", "3A"])
     expect manager.send(call) fails e
       and e.message == "Nothing was posted. Kitchen A: It has been changed since the plan was made."
@@ -276,7 +255,7 @@ test "an edit that's open as the check is completed then warns that it would reo
     wait(72h)
     tab = manager.open_tab("/checks/{kitchen}/edit")
     for label in ["1B", "2B"] { tab.click(label) }
-    expect not tab.has_text(css("form"), reopens) and tess.send(recording(manager, kitchen))
+    expect not tab.has_text(css("form"), reopens) and tess.send(call_to_record(manager, kitchen))
     wait(5s)
     expect tab.is_visible(
       "{reopens}, since the visit that completed it didn't enter 1B and 2B. The whole pipe will need another visit."

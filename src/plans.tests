@@ -1,31 +1,27 @@
-import calls { Edit, ExportCall, Seen }
+import calls { Edit, Seen }
 import tasks
 import test_tabs { BrowserTab, css }
 import server/scenarios { TestClient, becomes_true, checkpoint, kill, start, wait }
+import ../share/dates { march }
 import ./account { signed_in }
 import ./apartments
 import ./checks
-import ./days_off { close, reopen }
-import ./loads { Block, block, cancel_visit, check_of }
+import ./days_off
+import ./loads { Block, block }
 import ./main { play }
-import ./notices { fates }
-import ./office { set_building, set_limit }
+import ./notices
+import ./office
 import ./people { invited, move_to, Profile }
-import ./pipes { add_pipe, set_apartments, set_due }
+import ./pipes
+import ./posting { house, House }
 import ./recording { technician }
 import ./visits
-import ./posting { House, house, mark, post_for, posting }
-import ../share/dates { march }
+import ./helpers/steps {
+  add_pipe, call_to_post, call_to_post_plan, cancel_visit, check_of, close, fates, mark, plan_of,
+  post_for, reopen, set_apartments, set_building, set_due, set_limit,
+}
 
 with scenarios
-
-pub fn plan_of(manager: TestClient, left_out: List<Text> = []) -> Plan {
-  manager.send(Server.plans.draft(none, left_out))
-}
-
-pub fn posting_all(plan: Plan) -> ExportCall<()> {
-  Server.plans.post(plan.entries, plan.building.hours, "")
-}
 
 // Each visit that's posted, as in "4 Bath A".
 fn posted(manager: TestClient) -> List<Text> {
@@ -209,7 +205,7 @@ test "each check of a plan becomes an ordinary visit, with its own notices and m
     set_due(manager, kitchen_c, 5)
     mark(tenants["2B"], 8)
     since = checkpoint()
-    manager.send(posting_all(plan_of(manager, left_out: [kitchen_c])))
+    manager.send(call_to_post_plan(plan_of(manager, left_out: [kitchen_c])))
     expect posted(manager) == ["4 Bath A", "4 Kitchen A", "5 Kitchen B"]
     expect ["1A", "1B", "1C"].map(it => fates(tenants[it]).join(", "))
       == ["4 coming, 4 coming", "5 coming", ""]
@@ -228,7 +224,7 @@ test "a late check is posted too, and one that's left out is flagged for the ful
     _ = add_pipe(manager, "Roof", ["1A", "1B", "1C", "2C"], due: 5)
     is_left_out = each(true, false)
     manager.send(
-      posting_all(plan_of(manager, left_out: if is_left_out { [copy kitchen_c] } else { [] }))
+      call_to_post_plan(plan_of(manager, left_out: if is_left_out { [copy kitchen_c] } else { [] }))
     )
     expect posted(manager) == as_shown[..if is_left_out { 3 } else { 4 }]
     check = check_of(manager, kitchen_c)
@@ -242,7 +238,7 @@ type Upset = marked | midnight | closed | filled | edited | removed | posted | c
 test "a plan that has gone stale posts and mails nothing, and names each pipe with the reason" {
   play(() => {
     Block { manager, tenants, bath_a, kitchen_b, kitchen_c, .. } = block(3)
-    call = posting_all(plan_of(manager))
+    call = call_to_post_plan(plan_of(manager))
     (too_soon, no_room) =
       ("is too soon for full notice.", "has no room for this pipe. Its load would go")
     reasons: List<Text> = match each(Upset.all) {
@@ -296,7 +292,7 @@ test "a plan that has gone stale posts and mails nothing, and names each pipe wi
 test "under a lower limit, the checks that share a day count against each other" {
   play(() => {
     Block { manager, .. } = block(6)
-    call = posting_all(plan_of(manager))
+    call = call_to_post_plan(plan_of(manager))
     set_limit(manager, 5)
     expect manager.send(call) fails e
       and e.message
@@ -308,7 +304,7 @@ test "other changes don't stop a plan or move its days, and it's only posted onc
   play(() => {
     Block { manager, tenants, .. } = block(3)
     drain = add_pipe(manager, "Drain", ["1B"], due: 12)
-    call = posting_all(plan_of(manager, left_out: [copy drain]))
+    call = call_to_post_plan(plan_of(manager, left_out: [copy drain]))
     mark(tenants["3C"], 4)
     set_due(manager, drain, 4)
     _ = add_pipe(manager, "Attic", ["3B"], due: 4)
@@ -329,11 +325,13 @@ test "a plan with nothing to post, or with a pipe listed twice, is refused" {
   play(() => {
     Block { manager, .. } = block(3)
     plan = plan_of(manager)
-    expect manager.send(posting_all(Plan { ..plan, entries: plan.entries + plan.entries })) fails e
-      and e.message == "A pipe is listed twice."
+    expect manager.send(call_to_post_plan(Plan {
+      ..plan,
+      entries: plan.entries + plan.entries,
+    })) fails e and e.message == "A pipe is listed twice."
 
     set_limit(manager, 2)
-    expect manager.send(posting_all(plan_of(manager))) fails e
+    expect manager.send(call_to_post_plan(plan_of(manager))) fails e
       and e.message == "This plan has nothing to post."
   })
 }
@@ -342,7 +340,7 @@ test "a change to a check that got no day stops the plan too" {
   play(() => {
     Block { manager, .. } = block(3)
     roof = add_pipe(manager, "Roof", ["1A", "1B", "1C", "2C"], due: 5)
-    call = posting_all(plan_of(manager))
+    call = call_to_post_plan(plan_of(manager))
     set_apartments(manager, roof, ["1A"])
     expect manager.send(call) fails e and e.message.contains("Roof: It has been changed")
   })
@@ -353,12 +351,12 @@ test "of two managers who post a plan and a visit that crosses it, only one does
     Block { manager, kitchen_b, kitchen_c, .. } = block(3)
     managers = [copy manager, invited("max", :manager).0]
     rival = if each(true, false) {
-      posting(manager, kitchen_c, 5)
+      call_to_post(manager, kitchen_c, 5)
     } else {
-      posting_all(plan_of(manager, left_out: [kitchen_b]))
+      call_to_post_plan(plan_of(manager, left_out: [kitchen_b]))
     }
 
-    posts = [posting_all(plan_of(manager, left_out: [kitchen_c])), rival]
+    posts = [call_to_post_plan(plan_of(manager, left_out: [kitchen_c])), rival]
     simulate(only: [], () => {
       replies = tasks.map_index(2, i => managers[i].post_call(posts[i]))
       expect replies.count(reply => reply.status() == 200) == 1
@@ -373,7 +371,7 @@ test "a plan is posted whole or not at all, even if the server crashes or its di
   play(() => {
     Block { manager, tenants, .. } = block(3)
     (same_call, call) =
-      (manager.with_header("idempotency-key", "k1"), posting_all(plan_of(manager)))
+      (manager.with_header("idempotency-key", "k1"), call_to_post_plan(plan_of(manager)))
 
     // The server waits a day on a silent relay, which notice_mail.tests covers.
     _ = simulate(except: [:silence], () => same_call.post_call(call))
@@ -417,7 +415,7 @@ test "one post makes the 24 visits and 480 notices of a building with 160 apartm
 
     wait(10m)
     since = checkpoint()
-    manager.send(posting_all(plan))
+    manager.send(call_to_post_plan(plan))
     expect posted(manager)
       == plan.entries.map(it => "{it.day?.day else 0} {it.details.name}").sorted()
     wait(10m)
@@ -433,7 +431,7 @@ test "only a manager sees or posts a plan, or changes the limit or the days off"
       (plan_of(manager), if each(true, false) { copy tenants["1A"] } else { technician() })
     raising = Server.office.update(Edit.of(plan.building, Building { daily_limit: 9 }))
     expect plan_of(other) fails e and e.kind is :forbidden
-    expect other.send(posting_all(plan)) fails e and e.kind is :forbidden
+    expect other.send(call_to_post_plan(plan)) fails e and e.kind is :forbidden
     expect other.send(raising) fails e and e.kind is :forbidden
     expect other.send(Server.days_off.list()) fails e and e.kind is :forbidden
     expect close(other, 4) fails e and e.kind is :forbidden

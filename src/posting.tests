@@ -1,17 +1,19 @@
-import calls { ExportCall }
 import tasks
 import server/scenarios { TestClient, anonymous, kill, start, wait }
 import ../share/building { Building }
 import ../share/dates { march }
 import ./account { signed_in }
+import ./apartments
 import ./checks
 import ./days
 import ./main { play }
-import ./notices { fates }
-import ./recording { technician }
-import ./office { set_building }
 import ./people { invited, move_to }
-import ./pipes { add_pipe, set_apartments }
+import ./pipes
+import ./recording { technician }
+import ./helpers/steps {
+  add_pipe, call_to_cancel, call_to_post, cancel_visit, check_of, fates, mark, post_for, posted_id,
+  set_apartments, set_building,
+}
 
 with scenarios
 
@@ -38,23 +40,6 @@ pub fn house() -> House {
     kitchen: add_pipe(manager, "Kitchen", ["1A", "2A", "3A"], due: 12),
     manager,
   }
-}
-
-pub fn mark(tenant: TestClient, first: Int, last: Int? = none) {
-  tenant.send(Server.days.mark(march(first), march(last else first), true))
-}
-
-pub fn posting(manager: TestClient, pipe_id: Str, day: Int) -> ExportCall<()> {
-  seen = Seen.of(manager.send(Server.checks.one(pipe_id)).seen)
-  Server.posting.post(seen, march(day), Building {}.hours, "")
-}
-
-pub fn post_for(manager: TestClient, pipe_id: Str, day: Int) {
-  manager.send(posting(manager, pipe_id, day))
-}
-
-pub fn posted_id(manager: TestClient, pipe_id: Str) -> Text {
-  copy manager.send(Server.checks.one(pipe_id)).seen.posted_id else ""
 }
 
 test "a date that can't be posted is refused, with the reason and the earliest that can" {
@@ -86,7 +71,7 @@ test "notice is counted from the building's own midnight, when the call arrives"
     set_building(manager, Building { zone: "America/Chicago" })
     wait(20h)  // It's 11 at night on Monday in Chicago, and Tuesday in UTC.
     post_for(manager, kitchen, 4)
-    same_day_again = posting(manager, kitchen, 4)
+    same_day_again = call_to_post(manager, kitchen, 4)
     wait(1h)
     expect manager.send(same_day_again) fails e and e.message.contains("too soon")
   })
@@ -96,7 +81,7 @@ test "of two managers who post at once, only one does" {
   play(() => {
     House { manager, kitchen, .. } = house()
     managers = [copy manager, invited("max", :manager).0]
-    posts = [posting(manager, kitchen, 4), posting(manager, kitchen, 5)]
+    posts = [call_to_post(manager, kitchen, 4), call_to_post(manager, kitchen, 5)]
     simulate(only: [], () => {
       replies = tasks.map_index(2, i => managers[i].post_call(posts[i]))
       expect replies.count(reply => reply.status() == 200) == 1
@@ -108,7 +93,8 @@ test "of two managers who post at once, only one does" {
 test "a visit that's sent again after the server is killed isn't posted twice" {
   play(() => {
     House { manager, kitchen, .. } = house()
-    (same_call, call) = (manager.with_header("idempotency-key", "k1"), posting(manager, kitchen, 4))
+    (same_call, call) =
+      (manager.with_header("idempotency-key", "k1"), call_to_post(manager, kitchen, 4))
     same_call.send(call)
     first_id = posted_id(manager, kitchen)
     kill()
@@ -122,7 +108,8 @@ test "everyone gets one notice, or nobody does, even if the server crashes or it
   set_time_limit(5m)
   play(() => {
     House { manager, ann, bo, kitchen, .. } = house()
-    (same_call, call) = (manager.with_header("idempotency-key", "k1"), posting(manager, kitchen, 4))
+    (same_call, call) =
+      (manager.with_header("idempotency-key", "k1"), call_to_post(manager, kitchen, 4))
 
     // The server waits a day on a silent relay, which notice_mail.tests covers.
     _ = simulate(except: [:silence], () => same_call.post_call(call))
@@ -135,7 +122,8 @@ test "everyone gets one notice, or nobody does, even if the server crashes or it
 test "a mark that crosses a post either stops it or is shown to the manager" {
   play(() => {
     House { manager, ann, bo, kitchen, .. } = house()
-    (call, marking) = (posting(manager, kitchen, 4), Server.days.mark(march(4), march(4), true))
+    (call, marking) =
+      (call_to_post(manager, kitchen, 4), Server.days.mark(march(4), march(4), true))
     simulate(only: [], () => {
       replies = tasks.map_index(2, i => if i == 0 {
         manager.post_call(call)
@@ -145,7 +133,7 @@ test "a mark that crosses a post either stops it or is shown to the manager" {
 
       expect replies[1].status() == 200
       if replies[0].status() == 200 {
-        expect manager.send(Server.checks.one(kitchen)).check.objectors == ["1A"]
+        expect check_of(manager, kitchen).objectors == ["1A"]
       } else {
         expect replies[0].contains("doesn't suit 1A") and fates(bo).is_empty()
       }
@@ -158,14 +146,13 @@ test "only a manager can post, cancel or see whom a day doesn't suit" {
     House { manager, ann, kitchen, .. } = house()
     post_for(manager, kitchen, 4)
     for other in [ann, technician()] {
-      expect other.send(posting(manager, kitchen, 5)) fails e and e.kind is :forbidden
-      expect other.send(Server.posting.cancel(posted_id(manager, kitchen))) fails e
-        and e.kind is :forbidden
+      expect other.send(call_to_post(manager, kitchen, 5)) fails e and e.kind is :forbidden
+      expect other.send(call_to_cancel(manager, kitchen)) fails e and e.kind is :forbidden
       expect other.send(Server.checks.one(kitchen)) fails e
         and e.message == "You don't have permission to do that."
     }
 
-    expect anonymous().send(posting(manager, kitchen, 5)) fails e and e.kind is :signed_out
+    expect anonymous().send(call_to_post(manager, kitchen, 5)) fails e and e.kind is :signed_out
   })
 }
 
@@ -179,7 +166,7 @@ test "a pipe keeps its apartments until its visit is canceled" {
     removing = Server.pipes.remove(kitchen, Seen.of(manager.send(Server.pipes.details(kitchen))))
     expect manager.send(removing) fails e and e.message.contains("Cancel that before you remove it")
 
-    canceling = Server.posting.cancel(posted_id(manager, kitchen))
+    canceling = call_to_cancel(manager, kitchen)
     manager.send(canceling)
     expect manager.send(canceling) fails e and e.message.contains("already been canceled")
     set_apartments(manager, kitchen, ["1A"])
@@ -204,7 +191,7 @@ test "a visit whose day has passed isn't replaced until it's canceled" {
     post_for(manager, kitchen, 4)
     wait(96h)
     expect post_for(manager, kitchen, 9) fails e and e.message.contains("hasn't been recorded")
-    manager.send(Server.posting.cancel(posted_id(manager, kitchen)))
+    cancel_visit(manager, kitchen)
     post_for(manager, kitchen, 9)
   })
 }

@@ -1,44 +1,33 @@
-import calls { ExportCall }
 import tasks
 import server/scenarios { TestClient, wait }
 import ../share/dates { march }
-import ./apartments { apartment_id }
 import ./main { play }
-import ./notices { fates }
 import ./people { invited }
-import ./pipes { set_apartments }
-import ./posting { House, house, post_for, posted_id }
+import ./pipes
+import ./posting { house, House }
+import ./helpers/steps {
+  apartment_id, call_to_cancel, call_to_record, fates, post_for, posted_id, set_apartments,
+}
 
 with scenarios
 
 pub fn technician() -> TestClient { invited("tess", :technician).0 }
-
-// Records the pipe's posted visit. Every door opens but those that are `shut`.
-pub fn recording(manager: TestClient, pipe_id: Str, shut: [Str] = []) -> ExportCall<Bool> {
-  shut_ids = shut.map(label => apartment_id(manager, label))
-  doors = manager.send(Server.pipes.details(pipe_id)).apartments.map(id => Line {
-    apartment_id: id,
-    outcome: if shut_ids.has(id) { :no_answer } else { :entered },
-  })
-
-  Server.recording.record(posted_id(manager, pipe_id), Sheet { doors })
-}
 
 test "doors from two visits don't add up, and each attempt needs full notice again" {
   play(() => {
     (House { manager, ann, bo, kitchen, .. }, tess) = (house(), technician())
     post_for(manager, kitchen, 4)
     wait(72h)
-    expect not tess.send(recording(manager, kitchen, shut: ["2A"]))
+    expect not tess.send(call_to_record(manager, kitchen, shut: ["2A"]))
     expect post_for(manager, kitchen, 5) fails e and e.message.contains("too soon")
 
     post_for(manager, kitchen, 8)
     wait(96h)
-    expect not tess.send(recording(manager, kitchen, shut: ["1A"]))
+    expect not tess.send(call_to_record(manager, kitchen, shut: ["1A"]))
 
     post_for(manager, kitchen, 11)
     wait(72h)
-    expect tess.send(recording(manager, kitchen))
+    expect tess.send(call_to_record(manager, kitchen))
     expect fates(ann) == ["4 entered", "8 not_entered", "11 entered"]
     expect fates(bo) == ["4 not_entered", "8 entered", "11 entered"]
     expect post_for(manager, kitchen, 16) fails e and e.message.contains("already complete")
@@ -49,8 +38,7 @@ test "a visit is recorded once, by a technician, and not before its day" {
   play(() => {
     (House { manager, ann, kitchen, .. }, tess) = (house(), technician())
     post_for(manager, kitchen, 4)
-    (call, canceling) =
-      (recording(manager, kitchen), Server.posting.cancel(posted_id(manager, kitchen)))
+    (call, canceling) = (call_to_record(manager, kitchen), call_to_cancel(manager, kitchen))
     wait(62h)  // It's 11 at night on Wednesday.
     expect tess.send(call) fails e and e.message == "This visit isn't until Thursday, March 4."
     wait(1h)
@@ -87,8 +75,7 @@ test "of a record and a cancellation that cross, just one counts" {
     (House { manager, ann, kitchen, .. }, tess) = (house(), technician())
     post_for(manager, kitchen, 4)
     wait(72h)
-    (call, canceling) =
-      (recording(manager, kitchen), Server.posting.cancel(posted_id(manager, kitchen)))
+    (call, canceling) = (call_to_record(manager, kitchen), call_to_cancel(manager, kitchen))
     simulate(only: [], () => {
       worked = tasks.map_index(2, i => {
         (if i == 0 { tess.post_call(call) } else { manager.post_call(canceling) }).status() == 200
@@ -106,7 +93,7 @@ test "a complete check is reopened by a new apartment, or followed by the next" 
     post_for(manager, kitchen, 4)
     visit_id = posted_id(manager, kitchen)
     wait(72h)
-    expect tess.send(recording(manager, kitchen))
+    expect tess.send(call_to_record(manager, kitchen))
     set_apartments(manager, kitchen, ["1A", "2A"])
     expect post_for(manager, kitchen, 9) fails e and e.message.contains("already complete")
     expect manager.send(Server.pipes.plan_next(kitchen, visit_id, march(3))) fails e

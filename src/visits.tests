@@ -4,11 +4,12 @@ import server/scenarios { becomes_true, wait }
 import ../share/building { Building }
 import ../share/dates { march }
 import ./main { play }
-import ./notices { fates }
-import ./office { set_building }
-import ./pipes { add_pipe }
-import ./posting { House, house, post_for, posted_id }
-import ./recording { recording, technician }
+import ./notices
+import ./posting { house, House }
+import ./recording { technician }
+import ./helpers/steps {
+  add_pipe, call_to_record, cancel_visit, fates, post_for, posted_id, set_building,
+}
 
 with scenarios
 
@@ -19,9 +20,7 @@ test "the technician's visits are grouped, and in the order of their days" with 
     for (name, day) in [("Bath", 10), ("Roof", 9), ("Gas", 5), ("Heat", 5)] {
       pipe = add_pipe(manager, name, ["1B", "2B"], due: 20)
       post_for(manager, pipe, day)
-      if name == "Heat" {
-        manager.send(Server.posting.cancel(posted_id(manager, pipe)))
-      }
+      if name == "Heat" { cancel_visit(manager, pipe) }
     }
 
     wait(96h)
@@ -76,7 +75,7 @@ test "the doors are only offered to a technician, from the day of the visit unti
   play(() => {
     (House { manager, ann, kitchen, .. }, tess) = (house(), technician())
     post_for(manager, kitchen, 4)
-    (id, call) = (posted_id(manager, kitchen), recording(manager, kitchen))
+    (id, call) = (posted_id(manager, kitchen), call_to_record(manager, kitchen))
     expect not tess.send(Server.visits.one(id)).may_record
     wait(72h)
     expect not manager.send(Server.visits.one(id)).may_record
@@ -102,7 +101,7 @@ test "a manager can print a notice for each door, until the visit is canceled" w
       == ["3A", "2A", "1A"].map(it => "Our building, apartment {it}")
     expect tab.texts(css(".paper strong"))[0] == "Thursday, March 4, 2027, 9:00 AM to 1:00 PM"
 
-    manager.send(Server.posting.cancel(posted_id(manager, kitchen)))
+    cancel_visit(manager, kitchen)
     expect becomes_true(15s, () => tab.count(css(".paper")) == 0)
   })
 }
