@@ -3,7 +3,7 @@ import server/access_test { Customer }
 import server/scenarios { anonymous, wait }
 import server/two_worlds
 import ../share/dates { march }
-import ./account { joined, signed_in }
+import ./account { signed_in }
 import ./apartments
 import ./days
 import ./main { play }
@@ -222,7 +222,7 @@ const not_for_technicians = """
 
 // This is called for each of two tenants, on one server.
 fn set_up_users(name: Str) -> Customer {
-  (signed_out, manager) = (joined("old-{name}"), signed_in("manager"))
+  (signed_out, manager) = (invited("old-{name}").0, signed_in("manager"))
   manager.send(Server.apartments.add(1, [name, "{name} 2"]))
   (tenant, _) = invited(name, home: name)
   tenant.send(Server.days.mark(march(9), march(9), true))
