@@ -3,16 +3,15 @@ import server/access_test { Customer }
 import server/scenarios { anonymous, wait }
 import server/two_worlds
 import ../share/dates { march }
-import ./account { signed_in }
 import ./apartments
 import ./days
 import ./main { play }
 import ./notices
-import ./people { id_of, invited, move_to, Profile }
+import ./people { Profile }
 import ./pipes { Details }
 import ./plans
 import ./posting { house, House }
-import ./recording { technician }
+import ./helpers/accounts { id_of, invited, move_to, signed_in, technician }
 import ./helpers/steps {
   add_pipe, apartment_id, call_to_post, call_to_post_plan, call_to_record, mark, plan_of, post_for,
   posted_id, set_apartments,

@@ -1,30 +1,8 @@
-// Scenes get their users from `signed_in`, and from people.tests.
-import test_tabs { BrowserTab, css, open_tab }
-import server/scenarios {
-  Checkpoint, TestClient, anonymous, as_user, becomes_true, checkpoint, last_as_reply, wait,
-}
+import test_tabs { css, open_tab }
+import server/scenarios { anonymous, checkpoint, wait }
 import ./main { play }
-import ./people { invited }
-
-// Returns the code at the end of the link that starts their newest mail.
-pub fn mailed_code(name: Str, since: Checkpoint) -> Text {
-  to_them: Text = "MAIL {name.lower_ascii()}@example.com"
-  expect becomes_true(20s, () => not since.outgoing_calls(to_them).is_empty())
-  line = copy last_as_reply(since.outgoing_calls(to_them)).body.lines()[0]
-  Text(line.cut('#').1 else panic("that mail has no link"))
-}
-
-// The settings in `play` add a manager, who is `signed_in("manager")`.
-pub fn signed_in(name: Str) -> TestClient {
-  signing_in = Server.account.sign_in("{name}@example.com", "a-password")
-  as_user(name).with_login(anonymous().post_call(signing_in))
-}
-
-pub fn sign_in_by_form(tab: BrowserTab, name: Str, password: Str) {
-  tab.type("Email", "{name}@example.com")
-  tab.type("Password", password)
-  tab.click("Sign in")
-}
+import ./helpers/accounts { invited, sign_in_by_form }
+import ./helpers/inbox { all_mail }
 
 test "signing in takes the right password, which its owner can change" with scenarios, test_tabs {
   play(() => {
@@ -51,7 +29,7 @@ test "a stranger is told to ask for an invitation, and can't join without one"
     expect anonymous().send(Server.account.join("bo", "bo@example.com", "a-password", code)) fails e
       and e.message == "You need an invitation to join."
     wait(1m)
-    expect since.outgoing_calls("MAIL").is_empty()
+    expect all_mail(since).is_empty()
     expect anonymous().send(Server.account.sign_in("bo@example.com", "a-password")) fails _
   })
 }

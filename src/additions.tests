@@ -1,23 +1,20 @@
 import calls { Edit, ExportCall, Seen }
 import tasks
 import test_tabs { css }
-import server/scenarios {
-  Checkpoint, TestClient, becomes_true, checkpoint, kill, last_as_reply, start, wait,
-}
+import server/scenarios { Checkpoint, TestClient, becomes_true, checkpoint, kill, start, wait }
 import ../share/building { Building }
 import ../share/dates { march }
-import ./account { signed_in }
 import ./apartments
 import ./checks
 import ./days
 import ./main { play }
 import ./notices
 import ./office
-import ./people { invited }
 import ./pipes { Details }
 import ./posting
-import ./recording { technician }
 import ./visits
+import ./helpers/accounts { invited, signed_in, technician }
+import ./helpers/inbox { lines_of, mail_counts, mail_to }
 import ./helpers/steps {
   add_pipe, apartment_id, call_to_cancel, call_to_post, call_to_post_plan, call_to_record,
   cancel_visit, check_of, close, fates, mark, plan_of, post_for, posted_id, set_building, set_limit,
@@ -70,12 +67,6 @@ fn add(manager: TestClient, pipe_id: Str, labels: [Str]) {
   _ = manager.send(adding(manager, pipe_id, labels))
 }
 
-// How many mails each tenant has been sent.
-fn mail_counts(since: Checkpoint) -> List<Int> {
-  wait(1m)
-  everyone.map(name => since.outgoing_calls("MAIL {name}@example.com").size)
-}
-
 fn notices_of(name: Str) -> List<notices.MyNotice> {
   signed_in(name).send(Server.notices.mine()).notices
 }
@@ -91,7 +82,8 @@ fn expect_refused(manager: TestClient, pipe_id: Str, call: ExportCall<Details>, 
   since = checkpoint()
   expect manager.send(call) fails e and e.message == reason
   expect manager.send(Server.checks.one(pipe_id)) == page
-  expect everyone.map(it => notices_of(it)) == held and mail_counts(since) == [0, 0, 0, 0, 0]
+  expect everyone.map(it => notices_of(it)) == held
+    and mail_counts(everyone, since) == [0, 0, 0, 0, 0]
 }
 
 test "an added apartment's tenants get the visit's notice, and nothing changes for the others"
@@ -110,12 +102,12 @@ test "an added apartment's tenants get the visit's notice, and nothing changes f
         start([])
       }
 
-      expect mail_counts(since) == [0, 0, 0, 1, 1]
+      expect mail_counts(everyone, since) == [0, 0, 0, 1, 1]
       expect everyone[..3].map(it => notices_of(it)) == held
       expect everyone.flat_map(name => notices_of(name)).map(it => it.posted_on.day)
         == [1, 1, 1, 3, 3]
       for name in ["di", "ed"] {
-        expect last_as_reply(since.outgoing_calls("MAIL {name}@example.com")).body.lines()[..4] == [
+        expect lines_of(mail_to(name, since)[0])[..4] == [
           "A technician will enter your apartment at Our building on Thursday, March 18, 9:00 AM to 1:00 PM.",
           "Pipe check: Kitchen A",
           "Where: Under the sink",
@@ -193,7 +185,7 @@ test "an apartment joins a plan's visit and no other, and hears of its cancellat
     wait(1m)
     since = checkpoint()
     cancel_visit(manager, bath)
-    expect mail_counts(since) == [1, 1, 1, 1, 1]
+    expect mail_counts(everyone, since) == [1, 1, 1, 1, 1]
     expect everyone.all(name => {
       notices_of(name).any(it => it.pipe_name == "Bath A" and it.fate is :canceled)
     })
@@ -212,7 +204,7 @@ test "only a manager adds an apartment, and an edit that's sent again tells nobo
     expect same_call.send(call) == same_call.send(call)
     expect manager.post_call(call).contains("changed_elsewhere")
     expect everyone.all(name => notices_of(name).size == 1)
-      and mail_counts(since) == [0, 0, 0, 1, 1]
+      and mail_counts(everyone, since) == [0, 0, 0, 1, 1]
   })
 }
 
@@ -327,7 +319,7 @@ test "the manager is told which added apartment needs a paper notice, and prints
     expect tab.texts(css(".paper hgroup p"))
       == ["5A", "4A", "3A", "2A", "1A"].map(it => "Our building, apartment {it}")
     expect tab.texts(css(".paper strong"))[0] == "Thursday, March 18, 2027, 9:00 AM to 1:00 PM"
-    expect mail_counts(since) == [0, 0, 0, 1, 1]
+    expect mail_counts(everyone, since) == [0, 0, 0, 1, 1]
 
     // Neither screen asks for it again on a later day.
     tab.close()
@@ -378,7 +370,7 @@ test "an edit whose reply is lost gives each new tenant one notice and one mail"
     tab.click("Save")
     expect becomes_true(45s, () => tab.is_visible("Posted on Mon, Mar 1 · read by 0 of 5"))
     expect everyone.all(name => notices_of(name).size == 1)
-    expect mail_counts(since) == [0, 0, 0, 1, 1]
+    expect mail_counts(everyone, since) == [0, 0, 0, 1, 1]
   })
 }
 
@@ -452,6 +444,7 @@ test "one edit takes a posted pipe to 250 apartments" {
     (saved, since) = (manager.send(Server.pipes.details(kitchen)), two_days_later())
     apartments = manager.send(Server.apartments.list()).map(it => it.id)
     _ = manager.send(Server.pipes.update(kitchen, Edit.of(saved, Details { ..saved, apartments })))
-    expect doors_of(manager, kitchen).size == 250 and mail_counts(since) == [0, 0, 0, 1, 1]
+    expect doors_of(manager, kitchen).size == 250
+      and mail_counts(everyone, since) == [0, 0, 0, 1, 1]
   })
 }

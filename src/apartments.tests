@@ -1,8 +1,8 @@
 import test_tabs { css }
 import server/scenarios { TestClient }
-import ./account { signed_in }
 import ./main { play }
 import ./posting { house, House }
+import ./helpers/accounts { signed_in }
 import ./helpers/steps { cancel_visit, post_for }
 
 with scenarios

@@ -1,11 +1,10 @@
 import test_tabs { css }
 import server/scenarios { becomes_true, wait }
-import ./account { signed_in }
 import ./apartments
 import ./main { play }
 import ./notices
 import ./posting { house, House }
-import ./recording { technician }
+import ./helpers/accounts { signed_in, technician }
 import ./helpers/steps {
   add_pipe, call_to_record, fates, mark, post_for, posted_id, set_apartments,
 }

@@ -1,10 +1,9 @@
 import test_tabs { css }
 import server/scenarios { TestClient, wait }
 import ../share/dates { march }
-import ./account { signed_in }
 import ./apartments
 import ./main { play }
-import ./people { invited }
+import ./helpers/accounts { invited, signed_in }
 
 with scenarios
 

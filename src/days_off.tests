@@ -3,12 +3,11 @@ import test_tabs { css }
 import server/scenarios { TestClient, kill, start, wait }
 import ../share/building { Building }
 import ../share/dates { march }
-import ./account { signed_in }
 import ./checks
-import ./loads { Block, block }
+import ./loads { block, Block }
 import ./main { play }
-import ./people { invited }
 import ./posting { house, House }
+import ./helpers/accounts { invited, signed_in }
 import ./helpers/steps {
   call_to_post, cancel_visit, check_of, close, post_for, reopen, set_building,
 }

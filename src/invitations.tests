@@ -1,22 +1,19 @@
 import tasks
 import server/scenarios {
-  PeerResponse, TestClient, set_peer, Checkpoint, anonymous, checkpoint, kill, last_as_reply, start,
-  wait,
+  PeerResponse, TestClient, set_peer, anonymous, checkpoint, kill, start, wait,
 }
 import ../share/roles { Role }
-import ./account { signed_in }
+import ./account
 import ./additions { tower }
 import ./main { play }
-import ./people { accepts, id_of, invitation, invited, new_link, person, Profile, set_role }
+import ./people { Profile }
 import ./reset
+import ./helpers/accounts {
+  accepts, id_of, invitation, invited, new_link, person, set_role, signed_in,
+}
+import ./helpers/inbox { codes_to }
 
 with scenarios
-
-// The code in each link that someone has been mailed.
-fn codes_to(name: Str, since: Checkpoint) -> List<Text> {
-  since.outgoing_calls("MAIL {name}@example.com")
-    .filter_map(mail => Text(try last_as_reply([mail]).body.lines()[0].cut('#').1))
-}
 
 // Asks to reset a forgotten password, and returns the codes that come of it.
 fn reset_codes(name: Str) -> List<Text> {

@@ -3,12 +3,10 @@ import tasks
 import test_tabs { css }
 import server/scenarios { TestClient, becomes_true, wait }
 import ../share/dates { march }
-import ./account { signed_in }
 import ./apartments
 import ./main { play }
 import ./office
-import ./people { invited }
-import ./recording { technician }
+import ./helpers/accounts { invited, signed_in, technician }
 import ./helpers/steps {
   add_pipe, call_to_post, call_to_record, cancel_visit, check_of, fates, mark, post_for,
   set_building, set_due, set_limit,

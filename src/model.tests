@@ -6,17 +6,15 @@ import server/scenarios { TestClient, wait }
 import ../share/building { Building }
 import ../share/dates { march }
 import ../share/planning { Lateness }
-import ./account { signed_in }
 import ./checks { Progress }
 import ./days
 import ./days_off
 import ./main { play }
 import ./notices { Fate }
-import ./people { move_to }
 import ./pipes { Details }
 import ./plans { Entry }
 import ./posting { house, House }
-import ./recording { technician }
+import ./helpers/accounts { move_to, signed_in, technician }
 import ./helpers/steps {
   add_pipe, call_to_record, cancel_visit, check_of, close, mark, plan_of, post_for, set_apartments,
   set_building, set_due, set_limit, set_notice,

@@ -1,17 +1,15 @@
 import time
 import zone
-import server/scenarios {
-  Checkpoint, OutgoingCall, TestClient, checkpoint, last_as_reply, set_peer, wait,
-}
+import server/scenarios { OutgoingCall, TestClient, checkpoint, set_peer, wait }
 import ../share/building { Building, Hours, on_the_hour }
 import ../share/dates { march }
 import ./additions { Tower, tower }
 import ./days
 import ./main { play }
-import ./people { move_to }
 import ./posting { house, House }
-import ./recording { technician }
-import ./relay { Desk, play_with_relay, Relay, restart_on_relay, Treatment }
+import ./helpers/accounts { move_to, technician }
+import ./helpers/inbox { first_lines_to, mail_to, subject_of, subjects_to }
+import ./helpers/relay { Desk, play_with_relay, Relay, restart_on_relay, Treatment }
 import ./helpers/steps {
   add_pipe, call_to_record, cancel_visit, fates, post_for, posted_id, set_apartments, set_building,
 }
@@ -20,13 +18,6 @@ with scenarios
 
 expect Hours { from: on_the_hour(0), until: on_the_hour(12) }.text() == "12:00 AM to 12:00 PM"
 
-// The first line of each mail that someone has been sent.
-fn mail_to(name: Str, since: Checkpoint) -> List<Text> {
-  wait(1m)
-  since.outgoing_calls("MAIL {name}@example.com")
-    .map(call => copy last_as_reply([call]).body.lines()[0])
-}
-
 const on_thursday =
   "A technician will enter your apartment at Our building on Thursday, March 4, 9:00 AM to 1:00 PM."
 
@@ -34,11 +25,11 @@ test "a notice and its cancellation are mailed to the pipe's tenants, and to no 
   play(() => {
     (House { manager, kitchen, .. }, since) = (house(), checkpoint())
     post_for(manager, kitchen, 4)
-    expect mail_to("ann", since) == [on_thursday]
+    expect first_lines_to("ann", since) == [on_thursday]
     cancel_visit(manager, kitchen)
-    expect mail_to("bo", since)
+    expect first_lines_to("bo", since)
       == [on_thursday, "The visit for Kitchen on Thursday, March 4 has been canceled."]
-    expect mail_to("cy", since).is_empty()
+    expect first_lines_to("cy", since).is_empty()
   })
 }
 
@@ -49,7 +40,7 @@ test "a visit that's posted again for the same day isn't mailed as canceled" {
     wait(1m)
     since = checkpoint()
     post_for(manager, kitchen, 4)
-    expect mail_to("ann", since) == [on_thursday]
+    expect first_lines_to("ann", since) == [on_thursday]
   })
 }
 
@@ -61,16 +52,10 @@ test "mail follows the apartment when one tenant takes another's place" {
     since = checkpoint()
     move_to(manager, "ann", each(none, some("3B")))
     move_to(manager, "cy", "1A")
-    expect mail_to("cy", since) == [on_thursday]
+    expect first_lines_to("cy", since) == [on_thursday]
     post_for(manager, kitchen, 5)
-    expect mail_to("cy", since).size == 3 and mail_to("ann", since).is_empty()
+    expect first_lines_to("cy", since).size == 3 and first_lines_to("ann", since).is_empty()
   })
-}
-
-// The subject of each mail that someone has been sent, once the relay has had time to catch up.
-fn subjects_to(name: Str, since: Checkpoint) -> List<Text> {
-  wait(30m)
-  since.outgoing_calls("MAIL {name}@example.com").map(call => call.header("Subject"))
 }
 
 test "a cancellation doesn't call off the day's entry while another pipe's visit is coming" {
@@ -83,7 +68,7 @@ test "a cancellation doesn't call off the day's entry while another pipe's visit
     cancel_visit(manager, bath)
     expect subjects_to("cy", since) == ["Canceled: entry on Thursday, March 4"]
     expect subjects_to("ann", since) == ["Changed: entry on Thursday, March 4"]
-    expect mail_to("ann", since) == [
+    expect first_lines_to("ann", since) == [
       "The visit for Bath on Thursday, March 4 has been canceled. A technician will still enter your apartment that day, for Kitchen (9:00 AM to 1:00 PM).",
     ]
   })
@@ -123,7 +108,8 @@ test "after a long outage, a visit that's still coming is mailed, and one that's
 const notice_18 = "Notice of entry on Thursday, March 18"
 const canceled_18 = "Canceled: entry on Thursday, March 18"
 
-// The tower's first notices have been mailed, and the server now uses the relay in relay.tests.
+// The tower's first notices have been mailed, and the server now uses the relay in
+// helpers/relay.tests.
 fn tower_on_relay() -> Tower {
   place = tower()
   wait(1m)
@@ -183,9 +169,9 @@ test "a mail that the relay never answers is sent again after a day" {
     wait(1m)
     set_peer("smtp", :ok)
     wait(23h)
-    expect mail_to("ann", since) == [on_thursday]
+    expect first_lines_to("ann", since) == [on_thursday]
     wait(75m)
-    expect mail_to("ann", since) == [on_thursday, on_thursday]
+    expect first_lines_to("ann", since) == [on_thursday, on_thursday]
   })
 }
 
@@ -293,10 +279,10 @@ test "the last mail about a day agrees with the tenant's screen, and none announ
 
     set_peer("smtp", :ok, optional: true)
     wait(30m)
-    mails = since.outgoing_calls("MAIL ann@example.com")
+    mails = mail_to("ann", since)
     (today, on_screen) = (ann.send(Server.days.mine()).today, fates(ann))
     for day in 11..=12 {
-      about = mails.filter(it => it.header("Subject").ends_with(dates.long(march(day))))
+      about = mails.filter(it => subject_of(it).ends_with(dates.long(march(day))))
       expect about.all(it => not announces_entry(it) or day_sent(it) <= march(day))
       if march(day) >= today {
         expect (about.last() is some(mail) and announces_entry(mail))
@@ -388,9 +374,7 @@ fn take_step(manager: TestClient, pipes: [Text], step: Step) {
   }
 }
 
-fn announces_entry(mail: OutgoingCall) -> Bool {
-  not mail.header("Subject").starts_with("Canceled")
-}
+fn announces_entry(mail: OutgoingCall) -> Bool { not subject_of(mail).starts_with("Canceled") }
 
 fn day_sent(mail: OutgoingCall) -> time.Date {
   time.date(zone.parse_email_date(mail.header("Date"))?.moment() else panic("a mail has a date"))

@@ -1,8 +1,8 @@
 import test_tabs { css }
 import server/scenarios { becomes_true, wait }
 import ./main { play }
-import ./people { move_to }
 import ./posting { house, House }
+import ./helpers/accounts { move_to }
 import ./helpers/steps { add_pipe, cancel_visit, fates, mark, post_for, posted_id }
 
 with scenarios

@@ -2,16 +2,16 @@ import tasks
 import test_tabs { BrowserTab, css }
 import server/scenarios { TestClient, checkpoint, kill, start, wait }
 import ../share/dates { march }
-import ./account { signed_in }
 import ./additions { tower }
 import ./apartments
 import ./checks
 import ./days_off
 import ./main { play, play_on }
-import ./people { accepts, id_of, invited, move_to, person }
+import ./people
 import ./pipes { Details }
 import ./posting { house, House }
-import ./recording { technician }
+import ./helpers/accounts { accepts, id_of, invited, move_to, person, signed_in, technician }
+import ./helpers/inbox { all_mail, subject_of }
 import ./helpers/steps {
   add_pipe, call_to_record, cancel_visit, check_of, fates, post_for, posted_id, set_apartments,
   set_building, set_limit, set_notice,
@@ -319,7 +319,7 @@ test "every form that gives a notice warns about UTC until a zone is chosen" wit
 
     tab.click(button)
     wait(1m)
-    expect since.outgoing_calls("MAIL").any(it => it.header("Subject").starts_with("Notice"))
+    expect all_mail(since).any(it => subject_of(it).starts_with("Notice"))
   })
 }
 

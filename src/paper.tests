@@ -2,13 +2,15 @@
 import test_tabs { BrowserTab, css }
 import server/scenarios { TestClient, start, checkpoint, wait }
 import ../share/dates { march }
-import ./account { signed_in }
 import ./additions { Tower, tower }
 import ./apartments
 import ./main { play }
 import ./notices
-import ./people { accepts, id_of, invitation, invited, move_to, new_link }
-import ./recording { technician }
+import ./people
+import ./helpers/accounts {
+  accepts, id_of, invitation, invited, move_to, new_link, signed_in, technician,
+}
+import ./helpers/inbox { mail_to, subject_of }
 import ./helpers/steps { add_pipe, post_for, posted_id }
 
 with scenarios, test_tabs
@@ -48,8 +50,7 @@ test "an apartment needs paper until one of its tenants accepts their invitation
       screen.close()
     }
 
-    expect since.outgoing_calls("MAIL flo@example.com").map(it => it.header("Subject"))
-      == ["Notice of entry on Friday, March 19"]
+    expect mail_to("flo", since).map(subject_of) == ["Notice of entry on Friday, March 19"]
 
     wait(24h)
     later = manager.open_tab("/checks/{bath}")

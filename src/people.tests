@@ -1,62 +1,12 @@
 import calls { Seen }
 import test_tabs { css }
 import server/scenarios { TestClient, anonymous, checkpoint, wait }
-import ./account { mailed_code, signed_in }
 import ./apartments
 import ./main { play }
 import ./reset
+import ./helpers/accounts { id_of, invited, move_to, person, signed_in }
+import ./helpers/inbox { all_mail, mailed_code }
 import ./helpers/steps { apartment_id }
-
-// Returns someone whom the manager has invited, and their account's id. `home` is an apartment's
-// number.
-pub fn invited(name: Str, role: Role = :tenant, home: Str? = none) -> (TestClient, Text) {
-  manager = signed_in("manager")
-  expect accepts(invitation(manager, name, role, home))
-  (signed_in(name), id_of(manager, name))
-}
-
-// Invites someone, and returns the code in their link.
-pub fn invitation(manager: TestClient, name: Str, role: Role = :tenant, home: Str? = none) -> Text {
-  since = checkpoint()
-  profile = Profile { name, role, apartment_id: home.map(label => apartment_id(manager, label)) }
-  manager.send(Server.people.invite("{name}@example.com", profile))
-  mailed_code(name, since)
-}
-
-pub fn new_link(manager: TestClient, name: Str) -> Text {
-  wait(1m)  // for any other mail to them
-  since = checkpoint()
-  manager.send(Server.people.send_new_link(id_of(manager, name)))
-  mailed_code(name, since)
-}
-
-// Uses a link, and returns whether it worked.
-pub fn accepts(code: Str) -> Bool {
-  anonymous().send(Server.reset.set_password(code, "a-password")) catch refusal {
-    expect refusal.code == "bad-link"
-    return false
-  }
-
-  true
-}
-
-pub fn set_role(manager: TestClient, name: Str, role: Role) {
-  Person { id, profile, .. } = person(manager, name)
-  _ = manager.send(Server.people.update(id, Edit.of(profile, Profile { ..profile, role })))
-}
-
-pub fn move_to(manager: TestClient, name: Str, home: Str?) {
-  Person { id, profile, .. } = person(manager, name)
-  moved = Profile { ..profile, apartment_id: home.map(label => apartment_id(manager, label)) }
-  _ = manager.send(Server.people.update(id, Edit.of(profile, moved)))
-}
-
-pub fn person(manager: TestClient, name: Str) -> Person {
-  everyone = manager.send(Server.people.list())
-  copy (everyone.first_where(it => it.email == "{name}@example.com") else panic("not listed"))
-}
-
-pub fn id_of(manager: TestClient, name: Str) -> Text { copy person(manager, name).id }
 
 fn tenants(manager: TestClient) -> List<Text> {
   manager.send(Server.apartments.list()).map(it => "{it.door.label}: {it.tenants}")
@@ -205,6 +155,6 @@ test "an invitation never changes anyone who's listed, whatever it says" with sc
     wait(1m)
     expect manager.send(Server.people.list()) == listed
     expect reply.contains(if has_accepted { "taken" } else { "already been invited" })
-    expect since.outgoing_calls("MAIL").is_empty()
+    expect all_mail(since).is_empty()
   })
 }

@@ -1,12 +1,12 @@
 import test_tabs { BrowserTab, css }
 import server/scenarios { TestClient, checkpoint, kill, start, wait }
 import ../share/dates { march }
-import ./account { signed_in }
 import ./additions { Tower, tower }
 import ./apartments
 import ./main { play }
 import ./posting { house, House }
-import ./recording { technician }
+import ./helpers/accounts { signed_in, technician }
+import ./helpers/inbox { all_mail }
 import ./helpers/steps {
   add_pipe, apartment_id, call_to_post_plan, call_to_record, cancel_visit, check_of, plan_of,
   post_for, posted_id, set_apartments, set_due,
@@ -190,7 +190,7 @@ test "a box that's ticked or cleared by mistake can be put right, and the check 
     wait(24h * 15)
     check = check_of(signed_in("manager"), kitchen)
     expect (check.progress, check.day, check.lateness) == (:complete, some(march(18)), none)
-    expect since.outgoing_calls("MAIL").is_empty()
+    expect all_mail(since).is_empty()
   })
 }
 

@@ -3,19 +3,19 @@ import tasks
 import test_tabs { BrowserTab, css }
 import server/scenarios { TestClient, becomes_true, checkpoint, kill, start, wait }
 import ../share/dates { march }
-import ./account { signed_in }
 import ./apartments
 import ./checks
 import ./days_off
-import ./loads { Block, block }
+import ./loads { block, Block }
 import ./main { play }
 import ./notices
 import ./office
-import ./people { invited, move_to, Profile }
+import ./people { Profile }
 import ./pipes
 import ./posting { house, House }
-import ./recording { technician }
 import ./visits
+import ./helpers/accounts { invited, move_to, signed_in, technician }
+import ./helpers/inbox { all_mail, mail_counts }
 import ./helpers/steps {
   add_pipe, call_to_post, call_to_post_plan, cancel_visit, check_of, close, fates, mark, plan_of,
   post_for, reopen, set_apartments, set_building, set_due, set_limit,
@@ -209,9 +209,7 @@ test "each check of a plan becomes an ordinary visit, with its own notices and m
     expect posted(manager) == ["4 Bath A", "4 Kitchen A", "5 Kitchen B"]
     expect ["1A", "1B", "1C"].map(it => fates(tenants[it]).join(", "))
       == ["4 coming, 4 coming", "5 coming", ""]
-    wait(1m)
-    expect ["t1a", "t1b", "t1c"].map(it => since.outgoing_calls("MAIL {it}@example.com").size)
-      == [2, 1, 0]
+    expect mail_counts(["t1a", "t1b", "t1c"], since) == [2, 1, 0]
 
     post_for(manager, kitchen_b, 9)
     expect fates(tenants["1B"]) == ["5 canceled", "9 coming"]
@@ -285,7 +283,7 @@ test "a plan that has gone stale posts and mails nothing, and names each pipe wi
     (before, since) = (posted(manager), checkpoint())
     expect manager.send(call) fails e and e.message == "Nothing was posted. {reasons.join(" ")}"
     wait(1m)
-    expect posted(manager) == before and since.outgoing_calls("MAIL").is_empty()
+    expect posted(manager) == before and all_mail(since).is_empty()
   })
 }
 
@@ -419,7 +417,7 @@ test "one post makes the 24 visits and 480 notices of a building with 160 apartm
     expect posted(manager)
       == plan.entries.map(it => "{it.day?.day else 0} {it.details.name}").sorted()
     wait(10m)
-    expect since.outgoing_calls("MAIL").size == 480
+    expect all_mail(since).size == 480
   })
 }
 

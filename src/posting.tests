@@ -2,14 +2,12 @@ import tasks
 import server/scenarios { TestClient, anonymous, kill, start, wait }
 import ../share/building { Building }
 import ../share/dates { march }
-import ./account { signed_in }
 import ./apartments
 import ./checks
 import ./days
 import ./main { play }
-import ./people { invited, move_to }
 import ./pipes
-import ./recording { technician }
+import ./helpers/accounts { invited, move_to, signed_in, technician }
 import ./helpers/steps {
   add_pipe, call_to_cancel, call_to_post, cancel_visit, check_of, fates, mark, post_for, posted_id,
   set_apartments, set_building,

@@ -1,17 +1,15 @@
 import tasks
-import server/scenarios { TestClient, wait }
+import server/scenarios { wait }
 import ../share/dates { march }
 import ./main { play }
-import ./people { invited }
 import ./pipes
 import ./posting { house, House }
+import ./helpers/accounts { technician }
 import ./helpers/steps {
   apartment_id, call_to_cancel, call_to_record, fates, post_for, posted_id, set_apartments,
 }
 
 with scenarios
-
-pub fn technician() -> TestClient { invited("tess", :technician).0 }
 
 test "doors from two visits don't add up, and each attempt needs full notice again" {
   play(() => {

@@ -6,7 +6,7 @@ import ../share/dates { march }
 import ./main { play }
 import ./notices
 import ./posting { house, House }
-import ./recording { technician }
+import ./helpers/accounts { technician }
 import ./helpers/steps {
   add_pipe, call_to_record, cancel_visit, fates, post_for, posted_id, set_building,
 }

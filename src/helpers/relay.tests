@@ -4,7 +4,7 @@ import net
 import streams
 import tasks
 import server/scenarios { kill, start }
-import ./main { play_beside }
+import ../main { play_beside }
 
 // What the relay does once it has the whole of a mail. If it's busy for everyone, it says so at
 // once.
