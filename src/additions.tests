@@ -1,4 +1,4 @@
-import calls { Edit, ExportCall, Seen }
+import calls { Edit, ExportCall }
 import tasks
 import test_tabs { css }
 import server/scenarios { Checkpoint, TestClient, becomes_true, checkpoint, kill, start, wait }
@@ -11,9 +11,9 @@ import ./main { play }
 import ./notices
 import ./office
 import ./pipes { Details }
-import ./posting
 import ./visits
 import ./helpers/accounts { invited, signed_in, technician }
+import ./helpers/buildings { tower, Tower, tower_tenants }
 import ./helpers/inbox { lines_of, mail_counts, mail_to }
 import ./helpers/steps {
   add_pipe, apartment_id, call_to_cancel, call_to_post, call_to_post_plan, call_to_record,
@@ -22,22 +22,6 @@ import ./helpers/steps {
 }
 
 with scenarios
-
-// Ann, Bo and Cy live in 1A to 3A, Di and Ed in 4A, and nobody in 5A. Kitchen A runs through 1A to
-// 3A, and was posted on March 1 for Thursday, March 18.
-pub data Tower { manager: TestClient, kitchen: Text }
-
-const everyone: [Str] = ["ann", "bo", "cy", "di", "ed"]
-
-pub fn tower() -> Tower {
-  manager = signed_in("manager")
-  for floor in 1..=5 { manager.send(Server.apartments.add(floor, ["{floor}A"])) }
-  for i, name in everyone { _ = invited(name, home: "{min(i + 1, 4)}A") }
-  kitchen = add_pipe(manager, "Kitchen A", ["1A", "2A", "3A"], due: 31)
-  seen = Seen.of(manager.send(Server.checks.one(kitchen)).seen)
-  manager.send(Server.posting.post(seen, march(18), Building {}.hours, "Clear under the sink"))
-  Tower { manager, kitchen }
-}
 
 // Waits from March 1 until March 3, when the edits are made.
 fn two_days_later() -> Checkpoint {
@@ -78,12 +62,12 @@ fn doors_of(manager: TestClient, pipe_id: Str) -> List<Text> {
 // The edit is refused for this reason, and nothing is saved or mailed.
 fn expect_refused(manager: TestClient, pipe_id: Str, call: ExportCall<Details>, reason: Str) {
   wait(1m)
-  (page, held) = (manager.send(Server.checks.one(pipe_id)), everyone.map(it => notices_of(it)))
+  (page, held) = (manager.send(Server.checks.one(pipe_id)), tower_tenants.map(it => notices_of(it)))
   since = checkpoint()
   expect manager.send(call) fails e and e.message == reason
   expect manager.send(Server.checks.one(pipe_id)) == page
-  expect everyone.map(it => notices_of(it)) == held
-    and mail_counts(everyone, since) == [0, 0, 0, 0, 0]
+  expect tower_tenants.map(it => notices_of(it)) == held
+    and mail_counts(tower_tenants, since) == [0, 0, 0, 0, 0]
 }
 
 test "an added apartment's tenants get the visit's notice, and nothing changes for the others"
@@ -93,7 +77,7 @@ test "an added apartment's tenants get the visit's notice, and nothing changes f
     visit_id = posted_id(manager, kitchen)
     since = two_days_later()
     _ = signed_in("ann").send(Server.notices.set_note(visit_id, Edit.of("", "Dog inside")))
-    held = everyone[..3].map(it => notices_of(it))
+    held = tower_tenants[..3].map(it => notices_of(it))
     add(manager, kitchen, ["4A"])
 
     for is_restarted in [false, true] {
@@ -102,9 +86,9 @@ test "an added apartment's tenants get the visit's notice, and nothing changes f
         start([])
       }
 
-      expect mail_counts(everyone, since) == [0, 0, 0, 1, 1]
-      expect everyone[..3].map(it => notices_of(it)) == held
-      expect everyone.flat_map(name => notices_of(name)).map(it => it.posted_on.day)
+      expect mail_counts(tower_tenants, since) == [0, 0, 0, 1, 1]
+      expect tower_tenants[..3].map(it => notices_of(it)) == held
+      expect tower_tenants.flat_map(name => notices_of(name)).map(it => it.posted_on.day)
         == [1, 1, 1, 3, 3]
       for name in ["di", "ed"] {
         expect lines_of(mail_to(name, since)[0])[..4] == [
@@ -165,7 +149,7 @@ test "an edit that also takes an apartment off is refused, and a new name isn't 
 
     _ = manager.send(adding(manager, kitchen, ["4A"], name: "Sink A"))
     expect check_of(manager, kitchen).name == "Sink A"
-    expect everyone.flat_map(name => notices_of(name)).map(it => it.pipe_name)
+    expect tower_tenants.flat_map(name => notices_of(name)).map(it => it.pipe_name)
       == List.filled(5, "Kitchen A")
   })
 }
@@ -185,8 +169,8 @@ test "an apartment joins a plan's visit and no other, and hears of its cancellat
     wait(1m)
     since = checkpoint()
     cancel_visit(manager, bath)
-    expect mail_counts(everyone, since) == [1, 1, 1, 1, 1]
-    expect everyone.all(name => {
+    expect mail_counts(tower_tenants, since) == [1, 1, 1, 1, 1]
+    expect tower_tenants.all(name => {
       notices_of(name).any(it => it.pipe_name == "Bath A" and it.fate is :canceled)
     })
   })
@@ -203,8 +187,8 @@ test "only a manager adds an apartment, and an edit that's sent again tells nobo
     same_call = manager.with_header("idempotency-key", "k1")
     expect same_call.send(call) == same_call.send(call)
     expect manager.post_call(call).contains("changed_elsewhere")
-    expect everyone.all(name => notices_of(name).size == 1)
-      and mail_counts(everyone, since) == [0, 0, 0, 1, 1]
+    expect tower_tenants.all(name => notices_of(name).size == 1)
+      and mail_counts(tower_tenants, since) == [0, 0, 0, 1, 1]
   })
 }
 
@@ -319,7 +303,7 @@ test "the manager is told which added apartment needs a paper notice, and prints
     expect tab.texts(css(".paper hgroup p"))
       == ["5A", "4A", "3A", "2A", "1A"].map(it => "Our building, apartment {it}")
     expect tab.texts(css(".paper strong"))[0] == "Thursday, March 18, 2027, 9:00 AM to 1:00 PM"
-    expect mail_counts(everyone, since) == [0, 0, 0, 1, 1]
+    expect mail_counts(tower_tenants, since) == [0, 0, 0, 1, 1]
 
     // Neither screen asks for it again on a later day.
     tab.close()
@@ -369,8 +353,8 @@ test "an edit whose reply is lost gives each new tenant one notice and one mail"
     tab.set_network(each(:lost_reply(1), :lost_request(1)))
     tab.click("Save")
     expect becomes_true(45s, () => tab.is_visible("Posted on Mon, Mar 1 · read by 0 of 5"))
-    expect everyone.all(name => notices_of(name).size == 1)
-    expect mail_counts(everyone, since) == [0, 0, 0, 1, 1]
+    expect tower_tenants.all(name => notices_of(name).size == 1)
+    expect mail_counts(tower_tenants, since) == [0, 0, 0, 1, 1]
   })
 }
 
@@ -390,7 +374,7 @@ test "an edit is saved whole or not at all, even if the server crashes or its di
     expect ["di", "ed"].all(name => notices_of(name).is_empty() != is_saved)
 
     _ = same_call.send(call)
-    expect everyone.all(name => notices_of(name).size == 1)
+    expect tower_tenants.all(name => notices_of(name).size == 1)
   })
 }
 
@@ -445,6 +429,6 @@ test "one edit takes a posted pipe to 250 apartments" {
     apartments = manager.send(Server.apartments.list()).map(it => it.id)
     _ = manager.send(Server.pipes.update(kitchen, Edit.of(saved, Details { ..saved, apartments })))
     expect doors_of(manager, kitchen).size == 250
-      and mail_counts(everyone, since) == [0, 0, 0, 1, 1]
+      and mail_counts(tower_tenants, since) == [0, 0, 0, 1, 1]
   })
 }

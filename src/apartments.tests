@@ -1,8 +1,8 @@
 import test_tabs { css }
 import server/scenarios { TestClient }
 import ./main { play }
-import ./posting { house, House }
 import ./helpers/accounts { signed_in }
+import ./helpers/buildings { House, house }
 import ./helpers/steps { cancel_visit, post_for }
 
 with scenarios

@@ -3,8 +3,8 @@ import server/scenarios { becomes_true, wait }
 import ./apartments
 import ./main { play }
 import ./notices
-import ./posting { house, House }
 import ./helpers/accounts { signed_in, technician }
+import ./helpers/buildings { House, house }
 import ./helpers/steps {
   add_pipe, call_to_record, fates, mark, post_for, posted_id, set_apartments,
 }

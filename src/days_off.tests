@@ -4,10 +4,9 @@ import server/scenarios { TestClient, kill, start, wait }
 import ../share/building { Building }
 import ../share/dates { march }
 import ./checks
-import ./loads { block, Block }
 import ./main { play }
-import ./posting { house, House }
 import ./helpers/accounts { invited, signed_in }
+import ./helpers/buildings { Block, block, House, house }
 import ./helpers/steps {
   call_to_post, cancel_visit, check_of, close, post_for, reopen, set_building,
 }

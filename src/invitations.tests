@@ -4,13 +4,13 @@ import server/scenarios {
 }
 import ../share/roles { Role }
 import ./account
-import ./additions { tower }
 import ./main { play }
 import ./people { Profile }
 import ./reset
 import ./helpers/accounts {
   accepts, id_of, invitation, invited, new_link, person, set_role, signed_in,
 }
+import ./helpers/buildings { tower }
 import ./helpers/inbox { codes_to }
 
 with scenarios

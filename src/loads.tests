@@ -1,54 +1,18 @@
 import json
 import tasks
 import test_tabs { css }
-import server/scenarios { TestClient, becomes_true, wait }
+import server/scenarios { becomes_true, wait }
 import ../share/dates { march }
-import ./apartments
 import ./main { play }
 import ./office
 import ./helpers/accounts { invited, signed_in, technician }
+import ./helpers/buildings { block, Block }
 import ./helpers/steps {
   add_pipe, call_to_post, call_to_record, cancel_visit, check_of, fates, mark, post_for,
   set_building, set_due, set_limit,
 }
 
 with scenarios
-
-// Three floors of apartments A to C. Bath A and Kitchen A run through the A's, Kitchen B through
-// the B's and Kitchen C through the C's.
-pub data Block {
-  manager: TestClient,
-  tenants: Map<Text, TestClient>,  // by apartment
-  bath_a: Text,
-  kitchen_a: Text,
-  kitchen_b: Text,
-  kitchen_c: Text,
-}
-
-// Each apartment has one tenant, and the one in 1A is called t1a.
-pub fn block(limit: building.DailyLimit?, due: Int = 12) -> Block {
-  manager = signed_in("manager")
-  var tenants = Map<Text, TestClient>()
-  for floor in 1..=3 {
-    labels: List<Text> = ["{floor}A", "{floor}B", "{floor}C"]
-    manager.send(Server.apartments.add(floor, labels.map(it => copy it)))
-    for label in labels {
-      tenants[label] = invited("t{label.lower_ascii()}", home: label).0
-    }
-  }
-
-  set_limit(manager, limit)
-
-  // These are added out of order, so that their ids don't sort as their names do.
-  Block {
-    kitchen_c: add_pipe(manager, "Kitchen C", ["1C", "2C", "3C"], due: due),
-    kitchen_a: add_pipe(manager, "Kitchen A", ["1A", "2A", "3A"], due: due),
-    kitchen_b: add_pipe(manager, "Kitchen B", ["1B", "2B", "3B"], due: due),
-    bath_a: add_pipe(manager, "Bath A", ["1A", "2A", "3A"], due: due),
-    manager,
-    tenants,
-  }
-}
 
 test "a manager sets a limit from 1 to 1,000, or none" with test_tabs {
   play(() => {

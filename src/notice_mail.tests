@@ -3,11 +3,10 @@ import zone
 import server/scenarios { OutgoingCall, TestClient, checkpoint, set_peer, wait }
 import ../share/building { Building, Hours, on_the_hour }
 import ../share/dates { march }
-import ./additions { Tower, tower }
 import ./days
 import ./main { play }
-import ./posting { house, House }
 import ./helpers/accounts { move_to, technician }
+import ./helpers/buildings { House, house, tower, Tower }
 import ./helpers/inbox { first_lines_to, mail_to, subject_of, subjects_to }
 import ./helpers/relay { Desk, play_with_relay, Relay, restart_on_relay, Treatment }
 import ./helpers/steps {

@@ -1,8 +1,8 @@
 import test_tabs { css }
 import server/scenarios { becomes_true, wait }
 import ./main { play }
-import ./posting { house, House }
 import ./helpers/accounts { move_to }
+import ./helpers/buildings { House, house }
 import ./helpers/steps { add_pipe, cancel_visit, fates, mark, post_for, posted_id }
 
 with scenarios

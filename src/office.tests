@@ -2,15 +2,14 @@ import tasks
 import test_tabs { BrowserTab, css }
 import server/scenarios { TestClient, checkpoint, kill, start, wait }
 import ../share/dates { march }
-import ./additions { tower }
 import ./apartments
 import ./checks
 import ./days_off
 import ./main { play, play_on }
 import ./people
 import ./pipes { Details }
-import ./posting { house, House }
 import ./helpers/accounts { accepts, id_of, invited, move_to, person, signed_in, technician }
+import ./helpers/buildings { House, house, tower }
 import ./helpers/inbox { all_mail, subject_of }
 import ./helpers/steps {
   add_pipe, call_to_record, cancel_visit, check_of, fates, post_for, posted_id, set_apartments,

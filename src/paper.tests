@@ -2,7 +2,6 @@
 import test_tabs { BrowserTab, css }
 import server/scenarios { TestClient, start, checkpoint, wait }
 import ../share/dates { march }
-import ./additions { Tower, tower }
 import ./apartments
 import ./main { play }
 import ./notices
@@ -10,6 +9,7 @@ import ./people
 import ./helpers/accounts {
   accepts, id_of, invitation, invited, move_to, new_link, signed_in, technician,
 }
+import ./helpers/buildings { tower, Tower }
 import ./helpers/inbox { mail_to, subject_of }
 import ./helpers/steps { add_pipe, post_for, posted_id }
 

@@ -1,11 +1,10 @@
 import test_tabs { BrowserTab, css }
 import server/scenarios { TestClient, checkpoint, kill, start, wait }
 import ../share/dates { march }
-import ./additions { Tower, tower }
 import ./apartments
 import ./main { play }
-import ./posting { house, House }
 import ./helpers/accounts { signed_in, technician }
+import ./helpers/buildings { House, house, tower, Tower }
 import ./helpers/inbox { all_mail }
 import ./helpers/steps {
   add_pipe, apartment_id, call_to_post_plan, call_to_record, cancel_visit, check_of, plan_of,

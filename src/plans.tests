@@ -6,15 +6,14 @@ import ../share/dates { march }
 import ./apartments
 import ./checks
 import ./days_off
-import ./loads { block, Block }
 import ./main { play }
 import ./notices
 import ./office
 import ./people { Profile }
 import ./pipes
-import ./posting { house, House }
 import ./visits
 import ./helpers/accounts { invited, move_to, signed_in, technician }
+import ./helpers/buildings { Block, block, House, house }
 import ./helpers/inbox { all_mail, mail_counts }
 import ./helpers/steps {
   add_pipe, call_to_post, call_to_post_plan, cancel_visit, check_of, close, fates, mark, plan_of,

@@ -1,44 +1,19 @@
 import tasks
-import server/scenarios { TestClient, anonymous, kill, start, wait }
+import server/scenarios { anonymous, kill, start, wait }
 import ../share/building { Building }
 import ../share/dates { march }
-import ./apartments
 import ./checks
 import ./days
 import ./main { play }
 import ./pipes
-import ./helpers/accounts { invited, move_to, signed_in, technician }
+import ./helpers/accounts { invited, move_to, technician }
+import ./helpers/buildings { House, house }
 import ./helpers/steps {
-  add_pipe, call_to_cancel, call_to_post, cancel_visit, check_of, fates, mark, post_for, posted_id,
+  call_to_cancel, call_to_post, cancel_visit, check_of, fates, mark, post_for, posted_id,
   set_apartments, set_building,
 }
 
 with scenarios
-
-// Ann lives in 1A and Bo in 2A, and 3A is empty. The kitchen pipe passes through all three, and is
-// due on Friday, March 12. Cy lives in 1B, on no pipe.
-pub data House {
-  manager: TestClient,
-  ann: TestClient,
-  bo: TestClient,
-  cy: TestClient,
-  kitchen: Text,
-}
-
-pub fn house() -> House {
-  manager = signed_in("manager")
-  for floor in 1..=3 {
-    manager.send(Server.apartments.add(floor, ["{floor}A", "{floor}B"]))
-  }
-
-  House {
-    ann: invited("ann", home: "1A").0,
-    bo: invited("bo", home: "2A").0,
-    cy: invited("cy", home: "1B").0,
-    kitchen: add_pipe(manager, "Kitchen", ["1A", "2A", "3A"], due: 12),
-    manager,
-  }
-}
 
 test "a date that can't be posted is refused, with the reason and the earliest that can" {
   play(() => {

@@ -3,8 +3,8 @@ import server/scenarios { wait }
 import ../share/dates { march }
 import ./main { play }
 import ./pipes
-import ./posting { house, House }
 import ./helpers/accounts { technician }
+import ./helpers/buildings { House, house }
 import ./helpers/steps {
   apartment_id, call_to_cancel, call_to_record, fates, post_for, posted_id, set_apartments,
 }

@@ -5,8 +5,9 @@ import ../share/building { Building }
 import ../share/dates { march }
 import ./main { play }
 import ./notices
-import ./posting { house, House }
+import ./posting
 import ./helpers/accounts { technician }
+import ./helpers/buildings { House, house }
 import ./helpers/steps {
   add_pipe, call_to_record, cancel_visit, fates, post_for, posted_id, set_building,
 }
