@@ -6,10 +6,8 @@ import ../share/dates { march }
 import ./checks
 import ./main { play }
 import ./helpers/accounts { invited, signed_in }
-import ./helpers/buildings { Block, block, House, house }
-import ./helpers/steps {
-  call_to_post, cancel_visit, check_of, close, post_for, reopen, set_building,
-}
+import ./helpers/buildings { block, Block, house, House }
+import ./helpers/steps { call_to_post, cancel_visit, check_of, close, post_for, reopen, set_building }
 
 with scenarios
 

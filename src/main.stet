@@ -31,8 +31,8 @@ claim never uses private_rows.read_as except [
   state.State.rules,
 ]
 
-// Only these calls can give a notice. Each one's form has to warn about UTC, as office.tests
-// checks.
+// Only these calls can give a notice. Each one's form has to warn about UTC, as
+// utc_warning.tests checks.
 claim never uses notices.give except [
   posting.post,
   plans.post,

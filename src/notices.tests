@@ -2,7 +2,7 @@ import test_tabs { css }
 import server/scenarios { becomes_true, wait }
 import ./main { play }
 import ./helpers/accounts { move_to }
-import ./helpers/buildings { House, house }
+import ./helpers/buildings { house, House }
 import ./helpers/steps { add_pipe, cancel_visit, fates, mark, post_for, posted_id }
 
 with scenarios

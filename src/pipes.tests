@@ -4,12 +4,9 @@ import ../share/dates { march }
 import ./apartments
 import ./main { play }
 import ./helpers/accounts { signed_in, technician }
-import ./helpers/buildings { House, house, tower, Tower }
+import ./helpers/buildings { house, House, tower, Tower }
 import ./helpers/inbox { all_mail }
-import ./helpers/steps {
-  add_pipe, apartment_id, call_to_post_plan, call_to_record, cancel_visit, check_of, plan_of,
-  post_for, posted_id, set_apartments, set_due,
-}
+import ./helpers/steps { add_pipe, apartment_id, call_to_post_plan, call_to_record, cancel_visit, check_of, plan_of, post_for, posted_id, set_apartments, set_due }
 
 with scenarios
 

@@ -7,11 +7,8 @@ import ./days
 import ./main { play }
 import ./pipes
 import ./helpers/accounts { invited, move_to, technician }
-import ./helpers/buildings { House, house }
-import ./helpers/steps {
-  call_to_cancel, call_to_post, cancel_visit, check_of, fates, mark, post_for, posted_id,
-  set_apartments, set_building,
-}
+import ./helpers/buildings { house, House }
+import ./helpers/steps { call_to_cancel, call_to_post, cancel_visit, check_of, fates, mark, post_for, posted_id, set_apartments, set_building }
 
 with scenarios
 
