@@ -97,7 +97,7 @@ These are only tested:
 - That an ended invitation lets nobody in, and a new link does.
 - Stale screens, people acting at once, lost replies, crashes and restarts.
 
-src/access.tests plays scenes with a secret and without it, and compares all that the others are sent by every route. They include neighbors, and people who move in or out. src/model.tests compares the server with a plain model on generated steps, with two pipes through one apartment, and changes to the notice period, the working days, the time zone, the limit, the days off and the pipes, apartments that join a posted visit, and plans that may have gone stale. src/plans.tests compares generated plans with posting each pipe's suggestion in turn. src/notice_mail.tests compares a tenant's mail with their screen on generated steps, while the relay comes and goes, or is slow, defers or hangs up. src/invitations.tests tries every link that was mailed on generated steps, as their senders come and go. src/paper.tests reads every screen that asks for paper, as generated tenants accept, move and leave. src/earlier_releases.tests opens four small stores that earlier releases saved, which are in test/earlier_release.
+src/access.tests plays scenes with a secret and without it, and compares all that the others are sent by every route. They include neighbors, and people who move in or out. src/model.tests compares the server with a plain model on generated steps, with two pipes through one apartment, and changes to the notice period, the working days, the time zone, the limit, the days off and the pipes, apartments that join a posted visit, and plans that may have gone stale. src/plans.tests compares generated plans with posting each pipe's suggestion in turn. src/notice_mail.tests compares a tenant's mail with their screen on generated steps, while the relay comes and goes, or is slow, defers or hangs up. src/invitations.tests tries every link that was mailed on generated steps, as their senders come and go. src/paper.tests reads every screen that asks for paper, as generated tenants accept, move and leave. src/earlier_releases.tests opens six small stores that earlier releases saved, which are in test/earlier_release.
 
 ## The code
 - src/ is the server. Start with state.stet, which has the tables and their rules, and access.stet, which says who may see what.

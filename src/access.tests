@@ -13,7 +13,10 @@ import ./plans
 import ./posting
 import ./helpers/accounts { id_of, invited, move_to, signed_in, technician }
 import ./helpers/buildings { house, House }
-import ./helpers/steps { add_pipe, apartment_id, call_to_post, call_to_post_plan, call_to_record, mark, plan_of, post_for, posted_id, set_apartments }
+import ./helpers/steps {
+  add_pipe, apartment_id, call_to_post, call_to_post_plan, call_to_record, mark, plan_of, post_for,
+  posted_id, set_apartments,
+}
 
 // This fails if a user can see or change what's another's, or use what's only for a manager. It
 // finds each export by itself.

@@ -1,9 +1,9 @@
 import test_tabs { css }
-import server/scenarios { TestClient }
+import server/scenarios
 import ./main { play }
 import ./helpers/accounts { signed_in }
 import ./helpers/buildings { house, House }
-import ./helpers/steps { cancel_visit, post_for }
+import ./helpers/steps { cancel_visit, post_for, set_door }
 
 with scenarios
 
@@ -49,9 +49,4 @@ test "the technician isn't sent to a door that wasn't on the notices" {
     cancel_visit(manager, kitchen)
     set_door(manager, "3A", Door { label: "4C", floor: 4 })
   })
-}
-
-fn set_door(manager: TestClient, label: Str, door: Door) {
-  listed = manager.send(Server.apartments.list()).filter(it => it.door.label == label)
-  _ = manager.send(Server.apartments.update(listed[0].id, Edit.of(listed[0].door, door)))
 }

@@ -5,7 +5,9 @@ import ./main { play }
 import ./notices
 import ./helpers/accounts { signed_in, technician }
 import ./helpers/buildings { house, House }
-import ./helpers/steps { add_pipe, call_to_record, fates, mark, post_for, posted_id, set_apartments }
+import ./helpers/steps {
+  add_pipe, call_to_record, fates, mark, post_for, posted_id, set_apartments,
+}
 
 with scenarios
 

@@ -6,8 +6,10 @@ import ../share/dates { march }
 import ./checks
 import ./main { play }
 import ./helpers/accounts { invited, signed_in }
-import ./helpers/buildings { block, Block, house, House }
-import ./helpers/steps { call_to_post, cancel_visit, check_of, close, post_for, reopen, set_building }
+import ./helpers/buildings { block, Block, House, house, tower }
+import ./helpers/steps {
+  call_to_post, cancel_visit, check_of, close, mark, post_for, reopen, set_building,
+}
 
 with scenarios
 
@@ -59,6 +61,31 @@ test "days are closed and reopened from today to 365 days ahead" {
 
     manager.send(Server.days_off.set(march(1), march(366), is_closed))
     expect closed_days(manager).size == if is_closed { 366 } else { 0 }
+  })
+}
+
+test "a span with two faults is refused for the first, whether it's marked or closed" {
+  play(() => {
+    manager = tower().manager
+    refusals: List<(Int, Int, Text)> = [
+      (-1, -2, "The last day can't be before the first."),
+      (0, 400, "Sunday, February 28 has already passed."),
+    ]
+
+    for (first, last, reason) in refusals {
+      expect mark(signed_in("ann"), first, last: last) fails e and e.message == reason
+      expect close(manager, first, last: last) fails e and e.message == reason
+    }
+  })
+}
+
+test "the days on either side of a visit can be closed, but not a span across it" {
+  play(() => {
+    manager = tower().manager
+    close(manager, 15, last: 17)
+    close(manager, 19, last: 22)
+    expect close(manager, 17, last: 19) fails e
+      and e.message.contains("This visit is posted: Kitchen A on Thursday, March 18.")
   })
 }
 

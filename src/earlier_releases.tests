@@ -12,8 +12,10 @@ import ./office
 import ./people
 import ./pipes { Details }
 import ./helpers/accounts { accepts, id_of, signed_in }
-import ./helpers/screens { utc_warnings }
-import ./helpers/steps { check_of, fates, set_apartments, set_building, set_limit, set_notice }
+import ./helpers/screens { expect_complete_without_4a, utc_warnings }
+import ./helpers/steps {
+  cancel_visit, check_of, fates, set_apartments, set_building, set_limit, set_notice,
+}
 
 with scenarios
 
@@ -122,5 +124,36 @@ test "an apartment can join a visit that an earlier release saved" {
     _ = manager.with_header("idempotency-key", "not-a-saved-key").send(call)
     visit = manager.send(Server.checks.one(id)).posted
     expect visit?.summary.day == march(4) and visit?.summary.door_count == 6
+  })
+}
+
+// Stores that scenes saved in the tower, on the last release whose pipes had `reopened_from`. In
+// the first, Kitchen A was completed on March 18, and 4A was then added. In the second, so were
+// Bath A and Gas A, and each was then posted again. By March 22, Bath A's visit was canceled, Gas
+// A's had found 4A shut, and Kitchen A's was still to come.
+const saved_reopened: [u8] = embed "../test/earlier_release/reopened.journal"
+const saved_posted_again: [u8] = embed "../test/earlier_release/posted_again.journal"
+
+test "a check that an earlier release reopened is complete again once its additions are taken off"
+    with test_tabs {
+  play_upgraded(saved_reopened, () => {
+    wait(24h * 18)
+    manager = signed_in("manager")
+    expect_complete_without_4a(manager, manager.send(Server.checks.overview()).checks[0].id)
+  })
+}
+
+test "a reopened check that an earlier release posted again is open for good" {
+  play_upgraded(saved_posted_again, () => {
+    wait(24h * 22)
+    manager = signed_in("manager")
+    listed = manager.send(Server.checks.overview()).checks
+    expect listed.map(it => "{it.name} {it.progress.name}")
+      == ["Bath A needs_date", "Gas A needs_date", "Kitchen A posted"]
+    cancel_visit(manager, listed[2].id)
+    for check in listed {
+      set_apartments(manager, check.id, ["1A", "2A", "3A"])
+      expect check_of(manager, check.id).progress is :needs_date
+    }
   })
 }

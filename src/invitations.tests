@@ -1,11 +1,15 @@
 import tasks
-import server/scenarios { PeerResponse, TestClient, set_peer, anonymous, checkpoint, kill, start, wait }
+import server/scenarios {
+  PeerResponse, TestClient, set_peer, anonymous, checkpoint, kill, start, wait,
+}
 import ../share/roles { Role }
 import ./account
 import ./main { play }
 import ./people { Profile }
 import ./reset
-import ./helpers/accounts { accepts, id_of, invitation, invited, new_link, person, set_role, signed_in }
+import ./helpers/accounts {
+  accepts, id_of, invitation, invited, new_link, person, set_role, signed_in,
+}
 import ./helpers/buildings { tower }
 import ./helpers/inbox { codes_to }
 

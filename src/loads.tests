@@ -7,7 +7,10 @@ import ./main { play }
 import ./office
 import ./helpers/accounts { invited, signed_in, technician }
 import ./helpers/buildings { block, Block }
-import ./helpers/steps { add_pipe, call_to_post, call_to_record, cancel_visit, check_of, fates, mark, post_for, set_building, set_due, set_limit }
+import ./helpers/steps {
+  add_pipe, call_to_post, call_to_record, cancel_visit, check_of, fates, mark, post_for,
+  set_building, set_due, set_limit,
+}
 
 with scenarios
 

@@ -9,7 +9,9 @@ import ./helpers/accounts { move_to, technician }
 import ./helpers/buildings { house, House, tower, Tower }
 import ./helpers/inbox { first_lines_to, mail_to, subject_of, subjects_to }
 import ./helpers/relay { Desk, play_with_relay, Relay, restart_on_relay, Treatment }
-import ./helpers/steps { add_pipe, call_to_record, cancel_visit, fates, post_for, posted_id, set_apartments, set_building }
+import ./helpers/steps {
+  add_pipe, call_to_record, cancel_visit, fates, post_for, posted_id, set_apartments, set_building,
+}
 
 with scenarios
 

@@ -1,9 +1,11 @@
 import test_tabs { css }
-import server/scenarios { becomes_true, wait }
+import server/scenarios { becomes_true, checkpoint, wait }
+import ../share/building { Building }
 import ./main { play }
-import ./helpers/accounts { move_to }
-import ./helpers/buildings { house, House }
-import ./helpers/steps { add_pipe, cancel_visit, fates, mark, post_for, posted_id }
+import ./helpers/accounts { move_to, signed_in }
+import ./helpers/buildings { house, House, tower, Tower }
+import ./helpers/inbox { mail_counts }
+import ./helpers/steps { add_pipe, cancel_visit, fates, mark, post_for, posted_id, set_building }
 
 with scenarios
 
@@ -124,5 +126,19 @@ test "a notice and a cancellation both stay at the top on the day itself" with t
     tab = ann.open_tab("/")
     expect tab.texts(css(".kind")) == ["Notice of entry · today"]
     expect tab.count(css(".canceled")) == 1 and tab.count(css(".past")) == 0
+  })
+}
+
+test "a notice's contact follows Settings, on screen and on paper, and isn't mailed"
+    with test_tabs {
+  play(() => {
+    Tower { manager, kitchen } = tower()
+    wait(1m)
+    since = checkpoint()
+    set_building(manager, Building { contact: "555 0100" })
+    expect signed_in("ann").open_tab("/").texts(css(".notice dd")).last() == "555 0100"
+    paper = manager.open_tab("/visits/{posted_id(manager, kitchen)}/paper")
+    expect paper.texts(css(".paper dd:last-child")) == List.filled(3, "555 0100")
+    expect mail_counts(["ann"], since) == [0]
   })
 }

@@ -6,7 +6,9 @@ import ./apartments
 import ./main { play }
 import ./notices
 import ./people
-import ./helpers/accounts { accepts, id_of, invitation, invited, move_to, new_link, signed_in, technician }
+import ./helpers/accounts {
+  accepts, id_of, invitation, invited, move_to, new_link, signed_in, technician,
+}
 import ./helpers/buildings { tower, Tower }
 import ./helpers/inbox { mail_to, subject_of }
 import ./helpers/steps { add_pipe, post_for, posted_id }
@@ -59,6 +61,19 @@ test "an apartment needs paper until one of its tenants accepts their invitation
     expect later.texts(css(".residents"))[0] == "flo Not read yet"
     later.click("Monday, March 22 suits everyone")
     expect reminded(later).is_empty() and not later.screen().contains("Needs paper")
+  })
+}
+
+test "someone whose link has ended is still listed as invited, and still needs paper" {
+  play(() => {
+    (manager, (max, max_id)) = (tower().manager, invited("max", :manager))
+    _ = invitation(max, "flo", home: "5A")
+    manager.send(Server.people.set_disabled(max_id, true))
+    tab = manager.open_tab("/people")
+    expect tab.texts(css("tbody tr")).any(it => it.ends_with("flo@example.com Tenant 5A Invited"))
+    tab.visit("/apartments")
+    expect tab.texts(css("tbody tr")).last()
+      == "5A 5 flo · Needs paper: no tenant has accepted an invitation"
   })
 }
 

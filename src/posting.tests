@@ -1,14 +1,19 @@
 import tasks
-import server/scenarios { anonymous, kill, start, wait }
+import server/scenarios { anonymous, checkpoint, kill, start, wait }
 import ../share/building { Building }
 import ../share/dates { march }
+import ./apartments { Door }
 import ./checks
 import ./days
 import ./main { play }
 import ./pipes
-import ./helpers/accounts { invited, move_to, technician }
-import ./helpers/buildings { house, House }
-import ./helpers/steps { call_to_cancel, call_to_post, cancel_visit, check_of, fates, mark, post_for, posted_id, set_apartments, set_building }
+import ./helpers/accounts { invited, move_to, signed_in, technician }
+import ./helpers/buildings { house, House, tower }
+import ./helpers/inbox { mail_counts }
+import ./helpers/steps {
+  call_to_cancel, call_to_post, cancel_visit, check_of, close, fates, mark, post_for, posted_id,
+  set_apartments, set_building, set_door,
+}
 
 with scenarios
 
@@ -163,5 +168,23 @@ test "a visit whose day has passed isn't replaced until it's canceled" {
     expect post_for(manager, kitchen, 9) fails e and e.message.contains("hasn't been recorded")
     cancel_visit(manager, kitchen)
     post_for(manager, kitchen, 9)
+  })
+}
+
+test "a visit whose day has passed keeps its pipe and its numbers, and holds up nothing else" {
+  play(() => {
+    kitchen = tower().kitchen
+    wait(24h * 18)
+    (manager, since) = (signed_in("manager"), checkpoint())
+    is_posted = "has a visit posted for Thursday, March 18. Cancel that before you"
+    expect set_door(manager, "2A", Door { label: "2B", floor: 2 }) fails e
+      and e.message == "This apartment {is_posted} change its number."
+    removing = Server.pipes.remove(kitchen, Seen.of(manager.send(Server.pipes.details(kitchen))))
+    expect manager.send(removing) fails e and e.message == "This pipe {is_posted} remove it."
+
+    set_building(manager, Building { notice_days: 30, daily_limit: 1 })
+    close(manager, 19, last: 22)
+    move_to(manager, "di", "1A")
+    expect fates(signed_in("di")).is_empty() and mail_counts(["di"], since) == [0]
   })
 }

@@ -84,6 +84,16 @@ test "the dialogs that invite a tenant and edit one warn about UTC, and still sa
   })
 }
 
+test "the dialog that invites someone only warns about UTC for a tenant" with test_tabs {
+  play(() => {
+    tab = signed_in("manager").open_tab("/people")
+    tab.click("Invite someone")
+    expect tab.has_text(css("dialog"), utc_warning)
+    tab.type("Role", "technician")
+    expect not tab.has_text(css("dialog"), utc_warning)
+  })
+}
+
 type Way = post | move_visit | plan | add_apartment | invite | move_in | move_along | make_tenant
 
 // Fills in a form that gives notices, and returns the button that saves it.

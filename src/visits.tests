@@ -8,7 +8,9 @@ import ./notices
 import ./posting
 import ./helpers/accounts { technician }
 import ./helpers/buildings { house, House }
-import ./helpers/steps { add_pipe, call_to_record, cancel_visit, fates, post_for, posted_id, set_building }
+import ./helpers/steps {
+  add_pipe, call_to_record, cancel_visit, fates, post_for, posted_id, set_building,
+}
 
 with scenarios
 

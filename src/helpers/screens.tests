@@ -15,3 +15,19 @@ pub fn utc_warnings(manager: TestClient) -> (Bool, Bool) {
   tab.close()
   (on_overview, in_dialog)
 }
+
+// Takes the tower's Kitchen A, which 4A has reopened since March 18, through three more edits.
+pub fn expect_complete_without_4a(manager: TestClient, kitchen: Str) {
+  tab = manager.open_tab("/checks/{kitchen}/edit")
+  tab.click("5A")
+  tab.type("Name", "Sink A")
+  expect not tab.has_text(css("form"), "reopens")
+  tab.click("Save")
+  for label in ["5A", "4A"] {
+    expect tab.texts(css("h1")) == ["Sink A"]
+    expect tab.texts(css("header .badge")) == ["Needs a date"]
+    for target in ["Edit", label, "Save"] { tab.click(target) }
+  }
+
+  expect tab.is_visible("Completed on Mar 18, 2027")
+}

@@ -9,7 +9,7 @@ import calls { Edit, ExportCall, Seen }
 import server/scenarios { TestClient }
 import ../../share/building { Building }
 import ../../share/dates { march }
-import ../apartments
+import ../apartments { Door }
 import ../checks { Check }
 import ../days
 import ../days_off
@@ -47,6 +47,11 @@ pub fn reopen(manager: TestClient, day: Int) {
 pub fn apartment_id(manager: TestClient, label: Str) -> Text {
   listed = manager.send(Server.apartments.list())
   copy (listed.first_where(it => it.door.label == label) else panic("no such apartment")).id
+}
+
+pub fn set_door(manager: TestClient, label: Str, door: Door) {
+  listed = manager.send(Server.apartments.list()).filter(it => it.door.label == label)
+  _ = manager.send(Server.apartments.update(listed[0].id, Edit.of(listed[0].door, door)))
 }
 
 // Returns the new pipe's id.
