@@ -136,7 +136,7 @@ export query one(staff: Staff, db: State, now: Now, id: Text) -> CheckPage {
     posted: db.posted_visit(id).map(
       ((visit_id, visit)) => visits.in_full(db, access.as_crew(staff), visit_id, visit, today)
     ),
-    completed_by: pipe.completed_by,
+    completed_by: if pipe.completion is :complete(visit_id) { visit_id } else { none },
     history: over.reversed().map(((visit_id, visit)) => visits.summary(db, visit_id, visit, today)),
   }
 }
@@ -190,7 +190,7 @@ fn progress_of(
   posted_day: Date?,
   planner: Planner,
 ) -> (Progress, Date?) {
-  if pipe.completed_by is some(visit_id) {
+  if pipe.completion is :complete(visit_id) {
     return (:complete, access.visit(db, access.as_crew(staff), visit_id).terms.day)
   }
 
@@ -217,7 +217,7 @@ spec fn is_accurate(check: Check, db: State, today: Date) -> Bool {
   pipe = db.pipes.row(check.id) else return false
   if check.due != pipe.due { return false }
   if check.progress is not :posted and not check.objectors.is_empty() { return false }
-  if pipe.completed_by is not none {
+  if pipe.completion is :complete(_) {
     return check.progress is :complete and check.lateness is none
   }
 

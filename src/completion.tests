@@ -1,17 +1,17 @@
 // When a check is complete, reopened or open for good.
 import calls { Edit }
 import test_tabs { BrowserTab, css }
-import server/scenarios { checkpoint, kill, start, wait }
+import server/scenarios { checkpoint, kill, start, stored_rows, wait }
 import ../share/dates { march }
 import ./main { play }
 import ./pipes { Details }
 import ./helpers/accounts { signed_in, technician }
-import ./helpers/buildings { house, House, tower, Tower }
+import ./helpers/buildings { House, house, tower, Tower }
 import ./helpers/inbox { all_mail }
 import ./helpers/screens { expect_complete_without_4a }
 import ./helpers/steps {
-  apartment_id, call_to_post_plan, call_to_record, cancel_visit, check_of, plan_of, post_for,
-  posted_id, set_apartments, set_due,
+  apartment_id, call_to_post, call_to_post_plan, call_to_record, cancel_visit, check_of, plan_of,
+  post_for, posted_id, set_apartments, set_due,
 }
 
 with scenarios
@@ -150,6 +150,16 @@ test "after another visit is posted or the due date changes, only a new visit co
     if posted_id(manager, kitchen) != "" { cancel_visit(manager, kitchen) }
     set_apartments(manager, kitchen, ["1A", "2A", "3A"])
     expect check_of(manager, kitchen).progress is :needs_date
+  })
+}
+
+test "a reopened check is saved as open once another visit is posted, singly or in a plan" {
+  play(() => {
+    Tower { manager, kitchen } = visited_tower()
+    set_apartments(manager, kitchen, ["1A", "2A", "3A", "4A"])
+    expect stored_rows("pipes")[0].value.contains("reopened")
+    manager.send(each(call_to_post(manager, kitchen, 25), call_to_post_plan(plan_of(manager))))
+    expect not stored_rows("pipes")[0].value.contains("reopened")
   })
 }
 

@@ -2,7 +2,7 @@ import test_tabs
 import server/scenarios { wait }
 import ./main { play }
 import ./helpers/accounts { move_to, signed_in, technician }
-import ./helpers/buildings { house, House }
+import ./helpers/buildings { House, house }
 import ./helpers/steps {
   add_pipe, call_to_record, cancel_visit, post_for, set_building, set_notice,
 }

@@ -8,6 +8,7 @@ import ../share/dates
 import ./access
 import ./additions
 import ./calendar
+import ./completion
 import ./notice_mail
 import ./notices
 import ./rows { Pipe }
@@ -31,12 +32,9 @@ export query posted_day(staff: Staff, db: State, id: Text) -> Date? {
   db.posted_visit(id)?.1.terms.day
 }
 
-// If the check is complete, the apartments that its visit entered. Any other would reopen it.
-export query entered(staff: Staff, db: State, id: Text) -> List<Text>? {
-  pipe = access.pipe(db, staff, id)
-  if pipe.completed_by is none { return none }
-  (_, report) = try db.completion(id, pipe)
-  report.doors.filter(it => it.outcome is :entered).map(it => it.apartment_id)
+// If the check is complete, the apartments that an edit can tick without reopening it.
+export query covered_apartments(staff: Staff, db: State, id: Text) -> List<Text>? {
+  completion.covered_apartments(db, id, access.pipe(db, staff, id))
 }
 
 export mutation add(staff: Staff, edit db: State, edit tx: Tx, details: Details) -> Text {
@@ -108,7 +106,7 @@ export mutation update(
   is_same_list = edited.apartments.sorted() == saved.apartments.sorted()
   apartments = if is_same_list { copy saved.apartments } else { copy edited.apartments }
 
-  pipe = with_completion(db, id, saved, Pipe { name, place, apartments, due })
+  pipe = completion.after_edit(db, id, saved, Pipe { name, place, apartments, due })
 
   if not is_same_list and db.posted_visit(id) is some((visit_id, visit)) {
     additions.extend_visit(edit db, edit tx, staff, visit_id, visit, apartments)
@@ -116,27 +114,6 @@ export mutation update(
 
   db.pipes.put(id, pipe)
   Details(pipe)
-}
-
-// Carries over the visit that completed the check. An apartment that it didn't enter reopens the
-// check until that's taken off again, and a new due date does so for good.
-fn with_completion(db: State, id: Str, saved: Pipe, edited: Pipe) -> Pipe {
-  claim if succeeds { Details(result) == Details(edited) }
-
-  (visit_id, report) = db.completion(id, saved) else return edited
-  is_all_entered = report.entered_all(edited.apartments)
-  if edited.due != saved.due {
-    if saved.completed_by is none or not is_all_entered { return edited }
-    fail calls.invalid(
-      `Nothing was saved. This check is complete, so its due date can't change. To start the next check, use "Plan it" on the pipe's screen.`
-    )
-  }
-
-  if is_all_entered {
-    Pipe { ..edited, completed_by: visit_id }
-  } else {
-    Pipe { ..edited, reopened_from: visit_id }
-  }
 }
 
 // Starts a pipe's next check, once the visit `completed_by` has completed its last.
@@ -148,16 +125,12 @@ export mutation plan_next(
   completed_by: Text,
   due: Date,
 ) {
-  pipe = access.pipe(db, staff, id)
-  if pipe.completed_by != completed_by {
-    fail calls.invalid("This pipe already has a check under way.")
-  }
-
+  pipe = completion.with_next_check(access.pipe(db, staff, id), completed_by, due)
   if due < calendar.today(db.building, tx.now) {
     fail calls.invalid("That day has already passed.", field: "due")
   }
 
-  db.pipes.put(id, Pipe { ..pipe, due, completed_by: none, reopened_from: none })
+  db.pipes.put(id, pipe)
 }
 
 export mutation remove(staff: Staff, edit db: State, id: Text, seen: Seen<Details>) {

@@ -127,7 +127,7 @@ fn needing_dates(db: State, due_by: Date) -> List<(Text, Pipe)> {
 fn needs_date(db: State, id: Str, pipe: Pipe) -> Bool {
   claim result == is_waiting(db, id, pipe)
 
-  pipe.completed_by is none and db.posted_visit(id) is none
+  pipe.completion is not :complete(_) and db.posted_visit(id) is none
 }
 
 fn visit_count(db: State, id: Str) -> Int { db.visits.count_by(it => it.pipe, id) }
@@ -271,7 +271,7 @@ fn objection(db: State, staff: Staff, loads: Loads, entry: Entry, today: Date) -
     return "It has been posted since the plan was made."
   }
 
-  if Details(pipe) != entry.details or pipe.completed_by is not none {
+  if Details(pipe) != entry.details or pipe.completion is :complete(_) {
     return "It has been changed since the plan was made."
   }
 
@@ -314,7 +314,7 @@ spec fn is_open(db: State, earlier: [Entry], doors: [Text], today: Date, day: Da
 }
 
 spec fn is_waiting(db: State, pipe_id: Str, pipe: Pipe) -> Bool {
-  pipe.completed_by is none and every id: Text { not db.is_posted_for(id, pipe_id) }
+  pipe.completion is not :complete(_) and every id: Text { not db.is_posted_for(id, pipe_id) }
 }
 
 // Whether the pipe is as the entry has it, and still needs a date.

@@ -8,6 +8,7 @@ import ../share/planning { Planner }
 import ./access
 import ./apartments
 import ./calendar
+import ./completion
 import ./days_off
 import ./homes
 import ./loads { Loads, of_visit }
@@ -38,7 +39,10 @@ export mutation post(
   pipe_id = seen.value.pipe_id
   pipe = access.pipe(db, staff, pipe_id)
   seen.check_unchanged(SeenPipe(db, pipe_id, pipe))
-  if pipe.completed_by is not none { fail calls.invalid("This pipe's check is already complete.") }
+  if pipe.completion is :complete(_) {
+    fail calls.invalid("This pipe's check is already complete.")
+  }
+
   today = calendar.today(db.building, tx.now)
   check_day(db, staff, pipe, today, day)
 
@@ -86,15 +90,18 @@ pub fn terms_for(
 fn announce(edit db: State, edit tx: Tx, today: Date, terms: Terms) {
   visit_id = tx.new_id()
   db.visits.insert(visit_id, Visit { terms })
+  completion.note_posting(edit db, terms.pipe_id)
   tell_tenants(edit db, edit tx, today, visit_id, terms.apartments)
 }
 
 pub fn announce_all(edit db: State, edit tx: Tx, today: Date, all: [Terms]) {
   claim are_added(old db, db, all) and are_told_of_new_visits(old db, db, today)
+  claim are_only_opened(old db, db, all)
 
   for done, terms in all {
     invariant are_added(old db, db, all[..done])
     invariant are_told_of_new_visits(old db, db, today)
+    invariant are_only_opened(old db, db, all[..done])
 
     announce(edit db, edit tx, today, terms)
   }
@@ -115,6 +122,19 @@ spec fn are_added(before: State, after: State, all: [Terms]) -> Bool {
         identical(after.visits.row(id), before.visits.row(id))
       }
     }
+}
+
+// Whether the pipes are as they were, except that those of these visits are no longer reopened.
+spec fn are_only_opened(before: State, after: State, all: [Terms]) -> Bool {
+  after.pipes.has_same_origin(before.pipes) and every id: Text {
+    if before.pipes.row(id) is some(pipe)
+        and pipe.completion is :reopened(_)
+        and any terms in all { terms.pipe_id == id } {
+      identical(after.pipes.row(id), some(Pipe { ..pipe, completion: :open }))
+    } else {
+      identical(after.pipes.row(id), before.pipes.row(id))
+    }
+  }
 }
 
 spec fn are_told_of_new_visits(before: State, after: State, today: Date) -> Bool {

@@ -8,7 +8,8 @@ import ../share/roles { Role }
 import ./access
 import ./apartments
 import ./calendar
-import ./rows { DoorResult, Pipe, Report, Visit }
+import ./completion
+import ./rows { DoorResult, Report, Visit }
 import ./state { State }
 
 // What a technician fills in. A door's outcome is none until they've been to it.
@@ -51,14 +52,7 @@ export mutation record(
   }
 
   db.visits.put(visit_id, Visit { terms: visit.terms, status: :recorded(report) })
-
-  pipe = db.pipes.get(visit.terms.pipe_id) else panic("a posted visit's pipe isn't removed")
-  is_complete = report.entered_all(pipe.apartments)
-  if is_complete {
-    db.pipes.put(visit.terms.pipe_id, Pipe { ..pipe, completed_by: visit_id, reopened_from: none })
-  }
-
-  is_complete
+  completion.note_record(edit db, visit.terms.pipe_id, visit_id, report)
 }
 
 // Whether a technician has an outcome for each door of a posted visit whose day has come.

@@ -53,10 +53,36 @@ pub data Diary { days: List<Date> }
 
 pub type ApartmentIds = List<Text> where 1 <= it.size <= 250, "Choose from 1 to 250 apartments."
 
+// Whether a check is done. The text is the id of the visit that completed it, and completion.stet
+// says how one case leads to another.
+pub type Completion = open | complete(Text) | reopened(Text)
+
 // `place` says where the pipe runs inside an apartment, so that tenants can clear the way.
-// `completed_by` is the visit that completed the check that's `due`, until the next one is planned.
-// That visit is `reopened_from` instead while the pipe has an apartment that it didn't enter.
+// `completion` is that of the check that's `due`.
 pub data Pipe {
+  name: Name,
+  place: Remark,
+  apartments: ApartmentIds,
+  due: Date,
+  completion: Completion = :open,
+}
+
+pub Pipe is store.Row {
+  version = 2
+
+  fn upgrade(take old: PipeV1) -> Pipe {
+    completion: Completion = match (old.completed_by, old.reopened_from) {
+      (some(visit_id), _) => :complete(visit_id)
+      (none, some(visit_id)) => :reopened(visit_id)
+      (none, none) => :open
+    }
+
+    Pipe { name: old.name, place: old.place, apartments: old.apartments, due: old.due, completion }
+  }
+}
+
+// A pipe as earlier releases saved it.
+data PipeV1 {
   name: Name,
   place: Remark,
   apartments: ApartmentIds,
@@ -65,9 +91,7 @@ pub data Pipe {
   reopened_from: Text? = none,
 }
 
-pub fn Pipe.credited_visit(self) -> Text? {
-  if @completed_by is none { @reopened_from } else { @completed_by }
-}
+pub PipeV1 is store.Row
 
 pub data PipeIndexes { name: store.Index<Text>, apartment: store.Index<Text> }
 

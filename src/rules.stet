@@ -20,8 +20,8 @@ fn is_building_same(before: State, after: State, role: Role) -> Bool {
 fn is_only_completed(was: Pipe?, now: Pipe?) -> Bool {
   was is some(earlier)
     and now is some(pipe)
-    and pipe.completed_by is not none
-    and pipe == Pipe { ..earlier, completed_by: pipe.completed_by, reopened_from: none }
+    and pipe.completion is :complete(_)
+    and pipe == Pipe { ..earlier, completion: pipe.completion }
 }
 
 fn are_own_days(before: State, after: State, user_id: Str) -> Bool {
@@ -409,28 +409,59 @@ fn has_only_grown(earlier: Visit, visit: Visit) -> Bool {
     }
 }
 
+// ## Completing a check
+
+// The visit that completed a pipe's check, even if that has been reopened since.
+fn credited_visit(pipe: Pipe?) -> Text? {
+  match (try pipe).completion {
+    :open => none
+    :complete(visit_id) | :reopened(visit_id) => visit_id
+  }
+}
+
+// Whether that's this visit, which has this report, and the pipe has had no later one.
+pub spec fn State.still_counts(self, pipe_id: Str, pipe: Pipe, id: Text, found: Report) -> Bool {
+  credited_visit(pipe) == id
+    and @visits.row(id)?.status == :recorded(found)
+    and @visits.row(id)?.terms.pipe_id == pipe_id
+    and every other: Text { other <= id or @visits.row(other)?.terms.pipe_id != pipe_id }
+}
+
+fn State.visit_that_counts(self, pipe_id: Str, pipe: Pipe) -> (Text, Report)? {
+  claim every id: Text, found: Report {
+    (result == (id, found)) == @still_counts(pipe_id, pipe, id, found)
+  }
+
+  visit_id = try credited_visit(pipe)
+  visit = try @visits.get(visit_id)
+  :recorded(report) = visit.status else return none
+  is_latest = @visits.all_with_key(it => it.pipe, pipe_id).keys().all(id => id <= visit_id)
+  if is_latest and visit.terms.pipe_id == pipe_id { (visit_id, report) } else { none }
+}
+
 fn are_completions_earned(before: State, after: State) -> Bool {
   after.pipes.all_changes(before.pipes, (id, was, now) => {
     pipe = now else return true
-    if pipe.completed_by is none {
-      return pipe.reopened_from is none or pipe.reopened_from == was?.credited_visit()
+    match pipe.completion {
+      :open => true
+      :reopened(visit_id) => credited_visit(was) == visit_id
+      :complete(_) =>
+        was_completed(before, id, was, pipe) or is_just_completed(before, after, id, pipe)
     }
-
-    was_completed(before, id, was, pipe) or is_just_completed(before, after, id, pipe)
   })
 }
 
 fn was_completed(before: State, pipe_id: Str, was: Pipe?, pipe: Pipe) -> Bool {
   was is some(earlier)
-    and before.completion(pipe_id, earlier) is some((visit_id, report))
-    and pipe.completed_by == visit_id
+    and before.visit_that_counts(pipe_id, earlier) is some((visit_id, report))
+    and pipe.completion == :complete(visit_id)
     and report.entered_all(pipe.apartments)
 }
 
 // Any other visit has to be recorded in this very change, so last year's can't complete this year's
 // check.
 fn is_just_completed(before: State, after: State, pipe_id: Str, pipe: Pipe) -> Bool {
-  visit_id = pipe.completed_by else return false
+  :complete(visit_id) = pipe.completion else return false
   visit = after.visits.get(visit_id) else return false
   before.visits.get(visit_id)?.status == :posted
     and visit.terms.pipe_id == pipe_id
@@ -444,21 +475,22 @@ fn are_successes_credited(before: State, after: State) -> Bool {
     visit = saved else return true
     :recorded(report) = visit.status else return true
     after.pipes.get(visit.terms.pipe_id) is some(pipe)
-      and (pipe.completed_by == id or not report.entered_all(pipe.apartments))
+      and (pipe.completion == :complete(id) or not report.entered_all(pipe.apartments))
   })
 }
 
-// Nor does an edit lose that visit, unless it starts another check.
+// Nor does a change lose that visit, unless it starts another check or posts another visit.
 fn do_completions_last(before: State, after: State) -> Bool {
   after.pipes.all_changes(before.pipes, (id, was, now) => {
     (some(earlier), some(pipe)) = (was, now) else return true
-    (visit_id, report) = before.completion(id, earlier) else return true
-    is_next_check = pipe.due != earlier.due
-      or (earlier.completed_by is not none
-        and pipe == Pipe { ..earlier, completed_by: none, reopened_from: none })
-    is_kept = pipe.credited_visit() == visit_id
-      and (pipe.completed_by is not none) == report.entered_all(pipe.apartments)
-    is_kept or is_next_check or is_just_completed(before, after, id, pipe)
+    (visit_id, report) = before.visit_that_counts(id, earlier) else return true
+    is_only_opened = pipe == Pipe { ..earlier, completion: :open }
+    is_next_check =
+      pipe.due != earlier.due or (earlier.completion is :complete(_) and is_only_opened)
+    is_posted_again = is_only_opened and after.posted_visit(id) is not none
+    is_kept = credited_visit(pipe) == visit_id
+      and (pipe.completion is :complete(_)) == report.entered_all(pipe.apartments)
+    is_kept or is_next_check or is_posted_again or is_just_completed(before, after, id, pipe)
   })
 }
 
@@ -466,7 +498,7 @@ fn do_completions_last(before: State, after: State) -> Bool {
 // be complete again, so it can't take its visit to a new date either.
 fn are_due_dates_kept(before: State, after: State) -> Bool {
   after.pipes.all_changes(before.pipes, (_, was, now) => {
-    was?.credited_visit() is none or now?.credited_visit() is none or was?.due == now?.due
+    credited_visit(was) is none or credited_visit(now) is none or was?.due == now?.due
   })
 }
 

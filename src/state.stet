@@ -59,24 +59,6 @@ pub spec fn State.is_posted_for(self, visit_id: Str, pipe_id: Str) -> Bool {
     and visit.terms.pipe_id == pipe_id
 }
 
-// The id and the report of the visit that completed a pipe's check, even if an added apartment has
-// reopened that since. It stops counting once another visit is posted, whose id is then greater.
-pub fn State.completion(self, pipe_id: Str, pipe: Pipe) -> (Text, Report)? {
-  claim every id: Text, found: Report {
-    (result == (id, found))
-      == (pipe.credited_visit() == id
-        and @visits.row(id)?.status == :recorded(found)
-        and @visits.row(id)?.terms.pipe_id == pipe_id
-        and every other: Text { other <= id or @visits.row(other)?.terms.pipe_id != pipe_id })
-  }
-
-  visit_id = try pipe.credited_visit()
-  visit = try @visits.get(visit_id)
-  :recorded(report) = visit.status else return none
-  is_latest = @visits.all_with_key(it => it.pipe, pipe_id).keys().all(id => id <= visit_id)
-  if is_latest and visit.terms.pipe_id == pipe_id { (visit_id, report) } else { none }
-}
-
 pub const database = saved_state.Database<State>.new()
 
 // Users sign in with an email address that they've shown is theirs. Their session is in a cookie.

@@ -429,7 +429,7 @@ fn force_record(edit db: State, entered: [Str]) {
 }
 
 fn force_complete(edit db: State) {
-  db.pipes.put("kitchen", Pipe { ..kitchen, completed_by: "visit" })
+  db.pipes.put("kitchen", Pipe { ..kitchen, completion: :complete("visit") })
 }
 
 test "a visit is recorded once, by a technician, and not before its day" {
@@ -457,7 +457,7 @@ test "a check is complete only when one visit entered all its apartments" {
   var done = with_visit(1, report(["1A", "2A"]))
   expect broken_by("max", db => force_complete(edit db), before: done) == rule
   force_complete(edit done)
-  longer = Pipe { ..kitchen, apartments: ["1A", "2A", "3A"], completed_by: "visit" }
+  longer = Pipe { ..kitchen, apartments: ["1A", "2A", "3A"], completion: :complete("visit") }
   expect broken_by("max", db => db.pipes.put("kitchen", longer), before: done) == rule
 }
 
@@ -472,13 +472,13 @@ test "a check's due date doesn't change while it stays complete" {
   next_check = Pipe { ..kitchen, due: march(each(19, 21)) }
   expect broken_by("max", db => db.pipes.put("kitchen", next_check), before: done) is none
 
-  still_complete = Pipe { ..next_check, completed_by: "visit" }
+  still_complete = Pipe { ..next_check, completion: :complete("visit") }
   expect broken_by("max", db => db.pipes.put("kitchen", still_complete), before: done)
     == "a check's due date doesn't change while it stays complete"
 }
 
-const reopened = Pipe { ..kitchen, apartments: ["1A", "2A", "3A"], reopened_from: "visit" }
-const restored = Pipe { ..kitchen, completed_by: "visit" }
+const reopened = Pipe { ..kitchen, apartments: ["1A", "2A", "3A"], completion: :reopened("visit") }
+const restored = Pipe { ..kitchen, completion: :complete("visit") }
 
 // The visit entered 1A and 2A, and the kitchen is now as it's given.
 fn after_success(pipe: Pipe) -> State {
@@ -495,9 +495,16 @@ test "a check that a visit completed is complete whenever that entered all its a
   rule = "a check that a visit completed is complete whenever that entered all its apartments"
   expect broken_by_edit(after_success(restored), reopened) is none
   expect broken_by_edit(after_success(reopened), restored) is none
-  expect broken_by_edit(after_success(restored), Pipe { ..reopened, reopened_from: none }) == rule
-  still_open = each(kitchen, Pipe { ..kitchen, reopened_from: "visit" })
+  expect broken_by_edit(after_success(restored), Pipe { ..reopened, completion: :open }) == rule
+  still_open = each(kitchen, Pipe { ..kitchen, completion: :reopened("visit") })
   expect broken_by_edit(after_success(reopened), still_open) == rule
+}
+
+test "a reopened check is only made open for good with a visit that's posted, or a new due date" {
+  opened = Pipe { ..reopened, completion: :open }
+  expect broken_by_edit(after_success(reopened), opened)
+    == "a check that a visit completed is complete whenever that entered all its apartments"
+  expect broken_by_edit(after_success(reopened), Pipe { ..opened, due: march(21) }) is none
 }
 
 test "a visit no longer counts once the due date has changed, or another has been posted" {

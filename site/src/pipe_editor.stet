@@ -41,7 +41,7 @@ view PipeEditor(id: Text) at "/checks/{id}/edit" in Shell {
   live saved = await Server.pipes.details(id)
   live homes = await Server.apartments.list()
   live posted_day = await Server.pipes.posted_day(id)
-  live entered = await Server.pipes.entered(id)
+  live covered = await Server.pipes.covered_apartments(id)
   live is_zone_chosen = await Server.office.is_zone_chosen()
   live decision = calls.deciding_on(@saved)
   var draft = Draft.of(@saved)
@@ -68,9 +68,9 @@ view PipeEditor(id: Text) at "/checks/{id}/edit" in Shell {
     }
   >
     <PipeFields pipe={edit @draft} homes={@homes}/>
-    if @entered is some(entered) {
+    if @covered is some(covered) {
       labels =
-        @homes.filter(it => @ticked.has(it.id) and not entered.has(it.id)).map(it => it.door.label)
+        @homes.filter(it => @ticked.has(it.id) and not covered.has(it.id)).map(it => it.door.label)
       if not labels.is_empty() {
         <p class="alert warning" role="status">
           "Saving reopens this check, since the visit that completed it didn't enter {locale.list(labels)}. The whole pipe will need another visit."
