@@ -7,6 +7,7 @@ import server/backend { Staff, Tx }
 import ../share/dates
 import ./access
 import ./homes
+import ./posted_visits
 import ./rows { Apartment }
 import ./state { State }
 
@@ -56,7 +57,7 @@ export mutation update(staff: Staff, edit db: State, id: Text, change: Edit<Door
   saved = access.apartment(db, staff, id)
   door = change.over(Door(saved))
   check_number_free(db, id, door.label)
-  if door.label != saved.label { check_nothing_posted(db, id) }
+  if door.label != saved.label { check_may_renumber(db, id) }
   db.apartments.put(id, Apartment { label: door.label, floor: door.floor })
   door
 }
@@ -99,9 +100,8 @@ fn check_number_free(db: State, id: Str, label: Str) {
 }
 
 // The technician would go to the new number, and the notices were for the old one.
-fn check_nothing_posted(db: State, id: Str) {
-  posted = db.visits.all_by(it => it.posted).keys().filter_map(it => db.visits.get(it))
-  if posted.first_where(it => it.terms.apartments.has(id)) is some(visit) {
+fn check_may_renumber(db: State, id: Str) {
+  if posted_visits.matching(db, terms => terms.apartments.has(id)).first() is some((_, visit)) {
     fail calls.invalid(
       "This apartment has a visit posted for {dates.long(visit.terms.day)}. Cancel that before you change its number."
     )

@@ -1,7 +1,9 @@
 // Days are the building's own, wherever the server and the people are.
+import calls
 import time { Date }
 import tzdata
 import ../share/building { Building }
+import ../share/dates
 
 pub fn today(building: Building, now: Moment) -> Date {
   try_today(building, now) else panic("a zone is checked before it's saved")
@@ -10,6 +12,20 @@ pub fn today(building: Building, now: Moment) -> Date {
 // Returns none if there's no such zone.
 pub fn try_today(building: Building, now: Moment) -> Date? {
   (try tzdata.load(building.zone)).to_local(now).date
+}
+
+// Refuses a span unless it runs forward, from today at the earliest to a year ahead at the latest.
+// `verb` says what's being done to its days, as in "marked".
+pub fn check_span(first: Date, last: Date, today: Date, verb: Str) {
+  if last < first {
+    fail calls.invalid("The last day can't be before the first.")
+  }
+
+  if first < today {
+    fail calls.invalid("{dates.long(first)} has already passed.")
+  }
+
+  if last > dates.horizon(today) { fail calls.invalid("Days can be {verb} up to a year ahead.") }
 }
 
 test "the day turns at the building's midnight" {

@@ -1,9 +1,7 @@
 // The days that don't suit a tenant.
-import calls
 import time { Date }
 import server/backend { Now, Tx, User }
 import server/private_rows { Private }
-import ../share/dates
 import ./access
 import ./calendar
 import ./rows { Diary }
@@ -40,16 +38,7 @@ export mutation mark(
 
   access.check_tenant(db, user)
   today = calendar.today(db.building, tx.now)
-  if last < first {
-    fail calls.invalid("The last day can't be before the first.")
-  }
-
-  if first < today {
-    fail calls.invalid("{dates.long(first)} has already passed.")
-  }
-
-  if last > dates.horizon(today) { fail calls.invalid("Days can be marked up to a year ahead.") }
-
+  calendar.check_span(first, last, today, verb: "marked")
   days = remarked(access.own_days(db, user), today, first, last, is_unsuitable)
   db.diaries.put(user.id, Private(user.id, Diary { days }))
 }

@@ -2,9 +2,8 @@
 import calls
 import time { Date }
 import server/backend { Now, Staff, Tx }
-import ../share/dates
 import ./calendar
-import ./office
+import ./posted_visits
 import ./state { State }
 
 export query list(_: Staff, db: State, now: Now) -> List<Date> {
@@ -33,20 +32,8 @@ export mutation set(
     }
   }
 
-  today = calendar.today(db.building, tx.now)
-  if last < first {
-    fail calls.invalid("The last day can't be before the first.")
-  }
-
-  if first < today {
-    fail calls.invalid("{dates.long(first)} has already passed.")
-  }
-
-  if last > dates.horizon(today) {
-    fail calls.invalid("Days can be closed or reopened up to a year ahead.")
-  }
-
-  if is_closed { check_nothing_posted(db, first, last) }
+  calendar.check_span(first, last, calendar.today(db.building, tx.now), verb: "closed or reopened")
+  if is_closed { check_may_close(db, first, last) }
   span = first.through(last)
   for done, day in span {
     invariant db.days_off.has_same_origin(old db.days_off) and every it: Date {
@@ -57,8 +44,8 @@ export mutation set(
   }
 }
 
-fn check_nothing_posted(db: State, first: Date, last: Date) {
-  posted = office.coming_visits(db, first).filter(((_, visit)) => visit.terms.day <= last)
+fn check_may_close(db: State, first: Date, last: Date) {
+  posted = posted_visits.matching(db, terms => first <= terms.day <= last)
   if posted.is_empty() { return }
 
   (these, them) = if posted.size == 1 {
@@ -68,6 +55,6 @@ fn check_nothing_posted(db: State, first: Date, last: Date) {
   }
 
   fail calls.invalid(
-    "Nothing was closed. {these} posted: {office.listed(posted)}. Move or cancel {them} first."
+    "Nothing was closed. {these} posted: {posted_visits.listed(posted)}. Move or cancel {them} first."
   )
 }

@@ -9,6 +9,7 @@ import ./account
 import ./calendar
 import ./invitations
 import ./notices
+import ./posted_visits
 import ./rows { Home }
 import ./state { State }
 
@@ -47,7 +48,7 @@ fn move_out(edit db: State, tenant_id: Str) {
   claim notices.are_withdrawn(old db, db, tenant_id, id => db.visits.row(id)?.status == :posted)
 
   db.homes.remove(tenant_id)
-  posted = db.visits.all_by(it => it.posted).keys()
+  posted = posted_visits.ids(db)
   for done, visit_id in posted {
     invariant notices.are_withdrawn(old db, db, tenant_id, id => posted[..done].has(id))
 
@@ -85,7 +86,7 @@ fn move_in(
   label = access.apartment(db, staff, apartment_id).label
   db.homes.put(tenant_id, Home { apartment_id })
 
-  coming = visits_coming_to(db, apartment_id, today)
+  coming = posted_visits.coming_to(db, apartment_id, today)
   for visit_id in coming {
     terms = access.visit(db, access.as_crew(staff), visit_id).terms
     if not planning.is_full_notice(db.building.notice_days, today, terms.day) {
@@ -98,14 +99,4 @@ fn move_in(
   owed = coming.map(id => (copy tenant_id, copy id))
   prove every key: (Text, Text) { owed.has(key) == (key.0 == tenant_id and coming.has(key.1)) }
   notices.give(edit db, edit tx, today, owed)
-}
-
-fn visits_coming_to(db: State, apartment_id: Str, today: Date) -> List<Text> {
-  claim every id: Text { result.has(id) == db.is_coming_to(id, apartment_id, today) }
-
-  db.visits.all_by(it => it.posted).keys().filter(id => {
-    db.visits.get(id) is some(visit)
-      and visit.terms.day >= today
-      and visit.terms.apartments.has(apartment_id)
-  })
 }

@@ -10,6 +10,7 @@ import ./access
 import ./calendar
 import ./homes
 import ./loads { Loads }
+import ./posted_visits
 import ./rows { Terms, Visit }
 import ./state { State }
 
@@ -84,22 +85,14 @@ fn check_period_met(db: State, staff: Staff, today: Date) {
     db.all_coming_notices(today, (day, dated, at) => state.is_full_by(db.building, day, dated, at))
   }
 
-  short = coming_visits(db, today).filter(((id, visit)) => is_short(db, staff, id, visit.terms))
+  short =
+    posted_visits.coming(db, today).filter(((id, visit)) => is_short(db, staff, id, visit.terms))
   if short.is_empty() { return }
 
   (these, them) = if short.size == 1 { ("this visit", "it") } else { ("these visits", "them") }
   fail calls.invalid(
-    "Nothing was saved. With {db.building.notice_days} days of notice, {these} wouldn't have full notice: {listed(short)}. Move or cancel {them} first."
+    "Nothing was saved. With {db.building.notice_days} days of notice, {these} wouldn't have full notice: {posted_visits.listed(short)}. Move or cancel {them} first."
   )
-}
-
-// Names some visits in a refusal, with the earliest first.
-pub fn listed(visits: [(Text, Visit)]) -> Text {
-  visits
-    .map(((_, visit)) => (visit.terms.day, copy visit.terms.pipe_name))
-    .sorted()
-    .map(((day, pipe_name)) => "{pipe_name} on {dates.long(day)}")
-    .join("; ")
 }
 
 fn is_short(db: State, staff: Staff, visit_id: Text, terms: Terms) -> Bool {
@@ -126,8 +119,8 @@ fn check_nobody_rushed(db: State, staff: Staff, today: Date, now: Moment) {
     )
   }
 
-  rushed =
-    coming_visits(db, today).filter(((id, visit)) => is_rushed(db, staff, id, visit.terms, now))
+  rushed = posted_visits.coming(db, today)
+    .filter(((id, visit)) => is_rushed(db, staff, id, visit.terms, now))
   if rushed.first() is some((_, Visit { terms, .. })) {
     fail calls.invalid(
       "In that time zone, the visit for {terms.pipe_name} on {dates.long(terms.day)} wouldn't have full notice. Cancel it first, and post it again afterward."
@@ -159,16 +152,6 @@ fn is_rushed(db: State, staff: Staff, visit_id: Text, terms: Terms, now: Moment)
   })
 }
 
-pub fn coming_visits(db: State, today: Date) -> List<(Text, Visit)> {
-  claim every id: Text {
-    if db.visits.row(id) is some(visit) and visit.status is :posted and visit.terms.day >= today {
-      result.has((id, visit))
-    }
-  }
-
-  db.visits.all_by(it => it.posted).to_list().filter(((_, visit)) => visit.terms.day >= today)
-}
-
 // When a notice was given. `at` is none if an earlier release saved it.
 data Stamp { dated: Date, at: Moment? }
 
@@ -188,7 +171,7 @@ fn stamps(db: State, staff: Staff, visit_id: Text, terms: Terms) -> List<Stamp> 
 fn check_nobody_missed(db: State, today: Date) {
   claim succeeds == db.is_nobody_surprised(today)
 
-  posted = db.visits.all_by(it => it.posted).keys()
+  posted = posted_visits.ids(db)
   for done, visit_id in posted {
     invariant every id in posted[..done] { unannounced(db, id, today) is none }
 

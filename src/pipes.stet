@@ -135,11 +135,11 @@ export mutation plan_next(
 
 export mutation remove(staff: Staff, edit db: State, id: Text, seen: Seen<Details>) {
   seen.check_unchanged(Details(access.pipe(db, staff, id)))
-  check_nothing_posted(db, id)
+  check_may_remove(db, id)
   db.pipes.remove(id)
 }
 
-fn check_nothing_posted(db: State, id: Str) {
+fn check_may_remove(db: State, id: Str) {
   if db.posted_visit(id) is some((_, visit)) {
     fail calls.invalid(
       "This pipe has a visit posted for {dates.long(visit.terms.day)}. Cancel that before you remove it."
