@@ -12,7 +12,7 @@ import ./pipes { Details }
 import ./plans
 import ./posting
 import ./helpers/accounts { id_of, invited, move_to, signed_in, technician }
-import ./helpers/buildings { House, house }
+import ./helpers/buildings { house, House }
 import ./helpers/steps {
   add_pipe, apartment_id, call_to_post, call_to_post_plan, call_to_record, mark, plan_of, post_for,
   posted_id, set_apartments,

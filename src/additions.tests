@@ -13,7 +13,7 @@ import ./office
 import ./pipes { Details }
 import ./visits
 import ./helpers/accounts { invited, signed_in, technician }
-import ./helpers/buildings { tower, Tower, tower_tenants }
+import ./helpers/buildings { Tower, tower, tower_tenants }
 import ./helpers/inbox { lines_of, mail_counts, mail_to }
 import ./helpers/steps {
   add_pipe, apartment_id, call_to_cancel, call_to_post, call_to_post_plan, call_to_record,

@@ -4,7 +4,7 @@ import ./apartments
 import ./main { play }
 import ./notices
 import ./helpers/accounts { signed_in, technician }
-import ./helpers/buildings { House, house }
+import ./helpers/buildings { house, House }
 import ./helpers/steps {
   add_pipe, call_to_record, fates, mark, post_for, posted_id, set_apartments,
 }

@@ -6,7 +6,7 @@ import ../share/dates { march }
 import ./main { play }
 import ./pipes { Details }
 import ./helpers/accounts { signed_in, technician }
-import ./helpers/buildings { House, house, tower, Tower }
+import ./helpers/buildings { house, House, Tower, tower }
 import ./helpers/inbox { all_mail }
 import ./helpers/screens { expect_complete_without_4a }
 import ./helpers/steps {

@@ -14,7 +14,7 @@ import ./notices { Fate }
 import ./pipes { Details }
 import ./plans { Entry }
 import ./helpers/accounts { move_to, signed_in, technician }
-import ./helpers/buildings { House, house }
+import ./helpers/buildings { house, House }
 import ./helpers/steps {
   add_pipe, call_to_record, cancel_visit, check_of, close, mark, plan_of, post_for, set_apartments,
   set_building, set_due, set_limit, set_notice,

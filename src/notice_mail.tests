@@ -6,7 +6,7 @@ import ../share/dates { march }
 import ./days
 import ./main { play }
 import ./helpers/accounts { move_to, technician }
-import ./helpers/buildings { House, house, tower, Tower }
+import ./helpers/buildings { house, House, Tower, tower }
 import ./helpers/inbox { first_lines_to, mail_to, subject_of, subjects_to }
 import ./helpers/relay { Desk, play_with_relay, Relay, restart_on_relay, Treatment }
 import ./helpers/steps {

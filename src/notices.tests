@@ -3,7 +3,7 @@ import server/scenarios { becomes_true, checkpoint, wait }
 import ../share/building { Building }
 import ./main { play }
 import ./helpers/accounts { move_to, signed_in }
-import ./helpers/buildings { House, house, tower, Tower }
+import ./helpers/buildings { house, House, Tower, tower }
 import ./helpers/inbox { mail_counts }
 import ./helpers/steps { add_pipe, cancel_visit, fates, mark, post_for, posted_id, set_building }
 

@@ -9,7 +9,7 @@ import ./people
 import ./helpers/accounts {
   accepts, id_of, invitation, invited, move_to, new_link, signed_in, technician,
 }
-import ./helpers/buildings { tower, Tower }
+import ./helpers/buildings { Tower, tower }
 import ./helpers/inbox { mail_to, subject_of }
 import ./helpers/steps { add_pipe, post_for, posted_id }
 

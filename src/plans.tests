@@ -13,7 +13,7 @@ import ./people { Profile }
 import ./pipes
 import ./visits
 import ./helpers/accounts { invited, move_to, signed_in, technician }
-import ./helpers/buildings { Block, block, House, house }
+import ./helpers/buildings { Block, block, house, House }
 import ./helpers/inbox { all_mail, mail_counts }
 import ./helpers/steps {
   add_pipe, call_to_post, call_to_post_plan, cancel_visit, check_of, close, fates, mark, plan_of,

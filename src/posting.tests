@@ -8,7 +8,7 @@ import ./days
 import ./main { play }
 import ./pipes
 import ./helpers/accounts { invited, move_to, signed_in, technician }
-import ./helpers/buildings { House, house, tower }
+import ./helpers/buildings { house, House, tower }
 import ./helpers/inbox { mail_counts }
 import ./helpers/steps {
   call_to_cancel, call_to_post, cancel_visit, check_of, close, fates, mark, post_for, posted_id,

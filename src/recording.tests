@@ -4,7 +4,7 @@ import ../share/dates { march }
 import ./main { play }
 import ./pipes
 import ./helpers/accounts { technician }
-import ./helpers/buildings { House, house }
+import ./helpers/buildings { house, House }
 import ./helpers/steps {
   apartment_id, call_to_cancel, call_to_record, fates, post_for, posted_id, set_apartments,
 }

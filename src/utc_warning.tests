@@ -8,7 +8,7 @@ import ./checks
 import ./main { play }
 import ./office
 import ./helpers/accounts { invited, person, signed_in, technician }
-import ./helpers/buildings { House, house, tower }
+import ./helpers/buildings { house, House, tower }
 import ./helpers/inbox { all_mail, subject_of }
 import ./helpers/screens { utc_warning, utc_warnings }
 import ./helpers/steps { add_pipe, fates, post_for, posted_id, set_building, set_notice }

@@ -7,7 +7,7 @@ import ./main { play }
 import ./notices
 import ./posting
 import ./helpers/accounts { technician }
-import ./helpers/buildings { House, house }
+import ./helpers/buildings { house, House }
 import ./helpers/steps {
   add_pipe, call_to_record, cancel_visit, fates, post_for, posted_id, set_building,
 }
