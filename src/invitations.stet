@@ -33,6 +33,8 @@ pub fn accept(edit db: State, id: Str) {
   db.invitations.remove(id)
 }
 
+// Ask this, and not an account's `invited`. They agree, but most callers have only the State, which
+// doesn't hold the accounts.
 pub fn has_accepted(db: State, id: Str) -> Bool { not db.invitations.has(id) }
 
 // Adds those whom an earlier release invited, and who would otherwise count as having accepted.

@@ -37,7 +37,7 @@ claim never uses notices.give except [
   posting.post,
   plans.post,
   pipes.update,
-  people.Invitation.save,
+  people.NewInvitee.save,
   people.update,
 
   // These share `homes.move` with the two above, but only move someone out.

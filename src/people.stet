@@ -61,7 +61,7 @@ export query list(staff: Staff) -> List<Person> {
       profile,
       standing: if member.disabled {
         :disabled
-      } else if member.invited {
+      } else if not invitations.has_accepted(db, member.id) {
         :invited
       } else {
         :active
@@ -73,15 +73,15 @@ export query list(staff: Staff) -> List<Person> {
 
 // Adds someone, and mails them a link.
 // Checking the mail settings needs a port, which a transaction can't use. So this returns `After`,
-// and Invitation's `save` is the transaction.
-export mutation invite(_: Staff, email: Text, profile: Profile) -> After<Invitation, ()> {
+// and NewInvitee's `save` is the transaction.
+export mutation invite(_: Staff, email: Text, profile: Profile) -> After<NewInvitee, ()> {
   account_mail.check_can_send()
-  After(Invitation { email, profile })
+  After(NewInvitee { email, profile })
 }
 
-data Invitation { email: Text, profile: Profile }
+data NewInvitee { email: Text, profile: Profile }
 
-Invitation is backend.Change {
+NewInvitee is backend.Change {
   fn save(self, staff: Staff, edit db: State, edit tx: Tx) {
     member = invitations.send(edit db, edit tx, staff, @email)
     if db.names.has(member.id) {
@@ -107,7 +107,10 @@ data NewLink { id: Text }
 NewLink is backend.Change {
   fn save(self, staff: Staff, edit db: State, edit tx: Tx) {
     member = tx.members.get(@id) else fail calls.not_found("That account has been removed.")
-    if not member.invited { fail calls.invalid("They've already chosen a password.") }
+    if invitations.has_accepted(db, @id) {
+      fail calls.invalid("They've already chosen a password.")
+    }
+
     _ = invitations.send(edit db, edit tx, staff, member.name)
   }
 }

@@ -29,7 +29,7 @@ pub data Entry {
 
 pub data DayLoad { day: Date, load: Int }
 pub data LeftOut { key pipe_id: Text, name: Text, due: Date }
-pub data Unreached { key apartment_id: Text, label: Text }
+pub data PaperDoor { key apartment_id: Text, label: Text }
 
 pub data Plan {
   building: Building,
@@ -37,7 +37,7 @@ pub data Plan {
   entries: List<Entry>,  // in the order that they were taken
   days: List<DayLoad>,   // those that an entry has, in order
   left_out: List<LeftOut>,
-  unreached: List<Unreached>,  // the building's apartments that need paper notices
+  needs_paper: List<PaperDoor>,  // in the whole building, from the top floor down
 }
 
 // Plans the checks that are due by a day, apart from the pipes that are left out.
@@ -89,8 +89,8 @@ export query draft(staff: Staff, db: State, now: Now, due_by: Date?, left_out: L
     left_out: waiting
       .filter(((id, _)) => unwanted.has(id))
       .map(((id, pipe)) => LeftOut { pipe_id: id, name: pipe.name, due: pipe.due }),
-    unreached: apartments.top_down(db, on_paper)
-      .map(id => Unreached { apartment_id: id, label: apartments.door_of(db, id).label }),
+    needs_paper: apartments.top_down(db, on_paper)
+      .map(id => PaperDoor { apartment_id: id, label: apartments.door_of(db, id).label }),
   }
 }
 

@@ -56,7 +56,7 @@ pub fn margin(planner: Planner, day: Date, due: Date) -> Text {
 pub view PostedCard(visit: FullVisit, check: Check, today: Date) {
   live summary = visit.summary
   live residents = visit.stops.flat_map(stop => stop.residents)
-  live unreached = visit.stops.filter(stop => stop.added_on == today and stop.needs_paper)
+  live needs_paper = visit.stops.filter(stop => stop.added_on == today and stop.needs_paper)
 
   fn cancel() {
     (id, day) = (copy @summary.id, dates.long(@summary.day))
@@ -92,7 +92,7 @@ pub view PostedCard(visit: FullVisit, check: Check, today: Date) {
         <button class="ghost danger" on.click={await cancel()}>"Cancel the visit"</button>
       </div>
     </div>
-    <PaperReminder labels={@unreached.map(stop => stop.door.label)}/>
+    <PaperReminder labels={@needs_paper.map(stop => stop.door.label)}/>
     <Riser stops={visit.stops} is_posted={true}/>
   </div>
 }

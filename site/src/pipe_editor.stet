@@ -47,7 +47,7 @@ view PipeEditor(id: Text) at "/checks/{id}/edit" in Shell {
   var draft = Draft.of(@saved)
   live ticked = @draft.apartments.map(it => it.text())
   live added = @ticked.filter(it => not @saved.apartments.has(it))
-  live unreached = @homes.filter(it => @added.has(it.id) and it.needs_paper)
+  live needs_paper = @homes.filter(it => @added.has(it.id) and it.needs_paper)
 
   fn remove() {
     if await dialog.confirm("Remove {@saved.name}?", accept: "Remove", is_destructive: true) {
@@ -82,7 +82,7 @@ view PipeEditor(id: Text) at "/checks/{id}/edit" in Shell {
         "An apartment that you add joins the visit that's posted for {dates.long(day)}. Nobody who's already on it is told again."
       </p>
       if not @is_zone_chosen { <UtcWarning/> }
-      <PaperReminder labels={@unreached.map(it => it.door.label)}/>
+      <PaperReminder labels={@needs_paper.map(it => it.door.label)}/>
     }
     <footer>
       <button type="button" class="ghost danger start" on.click={await remove()}>

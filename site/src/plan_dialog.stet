@@ -19,7 +19,8 @@ pub view PlanDialog(latest: Plan, left_out: List<Text>, is_zone_chosen: Bool, on
   live dated = @plan.entries.filter(it => it.day is not none)
   live visits = @dated.size.with_noun("visit", "visits")
   live doors = Set.of(@dated.flat_map(it => it.details.apartments))
-  live unreached = latest.unreached.filter(it => @doors.has(it.apartment_id)).map(it => it.label)
+  live needs_paper =
+    latest.needs_paper.filter(it => @doors.has(it.apartment_id)).map(it => it.label)
 
   fn post(from: TimeOfDay, until: TimeOfDay, message: Remark) {
     await Server.plans.post(@plan.entries, hours_between(from, until), message) catch error {
@@ -46,7 +47,7 @@ pub view PlanDialog(latest: Plan, left_out: List<Text>, is_zone_chosen: Bool, on
         <p class="alert danger" role="alert">"{reason} Here is a fresh plan."</p>
       }
       <Days plan={@plan}/>
-      <PaperReminder labels={@unreached}/>
+      <PaperReminder labels={@needs_paper}/>
       if @refusal is not none and not @dated.is_empty() {
         <label><input type="checkbox" checked={edit @is_approved}/>"Use the fresh plan"</label>
       }

@@ -17,7 +17,7 @@ import ./layout { Field }
 pub view PostDialog(page: CheckPage, planner: Planner, day: Date, on.close) {
   live decision = calls.deciding_on(page.seen)
   live is_open = planner.verdict(day) is :open
-  live unreached = page.rows.filter(row => row.needs_paper).map(row => row.label)
+  live needs_paper = page.rows.filter(row => row.needs_paper).map(row => row.label)
 
   fn post(from: TimeOfDay, until: TimeOfDay, message: Remark) {
     await Server.posting.post(@decision.seen, day, hours_between(from, until), message)
@@ -46,7 +46,7 @@ pub view PostDialog(page: CheckPage, planner: Planner, day: Date, on.close) {
       if page.posted is some(visit) {
         <p class="muted">"This cancels the visit on {dates.long(visit.summary.day)}."</p>
       }
-      <PaperReminder labels={@unreached}/>
+      <PaperReminder labels={@needs_paper}/>
       <footer>
         <button type="button" on.click={on.close()}>"Cancel"</button>
         <button class="primary" disabled={not @is_open}>"Post the notice"</button>
