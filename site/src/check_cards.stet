@@ -10,8 +10,8 @@ import ../../src/posting
 import ../../src/visits { FullVisit }
 import ./check_parts { why_no_day }
 import ./layout { Field }
+import ./notice_parts { PaperReminder }
 import ./parts { DateTile, in_days }
-import ./post_dialog { PaperReminder }
 import ./visit_parts { Riser }
 
 pub view SuggestionCard(check: Check, planner: Planner, on.choose: Date) {

@@ -70,12 +70,3 @@ pub view LateFlag(check: Check) {
     </span>
   }
 }
-
-pub view UtcWarning() {
-  <p class="alert warning">
-    <span>
-      "Days are counted in UTC, so a notice may be a day short where you are. "
-      <a href="/settings">"Choose the time zone in Settings"</a>"."
-    </span>
-  </p>
-}

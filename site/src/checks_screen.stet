@@ -6,7 +6,8 @@ import ../../share/dates
 import ../../src/checks { Check }
 import ../../src/plans { Miss }
 import ./building_drawing { BuildingDrawing }
-import ./check_parts { concerns, LateFlag, ProgressBadge, UtcWarning }
+import ./check_parts { concerns, LateFlag, ProgressBadge }
+import ./notice_parts { UtcWarning }
 import ./shell { Shell }
 
 view ChecksScreen() at "/checks" in Shell {
@@ -28,7 +29,7 @@ view ChecksScreen() at "/checks" in Shell {
       <a class="button primary" href="/checks/new"><Icon name={icons.plus}/>"Add a pipe"</a>
     </div>
   </header>
-  if not @overview.is_zone_chosen { <UtcWarning/> }
+  <UtcWarning is_zone_chosen={@overview.is_zone_chosen}/>
   if @all.is_empty() {
     <FirstSteps/>
   } else {

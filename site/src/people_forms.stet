@@ -5,8 +5,8 @@ import widgets/toasts
 import ../../share/roles { Role }
 import ../../src/apartments { ListedApartment }
 import ../../src/people { Person, Profile }
-import ./check_parts { UtcWarning }
 import ./layout { Field }
+import ./notice_parts { UtcWarning }
 
 pub view Invite(homes: List<ListedApartment>, is_zone_chosen: Bool, on.close) {
   var draft = Draft<Profile>.blank().preset((edit new) => new.role.set(:tenant))
@@ -91,7 +91,7 @@ view ProfileFields(
   </div>
 
   // Giving a tenant an apartment gives them a notice of each visit that's posted for it.
-  if @profile.role.value() is some(:tenant) and not is_zone_chosen { <UtcWarning/> }
+  if @profile.role.value() is some(:tenant) { <UtcWarning is_zone_chosen={is_zone_chosen}/> }
   if @profile.role.value() is some(:manager) and not is_me {
     <small class="muted">"A manager can demote or disable any other manager, including you."</small>
   }

@@ -6,13 +6,12 @@ import router
 import widgets/dialog
 import ../../share/dates
 import ../../src/apartments { ListedApartment }
+import ../../src/office
 import ../../src/pipes { Details }
 import ./building_drawing { floors_from_top }
-import ./check_parts { UtcWarning }
 import ./layout { Field }
-import ./post_dialog { PaperReminder }
+import ./notice_parts { PaperReminder, UtcWarning }
 import ./shell { Shell }
-import ../../src/office
 
 view NewPipe() at "/checks/new" in Shell {
   live homes = await Server.apartments.list()
@@ -81,7 +80,7 @@ view PipeEditor(id: Text) at "/checks/{id}/edit" in Shell {
       <p class="alert">
         "An apartment that you add joins the visit that's posted for {dates.long(day)}. Nobody who's already on it is told again."
       </p>
-      if not @is_zone_chosen { <UtcWarning/> }
+      <UtcWarning is_zone_chosen={@is_zone_chosen}/>
       <PaperReminder labels={@needs_paper.map(it => it.door.label)}/>
     }
     <footer>

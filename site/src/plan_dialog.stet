@@ -7,8 +7,7 @@ import widgets/toasts
 import ../../share/building { Remark }
 import ../../share/dates
 import ../../src/plans { Plan }
-import ./check_parts { UtcWarning }
-import ./post_dialog { hours_between, NoticeFields, PaperReminder }
+import ./notice_parts { hours_between, NoticeFields, PaperReminder, UtcWarning }
 
 pub view PlanDialog(latest: Plan, left_out: List<Text>, is_zone_chosen: Bool, on.close) {
   // The days stay as they were shown, even if the screen's plan moves on while this is open.
@@ -41,7 +40,7 @@ pub view PlanDialog(latest: Plan, left_out: List<Text>, is_zone_chosen: Bool, on
     <h2>"Post {@visits}"</h2>
     // allow(unchecked-edit): this makes new notices, and the usual hours are only a suggestion.
     <form on.submit={await post(form)}>
-      if not is_zone_chosen { <UtcWarning/> }
+      <UtcWarning is_zone_chosen={is_zone_chosen}/>
       <NoticeFields hours={@plan.building.hours}/>
       if @refusal is some(reason) {
         <p class="alert danger" role="alert">"{reason} Here is a fresh plan."</p>

@@ -5,8 +5,9 @@ import time { Date }
 import ../../share/dates
 import ../../src/office
 import ../../src/plans { DayLoad, Entry, Plan }
-import ./check_parts { UtcWarning, why_no_day }
+import ./check_parts { why_no_day }
 import ./layout { Field }
+import ./notice_parts { UtcWarning }
 import ./parts { DateTile }
 import ./plan_dialog { PlanDialog }
 import ./shell { Shell }
@@ -33,7 +34,7 @@ view PlanScreen(edit due_by: Date? = none) at "/checks/plan" in Shell {
       "Post the plan"
     </button>
   </header>
-  if not @is_zone_chosen { <UtcWarning/> }
+  <UtcWarning is_zone_chosen={@is_zone_chosen}/>
   if @latest.failure is some(error) { <p class="alert danger" role="alert">{error.message}</p> }
   if @shown.value is some(plan) {
     <div class="due-by">

@@ -4,15 +4,14 @@ import locale
 import time { Date, TimeOfDay }
 import widgets/dialog
 import widgets/toasts
-import ../../share/building { Hours, Remark }
+import ../../share/building { Remark }
 import ../../share/dates
 import ../../share/planning { Planner }
 import ../../src/checks { CheckPage }
 import ../../src/posting
 import ./check_cards { margin }
-import ./check_parts { UtcWarning }
 import ./day_picker { verdict_text }
-import ./layout { Field }
+import ./notice_parts { hours_between, NoticeFields, PaperReminder, UtcWarning }
 
 pub view PostDialog(page: CheckPage, planner: Planner, day: Date, on.close) {
   live decision = calls.deciding_on(page.seen)
@@ -32,7 +31,7 @@ pub view PostDialog(page: CheckPage, planner: Planner, day: Date, on.close) {
     </hgroup>
     // allow(unchecked-edit): this makes a new notice, and the usual hours are only a suggestion.
     <form on.submit={await post(form)}>
-      if not page.is_zone_chosen { <UtcWarning/> }
+      <UtcWarning is_zone_chosen={page.is_zone_chosen}/>
       if @is_open {
         <p class="alert" class.warning={day > page.check.due}>
           {margin(planner, day, page.check.due)}
@@ -53,31 +52,4 @@ pub view PostDialog(page: CheckPage, planner: Planner, day: Date, on.close) {
       </footer>
     </form>
   </dialog.Dialog>
-}
-
-pub view NoticeFields(hours: Hours) {
-  <div class="pair">
-    <Field label="From" name="from" type="time" value="{hours.from}" required/>
-    <Field label="Until" name="until" type="time" value="{hours.until}" required/>
-  </div>
-  <label>
-    "Message to the tenants"
-    <textarea name="message" placeholder="The water will be off for about an hour."></textarea>
-  </label>
-}
-
-pub fn hours_between(from: TimeOfDay, until: TimeOfDay) -> Hours {
-  if until <= from {
-    fail calls.invalid("The visit has to end after it starts.", field: "until")
-  }
-
-  Hours { from, until }
-}
-
-pub view PaperReminder(labels: List<Text>) {
-  if not labels.is_empty() {
-    <p class="muted">
-      "No tenant has accepted an invitation for {locale.list(labels)}. If anyone lives there, give them a paper notice today."
-    </p>
-  }
 }
