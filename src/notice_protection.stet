@@ -20,8 +20,9 @@ pub fn check_period_met(db: State, staff: Staff, today: Date) {
     db.all_coming_notices(today, (day, dated, at) => state.is_full_by(db.building, day, dated, at))
   }
 
-  short = short_visits(db, staff, today, (day, dated, at) => {
-    not planning.is_full_notice(db.building.notice_days, counts_from(db.building, dated, at), day)
+  // If the zone has changed since, a notice may have been given on a later day than its date.
+  short = short_visits(db, staff, today, (day, dated, given_on) => {
+    not planning.is_full_notice(db.building.notice_days, max(dated, given_on else dated), day)
   })
 
   if short.is_empty() { return }
@@ -35,7 +36,7 @@ pub fn check_period_met(db: State, staff: Staff, today: Date) {
 // ## Another zone
 
 // Further east, it may already have been the next day when a notice was given.
-pub fn check_nobody_rushed(db: State, staff: Staff, today: Date, now: Moment) {
+pub fn check_nobody_rushed(db: State, staff: Staff, today: Date) {
   claim if succeeds {
     db.all_coming_notices(
       today,
@@ -44,10 +45,10 @@ pub fn check_nobody_rushed(db: State, staff: Staff, today: Date, now: Moment) {
   }
 
   // A notice that loses no day stands, even if it was already short. One with no time saved may
-  // have been given as late as now.
-  rushed = short_visits(db, staff, today, (day, dated, at) => {
-    first_day = counts_from(db.building, dated, at else now)
-    first_day > dated and not planning.is_full_notice(db.building.notice_days, first_day, day)
+  // have been given as late as today.
+  rushed = short_visits(db, staff, today, (day, dated, given_on) => {
+    latest = given_on else today
+    latest > dated and not planning.is_full_notice(db.building.notice_days, latest, day)
   })
 
   if rushed.first() is some((_, Visit { terms, .. })) {
@@ -104,26 +105,50 @@ fn unannounced(db: State, visit_id: Text, today: Date) -> Terms? {
 
 // ## When notices were given
 
-// If the zone has changed since, a notice may have been given on a later day than its date.
-fn counts_from(settings: Building, dated: Date, at: Moment?) -> Date {
-  max(dated, calendar.today(settings, at else return dated))
-}
-
-// The coming visits with a notice that's short, by a test of the visit's day and the notice's
-// stamp.
+// The coming visits that have a notice which is short. The test is given the visit's day, the
+// notice's date, and the day that it was given by the zone's calendar, if its time was saved.
 fn short_visits(
   db: State,
   staff: Staff,
   today: Date,
-  is_short: fn(Date, Date, Moment?) -> Bool,
+  is_short: fn(Date, Date, Date?) -> Bool,
 ) -> List<(Text, Visit)> {
   claim if result.is_empty() {
-    db.all_coming_notices(today, (day, dated, at) => not is_short(day, dated, at))
+    db.all_coming_notices(today, (day, dated, at) => passes(db.building, is_short, day, dated, at))
   }
 
-  posted_visits.coming(db, today).filter(((id, visit)) => {
-    stamps(db, staff, id, visit.terms).any(it => is_short(visit.terms.day, it.dated, it.at))
+  posted_visits.coming(db, today)
+    .filter(((id, visit)) => has_short_notice(db, staff, id, visit.terms, is_short))
+}
+
+fn has_short_notice(
+  db: State,
+  staff: Staff,
+  visit_id: Text,
+  terms: Terms,
+  is_short: fn(Date, Date, Date?) -> Bool,
+) -> Bool {
+  claim result
+    or db.all_notices_of(
+      visit_id,
+      terms,
+      (dated, at) => passes(db.building, is_short, terms.day, dated, at),
+    )
+
+  stamps(db, staff, visit_id, terms).any(stamp => {
+    is_short(terms.day, stamp.dated, stamp.at.map(at => calendar.today(db.building, at)))
   })
+}
+
+spec fn passes(
+  settings: Building,
+  is_short: fn(Date, Date, Date?) -> Bool,
+  day: Date,
+  dated: Date,
+  at: Moment?,
+) -> Bool {
+  moment = at else return not is_short(day, dated, none)
+  calendar.try_today(settings, moment) is some(given_on) and not is_short(day, dated, given_on)
 }
 
 // When a notice was given. `at` is none if an earlier release saved it.

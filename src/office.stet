@@ -48,7 +48,7 @@ export mutation update(
   check_limit_met(db, today)
   if is_new_zone {
     notice_protection.check_nobody_missed(db, today)
-    notice_protection.check_nobody_rushed(db, staff, today, tx.now)
+    notice_protection.check_nobody_rushed(db, staff, today)
     db.has_chosen_zone = true
   }
 

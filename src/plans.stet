@@ -225,6 +225,22 @@ export mutation post(
 
   prove every terms in all_terms { posting.is_suitable(db, terms.apartments, today, terms.day) }
   posting.announce_all(edit db, edit tx, today, all_terms)
+  prove every id: Text {
+    db.pipes.row(id)?.apartments == (old db).pipes.row(id)?.apartments
+  }
+
+  prove if (old db).are_pipes_covered() { db.are_pipes_covered() }
+  prove every id: Text {
+    if (old db).visits.row(id) is none and db.visits.row(id) is some(visit) {
+      posting.is_suitable(old db, visit.terms.apartments, today, visit.terms.day)
+    }
+  }
+
+  prove every key: (Text, Text) {
+    identical(db.notices.row(key), (old db).notices.row(key))
+      or (db.may_be_told(key, tx.now) and db.has_fresh_notice(key, today))
+  }
+
   prove every id: Text, day: Date {
     db.is_booked(id, day) == is_entered(old db, entries, id, day)
   }

@@ -96,12 +96,12 @@ fn announce(edit db: State, edit tx: Tx, today: Date, terms: Terms) {
 
 pub fn announce_all(edit db: State, edit tx: Tx, today: Date, all: [Terms]) {
   claim are_added(old db, db, all) and are_told_of_new_visits(old db, db, today)
-  claim are_only_opened(old db, db, all)
+  claim are_only_opened(old db, db)
 
   for done, terms in all {
     invariant are_added(old db, db, all[..done])
     invariant are_told_of_new_visits(old db, db, today)
-    invariant are_only_opened(old db, db, all[..done])
+    invariant are_only_opened(old db, db)
 
     announce(edit db, edit tx, today, terms)
   }
@@ -124,16 +124,13 @@ spec fn are_added(before: State, after: State, all: [Terms]) -> Bool {
     }
 }
 
-// Whether the pipes are as they were, except that those of these visits are no longer reopened.
-spec fn are_only_opened(before: State, after: State, all: [Terms]) -> Bool {
+// Whether the pipes are as they were, except that one with a visit may no longer be reopened.
+spec fn are_only_opened(before: State, after: State) -> Bool {
   after.pipes.has_same_origin(before.pipes) and every id: Text {
-    if before.pipes.row(id) is some(pipe)
-        and pipe.completion is :reopened(_)
-        and any terms in all { terms.pipe_id == id } {
-      identical(after.pipes.row(id), some(Pipe { ..pipe, completion: :open }))
-    } else {
-      identical(after.pipes.row(id), before.pipes.row(id))
-    }
+    identical(after.pipes.row(id), before.pipes.row(id))
+      or (before.pipes.row(id) is some(pipe)
+        and identical(after.pipes.row(id), some(Pipe { ..pipe, completion: :open }))
+        and any visit_id: Text { after.is_posted_for(visit_id, id) })
   }
 }
 
