@@ -1,117 +1,87 @@
 # Apartment Entry Notices
 
-Checking a vertical pipe means getting into every apartment along it on the same day. This web app finds that day.
+Checking a vertical pipe means getting into every apartment along it on the same day. This web app finds that day, and gives the tenants proper notice of it.
 
-- **A manager** lists the apartments on each pipe and when its check is due. The app suggests the earliest date that allows full notice and suits everyone, and flags the checks that can't be on time.
-- **A plan** spreads all the checks that need a date over the technician's days, and is posted in one go. It keeps to the "Apartments a day" and the days off in Settings.
-- **A forgotten apartment** can be ticked in the pipe's edit while its visit is posted. It joins that visit if there's still full notice, the day suits it and has room. Nobody else is told again.
-- **Tenants** mark the days that don't suit them, and get their notices on screen and by mail.
-- **Paper notices** are asked for wherever no tenant has accepted their invitation, since its address may be wrong.
-- **A technician** records which doors opened. If one stayed shut, the whole pipe needs a new notice and another visit.
-- **A box that's ticked by mistake** reopens a complete check, with a warning first. Clearing it makes the check complete again, unless its due date has changed or another visit has been posted.
+A property manager lists the apartments on each pipe and when its check is due, and tenants mark the days that don't suit them. The app suggests the earliest date that allows full notice and suits everyone, and flags the checks that can't be on time. The manager posts a date, or a plan for all the checks at once, and the tenants get their notices on screen and by mail. Where no tenant has accepted an invitation, the manager is asked to hand out a paper notice. A technician then records which doors opened.
 
-A plan takes the checks by due date and then by name, and gives each the earliest day that's left. Another order might make fewer checks late, and the app doesn't look for one. To try another, leave some checks out, or post some singly first.
+## From starting it to a notice
+Start the server from this folder:
 
-NOTES.md has the rules, and any question that's still open. REVIEWS.md has what reviews have found.
+    ADMIN_EMAIL=you@example.com ADMIN_PASSWORD=a-long-password stet run
 
-## Starting it
+It saves its data in data/, and prints each mail in the terminal until mail is set up.
 
-    ADMIN_EMAIL=you@example.com ADMIN_PASSWORD=a-long-password stet run --watch
+1. Open http://127.0.0.1:8080, and sign in with that address and password. You're the first manager.
+2. In **Settings**, choose your time zone and press **Save**, or press **UTC is right**.
+3. In **Apartments**, press **Add apartments**. Enter the floor `1` and the number `1A`, and press **Add**. Add `2A` on floor `2` in the same way.
+4. In **People**, press **Invite someone**. Enter `ann@example.com` and the name `Ann`, choose the apartment 1A, and press **Send invitation**. The terminal prints her link, which starts with `http://127.0.0.1:8080/reset#`.
+5. In **Checks**, press **Add a pipe**. Name it `Kitchen A`, make it due a month from today, tick 1A and 2A, and press **Add the pipe**.
+6. The pipe's screen suggests a date, which is Thursday if today is Monday. Press **Post this date**, and then **Post the notice**. The dialog asks for paper notices for 1A and 2A, since nobody there has accepted an invitation yet.
+7. Open Ann's link in a private window. Choose a password, press **Set password** and **Sign in with it**, and sign in as `ann@example.com`.
 
-Open http://127.0.0.1:8081 and sign in with those, as the first manager. The first screen says what to set up. Everyone else is invited by a manager, and until mail is set up, each invitation's link is printed in the terminal. Any manager can demote or disable any other.
+Her screen now shows "Notice of entry" with that day, "9:00 AM to 1:00 PM" and "Pipe check: Kitchen A". On the calendar below it, she can mark the days that don't suit her.
 
-When a manager is demoted or disabled, every invitation link that they sent and that hasn't been used ends. Those people stay listed, and need "Send a new link" on the People screen. There are two limits, so look through that screen when a manager leaves:
-- An account that was already accepted stays, even another manager's.
-- A link that was sent before the app saved who sends each one runs its course, which is a week. Withdraw it to end it sooner.
+Only a technician can record the visit, so invite one as in step 4, with the role Technician. From the visit's day on, they open it in **Visits**, mark each door Entered, No answer or Refused, and press **Save the record** and **Save**. A record can't be corrected. If every door opened, the check is complete, and **Plan it** on the pipe's screen starts the next. Otherwise the whole pipe needs a new notice and another visit.
 
-`stet test` runs the tests and `stet prove` the proofs. The tests and `--watch` need Node 22.15 or later. Run `stet accept` after changing a saved type.
+With many pipes, **Plan the checks** spreads those that need a date over the technician's days, within the "Apartments a day" and the days off in Settings. NOTES.md has the rules in full.
 
 ## What's proved
-Here a tenant is one who's listed in the app, whether or not they've accepted their invitation. Nothing is proved about anyone getting a paper notice. A visit is "coming" while it's posted and its day isn't over.
+`stet prove` proves these of the server, for every input. A tenant here is anyone who's listed as one, whether or not they've accepted their invitation. A visit is "coming" while it's posted and its day isn't over.
 
-For every call that can change the data, including any that's added later:
-- No visit is posted without the building's full notice, whether it's a first attempt, a second or a move. No apartment joins one without it either.
-- No change of settings leaves a coming visit short of notice, if it had full notice just before. That counts from its posting, from each apartment that joined it and from each tenant's notice.
-- No visit is posted for a day that a tenant in one of its apartments has marked, and no apartment joins one on a day that its own tenant has.
-- No day from today on has more different apartments posted than the limit, and no visit is posted for a day while it's closed.
-- A posted visit is for all of its pipe's apartments, and none of them is renumbered. While it's coming, each of their tenants holds a notice of it.
-- A notice is only given with full notice, for its tenant's own door, and with no answer on it. Only that tenant answers it, and an answer changes nothing else.
-- A notice is only taken away or replaced when its tenant moves, and never once its visit is canceled or recorded.
-- A visit is dated the day that it's posted, an added apartment the day that it joins, and a notice the day that it's given.
-- Recording a visit that entered all of a pipe's apartments completes its check. Any other change only leaves a check complete if that same visit entered all the apartments that the pipe now has, its due date is the same, and it has had no later visit. "Later" goes by the visits' ids, which the store gives out in order.
-- Within those limits, a change of a pipe's apartments, name or place leaves its check complete exactly when that visit entered them all, even if an earlier edit reopened it.
-- Only a manager posts a visit, adds apartments to it or cancels it. Only a technician records one, from its day on. A cancellation or a record is final.
-- A visit never loses an apartment, and its date, hours, message, name and place never change.
-- Only a manager changes the settings, the days off, the apartments, who lives where and the pipes' details. Nobody changes anyone else's days.
+**Tenants get full notice.** No visit is posted or moved, and no apartment joins one, without the building's full notice. No change of settings leaves a coming visit short of it, if it had full notice just before. A posted visit is for all of its pipe's apartments, none of them is renumbered, and while it's coming, each of their tenants holds a notice. That notice is for their own door, is dated the day that it's given, and is only taken away or replaced if they move before the visit is canceled or recorded. It's sent to their screen with its day, its hours and whether the visit is coming or canceled. A visit never loses an apartment, and its date, hours, message, name and place never change. An edit of its pipe leaves every notice and answer as it was, and queues no mail for anyone who was already on it.
 
-For what a manager sees and does:
-- A day is open to a pipe if it's a working day in the next 365 that allows full notice, isn't closed, has room for the pipe and that none of its tenants has marked. The server's test of a date passes exactly those days.
-- The overview lists every pipe. There and on the pipe's own screen, a check that needs a date is offered its earliest open day, whenever it has one.
-- On both screens, an unfinished check is flagged exactly when one of these is true:
-  - It's overdue, or its visit is posted for after the due date.
-  - It has no visit, and the pipe alone is larger than the limit.
-  - It has no visit, is due within 365 days, and has no open day by then.
-- The manager is alerted exactly when a tenant on a coming visit has marked its day.
-- A plan has just the checks that need a date, are due by its day and aren't left out, in order of due date. Each has the earliest day that would be open if those before it had been posted, and none only if there's no such day.
-- When a plan is posted, each of its checks that has a day gets a visit on that day, with the hours and the message that were given. No other visit changes.
-- The server's test of a plan passes exactly when its pipes are as they were shown and still need a date, and all its days can be posted together.
-- When an edit of a pipe is saved, its posted visit stays posted, and no other visit changes. Every notice stays as it was, with its answer. Only the tenants of the apartments that joined get new ones, and no mail is queued for anyone who was already on the visit.
-- The server's test of the added apartments passes exactly when they'd have full notice, none of their tenants has marked the day, and the day has room.
-- When days are closed or reopened, just those days change.
-- The server's test of a new limit passes exactly when no day from today on would be over it.
-- The overview and a pipe's screen are told truly whether a time zone has been chosen. Saving the settings chooses one exactly when it changes the zone, and once chosen, it stays so.
+**Marked days and the technician's days are respected.** Once a tenant's mark is accepted, no visit is posted for that day in their apartment, nor does the apartment join one. The manager is alerted exactly when a tenant on a coming visit has marked its day. No day from today on has more different apartments posted than the limit, and no visit is posted for a day that's closed.
 
-For what a tenant or a technician sees and does, mostly in src/privacy.stet:
-- A tenant's screen depends only on the settings, their own name, apartment, days and notices, and what became of those visits at their own door. So does the reply when they mark a day or answer a notice, even a refusal. That holds for someone who has moved in or out too.
-- The technician's screens tell a tenant nothing, and don't depend on anyone's days.
-- A tenant's screen gets each notice that they hold, with its day, its hours and its date, and whether its visit is coming or canceled.
-- When a tenant's mark is accepted, those days count as marked for their apartment.
-- The summary of a visit that a technician gets has the day and hours of its notices, and says "today" exactly when it's posted for today.
-- A technician's record is accepted exactly when it has an outcome for each door of a posted visit whose day has come, and those outcomes are the ones that are saved.
+**Dates and flags are right.** A day is open to a pipe if it's a working day in the next 365 that allows full notice, isn't closed, has room and suits all its tenants. The overview lists every pipe, and a check that needs a date is offered its earliest open day. An unfinished check is flagged exactly when it's overdue, or its visit is posted for after the due date, or it has no visit and either is too large for the limit or is due within 365 days with no open day by then.
 
-Where the proofs stop:
-- They take today's date and each caller's role as given. Working out the date from the time zone, signing in and giving roles are only tested.
-- They end at the server's reply. Drawing it on the screen, the warning about UTC, and writing and sending the mail are only tested.
-- Where a rule is about "the server's test", that test is proved. Beyond the rules above, it's only tested that a single post, an edit or a save of the settings obeys it. That matters for one rule: a single visit is refused on a day that isn't a working day or is over 365 days away.
-- The proofs of privacy cover the calls that src/privacy.stet lists, and say nothing of timing. For a call that's added later, the compiler checks that only three functions in src/access.stet and the store's rules can look inside days and notices.
-- They cover this version's changes. When the server starts, it tests that saved visits match their pipes, but not that their tenants hold notices. A notice that was saved before notices had dates shows its visit's date. For a notice with no saved time of day, the proofs go by its date alone, whatever the zone.
+**A plan is posted as it was made.** It has just the checks that need a date, are due by its day and aren't left out, in order of due date. Each gets the earliest day that would be open if those before it had been posted. A plan is only posted if its pipes are unchanged and all its days can still be posted together. Each check that has a day then gets a visit on it, with the hours and the message that were given, and no other visit changes.
 
-## What isn't
-These are checked as a change is made, and it isn't saved if it breaks one: a pipe has only one visit posted, a tenant who moves along a pipe still has full notice, a tenant whose apartment joins a visit holds no notice of it yet, a tenant's or a pipe's apartments exist, only a manager names someone else, and no invitation stays open once its sender isn't a manager.
+**A complete check was really done.** A record is accepted exactly when a technician gives an outcome for each door of a posted visit whose day has come, and those outcomes are what's saved. A visit that entered all of a pipe's apartments completes its check. After any other change, a check is only complete if that same visit entered all the apartments that the pipe now has, its due date is the same, and it has had no later visit. Within those limits, taking off an apartment that reopened a check makes it complete again.
 
-These are only tested:
-- That each screen's data loads, and that a valid post, plan, move, edit, closing, mark or answer is accepted.
-- That what's saved is what was entered: a single visit's day, hours and message, the apartments that are ticked in an edit, the settings and a tenant's note.
-- That marking or clearing some days keeps a tenant's other marks.
-- The rest of a notice on a tenant's screen, such as its message and whether their door opened, and which visits and doors the technician's screens list.
-- The reason that a flag gives, which apartments an alert names, and which days, visits or pipes a refusal names.
-- That a plan goes by the due date that the manager picked, and breaks ties by name. The loads and the reasons that it shows, and the overview's warning of the checks that it would make late.
-- That the page posts the plan that it showed, and that a grid shows every day with no room.
-- That a refused plan or edit saves and mails nothing.
-- That an added apartment's tenants are mailed, and what the manager is told about its visit.
-- Which apartments need paper, and who is shown as not having accepted.
-- That a harmless change of the notice period or the time zone is accepted.
-- That an edit which changes nothing leaves a check complete, and the warning that an edit would reopen one.
-- That tenants and technicians are refused a manager's calls.
-- That a tenant's mail stays in order, and holds up nobody else's.
-- That an ended invitation lets nobody in, and a new link does.
-- Stale screens, people acting at once, lost replies, crashes and restarts.
+**Each person keeps to their role.** Only a manager changes the settings, the days off, the apartments, who lives where and the pipes' details, or posts or cancels a visit. Only a tenant changes their own days or answers their own notice. A cancellation or a record is final.
 
-src/access.tests plays scenes with a secret and without it, and compares all that the others are sent by every route. They include neighbors, and people who move in or out. src/model.tests compares the server with a plain model on generated steps, with two pipes through one apartment, and changes to the notice period, the working days, the time zone, the limit, the days off and the pipes, apartments that join a posted visit, and plans that may have gone stale. src/plans.tests compares generated plans with posting each pipe's suggestion in turn. src/notice_mail.tests compares a tenant's mail with their screen on generated steps, while the relay comes and goes, or is slow, defers or hangs up. src/invitations.tests tries every link that was mailed on generated steps, as their senders come and go. src/paper.tests reads every screen that asks for paper, as generated tenants accept, move and leave. src/earlier_releases.tests opens six small stores that earlier releases saved, which are in test/earlier_release.
+**Tenants' days and notices are private.** What a tenant is sent, even in a refusal, depends only on the settings, their own name, apartment, days and notices, and what became of those visits at their own door. The technician's screens tell a tenant nothing, and don't depend on anyone's days.
 
-## The code
-- src/ is the server. Start with state.stet, which has the tables and their rules, and access.stet, which says who may see what.
-- src/loads.stet counts each day's apartments, and src/plans.stet makes and posts a plan. One post can be up to 2 MB, which is about 55,000 notices, and 50,000 took 3 seconds. A larger plan has to be posted in parts, by picking an earlier due date.
-- src/invitations.stet keeps who hasn't accepted, and who sent their link.
-- src/additions.stet adds apartments to a posted visit, for the edit in src/pipes.stet.
-- share/ is for both sides. planning.stet finds the dates and the flags.
-- site/ is the page, which starts in site/src/app.stet.
+The proofs take today's date and each caller's role as given, and "later" goes by the visits' ids, which the store gives out in order. They end at the server's reply, so they say nothing of the page, the mail or paper. Those of privacy cover the calls that src/privacy.stet lists, and not their timing. They cover this version's changes, and not what an earlier release saved. For a notice that was saved with no time of day, they go by its date alone.
 
-The page uses Stet's look, data tables, dialogs, toasts, avatars and icons, and MultiSelect for new apartments. It leaves out these parts:
-- extra/data_table, for the grid of days and the drawing of the building. In each, a whole column is one button, and sorting the rows would put the floors out of order.
-- extra/data_table's groups, for the plan. It's a short list under each day, in an order that means something and mustn't be sorted.
-- MultiSelect, for a pipe's apartments. Boxes that are laid out by floor show at a glance whether one has been skipped.
-- The combobox's searchable selects, for the time zone and a tenant's apartment. Both are set once, and a plain select gets a phone's own picker.
+## What's only tested
+Some rules are checked on every change, which isn't saved if it breaks one. A pipe has only one visit posted, and a tenant who moves along a pipe still has full notice. A tenant whose apartment joins a visit holds no notice of it yet. A tenant's or a pipe's apartments exist, only a manager names someone else, and no invitation stays open once its sender isn't a manager.
+
+`stet test` covers the rest:
+- **Accounts and dates.** Signing in, giving roles, ending links, refusing a manager's screens to others, and working out today from the time zone are only tested.
+- **Accepting what's valid.** It's only tested that a valid post, move, plan, edit, mark, answer or change of settings is accepted and saved as it was entered, and that a refused one saves and mails nothing. So is the refusal of a single visit on a day that isn't a working day or is over 365 days away.
+- **The page.** All that it draws is only tested, including the warnings about UTC and reopening, and which apartments need paper. So are the reasons that flags and refusals give, the technician's lists, a plan's loads and its order by name, and that the page posts the plan that it showed.
+- **Mail.** It's only tested that notices are mailed, that a tenant's mail stays in order, and that it holds up nobody else's.
+- **Trouble.** Stale screens, people acting at once, lost replies, crashes and opening earlier releases' data are only tested.
+
+src/model.tests compares the server with a plain model of the rules on generated steps. src/access.tests plays scenes with a secret and without it, and compares all that the other people are sent.
+
+## Known limits
+Links:
+- When a manager is demoted or disabled, the unused links that they sent end, and those people need "Send a new link" in People. Any manager can demote or disable any other. An account that was already accepted stays, even another manager's, so look through People when a manager leaves.
+- A link lasts a week. One that was sent before the app saved who sends each one runs its course, unless it's withdrawn.
+- People says "Invited" even when the link has ended or expired.
+
+Mail:
+- Notices are mailed to eight tenants at a time. To keep a tenant's mail in order, the server waits up to a day for the relay's answer, so restart a relay that hangs. If that day is up, the connection breaks or the server stops, that tenant's mail waits ten more minutes. A relay that accepts it later still could put it out of order.
+- A mail that the relay refuses, as for a full mailbox, isn't tried again, and only the log says so.
+- A notice's mail gives no year. If a visit is posted again for the same day, the new mail doesn't say that it replaces the first.
+- A tenant who moves off a pipe isn't mailed about that, or about a later cancellation. Nothing reminds the manager to tell those with paper notices of a cancellation.
+
+Visits:
+- Moving a visit starts again with the usual hours, no message and none of the tenants' notes. It can be moved on its own day, even if it has taken place, and can't then be recorded.
+- A tenant who's moved out by mistake loses their notice and note. If it's too late for full notice, they can't be moved back until the visit is moved or over. A new tenant's marked day doesn't stop their move, and only alerts the manager.
+- If the notice period is made longer just after a visit's day ends, a later change of time zone can bring that visit back with only the old period's notice.
+- The technician isn't warned once a notice's hours are over, but only the next day.
+- "Recorded or canceled lately" has the 15 such visits with the latest days, so one that was just recorded may be missing.
+- If a visit was posted again for the same day, its tenants see the first notice as canceled for the rest of that day, once the visit is recorded.
+- A technician's note for the manager is only on that visit's own screen. Renumbering an apartment changes its number in earlier records too.
+
+Pipes and plans:
+- Nothing prompts the next check, so a pipe says "Complete" until someone plans it.
+- A pipe's edit says that an added apartment joins the posted visit even when it's too late, and the save is then refused. If an apartment is removed while it's ticked in a pipe's form, reload the page to save that.
+- A plan takes the checks by due date and then by name, and doesn't look for an order that would make fewer late. To try another, leave some out or post some singly first. It forgets which were left out when you reload or leave its screen.
+- One plan can post about 55,000 notices, and 50,000 took 3 seconds. Post a larger one in parts, by picking an earlier due date.
 
 ## Putting it online
 Stet's pages are experimental.
@@ -123,4 +93,20 @@ For a hosting service, run `stet release --verify --target x86_64-linux-gnu` and
 - ADMIN_EMAIL and ADMIN_PASSWORD add a manager. Use an address that's yours, since its mail can reset the password. If no manager can sign in, a new address adds another.
 - SMTP is the mail relay's HOST:PORT, and SMTP_LOGIN is user:password@HOST if it needs a login. MAIL_FROM is the sender's address, and SITE_URL is where a mail's links lead. Invitations, forgotten passwords and copies of notices go by mail.
 
-Notices are mailed to eight tenants at a time. To keep a tenant's mail in order, the server waits up to a day for the relay's answer, so restart a relay that hangs. If no answer comes, because that day is up, the connection breaks or the server stops, that tenant's mail waits ten more minutes, which is what SMTP allows a relay. One that accepts the mail later still could put it out of order.
+Take a backup before an upgrade. This release saves pipes in a new form, so an earlier one won't start on its data.
+
+## The code
+The server is in src/, the page in site/, and what both use in share/.
+- Start with src/state.stet, which has the tables and their rules, and src/access.stet, which says who may see what. The page starts in site/src/app.stet.
+- share/planning.stet finds the dates and the flags. src/posting.stet posts a visit, src/plans.stet posts many, and src/additions.stet adds apartments to one.
+- src/completion.stet says when a check is complete, reopened or open for good. src/notice_protection.stet refuses the settings that would cut a notice short.
+- src/rules.stet, the spec functions and the tests' models check the rest, so they're kept apart from it even where they look like copies.
+- The tests of x.stet are in x.tests, and those of a wider subject have its name, such as src/paper.tests. Their shared helpers are in src/helpers.
+
+`stet run --watch` rebuilds the app as you edit, and serves it at http://127.0.0.1:8081. That and the tests need Node 22.15 or later. Run `stet accept` after changing a saved type.
+
+The page uses Stet's look, data tables, dialogs, toasts, avatars and icons, and MultiSelect for new apartments. It leaves out these parts:
+- extra/data_table, for the grid of days and the drawing of the building. In each, a whole column is one button, and sorting the rows would put the floors out of order.
+- extra/data_table's groups, for the plan. It's a short list under each day, in an order that means something and mustn't be sorted.
+- MultiSelect, for a pipe's apartments. Boxes that are laid out by floor show at a glance whether one has been skipped.
+- The combobox's searchable selects, for the time zone and a tenant's apartment. Both are set once, and a plain select gets a phone's own picker.
