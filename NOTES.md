@@ -33,7 +33,7 @@ Checks:
 Days:
 - A day is the building's own, by the time zone in Settings, which starts as UTC. The overview, the plan and the forms that give notices warn about that until a manager saves another zone or presses "UTC is right", and the warning never returns. It stops nothing. In data from before that choice was saved, any zone but UTC counts as chosen.
 - The notice period starts at two whole days, counting neither the day of posting nor the day of the visit. Weekends and holidays count. Notice runs from the posting, whether or not the mail arrives or the tenant has signed in yet.
-- Days can be marked, closed, reopened and posted for from today to 365 days ahead. A tenant's past days are forgotten when they next mark one.
+- Days can be marked, closed and reopened from today on. That, and posting, go up to 365 days ahead. A tenant's past days are forgotten when they next mark one.
 - Visits are only posted for working days, which start as Monday to Friday. Closing a span that has a posted visit is refused whole, and each such visit is named.
 - "Apartments a day" is from 1 to 1,000, or no limit, which is how it starts. A day's load is the number of different apartments on the visits that are posted for it, and not canceled or recorded. A refusal for want of room gives the load and the limit.
 
@@ -51,7 +51,7 @@ People and apartments:
 - An address that's already listed can't be invited again. A link's sender is whoever sent the last one. Once it has ended, only a manager's new link lets its person in, and asking to reset the password mails them nothing. They keep their apartment and notices meanwhile.
 
 A posted visit:
-- Until it's canceled or recorded, even after its day, its pipe can't be removed or lose an apartment, and its apartments can't be renumbered. Once its day has passed, it can't be moved, and the technician is told not to enter.
+- Until it's canceled or recorded, even after its day, its pipe can't be removed or lose an apartment, and its apartments can't be renumbered. Once its day has passed, the technician is told not to enter, and it has to be recorded or canceled before another is posted.
 - An apartment that's added to its pipe joins it, and the edit says so and gives the day. If the apartment can't join, the edit is refused with the reason. A mark by a tenant who was already on the visit doesn't stop it.
 - A mark on its day that's made after posting, or that a new tenant brings, alerts the manager. The notice stands, and the tenant is told so.
 - A tenant can say that they've read a notice, and leave a note for the technician. The visit doesn't wait for either.

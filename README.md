@@ -30,13 +30,13 @@ With many pipes, **Plan the checks** spreads those that need a date over the tec
 
 **Tenants get full notice.** No visit is posted or moved, and no apartment joins one, without the building's full notice. No change of settings leaves a coming visit short of it, if it had full notice just before. A posted visit is for all of its pipe's apartments, none of them is renumbered, and while it's coming, each of their tenants holds a notice. That notice is for their own door, is dated the day that it's given, and is only taken away or replaced if they move before the visit is canceled or recorded. It's sent to their screen with its day, its hours and whether the visit is coming or canceled. A visit never loses an apartment, and its date, hours, message, name and place never change. An edit of its pipe leaves every notice and answer as it was, and queues no mail for anyone who was already on it.
 
-**Marked days and the technician's days are respected.** Once a tenant's mark is accepted, no visit is posted for that day in their apartment, nor does the apartment join one. The manager is alerted exactly when a tenant on a coming visit has marked its day. No day from today on has more different apartments posted than the limit, and no visit is posted for a day that's closed.
+**Marked days and the technician's days are respected.** When a tenant's mark is accepted, those days count as marked for their apartment. No visit is posted for a day that's marked in one of its apartments, and no apartment joins one on a day that it has marked. The manager is alerted exactly when a tenant on a coming visit has marked its day. No day from today on has more different apartments posted than the limit, and no visit is posted for a day that's closed.
 
 **Dates and flags are right.** A day is open to a pipe if it's a working day in the next 365 that allows full notice, isn't closed, has room and suits all its tenants. The overview lists every pipe, and a check that needs a date is offered its earliest open day. An unfinished check is flagged exactly when it's overdue, or its visit is posted for after the due date, or it has no visit and either is too large for the limit or is due within 365 days with no open day by then.
 
 **A plan is posted as it was made.** It has just the checks that need a date, are due by its day and aren't left out, in order of due date. Each gets the earliest day that would be open if those before it had been posted. A plan is only posted if its pipes are unchanged and all its days can still be posted together. Each check that has a day then gets a visit on it, with the hours and the message that were given, and no other visit changes.
 
-**A complete check was really done.** A record is accepted exactly when a technician gives an outcome for each door of a posted visit whose day has come, and those outcomes are what's saved. A visit that entered all of a pipe's apartments completes its check. After any other change, a check is only complete if that same visit entered all the apartments that the pipe now has, its due date is the same, and it has had no later visit. Within those limits, taking off an apartment that reopened a check makes it complete again.
+**A complete check was really done.** A record is accepted exactly when a technician gives an outcome for each door of a posted visit whose day has come, and those outcomes are what's saved. A visit that entered all of a pipe's apartments completes its check. After any other change, a check is only complete if that same visit entered all the apartments that the pipe now has, its due date is the same, and it has had no later visit. Within those limits, a check that an edit reopened is complete again once that visit covers its pipe.
 
 **Each person keeps to their role.** Only a manager changes the settings, the days off, the apartments, who lives where and the pipes' details, or posts or cancels a visit. Only a tenant changes their own days or answers their own notice. A cancellation or a record is final.
 
@@ -49,7 +49,7 @@ Some rules are checked on every change, which isn't saved if it breaks one. A pi
 
 `stet test` covers the rest:
 - **Accounts and dates.** Signing in, giving roles, ending links, refusing a manager's screens to others, and working out today from the time zone are only tested.
-- **Accepting what's valid.** It's only tested that a valid post, move, plan, edit, mark, answer or change of settings is accepted and saved as it was entered, and that a refused one saves and mails nothing. So is the refusal of a single visit on a day that isn't a working day or is over 365 days away.
+- **Accepting what's valid.** It's only tested that a valid post, move, plan, edit, mark, answer or change of settings is accepted and saved as it was entered, and that a refused one saves and mails nothing. The same goes for a mark keeping a tenant's other marks, and for refusing a single visit on a day that isn't a working day or is over 365 days away.
 - **The page.** All that it draws is only tested, including the warnings about UTC and reopening, and which apartments need paper. So are the reasons that flags and refusals give, the technician's lists, a plan's loads and its order by name, and that the page posts the plan that it showed.
 - **Mail.** It's only tested that notices are mailed, that a tenant's mail stays in order, and that it holds up nobody else's.
 - **Trouble.** Stale screens, people acting at once, lost replies, crashes and opening earlier releases' data are only tested.

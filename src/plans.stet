@@ -225,6 +225,8 @@ export mutation post(
 
   prove every terms in all_terms { posting.is_suitable(db, terms.apartments, today, terms.day) }
   posting.announce_all(edit db, edit tx, today, all_terms)
+
+  // The proofs of the store's rules, and of the claims above, rest on these.
   prove every id: Text {
     db.pipes.row(id)?.apartments == (old db).pipes.row(id)?.apartments
   }
